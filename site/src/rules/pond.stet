@@ -1,0 +1,44 @@
+// How a pond shares out its water in one hour.
+import ./units { Water }
+
+// What a pond has to go by in one hour.
+pub data Orders {
+  reserve: Water,
+  capacity: Water,
+  // The most that the working turbines can take between them.
+  turbine_limit: Water,
+  // Whether the price is good enough to draw the pond down for.
+  is_selling: Bool,
+}
+
+pub data Share { riverbed: Water, turbines: Water, spilled: Water, stored: Water }
+
+// What has to be true of any hour at any pond, whatever the price.
+pub spec fn is_sound(share: Share, available: Int, orders: Orders) -> Bool {
+  is_all_there = share.riverbed + share.turbines + share.spilled + share.stored == available
+  is_riverbed_first = share.riverbed == min(orders.reserve, available)
+  is_within_limits = share.turbines <= orders.turbine_limit and share.stored <= orders.capacity
+  has_no_room = share.stored == orders.capacity and share.turbines == orders.turbine_limit
+  is_all_there and is_riverbed_first and is_within_limits and (share.spilled == 0 or has_no_room)
+}
+
+// The riverbed comes first, then the turbines, and then the pond. Only what's left is spilled.
+// While the price is low, the turbines take just the water that the pond has no room for.
+pub fn share_out(available: Water, orders: Orders) -> Share {
+  claim is_sound(result, available, orders)
+
+  // No turbine turns, and no water is kept back, while the riverbed goes short.
+  claim if result.riverbed < orders.reserve { result.turbines == 0 and result.stored == 0 }
+  claim if orders.is_selling {
+    result.stored == 0 or result.turbines == orders.turbine_limit
+  }
+
+  claim if not orders.is_selling { result.turbines == 0 or result.stored == orders.capacity }
+
+  riverbed = min(orders.reserve, available)
+  usable = available - riverbed
+  offered = if orders.is_selling { usable } else { max(0, usable - orders.capacity) }
+  turbines = min(offered, orders.turbine_limit)
+  stored = min(usable - turbines, orders.capacity)
+  Share { riverbed, turbines, spilled: usable - turbines - stored, stored }
+}
