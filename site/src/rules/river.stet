@@ -1,0 +1,92 @@
+// Where all the water is at one moment. Other files can move it only by the functions here, so
+// none can be made or lost.
+import ./units { TravelHours, Water }
+
+// The way that water takes from one place to the next. `to` is a pond's position in the river, and
+// the position after the last pond stands for everything further downstream.
+pub data Route { to: Size, hours: TravelHours }
+
+// The water on its way to one place. The item at `n` arrives `n` hours from now.
+type Channel = List<Water>
+
+pub type River {
+  pub readonly ponds: List<Water>,
+  channels: List<Channel>,
+  // All the water there has been, which includes what the ponds started with.
+  pub readonly entered: Water,
+  pub readonly gone: Water,
+}
+  claim @channels.size == @ponds.size + 1
+  claim @entered == @ponds.sum() + @channels.sum(channel => channel.sum()) + @gone
+
+// A count of the river's water. `traveling` has the total that's bound for each pond, and lastly
+// that for downstream.
+pub type Account {
+  pub readonly entered: Water,
+  pub readonly stored: List<Water>,
+  pub readonly traveling: List<Water>,
+  pub readonly gone: Water,
+}
+  claim @entered == @stored.sum() + @traveling.sum() + @gone
+
+pub fn River.new(ponds: List<Water>) -> River {
+  claim result.ponds == ponds and result.gone == 0
+
+  River { ponds, channels: List.filled(ponds.size + 1, Channel()), entered: ponds.sum(), gone: 0 }
+}
+
+pub fn River.account(self) -> Account {
+  claim result.stored == @ponds and result.entered == @entered and result.gone == @gone
+
+  traveling = @channels.map(channel => Water(channel.sum()))
+  Account { entered: @entered, stored: @ponds, traveling, gone: @gone }
+}
+
+// Lets in new water, as from a tributary.
+pub fn River.pour(edit self, amount: Water, route: Route) {
+  claim @entered == old @entered + amount and @ponds == old @ponds and @gone == old @gone
+
+  add(edit @channels[route.to], amount, route.hours)
+  @entered += amount
+}
+
+// Sends some of a pond's water on its way.
+pub fn River.release(edit self, pond: Size, amount: Water, route: Route) {
+  require pond < @ponds.size and amount <= @ponds[pond]
+  claim @ponds == (old @ponds).with_item_at(pond, old @ponds[pond] - amount)
+  claim @entered == old @entered and @gone == old @gone
+
+  add(edit @channels[route.to], amount, route.hours)
+  @ponds[pond] -= amount
+}
+
+// Brings a pond this hour's water, and returns how much that is.
+pub fn River.fill(edit self, pond: Size) -> Water {
+  require pond < @ponds.size
+  claim @ponds == (old @ponds).with_item_at(pond, old @ponds[pond] + result)
+  claim @entered == old @entered and @gone == old @gone
+
+  arrived = advance(edit @channels[pond])
+  @ponds[pond] += arrived
+  arrived
+}
+
+// Lets go of the water that reaches the end of the river this hour.
+pub fn River.drain(edit self) {
+  claim @ponds == old @ponds and @entered == old @entered and @gone >= old @gone
+
+  @gone += advance(edit @channels[@ponds.size])
+}
+
+fn add(edit channel: Channel, amount: Water, hours: TravelHours) {
+  claim channel.sum() == (old channel).sum() + amount
+
+  while channel.size <= hours { channel.push(0) }
+  channel[hours] += amount
+}
+
+fn advance(edit channel: Channel) -> Water {
+  claim channel.sum() + result == (old channel).sum()
+
+  if channel.is_empty() { 0 } else { channel.remove(0) }
+}
