@@ -14,18 +14,24 @@ pub data Orders {
 pub data Share { riverbed: Water, turbines: Water, spilled: Water, stored: Water }
 
 // What has to be true of any hour at any pond, whatever the price.
-pub spec fn is_sound(share: Share, available: Int, orders: Orders) -> Bool {
+pub spec fn is_sound(
+  share: Share,
+  available: Int,
+  reserve: Int,
+  capacity: Int,
+  limit: Int,
+) -> Bool {
   is_all_there = share.riverbed + share.turbines + share.spilled + share.stored == available
-  is_riverbed_first = share.riverbed == min(orders.reserve, available)
-  is_within_limits = share.turbines <= orders.turbine_limit and share.stored <= orders.capacity
-  has_no_room = share.stored == orders.capacity and share.turbines == orders.turbine_limit
+  is_riverbed_first = share.riverbed == min(reserve, available)
+  is_within_limits = share.turbines <= limit and share.stored <= capacity
+  has_no_room = share.turbines == limit and share.stored == capacity
   is_all_there and is_riverbed_first and is_within_limits and (share.spilled == 0 or has_no_room)
 }
 
 // The riverbed comes first, then the turbines, and then the pond. Only what's left is spilled.
 // While the price is low, the turbines take just the water that the pond has no room for.
 pub fn share_out(available: Water, orders: Orders) -> Share {
-  claim is_sound(result, available, orders)
+  claim is_sound(result, available, orders.reserve, orders.capacity, orders.turbine_limit)
 
   // No turbine turns, and no water is kept back, while the riverbed goes short.
   claim if result.riverbed < orders.reserve { result.turbines == 0 and result.stored == 0 }

@@ -1,0 +1,53 @@
+import ./network { Stream }
+import ./units { Flow }
+import ./works { Pond, Station, Tributary }
+
+fn stream(flow: Flow, route: Route) -> Stream {
+  Stream { id: 0, tributary: Tributary { flows: List.filled(12, flow) }, route }
+}
+
+// 10 m³/s is 36,000 m³ an hour. The upper dam keeps 3,600 for the riverbed, and its turbines can
+// take 43,200. The lower one has no storage, and can take 36,000.
+fn two_dams() -> Network {
+  upper = Dam {
+    id: 1,
+    pond: Pond { capacity: 50_000, starting: 0, reserve: 1 },
+    station: Station { turbines: 2, flow_each: 6, yield: 1, lowest_price: 0 },
+    tailrace: Route { to: 1, hours: 1 },
+    riverbed: Route { to: 1, hours: 2 },
+  }
+
+  lower = Dam {
+    id: 2,
+    pond: Pond { capacity: 0, starting: 0, reserve: 0 },
+    station: Station { turbines: 1, flow_each: 10, yield: 0.5, lowest_price: 0 },
+    tailrace: Route { to: 2, hours: 0 },
+    riverbed: Route { to: 2, hours: 0 },
+  }
+
+  Network { streams: [stream(10, Route { to: 0, hours: 1 })], dams: [upper, lower] }
+}
+
+const five_hours = List.filled(5, Conditions { month: 1, price: 2 })
+
+test "an undisturbed river is steady from its first hour" {
+  run = follow(two_dams(), five_hours, no_outage)
+  expect run.accounts[0].traveling == [36_000, 39_600, 0]
+  expect run.hours.map(dams => dams[0].earnings) == List.filled(5, Money(64_800))
+  expect run.hours.map(dams => dams[1].earnings) == List.filled(5, Money(36_000))
+  expect run.accounts[5].gone == 180_000
+}
+
+test "an outage fills the pond, spills, and reaches the next dam after the travel time" {
+  run = follow(two_dams(), five_hours, Outage { dam: 0, turbines: 2, hours: 2 })
+  expect run.hours.map(dams => dams[0].share.turbines) == [0, 0, 43_200, 43_200, 43_200]
+  expect run.hours.map(dams => dams[0].share.stored) == [32_400, 50_000, 39_200, 28_400, 17_600]
+  expect run.hours.map(dams => dams[0].share.spilled) == [0, 14_800, 0, 0, 0]
+  expect run.hours.map(dams => dams[1].arrived) == [36_000, 3_600, 3_600, 61_600, 46_800]
+  expect run.hours.map(dams => dams[1].share.spilled) == [0, 0, 0, 25_600, 10_800]
+}
+
+test "stopping more turbines than there are stops them all" {
+  run = follow(two_dams(), five_hours, Outage { dam: 1, turbines: 9, hours: 1 })
+  expect run.hours.map(dams => dams[1].share.turbines) == [0, 36_000, 36_000, 36_000, 36_000]
+}

@@ -1,0 +1,26 @@
+// The figures that a clerk enters for each kind of place.
+import json { Json }
+import time
+import ./units { Flow, Price, TurbineCount, Volume, Water, Yield, hourly }
+
+// `flows` has one for each month, from January.
+pub data Tributary is Json { flows: List<Flow> } where flows.size == 12
+
+// `reserve` is the flow that's owed to the riverbed below the dam.
+pub data Pond is Json { capacity: Volume, starting: Volume, reserve: Flow }
+  where starting <= capacity
+
+pub data Station is Json {
+  turbines: TurbineCount,
+  flow_each: Flow,
+  yield: Yield,
+  // Below this price the station lets its pond fill, and runs only to keep it from spilling.
+  lowest_price: Price,
+}
+
+pub fn Tributary.supply(self, month: time.Month) -> Water { hourly(@flows[month - 1]) }
+
+// The most that the station can take in an hour, with some of its turbines stopped.
+pub fn Station.limit(self, stopped: Size) -> Water {
+  max(0, @turbines - stopped) * hourly(@flow_each)
+}
