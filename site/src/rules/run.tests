@@ -8,7 +8,7 @@ fn stream(flow: Flow, route: Route) -> Stream {
 
 // 10 m³/s is 36,000 m³ an hour. The upper dam keeps 3,600 for the riverbed, and its turbines can
 // take 43,200. The lower one has no storage, and can take 36,000.
-fn two_dams() -> Network {
+pub fn two_dams() -> Network {
   upper = Dam {
     id: 1,
     pond: Pond { capacity: 50_000, starting: 0, reserve: 1 },

@@ -1,0 +1,35 @@
+// Dates, and the price and season of each hour. Bhutan never changes its clocks, so every day has
+// 24 hours.
+import json { Json }
+import time
+import ./run { Conditions }
+import ./units { Price }
+
+pub type Day = time.Date where 2000 <= it.year <= 2199, "Choose a date from 2000 to 2199."
+pub type HourOfDay = Int where 0 <= it <= 23
+
+// When the turbines stop.
+pub data Start is Json { day: Day, hour: HourOfDay }
+
+// The selling price in each hour of the day, from midnight.
+pub data Prices is Json { weekday: List<Price>, weekend: List<Price> }
+  where weekday.size == 24 and weekend.size == 24
+
+pub fn Start.plus_hours(self, hours: Size) -> (time.Date, HourOfDay) {
+  since_midnight = @hour + hours
+  day = @day.plus_days(since_midnight / 24) else panic("a run ends long before the calendar does")
+  (day, since_midnight % 24)
+}
+
+// A number that puts earlier starts first.
+pub fn Start.order(self) -> Int { Int(@day.day_number()) * 24 + @hour }
+
+pub fn conditions(prices: Prices, start: Start, hours: Size) -> List<Conditions> {
+  claim result.size == hours
+
+  List.filled_by(hours, elapsed => {
+    (day, hour) = start.plus_hours(elapsed)
+    price = if day.weekday() >= 6 { prices.weekend[hour] } else { prices.weekday[hour] }
+    Conditions { month: day.month, price }
+  })
+}
