@@ -62,6 +62,11 @@ pub fn Diagram.all(self, kind: Kind) -> List<Place> {
   @places.filter(place => place.kind() == kind)
 }
 
+pub fn Diagram.station(self, id: Int) -> Station? {
+  :station(station) = (try @place(id)).works else return none
+  station
+}
+
 // The wire out of a place that has just one.
 pub fn Diagram.wire_from(self, id: Int) -> Wire? { @wires.first_where(wire => wire.from == id) }
 

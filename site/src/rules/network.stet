@@ -39,12 +39,12 @@ pub fn Network.of(diagram: Diagram) -> Network {
 
   for place in ponds {
     :pond(pond) = place.works else continue
-    station = diagram.fed_by(place.id, :station)
+    station = diagram.fed_by(place.id, :station)?.id
     dams.push(Dam {
       id: place.id,
       pond,
-      station: if station?.works is some(:station(figures)) { figures } else { none },
-      tailrace: route_from(station?.id, diagram, order),
+      station: if station is some(id) { diagram.station(id) } else { none },
+      tailrace: route_from(station, diagram, order),
       riverbed: route_from(diagram.fed_by(place.id, :spillway)?.id, diagram, order),
     })
   }
