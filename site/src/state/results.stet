@@ -1,0 +1,15 @@
+// What the plan's dates cost, and which of them is being looked at.
+import ../rules/calendar { Start }
+import ../rules/ranking { Outcome, rank }
+import ./saved
+
+var picked: Start? = none
+
+pub live study = saved.plan.study()
+live starts = saved.plan.starts
+pub live ranked: List<Outcome> = if @study is some(study) { rank(study, @starts) } else { [] }
+
+// The cheapest date, until another is picked.
+pub live chosen: Outcome? = @ranked.first_where(it => it.start == @picked) else @ranked.first()
+
+pub fn pick(start: Start) { @picked = start }

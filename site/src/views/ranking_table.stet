@@ -1,0 +1,79 @@
+// The proposed dates side by side.
+import fields
+import extra/data_table { column }
+import ../rules/calendar { Start }
+import ../rules/ranking { Outcome }
+import ../rules/units { Money }
+import ../state/results
+import ./words
+
+data Row {
+  rank: Int,
+  order: Int,
+  start: Text,
+  normal: Money,
+  shut: Money,
+  lost: Money,
+  worth: Money,
+  cost: Money,
+  spilled: Int,
+  leftover: Int,
+}
+
+Row is fields.Fields
+
+const columns = [
+  column("rank", "Rank"),
+  column("order", "Turbines stop", cell_class: "words"),
+  column("normal", "Earned without"),
+  column("shut", "Earned with"),
+  column("lost", "Earnings lost"),
+  column("worth", "Leftover’s worth"),
+  column("cost", "Cost"),
+  column("spilled", "Extra spill, m³"),
+  column("leftover", "Extra leftover, m³"),
+]
+
+fn row(rank: Int, outcome: Outcome) -> Row {
+  Row {
+    rank,
+    order: outcome.start.order(),
+    start: words.start(outcome.start),
+    normal: outcome.dams.sum(dam => dam.normal.earnings),
+    shut: outcome.dams.sum(dam => dam.shut.earnings),
+    lost: outcome.dams.sum(dam => dam.lost()),
+    worth: outcome.dams.sum(dam => dam.worth),
+    cost: outcome.cost,
+    spilled: outcome.dams.sum(dam => dam.extra_spill()),
+    leftover: outcome.dams.sum(dam => dam.extra_leftover()),
+  }
+}
+
+pub view RankingTable() {
+  live rows = List.filled_by(results.ranked.size, at => row(at + 1, results.ranked[at]))
+  live table =
+    data_table.table(@rows, it => "{it.order}", columns, default_sort: "rank", is_paged: false)
+
+  <data_table.Table table={@table} label="Dates compared" id="ranking" class="ledger">
+    view cell(it, field) {
+      match field {
+        "rank" => "{it.rank}"
+        "order" => <button
+          class="link"
+          aria-label="Show {it.start}"
+          aria-pressed={results.chosen?.start.order() == it.order}
+          on.click={results.pick(results.ranked[it.rank - 1].start)}
+        >
+          {it.start}
+        </button>
+        "normal" => "{words.amount(it.normal)}"
+        "shut" => "{words.amount(it.shut)}"
+        "lost" => "{words.amount(it.lost)}"
+        "worth" => "{words.amount(it.worth)}"
+        "cost" => <strong>{words.amount(it.cost)}</strong>
+        "spilled" => "{words.change(it.spilled)}"
+        else => "{words.change(it.leftover)}"
+      }
+    }
+  </data_table.Table>
+}
