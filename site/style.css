@@ -53,6 +53,22 @@ body { background: var(--paper) }
 .card h2 { font-size: 1.25rem }
 .card hgroup p { max-width: 62rem; font-size: 0.875rem }
 
+.verdict p { margin: 0; font-family: var(--font-heading) }
+.verdict .question { color: var(--muted-foreground); font-size: 1.05rem }
+.verdict .answer { font-size: 1.6rem; line-height: 1.25 }
+.verdict small { color: var(--muted-foreground); font: 0.875rem var(--font-sans); margin-inline-start: 0.5rem }
+
+.workspace { display: grid; grid-template-columns: minmax(0, 1fr) 24rem; gap: 1rem }
+.workspace aside { grid-column: -2; padding: 0.6rem 1rem 1rem }
+.workspace h3 { margin: 0; font-size: 1.05rem }
+.workspace h3 small { color: var(--muted-foreground); font-size: inherit; font-weight: 400 }
+
+.fields { display: grid; grid-template-columns: repeat(2, minmax(0, 1fr)); gap: 0.7rem; align-items: start }
+.fields .full { grid-column: 1 / -1 }
+.fields input { min-width: 0 }
+.fields .unit { color: var(--muted-foreground); font-size: 0.8125rem; font-weight: 400; white-space: nowrap }
+.fields .input:has(:invalid) { outline: 2px solid var(--destructive) }
+
 .ledger { font-variant-numeric: tabular-nums }
 .ledger .words { text-align: start }
 .ledger tr:has([aria-pressed="true"]) { --row-background: color-mix(in srgb, var(--power) 14%, var(--sheet)) }

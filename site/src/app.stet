@@ -3,6 +3,8 @@ import icons { Icon }
 import ./state/results
 import ./state/saved
 import ./views/ranking_table { RankingTable }
+import ./views/shutdown_panel { ShutdownPanel }
+import ./views/verdict { Verdict }
 import ./views/words
 
 view Page() {
@@ -16,6 +18,10 @@ view Page() {
           "The plan that this browser had saved couldn’t be read, so here is the example."
         </p>
       }
+      <Verdict/>
+      <div class="workspace">
+        <aside class="card" aria-label="Settings"><ShutdownPanel/></aside>
+      </div>
       if results.study is some(study) and not results.ranked.is_empty() {
         <section class="card" aria-labelledby="ranking-title">
           <hgroup>

@@ -74,3 +74,8 @@ pub fn rows(tab: BrowserTab, table: Str) -> List<Text> {
   width = tab.count(css("{table} thead th"))
   tab.texts(css("{table} tbody td:not([colspan])")).chunks(width).map(cells => cells.join(" | "))
 }
+
+pub fn enter(tab: BrowserTab, field: Str, text: Str) {
+  tab.type(field, text)
+  tab.press("enter")
+}

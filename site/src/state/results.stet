@@ -13,3 +13,11 @@ pub live ranked: List<Outcome> = if @study is some(study) { rank(study, @starts)
 pub live chosen: Outcome? = @ranked.first_where(it => it.start == @picked) else @ranked.first()
 
 pub fn pick(start: Start) { @picked = start }
+
+// Adds a date and looks at it. Returns false if it was there already.
+pub fn propose(start: Start) -> Bool {
+  is_new = not @starts.has(start)
+  saved.change(plan => if not plan.starts.has(start) { plan.starts.push(start) })
+  pick(start)
+  is_new
+}

@@ -1,0 +1,45 @@
+// The answer in a sentence, or else what's still needed to get one.
+import ../rules/ranking { Outcome }
+import ../state/results
+import ../state/saved
+import ./words
+
+pub view Verdict() {
+  <div class="verdict" role="status">
+    if results.ranked.first() is some(best) {
+      <p class="question">{question()}</p>
+      <p class="answer">
+        if best.cost.units < 0 { "gains " } else { "costs " }
+        <strong>{words.rough_money(best.cost.abs())}</strong>
+        " if it starts on "
+        <strong>{words.start(best.start)}</strong>
+        if results.ranked.get(1) is some(next) { " " <small>{margin(best, next)}</small> }
+      </p>
+    } else {
+      <p class="question">"Nothing is priced yet."</p>
+      <p class="answer">{next_step()}</p>
+    }
+  </div>
+}
+
+fn question() -> Text {
+  shutdown = saved.plan.shutdown
+  turbines = saved.plan.turbines_stopped().with_noun("turbine", "turbines")
+  station = saved.diagram.name(shutdown.station else 0)
+  "Stopping {turbines} at {station} for {shutdown.hours.with_noun("hour", "hours")}"
+}
+
+fn margin(best: Outcome, next: Outcome) -> Text {
+  if next.cost == best.cost { return "The next date ties with it." }
+  "That beats the next date by {words.rough_money(next.cost - best.cost)}."
+}
+
+fn next_step() -> Text {
+  if saved.diagram.all(:station).is_empty() {
+    return "Draw a tributary, a pond and a station, and wire them together."
+  }
+
+  station = saved.plan.shutdown.station else return "Choose the station to shut down."
+  if results.study is none { return "Wire a pond to {saved.diagram.name(station)}." }
+  "Propose a date for the shutdown."
+}
