@@ -5,6 +5,7 @@
 :root {
   --font-heading: "Iowan Old Style", "Palatino Linotype", Palatino, Georgia, serif;
   --paper: light-dark(#f6f3ec, #14181b);
+  --land: light-dark(#e6efeb, #1e292b);
   --sheet: light-dark(#fff, #1c2226);
 
   /* Each kind of water has one color, on the map and in every chart. */
@@ -50,7 +51,8 @@ body { background: var(--paper) }
 .top-bar h1 span { font-weight: 400; opacity: 0.85 }
 
 .card { display: grid; grid-template-columns: minmax(0, 1fr); align-content: start; gap: 0.9rem; background: var(--sheet) }
-.card h2 { font-size: 1.25rem }
+.card :is(h2, h3) { font-family: var(--font-heading) }
+.card h2 { font-size: 1.35rem }
 .card hgroup p { max-width: 62rem; font-size: 0.875rem }
 
 .verdict p { margin: 0; font-family: var(--font-heading) }
@@ -59,7 +61,8 @@ body { background: var(--paper) }
 .verdict small { color: var(--muted-foreground); font: 0.875rem var(--font-sans); margin-inline-start: 0.5rem }
 
 .workspace { display: grid; grid-template-columns: minmax(0, 1fr) 24rem; gap: 1rem }
-.workspace aside { grid-column: -2; padding: 0.6rem 1rem 1rem }
+.workspace .river { gap: 0; padding: 0; overflow: hidden }
+.workspace aside { padding: 0.6rem 1rem 1rem }
 .workspace h3 { margin: 0; font-size: 1.05rem }
 .workspace h3 small { color: var(--muted-foreground); font-size: inherit; font-weight: 400 }
 
@@ -72,6 +75,10 @@ body { background: var(--paper) }
 .ledger { font-variant-numeric: tabular-nums }
 .ledger .words { text-align: start }
 .ledger tr:has([aria-pressed="true"]) { --row-background: color-mix(in srgb, var(--power) 14%, var(--sheet)) }
+
+@media (max-width: 68rem) {
+  .workspace { grid-template-columns: minmax(0, 1fr) }
+}
 
 @media (max-width: 40rem) {
   .planner > main { padding: 0.75rem 0.6rem 2rem }

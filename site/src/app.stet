@@ -5,6 +5,8 @@ import ./state/saved
 import ./views/ranking_table { RankingTable }
 import ./views/shutdown_panel { ShutdownPanel }
 import ./views/verdict { Verdict }
+import ./views/map { RiverMap }
+import ./views/timeline { Timeline }
 import ./views/words
 
 view Page() {
@@ -20,6 +22,7 @@ view Page() {
       }
       <Verdict/>
       <div class="workspace">
+        <section class="card river" aria-label="The river"><RiverMap/><Timeline/></section>
         <aside class="card" aria-label="Settings"><ShutdownPanel/></aside>
       </div>
       if results.study is some(study) and not results.ranked.is_empty() {

@@ -11,25 +11,25 @@ pub fn three_dams() -> Plan {
   gangri = add_dam(
     edit river,
     "Gangri",
-    Point { x: 250, y: 210 },
+    Point { x: 230, y: 190 },
     Pond { capacity: 3_000_000, starting: 1_200_000, reserve: 3.5 },
     Station { turbines: 4, flow_each: 24, yield: 1.02, lowest_price: 4 },
   )
   dorji = add_dam(
     edit river,
     "Dorji",
-    Point { x: 565, y: 300 },
+    Point { x: 540, y: 265 },
     Pond { capacity: 1_600_000, starting: 700_000, reserve: 4.5 },
     Station { turbines: 4, flow_each: 28, yield: 1.45, lowest_price: 4 },
   )
   pema = add_dam(
     edit river,
     "Pema",
-    Point { x: 865, y: 390 },
+    Point { x: 850, y: 340 },
     Pond { capacity: 900_000, starting: 400_000, reserve: 5 },
     Station { turbines: 3, flow_each: 40, yield: 0.38, lowest_price: 3 },
   )
-  plains = river.add("To the plains", Point { x: 1135, y: 400 }, :outlet)
+  plains = river.add("To the plains", Point { x: 1140, y: 450 }, :outlet)
 
   lead(edit river, gangri.station, dorji.pond, 2)
   lead(edit river, gangri.spillway, dorji.pond, 4)
@@ -38,16 +38,16 @@ pub fn three_dams() -> Plan {
   lead(edit river, pema.station, plains, 1)
   lead(edit river, pema.spillway, plains, 2)
 
-  add_stream(edit river, "Gangri Chhu", Point { x: 75, y: 110 }, gangri.pond, 3, [
+  add_stream(edit river, "Gangri Chhu", Point { x: 65, y: 90 }, gangri.pond, 3, [
     22, 19, 20, 28, 42, 88, 165, 185, 130, 66, 36, 26,
   ])
-  add_stream(edit river, "Tsheri Chhu", Point { x: 75, y: 320 }, gangri.pond, 2, [
+  add_stream(edit river, "Tsheri Chhu", Point { x: 65, y: 300 }, gangri.pond, 2, [
     12, 10, 11, 15, 24, 48, 90, 102, 72, 37, 20, 14,
   ])
-  add_stream(edit river, "Dungkar Chhu", Point { x: 395, y: 490 }, dorji.pond, 2, [
+  add_stream(edit river, "Dungkar Chhu", Point { x: 350, y: 450 }, dorji.pond, 2, [
     9, 8, 8, 11, 17, 35, 66, 74, 52, 27, 15, 11,
   ])
-  add_stream(edit river, "Sengye Chhu", Point { x: 720, y: 65 }, pema.pond, 4, [
+  add_stream(edit river, "Sengye Chhu", Point { x: 660, y: 515 }, pema.pond, 4, [
     6, 5, 6, 8, 13, 28, 55, 60, 41, 20, 11, 8,
   ])
 
@@ -96,8 +96,8 @@ data DamIds { pond: Id, station: Id, spillway: Id }
 fn add_dam(edit river: Diagram, name: Str, at: Point, pond: Pond, station: Station) -> DamIds {
   ids = DamIds {
     pond: river.add("{name} Pond", at, :pond(pond)),
-    station: river.add("{name} Station", Point { x: at.x + 155, y: at.y - 100 }, :station(station)),
-    spillway: river.add("{name} Spillway", Point { x: at.x + 155, y: at.y + 100 }, :spillway),
+    station: river.add("{name} Station", Point { x: at.x + 140, y: at.y - 105 }, :station(station)),
+    spillway: river.add("{name} Spillway", Point { x: at.x + 140, y: at.y + 100 }, :spillway),
   }
 
   lead(edit river, ids.pond, ids.station, 0)

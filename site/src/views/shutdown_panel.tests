@@ -35,9 +35,11 @@ test "each setting changes the cost" {
 
 test "a length that makes no sense is turned down" {
   tab = open_plan(small_plan())
-  enter(tab, "Stopped for", each("0", "-3", "1.5", "soon", "99999", ""))
-  tab.focus("Follow the water for")
-  expect tab.texts(css(".dates .cost"))[0] == "Nu 47,200"
+  for entry in ["0", "-3", "1.5", "soon", "99999", ""] {
+    enter(tab, "Stopped for", entry)
+    tab.focus("Follow the water for")
+    expect tab.texts(css(".dates .cost"))[0] == "Nu 47,200"
+  }
 }
 
 test "a date is added once, and can be removed" {

@@ -1,0 +1,60 @@
+// The controls that move the map through the hours, and the water's account at that hour.
+import icons { Icon }
+import ../state/replay
+import ./words
+
+pub view Timeline() {
+  live when = {
+    (day, hour) = replay.start.plus_hours(replay.hour)
+    "{words.date(day)}, {words.clock(hour)}"
+  }
+
+  <div class="timeline">
+    <button
+      class="icon primary"
+      aria-label={if replay.is_playing { "Pause" } else { "Play" }}
+      on.click={replay.play_or_pause()}
+    >
+      <Icon name={if replay.is_playing { icons.pause } else { icons.play }}/>
+    </button>
+    <p id="now">
+      <strong>{@when}</strong>
+      <small>
+        "Hour {replay.hour + 1} of {replay.last_hour + 1}, at Nu {replay.trial.conditions[replay.hour].price}/kWh"
+      </small>
+    </p>
+    <div class="track">
+      <span
+        class="stoppage"
+        style.width="{replay.outage.hours * 100 / (replay.last_hour + 1)}%"
+      ></span>
+      <input
+        type="range"
+        aria-label="Hour"
+        aria-valuetext={@when}
+        min="0"
+        max={replay.last_hour}
+        value={replay.hour}
+        on.input={replay.go_to(value)}
+      />
+    </div>
+    if replay.has_shutdown {
+      <div class="segmented" role="group" aria-label="Which run the map shows">
+        <button aria-pressed={replay.shows_shutdown} on.click={replay.show_shutdown(true)}>
+          "With shutdown"
+        </button>
+        <button aria-pressed={not replay.shows_shutdown} on.click={replay.show_shutdown(false)}>
+          "Without"
+        </button>
+      </div>
+    }
+  </div>
+  <dl id="balance" aria-label="All the water, as this hour ends">
+    <div><dt>"All water so far"</dt><dd>{words.water(replay.account.entered)}</dd></div>
+    <div data-sign="="><dt>"Stored"</dt><dd>{words.water(replay.account.stored.sum())}</dd></div>
+    <div data-sign="+">
+      <dt>"Traveling"</dt><dd>{words.water(replay.account.traveling.sum())}</dd>
+    </div>
+    <div data-sign="+"><dt>"Gone downstream"</dt><dd>{words.water(replay.account.gone)}</dd></div>
+  </dl>
+}
