@@ -62,12 +62,21 @@ body { background: var(--paper) }
 
 .workspace { display: grid; grid-template-columns: minmax(0, 1fr) 24rem; gap: 1rem }
 .workspace .river { gap: 0; padding: 0; overflow: hidden }
-.workspace aside { padding: 0.6rem 1rem 1rem }
+.workspace aside { padding: 0.2rem 1rem 1rem }
 .workspace h3 { margin: 0; font-size: 1.05rem }
 .workspace h3 small { color: var(--muted-foreground); font-size: inherit; font-weight: 400 }
 
+.map-tools { display: flex; flex-wrap: wrap; align-items: center; gap: 0.1rem; padding: 0.3rem 0.5rem }
+.map-tools .end { display: flex; margin-inline-start: auto }
+
+.panel { display: grid; grid-template-columns: minmax(0, 1fr); gap: 0.75rem; padding: 0 }
+.panel p { margin: 0; font-size: 0.875rem }
+.place-list { display: flex; flex-wrap: wrap; gap: 0.3rem }
+.place-list small { width: 100% }
+.place-list button { max-width: 100%; overflow: hidden }
+
 .fields { display: grid; grid-template-columns: repeat(2, minmax(0, 1fr)); gap: 0.7rem; align-items: start }
-.fields .full { grid-column: 1 / -1 }
+.fields .full, .fields label:has(small) { grid-column: 1 / -1 }
 .fields input { min-width: 0 }
 .fields .unit { color: var(--muted-foreground); font-size: 0.8125rem; font-weight: 400; white-space: nowrap }
 .fields .input:has(:invalid) { outline: 2px solid var(--destructive) }

@@ -1,9 +1,12 @@
 // A planner that prices a turbine outage across a whole river.
 import icons { Icon }
+import widgets/toasts
+import widgets/tooltips
 import ./state/results
 import ./state/saved
 import ./views/ranking_table { RankingTable }
-import ./views/shutdown_panel { ShutdownPanel }
+import ./views/side_panel { SidePanel }
+import ./views/map_tools { MapTools }
 import ./views/verdict { Verdict }
 import ./views/map { RiverMap }
 import ./views/timeline { Timeline }
@@ -22,8 +25,10 @@ view Page() {
       }
       <Verdict/>
       <div class="workspace">
-        <section class="card river" aria-label="The river"><RiverMap/><Timeline/></section>
-        <aside class="card" aria-label="Settings"><ShutdownPanel/></aside>
+        <section class="card river" aria-label="The river">
+          <MapTools/><RiverMap/><Timeline/>
+        </section>
+        <SidePanel/>
       </div>
       if results.study is some(study) and not results.ranked.is_empty() {
         <section class="card" aria-labelledby="ranking-title">
@@ -37,5 +42,7 @@ view Page() {
         </section>
       }
     </main>
+    <toasts.ToastList/>
+    <tooltips.Tooltips/>
   </div>
 }

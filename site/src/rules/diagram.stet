@@ -6,12 +6,12 @@ import ./works { Pond, Station, Tributary }
 pub const sheet_width = 1200
 pub const sheet_height = 600
 
-pub table Kind | label: Str {
-  tributary    | "Tributary"
-  pond         | "Pond"
-  station      | "Station"
-  spillway     | "Spillway"
-  outlet       | "Outlet"
+pub table Kind | label: Str  | plural: Str {
+  tributary    | "Tributary" | "Tributaries"
+  pond         | "Pond"      | "Ponds"
+  station      | "Station"   | "Stations"
+  spillway     | "Spillway"  | "Spillways"
+  outlet       | "Outlet"    | "Outlets"
 }
 
 pub type Works = tributary(Tributary) | pond(Pond) | station(Station) | spillway | outlet

@@ -1,0 +1,29 @@
+test "a new place is wired to the one before it, but never in place of a wire" {
+  var diagram = Diagram {}
+  stream = add_place(edit diagram, :tributary, none)
+  pond = add_place(edit diagram, :pond, stream)
+  station = add_place(edit diagram, :station, pond)
+  spillway = add_place(edit diagram, :spillway, pond)
+  _ = add_place(edit diagram, :station, pond)
+  _ = add_place(edit diagram, :pond, stream)
+  expect diagram.wires.map(it => (it.from, it.to))
+    == [(stream, pond), (pond, station), (pond, spillway)]
+  expect diagram.places.map(place => loose_ends(diagram, place)) == [
+    [],
+    [],
+    [:leads_nowhere],
+    [:leads_nowhere],
+    [:unfed, :leads_nowhere],
+    [:unfed, :no_spillway],
+  ]
+}
+
+test "new places don't cover each other, or share a name" (kinds: [Kind; 12]) {
+  var diagram = Diagram {}, last: Id? = none
+  for kind in kinds { last = add_place(edit diagram, kind, last) }
+  for at, place in diagram.places {
+    expect diagram.places[..at].all(
+      other => are_apart(other.at, place.at) and other.name != place.name
+    )
+  }
+}

@@ -1,0 +1,55 @@
+// Which place is being worked on, and the changes that can be made to the diagram.
+import unicode
+import widgets/toasts
+import ../rules/diagram { Id, Kind, Place, Refusal }
+import ../rules/drawing
+import ./saved
+
+pub table Panel | label: Str {
+  shutdown      | "Shutdown"
+  place         | "Places"
+}
+
+pub var panel = Panel.shutdown
+var selected_id: Id? = none
+
+pub live selected: Place? = if @selected_id is some(id) { saved.diagram.place(id) } else { none }
+
+pub fn open_panel(opened: Panel) { @panel = opened }
+
+pub fn select(id: Id?) {
+  @selected_id = id
+  if id is not none { @panel = :place }
+}
+
+pub fn add_place(kind: Kind) {
+  saved.change(plan => select(drawing.add_place(edit plan.diagram, kind, @selected_id)))
+}
+
+pub fn change_place(id: Id, make_change: fn(edit Place)) {
+  saved.change(plan => plan.diagram.change(id, make_change))
+}
+
+pub fn remove_place(id: Id) {
+  toasts.show("Removed {saved.diagram.name(id)}. Undo brings it back.")
+  saved.change(plan => plan.remove_place(id))
+  select(none)
+}
+
+pub fn connect(from: Id, to: Id) {
+  saved.change(plan => plan.diagram.connect(from, to)) catch refusal {
+    toasts.show(explain(refusal), kind: :warning, duration: 8s)
+  }
+}
+
+pub fn disconnect(from: Id, to: Id) { saved.change(plan => plan.diagram.disconnect(from, to)) }
+
+fn explain(refusal: Refusal) -> Text {
+  match refusal {
+    :missing => "That place has been removed."
+    :uphill => "That would send water back to where it came from."
+    :wrong_kinds(:pond, _) => "A pond lets its water out through a station or a spillway."
+    :wrong_kinds(_, :tributary) => "Nothing flows into a tributary. Lead both to the same pond."
+    :wrong_kinds(_, to) => "A {unicode.lower(to.label)} is fed by a pond. For a weir with no storage, use a pond that holds 0 m³."
+  }
+}

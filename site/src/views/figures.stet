@@ -1,0 +1,105 @@
+// The fields for a pond's figures and a station's.
+import widgets/toasts
+import ../rules/diagram { Id }
+import ../rules/units { Volume, hourly, kilowatt_hours }
+import ../rules/works { Pond, Station }
+import ../state/editor
+import ./field { Field }
+import ./words
+
+pub view PondFigures(id: Id, pond: Pond) {
+  fn save(changed: Pond) {
+    editor.change_place(id, place => place.works = :pond(changed))
+  }
+
+  fn set_capacity(capacity: Volume) {
+    if capacity < pond.starting {
+      toasts.show("The starting storage was lowered to {words.water(capacity)}, to fit.")
+    }
+
+    save(Pond { ..pond, capacity, starting: min(pond.starting, capacity) })
+  }
+
+  fn set_starting(starting: Volume) {
+    if starting <= pond.capacity { return save(Pond { ..pond, starting }) }
+    toasts.show("The pond holds only {words.water(pond.capacity)}.", kind: :warning)
+  }
+
+  <Field label="Capacity" unit="m³">
+    <input
+      aria-label="Capacity"
+      inputmode="numeric"
+      value={pond.capacity}
+      on.change={set_capacity(value)}
+    />
+  </Field>
+  <Field label="Starting storage" unit="m³">
+    <input
+      aria-label="Starting storage"
+      inputmode="numeric"
+      value={pond.starting}
+      on.change={set_starting(value)}
+    />
+  </Field>
+  <Field
+    label="Reserved for the riverbed"
+    unit="m³/s"
+    hint="That’s {words.water(hourly(pond.reserve))} an hour, which is let out before any turbine is supplied."
+  >
+    <input
+      aria-label="Reserved for the riverbed"
+      inputmode="decimal"
+      value={pond.reserve}
+      on.change={save(Pond { ..pond, reserve: value })}
+    />
+  </Field>
+}
+
+pub view StationFigures(id: Id, station: Station) {
+  live full_power = words.power(kilowatt_hours(station.limit(0), station.yield.units))
+
+  fn save(changed: Station) {
+    editor.change_place(id, place => place.works = :station(changed))
+  }
+
+  <Field label="Turbines" unit="">
+    <input
+      aria-label="Turbines"
+      inputmode="numeric"
+      value={station.turbines}
+      on.change={save(Station { ..station, turbines: value })}
+    />
+  </Field>
+  <Field label="Limit of each" unit="m³/s">
+    <input
+      aria-label="Limit of each"
+      inputmode="decimal"
+      value={station.flow_each}
+      on.change={save(Station { ..station, flow_each: value })}
+    />
+  </Field>
+  <Field
+    label="Energy from the water"
+    unit="kWh per m³"
+    hint="At its limit, the station makes {@full_power}."
+  >
+    <input
+      aria-label="Energy from the water"
+      inputmode="decimal"
+      value={station.yield}
+      on.change={save(Station { ..station, yield: value })}
+    />
+  </Field>
+  <Field
+    label="Lowest selling price"
+    unit="Nu/kWh"
+    hint="Below this it lets the pond fill, and runs only to avoid spilling."
+  >
+    <input
+      aria-label="Lowest selling price"
+      inputmode="decimal"
+      value={station.lowest_price}
+      on.change={save(Station { ..station, lowest_price: value })}
+    />
+  </Field>
+}

@@ -1,0 +1,62 @@
+// The fields that say where a place's water goes.
+import ../rules/diagram { Id, Kind, Place }
+import ../state/editor
+import ../state/saved
+import ./field { Field }
+
+pub view Wiring(place: Place) {
+  match place.kind() {
+    :outlet => <p class="full muted">"Water that gets here has gone downstream."</p>
+    :pond => {
+      <Lead
+        label="Its station"
+        from={place.id}
+        to={saved.diagram.fed_by(place.id, :station)?.id}
+        kinds={[Kind.station]}
+      />
+      <Lead
+        label="Its spillway"
+        from={place.id}
+        to={saved.diagram.fed_by(place.id, :spillway)?.id}
+        kinds={[Kind.spillway]}
+      />
+    }
+    else => {
+      wire = saved.diagram.wire_from(place.id)
+      <Lead label="Flows to" from={place.id} to={wire?.to} kinds={[Kind.pond, Kind.outlet]}/>
+      if wire is some(it) {
+        <Field label="Travel time" unit="hours">
+          <input
+            aria-label="Travel time"
+            inputmode="numeric"
+            value={it.hours}
+            on.change={saved.change(plan => plan.diagram.set_travel(place.id, value))}
+          />
+        </Field>
+      }
+    }
+  }
+}
+
+// One of a place's ways out, which can be led to any place of these kinds that isn't above it.
+view Lead(label: Str, from: Id, to: Id?, kinds: [Kind]) {
+  live choices = saved.diagram.places.filter(
+    it => kinds.has(it.kind()) and saved.diagram.refusal(from, it.id) is none
+  )
+
+  fn lead_to(choice: Id?) {
+    if choice is some(id) {
+      editor.connect(from, id)
+    } else if to is some(id) {
+      editor.disconnect(from, id)
+    }
+  }
+
+  <label>
+    {label}
+    <select value={to} on.change={lead_to(value)}>
+      <option value="">"Not wired"</option>
+      for place in @choices { <option value="{place.id}">{place.name}</option> }
+    </select>
+  </label>
+}
