@@ -67,6 +67,7 @@ body { background: var(--paper) }
 .workspace h3 small { color: var(--muted-foreground); font-size: inherit; font-weight: 400 }
 
 .map-tools { display: flex; flex-wrap: wrap; align-items: center; gap: 0.1rem; padding: 0.3rem 0.5rem }
+.map-tools small { margin-inline-start: 0.75rem }
 .map-tools .end { display: flex; margin-inline-start: auto }
 
 .panel { display: grid; grid-template-columns: minmax(0, 1fr); gap: 0.75rem; padding: 0 }

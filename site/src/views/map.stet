@@ -1,23 +1,59 @@
 // The diagram, on a sheet that can be zoomed.
 import extra/zoomable { Zoomable }
 import ../rules/diagram { sheet_height, sheet_width }
+import ../state/dragging { Spot }
+import ../state/editor
 import ../state/replay
 import ../state/saved
 import ./marker { Marker }
-import ./reach { Reach }
+import ./reach { Reach, curve }
 
 pub view RiverMap() {
+  // The frame pans the sheet at any press that isn't on a place.
+  fn press(event: PointerEvent) {
+    if dragging.drag is none { return }
+    event.stop_propagation()
+    dragging.point_at(spot_of(event), event.id)
+  }
+
   <Zoomable label="Map of the river" most={4.0}>
-    <svg id="map" viewBox="0 0 {sheet_width} {sheet_height}" role="group" aria-label="Places">
+    <svg
+      id="map"
+      viewBox="0 0 {sheet_width} {sheet_height}"
+      role="group"
+      aria-label="Diagram"
+      on.pointerdown={press(event)}
+      on.pointermove={dragging.point_at(spot_of(event), event.id)}
+      on.pointerup={dragging.let_go(event.id)}
+      on.pointercancel={dragging.cancel()}
+    >
       <Valley/>
-      for wire in saved.diagram.wires key (wire.from, wire.to) {
-        from = saved.diagram.place(wire.from) else continue
-        to = saved.diagram.place(wire.to) else continue
-        <Reach wire={wire} from={from} to={to} greatest={replay.greatest_flow}/>
+      <Wires/>
+      for place in dragging.places { <Marker place={place}/> }
+      if dragging.places.is_empty() {
+        <text class="hint" x={sheet_width / 2} y={sheet_height / 2}>"Add a tributary, then a pond, and then the pond’s station and spillway."</text>
       }
-      for place in saved.diagram.places { <Marker place={place}/> }
     </svg>
   </Zoomable>
+}
+
+fn spot_of(event: PointerEvent) -> Spot {
+  scale = F64(sheet_width) / max(1.0, event.width)
+  Spot {
+    x: (event.x * scale).round().to_int_clamped(-sheet_width, 2 * sheet_width),
+    y: (event.y * scale).round().to_int_clamped(-sheet_height, 2 * sheet_height),
+  }
+}
+
+view Wires() {
+  for wire in saved.diagram.wires key (wire.from, wire.to) {
+    from = dragging.places.first_where(place => place.id == wire.from) else continue
+    to = dragging.places.first_where(place => place.id == wire.to) else continue
+    <Reach wire={wire} from={from} to={to} greatest={replay.greatest_flow} on.pointerdown={editor.select(wire.from)}/>
+  }
+  if dragging.drag is some(drag) and drag.held == :wire and saved.diagram.place(drag.id) is some(source) {
+    <path class="pulled" d={curve(source.at, drag.to.x, drag.to.y)}/>
+  }
 }
 
 // Ridges that fall away from the high north to the plains.

@@ -11,6 +11,7 @@ pub view MapTools() {
         <Icon name={icons.plus}/>{kind.label}
       </button>
     }
+    <small class="muted wide-only">"Drag from a dot to wire it."</small>
     <span class="end">
       <button
         class="icon ghost small"

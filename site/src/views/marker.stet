@@ -1,20 +1,88 @@
 // A place on the map, with its name and what it's doing this hour.
 import ../rules/diagram { Place }
+import ../rules/drawing { loose_ends, on_sheet }
 import ../rules/reading { Reading }
+import ../state/dragging
+import ../state/editor
 import ../state/replay
+import ../state/saved
 import ./glyphs { Glyph }
+import ./reach { port_offset }
 import ./words
 
-pub view Marker(place: Place, ...g) {
-  live reading = replay.reading_at(place)
+const nudge = 10
 
-  <g class="place" data-place="{place.id}" transform="translate({place.at.x} {place.at.y})" ...>
-    <Glyph place={place} reading={@reading}/>
-    <text class="name" y="44">{place.name}</text>
-    <text class="reading" class.spilling={@reading is :passing(_, 1..)} y="61">
-      {caption(@reading)}
-    </text>
+pub view Marker(place: Place) {
+  live reading = replay.reading_at(place)
+  live is_selected = editor.selected?.id == place.id
+  live is_loose = not loose_ends(saved.diagram, place).is_empty()
+  live is_target =
+    dragging.wire_source is some(from) and saved.diagram.refusal(from, place.id) is none
+
+  fn press(event: KeyEvent) {
+    match event.key {
+      "Enter" | " " => {}
+      "ArrowLeft" => move_by(-nudge, 0)
+      "ArrowRight" => move_by(nudge, 0)
+      "ArrowUp" => move_by(0, -nudge)
+      "ArrowDown" => move_by(0, nudge)
+      else => return
+    }
+
+    editor.select(place.id)
+    event.prevent_default()
+    event.stop_propagation()
+  }
+
+  fn move_by(across: Int, down: Int) {
+    editor.change_place(place.id, it => it.at = on_sheet(it.at.x + across, it.at.y + down))
+  }
+
+  <g
+    class="place"
+    class.target={@is_target}
+    data-place="{place.id}"
+    transform="translate({place.at.x} {place.at.y})"
+  >
+    // The empty handlers make each part follow the pointer, whose moves the map then hears.
+    <g
+      class="body"
+      role="button"
+      tabindex="0"
+      aria-label="{place.name}, {caption(@reading)}{if @is_loose { ", not fully wired" } else { "" }}"
+      aria-pressed={@is_selected}
+      on.pointerdown={dragging.grab(:place, place.id, event)}
+      on.pointermove={}
+      on.keydown={press(event)}
+    >
+      <rect class="halo" x="-58" y="-42" width="116" height="110" rx="12"/>
+      <Glyph place={place} reading={@reading}/>
+      <text class="name" y="44">{shortened(place.name)}</text>
+      <text class="reading" class.spilling={@reading is :passing(_, 1..)} y="61">
+        {caption(@reading)}
+      </text>
+      if @is_loose {
+        <g class="loose" transform="translate(-48 -32)">
+          <circle r="10"/><path d="M0 -5V1M0 5V5.1"/>
+        </g>
+      }
+    </g>
+    if place.kind() != :outlet {
+      <g
+        class="port"
+        transform="translate({port_offset + 2} 0)"
+        on.pointerdown={dragging.grab(:wire, place.id, event)}
+        on.pointermove={}
+      >
+        <circle class="grip" r="17"/>
+        <circle class="dot" r="6"/>
+      </g>
+    }
   </g>
+}
+
+fn shortened(name: Str) -> Text {
+  if name.char_count() <= 22 { name } else { "{name.first_bytes(20)}…" }
 }
 
 fn caption(reading: Reading) -> Text {

@@ -5,7 +5,7 @@ path { fill: none }
 .riverbed .water { stroke: var(--riverbed) }
 .riverbed .water.spill { stroke: var(--spill) }
 .current { stroke: var(--land); stroke-opacity: 0.75; stroke-width: 1.6; stroke-dasharray: 6 18; stroke-linecap: round }
-.touch { stroke: transparent; stroke-width: 20 }
+.touch { stroke: transparent; stroke-width: 20; cursor: pointer }
 
 .travel rect { fill: var(--sheet); stroke: var(--border) }
 .travel text { fill: var(--muted-foreground); font-size: 13px; text-anchor: middle }

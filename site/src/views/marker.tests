@@ -1,0 +1,74 @@
+import test_tabs { BrowserTab, css, wait }
+import ../helpers { open_plan, small_plan }
+
+with test_tabs
+
+const map = css("#map")
+
+fn drag(tab: BrowserTab, from: (F64, F64), to: (F64, F64)) {
+  tab.point_at(map, from.0, from.1)
+  tab.pointer_down()
+  tab.point_at(map, to.0, to.1)
+  tab.pointer_up()
+}
+
+fn position(tab: BrowserTab, id: Int) -> Text? {
+  tab.attribute(css("[data-place='{id}']"), "transform")
+}
+
+test "a place is dragged in one step, and stays on the sheet" {
+  tab = open_plan(small_plan())
+  drag(tab, (310.0, 310.0), (260.0, 110.0))
+  expect position(tab, 2) == "translate(250 100)" and tab.value("Name") == "Top Pond"
+  drag(tab, (250.0, 100.0), (2.0, 2.0))
+  expect position(tab, 2) == "translate(60 45)"
+  tab.click("Undo")
+  expect position(tab, 2) == "translate(250 100)"
+}
+
+test "a place follows the pointer when the map is zoomed in" {
+  tab = open_plan(small_plan())
+  tab.click("Zoom in")
+  wait(1s)
+  drag(tab, (700.0, 300.0), (640.0, 240.0))
+  expect position(tab, 5) == "translate(640 240)"
+}
+
+test "a click selects a place, and changes nothing" {
+  tab = open_plan(small_plan())
+  drag(tab, (500.0, 150.0), (502.0, 151.0))
+  expect tab.value("Name") == "Top Station" and tab.is_disabled("Undo")
+}
+
+test "a wire is pulled from a dot to another place" {
+  tab = open_plan(small_plan())
+  drag(tab, (148.0, 300.0), (700.0, 300.0))
+  expect tab.count(css("[data-wire='1-5']")) == 1 and tab.count(css("[data-wire='1-2']")) == 0
+  expect tab.texts(css(".verdict strong"))[0] == "Nu 0"
+}
+
+test "a wire that can't be made says why, and one that's dropped on nothing is forgotten" {
+  tab = open_plan(small_plan())
+  drag(tab, (948.0, 150.0), (300.0, 300.0))
+  expect tab.is_visible("That would send water back to where it came from.")
+  drag(tab, (148.0, 300.0), (500.0, 150.0))
+  expect tab.has_text(css(".toasts"), "A station is fed by a pond.")
+  drag(tab, (148.0, 300.0), (100.0, 60.0))
+  expect tab.is_disabled("Undo") and tab.count(css(".pulled")) == 0
+}
+
+test "a touch that's interrupted puts the place back" {
+  tab = open_plan(small_plan())
+  tab.finger_down(map, 300.0, 300.0)
+  tab.finger_move(map, 200.0, 100.0)
+  expect position(tab, 2) == "translate(200 100)"
+  tab.cancel_touch()
+  expect position(tab, 2) == "translate(300 300)" and tab.is_disabled("Undo")
+}
+
+test "the arrow keys move the place that has the focus" {
+  tab = open_plan(small_plan())
+  tab.press_in("Stream, 10.0 m³/s", "right")
+  tab.press("up")
+  expect position(tab, 1) == "translate(110 290)"
+}
