@@ -70,7 +70,9 @@ body { background: var(--paper) }
 .map-tools small { margin-inline-start: 0.75rem }
 .map-tools .end { display: flex; margin-inline-start: auto }
 
-.panel { display: grid; grid-template-columns: minmax(0, 1fr); gap: 0.75rem; padding: 0 }
+.panel { display: flex; flex-direction: column; gap: 0.75rem; margin: 0; padding: 0 }
+.panel > * { flex: none }
+.panel > .cells { flex: 0 1 auto; min-height: 8rem }
 .panel p { margin: 0; font-size: 0.875rem }
 .place-list { display: flex; flex-wrap: wrap; gap: 0.3rem }
 .place-list small { width: 100% }
@@ -83,8 +85,20 @@ body { background: var(--paper) }
 .fields .input:has(:invalid) { outline: 2px solid var(--destructive) }
 
 .ledger { font-variant-numeric: tabular-nums }
-.ledger .words { text-align: start }
+.ledger button { white-space: nowrap }
 .ledger tr:has([aria-pressed="true"]) { --row-background: color-mix(in srgb, var(--power) 14%, var(--sheet)) }
+
+/* A grid scrolls itself into view at a press, which would put another row under the pointer. */
+.cells:hover [role="grid"] { scroll-margin-block: -100vh }
+.cells :is(td, th) { position: relative; height: 1.65rem; padding: 0 0.5rem; font-size: 0.8125rem }
+.flow-bar { display: block; height: 0.55rem; border-radius: 2px; background: var(--water) }
+.price-bar { position: absolute; inset: 0.6rem auto 0.6rem 0.5rem; border-radius: 2px; background: var(--power) }
+
+/* Beside the map, the panel is as tall as the map, and scrolls. */
+@media screen and (min-width: 68.01rem) {
+  .workspace aside { min-height: 36rem; contain: size; grid-template-rows: auto minmax(0, 1fr); gap: 0; padding-bottom: 0 }
+  .panel { margin-inline: -1rem; padding: 0.75rem 1rem; overflow-y: auto }
+}
 
 @media (max-width: 68rem) {
   .workspace { grid-template-columns: minmax(0, 1fr) }

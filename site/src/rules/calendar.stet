@@ -21,8 +21,8 @@ pub fn Start.plus_hours(self, hours: Size) -> (time.Date, HourOfDay) {
   (day, since_midnight % 24)
 }
 
-// A number that puts earlier starts first.
-pub fn Start.order(self) -> Int { Int(@day.day_number()) * 24 + @hour }
+// Read in UTC, this gives the same day and hour.
+pub fn Start.moment(self) -> Moment { @day.start_of_day() + 1h * @hour }
 
 pub fn conditions(prices: Prices, start: Start, hours: Size) -> List<Conditions> {
   claim result.size == hours

@@ -94,5 +94,7 @@ pub fn loose_ends(diagram: Diagram, place: Place) -> List<LooseEnd> {
 
 // The place whose picture or labels are at this point. Where two overlap, it's the one on top.
 pub fn place_under(diagram: Diagram, x: Int, y: Int) -> Id? {
-  diagram.places.last_where(place => (place.at.x - x).abs() <= 58 and -42 <= y - place.at.y <= 66)?.id
+  diagram.places.last_where(
+    place => (place.at.x - x).abs() <= 58 and -42 <= y - place.at.y <= 66
+  )?.id
 }

@@ -37,5 +37,7 @@ pub fn rank(study: Study, starts: [Start]) -> List<Outcome> {
   claim is_permutation(result, starts.map(start => outcome(study, start)))
   claim every at in 1..result.size { result[at - 1].cost <= result[at].cost }
 
-  starts.map(start => outcome(study, start)).sorted_by(it => (it.cost.units, it.start.order()))
+  starts
+    .map(start => outcome(study, start))
+    .sorted_by(it => (it.cost.units, it.start.moment().ms()))
 }

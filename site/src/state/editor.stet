@@ -8,6 +8,7 @@ import ./saved
 pub table Panel | label: Str {
   shutdown      | "Shutdown"
   place         | "Places"
+  prices        | "Prices"
 }
 
 pub var panel = Panel.shutdown

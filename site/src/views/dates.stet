@@ -13,7 +13,7 @@ pub view Dates() {
     "Proposed dates" if results.ranked.size > 1 { <small>", cheapest first"</small> }
   </h3>
   <ol class="dates" tabindex="-1">
-    for at, outcome in results.ranked key outcome.start.order() {
+    for at, outcome in results.ranked key outcome.start.moment().ms() {
       <DateRow start={outcome.start}>
         <button
           class="plain"
@@ -32,7 +32,7 @@ pub view Dates() {
       </DateRow>
     }
     if results.study is none {
-      for start in saved.plan.starts key start.order() {
+      for start in saved.plan.starts key start.moment().ms() {
         <DateRow start={start}><span class="when">{words.start(start)}</span></DateRow>
       }
     }

@@ -31,7 +31,9 @@ pub view RiverMap() {
       <Wires/>
       for place in dragging.places { <Marker place={place}/> }
       if dragging.places.is_empty() {
-        <text class="hint" x={sheet_width / 2} y={sheet_height / 2}>"Add a tributary, then a pond, and then the pond’s station and spillway."</text>
+        <text class="hint" x={sheet_width / 2} y={sheet_height / 2}>
+          "Add a tributary, then a pond, and then the pond’s station and spillway."
+        </text>
       }
     </svg>
   </Zoomable>
@@ -49,9 +51,17 @@ view Wires() {
   for wire in saved.diagram.wires key (wire.from, wire.to) {
     from = dragging.places.first_where(place => place.id == wire.from) else continue
     to = dragging.places.first_where(place => place.id == wire.to) else continue
-    <Reach wire={wire} from={from} to={to} greatest={replay.greatest_flow} on.pointerdown={editor.select(wire.from)}/>
+    <Reach
+      wire={wire}
+      from={from}
+      to={to}
+      greatest={replay.greatest_flow}
+      on.pointerdown={editor.select(wire.from)}
+    />
   }
-  if dragging.drag is some(drag) and drag.held == :wire and saved.diagram.place(drag.id) is some(source) {
+  if dragging.drag is some(drag)
+      and drag.held == :wire
+      and saved.diagram.place(drag.id) is some(source) {
     <path class="pulled" d={curve(source.at, drag.to.x, drag.to.y)}/>
   }
 }

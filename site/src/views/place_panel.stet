@@ -5,6 +5,7 @@ import ../rules/drawing { LooseEnd, loose_ends }
 import ../state/editor
 import ../state/saved
 import ./figures { PondFigures, StationFigures }
+import ./flows { Flows }
 import ./wiring { Wiring }
 
 pub view PlacePanel() {
@@ -63,6 +64,7 @@ view Inspector(place: Place) {
   for end in loose_ends(saved.diagram, place) key end.name {
     <p class="alert warning loose-end">{advice(end)}</p>
   }
+  if place.works is :tributary(tributary) { <Flows id={place.id} tributary={tributary}/> }
 }
 
 fn advice(end: LooseEnd) -> Str {

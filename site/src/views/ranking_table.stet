@@ -9,7 +9,7 @@ import ./words
 
 data Row {
   rank: Int,
-  order: Int,
+  when: Moment,
   start: Text,
   normal: Money,
   shut: Money,
@@ -23,8 +23,8 @@ data Row {
 Row is fields.Fields
 
 const columns = [
-  column("rank", "Rank"),
-  column("order", "Turbines stop", cell_class: "words"),
+  column("rank", "Rank", width: 76),
+  column("when", "Turbines stop"),
   column("normal", "Earned without"),
   column("shut", "Earned with"),
   column("lost", "Earnings lost"),
@@ -37,7 +37,7 @@ const columns = [
 fn row(rank: Int, outcome: Outcome) -> Row {
   Row {
     rank,
-    order: outcome.start.order(),
+    when: outcome.start.moment(),
     start: words.start(outcome.start),
     normal: outcome.dams.sum(dam => dam.normal.earnings),
     shut: outcome.dams.sum(dam => dam.shut.earnings),
@@ -52,16 +52,16 @@ fn row(rank: Int, outcome: Outcome) -> Row {
 pub view RankingTable() {
   live rows = List.filled_by(results.ranked.size, at => row(at + 1, results.ranked[at]))
   live table =
-    data_table.table(@rows, it => "{it.order}", columns, default_sort: "rank", is_paged: false)
+    data_table.table(@rows, it => "{it.when}", columns, default_sort: "rank", is_paged: false)
 
   <data_table.Table table={@table} label="Dates compared" id="ranking" class="ledger">
     view cell(it, field) {
       match field {
         "rank" => "{it.rank}"
-        "order" => <button
+        "when" => <button
           class="link"
           aria-label="Show {it.start}"
-          aria-pressed={results.chosen?.start.order() == it.order}
+          aria-pressed={results.chosen?.start.moment() == it.when}
           on.click={results.pick(results.ranked[it.rank - 1].start)}
         >
           {it.start}

@@ -2,6 +2,7 @@
 import widgets/tabs
 import ../state/editor { Panel }
 import ./place_panel { PlacePanel }
+import ./prices_panel { PricesPanel }
 import ./shutdown_panel { ShutdownPanel }
 
 pub view SidePanel() {
@@ -19,6 +20,7 @@ pub view SidePanel() {
       match editor.panel {
         :shutdown => <ShutdownPanel/>
         :place => <PlacePanel/>
+        :prices => <PricesPanel/>
       }
     </tabs.Panel>
   </aside>

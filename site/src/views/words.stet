@@ -35,6 +35,13 @@ pub fn power(kilowatt_hours: Int) -> Text { "{(F64(kilowatt_hours) / 1000.0).to_
 
 pub fn date(day: time.Date) -> Text { zone.format("%a %-d %b %Y", day.start_of_day()) }
 
+const month_names: List<Text> = [
+  "January", "February", "March", "April", "May", "June", "July", "August", "September", "October",
+  "November", "December",
+]
+
+pub fn month(number: Int) -> Text { month_names[number - 1] }
+
 pub fn clock(hour: Int) -> Text { "{hour.zero_pad(2)}:00" }
 
 pub fn start(start: Start) -> Text { "{date(start.day)}, {clock(start.hour)}" }

@@ -1,0 +1,26 @@
+import test_tabs { css, in_row, role }
+import ../helpers { open_plan, small_plan }
+
+with test_tabs
+
+// In hours 0 and 1 the top station loses 32,400 kWh, and in hour 1 the low one loses 16,200.
+test "a pasted block of prices goes to the right hours and days, as one step" {
+  tab = open_plan(small_plan())
+  tab.click(role(:tab, "Prices"))
+  tab.click(in_row("00:00", css("td:nth-child(2)")))
+  tab.paste(css("#prices [role=grid]"), "3\t1\n2\t1.5")
+  tab.click(role(:tab, "Shutdown"))
+  expect tab.texts(css(".dates .cost"))[..2] == ["Nu 71,500", "Nu 126,800"]
+  tab.click("Undo")
+  expect tab.texts(css(".dates .cost"))[..2] == ["Nu 47,200", "Nu 94,400"]
+}
+
+test "a price below zero is turned down" {
+  tab = open_plan(small_plan())
+  tab.click(role(:tab, "Prices"))
+  tab.double_click(in_row("00:00", css("td:nth-child(2)")))
+  tab.type(css("#prices input"), "-1")
+  tab.press("enter")
+  expect tab.has_text(css("aside"), "Enter a price from Nu 0 to Nu 100.")
+    and tab.is_disabled("Undo")
+}
