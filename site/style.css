@@ -53,6 +53,7 @@ body { background: var(--paper) }
 .card { display: grid; grid-template-columns: minmax(0, 1fr); align-content: start; gap: 0.9rem; background: var(--sheet) }
 .card :is(h2, h3) { font-family: var(--font-heading) }
 .card h2 { font-size: 1.35rem }
+.card h3 { font-size: 1.1rem }
 .card hgroup p { max-width: 62rem; font-size: 0.875rem }
 
 .verdict p { margin: 0; font-family: var(--font-heading) }
@@ -63,7 +64,7 @@ body { background: var(--paper) }
 .workspace { display: grid; grid-template-columns: minmax(0, 1fr) 24rem; gap: 1rem }
 .workspace .river { gap: 0; padding: 0; overflow: hidden }
 .workspace aside { padding: 0.2rem 1rem 1rem }
-.workspace h3 { margin: 0; font-size: 1.05rem }
+.workspace h3 { margin: 0 }
 .workspace h3 small { color: var(--muted-foreground); font-size: inherit; font-weight: 400 }
 
 .map-tools { display: flex; flex-wrap: wrap; align-items: center; gap: 0.1rem; padding: 0.3rem 0.5rem }
@@ -85,6 +86,8 @@ body { background: var(--paper) }
 .fields .input:has(:invalid) { outline: 2px solid var(--destructive) }
 
 .ledger { font-variant-numeric: tabular-nums }
+.ledger .total { font-weight: 600 }
+.ledger tr:has(.total) { --row-background: var(--muted) }
 .ledger button { white-space: nowrap }
 .ledger tr:has([aria-pressed="true"]) { --row-background: color-mix(in srgb, var(--power) 14%, var(--sheet)) }
 

@@ -4,13 +4,12 @@ import widgets/toasts
 import widgets/tooltips
 import ./state/results
 import ./state/saved
-import ./views/ranking_table { RankingTable }
+import ./views/report { Report }
 import ./views/side_panel { SidePanel }
 import ./views/map_tools { MapTools }
 import ./views/verdict { Verdict }
 import ./views/map { RiverMap }
 import ./views/timeline { Timeline }
-import ./views/words
 
 view Page() {
   <div class="planner">
@@ -30,16 +29,8 @@ view Page() {
         </section>
         <SidePanel/>
       </div>
-      if results.study is some(study) and not results.ranked.is_empty() {
-        <section class="card" aria-labelledby="ranking-title">
-          <hgroup>
-            <h2 id="ranking-title">"The dates compared"</h2>
-            <p>
-              "Each starts with the same {words.water(study.network.starting_storage().sum())} in the ponds, and is followed for {study.hours.with_noun("hour", "hours")}, without the shutdown and with it. Its cost is the earnings lost, less what the extra leftover water is worth. Money is in ngultrum."
-            </p>
-          </hgroup>
-          <RankingTable/>
-        </section>
+      if results.study is some(study) and results.chosen is some(chosen) {
+        <Report study={study} chosen={chosen}/>
       }
     </main>
     <toasts.ToastList/>

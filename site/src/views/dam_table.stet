@@ -1,0 +1,75 @@
+// What the shutdown does to each dam, from the top of the river to the bottom.
+import fields
+import extra/data_table { column }
+import ../rules/network { Dam }
+import ../rules/ranking { Outcome }
+import ../rules/units { Money }
+import ../state/replay
+import ../state/saved
+import ./words
+
+data Row {
+  id: Int,
+  name: Text,
+  lost: Money,
+  worth: Money,
+  cost: Money,
+  spilled: Int,
+  starting: Int,
+  normal: Int,
+  shut: Int,
+}
+
+Row is fields.Fields
+
+const columns = [
+  column("name", "Dam"),
+  column("lost", "Earnings lost"),
+  column("worth", "Leftover’s worth"),
+  column("cost", "Cost"),
+  column("spilled", "Extra spill, m³"),
+  column("starting", "Starting storage, m³"),
+  column("normal", "Leftover without, m³"),
+  column("shut", "Leftover with, m³"),
+]
+
+// A dam goes by its station's name, if it has a station.
+pub fn dam_name(dam: Dam) -> Text {
+  saved.diagram.fed_by(dam.id, :station)?.name else saved.diagram.name(dam.id)
+}
+
+fn rows_of(outcome: Outcome) -> List<Row> {
+  List.filled_by(outcome.dams.size, at => {
+    (dam, effect) = (replay.network.dams[at], outcome.dams[at])
+    Row {
+      id: dam.id,
+      name: dam_name(dam),
+      lost: effect.lost(),
+      worth: effect.worth,
+      cost: effect.cost(),
+      spilled: effect.extra_spill(),
+      starting: dam.pond.starting,
+      normal: effect.normal.leftover,
+      shut: effect.shut.leftover,
+    }
+  })
+}
+
+pub view DamTable(outcome: Outcome) {
+  live table = data_table.table(rows_of(outcome), row => "{row.id}", columns, is_paged: false)
+
+  <data_table.Table table={@table} label="Dam by dam" id="dams" class="ledger">
+    view cell(row, field) {
+      match field {
+        "name" => "{row.name}"
+        "lost" => "{words.amount(row.lost)}"
+        "worth" => "{words.amount(row.worth)}"
+        "cost" => <strong>{words.amount(row.cost)}</strong>
+        "spilled" => "{words.change(row.spilled)}"
+        "starting" => "{words.whole(row.starting)}"
+        "normal" => "{words.whole(row.normal)}"
+        else => "{words.whole(row.shut)}"
+      }
+    }
+  </data_table.Table>
+}

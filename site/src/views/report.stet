@@ -1,0 +1,38 @@
+// The workings behind the verdict: all the dates side by side, and then the chosen one in full.
+import ../rules/ranking { Outcome }
+import ../rules/trial { Study }
+import ../state/saved
+import ./account_table { AccountTable }
+import ./dam_table { DamTable }
+import ./fate { FateBar }
+import ./ranking_table { RankingTable }
+import ./words
+
+pub view Report(study: Study, chosen: Outcome) {
+  <section class="card">
+    <hgroup>
+      <h2>"The dates compared"</h2>
+      <p>
+        "Each starts with the same {words.water(study.network.starting_storage().sum())} in the ponds, "
+        "and is followed for {study.hours.with_noun("hour", "hours")}, without the shutdown and with it. "
+        "Its cost is the earnings lost, less what the extra leftover water is worth. Money is in ngultrum."
+      </p>
+    </hgroup>
+    <RankingTable/>
+  </section>
+  <section class="card">
+    <h2>"Spilled or held, from {words.start(chosen.start)}"</h2>
+    <FateBar fate={chosen.fate} station={saved.diagram.name(saved.plan.shutdown.station else 0)}/>
+    <hgroup>
+      <h3>"Down the whole river"</h3>
+      <p>
+        "A dam’s leftover water is what’s in its pond at the end, or on the way there. Water that spills at two dams counts at both."
+      </p>
+    </hgroup>
+    <DamTable outcome={chosen}/>
+  </section>
+  <section class="card">
+    <h2>"The water account"</h2>
+    <AccountTable/>
+  </section>
+}

@@ -1,0 +1,64 @@
+import test_tabs { css }
+import ../helpers { open_plan, rows, small_plan }
+import ../rules/works { Pond }
+
+with test_tabs
+
+test "given a day, the held water is all sold" {
+  tab = open_plan(small_plan())
+  expect tab.texts(css(".missed strong")) == ["64,800 m³"]
+  expect tab.texts(css("#fate dt, #fate .figure")) == [
+    "Lost over the spillway",
+    "14,800 m³",
+    "Held, and sold later",
+    "50,000 m³",
+    "Still held at the end",
+    "0 m³",
+  ]
+  expect tab.attribute(css(".parts [data-part=spilled]"), "style") == "flex-grow: 228;"
+  expect rows(tab, "#dams") == [
+    "Top Station | 14,800.00 | 0.00 | 14,800.00 | +14,800 | 0 | 36,000 | 36,000",
+    "Low Station | 32,400.00 | 0.00 | 32,400.00 | +64,800 | 0 | 39,600 | 39,600",
+  ]
+}
+
+test "as the turbines come back, the held water is still in the pond, and the account balances" {
+  var plan = small_plan()
+  plan.shutdown.days_after = 0
+  tab = open_plan(plan)
+  tab.click("Look at Mon 1 Mar 2027, 00:00")
+  expect tab.is_visible("Spilled or held, from Mon 1 Mar 2027, 00:00")
+  expect tab.texts(css("#fate .figure")) == ["14,800 m³", "0 m³", "50,000 m³"]
+  expect rows(tab, "#dams") == [
+    "Top Station | 129,600.00 | 75,000.00 | 54,600.00 | +14,800 | 0 | 36,000 | 86,000",
+    "Low Station | 32,400.00 | −8,800.00 | 41,200.00 | 0 | 0 | 39,600 | 22,000",
+  ]
+  expect rows(tab, "#account") == [
+    "Stored at the start | 0 | 0 | 0",
+    "Traveling at the start | 75,600 | 75,600 | 0",
+    "Brought by tributaries | 72,000 | 72,000 | 0",
+    "Total to account for | 147,600 | 147,600 | 0",
+    "Stored at the end | 0 | 50,000 | +50,000",
+    "Traveling at the end | 75,600 | 58,000 | −17,600",
+    "Gone downstream | 72,000 | 39,600 | −32,400",
+    "Total accounted for | 147,600 | 147,600 | 0",
+  ]
+}
+
+// The riverbed is owed 3,600 m³ an hour more than the stream brings. The turbines would have taken
+// the 6,400 m³ that the first hour leaves, and it goes to the riverbed instead.
+test "water that a shutdown saves for the riverbed is neither spilled nor held" {
+  var plan = small_plan()
+  plan.diagram.change(2, it => it.works =
+    :pond(Pond { capacity: 50_000, starting: 10_000, reserve: 11 }))
+  tab = open_plan(plan)
+  expect tab.texts(css("#fate .figure")) == ["0 m³", "0 m³", "0 m³", "6,400 m³"]
+  expect rows(tab, "#account")[0] == "Stored at the start | 10,000 | 10,000 | 0"
+  expect rows(tab, "#dams")[0].ends_with("| 10,000 | 36,000 | 36,000")
+}
+
+test "a station that had no water anyway misses none" {
+  var plan = small_plan()
+  plan.diagram.change(2, it => it.works = :pond(Pond { capacity: 0, starting: 0, reserve: 99 }))
+  expect open_plan(plan).has_text(css(".missed"), "No water had to wait")
+}
