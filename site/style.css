@@ -85,6 +85,8 @@ body { background: var(--paper) }
 .fields .unit { color: var(--muted-foreground); font-size: 0.8125rem; font-weight: 400; white-space: nowrap }
 .fields .input:has(:invalid) { outline: 2px solid var(--destructive) }
 
+.pair { display: grid; grid-template-columns: minmax(0, 3fr) minmax(32rem, 2fr); gap: 1rem }
+
 .ledger { font-variant-numeric: tabular-nums }
 .ledger .total { font-weight: 600 }
 .ledger tr:has(.total) { --row-background: var(--muted) }
@@ -104,7 +106,7 @@ body { background: var(--paper) }
 }
 
 @media (max-width: 68rem) {
-  .workspace { grid-template-columns: minmax(0, 1fr) }
+  .workspace, .pair { grid-template-columns: minmax(0, 1fr) }
 }
 
 @media (max-width: 40rem) {

@@ -3,6 +3,7 @@ import ../rules/ranking { Outcome }
 import ../rules/trial { Study }
 import ../state/saved
 import ./account_table { AccountTable }
+import ./charts { Charts }
 import ./dam_table { DamTable }
 import ./fate { FateBar }
 import ./ranking_table { RankingTable }
@@ -31,8 +32,14 @@ pub view Report(study: Study, chosen: Outcome) {
     </hgroup>
     <DamTable outcome={chosen}/>
   </section>
-  <section class="card">
-    <h2>"The water account"</h2>
-    <AccountTable/>
-  </section>
+  <div class="pair">
+    <section class="card"><Charts/></section>
+    <section class="card">
+      <hgroup>
+        <h2>"The water account"</h2>
+        <p>"Every cubic meter is stored, traveling or gone downstream, without the shutdown and with it."</p>
+      </hgroup>
+      <AccountTable/>
+    </section>
+  </div>
 }
