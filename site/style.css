@@ -52,6 +52,7 @@ body { background: var(--paper) }
 
 .card { display: grid; grid-template-columns: minmax(0, 1fr); align-content: start; gap: 0.9rem; background: var(--sheet) }
 .card :is(h2, h3) { font-family: var(--font-heading) }
+.card > *, .card > header h2 { margin-block: 0 }
 .card h2 { font-size: 1.35rem }
 .card h3 { font-size: 1.1rem }
 .card hgroup p { max-width: 62rem; font-size: 0.875rem }

@@ -59,7 +59,7 @@ pub fn three_dams() -> Plan {
       turbines: 4,
       hours: 36,
       days_after: 2,
-      leftover_price: 2.5,
+      leftover_price: 4,
     },
     starts: [start(2, 16, 6), start(3, 13, 6), start(4, 17, 6), start(7, 13, 6), start(12, 11, 6)],
   }
@@ -70,13 +70,7 @@ pub fn blank() -> Plan {
   Plan {
     diagram: Diagram {},
     prices: Prices { weekday: weekday_prices, weekend: weekend_prices },
-    shutdown: Shutdown {
-      station: none,
-      turbines: 1,
-      hours: 24,
-      days_after: 2,
-      leftover_price: 2.5,
-    },
+    shutdown: Shutdown { station: none, turbines: 1, hours: 24, days_after: 2, leftover_price: 4 },
     starts: [],
   }
 }

@@ -16,7 +16,6 @@ pub data Outcome {
 }
 
 pub fn Effect.lost(self) -> Money { @normal.earnings - @shut.earnings }
-pub fn Effect.cost(self) -> Money { @lost() - @worth }
 pub fn Effect.extra_spill(self) -> Int { @shut.spilled - @normal.spilled }
 pub fn Effect.extra_leftover(self) -> Int { @shut.leftover - @normal.leftover }
 
@@ -29,7 +28,7 @@ pub fn outcome(study: Study, start: Start) -> Outcome {
     Effect { normal, shut, worth: study.worth(dam, shut.leftover - normal.leftover) }
   })
 
-  cost = dams.sum(dam => dam.cost())
+  cost = dams.sum(dam => dam.lost() - dam.worth)
   Outcome { start, dams, fate: trial.fate(study.outage), cost }
 }
 

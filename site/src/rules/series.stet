@@ -6,7 +6,11 @@ pub type Measure = earned | stored | spilled
 
 // With no `dam`, it's the whole river's.
 pub fn series(run: Run, measure: Measure, dam: Size?) -> List<Int> {
-  run.hours.map(dams => if dam is some(at) { figure(dams[at], measure) } else { dams.sum(it => figure(it, measure)) })
+  run.hours.map(dams => if dam is some(at) {
+    figure(dams[at], measure)
+  } else {
+    dams.sum(it => figure(it, measure))
+  })
 }
 
 fn figure(hour: DamHour, measure: Measure) -> Int {

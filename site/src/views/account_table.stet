@@ -48,7 +48,7 @@ pub view AccountTable() {
     shut: water_on(line, replay.trial.shut),
   })
 
-  live table = data_table.table(@rows, row => row.label, columns, is_paged: false)
+  live table = data_table.table(@rows, row => row.label, columns)
 
   <data_table.Table table={@table} label="Water account" cards={false} id="account" class="ledger">
     view cell(row, field) {

@@ -13,7 +13,6 @@ data Row {
   name: Text,
   lost: Money,
   worth: Money,
-  cost: Money,
   spilled: Int,
   starting: Int,
   normal: Int,
@@ -26,7 +25,6 @@ const columns = [
   column("name", "Dam"),
   column("lost", "Earnings lost"),
   column("worth", "Leftover’s worth"),
-  column("cost", "Cost"),
   column("spilled", "Extra spill, m³"),
   column("starting", "Starting storage, m³"),
   column("normal", "Leftover without, m³"),
@@ -46,7 +44,6 @@ fn rows_of(outcome: Outcome) -> List<Row> {
       name: dam_name(dam),
       lost: effect.lost(),
       worth: effect.worth,
-      cost: effect.cost(),
       spilled: effect.extra_spill(),
       starting: dam.pond.starting,
       normal: effect.normal.leftover,
@@ -56,7 +53,7 @@ fn rows_of(outcome: Outcome) -> List<Row> {
 }
 
 pub view DamTable(outcome: Outcome) {
-  live table = data_table.table(rows_of(outcome), row => "{row.id}", columns, is_paged: false)
+  live table = data_table.table(rows_of(outcome), row => "{row.id}", columns)
 
   <data_table.Table table={@table} label="Dam by dam" id="dams" class="ledger">
     view cell(row, field) {
@@ -64,7 +61,6 @@ pub view DamTable(outcome: Outcome) {
         "name" => "{row.name}"
         "lost" => "{words.amount(row.lost)}"
         "worth" => "{words.amount(row.worth)}"
-        "cost" => <strong>{words.amount(row.cost)}</strong>
         "spilled" => "{words.change(row.spilled)}"
         "starting" => "{words.whole(row.starting)}"
         "normal" => "{words.whole(row.normal)}"
@@ -72,4 +68,5 @@ pub view DamTable(outcome: Outcome) {
       }
     }
   </data_table.Table>
+  if @table.page_count > 1 { <data_table.Footer table={@table}/> }
 }

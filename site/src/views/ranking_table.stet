@@ -23,7 +23,7 @@ data Row {
 Row is fields.Fields
 
 const columns = [
-  column("rank", "Rank", width: 76),
+  column("rank", "Rank"),
   column("when", "Turbines stop"),
   column("normal", "Earned without"),
   column("shut", "Earned with"),
@@ -51,8 +51,7 @@ fn row(rank: Int, outcome: Outcome) -> Row {
 
 pub view RankingTable() {
   live rows = List.filled_by(results.ranked.size, at => row(at + 1, results.ranked[at]))
-  live table =
-    data_table.table(@rows, it => "{it.when}", columns, default_sort: "rank", is_paged: false)
+  live table = data_table.table(@rows, it => "{it.when}", columns, default_sort: "rank")
 
   <data_table.Table table={@table} label="Dates compared" id="ranking" class="ledger">
     view cell(it, field) {
@@ -76,4 +75,5 @@ pub view RankingTable() {
       }
     }
   </data_table.Table>
+  if @table.page_count > 1 { <data_table.Footer table={@table}/> }
 }

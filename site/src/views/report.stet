@@ -27,7 +27,9 @@ pub view Report(study: Study, chosen: Outcome) {
     <hgroup>
       <h3>"Down the whole river"</h3>
       <p>
-        "A dam’s leftover water is what’s in its pond at the end, or on the way there. Water that spills at two dams counts at both."
+        "A dam’s leftover water is what’s in its pond at the end, or on the way there. "
+        "Any extra is worth what it would earn at that station and at each one below. "
+        "Water that spills at two dams counts at both."
       </p>
     </hgroup>
     <DamTable outcome={chosen}/>
@@ -37,7 +39,9 @@ pub view Report(study: Study, chosen: Outcome) {
     <section class="card">
       <hgroup>
         <h2>"The water account"</h2>
-        <p>"Every cubic meter is stored, traveling or gone downstream, without the shutdown and with it."</p>
+        <p>
+          "Every cubic meter is stored, traveling or gone downstream, without the shutdown and with it."
+        </p>
       </hgroup>
       <AccountTable/>
     </section>

@@ -17,8 +17,8 @@ test "given a day, the held water is all sold" {
   ]
   expect tab.attribute(css(".parts [data-part=spilled]"), "style") == "flex-grow: 228;"
   expect rows(tab, "#dams") == [
-    "Top Station | 14,800.00 | 0.00 | 14,800.00 | +14,800 | 0 | 36,000 | 36,000",
-    "Low Station | 32,400.00 | 0.00 | 32,400.00 | +64,800 | 0 | 39,600 | 39,600",
+    "Top Station | 14,800.00 | 0.00 | +14,800 | 0 | 36,000 | 36,000",
+    "Low Station | 32,400.00 | 0.00 | +64,800 | 0 | 39,600 | 39,600",
   ]
 }
 
@@ -30,8 +30,8 @@ test "as the turbines come back, the held water is still in the pond, and the ac
   expect tab.is_visible("Spilled or held, from Mon 1 Mar 2027, 00:00")
   expect tab.texts(css("#fate .figure")) == ["14,800 m³", "0 m³", "50,000 m³"]
   expect rows(tab, "#dams") == [
-    "Top Station | 129,600.00 | 75,000.00 | 54,600.00 | +14,800 | 0 | 36,000 | 86,000",
-    "Low Station | 32,400.00 | −8,800.00 | 41,200.00 | 0 | 0 | 39,600 | 22,000",
+    "Top Station | 129,600.00 | 75,000.00 | +14,800 | 0 | 36,000 | 86,000",
+    "Low Station | 32,400.00 | −8,800.00 | 0 | 0 | 39,600 | 22,000",
   ]
   expect rows(tab, "#account") == [
     "Stored at the start | 0 | 0 | 0",
