@@ -21,3 +21,5 @@ pub fn propose(start: Start) -> Bool {
   pick(start)
   is_new
 }
+
+pub fn withdraw(start: Start) { saved.change(plan => plan.starts.retain(other => other != start)) }

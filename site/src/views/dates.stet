@@ -4,6 +4,7 @@ import time
 import ../rules/calendar { Day, HourOfDay, Start }
 import ../state/results
 import ../state/saved
+import ./finder { Finder }
 import ./words
 
 pub view Dates() {
@@ -46,7 +47,7 @@ view DateRow(start: Start, children: view()) {
     <button
       class="icon ghost small"
       aria-label="Remove {words.start(start)}"
-      on.click={saved.change(plan => plan.starts.retain(other => other != start))}
+      on.click={results.withdraw(start)}
     >
       <Icon name={icons.x}/>
     </button>
@@ -57,6 +58,7 @@ view NewDate() {
   var date: time.Date? = none
   var hour: HourOfDay = 6
   var problem = ""
+  var is_searching = false
 
   fn add() {
     entered = @date else {
@@ -84,4 +86,8 @@ view NewDate() {
     <button class="primary">"Add date"</button>
     if not @problem.is_empty() { <p class="danger" role="alert">{@problem}</p> }
   </form>
+  if results.study is some(study) {
+    <button on.click={@is_searching = true}><Icon name={icons.calendar_search}/>"Search the year for a cheaper date"</button>
+    if @is_searching { <Finder study={study} hour={edit @hour} on.close={@is_searching = false}/> }
+  }
 }

@@ -18,6 +18,9 @@ pub fn rough_money(money: Money) -> Text {
   "{sign}Nu {amount(Money.units((ngultrum + 5000) / 10_000))} million"
 }
 
+// For a small cell.
+pub fn short_money(money: Money) -> Text { rough_money(money).replace("Nu ", "").replace(" million", "M") }
+
 pub fn whole(number: Int) -> Text { "{minus(number)}{number.abs().with_commas()}" }
 
 // A difference, which shows its sign.

@@ -1,0 +1,99 @@
+// The shutdown priced on every day of the week, in each of the next twelve months.
+import fields
+import extra/data_table { column }
+import widgets/dialog
+import ../rules/calendar { HourOfDay, Start }
+import ../rules/ranking { outcome }
+import ../rules/survey { coming_year }
+import ../rules/trial { Study }
+import ../rules/units { Money }
+import ../state/replay
+import ../state/results
+import ../state/saved
+import ./words
+
+data Quote { start: Start, cost: Money }
+
+data Row { at: Int, month: Text }
+Row is fields.Fields
+
+const weekdays: List<Text> = ["Mon", "Tue", "Wed", "Thu", "Fri", "Sat", "Sun"]
+
+pub view Finder(study: Study, edit hour: HourOfDay, on.close) {
+  var months = List<List<Quote>>()
+
+  live costs = @months.flat_map(week => week.map(quote => quote.cost))
+  live least = @costs.min() else Money(0)
+  live most = @costs.max() else Money(0)
+  live rows = List.filled_by(@months.size, at => Row { at, month: month_of(@months[at]) })
+  live columns = [column("month", "Month", sortable: false)]
+    + weekdays.map(day => column(day, day, has_data: false))
+  live table = data_table.table(@rows, row => "{row.at}", @columns)
+
+  // A long shutdown takes a while to price, so the page is drawn after each month.
+  task price_year {
+    restart on study, @hour
+
+    @months = []
+    for week in coming_year(replay.today.day, @hour) {
+      @months.push(week.map(start => Quote { start, cost: outcome(study, start).cost }))
+      await next_draw()
+    }
+  }
+
+  <dialog.Dialog class="finder" aria-label="Search the year" on.close={on.close()}>
+    <h2>"Search the year"</h2>
+    <p class="muted">
+      "The shutdown’s cost in ngultrum on each day of the week, in the second week of each month. A star marks the cheapest. Press one to propose it."
+    </p>
+    <data_table.Table
+      table={@table}
+      label="Cost by month and day"
+      cards={false}
+      id="year"
+      empty="Working…"
+    >
+      view cell(row, field) {
+        if weekdays.find(field) is some(day) {
+          quote = @months.get(row.at)?.get(day) else return
+          <QuoteButton quote={quote} least={@least} most={@most}/>
+        } else {
+          "{row.month}"
+        }
+      }
+    </data_table.Table>
+    <footer>
+      <label>
+        "Turbines stop at"
+        <select value={edit @hour}>
+          for choice in 0..24 { <option value="{choice}">{words.clock(choice)}</option> }
+        </select>
+      </label>
+      <button class="primary" on.click={on.close()}>"Done"</button>
+    </footer>
+  </dialog.Dialog>
+}
+
+fn month_of(week: [Quote]) -> Text {
+  day = week.first()?.start.day else return ""
+  "{words.month(day.month)} {day.year}"
+}
+
+view QuoteButton(quote: Quote, least: Money, most: Money) {
+  live is_proposed = saved.plan.starts.has(quote.start)
+  live heat = 4 + (quote.cost - least).units / max(1, (most - least).units / 60)
+
+  <button
+    class="quote plain"
+    class.cheapest={quote.cost == least}
+    style.background-color="color-mix(in srgb, var(--spill) {min(@heat, 64)}%, transparent)"
+    aria-label="{words.start(quote.start)}: {words.rough_money(quote.cost)}"
+    aria-pressed={@is_proposed}
+    on.click={
+      if @is_proposed { results.withdraw(quote.start) } else { _ = results.propose(quote.start) }
+    }
+  >
+    <small>"{quote.start.day.day}"</small>
+    {words.short_money(quote.cost)}
+  </button>
+}
