@@ -48,6 +48,9 @@ body { background: var(--paper) }
   white-space: nowrap;
 }
 
+.top-bar > button { color: inherit }
+.top-bar > button:is(:hover, [aria-expanded="true"]) { background: #ffffff26 }
+.top-bar > button:focus-visible { outline-color: #fff }
 .top-bar h1 span { font-weight: 400; opacity: 0.85 }
 
 .card { display: grid; grid-template-columns: minmax(0, 1fr); align-content: start; gap: 0.9rem; background: var(--sheet) }

@@ -1,5 +1,5 @@
 // A planner that prices a turbine outage across a whole river.
-import icons { Icon }
+import widgets/dialog
 import widgets/toasts
 import widgets/tooltips
 import ./state/results
@@ -7,15 +7,14 @@ import ./state/saved
 import ./views/report { Report }
 import ./views/side_panel { SidePanel }
 import ./views/map_tools { MapTools }
+import ./views/top_bar { TopBar }
 import ./views/verdict { Verdict }
 import ./views/map { RiverMap }
 import ./views/timeline { Timeline }
 
 view Page() {
   <div class="planner">
-    <header class="top-bar">
-      <h1><Icon name={icons.waves}/>"River Cascade " <span>"Revenue Planner"</span></h1>
-    </header>
+    <TopBar/>
     <main>
       if saved.is_unreadable {
         <p class="alert warning" role="alert">
@@ -33,6 +32,7 @@ view Page() {
         <Report study={study} chosen={chosen}/>
       }
     </main>
+    <dialog.ConfirmDialog/>
     <toasts.ToastList/>
     <tooltips.Tooltips/>
   </div>

@@ -14,26 +14,30 @@ pub fn on_sheet(x: Int, y: Int) -> Point {
 // Adds a place with ordinary figures. If `after` could feed it, and feeds nothing of the sort yet,
 // the two are put side by side and wired.
 pub fn add_place(edit diagram: Diagram, kind: Kind, after: Id?) -> Id {
-  feeder =
-    diagram.places.first_where(place => place.id == after and has_room_for(diagram, place, kind))
+  if after is some(from)
+      and diagram.place(from) is some(feeder)
+      and has_room_for(diagram, feeder, kind) {
+    id = add_near(edit diagram, kind, beside(feeder.at, kind))
+    diagram.connect(from, id) catch _ { panic("a new place can't close a loop") }
+    return id
+  }
+
+  add_near(edit diagram, kind, on_sheet(0, 250))
+}
+
+fn add_near(edit diagram: Diagram, kind: Kind, wanted: Point) -> Id {
+  diagram.add(new_name(diagram, kind), free_spot(diagram, wanted), ordinary(kind))
+}
+
+// A pond's station goes above its spillway.
+fn beside(feeder: Point, kind: Kind) -> Point {
   drop = match kind {
     :station => -100
     :spillway => 100
     else => 0
   }
 
-  wanted = if feeder is some(it) {
-    on_sheet(it.at.x + 160, it.at.y + drop)
-  } else {
-    on_sheet(0, 250)
-  }
-
-  id = diagram.add(new_name(diagram, kind), free_spot(diagram, wanted), ordinary(kind))
-  if feeder is some(it) {
-    diagram.connect(it.id, id) catch _ { panic("a new place can't close a loop") }
-  }
-
-  id
+  on_sheet(feeder.x + 160, feeder.y + drop)
 }
 
 fn has_room_for(diagram: Diagram, place: Place, kind: Kind) -> Bool {

@@ -19,6 +19,22 @@ pub fn Effect.lost(self) -> Money { @normal.earnings - @shut.earnings }
 pub fn Effect.extra_spill(self) -> Int { @shut.spilled - @normal.spilled }
 pub fn Effect.extra_leftover(self) -> Int { @shut.leftover - @normal.leftover }
 
+pub fn Outcome.whole_river(self) -> Effect {
+  Effect {
+    normal: added_up(@dams.map(dam => dam.normal)),
+    shut: added_up(@dams.map(dam => dam.shut)),
+    worth: @dams.sum(dam => dam.worth),
+  }
+}
+
+fn added_up(dams: [Totals]) -> Totals {
+  Totals {
+    earnings: dams.sum(dam => dam.earnings),
+    spilled: dams.sum(dam => dam.spilled),
+    leftover: dams.sum(dam => dam.leftover),
+  }
+}
+
 pub fn outcome(study: Study, start: Start) -> Outcome {
   claim result.start == start and result.dams.size == study.network.dams.size
 

@@ -1,6 +1,6 @@
 // A place that's being moved, or a wire that's being pulled out of one. The plan doesn't change
 // until it's let go, so an interrupted drag leaves nothing behind.
-import ../rules/diagram { Id, Place }
+import ../rules/diagram { Id, Place, Point }
 import ../rules/drawing { on_sheet, place_under }
 import ./editor
 import ./saved
@@ -19,19 +19,19 @@ const slack = 5
 pub var drag: Drag? = none
 
 // The places, with any that's being moved drawn where it has got to.
-pub live places = saved.diagram.places.map(place => moved(place, @drag))
+pub live places = saved.diagram.places.map(place => Place { ..place, at: position(place, @drag) })
 
 pub live wire_source: Id? = if @drag is some(it) and it.held == :wire { it.id } else { none }
 
-fn moved(place: Place, current: Drag?) -> Place {
+fn position(place: Place, current: Drag?) -> Point {
   if current is some(it) and it.held == :place and it.id == place.id and it.from is some(from) {
     (across, down) = (it.to.x - from.x, it.to.y - from.y)
     if across.abs() + down.abs() >= slack {
-      return Place { ..place, at: on_sheet(place.at.x + across, place.at.y + down) }
+      return on_sheet(place.at.x + across, place.at.y + down)
     }
   }
 
-  place
+  place.at
 }
 
 pub fn grab(held: Held, id: Id, event: PointerEvent) {
@@ -52,7 +52,7 @@ pub fn let_go(pointer: Int) {
   if ended.pointer != pointer { return }
   @drag = none
   match ended.held {
-    :place => editor.change_place(ended.id, place => place = moved(place, ended))
+    :place => editor.change_place(ended.id, place => place.at = position(place, ended))
     :wire => {
       target = place_under(saved.diagram, ended.to.x, ended.to.y) else return
       if target != ended.id { editor.connect(ended.id, target) }

@@ -11,7 +11,8 @@ import ./saved
 
 const preview_hours = 48
 
-pub var today = Start { day: time.date(Clock.now() + 6h), hour: 0 }  // Bhutan is 6 hours ahead of UTC.
+// Bhutan is 6 hours ahead of UTC.
+pub var today = Start { day: time.date(Clock.now() + 6h), hour: 0 }
 var picked_hour: Size? = none
 pub var shows_shutdown = true
 pub var is_playing = false

@@ -22,4 +22,6 @@ pub fn propose(start: Start) -> Bool {
   is_new
 }
 
-pub fn withdraw(start: Start) { saved.change(plan => plan.starts.retain(other => other != start)) }
+pub fn withdraw(start: Start) {
+  saved.change(plan => plan.starts.retain(other => other != start))
+}

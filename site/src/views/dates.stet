@@ -87,7 +87,11 @@ view NewDate() {
     if not @problem.is_empty() { <p class="danger" role="alert">{@problem}</p> }
   </form>
   if results.study is some(study) {
-    <button on.click={@is_searching = true}><Icon name={icons.calendar_search}/>"Search the year for a cheaper date"</button>
-    if @is_searching { <Finder study={study} hour={edit @hour} on.close={@is_searching = false}/> }
+    <button on.click={@is_searching = true}>
+      <Icon name={icons.calendar_search}/>"Search the year for a cheaper date"
+    </button>
+    if @is_searching {
+      <Finder study={study} hour={edit @hour} on.close={@is_searching = false}/>
+    }
   }
 }

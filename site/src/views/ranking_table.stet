@@ -35,17 +35,18 @@ const columns = [
 ]
 
 fn row(rank: Int, outcome: Outcome) -> Row {
+  river = outcome.whole_river()
   Row {
     rank,
     when: outcome.start.moment(),
     start: words.start(outcome.start),
-    normal: outcome.dams.sum(dam => dam.normal.earnings),
-    shut: outcome.dams.sum(dam => dam.shut.earnings),
-    lost: outcome.dams.sum(dam => dam.lost()),
-    worth: outcome.dams.sum(dam => dam.worth),
+    normal: river.normal.earnings,
+    shut: river.shut.earnings,
+    lost: river.lost(),
+    worth: river.worth,
     cost: outcome.cost,
-    spilled: outcome.dams.sum(dam => dam.extra_spill()),
-    leftover: outcome.dams.sum(dam => dam.extra_leftover()),
+    spilled: river.extra_spill(),
+    leftover: river.extra_leftover(),
   }
 }
 

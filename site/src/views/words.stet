@@ -19,7 +19,9 @@ pub fn rough_money(money: Money) -> Text {
 }
 
 // For a small cell.
-pub fn short_money(money: Money) -> Text { rough_money(money).replace("Nu ", "").replace(" million", "M") }
+pub fn short_money(money: Money) -> Text {
+  rough_money(money).replace("Nu ", "").replace(" million", "M")
+}
 
 pub fn whole(number: Int) -> Text { "{minus(number)}{number.abs().with_commas()}" }
 

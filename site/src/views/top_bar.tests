@@ -1,0 +1,72 @@
+import json
+import test_tabs { BrowserTab, css, open_tab }
+import ../helpers { open_plan, small_plan }
+
+with test_tabs
+
+fn saved_text(tab: BrowserTab, choice: Str) -> Text {
+  tab.click("Save")
+  tab.click(choice)
+  (tab.downloads().last() else panic("a file was saved")).text()
+}
+
+fn open_text(tab: BrowserTab, text: Str) {
+  tab.add_file("plan.json", "application/json", text.bytes)
+  tab.type(css("input[type=file]"), "plan.json")
+}
+
+test "a plan that's saved to a file opens in another browser" {
+  text = saved_text(open_plan(small_plan()), "The plan, to open later")
+  other = open_tab("/", browser: "other")
+  open_text(other, text)
+  other.click("Replace the plan")
+  expect other.texts(css(".dates .cost")) == ["Nu 47,200", "Nu 94,400", "Nu 194,000"]
+}
+
+test "a file that isn't a sound plan changes nothing" {
+  tab = open_plan(small_plan())
+  open_text(tab, json.encode(small_plan()).replace(`"starting":0`, `"starting":99999`))
+  expect tab.has_text(css(".toasts"), "isn’t a plan") and tab.is_disabled("Undo")
+}
+
+test "the results are exported as they're shown" {
+  tab = open_plan(small_plan())
+  dates = saved_text(tab, "The ranked dates, as CSV").replace("\"", "").lines()
+  expect dates.size == 4
+    and dates[3] == "3,2027-07-01 00:00,3182400.00,2988400.00,0.00,194000.00,107600,0"
+
+  tab.click("Look at Mon 1 Mar 2027, 00:00")
+  hours = saved_text(tab, "This date hour by hour, as CSV").replace("\"", "").lines()
+  expect hours.size == 1 + 2 * 26 * 2
+  expect hours[1] == "without,2027-03-01 00:00,Top Pond,36000,3600,32400,0,0,32400,2.00,64800.00"
+  expect hours[55] == "with,2027-03-01 01:00,Top Pond,36000,3600,0,14800,50000,0,2.00,0.00"
+}
+
+test "a plan is replaced only once that's confirmed, and Undo brings it back" {
+  tab = open_plan(small_plan())
+  for (answer, places) in [("Cancel", 6), ("Replace the plan", 14)] {
+    tab.click("New")
+    tab.click("The example")
+    tab.click(answer)
+    expect tab.count(css(".place")) == places
+  }
+
+  tab.click("Undo")
+  expect tab.count(css(".place")) == 6
+}
+
+// July brings 110 m³/s, so the turbines would run flat out, and the pond is full either way. That's
+// 20 m³/s for 24 hours at 0.8 kWh, sold at a weekday's prices, which add up to Nu 90.60.
+test "a river is built from an empty sheet, and priced" {
+  tab = open_tab("/")
+  tab.click("New")
+  tab.click("An empty river")
+  tab.click("Replace the plan")
+  expect tab.is_visible("Draw a tributary, a pond and a station, and wire them together.")
+  for kind in ["tributary", "pond", "station"] { tab.click("Add {kind}") }
+  tab.click("Shutdown")
+  tab.type("Station to shut down", "Station 1")
+  tab.type("Day the turbines stop", "2027-07-06")
+  tab.click("Add date")
+  expect tab.texts(css(".verdict strong")) == ["Nu 5.22 million", "Tue 6 Jul 2027, 06:00"]
+}
