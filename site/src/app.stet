@@ -2,6 +2,7 @@
 import widgets/dialog
 import widgets/toasts
 import widgets/tooltips
+import ./state/commands
 import ./state/results
 import ./state/saved
 import ./views/report { Report }
@@ -13,7 +14,7 @@ import ./views/map { RiverMap }
 import ./views/timeline { Timeline }
 
 view Page() {
-  <div class="planner">
+  <div class="planner" on.keydown={commands.press(event)}>
     <TopBar/>
     <main>
       if saved.is_unreadable {

@@ -45,3 +45,25 @@ test "a damaged save gives the example, and says so" {
   tab.reload()
   expect tab.has_text(css("[role=alert]"), "couldn’t be read") and rows(tab, "#ranking").size == 5
 }
+
+test "the help opens and closes" {
+  tab = open_tab("/")
+  tab.click("Help")
+  expect tab.is_visible("Each hour, at each pond")
+  tab.press("escape")
+  expect not tab.is_visible("Each hour, at each pond")
+}
+
+test "the page fits a phone" {
+  tab = open_tab("/")
+  tab.resize(390, 800)
+  for panel in ["Shutdown", "Places", "Prices"] {
+    tab.click(panel)
+    expect not tab.overflows_horizontally(css("html"))
+  }
+}
+
+test "no run of random steps breaks the page" {
+  set_time_limit(120s)
+  open_plan(small_plan()).run_random_steps(80)
+}

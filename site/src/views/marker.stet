@@ -21,7 +21,8 @@ pub view Marker(place: Place) {
 
   fn press(event: KeyEvent) {
     match event.key {
-      "Enter" | " " => {}
+      "Enter" | " " => editor.select(place.id)
+      "Delete" | "Backspace" => editor.remove_place(place.id)
       "ArrowLeft" => move_by(-nudge, 0)
       "ArrowRight" => move_by(nudge, 0)
       "ArrowUp" => move_by(0, -nudge)
@@ -29,12 +30,12 @@ pub view Marker(place: Place) {
       else => return
     }
 
-    editor.select(place.id)
     event.prevent_default()
     event.stop_propagation()
   }
 
   fn move_by(across: Int, down: Int) {
+    editor.select(place.id)
     editor.change_place(place.id, it => it.at = on_sheet(it.at.x + across, it.at.y + down))
   }
 

@@ -72,3 +72,33 @@ test "the arrow keys move the place that has the focus" {
   tab.press("up")
   expect position(tab, 1) == "translate(110 290)"
 }
+
+test "Delete removes a place, and the keys undo and redo that" {
+  tab = open_plan(small_plan())
+  tab.click("Stream, 10.0 m³/s")
+  tab.press("delete")
+  expect tab.count(css(".place")) == 5
+  tab.press("ctrl+z")
+  expect tab.count(css(".place")) == 6 and tab.count(css("[data-wire='1-2']")) == 1
+  tab.press("ctrl+shift+z")
+  expect tab.count(css(".place")) == 5
+}
+
+test "Escape gives up a drag" {
+  tab = open_plan(small_plan())
+  tab.point_at(map, 148.0, 300.0)
+  tab.pointer_down()
+  tab.point_at(map, 700.0, 300.0)
+  expect tab.texts(css(".target .name")) == ["Top Pond", "Weir"]
+  tab.press("escape")
+  tab.pointer_up()
+  expect tab.is_disabled("Undo") and tab.count(css(".target")) == 0
+}
+
+test "a figure that's half typed goes to its own place when another is pressed" {
+  tab = open_plan(small_plan())
+  tab.click(css("[data-place='2'] .body"))
+  tab.type("Capacity", "70000")
+  tab.click(css("[data-place='5'] .body"))
+  expect tab.value("Capacity") == "0" and tab.texts(css("#map .reading"))[1] == "64,800 m³"
+}

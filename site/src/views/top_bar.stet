@@ -5,8 +5,10 @@ import widgets/menus { Menu, MenuItem }
 import ../rules/example
 import ../state/documents
 import ../state/results
+import ./help { Help }
 
 pub view TopBar() {
+  var shows_help = false
   live has_no_results = results.chosen is none
 
   <header class="top-bar">
@@ -43,5 +45,9 @@ pub view TopBar() {
         "This date hour by hour, as CSV"
       </MenuItem>
     </Menu>
+    <button class="ghost" aria-label="Help" on.click={@shows_help = true}>
+      <Icon name={icons.circle_help}/><span class="wide-only">"Help"</span>
+    </button>
   </header>
+  if @shows_help { <Help on.close={@shows_help = false}/> }
 }

@@ -1,0 +1,39 @@
+// How to use the page, and how it gets its figures.
+import widgets/dialog
+import widgets/shortcuts
+import ../state/commands
+
+pub view Help(on.close) {
+  <dialog.Dialog class="help" aria-label="How it works" on.close={on.close()}>
+    <h2 tabindex="-1" autofocus>"How it works"</h2>
+    <h3>"Drawing the river"</h3>
+    <p>
+      "Add places with the buttons above the map, and press one to enter its figures. "
+      "To wire two, drag from the dot on the first to the second. "
+      "A tributary flows to a pond, and a pond has one station and one spillway. "
+      "Those flow on to another pond, or to an outlet."
+    </p>
+    <h3>"Each hour, at each pond"</h3>
+    <ol>
+      <li>"The riverbed gets its reserve, or all there is if that’s less."</li>
+      <li>
+        "The working turbines take what they can. Below their lowest selling price, they take only what the pond has no room for."
+      </li>
+      <li>"The pond keeps what fits."</li>
+      <li>"The rest is lost over the spillway."</li>
+    </ol>
+    <h3>"Pricing a date"</h3>
+    <p>
+      "The river is run twice from the hour that the turbines stop, once without the shutdown and once with it. "
+      "Every run begins with each pond at its starting storage, and with the month’s steady flow already traveling. "
+      "Water that’s only been held can still be sold, so the worth of any extra leftover comes off the earnings lost. "
+      "To rank by earnings alone, have leftover water sell at Nu 0."
+    </p>
+    <h3>"Keys"</h3>
+    <p>
+      "On the map, Tab goes from place to place, Enter selects one, the arrows move it, and Delete removes it."
+    </p>
+    <shortcuts.Sheet commands={commands.all}/>
+    <footer><button class="primary" on.click={on.close()}>"Close"</button></footer>
+  </dialog.Dialog>
+}
