@@ -4,9 +4,9 @@
 
 :root {
   --font-heading: "Iowan Old Style", "Palatino Linotype", Palatino, Georgia, serif;
-  --paper: light-dark(#f6f3ec, #14181b);
+  --paper: light-dark(#f6f3ec, #100f0d);
   --land: light-dark(#e6efeb, #1e292b);
-  --sheet: light-dark(#fff, #1c2226);
+  --sheet: var(--card);
 
   /* Each kind of water has one color, on the map and in every chart. */
   --water: light-dark(#2585b5, #58b3e0);
@@ -62,14 +62,14 @@ body { background: var(--paper) }
 
 .verdict p { margin: 0; font-family: var(--font-heading) }
 .verdict .question { color: var(--muted-foreground); font-size: 1.05rem }
+.verdict strong:last-of-type { margin-inline-end: 0.5rem }
 .verdict .answer { font-size: 1.6rem; line-height: 1.25 }
-.verdict small { color: var(--muted-foreground); font: 0.875rem var(--font-sans); margin-inline-start: 0.5rem }
+.verdict small { display: inline-block; color: var(--muted-foreground); font: 0.875rem var(--font-sans) }
 
 .workspace { display: grid; grid-template-columns: minmax(0, 1fr) 24rem; gap: 1rem }
 .workspace .river { gap: 0; padding: 0; overflow: hidden }
 .workspace aside { padding: 0.2rem 1rem 1rem }
 .workspace h3 { margin: 0 }
-.workspace h3 small { color: var(--muted-foreground); font-size: inherit; font-weight: 400 }
 
 .map-tools { display: flex; flex-wrap: wrap; align-items: center; gap: 0.1rem; padding: 0.3rem 0.5rem }
 .map-tools small { margin-inline-start: 0.75rem }
@@ -117,4 +117,6 @@ body { background: var(--paper) }
   .planner > main { padding: 0.75rem 0.6rem 2rem }
   .top-bar { padding-inline: 0.6rem }
   .top-bar h1 span { display: none }
+  .verdict .answer { font-size: 1.3rem }
+  .map-tools button { gap: 0.15rem; padding-inline: 0.3rem }
 }

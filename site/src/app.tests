@@ -1,5 +1,5 @@
 import test_tabs { css, open_tab }
-import ./helpers { open_plan, rows, small_plan }
+import ./helpers { enter, open_plan, rows, small_plan }
 import ./rules/calendar { start_at }
 import ./rules/plan { Shutdown }
 
@@ -66,4 +66,12 @@ test "the page fits a phone" {
 test "no run of random steps breaks the page" {
   set_time_limit(120s)
   open_plan(small_plan()).run_random_steps(80)
+}
+
+test "the longest shutdown is priced and drawn" {
+  tab = open_plan(small_plan())
+  enter(tab, "Follow the water for", "30")
+  enter(tab, "Stopped for", "2160")
+  expect tab.has_text(css("#now"), "Hour 2160 of 2880")
+  expect tab.texts(css(".missed strong")) == ["69,984,000 m³"]
 }

@@ -191,3 +191,40 @@ test "a damaged plan isn't read" {
     is none
   expect read(each("", "[]", "\{}")) is none
 }
+
+test "the largest figures that can be entered are still priced exactly" {
+  var plan = sketched([], 0, 12)
+  pond = plan.diagram.sketch(:pond(Pond {
+    capacity: 10_000_000_000,
+    starting: 10_000_000_000,
+    reserve: 0,
+  }))
+
+  station = plan.diagram.sketch(:station(Station {
+    turbines: 12,
+    flow_each: 20_000,
+    yield: 10,
+    lowest_price: 0,
+  }))
+
+  plan.diagram.connect(pond, station)
+  for _ in 0..12 {
+    plan.diagram.lead(
+      plan.diagram.sketch(:tributary(Tributary { flows: List.filled(12, 20_000) })),
+      pond,
+      5,
+    )
+  }
+
+  plan.prices = Prices { weekday: List.filled(24, 100), weekend: List.filled(24, 100) }
+  plan.shutdown = Shutdown {
+    station,
+    turbines: 12,
+    hours: 2160,
+    days_after: 30,
+    leftover_price: 100,
+  }
+
+  found = outcome(plan.study() else panic("the station is fed"), start_at("2199-12-31", 23))
+  expect found.cost == Money(1000) * (12 * 20_000 * 3600 * 2160)
+}

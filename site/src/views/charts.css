@@ -19,6 +19,6 @@ path { vector-effect: non-scaling-stroke }
 .stoppage { fill: var(--stop); fill-opacity: 0.09 }
 .shut { fill: var(--series); fill-opacity: 0.6 }
 .normal { fill: none; stroke: var(--foreground); stroke-width: 1.3; stroke-dasharray: 4 2 }
-.cursor { stroke: var(--primary); stroke-width: 1.5 }
+.cursor { stroke: var(--primary-text); stroke-width: 1.5 }
 
 .axis { display: flex; flex-wrap: wrap; justify-content: space-between; gap: 0 1rem; margin: -0.5rem 0 0; color: var(--muted-foreground); font-size: 0.8125rem }

@@ -1,4 +1,4 @@
-h3 { margin-top: 0.3rem }
+.heading { display: flex; align-items: center; justify-content: space-between; margin-block: 0.2rem -0.3rem }
 
 .dates { display: grid; gap: 2px; margin: 0; padding: 0; list-style: none; outline: none }
 .dates li { display: flex; align-items: center; justify-content: space-between; gap: 0.15rem }

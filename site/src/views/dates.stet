@@ -8,11 +8,17 @@ import ./finder { Finder }
 import ./words
 
 pub view Dates() {
+  var hour: HourOfDay = 6
+  var is_searching = false
   live dearest = results.ranked.last()?.cost.units else 0
 
-  <h3>
-    "Proposed dates" if results.ranked.size > 1 { <small>", cheapest first"</small> }
-  </h3>
+  <div class="heading">
+    <h3>"Proposed dates"</h3>
+    <button class="small" disabled={results.study is none} on.click={@is_searching = true}>
+      <Icon name={icons.calendar_search}/>
+      "Search the year"
+    </button>
+  </div>
   <ol class="dates" tabindex="-1">
     for at, outcome in results.ranked key outcome.start.moment().ms() {
       <DateRow start={outcome.start}>
@@ -38,7 +44,10 @@ pub view Dates() {
       }
     }
   </ol>
-  <NewDate/>
+  <NewDate hour={edit @hour}/>
+  if @is_searching and results.study is some(study) {
+    <Finder study={study} hour={edit @hour} on.close={@is_searching = false}/>
+  }
 }
 
 view DateRow(start: Start, children: view()) {
@@ -54,11 +63,9 @@ view DateRow(start: Start, children: view()) {
   </li>
 }
 
-view NewDate() {
+view NewDate(edit hour: HourOfDay) {
   var date: time.Date? = none
-  var hour: HourOfDay = 6
   var problem = ""
-  var is_searching = false
 
   fn add() {
     entered = @date else {
@@ -86,12 +93,4 @@ view NewDate() {
     <button class="primary">"Add date"</button>
     if not @problem.is_empty() { <p class="danger" role="alert">{@problem}</p> }
   </form>
-  if results.study is some(study) {
-    <button on.click={@is_searching = true}>
-      <Icon name={icons.calendar_search}/>"Search the year for a cheaper date"
-    </button>
-    if @is_searching {
-      <Finder study={study} hour={edit @hour} on.close={@is_searching = false}/>
-    }
-  }
 }

@@ -4,7 +4,7 @@ import ../helpers { open_plan, small_plan }
 // The page's clock starts in March 2027.
 test "the year's dates are priced as proposed ones are, and a press proposes one" with test_tabs {
   tab = open_plan(small_plan())
-  tab.click("Search the year for a cheaper date")
+  tab.click("Search the year")
   tab.type("Turbines stop at", "00:00")
   expect becomes_true(5s, () => tab.count(css(".quote")) == 84)
   expect tab.is_visible("Mon 12 Apr 2027, 00:00: Nu 94,400")

@@ -11,6 +11,7 @@ import ./reach { port_offset }
 import ./words
 
 const nudge = 10
+const longest_label = 20
 
 pub view Marker(place: Place) {
   live reading = replay.reading_at(place)
@@ -83,7 +84,13 @@ pub view Marker(place: Place) {
 }
 
 fn shortened(name: Str) -> Text {
-  if name.char_count() <= 22 { name } else { "{name.first_bytes(20)}…" }
+  var kept = ""
+  for letter in name.chars {
+    if kept.char_count() == longest_label { return "{kept}…" }
+    kept.push_char(letter)
+  }
+
+  kept
 }
 
 fn caption(reading: Reading) -> Text {
@@ -97,3 +104,5 @@ fn caption(reading: Reading) -> Text {
     :passing(_, spilled) => "spilling {words.flow(spilled)}"
   }
 }
+
+expect shortened("Weir") == "Weir" and shortened("ཆ".repeat(21)) == "{"ཆ".repeat(20)}…"

@@ -12,3 +12,9 @@
 #balance [data-sign]::before { content: attr(data-sign); position: absolute; inset: auto auto 0 -0.3rem; color: var(--muted-foreground) }
 dt { color: var(--muted-foreground); font-size: 0.8125rem; font-weight: 400 }
 dd { margin: 0; font-weight: 600; font-variant-numeric: tabular-nums }
+
+@media (max-width: 40rem) {
+  #balance { display: grid }
+  #balance div { display: flex; justify-content: space-between; padding-inline-start: 1rem }
+  #balance [data-sign]::before { inset-inline-start: 0 }
+}
