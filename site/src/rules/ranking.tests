@@ -1,4 +1,6 @@
 import ./calendar { Prices, start_at }
+import ./network { Dam, Network }
+import ./river { Route }
 import ./run { Outage, two_dams }
 
 // The upper station stops for two hours of five. run.tests has the water hour by hour.
@@ -38,4 +40,17 @@ test "the cheapest date is first, and a tie goes to the earlier" {
   expect ranked.map(it => it.start) == [saturday, monday, tuesday]
   expect ranked.map(it => it.cost) == [33_000, 97_800, 97_800]
   expect rank(study(), []).is_empty()
+}
+
+test "leftover water is valued along the turbines' way down, and past a pond with no station" {
+  [top, bottom] = two_dams().dams[..] else panic("there are two dams")
+  (middle, last, away) =
+    (Route { to: 1, hours: 0 }, Route { to: 2, hours: 0 }, Route { to: 3, hours: 0 })
+  dams: List<Dam> = [
+    Dam { ..top, tailrace: middle, riverbed: away },
+    Dam { ..top, station: none, tailrace: away, riverbed: last },
+    Dam { ..bottom, tailrace: away, riverbed: away },
+  ]
+  three = Study { ..study(), network: Network { streams: [], dams } }
+  expect [three.worth(0, 1000), three.worth(1, 1000), three.worth(2, 1000)] == [1500, 500, 500]
 }

@@ -51,3 +51,11 @@ test "stopping more turbines than there are stops them all" {
   run = follow(two_dams(), five_hours, Outage { dam: 1, turbines: 9, hours: 1 })
   expect run.hours.map(dams => dams[1].share.turbines) == [0, 36_000, 36_000, 36_000, 36_000]
 }
+
+test "a station sells at its lowest price, and waits below it" {
+  var dams = two_dams().dams
+  dams[0].station = Station { turbines: 2, flow_each: 6, yield: 1, lowest_price: 2 }
+  prices = [Conditions { month: 1, price: 1.99 }, Conditions { month: 1, price: 2 }]
+  run = follow(Network { ..two_dams(), dams }, prices, no_outage)
+  expect run.hours.map(hour => hour[0].share.turbines) == [0, 43_200]
+}

@@ -28,6 +28,7 @@ test "pointing at a chart moves the map to that hour" {
   tab = open_plan(small_plan())
   tab.point_at(css("[data-measure=spilled] svg"), 3.5, 500.0)
   expect tab.value("Hour") == "3"
+  expect tab.attribute(css("[data-measure=spilled] .stoppage"), "width") == "2"
   expect tab.texts(css("[data-measure=spilled] .with")) == ["25,600 m³ with"]
 }
 

@@ -1,5 +1,6 @@
 import test_tabs { BrowserTab, css, wait }
 import ../helpers { open_plan, small_plan }
+import ../rules/diagram { Point }
 
 with test_tabs
 
@@ -69,4 +70,25 @@ test "the river runs even when there's no shutdown to price" {
   plan.shutdown.station = none
   tab = open_plan(plan)
   expect readings(tab)[2] == "32.4 MW" and not tab.is_visible("Without")
+}
+
+test "an outlet gets what left the station three hours ago, even from before the run" {
+  var plan = small_plan()
+  outlet = plan.diagram.add("Border", Point { x: 1100, y: 300 }, :outlet)
+  plan.diagram.connect(3, outlet)
+  plan.diagram.set_travel(3, 3)
+  tab = open_plan(plan)
+  for (hour, flow) in [("2", "9.0 m³/s"), ("3", "0.0 m³/s"), ("5", "12.0 m³/s")] {
+    tab.type("Hour", hour)
+    expect readings(tab)[6] == flow
+  }
+}
+
+// 32,400 m³ of 50,000 is 35 of the basin's depth of 54.
+test "a pond's level is drawn to scale, and a place that lacks a wire is marked" {
+  tab = open_plan(small_plan())
+  tab.type("Hour", "0")
+  expect tab.attribute(css("[data-place='2'] .level"), "points")
+    == "-39.7,-11.0 -28,24 32,24 32,-11.0"
+  expect tab.texts(css(".place:has(.loose) .name")) == ["Weir", "Low Station"]
 }

@@ -1,5 +1,5 @@
 import test_tabs { css, in_row, role }
-import ../helpers { open_plan, small_plan }
+import ../helpers { open_plan, rows, small_plan }
 
 with test_tabs
 
@@ -9,6 +9,8 @@ test "a pasted block of prices goes to the right hours and days, as one step" {
   tab.click(role(:tab, "Prices"))
   tab.click(in_row("00:00", css("td:nth-child(2)")))
   tab.paste(css("#prices [role=grid]"), "3\t1\n2\t1.5")
+  expect rows(tab, "#prices")[..3]
+    == ["00:00 | 3.00 | 1.00", "01:00 | 2.00 | 1.50", "02:00 | 2.00 | 1.00"]
   tab.click(role(:tab, "Shutdown"))
   expect tab.texts(css(".dates .cost"))[..2] == ["Nu 71,500", "Nu 126,800"]
   tab.click("Undo")

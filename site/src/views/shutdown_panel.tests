@@ -66,3 +66,12 @@ test "with no station or no dates, the page says what it needs" {
   tab.type("Station to shut down", "None chosen")
   expect tab.is_visible("Choose the station to shut down.")
 }
+
+// Saturday loses Nu 81,000, and leaves 66,200 kWh to sell later.
+test "a shutdown that saves water for a better price is called a gain" {
+  tab = open_plan(small_plan())
+  enter(tab, "Follow the water for", "0")
+  enter(tab, "Leftover water sells at", "10")
+  expect tab.has_text(css(".answer"), "gains Nu 581,000 if it starts on Sat 6 Mar 2027")
+  expect tab.texts(css(".dates .cost"))[..2] == ["−Nu 581,000", "−Nu 500,000"]
+}
