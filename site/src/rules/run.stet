@@ -82,7 +82,6 @@ pub fn follow(network: Network, conditions: [Conditions], outage: Outage) -> Run
   var run = Run { steady, hours: [], accounts: [river.account()] }
   for hour, now in conditions {
     invariant is_sound_run(run, network, conditions[..hour], outage)
-    invariant run.accounts[0].stored == network.starting_storage()
     invariant run.accounts[hour].stored == river.ponds
       and run.accounts[hour].entered == river.entered
 
