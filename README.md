@@ -45,8 +45,8 @@ The brief leaves these open, so they were decided here.
 
 **Proved,** for any network, prices and shutdown, in every run that finishes:
 
-- All water is stored, traveling or gone downstream, in whole cubic meters, at every hour. The only
-  new water is what the tributaries bring. (`river.stet`, `run.stet`)
+- All water is stored, traveling or gone downstream, in whole cubic meters, at every hour. Once a
+  run has begun, the only new water is what the tributaries bring. (`river.stet`, `run.stet`)
 - In every hour, each riverbed gets its whole reserve, or else all that its pond has. Until then, no
   turbine gets any. (`pond.stet`, `run.stet`)
 - No pond ends an hour above its capacity, and no station takes more than its limit. Water is spilled

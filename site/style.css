@@ -62,12 +62,12 @@ body { background: var(--paper) }
 
 .verdict p { margin: 0; font-family: var(--font-heading) }
 .verdict .question { color: var(--muted-foreground); font-size: 1.05rem }
-.verdict strong:last-of-type { margin-inline-end: 0.5rem }
+.verdict strong:last-of-type { margin-inline-end: 0.5rem; white-space: nowrap }
 .verdict .answer { font-size: 1.6rem; line-height: 1.25 }
 .verdict small { display: inline-block; color: var(--muted-foreground); font: 0.875rem var(--font-sans) }
 
 .workspace { display: grid; grid-template-columns: minmax(0, 1fr) 24rem; gap: 1rem }
-.workspace .river { gap: 0; padding: 0; overflow: hidden }
+.workspace .river { grid-template-rows: auto auto auto 1fr; gap: 0; padding: 0; overflow: hidden }
 .workspace aside { padding: 0.2rem 1rem 1rem }
 .workspace h3 { margin: 0 }
 
@@ -87,6 +87,8 @@ body { background: var(--paper) }
 .fields .full, .fields label:has(small) { grid-column: 1 / -1 }
 .fields input { min-width: 0 }
 .fields .unit { color: var(--muted-foreground); font-size: 0.8125rem; font-weight: 400; white-space: nowrap }
+.fields .rule { display: none; font-size: 0.8125rem; font-weight: 400 }
+.fields label:has(:invalid) .rule { display: block }
 .fields .input:has(:invalid) { outline: 2px solid var(--destructive) }
 
 .pair { display: grid; grid-template-columns: minmax(0, 3fr) minmax(32rem, 2fr); gap: 1rem }

@@ -5,7 +5,7 @@ import time
 import ./run { Conditions }
 import ./units { Price }
 
-pub type Day = time.Date where 2000 <= it.year <= 2199, "Choose a date from 2000 to 2199."
+pub type Day = time.Date where 2000 <= it.year <= 2199
 pub type HourOfDay = Int where 0 <= it <= 23
 
 // When the turbines stop.

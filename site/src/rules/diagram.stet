@@ -19,7 +19,7 @@ pub Works is Json { tag = :member("kind") }
 
 pub type Id = Int where 0 <= it <= 1_000_000_000
 
-pub type Name = Text where 1 <= it.size <= 120 and not it.is_blank(), "Enter a short name."
+pub type Name = Text where 1 <= it.size <= 120 and not it.is_blank()
 
 pub data Point is Json { x: Int, y: Int } where 0 <= x <= sheet_width and 0 <= y <= sheet_height
 

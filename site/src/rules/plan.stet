@@ -7,8 +7,8 @@ import ./run { Outage }
 import ./trial { Study }
 import ./units { Price, TurbineCount }
 
-pub type ShutdownHours = Int where 1 <= it <= 2160, "Enter whole hours, from 1 to 2,160 (90 days)."
-pub type DaysAfter = Int where 0 <= it <= 30, "Enter whole days, from 0 to 30."
+pub type ShutdownHours = Int where 1 <= it <= 2160
+pub type DaysAfter = Int where 0 <= it <= 30
 
 pub data Shutdown is Json {
   station: Id?,

@@ -5,13 +5,13 @@
 pub type Water = Int where it >= 0
 
 // What a pond can hold, in cubic meters.
-pub type Volume = Int where 0 <= it <= 10_000_000_000, "Enter whole m³, from 0 to 10 billion."
+pub type Volume = Int where 0 <= it <= 10_000_000_000
 
 // Cubic meters a second. With two places, an hour's flow is always a whole number of cubic meters.
 pub type Flow = Decimal(2) where 0 <= it <= 20_000, "Enter a flow from 0 to 20,000 m³/s."
 
 // The kilowatt-hours that a station makes from a cubic meter.
-pub type Yield = Decimal(3) where 0 <= it <= 10, "Enter from 0 to 10 kWh per m³."
+pub type Yield = Decimal(3) where 0 <= it <= 10
 
 // Ngultrum for a kilowatt-hour.
 pub type Price = Decimal(2) where 0 <= it <= 100, "Enter a price from Nu 0 to Nu 100."
@@ -19,8 +19,8 @@ pub type Price = Decimal(2) where 0 <= it <= 100, "Enter a price from Nu 0 to Nu
 // Ngultrum, to the chhertum.
 pub type Money = Decimal(2)
 
-pub type TravelHours = Int where 0 <= it <= 72, "Enter whole hours, from 0 to 72."
-pub type TurbineCount = Int where 1 <= it <= 12, "Enter from 1 to 12 turbines."
+pub type TravelHours = Int where 0 <= it <= 72
+pub type TurbineCount = Int where 1 <= it <= 12
 
 pub fn hourly(flow: Flow) -> Water {
   claim result * 100 == flow.units * 3600

@@ -25,7 +25,7 @@ pub view PondFigures(id: Id, pond: Pond) {
     toasts.show("The pond holds only {words.water(pond.capacity)}.", kind: :warning)
   }
 
-  <Field label="Capacity" unit="m³">
+  <Field label="Capacity" unit="m³" rule="Enter whole m³, up to 10 billion.">
     <input
       aria-label="Capacity"
       inputmode="numeric"
@@ -33,7 +33,7 @@ pub view PondFigures(id: Id, pond: Pond) {
       on.change={set_capacity(value)}
     />
   </Field>
-  <Field label="Starting storage" unit="m³">
+  <Field label="Starting storage" unit="m³" rule="Enter whole m³, up to 10 billion.">
     <input
       aria-label="Starting storage"
       inputmode="numeric"
@@ -44,6 +44,7 @@ pub view PondFigures(id: Id, pond: Pond) {
   <Field
     label="Reserved for the riverbed"
     unit="m³/s"
+    rule="Enter 0 to 20,000, to two places."
     hint="That’s {words.water(hourly(pond.reserve))} an hour, which is let out before any turbine is supplied."
   >
     <input
@@ -62,7 +63,7 @@ pub view StationFigures(id: Id, station: Station) {
     editor.change_place(id, place => place.works = :station(changed))
   }
 
-  <Field label="Turbines" unit="">
+  <Field label="Turbines" unit="" rule="Enter from 1 to 12.">
     <input
       aria-label="Turbines"
       inputmode="numeric"
@@ -70,7 +71,7 @@ pub view StationFigures(id: Id, station: Station) {
       on.change={save(Station { ..station, turbines: value })}
     />
   </Field>
-  <Field label="Limit of each" unit="m³/s">
+  <Field label="Limit of each" unit="m³/s" rule="Enter 0 to 20,000, to two places.">
     <input
       aria-label="Limit of each"
       inputmode="decimal"
@@ -81,6 +82,7 @@ pub view StationFigures(id: Id, station: Station) {
   <Field
     label="Energy from the water"
     unit="kWh per m³"
+    rule="Enter 0 to 10, to three places."
     hint="At its limit, the station makes {@full_power}."
   >
     <input
@@ -93,6 +95,7 @@ pub view StationFigures(id: Id, station: Station) {
   <Field
     label="Lowest selling price"
     unit="Nu/kWh"
+    rule="Enter Nu 0 to 100, to two places."
     hint="Below this it lets the pond fill, and runs only to avoid spilling."
   >
     <input

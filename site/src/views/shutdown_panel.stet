@@ -33,7 +33,7 @@ pub view ShutdownPanel() {
         for count in 1..=@turbines { <option value="{count}">"{count} of {@turbines}"</option> }
       </select>
     </label>
-    <Field label="Stopped for" unit="hours">
+    <Field label="Stopped for" unit="hours" rule="Enter whole hours, from 1 to 2,160.">
       <input
         aria-label="Stopped for"
         inputmode="numeric"
@@ -41,7 +41,7 @@ pub view ShutdownPanel() {
         on.change={change(it => it.hours = value)}
       />
     </Field>
-    <Field label="Follow the water for" unit="days more">
+    <Field label="Follow the water for" unit="days more" rule="Enter whole days, from 0 to 30.">
       <input
         aria-label="Follow the water for"
         inputmode="numeric"
@@ -49,7 +49,7 @@ pub view ShutdownPanel() {
         on.change={change(it => it.days_after = value)}
       />
     </Field>
-    <Field label="Leftover water sells at" unit="Nu/kWh">
+    <Field label="Leftover water sells at" unit="Nu/kWh" rule="Enter Nu 0 to 100, to two places.">
       <input
         aria-label="Leftover water sells at"
         inputmode="decimal"

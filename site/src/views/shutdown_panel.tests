@@ -33,10 +33,13 @@ test "each setting changes the cost" {
   expect tab.texts(css(".dates .cost")) == ["Nu 54,000", "Nu 108,000", "Nu 108,000"]
 }
 
-test "a length that makes no sense is turned down" {
+test "a length that makes no sense is turned down, with the reason" {
   tab = open_plan(small_plan())
+  rule = "Enter whole hours, from 1 to 2,160."
   for entry in ["0", "-3", "1.5", "soon", "99999", ""] {
+    expect not tab.is_visible(rule)
     enter(tab, "Stopped for", entry)
+    expect tab.is_visible(rule)
     tab.focus("Follow the water for")
     expect tab.texts(css(".dates .cost"))[0] == "Nu 47,200"
   }

@@ -7,7 +7,7 @@
 .track input { width: 100%; margin: 0 }
 .stoppage { height: 5px; border-radius: 3px; background: var(--stop) }
 
-#balance { display: flex; flex-wrap: wrap; gap: 0.3rem 0; margin: 0; padding: 0.5rem 1rem; border-top: 1px solid var(--border) }
+#balance { display: flex; flex-wrap: wrap; align-content: center; gap: 0.3rem 0; margin: 0; padding: 0.5rem 1rem; border-top: 1px solid var(--border) }
 #balance div { position: relative; flex: 1 1 8.5rem; text-align: center; line-height: 1.35 }
 #balance [data-sign]::before { content: attr(data-sign); position: absolute; inset: auto auto 0 -0.3rem; color: var(--muted-foreground) }
 dt { color: var(--muted-foreground); font-size: 0.8125rem; font-weight: 400 }

@@ -25,7 +25,7 @@ pub view Wiring(place: Place) {
       wire = saved.diagram.wire_from(place.id)
       <Lead label="Flows to" from={place.id} to={wire?.to} kinds={[Kind.pond, Kind.outlet]}/>
       if wire is some(it) {
-        <Field label="Travel time" unit="hours">
+        <Field label="Travel time" unit="hours" rule="Enter whole hours, from 0 to 72.">
           <input
             aria-label="Travel time"
             inputmode="numeric"
