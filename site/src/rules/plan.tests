@@ -1,188 +1,162 @@
-// Generated rivers are checked against a slow model, which reads the diagram itself. It has no
-// network and no water in transit: it asks each place what left it some hours ago.
-import time
+// Generated plans are checked against a slow model, from the diagram to the ranking.
 import ./calendar { start_at }
 import ./diagram { Point, Works }
-import ./ranking { outcome }
-import ./units { Flow, Money }
+import ./example { blank }
+import ./model { Model, Step }
+import ./ranking { outcome, rank }
+import ./sketches { sketched }
+import ./trial { Fate, Totals }
+import ./units { Money }
 import ./works { Pond, Station, Tributary }
 
-type Small = Int where 0 <= it <= 5
+fn studied(plan: Plan) -> Study { plan.study() else panic("a pond feeds the chosen station") }
 
-// A tributary and the dam that it feeds. The dam's two ways out each skip some of the dams below.
-data Sketch {
-  flow: Small,
-  capacity: Small,
-  starting: Small,
-  reserve: Small,
-  turbines: Small,
-  lowest_price: Small,
-  hours: (Small, Small, Small),
-  skips: (Bool, Bool),
+fn ids(plan: Plan, is_wanted: fn(Works) -> Bool) -> List<Int> {
+  plan.diagram.places.filter(place => is_wanted(place.works)).map(place => Int(place.id))
 }
 
-fn Diagram.sketch(edit self, works: Works) -> Id { @add("Place", Point { x: 0, y: 0 }, works) }
+test "every hour's water and earnings are what the slow model says" (seed: Int) {
+  plan = sketched(seed)
+  study = studied(plan)
+  ponds = study.network.dams.map(dam => dam.id)
+  expect ponds.sorted() == ids(plan, works => works is :pond(_)).sorted()
 
-fn Diagram.lead(edit self, from: Id, to: Id?, hours: Small) {
-  @connect(from, to else return)
-  @set_travel(from, hours)
-}
-
-// The dams are drawn from the bottom up, and `chosen` picks the station that is shut.
-fn sketched(sketches: [Sketch], chosen: Size, turbines: TurbineCount) -> Plan {
-  var diagram = Diagram {}, stations = List<Id>()
-  var below: List<Id> = [diagram.sketch(:outlet)]
-  for it in sketches {
-    capacity = it.capacity * 9001
-    starting = min(capacity, it.starting * 7001)
-    pond = diagram.sketch(:pond(Pond { capacity, starting, reserve: Flow.units(it.reserve * 37) }))
-    flows = List.filled_by(12, month => Flow.units(it.flow * (50 + 21 * month)))
-    diagram.lead(diagram.sketch(:tributary(Tributary { flows })), pond, it.hours.0)
-
-    spillway = diagram.sketch(:spillway)
-    diagram.connect(pond, spillway)
-    diagram.lead(spillway, below.get(if it.skips.0 { 1 } else { 0 }), it.hours.1)
-    if it.turbines > 0 {
-      lowest_price = Price.units(it.lowest_price * 60)
-      figures = Station { turbines: it.turbines, flow_each: 2.11, yield: 1.037, lowest_price }
-      station = diagram.sketch(:station(figures))
-      diagram.connect(pond, station)
-      diagram.lead(station, below.get(if it.skips.1 { 1 } else { 0 }), it.hours.2)
-      stations.push(station)
-    }
-
-    below.insert(0, pond)
-  }
-
-  Plan {
-    diagram,
-    prices: Prices {
-      weekday: List.filled_by(24, hour => Price.units(100 + hour % 5 * 53)),
-      weekend: List.filled_by(24, hour => Price.units(90 + hour % 3 * 71)),
-    },
-    shutdown: Shutdown {
-      station: stations.get(chosen % max(1, stations.size)),
-      turbines,
-      hours: 7,
-      days_after: 1,
-      leftover_price: 2,
-    },
-    starts: [start_at("2027-04-30", 20)],
-  }
-}
-
-// The model begins this many hours early, with no storage, to get the river flowing.
-const lead_in = 30
-const span = lead_in + 7 + 24
-
-data Modeled { turbines: List<Int>, overflow: List<Int>, spilled: Int, stored: Int, chhertum: Int }
-
-fn moment(plan: Plan, step: Int) -> Moment {
-  plan.starts[0].day.start_of_day() + 1h * (plan.starts[0].hour + max(0, step - lead_in))
-}
-
-fn leaving(plan: Plan, id: Id, is_shut: Bool) -> List<Int> {
-  match (plan.diagram.place(id) else panic("it's wired")).works {
-    :tributary(it) =>
-      List.filled_by(span, step => it.flows[time.date(moment(plan, step)).month - 1].units * 36)
-    else => {
-      dam = model(plan, (plan.diagram.wire_to(id) else panic("it's fed")).from, is_shut)
-      if plan.diagram.station(id) is none { dam.overflow } else { dam.turbines }
-    }
-  }
-}
-
-fn model(plan: Plan, id: Id, is_shut: Bool) -> Modeled {
-  some(:pond(pond)) = plan.diagram.place(id)?.works else panic("it's a pond")
-  var arriving = List.filled(span, 0)
-  for wire in plan.diagram.wires.filter(it => it.to == id) {
-    left = leaving(plan, wire.from, is_shut)
-    for step in wire.hours..span { arriving[step] += left[step - wire.hours] }
-  }
-
-  station_id = plan.diagram.fed_by(id, :station)?.id else 0
-  station = plan.diagram.station(station_id)
-  var dam = Modeled { turbines: [], overflow: [], spilled: 0, stored: 0, chhertum: 0 }
-  for step, arrived in arriving {
-    if step == lead_in {
-      (dam.stored, dam.spilled, dam.chhertum) = (pond.starting, 0, 0)
-    }
-
-    capacity = if step < lead_in { 0 } else { pond.capacity }
-    day = if time.date(moment(plan, step)).weekday() > 5 {
-      plan.prices.weekend
-    } else {
-      plan.prices.weekday
-    }
-
-    price = day[moment(plan, step).ms() / 3_600_000 % 24]
-
-    var level = dam.stored + arrived, used = 0
-    riverbed = min(level, pond.reserve.units * 36)
-    level -= riverbed
-    if station is some(it) {
-      is_stopped = is_shut and plan.shutdown.station == station_id and lead_in <= step < lead_in + 7
-      floor = if price < it.lowest_price { capacity } else { 0 }
-      for _ in (if is_stopped { plan.shutdown.turbines } else { 0 })..it.turbines {
-        used += (level - used - floor).clamp(0, it.flow_each.units * 36)
-      }
-
-      dam.chhertum += used * it.yield.units / 1000 * price.units
-    }
-
-    spilled = max(0, level - used - capacity)
-    dam.stored = level - used - spilled
-    dam.spilled += spilled
-    dam.turbines.push(used)
-    dam.overflow.push(riverbed + spilled)
-  }
-
-  dam
-}
-
-test "every dam earns, spills and stores what the slow model says" (
-  sketches: [Sketch; 4],
-  chosen: Small,
-  turbines: Small,
-) {
-  plan = sketched(sketches, chosen, turbines + 1)
-  study = plan.study() else return
   trial = study.try_date(plan.starts[0])
-  for at, effect in outcome(study, plan.starts[0]).dams {
-    id = study.network.dams[at].id
-    (normal, shut) = (model(plan, id, false), model(plan, id, true))
-    expect (effect.normal.earnings.units, effect.normal.spilled)
-      == (normal.chhertum, normal.spilled)
-    expect (effect.shut.earnings.units, effect.shut.spilled) == (shut.chhertum, shut.spilled)
-    expect trial.shut.accounts[study.hours].stored[at] == shut.stored
+  for (run, is_shut) in [(trial.normal, false), (trial.shut, true)] {
+    model = Model(plan, plan.starts[0], is_shut)
+    for at, pond in ponds {
+      expect model.steps(pond) == run.hours.map(dams => Step {
+        arrived: dams[at].arrived,
+        riverbed: dams[at].share.riverbed,
+        turbines: dams[at].share.turbines,
+        spilled: dams[at].share.spilled,
+        stored: dams[at].share.stored,
+        energy: dams[at].energy,
+        chhertum: dams[at].earnings.units,
+      })
+    }
+
+    // The accounts are proved to balance, so this settles what has gone downstream too.
+    outlets = ids(plan, works => works is :outlet)
+    for hour in [0, 1, plan.shutdown.hours, model.hours()] {
+      expect run.accounts[hour].traveling.map(water => Int(water))
+        == ponds.map(pond => model.traveling(pond, hour))
+          + [outlets.sum(outlet => model.traveling(outlet, hour))]
+    }
   }
+}
+
+fn Model.totals(self, pond: Int) -> Totals {
+  Totals {
+    earnings: Money.units(@steps(pond).sum(step => step.chhertum)),
+    spilled: @steps(pond).sum(step => step.spilled),
+    leftover: @leftover(pond),
+  }
+}
+
+test "leftover water, its worth, the costs and their order are what the slow model says" (
+  seed: Int,
+) {
+  plan = sketched(seed)
+  study = studied(plan)
+  ranked = rank(study, plan.starts)
+  var costs = List<(Int, Text, Int)>()
+  for start in plan.starts {
+    found = ranked.first_where(it => it.start == start) else panic("every date is ranked")
+    (normal, shut) = (Model(plan, start, false), Model(plan, start, true))
+    var cost = 0
+    for at, dam in study.network.dams {
+      (before, after) = (normal.totals(dam.id), shut.totals(dam.id))
+      energy = (after.leftover - before.leftover) * shut.yield_from(dam.id) / 1000
+      worth = energy * plan.shutdown.leftover_price.units
+      expect (found.dams[at].normal, found.dams[at].shut) == (before, after)
+      expect found.dams[at].worth.units == worth
+      cost += before.earnings.units - after.earnings.units - worth
+    }
+
+    costs.push((cost, "{start.day}", start.hour))
+  }
+
+  expect ranked.map(it => (it.cost.units, "{it.start.day}", Int(it.start.hour))) == costs.sorted()
 }
 
 test "the missed water is all spilled, held or given to the riverbed, and none counts twice" (
-  sketches: [Sketch; 4],
-  chosen: Small,
-  turbines: Small,
+  seed: Int,
 ) {
-  plan = sketched(sketches, chosen, turbines + 1)
-  fate = outcome(plan.study() else return, plan.starts[0]).fate
+  plan = sketched(seed)
+  fate = outcome(studied(plan), plan.starts[0]).fate
   parts = [fate.spilled, fate.riverbed, fate.sold_later, fate.still_held]
   expect parts.sum() == fate.missed and parts.all(part => part >= 0)
+
+  (without, during) = (Model(plan, plan.starts[0], false), Model(plan, plan.starts[0], true))
+  pond = during.feeder(plan.shutdown.station else 0) else panic("a pond feeds the chosen station")
+  (normal, shut, back) = (without.steps(pond), during.steps(pond), plan.shutdown.hours)
+  expect fate == Fate {
+    missed: normal[..back].sum(it => it.turbines) - shut[..back].sum(it => it.turbines),
+    spilled: shut.sum(it => it.spilled) - normal.sum(it => it.spilled),
+    riverbed: shut.sum(it => it.riverbed) - normal.sum(it => it.riverbed),
+    sold_later: shut[back..].sum(it => it.turbines) - normal[back..].sum(it => it.turbines),
+    still_held: shut[shut.size - 1].stored - normal[normal.size - 1].stored,
+  }
 }
 
-test "stopping no turbines costs nothing" (sketches: [Sketch; 4], chosen: Small) {
-  plan = sketched(sketches, chosen, 1)
-  study = plan.study() else return
+test "stopping no turbines costs nothing" (seed: Int) {
+  plan = sketched(seed)
+  study = studied(plan)
   idle = Study { ..study, outage: Outage { ..study.outage, turbines: 0 } }
   expect outcome(idle, plan.starts[0]).cost == Money(0)
 }
 
-test "a plan reads back as it was saved" (sketches: [Sketch; 2]) {
-  plan = sketched(sketches, 0, 1)
+// The tests above would pass just as well on rivers where nothing happens.
+test "the generated plans have every kind of river and of outcome" {
+  var seen = Map<Text, Int>()
+  for seed in 0..100 {
+    plan = sketched(seed)
+    study = studied(plan)
+    (streams, dams) = (study.network.streams, study.network.dams)
+    ranked = rank(study, plan.starts)
+    best = ranked[0]
+    for (label, is_seen) in [
+      (
+        "a reserve and no spillway",
+        dams.any(it => it.pond.reserve > 0 and plan.diagram.fed_by(it.id, :spillway) is none),
+      ),
+      ("a pond with no station", dams.any(it => it.station is none)),
+      ("a pond with no storage", dams.any(it => it.pond.capacity == 0)),
+      ("three tributaries to a pond", streams.count(it => it.route.to == 0) == 3),
+      ("a dam whose waters part", dams.any(it => it.tailrace.to < it.riverbed.to < dams.size)),
+      (
+        "the longest travel time",
+        dams.any(it => it.tailrace.hours == 72 and it.tailrace.to < dams.size),
+      ),
+      ("spilled", best.fate.spilled > 0),
+      ("sold later", best.fate.sold_later > 0),
+      ("still held", best.fate.still_held > 0),
+      ("given to the riverbed", best.fate.riverbed > 0),
+      ("more leftover water", best.dams.any(it => it.worth > 0)),
+      ("less leftover water", best.dams.any(it => it.worth < 0)),
+      ("a gain", best.cost < 0),
+      ("a tie", best.cost == ranked[1].cost),
+      ("no tie", best.cost < ranked[1].cost < ranked[2].cost),
+    ] {
+      seen.get_or_insert(label, 0) += if is_seen { 1 } else { 0 }
+    }
+  }
+
+  expect seen.keys().filter(label => seen[label] < 2).is_empty()
+}
+
+test "a plan reads back as it was saved" (seed: Int) {
+  plan = sketched(seed)
   expect read(json.encode(plan)) == plan
 }
 
+fn Diagram.draw(edit self, works: Works) -> Id { @add("Place", Point { x: 0, y: 0 }, works) }
+
 test "a damaged plan isn't read" {
-  good = sketched([], 0, 1)
+  var good = blank()
+  _ = good.diagram.draw(:outlet)
+  good.starts = [start_at("2027-04-30", 20)]
   expect read(json.encode(good)) == good
   expect read(json.encode(Plan { ..good, starts: good.starts + good.starts })) is none
   expect read(json.encode(Plan { ..good, shutdown: Shutdown { ..good.shutdown, station: 1 } }))
@@ -193,14 +167,14 @@ test "a damaged plan isn't read" {
 }
 
 test "the largest figures that can be entered are still priced exactly" {
-  var plan = sketched([], 0, 12)
-  pond = plan.diagram.sketch(:pond(Pond {
+  var plan = blank()
+  pond = plan.diagram.draw(:pond(Pond {
     capacity: 10_000_000_000,
     starting: 10_000_000_000,
     reserve: 0,
   }))
 
-  station = plan.diagram.sketch(:station(Station {
+  station = plan.diagram.draw(:station(Station {
     turbines: 12,
     flow_each: 20_000,
     yield: 10,
@@ -209,11 +183,9 @@ test "the largest figures that can be entered are still priced exactly" {
 
   plan.diagram.connect(pond, station)
   for _ in 0..12 {
-    plan.diagram.lead(
-      plan.diagram.sketch(:tributary(Tributary { flows: List.filled(12, 20_000) })),
-      pond,
-      5,
-    )
+    stream = plan.diagram.draw(:tributary(Tributary { flows: List.filled(12, 20_000) }))
+    plan.diagram.connect(stream, pond)
+    plan.diagram.set_travel(stream, 72)
   }
 
   plan.prices = Prices { weekday: List.filled(24, 100), weekend: List.filled(24, 100) }

@@ -1,0 +1,128 @@
+// A slow model of a run, which shares no code with the real one. It reads the diagram's own lists,
+// and has no network and no water in transit: it asks each place what left it some hours ago.
+import time
+import ./calendar { Start }
+import ./diagram { Works }
+import ./plan { Plan }
+import ./works { Station }
+
+// One pond in one hour.
+pub data Step {
+  arrived: Int,
+  riverbed: Int,
+  turbines: Int,
+  spilled: Int,
+  stored: Int,
+  energy: Int,
+  chhertum: Int,
+}
+
+pub type Model { plan: Plan, start: Start, is_shut: Bool, ponds: Map<Int, List<Step>> }
+
+// The model begins this many hours early, with no storage, to get the river flowing. That's enough
+// for water to go down six reaches of the longest kind.
+const lead_in = 6 * 72 + 1
+
+pub fn Model.new(plan: Plan, start: Start, is_shut: Bool) -> Model {
+  var model = Model { plan, start, is_shut, ponds: Map() }
+  for place in plan.diagram.places { model.work_out(place.id) }
+  model
+}
+
+pub fn Model.hours(self) -> Int { @plan.shutdown.hours + 24 * @plan.shutdown.days_after }
+
+// A pond's hours, from when the turbines stop.
+pub fn Model.steps(self, pond: Int) -> List<Step> { @ponds[pond][lead_in..] }
+
+// What left a tributary, a station or a spillway. The hour may be one before the turbines stop.
+pub fn Model.leaving(self, id: Int, hour: Int) -> Int {
+  if hour < -lead_in { return 0 }
+  if @works(id) is :tributary(it) { return it.flows[time.date(@moment(hour)).month - 1].units * 36 }
+  step = @ponds[@feeder(id) else return 0][lead_in + hour]
+  if @works(id) is :spillway { step.riverbed + step.spilled } else { step.turbines }
+}
+
+// What reaches a pond or an outlet.
+pub fn Model.arriving(self, id: Int, hour: Int) -> Int {
+  @plan.diagram.wires.filter(it => it.to == id).sum(it => @leaving(it.from, hour - it.hours))
+}
+
+// What's on its way to a pond or an outlet as an hour begins.
+pub fn Model.traveling(self, id: Int, hour: Int) -> Int {
+  var water = 0
+  for wire in @plan.diagram.wires.filter(it => it.to == id) {
+    for ago in 1..=wire.hours { water += @leaving(wire.from, hour - ago) }
+  }
+
+  water
+}
+
+pub fn Model.leftover(self, pond: Int) -> Int {
+  @steps(pond)[@hours() - 1].stored + @traveling(pond, @hours())
+}
+
+// The watt-hours that a cubic meter makes from this place on down.
+pub fn Model.yield_from(self, id: Int) -> Int {
+  ways = @plan.diagram.wires.filter(it => it.from == id).map(it => it.to)
+  next = ways.first_where(way => @works(way) is :station(_)) else ways.first()
+  here = if @works(id) is :station(it) { it.yield.units } else { 0 }
+  here + if next is some(way) { @yield_from(way) } else { 0 }
+}
+
+// The pond that a station or a spillway draws on.
+pub fn Model.feeder(self, id: Int) -> Int? {
+  @plan.diagram.wires.first_where(it => it.to == id)?.from
+}
+
+fn Model.works(self, id: Int) -> read Works {
+  places = @plan.diagram.places
+  @plan.diagram.places[places.find_where(it => it.id == id) else panic("it's drawn")].works
+}
+
+fn Model.moment(self, hour: Int) -> Moment {
+  @start.day.start_of_day() + 1h * (@start.hour + max(0, hour))
+}
+
+fn Model.work_out(edit self, id: Int) {
+  if @ponds.has(id) { return }
+  for wire in @plan.diagram.wires.filter(it => it.to == id) { @work_out(wire.from) }
+  if @works(id) is :pond(_) { @ponds[id] = @pond_steps(id) }
+}
+
+fn Model.pond_steps(self, id: Int) -> List<Step> {
+  :pond(pond) = @works(id) else panic("it's a pond")
+  var station = Station { turbines: 1, flow_each: 0, yield: 0, lowest_price: 0 }, is_chosen = false
+  for wire in @plan.diagram.wires {
+    if wire.from == id and @works(wire.to) is :station(it) {
+      (station, is_chosen) = (it, @plan.shutdown.station == wire.to)
+    }
+  }
+
+  var steps = List<Step>(), stored = 0
+  for hour in -lead_in..@hours() {
+    if hour == 0 { stored = pond.starting }
+    capacity = if hour < 0 { 0 } else { pond.capacity }
+    is_weekend = time.date(@moment(hour)).weekday() > 5
+    prices = if is_weekend { @plan.prices.weekend } else { @plan.prices.weekday }
+    price = prices[@moment(hour).ms() / 3_600_000 % 24]
+
+    arrived = @arriving(id, hour)
+    riverbed = min(stored + arrived, pond.reserve.units * 36)
+    level = stored + arrived - riverbed
+
+    var turbines = 0
+    is_stopped = @is_shut and is_chosen and 0 <= hour < @plan.shutdown.hours
+    floor = if price < station.lowest_price { capacity } else { 0 }
+    for _ in (if is_stopped { @plan.shutdown.turbines } else { 0 })..station.turbines {
+      turbines += (level - turbines - floor).clamp(0, station.flow_each.units * 36)
+    }
+
+    spilled = max(0, level - turbines - capacity)
+    stored = level - turbines - spilled
+    energy = turbines * station.yield.units / 1000
+    chhertum = energy * price.units
+    steps.push(Step { arrived, riverbed, turbines, spilled, stored, energy, chhertum })
+  }
+
+  steps
+}

@@ -1,0 +1,111 @@
+// Plans of every shape that a clerk can draw, each made from a seed. The figures are close enough
+// in size that ponds fill, spill and run dry.
+import random { Rng }
+import time
+import ./calendar { Prices, Start }
+import ./diagram { Diagram, Id, Kind, Point, Works }
+import ./plan { Plan, Shutdown }
+import ./units { Flow, Price, Yield }
+import ./works { Pond, Station, Tributary }
+
+pub fn sketched(seed: Int) -> Plan {
+  var rng = random.new(seed), diagram = Diagram {}, stations = List<Id>()
+
+  // The dams are drawn from the bottom up, and each way out leads to any place below.
+  var below: List<Id> = [diagram.sketch(edit rng, :outlet)]
+  for _ in 0..=rng.below(5) {
+    pond = diagram.sketch(edit rng, :pond)
+    for _ in 0..rng.below(4) {
+      diagram.lead(edit rng, diagram.sketch(edit rng, :tributary), [pond])
+    }
+
+    for kind in [Kind.station, :spillway] {
+      is_needed = kind == :station and stations.is_empty()
+      if not is_needed and rng.chance(0.25) { continue }
+      way_out = diagram.sketch(edit rng, kind)
+      diagram.connect(pond, way_out)
+      diagram.lead(edit rng, way_out, below)
+      if kind == :station { stations.push(way_out) }
+    }
+
+    below.push(pond)
+  }
+
+  // Some places have nothing to feed them, and some tributaries miss every pond.
+  for kind in [Kind.tributary, :station, :spillway, :outlet] {
+    if rng.chance(0.7) { continue }
+    stray = diagram.sketch(edit rng, kind)
+    if kind != :outlet { diagram.lead(edit rng, stray, below) }
+  }
+
+  rng.shuffle(edit diagram.places)
+  rng.shuffle(edit diagram.wires)
+
+  // A file may give hours to a pond's own wires, where they mean nothing.
+  for pond in below[1..] { diagram.set_travel(pond, rng.below(3)) }
+
+  Plan {
+    diagram,
+    prices: Prices { weekday: day_of_prices(edit rng), weekend: day_of_prices(edit rng) },
+    shutdown: Shutdown {
+      station: rng.choice(stations),
+      turbines: 1 + rng.below(5),
+      hours: 1 + rng.below(40),
+      days_after: rng.below(5),
+      leftover_price: Price.units(100 * rng.below(2) * rng.below(4) + rng.below(2) * 37),
+    },
+    starts: rng.sample(awkward_days, 3).map(day => Start {
+      day: time.Date.parse(day) else panic("that's a date"),
+      hour: rng.below(24),
+    }),
+  }
+}
+
+// Runs that begin on these cross a weekend, a month's end, a year's end or a leap day.
+const awkward_days: List<Text> = [
+  "2000-01-01", "2027-01-31", "2027-04-30", "2027-06-09", "2027-07-30", "2027-10-31", "2027-12-31",
+  "2028-02-28", "2100-02-28", "2199-12-31",
+]
+
+fn day_of_prices(edit rng: Rng) -> List<Price> {
+  List.filled_by(24, _ => Price.units(rng.below(8) * 53))
+}
+
+fn Diagram.sketch(edit self, edit rng: Rng, kind: Kind) -> Id {
+  @add("Place", Point { x: 0, y: 0 }, works_of(edit rng, kind))
+}
+
+fn works_of(edit rng: Rng, kind: Kind) -> Works {
+  match kind {
+    :tributary => :tributary(Tributary { flows: List.filled_by(12, _ => flow(edit rng, 900)) })
+    :pond => {
+      capacity = rng.below(4) * rng.below(200_000)
+      starting = min(capacity, rng.below(3) * rng.below(capacity + 1))
+      :pond(Pond { capacity, starting, reserve: flow(edit rng, 400) })
+    }
+    :station => :station(Station {
+      turbines: if rng.chance(0.1) { 12 } else { 1 + rng.below(4) },
+      flow_each: flow(edit rng, 600),
+      yield: Yield.units(rng.below(2500)),
+      lowest_price: Price.units(rng.below(7) * 53),
+    })
+    :spillway => :spillway
+    :outlet => :outlet
+  }
+}
+
+fn flow(edit rng: Rng, most: Int) -> Flow {
+  if rng.chance(0.1) { 0 } else { Flow.units(rng.below(most)) }
+}
+
+// Leads a place to one of these, or now and then to nowhere.
+fn Diagram.lead(edit self, edit rng: Rng, from: Id, choices: [Id]) {
+  if rng.chance(0.1) { return }
+  @connect(from, rng.choice(choices) else panic("there's always an outlet"))
+  @set_travel(from, match rng.below(6) {
+    0 => 0
+    1 => 72
+    2 => rng.below(73)
+    else => rng.below(6)
+  })
+}
