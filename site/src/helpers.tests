@@ -10,7 +10,7 @@ import ./rules/works { Pond, Station, Tributary }
 // The stream brings 36,000 m³ an hour, and twice that in July. The upper station stops for two
 // hours, and the water is followed for a day after that.
 pub fn small_plan() -> Plan {
-  var river = Diagram {}
+  var river = Diagram()
   flows = List.filled_by(12, month => if month == 6 { Flow(20) } else { Flow(10) })
   stream = river.add("Stream", Point { x: 100, y: 300 }, :tributary(Tributary { flows }))
   pond = river.add("Top Pond", Point { x: 300, y: 300 }, :pond(Pond {

@@ -28,7 +28,40 @@ pub data Place is Json { key id: Id, name: Name, at: Point, works: Works }
 // A pond's wires lead to its own works, so their `hours` aren't used.
 pub data Wire is Json { from: Id, to: Id, hours: TravelHours }
 
-pub data Diagram is Json { places: List<Place> = [], wires: List<Wire> = [] }
+// Every change has to keep these rules, and a file that breaks one isn't read.
+pub type Diagram { pub readonly places: List<Place> = [], pub readonly wires: List<Wire> = [] }
+  // No two places have the same id.
+  // allow(slow-guard): a sheet has room for some fifty places.
+  claim every later, place in @places {
+    every earlier in 0..later { @places[earlier].id != place.id }
+  }
+  claim every wire in @wires { can_join(@places, wire) }
+  // allow(slow-guard): a place has two wires out at most.
+  claim every later, wire in @wires {
+    every earlier in 0..later { can_both_stay(@places, @wires[earlier], wire) }
+  }
+
+pub Diagram is Json
+
+// A wire leads from a place that's there to one that it can feed.
+fn can_join(places: [Place], wire: Wire) -> Bool {
+  kind_in(places, wire.from) is some(from)
+    and kind_in(places, wire.to) is some(to)
+    and can_feed(from, to)
+}
+
+// Water parts only at a pond, between its station and its spillway, and meets only at a pond or an
+// outlet.
+fn can_both_stay(places: [Place], a: Wire, b: Wire) -> Bool {
+  (source, end) = (kind_in(places, a.from), kind_in(places, a.to))
+  can_part = source == Kind.pond and end != kind_in(places, b.to)
+  can_meet = end == Kind.pond or end == Kind.outlet
+  (a.from != b.from or can_part) and (a.to != b.to or can_meet)
+}
+
+fn kind_in(places: [Place], id: Int) -> Kind? {
+  places.first_where(place => place.id == id)?.kind()
+}
 
 // Why two places can't be wired together.
 pub type Refusal = missing | wrong_kinds(from: Kind, to: Kind) | uphill
@@ -52,7 +85,14 @@ pub fn Place.kind(self) -> Kind {
   }
 }
 
-pub fn Diagram.place(self, id: Int) -> Place? { @places.first_where(place => place.id == id) }
+pub fn Diagram.new() -> Diagram { Diagram {} }
+
+pub fn Diagram.place(self, id: Int) -> Place? {
+  claim if result is some(found) { found.id == id and @places.has(found) }
+  claim every place in @places { place.id != id or result == place }
+
+  @places.first_where(place => place.id == id)
+}
 
 pub fn Diagram.kind(self, id: Int) -> Kind? { @place(id)?.kind() }
 
@@ -85,10 +125,13 @@ pub fn Diagram.add(edit self, name: Name, at: Point, works: Works) -> Id {
   id
 }
 
+// A change that would give the place another id or kind is dropped, since its wires rely on both.
+// That happens if another tab has just put something else in its place.
 pub fn Diagram.change(edit self, id: Int, make_change: fn(edit Place)) {
-  for edit place in @places {
-    if place.id == id { make_change(edit place) }
-  }
+  at = @places.find_where(place => place.id == id) else return
+  var changed = copy @places[at]
+  make_change(edit changed)
+  if changed.id == id and changed.kind() == @places[at].kind() { @places[at] = changed }
 }
 
 pub fn Diagram.remove(edit self, id: Int) {
@@ -101,6 +144,10 @@ pub fn Diagram.disconnect(edit self, from: Int, to: Int) {
 }
 
 pub fn Diagram.set_travel(edit self, from: Int, hours: TravelHours) {
+  claim @places == old @places
+  claim @wires
+    == (old @wires).map(wire => if wire.from == from { Wire { ..wire, hours } } else { wire })
+
   for edit wire in @wires {
     if wire.from == from { wire.hours = hours }
   }
@@ -118,6 +165,11 @@ pub fn Diagram.refusal(self, from: Int, to: Int) -> Refusal? {
 // travel time.
 pub fn Diagram.connect(edit self, from: Id, to: Id) {
   claim if fails { identical(self, old self) }
+  claim if succeeds {
+    @places == old @places and @wires.any(wire => wire.from == from and wire.to == to)
+  }
+
+  claim every wire in old @wires { wire.from == from or wire.to == to or @wires.has(wire) }
 
   if @refusal(from, to) is some(refusal) { fail refusal }
   hours = if @kind(from) == Kind.pond { 0 } else { @wire_from(from)?.hours else 1 }
@@ -126,15 +178,8 @@ pub fn Diagram.connect(edit self, from: Id, to: Id) {
   @wires.push(added)
 }
 
-// Whether `connect` could have made this, which needs asking of one that's read from a file.
-pub fn Diagram.is_well_formed(self) -> Bool {
-  if Set.of(@places.map(place => place.id)).size != @places.size { return false }
-  for at, wire in @wires {
-    if @wires[..at].any(other => @clash(other, wire)) { return false }
-  }
-
-  @wires.all(wire => @refusal(wire.from, wire.to) is none)
-}
+// `connect` makes no loop, but a diagram that's read from a file may have one.
+pub fn Diagram.has_loop(self) -> Bool { @wires.any(wire => @below(wire.to).has(wire.from)) }
 
 // A pond has one station and one spillway, which are its alone. Any other place has one way out.
 fn Diagram.clash(self, a: Wire, b: Wire) -> Bool {

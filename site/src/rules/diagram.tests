@@ -1,3 +1,4 @@
+import random { Rng }
 import ./network { Network }
 import ./river { Route }
 
@@ -13,9 +14,16 @@ fn Diagram.put(edit self, kind: Kind) -> Id {
   @add("{kind.label}", Point { x: 0, y: 0 }, works)
 }
 
+pub fn shuffled(diagram: Diagram, edit rng: Rng) -> Diagram {
+  var places = copy diagram.places, wires = copy diagram.wires
+  rng.shuffle(edit places)
+  rng.shuffle(edit wires)
+  Diagram { places, wires }
+}
+
 // The places get the ids 1, 2, 3 and so on.
 fn drawn(kinds: [Kind], wires: [(Id, Id)]) -> Diagram {
-  var diagram = Diagram {}
+  var diagram = Diagram()
   for kind in kinds { _ = diagram.put(kind) }
   for (from, to) in wires { diagram.connect(from, to) }
   diagram
@@ -58,11 +66,28 @@ test "dams are laid out from the top, whatever order they were drawn in" {
     == [Route { to: 1, hours: 1 }, Route { to: 2, hours: 0 }]
 }
 
-test "a diagram with a loop, a loose end or a doubled wire or id isn't well formed" {
-  good = drawn([:pond, :spillway, :outlet], [(1, 2)])
-  (from, to) = each((2, 1), (2, 9), (1, 2), (3, 1))
-  expect not Diagram { ..good, wires: good.wires + [Wire { from, to, hours: 0 }] }.is_well_formed()
-  expect not Diagram { ..good, places: good.places + good.places }.is_well_formed()
+// What a file may hold, which needn't be a diagram.
+data Unchecked is Json { places: List<Place>, wires: List<Wire> }
+
+fn is_accepted(places: [Place], wires: [Wire]) -> Bool {
+  json.try_decode<Diagram>(json.encode(Unchecked { places, wires })) is some(diagram)
+    and not diagram.has_loop()
+}
+
+test "a diagram with a loop, a loose end or a doubled wire or id isn't accepted" {
+  good = drawn([:pond, :spillway, :outlet, :spillway, :pond], [(1, 2), (4, 3)])
+  expect is_accepted(good.places, good.wires)
+  expect not is_accepted(good.places + good.places, good.wires)
+  (from, to) = each((2, 1), (2, 9), (9, 3), (1, 2), (3, 1), (1, 4), (5, 2), (4, 5))
+  expect not is_accepted(good.places, good.wires + [Wire { from, to, hours: 0 }])
+}
+
+test "a change can't give a place another kind or id" {
+  good = drawn([:pond, :spillway], [(1, 2)])
+  var diagram = copy good
+  diagram.change(2, place => place.works = :outlet)
+  diagram.change(2, place => place.id = 7)
+  expect diagram == good
 }
 
 type Few = Int where 1 <= it <= 8
@@ -78,7 +103,7 @@ test "any drawing stays well formed, and runs downhill" (steps: List<Step>) {
       :add(kind) => _ = diagram.put(kind)
     }
 
-    expect diagram.is_well_formed()
+    expect is_accepted(diagram.places, diagram.wires)
     expect Network.of(diagram).dams.size == diagram.all(:pond).size
   }
 }

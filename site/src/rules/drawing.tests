@@ -1,5 +1,5 @@
 test "a new place is wired to the one before it, but never in place of a wire" {
-  var diagram = Diagram {}
+  var diagram = Diagram()
   stream = add_place(edit diagram, :tributary, none)
   pond = add_place(edit diagram, :pond, stream)
   station = add_place(edit diagram, :station, pond)
@@ -19,7 +19,7 @@ test "a new place is wired to the one before it, but never in place of a wire" {
 }
 
 test "new places don't cover each other, or share a name" (kinds: [Kind; 12]) {
-  var diagram = Diagram {}, last: Id? = none
+  var diagram = Diagram(), last: Id? = none
   for kind in kinds { last = add_place(edit diagram, kind, last) }
   for at, place in diagram.places {
     expect diagram.places[..at].all(

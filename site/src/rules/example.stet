@@ -7,7 +7,7 @@ import ./units { Flow, Price, TravelHours }
 import ./works { Pond, Station, Tributary }
 
 pub fn three_dams() -> Plan {
-  var river = Diagram {}
+  var river = Diagram()
   gangri = add_dam(
     edit river,
     "Gangri",
@@ -68,7 +68,7 @@ pub fn three_dams() -> Plan {
 // An empty sheet, with some prices to start from.
 pub fn blank() -> Plan {
   Plan {
-    diagram: Diagram {},
+    diagram: Diagram(),
     prices: Prices { weekday: weekday_prices, weekend: weekend_prices },
     shutdown: Shutdown { station: none, turbines: 1, hours: 24, days_after: 2, leftover_price: 4 },
     starts: [],
@@ -120,4 +120,4 @@ fn start(month: Int, day: Int, hour: HourOfDay) -> Start {
   Start { day: time.Date.of(2027, month, day) else panic("the example has no such date"), hour }
 }
 
-expect three_dams().diagram.is_well_formed()
+expect not three_dams().diagram.has_loop()

@@ -37,7 +37,10 @@ pub fn Model.steps(self, pond: Int) -> List<Step> { @ponds[pond][lead_in..] }
 // What left a tributary, a station or a spillway. The hour may be one before the turbines stop.
 pub fn Model.leaving(self, id: Int, hour: Int) -> Int {
   if hour < -lead_in { return 0 }
-  if @works(id) is :tributary(it) { return it.flows[time.date(@moment(hour)).month - 1].units * 36 }
+  if @works(id) is :tributary(it) {
+    return it.flows[time.date(@moment(hour)).month - 1].units * 36
+  }
+
   step = @ponds[@feeder(id) else return 0][lead_in + hour]
   if @works(id) is :spillway { step.riverbed + step.spilled } else { step.turbines }
 }

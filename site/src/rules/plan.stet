@@ -26,7 +26,7 @@ pub fn read(text: Str) -> Plan? {
   plan = try json.try_decode<Plan>(text)
   has_repeats = Set.of(plan.starts).size != plan.starts.size
   has_lost_station = plan.shutdown.station is some(id) and plan.diagram.station(id) is none
-  if has_repeats or has_lost_station or not plan.diagram.is_well_formed() { return none }
+  if has_repeats or has_lost_station or plan.diagram.has_loop() { return none }
   plan
 }
 

@@ -3,13 +3,13 @@
 import random { Rng }
 import time
 import ./calendar { Prices, Start }
-import ./diagram { Diagram, Id, Kind, Point, Works }
+import ./diagram { Diagram, Id, Kind, Point, Works, shuffled }
 import ./plan { Plan, Shutdown }
 import ./units { Flow, Price, Yield }
 import ./works { Pond, Station, Tributary }
 
 pub fn sketched(seed: Int) -> Plan {
-  var rng = random.new(seed), diagram = Diagram {}, stations = List<Id>()
+  var rng = random.new(seed), diagram = Diagram(), stations = List<Id>()
 
   // The dams are drawn from the bottom up, and each way out leads to any place below.
   var below: List<Id> = [diagram.sketch(edit rng, :outlet)]
@@ -38,8 +38,7 @@ pub fn sketched(seed: Int) -> Plan {
     if kind != :outlet { diagram.lead(edit rng, stray, below) }
   }
 
-  rng.shuffle(edit diagram.places)
-  rng.shuffle(edit diagram.wires)
+  diagram = shuffled(diagram, edit rng)
 
   // A file may give hours to a pond's own wires, where they mean nothing.
   for pond in below[1..] { diagram.set_travel(pond, rng.below(3)) }

@@ -1,5 +1,7 @@
+import json
 import test_tabs { BrowserTab, css, open_tab, role }
 import ../helpers { enter, open_plan, small_plan }
+import ../rules/diagram { Point }
 
 with test_tabs
 
@@ -96,4 +98,17 @@ test "two tabs share a plan, and neither can undo the other's work" {
   first.click("Undo")
   expect first.is_disabled("Undo") and second.is_disabled("Undo")
   expect second.texts(css("#map .name"))[6..] == ["Pond 1", "Outlet 1"]
+}
+
+// Another tab has put a spillway in the pond's place, under the same id, and this one hasn't heard.
+test "a figure for a place that has been replaced doesn't damage the plan" {
+  var plan = small_plan()
+  tab = open_plan(plan)
+  inspect(tab, "Top Pond")
+  plan.remove_place(2)
+  plan.diagram.connect(5, plan.diagram.add("Sluice", Point { x: 900, y: 450 }, :spillway))
+  tab.store(:local, "plan", json.encode(plan), is_heard: false)
+  enter(tab, "Capacity", "70,000")
+  tab.reload()
+  expect tab.count(css("[role=alert]")) == 0 and tab.stored(:local, "plan") == json.encode(plan)
 }
