@@ -24,10 +24,14 @@ pub data Plan is Json { diagram: Diagram, prices: Prices, shutdown: Shutdown, st
 // Reads a plan that may have been damaged, or edited by hand.
 pub fn read(text: Str) -> Plan? {
   plan = try json.try_decode<Plan>(text)
-  has_repeats = Set.of(plan.starts).size != plan.starts.size
-  has_lost_station = plan.shutdown.station is some(id) and plan.diagram.station(id) is none
-  if has_repeats or has_lost_station or plan.diagram.has_loop() { return none }
-  plan
+  if plan.is_readable() { plan } else { none }
+}
+
+// The rules that a plan's types don't keep by themselves.
+pub fn Plan.is_readable(self) -> Bool {
+  has_repeats = Set.of(@starts).size != @starts.size
+  has_lost_station = @shutdown.station is some(id) and @diagram.station(id) is none
+  not (has_repeats or has_lost_station or @diagram.has_loop())
 }
 
 // How many turbines stop, which is no more than the station has.
@@ -52,6 +56,12 @@ pub fn Plan.study(self) -> Study? {
     hours: @shutdown.hours + 24 * @shutdown.days_after,
     leftover_price: @shutdown.leftover_price,
   }
+}
+
+// Another tab may have just removed the station, and then the choice stays as it was.
+pub fn Plan.choose_station(edit self, id: Id?) {
+  if id is some(chosen) and @diagram.station(chosen) is none { return }
+  @shutdown.station = id
 }
 
 pub fn Plan.remove_place(edit self, id: Id) {

@@ -163,7 +163,18 @@ test "a damaged plan isn't read" {
     is none
   expect read(json.encode(good).replace(`"wires":[]`, `"wires":[{"from":1,"to":1,"hours":0}]`))
     is none
+  expect read(json.encode(good).replace(`"hours":24`, `"hours":0`)) is none
   expect read(each("", "[]", "\{}")) is none
+}
+
+test "a plan with a loop isn't read" {
+  var plan = blank()
+  pond = plan.diagram.draw(:pond(Pond { capacity: 0, starting: 0, reserve: 0 }))
+  (spillway, outlet) = (plan.diagram.draw(:spillway), plan.diagram.draw(:outlet))
+  plan.diagram.connect(pond, spillway)
+  plan.diagram.connect(spillway, outlet)
+  expect read(json.encode(plan)) == plan
+  expect read(json.encode(plan).replace(`"to":3`, `"to":1`)) is none
 }
 
 test "the largest figures that can be entered are still priced exactly" {

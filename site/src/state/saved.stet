@@ -25,6 +25,9 @@ pub fn change<E>(make_change: fn(edit Plan) fails E) fails E {
   var changed = copy @slot.value
   make_change(edit changed)
   if changed == @slot.value { return }
+
+  // The next visit would find the example in its place.
+  if not changed.is_readable() { panic("this change would make the plan unreadable") }
   @history.record(@slot.value)
   @slot.set(changed)
 }

@@ -16,7 +16,10 @@ pub view ShutdownPanel() {
   <div class="fields">
     <label class="full">
       "Station to shut down"
-      <select value={@shutdown.station} on.change={change(it => it.station = value)}>
+      <select
+        value={@shutdown.station}
+        on.change={saved.change(plan => plan.choose_station(value))}
+      >
         <option value="">"None chosen"</option>
         for place in saved.diagram.all(:station) {
           <option value="{place.id}">{place.name}</option>

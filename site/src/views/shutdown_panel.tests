@@ -1,3 +1,4 @@
+import json
 import test_tabs { css }
 import ../helpers { enter, open_plan, rows, small_plan }
 
@@ -77,4 +78,14 @@ test "a shutdown that saves water for a better price is called a gain" {
   enter(tab, "Leftover water sells at", "10")
   expect tab.has_text(css(".answer"), "gains Nu 581,000 if it starts on Sat 6 Mar 2027")
   expect tab.texts(css(".dates .cost"))[..2] == ["−Nu 581,000", "−Nu 500,000"]
+}
+
+test "choosing a station that another tab has removed doesn't damage the plan" {
+  var plan = small_plan()
+  tab = open_plan(plan)
+  plan.remove_place(6)
+  tab.store(:local, "plan", json.encode(plan), is_heard: false)
+  tab.type("Station to shut down", "Low Station")
+  tab.reload()
+  expect tab.count(css("[role=alert]")) == 0 and tab.stored(:local, "plan") == json.encode(plan)
 }
