@@ -108,12 +108,27 @@ pub fn Diagram.station(self, id: Int) -> Station? {
 }
 
 // The wire out of a place that has just one.
-pub fn Diagram.wire_from(self, id: Int) -> Wire? { @wires.first_where(wire => wire.from == id) }
+pub fn Diagram.wire_from(self, id: Int) -> Wire? {
+  claim if result is some(found) { found.from == id and @wires.has(found) }
+  claim every wire in @wires { wire.from != id or @kind(id) == Kind.pond or result == wire }
+
+  @wires.first_where(wire => wire.from == id)
+}
 
 pub fn Diagram.wire_to(self, id: Int) -> Wire? { @wires.first_where(wire => wire.to == id) }
 
 // A pond's station or its spillway.
 pub fn Diagram.fed_by(self, pond: Int, kind: Kind) -> Place? {
+  claim if result is some(found) {
+    found.kind() == kind
+      and @place(found.id) == found
+      and @wires.any(wire => wire.from == pond and wire.to == found.id)
+  }
+
+  claim every wire in @wires {
+    wire.from != pond or @kind(wire.to) != kind or result?.id == wire.to
+  }
+
   wire = try @wires.first_where(wire => wire.from == pond and @kind(wire.to) == kind)
   @place(wire.to)
 }

@@ -2,7 +2,7 @@
 import json { Json }
 import ./calendar { Prices, Start }
 import ./diagram { Diagram, Id }
-import ./network { Network }
+import ./network { Network, is_as_drawn }
 import ./run { Outage }
 import ./trial { Study }
 import ./units { Price, TurbineCount }
@@ -40,10 +40,27 @@ pub fn Plan.turbines_stopped(self) -> Size {
   min(@shutdown.turbines, station.turbines)
 }
 
+// The study is of the river that was drawn, at the prices that were entered, and its outage is at
+// the pond that feeds the chosen station.
+pub spec fn is_as_entered(study: Study, plan: Plan) -> Bool {
+  (shutdown, dam) = (plan.shutdown, study.network.dams[study.outage.dam])
+  is_as_drawn(study.network, plan.diagram)
+    and study.prices == plan.prices
+    and study.leftover_price == shutdown.leftover_price
+    and study.hours == shutdown.hours + 24 * shutdown.days_after
+    and study.outage.hours == shutdown.hours
+    and shutdown.station is some(id)
+    and plan.diagram.wires.any(wire => wire.from == dam.id and wire.to == id)
+    and if plan.diagram.place(id)?.works is some(:station(station)) {
+      dam.station == station and study.outage.turbines == min(shutdown.turbines, station.turbines)
+    }
+}
+
 // There's nothing to study until a station is chosen, and a pond feeds it.
 pub fn Plan.study(self) -> Study? {
-  claim if result is some(study) {
-    study.prices == @prices and study.outage.hours == @shutdown.hours
+  claim if result is some(study) { is_as_entered(study, self) }
+  claim if @shutdown.station is some(id) and @diagram.station(id) is not none {
+    (result is not none) == @diagram.wires.any(wire => wire.to == id)
   }
 
   intake = try @diagram.wire_to(try @shutdown.station)
