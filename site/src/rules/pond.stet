@@ -28,6 +28,16 @@ pub spec fn is_sound(
   is_all_there and is_riverbed_first and is_within_limits and (share.spilled == 0 or has_no_room)
 }
 
+// At a good price no water is kept that the turbines could take. At a poor one they take none that
+// could be kept.
+pub spec fn heeds_price(share: Share, is_selling: Bool, capacity: Int, limit: Int) -> Bool {
+  if is_selling {
+    share.stored == 0 or share.turbines == limit
+  } else {
+    share.turbines == 0 or share.stored == capacity
+  }
+}
+
 // The riverbed comes first, then the turbines, and then the pond. Only what's left is spilled.
 // While the price is low, the turbines take just the water that the pond has no room for.
 pub fn share_out(available: Water, orders: Orders) -> Share {
@@ -35,11 +45,7 @@ pub fn share_out(available: Water, orders: Orders) -> Share {
 
   // No turbine turns, and no water is kept back, while the riverbed goes short.
   claim if result.riverbed < orders.reserve { result.turbines == 0 and result.stored == 0 }
-  claim if orders.is_selling {
-    result.stored == 0 or result.turbines == orders.turbine_limit
-  }
-
-  claim if not orders.is_selling { result.turbines == 0 or result.stored == orders.capacity }
+  claim heeds_price(result, orders.is_selling, orders.capacity, orders.turbine_limit)
 
   riverbed = min(orders.reserve, available)
   usable = available - riverbed

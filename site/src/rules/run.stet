@@ -1,7 +1,7 @@
 // Passes water down a network, hour by hour.
 import time
 import ./network { Dam, Network }
-import ./pond { Orders, Share, is_sound, share_out }
+import ./pond { Orders, Share, heeds_price, is_sound, share_out }
 import ./river { Account, River, Route }
 import ./units { Money, Price, Water, hourly, kilowatt_hours, sale }
 
@@ -25,19 +25,39 @@ pub data Run {
 }
 
 pub fn Outage.stopped(self, dam: Size, hour: Size) -> Size {
+  claim result == if dam != @dam or hour >= @hours { 0 } else { @turbines }
+
   if dam == @dam and hour < @hours { @turbines } else { 0 }
 }
 
-// One dam's hour is sound by the figures that were entered for it, and joins up the pond's level
-// before and after.
-spec fn keeps_rules(dam: Dam, stopped: Size, before: Water, hour: DamHour, after: Water) -> Bool {
+// One dam's hour is sound by the figures that were entered for it, joins up the pond's level before
+// and after, and earns what its whole kilowatt-hours sell for.
+pub spec fn keeps_rules(
+  dam: Dam,
+  price: Price,
+  stopped: Size,
+  before: Water,
+  hour: DamHour,
+  after: Water,
+) -> Bool {
   limit = if dam.station is some(station) { station.limit(stopped) } else { 0 }
+  is_selling = dam.station is some(station) and price >= station.lowest_price
+  watt_hours = if dam.station is some(station) {
+    hour.share.turbines * station.yield.units
+  } else {
+    0
+  }
+
   is_sound(hour.share, before + hour.arrived, hourly(dam.pond.reserve), dam.pond.capacity, limit)
+    and heeds_price(hour.share, is_selling, dam.pond.capacity, limit)
     and hour.share.stored == after
+    and hour.energy == watt_hours / 1000
+    and hour.earnings.units == hour.energy * price.units
 }
 
 spec fn all_keep_rules(
   dams: [Dam],
+  price: Price,
   outage: Outage,
   hour: Size,
   before: [Water],
@@ -48,7 +68,7 @@ spec fn all_keep_rules(
     and done.size == dams.size
     and after.size == dams.size
     and every at, dam in dams {
-      keeps_rules(dam, outage.stopped(at, hour), before[at], done[at], after[at])
+      keeps_rules(dam, price, outage.stopped(at, hour), before[at], done[at], after[at])
     }
 }
 
@@ -64,7 +84,15 @@ pub spec fn is_sound_run(
     and every hour, now in conditions {
       (before, after) = (run.accounts[hour], run.accounts[hour + 1])
       after.entered == before.entered + inflow(network, now.month)
-        and all_keep_rules(network.dams, outage, hour, before.stored, run.hours[hour], after.stored)
+        and all_keep_rules(
+          network.dams,
+          now.price,
+          outage,
+          hour,
+          before.stored,
+          run.hours[hour],
+          after.stored,
+        )
     }
 }
 
@@ -101,7 +129,7 @@ fn pass_hour(
 ) -> List<DamHour> {
   require river.ponds.size == network.dams.size
   claim river.entered == old river.entered + inflow(network, now.month)
-  claim all_keep_rules(network.dams, outage, hour, old river.ponds, result, river.ponds)
+  claim all_keep_rules(network.dams, now.price, outage, hour, old river.ponds, result, river.ponds)
 
   for stream in network.streams { river.pour(stream.tributary.supply(now.month), stream.route) }
 
@@ -112,6 +140,7 @@ fn pass_hour(
     invariant every above in 0..at {
       keeps_rules(
         network.dams[above],
+        now.price,
         outage.stopped(above, hour),
         old river.ponds[above],
         done[above],
@@ -130,7 +159,7 @@ fn work_dam(edit river: River, at: Size, dam: Dam, price: Price, stopped: Size) 
   require at < river.ponds.size
   claim river.ponds == (old river.ponds).with_item_at(at, result.share.stored)
   claim river.entered == old river.entered
-  claim keeps_rules(dam, stopped, old river.ponds[at], result, river.ponds[at])
+  claim keeps_rules(dam, price, stopped, old river.ponds[at], result, river.ponds[at])
 
   arrived = river.fill(at)
   share = share_out(river.ponds[at], orders(dam, price, stopped))

@@ -1,5 +1,5 @@
 // One proposed date, tried with and without the shutdown.
-import ./calendar { Prices, Start }
+import ./calendar { Prices, Start, is_calendar }
 import ./network { Network }
 import ./run { Conditions, Outage, Run, follow, is_sound_run, no_outage }
 import ./units { Money, Price, kilowatt_hours, sale }
@@ -34,7 +34,7 @@ pub fn Study.try_date(self, start: Start) -> Trial {
   // Whatever the date, both runs begin with the storage that was entered, and last just as long.
   claim result.normal.accounts[0].stored == @network.starting_storage()
   claim result.shut.accounts[0].stored == @network.starting_storage()
-  claim result.conditions.size == @hours
+  claim result.conditions.size == @hours and is_calendar(result.conditions, @prices, start)
   claim is_sound_run(result.normal, @network, result.conditions, no_outage)
   claim is_sound_run(result.shut, @network, result.conditions, @outage)
 

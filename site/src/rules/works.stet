@@ -18,9 +18,19 @@ pub data Station is Json {
   lowest_price: Price,
 }
 
-pub fn Tributary.supply(self, month: time.Month) -> Water { hourly(@flows[month - 1]) }
+pub fn Tributary.supply(self, month: time.Month) -> Water {
+  claim result * 100 == @flows[month - 1].units * 3600
+
+  hourly(@flows[month - 1])
+}
 
 // The most that the station can take in an hour, with some of its turbines stopped.
 pub fn Station.limit(self, stopped: Size) -> Water {
+  claim if stopped >= @turbines {
+    result == 0
+  } else {
+    result * 100 == (@turbines - stopped) * @flow_each.units * 3600
+  }
+
   max(0, @turbines - stopped) * hourly(@flow_each)
 }
