@@ -14,6 +14,12 @@ pub data Dam { id: Int, pond: Pond, station: Station?, tailrace: Route, riverbed
 pub data Network { streams: List<Stream>, dams: List<Dam> } where runs_downhill(streams, dams)
 
 pub fn runs_downhill(streams: [Stream], dams: [Dam]) -> Bool {
+  claim if result {
+    every at, dam in dams {
+      at < dam.tailrace.to <= dams.size and at < dam.riverbed.to <= dams.size
+    }
+  }
+
   for at, dam in dams {
     if not (at < dam.tailrace.to <= dams.size and at < dam.riverbed.to <= dams.size) {
       return false

@@ -1,9 +1,14 @@
 // Passes water down a network, hour by hour.
 import time
-import ./network { Dam, Network }
+import ./network { Dam, Network, Stream }
 import ./pond { Orders, Share, heeds_price, is_sound, share_out }
 import ./river { Account, River, Route }
-import ./units { Money, Price, Water, hourly, kilowatt_hours, sale }
+import ./travel {
+  arriving, dam_sends, dams_send, due_at, due_from, is_on_time, passes_on, sent, streams_send,
+}
+import ./units { Money, Price, Water, hourly, kilowatt_hours, longest_travel, sale }
+
+part proofs/run
 
 // What an hour brings, which is the same with and without a shutdown.
 pub data Conditions { month: time.Month, price: Price }
@@ -103,18 +108,38 @@ spec fn inflow(network: Network, month: time.Month) -> Int {
 pub fn follow(network: Network, conditions: [Conditions], outage: Outage) -> Run {
   require conditions.size > 0
   claim is_sound_run(result, network, conditions, outage)
+  claim is_on_time(result, network, conditions)
   claim result.accounts[0].stored == network.starting_storage()
 
   var river = River(network.starting_storage())
   steady = set_flowing(edit river, network, conditions[0].month)
   var run = Run { steady, hours: [], accounts: [river.account()] }
+  prove every to in 0..=network.dams.size, hour: Int {
+    arriving(run, network, conditions, to, hour)
+      == sent(network, conditions[0].month, run.steady, due_from(to, hour + 1))
+  } by {
+    travel.steady_flow_is_due(run, network, conditions, to, hour)
+  }
+
+  proof counts_what_is_due(river, run, network, conditions)
   for hour, now in conditions {
     invariant is_sound_run(run, network, conditions[..hour], outage)
     invariant run.accounts[hour].stored == river.ponds
       and run.accounts[hour].entered == river.entered
+    invariant is_in_step(river, run, network, conditions)
 
+    spec before = run
     run.hours.push(pass_hour(edit river, network, now, outage, hour))
     run.accounts.push(river.account())
+    proof one_more_hour(before, run, network, conditions)
+
+    // The river is in step again, and so what's traveling is what is still to arrive.
+    prove every to in 0..=network.dams.size, later: Size {
+      river.due(to, later) == arriving(run, network, conditions, to, hour + 1 + later)
+    }
+
+    prove travel.arrived_on_time(run, network, conditions)
+    proof counts_what_is_due(river, run, network, conditions)
   }
 
   run
@@ -130,8 +155,13 @@ fn pass_hour(
   require river.ponds.size == network.dams.size
   claim river.entered == old river.entered + inflow(network, now.month)
   claim all_keep_rules(network.dams, now.price, outage, hour, old river.ponds, result, river.ponds)
+  claim has_passed_hour(old river, river, network, now.month, result)
 
-  for stream in network.streams { river.pour(stream.tributary.supply(now.month), stream.route) }
+  for count, stream in network.streams {
+    invariant has_poured(old river, river, network.streams, count, now.month)
+
+    river.pour(stream.tributary.supply(now.month), stream.route)
+  }
 
   var done = List<DamHour>()
   for at, dam in network.dams {
@@ -148,7 +178,12 @@ fn pass_hour(
       )
     }
 
+    invariant river.gone == old river.gone
+    invariant has_worked(old river, river, network, now.month, done, at)
+
+    spec above = done
     done.push(work_dam(edit river, at, dam, now.price, outage.stopped(at, hour)))
+    proof one_more_dam(network, now.month, above, done)
   }
 
   river.drain()
@@ -158,7 +193,14 @@ fn pass_hour(
 fn work_dam(edit river: River, at: Size, dam: Dam, price: Price, stopped: Size) -> DamHour {
   require at < river.ponds.size
   claim river.ponds == (old river.ponds).with_item_at(at, result.share.stored)
-  claim river.entered == old river.entered
+  claim river.entered == old river.entered and river.gone == old river.gone
+  claim result.arrived == (old river).due(at, 0)
+  claim every to: Size, later: Size {
+    river.due(to, later)
+      == (old river).due(to, if to == at { later + 1 } else { later })
+        + dam_sends(dam, result.share, due_at(to, later))
+  }
+
   claim keeps_rules(dam, price, stopped, old river.ponds[at], result, river.ponds[at])
 
   arrived = river.fill(at)
@@ -181,14 +223,28 @@ fn orders(dam: Dam, price: Price, stopped: Size) -> Orders {
 // A real river isn't dry between its dams when a run begins. So this fills each reach as if every
 // turbine had been working, and every pond had been passing on just what it got.
 fn set_flowing(edit river: River, network: Network, month: time.Month) -> List<Share> {
-  claim river.ponds == old river.ponds
+  claim river.ponds == old river.ponds and result.size == network.dams.size
+  claim every at, dam in network.dams {
+    passes_on(dam, sent(network, month, result, due_from(at, 0)), result[at])
+  }
+
+  claim every to: Size, later: Size {
+    river.due(to, later)
+      == (old river).due(to, later) + sent(network, month, result, due_from(to, later + 1))
+  }
 
   var inflows = List.filled(network.dams.size + 1, Water(0)), shares = List<Share>()
-  for stream in network.streams {
+  for count, stream in network.streams {
+    invariant has_filled(old river, river, inflows, network, month, count, [])
+
     fill_reach(edit river, edit inflows, stream.tributary.supply(month), stream.route)
   }
 
   for at, dam in network.dams {
+    invariant shares.size == at
+    invariant has_filled(old river, river, inflows, network, month, network.streams.size, shares)
+    invariant every above, share in shares { passes_on(network.dams[above], inflows[above], share) }
+
     share = share_out(inflows[at], Orders { ..orders(dam, 0, 0), capacity: 0 })
     fill_reach(edit river, edit inflows, share.riverbed + share.spilled, dam.riverbed)
     fill_reach(edit river, edit inflows, share.turbines, dam.tailrace)
@@ -200,7 +256,18 @@ fn set_flowing(edit river: River, network: Network, month: time.Month) -> List<S
 
 fn fill_reach(edit river: River, edit inflows: List<Water>, amount: Water, route: Route) {
   claim river.ponds == old river.ponds
+  claim every to: Size, later: Size {
+    river.due(to, later)
+      == (old river).due(to, later) + due_from(to, later + 1).part_of(amount, route)
+  }
 
   inflows[route.to] += amount
-  for hours in 0..route.hours { river.pour(amount, Route { to: route.to, hours }) }
+  for hours in 0..route.hours {
+    invariant every to: Size, later: Size {
+      river.due(to, later)
+        == (old river).due(to, later) + if to == route.to and later < hours { amount } else { 0 }
+    }
+
+    river.pour(amount, Route { to: route.to, hours })
+  }
 }

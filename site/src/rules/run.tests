@@ -1,4 +1,3 @@
-import ./network { Stream }
 import ./units { Flow }
 import ./works { Pond, Station, Tributary }
 

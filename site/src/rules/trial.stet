@@ -2,6 +2,7 @@
 import ./calendar { Prices, Start, is_calendar }
 import ./network { Network }
 import ./run { Conditions, Outage, Run, follow, is_sound_run, no_outage }
+import ./travel { is_on_time }
 import ./units { Money, Price, kilowatt_hours, sale }
 
 // All that the proposed dates have in common.
@@ -37,6 +38,8 @@ pub fn Study.try_date(self, start: Start) -> Trial {
   claim result.conditions.size == @hours and is_calendar(result.conditions, @prices, start)
   claim is_sound_run(result.normal, @network, result.conditions, no_outage)
   claim is_sound_run(result.shut, @network, result.conditions, @outage)
+  claim is_on_time(result.normal, @network, result.conditions)
+  claim is_on_time(result.shut, @network, result.conditions)
 
   conditions = calendar.conditions(@prices, start, @hours)
   normal = follow(@network, conditions, no_outage)

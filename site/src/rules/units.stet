@@ -19,7 +19,8 @@ pub type Price = Decimal(2) where 0 <= it <= 100, "Enter a price from Nu 0 to Nu
 // Ngultrum, to the chhertum.
 pub type Money = Decimal(2)
 
-pub type TravelHours = Int where 0 <= it <= 72
+pub const longest_travel = 72
+pub type TravelHours = Int where 0 <= it <= longest_travel
 pub type TurbineCount = Int where 1 <= it <= 12
 
 pub fn hourly(flow: Flow) -> Water {
