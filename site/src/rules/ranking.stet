@@ -1,6 +1,6 @@
 // What each proposed date costs, and which is cheapest.
 import ./calendar { Start }
-import ./trial { Fate, Study, Totals, totals }
+import ./trial { Fate, Study, Totals, Trial, are_totals, is_fair, totals, yield_from }
 import ./units { Money }
 
 // One dam's totals without and with the shutdown, and what its extra leftover water is worth.
@@ -20,6 +20,14 @@ pub fn Effect.extra_spill(self) -> Int { @shut.spilled - @normal.spilled }
 pub fn Effect.extra_leftover(self) -> Int { @shut.leftover - @normal.leftover }
 
 pub fn Outcome.whole_river(self) -> Effect {
+  // The ranking's columns add up to the cost that it's sorted by.
+  claim result.normal.earnings.units - result.shut.earnings.units - result.worth.units
+    == cost_of(@dams)
+  claim result.shut.spilled - result.normal.spilled
+    == @dams.sum(dam => dam.shut.spilled - dam.normal.spilled)
+  claim result.shut.leftover - result.normal.leftover
+    == @dams.sum(dam => dam.shut.leftover - dam.normal.leftover)
+
   Effect {
     normal: added_up(@dams.map(dam => dam.normal)),
     shut: added_up(@dams.map(dam => dam.shut)),
@@ -35,8 +43,28 @@ fn added_up(dams: [Totals]) -> Totals {
   }
 }
 
+// Every figure is read off a fair trial of that date, which is the one that the map plays.
+pub spec fn is_fairly_priced(found: Outcome, study: Study) -> Bool {
+  trial = study.try_date(found.start)
+  is_fair(trial, study, found.start)
+    and found.dams.size == study.network.dams.size
+    and found.cost.units == cost_of(found.dams)
+    and every at, effect in found.dams { is_effect(effect, study, trial, at) }
+}
+
+spec fn is_effect(effect: Effect, study: Study, trial: Trial, dam: Int) -> Bool {
+  watt_hours = (effect.shut.leftover - effect.normal.leftover) * yield_from(study.network, dam)
+  are_totals(effect.normal, trial.normal, dam)
+    and are_totals(effect.shut, trial.shut, dam)
+    and effect.worth.units == watt_hours / 1000 * study.leftover_price.units
+}
+
+spec fn cost_of(dams: [Effect]) -> Int {
+  dams.sum(dam => dam.normal.earnings.units - dam.shut.earnings.units - dam.worth.units)
+}
+
 pub fn outcome(study: Study, start: Start) -> Outcome {
-  claim result.start == start and result.dams.size == study.network.dams.size
+  claim result.start == start and is_fairly_priced(result, study)
 
   trial = study.try_date(start)
   dams = List.filled_by(study.network.dams.size, dam => {
@@ -51,7 +79,13 @@ pub fn outcome(study: Study, start: Start) -> Outcome {
 // The cheapest date is first, and of two that cost the same, the earlier.
 pub fn rank(study: Study, starts: [Start]) -> List<Outcome> {
   claim is_permutation(result, starts.map(start => outcome(study, start)))
-  claim every at in 1..result.size { result[at - 1].cost <= result[at].cost }
+  claim is_permutation(result.map(it => it.start), starts)
+  claim every found in result { is_fairly_priced(found, study) }
+  claim every at in 1..result.size {
+    (first, next) = (result[at - 1], result[at])
+    is_earlier = first.start.moment().ms() <= next.start.moment().ms()
+    first.cost < next.cost or (first.cost == next.cost and is_earlier)
+  }
 
   starts
     .map(start => outcome(study, start))

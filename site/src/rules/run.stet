@@ -17,6 +17,7 @@ pub data Conditions { month: time.Month, price: Price }
 pub data Outage { dam: Size, turbines: Size, hours: Size }
 
 pub const no_outage = Outage { dam: 0, turbines: 0, hours: 0 }
+claim no_outage.turbines == 0
 
 pub data DamHour { arrived: Water, share: Share, energy: Int, earnings: Money }
 

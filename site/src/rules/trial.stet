@@ -31,15 +31,29 @@ pub data Fate {
   still_held: Int,
 }
 
+// Whatever the date, both runs begin with the storage that was entered, and have the same hours,
+// flows and prices. They differ only in the outage.
+pub spec fn is_fair(trial: Trial, study: Study, start: Start) -> Bool {
+  trial.conditions.size == study.hours
+    and is_calendar(trial.conditions, study.prices, start)
+    and is_run_of(trial.normal, study.network, trial.conditions, no_outage)
+    and is_run_of(trial.shut, study.network, trial.conditions, study.outage)
+}
+
+pub spec fn is_run_of(
+  run: Run,
+  network: Network,
+  conditions: [Conditions],
+  outage: Outage,
+) -> Bool {
+  is_sound_run(run, network, conditions, outage)
+    and is_on_time(run, network, conditions)
+    and run.accounts[0].stored.size == network.dams.size
+    and every at, dam in network.dams { run.accounts[0].stored[at] == dam.pond.starting }
+}
+
 pub fn Study.try_date(self, start: Start) -> Trial {
-  // Whatever the date, both runs begin with the storage that was entered, and last just as long.
-  claim result.normal.accounts[0].stored == @network.starting_storage()
-  claim result.shut.accounts[0].stored == @network.starting_storage()
-  claim result.conditions.size == @hours and is_calendar(result.conditions, @prices, start)
-  claim is_sound_run(result.normal, @network, result.conditions, no_outage)
-  claim is_sound_run(result.shut, @network, result.conditions, @outage)
-  claim is_on_time(result.normal, @network, result.conditions)
-  claim is_on_time(result.shut, @network, result.conditions)
+  claim is_fair(result, self, start)
 
   conditions = calendar.conditions(@prices, start, @hours)
   normal = follow(@network, conditions, no_outage)
@@ -47,7 +61,18 @@ pub fn Study.try_date(self, start: Start) -> Trial {
   Trial { conditions, normal, shut }
 }
 
+pub spec fn are_totals(found: Totals, run: Run, dam: Int) -> Bool {
+  closing = run.accounts.last() else return false
+  found.earnings.units == run.hours.sum(dams => dams.get(dam)?.earnings.units else 0)
+    and found.spilled == run.hours.sum(dams => dams.get(dam)?.share.spilled else 0)
+    and closing.stored.get(dam) is some(stored)
+    and closing.traveling.get(dam) is some(traveling)
+    and found.leftover == stored + traveling
+}
+
 pub fn totals(run: Run, dam: Size) -> Totals {
+  claim if run.accounts.size == run.hours.size + 1 { are_totals(result, run, dam) }
+
   closing = run.accounts[run.hours.size]
   Totals {
     earnings: run.hours.sum(dams => dams[dam].earnings),
@@ -74,10 +99,28 @@ pub fn Trial.fate(self, outage: Outage) -> Fate {
   fate
 }
 
+// The watt-hours that a cubic meter makes from this dam on down. It leaves each dam through the
+// turbines, if there are any.
+pub spec fn yield_from(network: Network, at: Int) -> Int {
+  decreases network.dams.size - at
+  claim result >= 0
+
+  dam = network.dams.get(at) else return 0
+  station = dam.station else return yield_from(network, dam.riverbed.to)
+  station.yield.units + yield_from(network, dam.tailrace.to)
+}
+
 // What some water at a dam would sell for, if it went through each station from there on down.
 pub fn Study.worth(self, dam: Size, water: Int) -> Money {
+  claim result.units == water * yield_from(@network, dam) / 1000 * @leftover_price.units
+
+  // Having more water never counts as a loss, nor having less as a gain.
+  claim (water < 0 or result >= 0) and (water > 0 or result <= 0)
+
   var watt_hours = 0, at = dam
   while @network.dams.get(at) is some(next) {
+    invariant watt_hours + yield_from(@network, at) == yield_from(@network, dam)
+
     watt_hours += next.station?.yield.units else 0
     at = if next.station is none { next.riverbed.to } else { next.tailrace.to }
   }
