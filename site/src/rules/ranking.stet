@@ -1,6 +1,8 @@
 // What each proposed date costs, and which is cheapest.
 import ./calendar { Start }
-import ./trial { Fate, Study, Totals, Trial, are_totals, is_fair, totals, yield_from }
+import ./trial {
+  Fate, Study, Totals, Trial, are_totals, is_fair, is_fate, totals, water_is_held_back, yield_from,
+}
 import ./units { Money }
 
 // One dam's totals without and with the shutdown, and what its extra leftover water is worth.
@@ -49,6 +51,8 @@ pub spec fn is_fairly_priced(found: Outcome, study: Study) -> Bool {
   is_fair(trial, study, found.start)
     and found.dams.size == study.network.dams.size
     and found.cost.units == cost_of(found.dams)
+    and is_fate(found.fate, trial, study.outage, study.hours)
+    and found.fate.adds_up()
     and every at, effect in found.dams { is_effect(effect, study, trial, at) }
 }
 
@@ -67,6 +71,7 @@ pub fn outcome(study: Study, start: Start) -> Outcome {
   claim result.start == start and is_fairly_priced(result, study)
 
   trial = study.try_date(start)
+  proof water_is_held_back(trial, study, start)
   dams = List.filled_by(study.network.dams.size, dam => {
     (normal, shut) = (totals(trial.normal, dam), totals(trial.shut, dam))
     Effect { normal, shut, worth: study.worth(dam, shut.leftover - normal.leftover) }

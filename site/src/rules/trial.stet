@@ -1,9 +1,11 @@
 // One proposed date, tried with and without the shutdown.
 import ./calendar { Prices, Start, is_calendar }
 import ./network { Network }
-import ./run { Conditions, Outage, Run, follow, is_sound_run, no_outage }
-import ./travel { is_on_time }
+import ./run { Conditions, Outage, Run, follow, is_sound_run, keeps_rules, no_outage }
+import ./travel { arriving, is_on_time, share_in }
 import ./units { Money, Price, kilowatt_hours, sale }
+
+part proofs/trial
 
 // All that the proposed dates have in common.
 pub data Study {
@@ -81,9 +83,46 @@ pub fn totals(run: Run, dam: Size) -> Totals {
   }
 }
 
+spec type Use = riverbed | turbines | spilled | stored
+
+// How much more of a dam's water went to one use in an hour, because of the shutdown.
+spec fn extra(trial: Trial, dam: Int, hour: Int, use: Use) -> Int {
+  (shut, normal) = (share_in(trial.shut, dam, hour), share_in(trial.normal, dam, hour))
+  match use {
+    :riverbed => shut.riverbed - normal.riverbed
+    :turbines => shut.turbines - normal.turbines
+    :spilled => shut.spilled - normal.spilled
+    :stored => shut.stored - normal.stored
+  }
+}
+
+// Each part is what its name says, over the first so many hours.
+pub spec fn is_fate(fate: Fate, trial: Trial, outage: Outage, hours: Int) -> Bool {
+  (dam, back) = (outage.dam, min(outage.hours, hours))
+  fate.missed == -range_list(0, back).sum(hour => extra(trial, dam, hour, :turbines))
+    and fate.sold_later == range_list(back, hours).sum(hour => extra(trial, dam, hour, :turbines))
+    and fate.spilled == range_list(0, hours).sum(hour => extra(trial, dam, hour, :spilled))
+    and fate.riverbed == range_list(0, hours).sum(hour => extra(trial, dam, hour, :riverbed))
+    and fate.still_held == if hours > 0 { extra(trial, dam, hours - 1, :stored) } else { 0 }
+}
+
+// All the missed water is in one part or another, and no part is below zero.
+pub spec fn Fate.adds_up(self) -> Bool {
+  @missed == @spilled + @riverbed + @sold_later + @still_held
+    and @spilled >= 0
+    and @riverbed >= 0
+    and @sold_later >= 0
+    and @still_held >= 0
+}
+
 pub fn Trial.fate(self, outage: Outage) -> Fate {
+  proved require is_held_back(self, outage)
+  claim is_fate(result, self, outage, @shut.hours.size) and result.adds_up()
+
   var fate = Fate { missed: 0, spilled: 0, riverbed: 0, sold_later: 0, still_held: 0 }
   for hour, dams in @shut.hours {
+    invariant is_fate(fate, self, outage, hour) and fate.adds_up()
+
     (shut, normal) = (dams[outage.dam].share, @normal.hours[hour][outage.dam].share)
     if hour < outage.hours {
       fate.missed += normal.turbines - shut.turbines
