@@ -1,6 +1,7 @@
 import random { Rng }
 import ./network { Network }
 import ./river { Route }
+import ./sketches { sketched }
 
 fn Diagram.put(edit self, kind: Kind) -> Id {
   works: Works = match kind {
@@ -104,6 +105,29 @@ test "any drawing stays well formed, and runs downhill" (steps: List<Step>) {
     }
 
     expect is_accepted(diagram.places, diagram.wires)
+    expect Network.of(diagram).dams.size == diagram.all(:pond).size
+  }
+}
+
+// A path that's as long as there are places has been to one of them twice.
+fn has_long_path(wires: [Wire], from: Int, length: Int) -> Bool {
+  length == 0 or wires.any(wire => wire.from == from and has_long_path(wires, wire.to, length - 1))
+}
+
+test "a wire is refused as uphill just when it would close a loop" (seed: Int) {
+  var diagram = sketched(seed).diagram, rng = random.new(seed)
+  ways_out = diagram.all(:station) + diagram.all(:spillway)
+  for _ in 0..8 {
+    way_out = (rng.choice(ways_out) else panic("there's a station")).id
+    pond = (rng.choice(diagram.all(:pond)) else panic("there's a pond")).id
+    (from, to) = if rng.chance(0.7) { (way_out, pond) } else { (pond, way_out) }
+    joined = diagram.wires + [Wire { from, to, hours: 0 }]
+    if has_long_path(joined, from, diagram.places.size) {
+      expect diagram.connect(from, to) fails Refusal.uphill
+    } else {
+      diagram.connect(from, to)
+    }
+
     expect Network.of(diagram).dams.size == diagram.all(:pond).size
   }
 }

@@ -1,3 +1,4 @@
+import ./network { runs_downhill }
 import ./units { Flow }
 import ./works { Pond, Station, Tributary }
 
@@ -57,4 +58,13 @@ test "a station sells at its lowest price, and waits below it" {
   prices = [Conditions { month: 1, price: 1.99 }, Conditions { month: 1, price: 2 }]
   run = follow(Network { ..two_dams(), dams }, prices, no_outage)
   expect run.hours.map(hour => hour[0].share.turbines) == [0, 43_200]
+}
+
+test "a network that leads water uphill or off the end is refused" {
+  (streams, dams) = (two_dams().streams, two_dams().dams)
+  expect runs_downhill(streams, dams)
+  expect not runs_downhill([stream(1, Route { to: 3, hours: 0 })], dams)
+  wrong = Route { to: each(0, 1, 3), hours: 1 }
+  expect not runs_downhill(streams, [dams[0], Dam { ..dams[1], tailrace: wrong }])
+  expect not runs_downhill(streams, [dams[0], Dam { ..dams[1], riverbed: wrong }])
 }
