@@ -1,7 +1,11 @@
 import test_tabs { css, open_tab }
 import ./helpers { enter, open_plan, rows, small_plan }
-import ./rules/calendar { start_at }
-import ./rules/plan { Shutdown }
+import ./rules/calendar { Prices, start_at }
+import ./rules/plan { Shutdown, largest_plan }
+import ./rules/ranking { rank }
+import ./rules/sketches { sketched }
+import ./rules/works { Station }
+import ./views/words
 
 with test_tabs
 
@@ -36,6 +40,33 @@ test "leftover water is shown, and its worth comes off the cost" {
   plan.shutdown.days_after = 0
   expect rows(open_plan(plan), "#ranking")[1]
     == "2 | Mon 1 Mar 2027, 00:00 | 201,600.00 | 39,600.00 | 162,000.00 | 66,200.00 | 95,800.00 | +14,800 | +32,400"
+}
+
+// The page runs as JavaScript, and the rules' own tests don't.
+test "the page ranks generated plans as the rules do" {
+  plan = sketched(each(0..8))
+  ranked = rank(plan.study() else panic("a pond feeds the chosen station"), plan.starts)
+  expect rows(open_plan(plan), "#ranking") == List.filled_by(ranked.size, at => {
+    (found, dams) = (ranked[at], ranked[at].dams)
+    (normal, shut) = (dams.sum(it => it.normal.earnings), dams.sum(it => it.shut.earnings))
+    money = [normal, shut, normal - shut, dams.sum(it => it.worth), found.cost]
+    water = [
+      dams.sum(it => it.shut.spilled - it.normal.spilled),
+      dams.sum(it => it.shut.leftover - it.normal.leftover),
+    ]
+    "{at + 1} | {words.start(found.start)} | {money.map(words.amount).join(" | ")} | {water.map(words.change).join(" | ")}"
+  })
+}
+
+// An hour makes 12 × 19,999.97 × 3,600 × 9.999 = 8,639,123,041 whole kWh, and 2,159 hours of that
+// at Nu 99.99 are more chhertum than a JavaScript number holds exactly.
+test "the page prices the largest figures to the chhertum" {
+  var plan = largest_plan()
+  station = Station { turbines: 12, flow_each: 19_999.97, yield: 9.999, lowest_price: 0 }
+  plan.diagram.change(2, it => it.works = :station(station))
+  plan.prices = Prices { weekday: List.filled(24, 99.99), weekend: List.filled(24, 99.99) }
+  plan.shutdown.hours = 2159
+  expect open_plan(plan).texts(css("#ranking strong")) == ["1,865,000,145,885,444.81"]
 }
 
 test "a damaged save gives the example, and says so" {

@@ -177,7 +177,7 @@ test "a plan with a loop isn't read" {
   expect read(json.encode(plan).replace(`"to":3`, `"to":1`)) is none
 }
 
-test "the largest figures that can be entered are still priced exactly" {
+pub fn largest_plan() -> Plan {
   var plan = blank()
   pond = plan.diagram.draw(:pond(Pond {
     capacity: 10_000_000_000,
@@ -208,6 +208,12 @@ test "the largest figures that can be entered are still priced exactly" {
     leftover_price: 100,
   }
 
-  found = outcome(plan.study() else panic("the station is fed"), start_at("2199-12-31", 23))
+  plan.starts = [start_at("2199-12-31", 23)]
+  plan
+}
+
+test "the largest figures that can be entered are still priced exactly" {
+  plan = largest_plan()
+  found = outcome(studied(plan), plan.starts[0])
   expect found.cost == Money(1000) * (12 * 20_000 * 3600 * 2160)
 }

@@ -1,6 +1,6 @@
 import json
 import test_tabs { BrowserTab, css, open_tab, role }
-import ../helpers { enter, open_plan, small_plan }
+import ../helpers { enter, open_plan, rows, small_plan }
 import ../rules/diagram { Point }
 
 with test_tabs
@@ -75,6 +75,29 @@ test "a place can be led only to those below it, or to nowhere" {
     and tab.has_text(css(".loose-end"), "leads nowhere")
   tab.type("Flows to", "Weir")
   expect tab.count(css("[data-wire='4-5']")) == 1 and tab.count(css(".loose-end")) == 0
+}
+
+// Nothing that leaves the top station reaches the weir before the run ends. So the weir loses no
+// earnings, but 14,800 m³ less is on its way there, which is worth half a kWh each.
+test "the longest travel time is taken in full, and a longer one is turned down" {
+  tab = open_plan(small_plan())
+  inspect(tab, "Top Station")
+  enter(tab, "Travel time", "72")
+  enter(tab, "Travel time", "73")
+  expect tab.is_visible("Enter whole hours, from 0 to 72.")
+  expect rows(tab, "#dams")[1]
+    == "Low Station | 0.00 | −7,400.00 | +14,800 | 0 | 2,340,000 | 2,325,200"
+  expect best_cost(tab) == "Nu 22,200"
+}
+
+// The stream brings just what the riverbed is owed.
+test "a pond with no spillway still gives the riverbed its water" {
+  tab = open_plan(small_plan())
+  inspect(tab, "Top Pond")
+  tab.type("Its spillway", "Not wired")
+  enter(tab, "Reserved for the riverbed", "10")
+  tab.click("Without")
+  expect tab.texts(css("#map .reading"))[2] == "0.0 MW" and best_cost(tab) == "Nu 0"
 }
 
 test "removing the station that's to be shut down asks for another" {
