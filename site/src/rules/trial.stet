@@ -158,6 +158,7 @@ pub fn Study.worth(self, dam: Size, water: Int) -> Money {
 
   var watt_hours = 0, at = dam
   while @network.dams.get(at) is some(next) {
+    // What has been passed and what's still ahead make up the whole way down.
     invariant watt_hours + yield_from(@network, at) == yield_from(@network, dam)
 
     watt_hours += next.station?.yield.units else 0

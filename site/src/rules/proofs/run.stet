@@ -93,8 +93,6 @@ proof fn one_more_dam(network: Network, month: time.Month, above: [DamHour], don
       == sent(network, month, above.map(dam => dam.share), due_at(to, later))
         + dam_sends(network.dams[above.size], done[above.size].share, due_at(to, later))
   }
-
-  prove done.map(dam => dam.share) == above.map(dam => dam.share) + [done[above.size].share]
 }
 
 proof fn one_more_hour(before: Run, after: Run, network: Network, conditions: [Conditions]) {

@@ -67,7 +67,6 @@ proof fn same_water_arrives(trial: Trial, study: Study, start: Start, at: Int) {
     }
   }
 
-  prove are_alike_above(trial, at)
   prove every hour: Int {
     arriving(trial.shut, study.network, trial.conditions, at, hour)
       == arriving(trial.normal, study.network, trial.conditions, at, hour)
@@ -84,11 +83,6 @@ proof fn only_above_matters(trial: Trial, network: Network, at: Int, hour: Int) 
   prove every other in 0..network.dams.size {
     travel.from_dam(trial.shut, network.dams, other, at, hour)
       == travel.from_dam(trial.normal, network.dams, other, at, hour)
-  }
-
-  prove every stream in network.streams {
-    travel.from_stream(trial.shut, trial.conditions, stream, at, hour)
-      == travel.from_stream(trial.normal, trial.conditions, stream, at, hour)
   }
 }
 
