@@ -129,6 +129,7 @@ test "the generated plans have every kind of river and of outcome" {
         "the longest travel time",
         dams.any(it => it.tailrace.hours == 72 and it.tailrace.to < dams.size),
       ),
+      ("the longest follow-up", plan.shutdown.days_after == 30),
       ("spilled", best.fate.spilled > 0),
       ("sold later", best.fate.sold_later > 0),
       ("still held", best.fate.still_held > 0),
@@ -143,7 +144,7 @@ test "the generated plans have every kind of river and of outcome" {
     }
   }
 
-  expect seen.keys().filter(label => seen[label] < 2).is_empty()
+  expect seen.keys().filter(label => seen[label] < 3).is_empty()
 }
 
 test "a plan reads back as it was saved" (seed: Int) {

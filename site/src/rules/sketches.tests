@@ -50,8 +50,8 @@ pub fn sketched(seed: Int) -> Plan {
       station: rng.choice(stations),
       turbines: 1 + rng.below(5),
       hours: 1 + rng.below(40),
-      days_after: rng.below(5),
-      leftover_price: Price.units(100 * rng.below(2) * rng.below(4) + rng.below(2) * 37),
+      days_after: if rng.chance(0.05) { 30 } else { rng.below(2) * rng.below(5) },
+      leftover_price: Price.units(rng.below(10) * 37),
     },
     starts: rng.sample(awkward_days, 3).map(day => Start {
       day: time.Date.parse(day) else panic("that's a date"),
@@ -97,10 +97,11 @@ fn flow(edit rng: Rng, most: Int) -> Flow {
   if rng.chance(0.1) { 0 } else { Flow.units(rng.below(most)) }
 }
 
-// Leads a place to one of these, or now and then to nowhere.
+// Leads a place to one of these, most often the last, or now and then to nowhere.
 fn Diagram.lead(edit self, edit rng: Rng, from: Id, choices: [Id]) {
   if rng.chance(0.1) { return }
-  @connect(from, rng.choice(choices) else panic("there's always an outlet"))
+  nearest = choices[choices.size - 1]
+  @connect(from, if rng.chance(0.5) { nearest } else { choices[rng.below(choices.size)] })
   @set_travel(from, match rng.below(6) {
     0 => 0
     1 => 72
