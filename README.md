@@ -24,6 +24,9 @@ A first visit shows a made-up river with three dams. **New** gives an empty one.
 4. **Read the answer.** Pick a date to play it on the map, and to see its workings below. **Save**
    gives the plan as a file, and the results as CSV.
 
+Tabs share one plan. A change to a place that another tab has just removed is dropped, and so is a
+figure for one that it has replaced by another kind.
+
 ## How a date is priced
 
 The brief leaves these open, so they were decided here.
@@ -35,7 +38,8 @@ The brief leaves these open, so they were decided here.
   a pond isn't drawn down before a shutdown, or kept back for a later hour's riverbed.
 - A date's cost is the earnings lost, less the worth of the extra leftover water. That's an estimate:
   what the water would earn at every station ahead of it, at a price that the clerk sets. At Nu 0,
-  dates are ranked by earnings alone. Of two that cost the same, the earlier is first.
+  dates are ranked by earnings alone. Of two that cost the same, the earlier is first. Each dam's
+  extra leftover is valued in whole kWh, rounded toward zero.
 - A station's yield doesn't vary with its pond's level. Its energy is rounded down to whole kWh each
   hour, and its earnings are then exact to the chhertum.
 - A station draws on one pond, which may hold 0 m³. Water that isn't wired anywhere counts as gone
@@ -43,34 +47,63 @@ The brief leaves these open, so they were decided here.
 
 ## Its rules, and how they're checked
 
-**Proved,** for any network, prices and shutdown, in every run that finishes:
+The proofs begin at the plan as it's saved, and end at the list of ranked dates. They hold for any
+plan, in every calculation that finishes. That one does finish, without an overflow, is only tested,
+up to the largest figures that can be entered for one dam.
 
-- All water is stored, traveling or gone downstream, in whole cubic meters, at every hour. Once a
+**Proved:**
+
+- **The river that's run is the one that was drawn.** It has each pond and tributary once, with its
+  own figures, its own station, and each wire's end and travel time. The outage is at the chosen
+  station, for the turbines and hours that were entered. (`network.stet`, `plan.stet`)
+- **All water is stored, traveling or gone downstream,** in whole cubic meters, at every hour. Once a
   run has begun, the only new water is what the tributaries bring. (`river.stet`, `run.stet`)
-- In every hour, each riverbed gets its whole reserve, or else all that its pond has. Until then, no
-  turbine gets any. (`pond.stet`, `run.stet`)
-- No pond ends an hour above its capacity, and no station takes more than its limit. Water is spilled
-  only when both are reached. Working out that limit from the stopped turbines is only tested.
-- Whatever the date, both runs start from the network's starting storage, and last the same number
-  of hours. (`trial.stet`)
-- The ranking has each proposed date just once, and none comes before a cheaper one. The costs
-  themselves are only tested. (`ranking.stet`)
+- **Water arrives where its wire leads, one travel time after it left.** What arrives from before the
+  first hour is that month's steady flow. (`travel.stet`, `run.stet`)
+- **The riverbed comes first.** In every hour it gets its whole reserve, or else all that its pond
+  has. Until then, no turbine gets any. (`pond.stet`, `run.stet`)
+- No pond ends an hour above its capacity, and no station takes more than its working turbines can.
+  Water is spilled only when both limits are reached. Below its lowest price a station takes only
+  what the pond has no room for, and otherwise all that it can. (`pond.stet`, `works.stet`)
+- Each hour has its own month's flows, and the price for that time on a weekday or a weekend. A
+  station earns its whole kWh at that price. (`calendar.stet`, `run.stet`)
+- **Every date is priced from the starting storage that was entered,** by two runs of the same length
+  that differ only in the outage. Its earnings, spill and leftover water are those runs' own, and its
+  cost is the earnings lost less the leftover's worth, as above. (`trial.stet`, `ranking.stet`)
+- **The water that the stopped turbines missed is all spilled, sold later, still held or given to the
+  riverbed.** Each part is the difference between the two runs at that dam, and none is below zero.
+  (`trial.stet`)
+- The ranking has each proposed date just once, from the cheapest, and a tie goes to the earlier.
+  (`ranking.stet`)
+- No edit gives two places the same id, or leaves a wire with a missing end or between kinds that
+  can't be joined. Water parts only at a pond, between one station and one spillway. (`diagram.stet`)
+
+**Checked as the page runs:**
+
+- A plan that's opened, from a file or from the browser, is refused if it breaks those wiring rules,
+  or has a loop, a figure out of range, a repeated date or a chosen station that isn't there.
+- Each change is checked for a loop, a repeated date and a missing station before it's saved. Each
+  network is checked to run downhill when it's made.
 
 **Only tested:**
 
-- Turning the diagram into a network, where water goes and when it arrives, and what it earns. These
-  are compared with a slow model on generated rivers, in `plan.tests`.
-- That the water which the stopped turbines missed is all spilled, held or given to the riverbed, on
-  the same rivers.
-- The amount and worth of leftover water, and the figures, tables, drawings and CSV, against answers
-  that were worked out by hand.
-- That no wiring makes a loop, and that a damaged file is refused. A network is also checked to run
-  downhill each time that one is made.
-- Dragging, undo, two tabs at once, and the fit on a phone.
+- That what's typed or dragged reaches the right part of the plan, and that a wire is refused as
+  uphill just when it would close a loop.
+- All that's shown or exported: the map, tables, charts, CSV and the search of the year. These are
+  compared with answers that were worked out by hand.
+- How the traveling water is divided among the ponds before a run's end. Its total is proved, and so
+  is its division at the end, where it counts as leftover.
+- Undo, two tabs at once, and the fit on a phone.
+
+A claim could share a mistake with the code. So generated rivers of up to five dams are also compared
+with a slow model that shares no code with either, in `plan.tests` and `reading.tests`: hour by hour,
+on the map and in the charts, and on leftover water, costs and ranking. They have loose ends, forks,
+travel times up to 72 hours and runs that cross a month's end, and a test checks that they vary.
 
 ## The code
 
 In site/src, rules/ has the plain types and functions, state/ has the vars, and views/ draws them.
+The longer proofs are in rules/proofs/.
 
 The page uses Stet's look, data_table and its grid, zoomable, undo, uploads, icons, dialog, toasts,
 tabs, menus, tooltips and shortcuts. It leaves extra/panes, because the map's shape sets the height
