@@ -48,8 +48,8 @@ The brief leaves these open, so they were decided here.
 ## Its rules, and how they're checked
 
 The proofs begin at the plan as it's saved, and end at the list of ranked dates. They hold for any
-plan, in every calculation that finishes. That one does finish, without an overflow, is only tested,
-up to the largest figures that can be entered for one dam.
+plan, in every calculation that finishes. It's only tested that none stops with an overflow or another
+error, up to the largest figures that can be entered for one dam.
 
 **Proved:**
 

@@ -76,6 +76,12 @@ pub table can_feed(from: Kind, to: Kind) -> Bool {
 claim every from: Kind { can_feed(from, :station) == (from == :pond) }
 
 pub fn Place.kind(self) -> Kind {
+  // The network's claims find the places that have figures by their kind.
+  claim (result == :tributary) == (@works is :tributary(_))
+  claim (result == :pond) == (@works is :pond(_))
+    and (result == :station) == (@works is :station(_))
+  claim (result == :spillway) == (@works is :spillway)
+
   match @works {
     :tributary(_) => :tributary
     :pond(_) => :pond
