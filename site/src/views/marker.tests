@@ -1,4 +1,4 @@
-import test_tabs { BrowserTab, css, wait }
+import test_tabs { BrowserTab, css, in_row, wait }
 import ../helpers { open_plan, small_plan }
 
 with test_tabs
@@ -101,4 +101,21 @@ test "a figure that's half typed goes to its own place when another is pressed" 
   tab.type("Capacity", "70000")
   tab.click(css("[data-place='5'] .body"))
   expect tab.value("Capacity") == "0" and tab.texts(css("#map .reading"))[1] == "64,800 m³"
+}
+
+test "a flow that's half typed is kept when another place is pressed" {
+  tab = open_plan(small_plan())
+  tab.click(css("[data-place='1'] .body"))
+  tab.double_click(in_row("March", css("td:nth-child(2)")))
+  tab.type(css("#flows input"), "12.5")
+  tab.click(css("[data-place='5'] .body"))
+  expect tab.value("Name") == "Weir" and tab.texts(css("#map .reading"))[0] == "12.5 m³/s"
+}
+
+test "a figure that's half typed is kept when a finger presses a place" {
+  tab = open_plan(small_plan())
+  tab.type("Stopped for", "5")
+  tab.tap(css("[data-place='5'] .body"))
+  expect tab.value("Name") == "Weir"
+  expect tab.is_visible("Stopping 2 turbines at Top Station for 5 hours")
 }
