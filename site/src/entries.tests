@@ -1,0 +1,124 @@
+// Nothing that's entered is lost. Each test here tries every field that can be typed in.
+import test_tabs { BrowserTab, css, in_row, role }
+import ./helpers { open_plan, small_plan }
+import ./rules/diagram { Place }
+import ./rules/plan as plans { Plan }
+
+with test_tabs
+
+// The ids of the small plan's places.
+const stream = 1
+const top_pond = 2
+const top_station = 3
+
+type Entry =
+  | hours
+  | days_after
+  | leftover_price
+  | pond_name
+  | capacity
+  | starting
+  | reserve
+  | turbines
+  | flow_each
+  | yield
+  | lowest_price
+  | travel
+  | flow
+  | weekday
+  | weekend
+
+// Types the entry, and leaves the focus in its field.
+fn Entry.begin(self, tab: BrowserTab) {
+  match self {
+    :hours => tab.type("Stopped for", "5")
+    :days_after => tab.type("Follow the water for", "2")
+    :leftover_price => tab.type("Leftover water sells at", "3")
+    :pond_name => type_at(tab, top_pond, "Name", "Tarn")
+    :capacity => type_at(tab, top_pond, "Capacity", "70000")
+    :starting => type_at(tab, top_pond, "Starting storage", "400")
+    :reserve => type_at(tab, top_pond, "Reserved for the riverbed", "2")
+    :turbines => type_at(tab, top_station, "Turbines", "3")
+    :flow_each => type_at(tab, top_station, "Limit of each", "7")
+    :yield => type_at(tab, top_station, "Energy from the water", "1.2")
+    :lowest_price => type_at(tab, top_station, "Lowest selling price", "1.5")
+    :travel => type_at(tab, top_station, "Travel time", "4")
+    :flow => {
+      tab.click(css("[data-place='{stream}'] .body"))
+      type_in_cell(tab, "March", 2, "12.5")
+    }
+    :weekday => {
+      tab.click(role(:tab, "Prices"))
+      type_in_cell(tab, "01:00", 2, "8")
+    }
+    :weekend => {
+      tab.click(role(:tab, "Prices"))
+      type_in_cell(tab, "01:00", 3, "9")
+    }
+  }
+}
+
+fn type_at(tab: BrowserTab, place: Int, field: Str, text: Str) {
+  tab.click(css("[data-place='{place}'] .body"))
+  tab.type(field, text)
+}
+
+fn type_in_cell(tab: BrowserTab, row: Str, column: Int, text: Str) {
+  tab.double_click(in_row(row, css("td:nth-child({column})")))
+  tab.type(css(".cells input"), text)
+}
+
+// The small plan, as it should be once these have been entered.
+fn plan_with(entries: [Entry]) -> Plan {
+  var plan = small_plan()
+  for entry in entries {
+    match entry {
+      :hours => plan.shutdown.hours = 5
+      :days_after => plan.shutdown.days_after = 2
+      :leftover_price => plan.shutdown.leftover_price = 3
+      :travel => plan.diagram.set_travel(top_station, 4)
+      :weekday => plan.prices.weekday[1] = 8
+      :weekend => plan.prices.weekend[1] = 9
+      else => for id in [stream, top_pond, top_station] {
+        plan.diagram.change(id, place => put(entry, edit place))
+      }
+    }
+  }
+
+  plan
+}
+
+fn put(entry: Entry, edit place: Place) {
+  if entry == :pond_name and place.id == top_pond { place.name = "Tarn" }
+  if edit place.works is :tributary(it) and entry == :flow { it.flows[2] = 12.5 }
+  if edit place.works is :pond(it) {
+    if entry == :capacity { it.capacity = 70_000 }
+    if entry == :starting { it.starting = 400 }
+    if entry == :reserve { it.reserve = 2 }
+  }
+
+  if edit place.works is :station(it) {
+    if entry == :turbines { it.turbines = 3 }
+    if entry == :flow_each { it.flow_each = 7 }
+    if entry == :yield { it.yield = 1.2 }
+    if entry == :lowest_price { it.lowest_price = 1.5 }
+  }
+}
+
+fn saved_plan(tab: BrowserTab) -> Plan? { plans.read(try tab.stored(:local, "plan")) }
+
+test "an entry is kept, whatever is pressed next, by mouse or by finger" {
+  set_time_limit(120s)
+  entry = Entry.all[each(0..Entry.all.size)]
+  target = each(
+    css("[data-place='5'] .body"),
+    css("[data-place='5'] .port"),
+    css("[data-wire='4-5'] .travel"),
+    role(:tab, if entry is :weekday | :weekend { "Shutdown" } else { "Prices" }),
+  )
+
+  tab = open_plan(small_plan())
+  entry.begin(tab)
+  if each(false, true) { tab.tap(target) } else { tab.click(target) }
+  expect saved_plan(tab) == plan_with([entry])
+}
