@@ -1,5 +1,5 @@
 // Nothing that's entered is lost. Each test here tries every field that can be typed in.
-import test_tabs { BrowserTab, css, in_row, role }
+import test_tabs { BrowserTab, css, in_row, role, wait }
 import ./helpers { open_plan, small_plan }
 import ./rules/diagram { Place }
 import ./rules/plan as plans { Plan }
@@ -31,9 +31,9 @@ type Entry =
 // Types the entry, and leaves the focus in its field.
 fn Entry.begin(self, tab: BrowserTab) {
   match self {
-    :hours => tab.type("Stopped for", "5")
-    :days_after => tab.type("Follow the water for", "2")
-    :leftover_price => tab.type("Leftover water sells at", "3")
+    :hours => type_for_shutdown(tab, "Stopped for", "5")
+    :days_after => type_for_shutdown(tab, "Follow the water for", "2")
+    :leftover_price => type_for_shutdown(tab, "Leftover water sells at", "3")
     :pond_name => type_at(tab, top_pond, "Name", "Tarn")
     :capacity => type_at(tab, top_pond, "Capacity", "70000")
     :starting => type_at(tab, top_pond, "Starting storage", "400")
@@ -56,6 +56,11 @@ fn Entry.begin(self, tab: BrowserTab) {
       type_in_cell(tab, "01:00", 3, "9")
     }
   }
+}
+
+fn type_for_shutdown(tab: BrowserTab, field: Str, text: Str) {
+  tab.click(role(:tab, "Shutdown"))
+  tab.type(field, text)
 }
 
 fn type_at(tab: BrowserTab, place: Int, field: Str, text: Str) {
@@ -110,15 +115,24 @@ fn saved_plan(tab: BrowserTab) -> Plan? { plans.read(try tab.stored(:local, "pla
 test "an entry is kept, whatever is pressed next, by mouse or by finger" {
   set_time_limit(120s)
   entry = Entry.all[each(0..Entry.all.size)]
-  target = each(
+  targets: List<Text> = [
     css("[data-place='5'] .body"),
     css("[data-place='5'] .port"),
     css("[data-wire='4-5'] .travel"),
     role(:tab, if entry is :weekday | :weekend { "Shutdown" } else { "Prices" }),
-  )
+  ]
 
   tab = open_plan(small_plan())
-  entry.begin(tab)
-  if each(false, true) { tab.tap(target) } else { tab.click(target) }
-  expect saved_plan(tab) == plan_with([entry])
+  for target in targets {
+    for is_finger in [false, true] {
+      entry.begin(tab)
+      if is_finger { tab.tap(target) } else { tab.click(target) }
+      expect saved_plan(tab) == plan_with([entry])
+      tab.click("Undo")
+      expect saved_plan(tab) == small_plan()
+
+      // Two quick presses on a wire would zoom the map.
+      wait(1s)
+    }
+  }
 }

@@ -36,7 +36,7 @@ fn position(place: Place, current: Drag?) -> Point {
 
 pub fn grab(held: Held, id: Id, event: PointerEvent) {
   if event.button != 0 { return }
-  editor.select(id)
+  editor.select_pressed(id)
   @drag = Drag { held, id, pointer: event.id, from: none, to: Spot { x: 0, y: 0 } }
 }
 

@@ -1,4 +1,5 @@
 // Which place is being worked on, and the changes that can be made to the diagram.
+import browser
 import unicode
 import widgets/toasts
 import ../rules/diagram { Id, Kind, Place, Refusal }
@@ -21,6 +22,16 @@ pub fn open_panel(opened: Panel) { @panel = opened }
 pub fn select(id: Id?) {
   @selected_id = id
   if id is not none { @panel = :place }
+}
+
+// A press on the map comes before the focus moves, and a field that's taken away while it has the
+// focus loses what was typed in it. So this leaves the field first.
+pub action select_pressed(id: Id) {
+  restart if running
+
+  if document.active_element?.as<HTMLElement>() is some(field) { field.blur() }
+  await next_draw()
+  select(id)
 }
 
 pub fn add_place(kind: Kind) {

@@ -56,7 +56,7 @@ view Wires() {
       from={from}
       to={to}
       greatest={replay.greatest_flow}
-      on.pointerdown={editor.select(wire.from)}
+      on.pointerdown={editor.select_pressed(wire.from)}
     />
   }
   if dragging.drag is some(drag)
