@@ -2,6 +2,7 @@ import json
 import test_tabs { BrowserTab, css, open_tab, role }
 import ../helpers { enter, open_plan, rows, small_plan }
 import ../rules/diagram { Point }
+import ../rules/works { Pond }
 
 with test_tabs
 
@@ -134,4 +135,27 @@ test "a figure for a place that has been replaced doesn't damage the plan" {
   enter(tab, "Capacity", "70,000")
   tab.reload()
   expect tab.count(css("[role=alert]")) == 0 and tab.stored(:local, "plan") == json.encode(plan)
+}
+
+test "a tab that's behind doesn't put a pond's old figures back" {
+  var plan = small_plan()
+  tab = open_plan(plan)
+  inspect(tab, "Top Pond")
+  plan.diagram.change(2, it => it.works = :pond(Pond { capacity: 77_000, starting: 0, reserve: 1 }))
+  tab.store(:local, "plan", json.encode(plan), is_heard: false)
+  enter(tab, "Reserved for the riverbed", "2")
+  expect tab.value("Capacity") == "77000"
+}
+
+// The new pond gets the old one's id.
+test "a tab that's behind doesn't remove a place that it has never shown" {
+  var plan = small_plan()
+  tab = open_plan(plan)
+  inspect(tab, "Top Pond")
+  plan.remove_place(2)
+  lake = Pond { capacity: 9, starting: 0, reserve: 0 }
+  _ = plan.diagram.add("Lake", Point { x: 300, y: 300 }, :pond(lake))
+  tab.store(:local, "plan", json.encode(plan), is_heard: false)
+  tab.click("Remove")
+  expect tab.texts(css("#map .name")).has("Lake") and not tab.has_text(css("body"), "Removed")
 }

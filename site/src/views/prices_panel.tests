@@ -1,3 +1,4 @@
+import json
 import test_tabs { css, in_row, role }
 import ../helpers { open_plan, rows, small_plan }
 
@@ -25,4 +26,16 @@ test "a price below zero is turned down" {
   tab.press("enter")
   expect tab.has_text(css("aside"), "Enter a price from Nu 0 to Nu 100.")
     and tab.is_disabled("Undo")
+}
+
+test "a weekday's price leaves the weekend's that another tab has just entered" {
+  var plan = small_plan()
+  tab = open_plan(plan)
+  tab.click(role(:tab, "Prices"))
+  tab.double_click(in_row("00:00", css("td:nth-child(2)")))
+  tab.type(css("#prices input"), "7")
+  plan.prices.weekend[0] = 9
+  tab.store(:local, "plan", json.encode(plan))
+  tab.press("enter")
+  expect rows(tab, "#prices")[0] == "00:00 | 7.00 | 9.00"
 }
