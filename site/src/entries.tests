@@ -1,4 +1,5 @@
 // Nothing that's entered is lost. Each test here tries every field that can be typed in.
+import json
 import test_tabs { BrowserTab, css, in_row, role, wait }
 import ./helpers { open_plan, small_plan }
 import ./rules/diagram { Place }
@@ -135,4 +136,41 @@ test "an entry is kept, whatever is pressed next, by mouse or by finger" {
       wait(1s)
     }
   }
+}
+
+test "an entry is added to all that another tab entered while it was being typed" {
+  entry = Entry.all[each(0..Entry.all.size)]
+  theirs = plan_with(Entry.all.filter(other => other != entry))
+  tab = open_plan(small_plan())
+  entry.begin(tab)
+  tab.store(:local, "plan", json.encode(theirs))
+  tab.press("enter")
+  expect saved_plan(tab) == plan_with(Entry.all)
+}
+
+// A tab that's frozen, or has been left by the Back button, doesn't hear of changes.
+test "a tab that's behind changes nothing, says so, and takes the entry the second time" {
+  entry = Entry.all[each(0..Entry.all.size)]
+  theirs = plan_with(Entry.all.filter(other => other != entry))
+  tab = open_plan(small_plan())
+  entry.begin(tab)
+  tab.store(:local, "plan", json.encode(theirs), is_heard: false)
+  tab.press("enter")
+  expect saved_plan(tab) == theirs and tab.has_text(css(".toasts"), "Another tab")
+
+  entry.begin(tab)
+  tab.press("enter")
+  expect saved_plan(tab) == plan_with(Entry.all)
+}
+
+// What's saved is then older than what's shown, but that's no other tab's doing.
+test "entries add up while the browser has no room, and are saved once it has" {
+  tab = open_plan(small_plan())
+  for entry in Entry.all {
+    tab.set_storage_full(entry != :weekend)
+    entry.begin(tab)
+    tab.press("enter")
+  }
+
+  expect saved_plan(tab) == plan_with(Entry.all)
 }
