@@ -24,8 +24,8 @@ A first visit shows a made-up river with three dams. **New** gives an empty one.
 4. **Read the answer.** Pick a date to play it on the map, and to see its workings below. **Save**
    gives the plan as a file, and the results as CSV.
 
-Tabs share one plan. A change to a place that another tab has just removed is dropped, and so is a
-figure for one that it has replaced by another kind.
+Tabs share one plan. If a tab has missed another's change, the next thing that's done in it only
+brings it up to date, and it asks you to try again.
 
 ## How a date is priced
 

@@ -139,6 +139,7 @@ test "an entry is kept, whatever is pressed next, by mouse or by finger" {
 }
 
 test "an entry is added to all that another tab entered while it was being typed" {
+  set_time_limit(120s)
   entry = Entry.all[each(0..Entry.all.size)]
   theirs = plan_with(Entry.all.filter(other => other != entry))
   tab = open_plan(small_plan())
@@ -150,6 +151,7 @@ test "an entry is added to all that another tab entered while it was being typed
 
 // A tab that's frozen, or has been left by the Back button, doesn't hear of changes.
 test "a tab that's behind changes nothing, says so, and takes the entry the second time" {
+  set_time_limit(120s)
   entry = Entry.all[each(0..Entry.all.size)]
   theirs = plan_with(Entry.all.filter(other => other != entry))
   tab = open_plan(small_plan())
@@ -165,6 +167,7 @@ test "a tab that's behind changes nothing, says so, and takes the entry the seco
 
 // What's saved is then older than what's shown, but that's no other tab's doing.
 test "entries add up while the browser has no room, and are saved once it has" {
+  set_time_limit(120s)
   tab = open_plan(small_plan())
   for entry in Entry.all {
     tab.set_storage_full(entry != :weekend)

@@ -43,8 +43,9 @@ pub fn change_place(id: Id, make_change: fn(edit Place)) {
 }
 
 pub fn remove_place(id: Id) {
-  toasts.show("Removed {saved.diagram.name(id)}. Undo brings it back.")
-  saved.change(plan => plan.remove_place(id))
+  name = copy saved.diagram.name(id)
+  if not saved.change(plan => plan.remove_place(id)) { return }
+  toasts.show("Removed {name}. Undo brings it back.")
   select(none)
 }
 

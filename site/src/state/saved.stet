@@ -1,6 +1,7 @@
 // The plan, which is kept in the browser. Each change to it is one step that can be undone.
 import storage
 import extra/undo
+import widgets/toasts
 import ../rules/example
 import ../rules/plan as plans { Plan }
 
@@ -20,26 +21,43 @@ pub live is_unreadable = @slot.is_unreadable
 pub live can_undo = @history.can_undo()
 pub live can_redo = @history.can_redo()
 
-pub fn change<E>(make_change: fn(edit Plan) fails E) fails E {
-  @slot.read_again()
+// Returns whether the plan changed.
+pub fn change<E>(make_change: fn(edit Plan) fails E) -> ignorable Bool fails E {
+  if had_to_catch_up() { return false }
   var changed = copy @slot.value
   make_change(edit changed)
-  if changed == @slot.value { return }
+  if changed == @slot.value { return false }
 
   // The next visit would find the example in its place.
   if not changed.is_readable() { panic("this change would make the plan unreadable") }
   @history.record(@slot.value)
   @slot.set(changed)
+  true
 }
 
 pub fn step_back() {
-  @slot.read_again()
+  if had_to_catch_up() { return }
   var earlier = copy @slot.value
   if @history.undo(edit earlier) { @slot.set(earlier) }
 }
 
 pub fn step_forward() {
-  @slot.read_again()
+  if had_to_catch_up() { return }
   var later = copy @slot.value
   if @history.redo(edit later) { @slot.set(later) }
+}
+
+// A tab that was frozen hasn't heard of the others' changes. What the clerk does there is based on
+// old figures, and on ids that may now be other places', so it isn't safe to carry out.
+fn had_to_catch_up() -> Bool {
+  shown = copy @slot.value
+  @slot.read_again()
+  if @slot.value == shown { return false }
+  toasts.show(
+    "Another tab had changed the plan, so your change wasn’t made. Look it over, and try again.",
+    kind: :warning,
+    duration: 12s,
+  )
+
+  true
 }

@@ -47,8 +47,10 @@ pub view PricesPanel() {
 fn save(edits: [grid.Edit<Row>]) {
   saved.change(plan => {
     for change in edits {
-      plan.prices.weekday[change.after.hour] = change.after.weekday
-      plan.prices.weekend[change.after.hour] = change.after.weekend
+      // The rest of the row is as it was when the typing began.
+      row = change.after
+      if change.fields.has("weekday") { plan.prices.weekday[row.hour] = row.weekday }
+      if change.fields.has("weekend") { plan.prices.weekend[row.hour] = row.weekend }
     }
   })
 }
