@@ -1,9 +1,9 @@
 // Nothing that's entered is lost. Each test here tries every field that can be typed in.
 import json
 import test_tabs { BrowserTab, css, in_row, role, wait }
-import ./helpers { open_plan, small_plan }
+import ./helpers { open_plan, saved_plan, small_plan }
 import ./rules/diagram { Place }
-import ./rules/plan as plans { Plan }
+import ./rules/plan { Plan }
 
 with test_tabs
 
@@ -110,8 +110,6 @@ fn put(entry: Entry, edit place: Place) {
     if entry == :lowest_price { it.lowest_price = 1.5 }
   }
 }
-
-fn saved_plan(tab: BrowserTab) -> Plan? { plans.read(try tab.stored(:local, "plan")) }
 
 test "an entry is kept, whatever is pressed next, by mouse or by finger" {
   set_time_limit(120s)

@@ -3,7 +3,7 @@ import json
 import test_tabs { BrowserTab, css, open_blank_tab }
 import ./rules/calendar { Prices, start_at }
 import ./rules/diagram { Diagram, Point }
-import ./rules/plan { Plan, Shutdown }
+import ./rules/plan as plans { Plan, Shutdown }
 import ./rules/units { Flow }
 import ./rules/works { Pond, Station, Tributary }
 
@@ -68,6 +68,8 @@ pub fn open_plan(plan: Plan) -> BrowserTab {
   tab.visit("/")
   tab
 }
+
+pub fn saved_plan(tab: BrowserTab) -> Plan? { plans.read(try tab.stored(:local, "plan")) }
 
 // The rows of a table, with " | " between their cells.
 pub fn rows(tab: BrowserTab, table: Str) -> List<Text> {

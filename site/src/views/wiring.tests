@@ -1,5 +1,7 @@
-import test_tabs { css }
-import ../helpers { open_plan, small_plan }
+import test_tabs { BrowserTab, css }
+import ../helpers { open_plan, saved_plan, small_plan }
+import ../rules/diagram { Diagram }
+import ../rules/sketches { sketched }
 
 with test_tabs
 
@@ -17,4 +19,50 @@ test "the arrow keys in one pond's list leave another pond its station" {
   tab.click(css("[data-place='2'] .body"))
   tab.press_in("Its station", "down")
   expect tab.count(css("[data-wire='5-6']")) == 1
+}
+
+// A pond's own wires have no travel time.
+fn wires_of(river: Diagram) -> List<(Int, Int, Int)> {
+  river.wires
+    .map(
+      it => (
+        Int(it.from),
+        Int(it.to),
+        if river.kind(it.from) == Kind.pond { 0 } else { Int(it.hours) },
+      )
+    )
+    .sorted()
+}
+
+// Goes to the top of a list, down to its bottom, and back to the choice that it had.
+fn look_through(tab: BrowserTab, list: Str) {
+  (first, length) = (tab.value(list), tab.count(css("aside option")))
+  tab.focus(list)
+  for key in ["up", "down"] {
+    for _ in 0..length { tab.press(key) }
+  }
+
+  for _ in 0..length {
+    if tab.value(list) != first { tab.press("up") }
+  }
+}
+
+test "looking through any wiring list leaves the river as it was" {
+  set_time_limit(120s)
+  var plan = sketched(each(0..4))
+  plan.starts = []
+  tab = open_plan(plan)
+  for place in plan.diagram.places {
+    tab.press_in(css("[data-place='{place.id}'] .body"), "enter")
+    lists: List<Text> = match place.kind() {
+      :pond => ["Its station", "Its spillway"]
+      :outlet => []
+      else => ["Flows to"]
+    }
+
+    for list in lists {
+      look_through(tab, list)
+      expect wires_of((try saved_plan(tab)).diagram) == wires_of(plan.diagram)
+    }
+  }
 }
