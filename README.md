@@ -18,6 +18,8 @@ A first visit shows a made-up river with three dams. **New** gives an empty one.
 
 1. **Draw the river.** Add tributaries, ponds, stations, spillways and outlets, and drag from a
    place's dot to wire it. Press a place to enter its flows, storage, turbines or travel time.
+   Its panel can wire it too. There, a station or a spillway has to be unwired from one pond before
+   another can choose it.
 2. **Enter the prices,** by the hour, for weekdays and weekends. Prices and flows can be pasted from
    a spreadsheet.
 3. **Describe the shutdown, and propose dates.** *Search the year* prices 84 more.

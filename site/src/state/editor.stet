@@ -4,6 +4,7 @@ import unicode
 import widgets/toasts
 import ../rules/diagram { Id, Kind, Place, Refusal }
 import ../rules/drawing
+import ../rules/units { TravelHours }
 import ./saved
 
 pub table Panel | label: Str {
@@ -49,8 +50,11 @@ pub fn remove_place(id: Id) {
   select(none)
 }
 
-pub fn connect(from: Id, to: Id) {
-  saved.change(plan => plan.diagram.connect(from, to)) catch refusal {
+pub fn connect(from: Id, to: Id, hours: TravelHours? = none) {
+  saved.change(plan => {
+    plan.diagram.connect(from, to)
+    if hours is some(travel) { plan.diagram.set_travel(from, travel) }
+  }) catch refusal {
     toasts.show(explain(refusal), kind: :warning, duration: 8s)
   }
 }

@@ -66,3 +66,13 @@ test "looking through any wiring list leaves the river as it was" {
     }
   }
 }
+
+test "a station that one pond has let go of can be chosen by another" {
+  tab = open_plan(small_plan())
+  for (pond, choice) in [(5, "Not wired"), (2, "Low Station")] {
+    tab.press_in(css("[data-place='{pond}'] .body"), "enter")
+    tab.type("Its station", choice)
+  }
+
+  expect tab.count(css("[data-wire='2-6']")) == 1 and tab.count(css("[data-wire='2-3']")) == 0
+}
