@@ -42,6 +42,16 @@ test "leftover water is shown, and its worth comes off the cost" {
     == "2 | Mon 1 Mar 2027, 00:00 | 201,600.00 | 39,600.00 | 162,000.00 | 66,200.00 | 95,800.00 | +14,800 | +32,400"
 }
 
+// Saturday loses the top station Nu 64,800, and its pond keeps 50,000 m³ at a kWh each. The low
+// station can take no water, so it adds nothing to that.
+test "leftover water is worth nothing at a station that can't take it" {
+  var plan = small_plan()
+  plan.shutdown.days_after = 0
+  idle = Station { turbines: 1, flow_each: 0, yield: 0.5, lowest_price: 0 }
+  plan.diagram.change(6, it => it.works = :station(idle))
+  expect open_plan(plan).has_text(css(".answer"), "costs Nu 14,800 if it starts on Sat 6 Mar")
+}
+
 // The page runs as JavaScript, and the rules' own tests don't.
 test "the page ranks generated plans as the rules do" {
   plan = sketched(each(0..8))
