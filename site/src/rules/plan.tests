@@ -107,6 +107,20 @@ test "stopping no turbines costs nothing" (seed: Int) {
   expect outcome(idle, plan.starts[0]).cost == Money(0)
 }
 
+fn ranked_costs(plan: Plan) -> List<Money> { rank(studied(plan), plan.starts).map(it => it.cost) }
+
+// This doesn't go by the rule for leftover water, as the claims and the model do.
+test "a station that can take no water changes no cost" (seed: Int) {
+  plan = sketched(seed)
+  for id in ids(plan, works => works is :station(_)) {
+    if plan.shutdown.station == id { continue }
+    var idle = copy plan, absent = copy plan
+    idle.diagram.change(id, place => if edit place.works is :station(it) { it.flow_each = 0 })
+    absent.remove_place(id)
+    expect ranked_costs(idle) == ranked_costs(absent)
+  }
+}
+
 // The tests above would pass just as well on rivers where nothing happens.
 test "the generated plans have every kind of river and of outcome" {
   var seen = Map<Text, Int>()
