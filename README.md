@@ -41,7 +41,8 @@ The brief leaves these open, so they were decided here.
 - A date's cost is the earnings lost, less the worth of the extra leftover water. That's an estimate:
   what the water would earn at every station ahead of it, at a price that the clerk sets. At Nu 0,
   dates are ranked by earnings alone. Of two that cost the same, the earlier is first. Each dam's
-  extra leftover is valued in whole kWh, rounded toward zero.
+  extra leftover is valued in whole kWh, rounded toward zero. It passes a station whose limit is 0
+  by the spillway, and earns nothing there.
 - A station's yield doesn't vary with its pond's level. Its energy is rounded down to whole kWh each
   hour, and its earnings are then exact to the chhertum.
 - A station draws on one pond, which may hold 0 m³. Water that isn't wired anywhere counts as gone

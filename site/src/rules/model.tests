@@ -66,7 +66,8 @@ pub fn Model.leftover(self, pond: Int) -> Int {
 
 // The watt-hours that a cubic meter makes from this place on down.
 pub fn Model.yield_from(self, id: Int) -> Int {
-  ways = @plan.diagram.wires.filter(it => it.from == id).map(it => it.to)
+  wired = @plan.diagram.wires.filter(it => it.from == id).map(it => it.to)
+  ways = wired.filter(way => not (@works(way) is :station(it) and it.flow_each == 0))
   next = ways.first_where(way => @works(way) is :station(_)) else ways.first()
   here = if @works(id) is :station(it) { it.yield.units } else { 0 }
   here + if next is some(way) { @yield_from(way) } else { 0 }

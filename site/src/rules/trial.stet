@@ -139,13 +139,14 @@ pub fn Trial.fate(self, outage: Outage) -> Fate {
 }
 
 // The watt-hours that a cubic meter makes from this dam on down. It leaves each dam through the
-// turbines, if there are any.
+// turbines, if there are any that can take water.
 pub spec fn yield_from(network: Network, at: Int) -> Int {
   decreases network.dams.size - at
   claim result >= 0
 
   dam = network.dams.get(at) else return 0
   station = dam.station else return yield_from(network, dam.riverbed.to)
+  if station.flow_each == 0 { return yield_from(network, dam.riverbed.to) }
   station.yield.units + yield_from(network, dam.tailrace.to)
 }
 
@@ -161,8 +162,12 @@ pub fn Study.worth(self, dam: Size, water: Int) -> Money {
     // What has been passed and what's still ahead make up the whole way down.
     invariant watt_hours + yield_from(@network, at) == yield_from(@network, dam)
 
-    watt_hours += next.station?.yield.units else 0
-    at = if next.station is none { next.riverbed.to } else { next.tailrace.to }
+    if next.station is some(station) and station.flow_each > 0 {
+      watt_hours += station.yield.units
+      at = next.tailrace.to
+    } else {
+      at = next.riverbed.to
+    }
   }
 
   sale(kilowatt_hours(water, watt_hours), @leftover_price)
