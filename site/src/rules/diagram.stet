@@ -75,6 +75,14 @@ pub table can_feed(from: Kind, to: Kind) -> Bool {
 // A station has no way round the pond that holds back the riverbed's water.
 claim every from: Kind { can_feed(from, :station) == (from == :pond) }
 
+// A run would count a wire into a spillway or a tributary as gone downstream, and ignore one out of
+// an outlet.
+claim every from: Kind { can_feed(from, :spillway) == (from == :pond) }
+
+claim every kind: Kind {
+  not can_feed(kind, :tributary) and not can_feed(:outlet, kind)
+}
+
 pub fn Place.kind(self) -> Kind {
   // The network's claims find the places that have figures by their kind.
   claim (result == :tributary) == (@works is :tributary(_))
@@ -100,7 +108,15 @@ pub fn Diagram.place(self, id: Int) -> Place? {
   @places.first_where(place => place.id == id)
 }
 
-pub fn Diagram.kind(self, id: Int) -> Kind? { @place(id)?.kind() }
+pub fn Diagram.kind(self, id: Int) -> Kind? {
+  claim if result is some(found) {
+    @places.any(place => place.id == id and place.kind() == found)
+  }
+
+  claim every place in @places { place.id != id or result == place.kind() }
+
+  @place(id)?.kind()
+}
 
 pub fn Diagram.name(self, id: Int) -> Text { @place(id)?.name else "" }
 
@@ -109,6 +125,10 @@ pub fn Diagram.all(self, kind: Kind) -> List<Place> {
 }
 
 pub fn Diagram.station(self, id: Int) -> Station? {
+  claim every place in @places {
+    place.id != id or if place.works is :station(it) { result == it } else { result is none }
+  }
+
   :station(station) = (try @place(id)).works else return none
   station
 }
