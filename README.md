@@ -12,6 +12,27 @@ experimental, and it has been tried only in Chromium.
     stet test           # runs its tests, most of the page's in Chromium
     stet release        # writes the site to site/dist
 
+## Questions for the owner
+
+The brief doesn't settle these, and each could mislead a clerk or lose their work.
+
+1. **Should a riverbed that goes short be flagged, or guarded against?** Turbines may empty a pond
+   that the riverbed needs an hour later, and the page gives no warning. In the example, with Dorji's
+   reserve at 15 m³/s, the shutdown of 16 February leaves it 212,600 m³ short, against 12,600 without.
+   The page could show each date's shortfall, or each pond could keep some water back.
+2. **Is leftover water valued too kindly?** All of it is assumed to be sold, even if it's about to
+   spill. The example's 16 February costs Nu 16.42 million when it's followed for the usual 2 days,
+   and Nu 22.46 million for 30. For Pema Station, that date is fourth at 0 days and second at 1. The
+   page could follow the water until the two runs agree, or warn when they don't yet.
+3. **Would a pond be drawn down before a shutdown?** Here it isn't, so a date may cost more than it
+   would with some planning. Both runs would have to begin some hours earlier.
+4. **Should "Extra spill" count water once?** The ranking and its CSV add up every dam's, so water
+   that spills twice counts twice. "Lost over the spillway" is the stopped dam's alone, so water
+   that's "sold later" there may still spill below.
+5. **Is the browser a safe enough home for the plan?** One that's killed can lose its last minute of
+   changes, and Undo doesn't outlast a reload. A saved plan that can't be read is set aside at the
+   next change, as `plan.unread`, and the page offers no way to get it back.
+
 ## Using it
 
 A first visit shows a made-up river with three dams. **New** gives an empty one.
@@ -52,7 +73,7 @@ The brief leaves these open, so they were decided here.
 
 The proofs begin at the plan as it's saved, and end at the list of ranked dates. They hold for any
 plan, in every calculation that finishes. It's only tested that none stops with an overflow or another
-error, up to the largest figures that can be entered for one dam.
+error, up to the largest figures that can be entered for one dam. A chain of 38 such dams overflows.
 
 **Proved:**
 
@@ -74,12 +95,13 @@ error, up to the largest figures that can be entered for one dam.
   that differ only in the outage. Its earnings, spill and leftover water are those runs' own, and its
   cost is the earnings lost less the leftover's worth, as above. (`trial.stet`, `ranking.stet`)
 - **The water that the stopped turbines missed is all spilled, sold later, still held or given to the
-  riverbed.** Each part is the difference between the two runs at that dam, and none is below zero.
-  (`trial.stet`)
+  riverbed.** Each part is the difference between the two runs at the stopped dam alone, and none is
+  below zero. (`trial.stet`)
 - The ranking has each proposed date just once, from the cheapest, and a tie goes to the earlier.
   (`ranking.stet`)
 - No edit gives two places the same id, or leaves a wire with a missing end or between kinds that
-  can't be joined. Water parts only at a pond, between one station and one spillway. (`diagram.stet`)
+  can't be joined. Only a pond feeds a station or a spillway, nothing feeds a tributary, and nothing
+  leaves an outlet. Water parts only at a pond, between one station and one spillway. (`diagram.stet`)
 
 **Checked as the page runs:**
 
@@ -96,7 +118,9 @@ error, up to the largest figures that can be entered for one dam.
   compared with answers that were worked out by hand.
 - How the traveling water is divided among the ponds before a run's end. Its total is proved, and so
   is its division at the end, where it counts as leftover.
-- Undo, two tabs at once, and the fit on a phone.
+- That no entry is lost. Each field is tried against a press on the map, by mouse and by finger, and
+  against another tab's changes. Each wiring list is gone through with the arrow keys.
+- Undo, and the fit on a phone.
 
 A claim could share a mistake with the code. So generated rivers of up to five dams are also compared
 with a slow model that shares no code with either, in `plan.tests` and `reading.tests`: hour by hour,
