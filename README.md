@@ -12,27 +12,6 @@ experimental, and it has been tried only in Chromium.
     stet test           # runs its tests, most of the page's in Chromium
     stet release        # writes the site to site/dist
 
-## Questions for the owner
-
-The brief doesn't settle these, and each could mislead a clerk or lose their work.
-
-1. **Should a riverbed that goes short be flagged, or guarded against?** Turbines may empty a pond
-   that the riverbed needs an hour later, and the page gives no warning. In the example, with Dorji's
-   reserve at 15 m³/s, the shutdown of 16 February leaves it 212,600 m³ short, against 12,600 without.
-   The page could show each date's shortfall, or each pond could keep some water back.
-2. **Is leftover water valued too kindly?** All of it is assumed to be sold, even if it's about to
-   spill. The example's 16 February costs Nu 16.42 million when it's followed for the usual 2 days,
-   and Nu 22.46 million for 30. For Pema Station, that date is fourth at 0 days and second at 1. The
-   page could follow the water until the two runs agree, or warn when they don't yet.
-3. **Would a pond be drawn down before a shutdown?** Here it isn't, so a date may cost more than it
-   would with some planning. Both runs would have to begin some hours earlier.
-4. **Should "Extra spill" count water once?** The ranking and its CSV add up every dam's, so water
-   that spills twice counts twice. "Lost over the spillway" is the stopped dam's alone, so water
-   that's "sold later" there may still spill below.
-5. **Is the browser a safe enough home for the plan?** One that's killed can lose its last minute of
-   changes, and Undo doesn't outlast a reload. A saved plan that can't be read is set aside at the
-   next change, as `plan.unread`, and the page offers no way to get it back.
-
 ## Using it
 
 A first visit shows a made-up river with three dams. **New** gives an empty one.
@@ -40,27 +19,36 @@ A first visit shows a made-up river with three dams. **New** gives an empty one.
 1. **Draw the river.** Add tributaries, ponds, stations, spillways and outlets, and drag from a
    place's dot to wire it. Press a place to enter its flows, storage, turbines or travel time.
    Its panel can wire it too. There, a station or a spillway has to be unwired from one pond before
-   another can choose it.
+   another can choose it. A spillway that's added while a station is selected is wired to that
+   station's pond, if the pond has none, and so is a station that's added after a spillway.
 2. **Enter the prices,** by the hour, for weekdays and weekends. Prices and flows can be pasted from
    a spreadsheet.
 3. **Describe the shutdown, and propose dates.** *Search the year* prices 84 more.
 4. **Read the answer.** Pick a date to play it on the map, and to see its workings below. **Save**
    gives the plan as a file, and the results as CSV.
+5. **Print it** on upright A4. The paper has every row and column, the warnings and the shutdown's
+   figures, and no buttons or empty fields.
+
+An entry that's refused shows its rule, and no other notice.
+
+The browser is the plan's home. One that's killed can lose its last minute of changes, and Undo
+doesn't outlast a reload. A saved plan that can't be read is set aside at the next change. While the
+browser holds it, in place or set aside, the page offers its exact text as a file.
 
 Tabs share one plan. If a tab has missed another's change, the next thing that's done in it only
 brings it up to date, and it asks you to try again.
 
 ## How a date is priced
 
-The brief leaves these open, so they were decided here.
+The brief leaves these open, so they were decided here or by the owner.
 
 - Each date is run twice from the hour that the turbines stop, until some days after they're back.
   The ponds begin at their starting storage, and the reaches with that month's steady flow.
 - Each hour a pond supplies its riverbed and then its turbines, keeps what fits, and spills the
   rest. Below a station's lowest selling price, it runs only to avoid spilling. Nothing looks ahead:
   a pond isn't drawn down before a shutdown, or kept back for a later hour's riverbed.
-- A date's cost is the earnings lost, less the worth of the extra leftover water. That's an estimate:
-  what the water would earn at every station ahead of it, at a price that the clerk sets. At Nu 0,
+- A date's cost is the earnings lost, less the worth of the extra leftover water. That's what all of
+  it would earn at every station ahead of it, at a price that the clerk sets. At Nu 0,
   dates are ranked by earnings alone. Of two that cost the same, the earlier is first. Each dam's
   extra leftover is valued in whole kWh, rounded toward zero. It passes a station whose limit is 0
   by the spillway, and earns nothing there.
@@ -68,6 +56,24 @@ The brief leaves these open, so they were decided here.
   hour, and its earnings are then exact to the chhertum.
 - A station draws on one pond, which may hold 0 m³. Water that isn't wired anywhere counts as gone
   downstream, and the map marks the loose end.
+- "Extra spill" is the sum over all dams, so water that spills twice counts twice, as the page says.
+  "Lost over the spillway" is the stopped dam's alone.
+
+## The two warnings
+
+Neither changes a cost or a rank. Each is marked in the headline, the proposed dates, the table of
+dates and Search the year, and they can be told apart without color and by a screen reader.
+
+- **A cost is final** if its two runs end with the same water in each pond, and the same water due to
+  reach each pond in each coming hour. It then stays the same however much longer the water is
+  followed. Otherwise it's an **estimate**, whatever leftover water sells at. The headline and Search
+  the year each say how many of their dates are estimates, and that the costs and their order may
+  change if the water is followed longer, or at 30 days that it can't be.
+- **A dam's shortfall** is its reserve less what its riverbed got, added up over a run's hours. A date
+  is **flagged** if the shutdown makes any one dam's larger, even if another's shrinks. If the best
+  date is flagged, the headline says which dams go shorter, and by how much.
+- The CSV of dates ends with "final" or "estimate", and the whole river's shortfall without the
+  shutdown and with it.
 
 ## Its rules, and how they're checked
 
