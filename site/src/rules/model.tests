@@ -60,6 +60,12 @@ pub fn Model.traveling(self, id: Int, hour: Int) -> Int {
   water
 }
 
+// What has set out for a pond by the run's end, and gets there so many hours after it.
+pub fn Model.due(self, pond: Int, later: Int) -> Int {
+  wires = @plan.diagram.wires.filter(it => it.to == pond and it.hours > later)
+  wires.sum(it => @leaving(it.from, @hours() + later - it.hours))
+}
+
 pub fn Model.leftover(self, pond: Int) -> Int {
   @steps(pond)[@hours() - 1].stored + @traveling(pond, @hours())
 }

@@ -100,6 +100,26 @@ test "the missed water is all spilled, held or given to the riverbed, and none c
   }
 }
 
+fn Model.ending(self, pond: Int) -> (Int, List<Int>) {
+  (@steps(pond)[@hours() - 1].stored, List.filled_by(100, later => @due(pond, later)))
+}
+
+test "a cost is final just when the slow model's two runs end alike" (seed: Int) {
+  plan = sketched(seed)
+  (normal, shut) = (Model(plan, plan.starts[0], false), Model(plan, plan.starts[0], true))
+  expect outcome(studied(plan), plan.starts[0]).is_final
+    == ids(plan, works => works is :pond(_)).all(pond => normal.ending(pond) == shut.ending(pond))
+}
+
+test "a final cost is the same when the water is followed longer" (seed: Int, more: u8) {
+  plan = sketched(seed)
+  study = studied(plan)
+  for found in rank(study, plan.starts).filter(it => it.is_final) {
+    later = outcome(Study { ..study, hours: study.hours + 1 + more }, found.start)
+    expect later.is_final and later.cost == found.cost
+  }
+}
+
 test "stopping no turbines costs nothing" (seed: Int) {
   plan = sketched(seed)
   study = studied(plan)
@@ -150,6 +170,8 @@ test "the generated plans have every kind of river and of outcome" {
       ("given to the riverbed", best.fate.riverbed > 0),
       ("more leftover water", best.dams.any(it => it.worth > 0)),
       ("less leftover water", best.dams.any(it => it.worth < 0)),
+      ("a final cost", ranked.any(it => it.is_final and it.cost != 0)),
+      ("an estimate", not best.is_final),
       ("a gain", best.cost < 0),
       ("a tie", best.cost == ranked[1].cost),
       ("no tie", best.cost < ranked[1].cost < ranked[2].cost),

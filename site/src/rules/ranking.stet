@@ -15,6 +15,8 @@ pub data Outcome {
   // The earnings that are lost, less what the extra leftover water is worth. It's below zero if
   // the shutdown happens to move water into dearer hours.
   cost: Money,
+  // Otherwise the cost is an estimate, which may change if the water is followed longer.
+  is_final: Bool,
 }
 
 pub fn Effect.lost(self) -> Money { @normal.earnings - @shut.earnings }
@@ -78,7 +80,7 @@ pub fn outcome(study: Study, start: Start) -> Outcome {
   })
 
   cost = dams.sum(dam => dam.lost() - dam.worth)
-  Outcome { start, dams, fate: trial.fate(study.outage), cost }
+  Outcome { start, dams, fate: trial.fate(study.outage), cost, is_final: trial.has_settled() }
 }
 
 // The cheapest date is first, and of two that cost the same, the earlier.

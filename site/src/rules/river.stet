@@ -68,6 +68,18 @@ pub fn River.account(self) -> Account {
   Account { entered: @entered, stored: @ponds, traveling, gone: @gone }
 }
 
+// For each pond, the water that will reach it in each coming hour.
+pub fn River.timetable(self) -> List<List<Water>> {
+  claim result.size == @ponds.size
+  claim every pond, coming in result {
+    coming.size == longest_travel + 1 and every hours, water in coming { water == @due(pond, hours) }
+  }
+
+  List.filled_by(@ponds.size, pond => {
+    List.filled_by(longest_travel + 1, hours => @channels[pond].get(hours) else Water(0))
+  })
+}
+
 // Lets in new water, as from a tributary.
 pub fn River.pour(edit self, amount: Water, route: Route) {
   claim @entered == old @entered + amount and @ponds == old @ponds and @gone == old @gone

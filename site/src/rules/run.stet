@@ -28,6 +28,8 @@ pub data Run {
   hours: List<List<DamHour>>,
   // The water as each hour began, and lastly as the run ended.
   accounts: List<Account>,
+  // For each pond, the water on its way as the run ended, by the hour in which it will arrive.
+  still_due: List<List<Water>>,
 }
 
 pub fn Outage.stopped(self, dam: Size, hour: Size) -> Size {
@@ -114,7 +116,7 @@ pub fn follow(network: Network, conditions: [Conditions], outage: Outage) -> Run
 
   var river = River(network.starting_storage())
   steady = set_flowing(edit river, network, conditions[0].month)
-  var run = Run { steady, hours: [], accounts: [river.account()] }
+  var run = Run { steady, hours: [], accounts: [river.account()], still_due: [] }
   prove every to in 0..=network.dams.size, hour: Int {
     arriving(run, network, conditions, to, hour)
       == sent(network, conditions[0].month, run.steady, due_from(to, hour + 1))
@@ -143,6 +145,7 @@ pub fn follow(network: Network, conditions: [Conditions], outage: Outage) -> Run
     proof counts_what_is_due(river, run, network, conditions)
   }
 
+  run.still_due = river.timetable()
   run
 }
 

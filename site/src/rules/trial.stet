@@ -63,6 +63,13 @@ pub fn Study.try_date(self, start: Start) -> Trial {
   Trial { conditions, normal, shut }
 }
 
+// Whether the two runs end alike, so that following them further would show no more difference.
+// Water that's bound for downstream doesn't count, since it will pass no station.
+pub fn Trial.has_settled(self) -> Bool {
+  @normal.accounts.last()?.stored == @shut.accounts.last()?.stored
+    and @normal.still_due == @shut.still_due
+}
+
 pub spec fn are_totals(found: Totals, run: Run, dam: Int) -> Bool {
   closing = run.accounts.last() else return false
   found.earnings.units == run.hours.sum(dams => dams.get(dam)?.earnings.units else 0)

@@ -1,0 +1,58 @@
+// The owner's cases, each of which changes a few of the example's figures.
+import ./ranking { Outcome, outcome, rank }
+import ./trial { Study }
+
+fn studied(plan: Plan) -> Study { plan.study() else panic("a pond feeds the chosen station") }
+
+// The ranked dates, each with what's said of it.
+fn report(plan: Plan, say: fn(Outcome) -> Text) -> List<Text> {
+  rank(studied(plan), plan.starts).map(it => "{it.start.day} {say(it)}")
+}
+
+fn standing(found: Outcome) -> Text {
+  "{found.cost} {if found.is_final { "final" } else { "estimate" }}"
+}
+
+test "two dates are estimates, until the water is followed for long enough" {
+  var plan = three_dams()
+  (days, march, february) = each(
+    (2, "10085350.20 estimate", "16423302.80 estimate"),
+    (7, "10574430.00 final", "19599949.80 estimate"),
+    (30, "10574430.00 final", "22455528.00 final"),
+  )
+
+  plan.shutdown.days_after = days
+  expect report(plan, standing) == [
+    "2027-03-13 {march}",
+    "2027-12-11 12532452.40 final",
+    "2027-04-17 13644468.40 final",
+    "2027-02-16 {february}",
+    "2027-07-13 47018710.80 final",
+  ]
+}
+
+test "an estimate is still one when leftover water sells at nothing" {
+  var plan = three_dams()
+  plan.shutdown.leftover_price = 0
+  expect rank(studied(plan), plan.starts).filter(it => not it.is_final).map(it => it.start)
+    == [start(3, 13, 6), start(2, 16, 6)]
+}
+
+test "the same leftover water makes an estimate if it arrives in different hours" {
+  var plan = three_dams()
+  plan.shutdown = Shutdown { ..plan.shutdown, hours: 3, days_after: 0 }
+  found = outcome(studied(plan), start(7, 13, 6))
+  expect standing(found) == "3172608.00 estimate" and found.dams.all(it => it.extra_leftover() == 0)
+  plan.shutdown.days_after = 1
+  expect standing(outcome(studied(plan), start(7, 13, 6))) == "3933162.00 final"
+}
+
+// In July the last pond is full either way, and its spillway is an hour slower than its station.
+test "water that's past the last pond doesn't make an estimate" {
+  var plan = three_dams()
+  pema = plan.diagram.all(:station)[2].id
+  plan.shutdown = Shutdown { ..plan.shutdown, station: pema, days_after: 0 }
+  trial = studied(plan).try_date(start(7, 13, 6))
+  expect trial.normal.accounts[36].traveling != trial.shut.accounts[36].traveling
+  expect trial.has_settled()
+}
