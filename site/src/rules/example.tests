@@ -56,3 +56,43 @@ test "water that's past the last pond doesn't make an estimate" {
   expect trial.normal.accounts[36].traveling != trial.shut.accounts[36].traveling
   expect trial.has_settled()
 }
+
+// The example, with other reserves at the dams that are named.
+pub fn reserving(reserves: [(Text, Flow)]) -> Plan {
+  var plan = three_dams()
+  for (dam, reserve) in reserves {
+    id = plan.diagram.places.first_where(it => it.name == "{dam} Pond")?.id else panic("it's a dam")
+    plan.diagram.change(id, place => if edit place.works is :pond(it) { it.reserve = reserve })
+  }
+
+  plan
+}
+
+fn shortfalls(found: Outcome) -> Text {
+  dams = found.dams.map(it => "{it.normal.shortfall} to {it.shut.shortfall}")
+  dams.join(", ") + if found.is_flagged() { ", flagged" } else { "" }
+}
+
+test "the example leaves no riverbed short" {
+  expect report(three_dams(), shortfalls).count(it => it.ends_with(" 0 to 0, 0 to 0, 0 to 0")) == 5
+}
+
+test "a shutdown that leaves a riverbed below it shorter is flagged" {
+  expect report(reserving([("Dorji", 15)]), shortfalls) == [
+    "2027-03-13 0 to 0, 0 to 113400, 0 to 0, flagged",
+    "2027-12-11 0 to 0, 0 to 5400, 0 to 0, flagged",
+    "2027-02-16 0 to 0, 12600 to 212600, 0 to 0, flagged",
+    "2027-04-17 0 to 0, 0 to 3600, 0 to 0, flagged",
+    "2027-07-13 0 to 0, 0 to 0, 0 to 0",
+  ]
+}
+
+test "a shortfall that shrinks isn't flagged, and doesn't hide one that grows" {
+  february = start(2, 16, 6)
+  expect shortfalls(outcome(studied(reserving([("Gangri", 40)])), february))
+    == "2851200 to 2126400, 0 to 0, 0 to 0"
+  both = outcome(studied(reserving([("Gangri", 40), ("Pema", 15)])), february)
+  expect shortfalls(both) == "2851200 to 2126400, 0 to 0, 415800 to 435600, flagged"
+  river = both.whole_river()
+  expect (river.normal.shortfall, river.shut.shortfall) == (3_267_000, 2_562_000)
+}

@@ -70,6 +70,12 @@ pub fn Model.leftover(self, pond: Int) -> Int {
   @steps(pond)[@hours() - 1].stored + @traveling(pond, @hours())
 }
 
+// The pond's reserve less what its riverbed got, added up over the run's hours.
+pub fn Model.shortfall(self, pond: Int) -> Int {
+  :pond(figures) = @works(pond) else panic("it's a pond")
+  @steps(pond).sum(step => figures.reserve.units * 36 - step.riverbed)
+}
+
 // The watt-hours that a cubic meter makes from this place on down.
 pub fn Model.yield_from(self, id: Int) -> Int {
   wired = @plan.diagram.wires.filter(it => it.from == id).map(it => it.to)

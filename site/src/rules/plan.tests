@@ -51,6 +51,7 @@ fn Model.totals(self, pond: Int) -> Totals {
     earnings: Money.units(@steps(pond).sum(step => step.chhertum)),
     spilled: @steps(pond).sum(step => step.spilled),
     leftover: @leftover(pond),
+    shortfall: @shortfall(pond),
   }
 }
 
@@ -120,6 +121,16 @@ test "a final cost is the same when the water is followed longer" (seed: Int, mo
   }
 }
 
+test "a date is flagged just when some riverbed gets less water in the slow model" (seed: Int) {
+  plan = sketched(seed)
+  (normal, shut) = (Model(plan, plan.starts[0], false), Model(plan, plan.starts[0], true))
+  is_drier = ids(plan, works => works is :pond(_)).any(
+    pond => shut.steps(pond).sum(it => it.riverbed) < normal.steps(pond).sum(it => it.riverbed)
+  )
+
+  expect outcome(studied(plan), plan.starts[0]).is_flagged() == is_drier
+}
+
 test "stopping no turbines costs nothing" (seed: Int) {
   plan = sketched(seed)
   study = studied(plan)
@@ -172,6 +183,8 @@ test "the generated plans have every kind of river and of outcome" {
       ("less leftover water", best.dams.any(it => it.worth < 0)),
       ("a final cost", ranked.any(it => it.is_final and it.cost != 0)),
       ("an estimate", not best.is_final),
+      ("a drier riverbed", ranked.any(it => it.is_flagged())),
+      ("a wetter riverbed", best.dams.any(it => it.extra_shortfall() < 0)),
       ("a gain", best.cost < 0),
       ("a tie", best.cost == ranked[1].cost),
       ("no tie", best.cost < ranked[1].cost < ranked[2].cost),

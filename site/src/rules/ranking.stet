@@ -22,6 +22,10 @@ pub data Outcome {
 pub fn Effect.lost(self) -> Money { @normal.earnings - @shut.earnings }
 pub fn Effect.extra_spill(self) -> Int { @shut.spilled - @normal.spilled }
 pub fn Effect.extra_leftover(self) -> Int { @shut.leftover - @normal.leftover }
+pub fn Effect.extra_shortfall(self) -> Int { @shut.shortfall - @normal.shortfall }
+
+// More water in one riverbed doesn't make up for less in another.
+pub fn Outcome.is_flagged(self) -> Bool { @dams.any(dam => dam.extra_shortfall() > 0) }
 
 pub fn Outcome.whole_river(self) -> Effect {
   // The ranking's columns add up to the cost that it's sorted by.
@@ -44,6 +48,7 @@ fn added_up(dams: [Totals]) -> Totals {
     earnings: dams.sum(dam => dam.earnings),
     spilled: dams.sum(dam => dam.spilled),
     leftover: dams.sum(dam => dam.leftover),
+    shortfall: dams.sum(dam => dam.shortfall),
   }
 }
 
@@ -75,7 +80,8 @@ pub fn outcome(study: Study, start: Start) -> Outcome {
   trial = study.try_date(start)
   proof water_is_held_back(trial, study, start)
   dams = List.filled_by(study.network.dams.size, dam => {
-    (normal, shut) = (totals(trial.normal, dam), totals(trial.shut, dam))
+    reserve = study.network.dams[dam].pond.reserve
+    (normal, shut) = (totals(trial.normal, dam, reserve), totals(trial.shut, dam, reserve))
     Effect { normal, shut, worth: study.worth(dam, shut.leftover - normal.leftover) }
   })
 

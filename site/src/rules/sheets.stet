@@ -19,6 +19,9 @@ pub fn dates_sheet(ranked: [Outcome]) -> Text {
     "Cost (Nu)",
     "Extra spill (m³)",
     "Extra leftover (m³)",
+    "Final or estimate",
+    "Riverbed shortfall without (m³)",
+    "Riverbed shortfall with (m³)",
   ])
   for at, outcome in ranked {
     river = outcome.whole_river()
@@ -31,6 +34,9 @@ pub fn dates_sheet(ranked: [Outcome]) -> Text {
       "{outcome.cost}",
       "{river.extra_spill()}",
       "{river.extra_leftover()}",
+      if outcome.is_final { "final" } else { "estimate" },
+      "{river.normal.shortfall}",
+      "{river.shut.shortfall}",
     ])
   }
 

@@ -3,7 +3,7 @@ import ./calendar { Prices, Start, is_calendar }
 import ./network { Network }
 import ./run { Conditions, Outage, Run, follow, is_sound_run, keeps_rules, no_outage }
 import ./travel { arriving, is_on_time, share_in }
-import ./units { Money, Price, kilowatt_hours, sale }
+import ./units { Flow, Money, Price, hourly, kilowatt_hours, sale }
 
 part proofs/trial
 
@@ -20,8 +20,9 @@ pub data Study {
 
 pub data Trial { conditions: List<Conditions>, normal: Run, shut: Run }
 
-// One dam's figures over a whole run. Its leftover water is in the pond, or on the way there.
-pub data Totals { earnings: Money, spilled: Int, leftover: Int }
+// One dam's figures over a whole run. Its leftover water is in the pond, or on the way there. Its
+// shortfall is what its riverbed was owed and didn't get.
+pub data Totals { earnings: Money, spilled: Int, leftover: Int, shortfall: Int }
 
 // What became of the water that the stopped turbines would have taken.
 pub data Fate {
@@ -79,7 +80,7 @@ pub spec fn are_totals(found: Totals, run: Run, dam: Int) -> Bool {
     and found.leftover == stored + traveling
 }
 
-pub fn totals(run: Run, dam: Size) -> Totals {
+pub fn totals(run: Run, dam: Size, reserve: Flow) -> Totals {
   claim if run.accounts.size == run.hours.size + 1 { are_totals(result, run, dam) }
 
   closing = run.accounts[run.hours.size]
@@ -87,6 +88,7 @@ pub fn totals(run: Run, dam: Size) -> Totals {
     earnings: run.hours.sum(dams => dams[dam].earnings),
     spilled: run.hours.sum(dams => dams[dam].share.spilled),
     leftover: closing.stored[dam] + closing.traveling[dam],
+    shortfall: run.hours.sum(dams => hourly(reserve) - dams[dam].share.riverbed),
   }
 }
 

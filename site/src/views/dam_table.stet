@@ -17,6 +17,8 @@ data Row {
   starting: Int,
   normal: Int,
   shut: Int,
+  normal_shortfall: Int,
+  shut_shortfall: Int,
 }
 
 Row is fields.Fields
@@ -29,6 +31,8 @@ const columns = [
   column("starting", "Starting storage, m³"),
   column("normal", "Leftover without, m³"),
   column("shut", "Leftover with, m³"),
+  column("normal_shortfall", "Shortfall without, m³"),
+  column("shut_shortfall", "Shortfall with, m³"),
 ]
 
 // A dam goes by its station's name, if it has a station.
@@ -48,6 +52,8 @@ fn rows_of(outcome: Outcome) -> List<Row> {
       starting: dam.pond.starting,
       normal: effect.normal.leftover,
       shut: effect.shut.leftover,
+      normal_shortfall: effect.normal.shortfall,
+      shut_shortfall: effect.shut.shortfall,
     }
   })
 }
@@ -64,7 +70,9 @@ pub view DamTable(outcome: Outcome) {
         "spilled" => "{words.change(row.spilled)}"
         "starting" => "{words.whole(row.starting)}"
         "normal" => "{words.whole(row.normal)}"
-        else => "{words.whole(row.shut)}"
+        "shut" => "{words.whole(row.shut)}"
+        "normal_shortfall" => "{words.whole(row.normal_shortfall)}"
+        else => "{words.whole(row.shut_shortfall)}"
       }
     }
   </data_table.Table>

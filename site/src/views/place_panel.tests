@@ -87,7 +87,7 @@ test "the longest travel time is taken in full, and a longer one is turned down"
   enter(tab, "Travel time", "73")
   expect tab.is_visible("Enter whole hours, from 0 to 72.")
   expect rows(tab, "#dams")[1]
-    == "Low Station | 0.00 | −7,400.00 | +14,800 | 0 | 2,340,000 | 2,325,200"
+    == "Low Station | 0.00 | −7,400.00 | +14,800 | 0 | 2,340,000 | 2,325,200 | 0 | 0"
   expect best_cost(tab) == "Nu 22,200"
 }
 

@@ -29,7 +29,8 @@ pub view Report(study: Study, chosen: Outcome) {
       <p>
         "A dam’s leftover water is what’s in its pond at the end, or on the way there. "
         "Any extra is worth what it would earn at that station and at each one below. "
-        "Water that spills at two dams counts at both."
+        "Water that spills at two dams counts at both. "
+        "A dam’s shortfall is what its riverbed was owed and didn’t get."
       </p>
     </hgroup>
     <DamTable outcome={chosen}/>
