@@ -60,7 +60,7 @@ body { background: var(--paper) }
 .card h3 { font-size: 1.1rem }
 .card hgroup p { max-width: 62rem; font-size: 0.875rem }
 
-.verdict p { margin: 0; font-family: var(--font-heading) }
+.verdict > p { margin: 0; font-family: var(--font-heading) }
 .verdict .question { color: var(--muted-foreground); font-size: 1.05rem }
 .verdict strong:last-of-type { margin-inline-end: 0.5rem; white-space: nowrap }
 .verdict .answer { font-size: 1.6rem; line-height: 1.25 }
@@ -96,6 +96,7 @@ body { background: var(--paper) }
 .ledger { font-variant-numeric: tabular-nums }
 .ledger .total { font-weight: 600 }
 .ledger tr:has(.total) { --row-background: var(--muted) }
+.ledger .marks { white-space: normal }
 .ledger button { white-space: nowrap }
 .ledger tr:has([aria-pressed="true"]) { --row-background: color-mix(in srgb, var(--power) 14%, var(--sheet)) }
 
@@ -104,6 +105,15 @@ body { background: var(--paper) }
 .cells :is(td, th) { position: relative; height: 1.65rem; padding: 0 0.5rem; font-size: 0.8125rem }
 .flow-bar { display: block; height: 0.55rem; border-radius: 2px; background: var(--water) }
 .price-bar { position: absolute; inset: 0.6rem auto 0.6rem 0.5rem; border-radius: 2px; background: var(--power) }
+
+/* A press saves the entry before it. If a warning then came or went, the page would move under the pointer. */
+@media screen {
+  .cautions { min-height: 2.5rem; margin-block: 0.3rem -0.3rem }
+}
+
+@media (max-width: 78rem) {
+  .verdict small { display: block }
+}
 
 /* Beside the map, the panel is as tall as the map, and scrolls. */
 @media screen and (min-width: 68.01rem) {

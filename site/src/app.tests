@@ -39,7 +39,7 @@ test "leftover water is shown, and its worth comes off the cost" {
   var plan = small_plan()
   plan.shutdown.days_after = 0
   expect rows(open_plan(plan), "#ranking")[1]
-    == "2 | Mon 1 Mar 2027, 00:00 | 201,600.00 | 39,600.00 | 162,000.00 | 66,200.00 | 95,800.00 | +14,800 | +32,400"
+    == "2 | Mon 1 Mar 2027, 00:00 | 201,600.00 | 39,600.00 | 162,000.00 | 66,200.00 | 95,800.00 estimate | +14,800 | +32,400"
 }
 
 // Saturday loses the top station Nu 64,800, and its pond keeps 50,000 m³ at a kWh each. The low
@@ -49,7 +49,8 @@ test "leftover water is worth nothing at a station that can't take it" {
   plan.shutdown.days_after = 0
   idle = Station { turbines: 1, flow_each: 0, yield: 0.5, lowest_price: 0 }
   plan.diagram.change(6, it => it.works = :station(idle))
-  expect open_plan(plan).has_text(css(".answer"), "costs Nu 14,800 if it starts on Sat 6 Mar")
+  expect open_plan(plan)
+    .has_text(css(".answer"), "costs Nu 14,800 estimate if it starts on Sat 6 Mar")
 }
 
 // The page runs as JavaScript, and the rules' own tests don't.
@@ -64,7 +65,9 @@ test "the page ranks generated plans as the rules do" {
       dams.sum(it => it.shut.spilled - it.normal.spilled),
       dams.sum(it => it.shut.leftover - it.normal.leftover),
     ]
-    "{at + 1} | {words.start(found.start)} | {money.map(words.amount).join(" | ")} | {water.map(words.change).join(" | ")}"
+    marks = (if found.is_final { "" } else { " estimate" })
+      + (if found.is_flagged() { " drier riverbed" } else { "" })
+    "{at + 1} | {words.start(found.start)} | {money.map(words.amount).join(" | ")}{marks} | {water.map(words.change).join(" | ")}"
   })
 }
 

@@ -8,7 +8,8 @@ import ./trial { Study }
 import ./units { Price, TurbineCount }
 
 pub type ShutdownHours = Int where 1 <= it <= 2160
-pub type DaysAfter = Int where 0 <= it <= 30
+pub const most_days_after = 30
+pub type DaysAfter = Int where 0 <= it <= most_days_after
 
 pub data Shutdown is Json {
   station: Id?,

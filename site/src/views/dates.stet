@@ -5,6 +5,7 @@ import ../rules/calendar { Day, HourOfDay, Start }
 import ../state/results
 import ../state/saved
 import ./finder { Finder }
+import ./warnings { Sign, spoken, warnings_of }
 import ./words
 
 pub view Dates() {
@@ -21,16 +22,20 @@ pub view Dates() {
   </div>
   <ol class="dates" tabindex="-1">
     for at, outcome in results.ranked key outcome.start.moment().ms() {
+      warnings = warnings_of(outcome)
       <DateRow start={outcome.start}>
         <button
           class="plain"
-          aria-label="Look at {words.start(outcome.start)}"
+          aria-label="Look at {words.start(outcome.start)}{spoken(warnings)}"
           aria-pressed={results.chosen?.start == outcome.start}
           on.click={results.pick(outcome.start)}
         >
           <span class="rank">"{at + 1}"</span>
           <span class="when">{words.start(outcome.start)}</span>
-          <span class="cost">{words.rough_money(outcome.cost)}</span>
+          <span class="cost">
+            for warning in warnings key warning.name { <Sign warning={warning}/> }
+            {words.rough_money(outcome.cost)}
+          </span>
           <span
             class="bar"
             style.width="{max(0, outcome.cost.units) / max(1, @dearest / 100)}%"

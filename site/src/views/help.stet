@@ -29,6 +29,11 @@ pub view Help(on.close) {
       "Water that’s only been held can still be sold, so the worth of any extra leftover comes off the earnings lost. "
       "To rank by earnings alone, have leftover water sell at Nu 0."
     </p>
+    <h3>"The two warnings"</h3>
+    <p>
+      "A cost is final once both runs end with the same water in each pond, and on its way there hour by hour. Until then it’s marked as an estimate. "
+      "A date is flagged if the shutdown leaves any dam’s riverbed further short of its reserve."
+    </p>
     <h3>"Keys"</h3>
     <p>
       "On the map, Tab goes from place to place, Enter selects one, the arrows move it, and Delete removes it."

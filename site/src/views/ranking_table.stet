@@ -5,6 +5,7 @@ import ../rules/calendar { Start }
 import ../rules/ranking { Outcome }
 import ../rules/units { Money }
 import ../state/results
+import ./warnings { Marks, Warning, warnings_of }
 import ./words
 
 data Row {
@@ -16,6 +17,7 @@ data Row {
   lost: Money,
   worth: Money,
   cost: Money,
+  warnings: List<Warning>,
   spilled: Int,
   leftover: Int,
 }
@@ -45,6 +47,7 @@ fn row(rank: Int, outcome: Outcome) -> Row {
     lost: river.lost(),
     worth: river.worth,
     cost: outcome.cost,
+    warnings: warnings_of(outcome),
     spilled: river.extra_spill(),
     leftover: river.extra_leftover(),
   }
@@ -70,7 +73,10 @@ pub view RankingTable() {
         "shut" => "{words.amount(it.shut)}"
         "lost" => "{words.amount(it.lost)}"
         "worth" => "{words.amount(it.worth)}"
-        "cost" => <strong>{words.amount(it.cost)}</strong>
+        "cost" => <div>
+          <strong>{words.amount(it.cost)}</strong>
+          <div class="marks"><Marks warnings={it.warnings}/></div>
+        </div>
         "spilled" => "{words.change(it.spilled)}"
         else => "{words.change(it.leftover)}"
       }

@@ -16,7 +16,8 @@ pub view Report(study: Study, chosen: Outcome) {
       <p>
         "Each starts with the same {words.water(study.network.starting_storage().sum())} in the ponds, "
         "and is followed for {study.hours.with_noun("hour", "hours")}, without the shutdown and with it. "
-        "Its cost is the earnings lost, less what the extra leftover water is worth. Money is in ngultrum."
+        "Its cost is the earnings lost, less what the extra leftover water is worth. Money is in ngultrum. "
+        "Extra spill is added up over all the dams, so water that spills twice counts twice."
       </p>
     </hgroup>
     <RankingTable/>

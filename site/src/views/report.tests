@@ -27,7 +27,7 @@ test "as the turbines come back, the held water is still in the pond, and the ac
   var plan = small_plan()
   plan.shutdown.days_after = 0
   tab = open_plan(plan)
-  tab.click("Look at Mon 1 Mar 2027, 00:00")
+  tab.click("Look at Mon 1 Mar 2027, 00:00, estimate")
   expect tab.is_visible("Spilled or held, from Mon 1 Mar 2027, 00:00")
   expect tab.texts(css("#fate .figure")) == ["14,800 m³", "0 m³", "50,000 m³"]
   expect rows(tab, "#dams") == [

@@ -76,7 +76,7 @@ test "a shutdown that saves water for a better price is called a gain" {
   tab = open_plan(small_plan())
   enter(tab, "Follow the water for", "0")
   enter(tab, "Leftover water sells at", "10")
-  expect tab.has_text(css(".answer"), "gains Nu 581,000 if it starts on Sat 6 Mar 2027")
+  expect tab.has_text(css(".answer"), "gains Nu 581,000 estimate if it starts on Sat 6 Mar 2027")
   expect tab.texts(css(".dates .cost"))[..2] == ["−Nu 581,000", "−Nu 500,000"]
 }
 

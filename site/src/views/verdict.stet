@@ -1,7 +1,10 @@
 // The answer in a sentence, or else what's still needed to get one.
 import ../rules/ranking { Outcome }
+import ../state/replay
 import ../state/results
 import ../state/saved
+import ./dam_table { dam_name }
+import ./warnings { EstimatesNote, Marks, RiverbedNote, warnings_of }
 import ./words
 
 pub view Verdict() {
@@ -11,10 +14,15 @@ pub view Verdict() {
       <p class="answer">
         if best.cost.units < 0 { "gains " } else { "costs " }
         <strong>{words.rough_money(best.cost.abs())}</strong>
+        <Marks warnings={warnings_of(best)}/>
         " if it starts on "
         <strong>{words.start(best.start)}</strong>
         if results.ranked.get(1) is some(next) { " " <small>{margin(best, next)}</small> }
       </p>
+      <div class="cautions">
+        <EstimatesNote count={results.ranked.count(it => not it.is_final)}/>
+        if best.is_flagged() { <RiverbedNote>{drier_riverbeds(best)}</RiverbedNote> }
+      </div>
     } else {
       <p class="question">"Nothing is priced yet."</p>
       <p class="answer">{next_step()}</p>
@@ -32,6 +40,16 @@ fn question() -> Text {
 fn margin(best: Outcome, next: Outcome) -> Text {
   if next.cost == best.cost { return "The next date ties with it." }
   "That beats the next date by {words.rough_money(next.cost - best.cost)}."
+}
+
+fn drier_riverbeds(best: Outcome) -> Text {
+  var losses = List<Text>()
+  for at, dam in replay.network.dams {
+    less = best.dams[at].extra_shortfall()
+    if less > 0 { losses.push("{dam_name(dam)}’s riverbed gets {words.water(less)} less") }
+  }
+
+  "With the shutdown on that date, {losses.join(", and ")}."
 }
 
 fn next_step() -> Text {

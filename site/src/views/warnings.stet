@@ -1,0 +1,51 @@
+// A date's two warnings, which look and sound the same wherever its cost appears.
+import icons { Icon }
+import ../rules/plan { most_days_after }
+import ../rules/ranking { Outcome }
+import ../state/saved
+
+pub table Warning | label: Str {
+  estimate        | "estimate"
+  riverbed        | "drier riverbed"
+}
+
+pub fn warnings_of(outcome: Outcome) -> List<Warning> {
+  Warning.all.filter(warning => match warning {
+    :estimate => not outcome.is_final
+    :riverbed => outcome.is_flagged()
+  })
+}
+
+// To end a button's label with, since a screen reader skips the marks inside it.
+pub fn spoken(warnings: [Warning]) -> Text { warnings.map(it => ", {it.label}").join("") }
+
+// Just the sign, for where there's no room for words.
+pub view Sign(warning: Warning) {
+  <span class="sign" data-warning={warning.name} data-tip="{warning.label}">
+    <Icon name={if warning == :estimate { icons.equal_approximately } else { icons.flag }}/>
+  </span>
+}
+
+pub view Marks(warnings: [Warning]) {
+  for warning in warnings key warning.name {
+    " "
+    <span class="mark"><Sign warning={warning}/>{warning.label}</span>
+  }
+}
+
+pub view EstimatesNote(count: Int) {
+  if count == 0 { return }
+  <p class="note">
+    <Sign warning={Warning.estimate}/>
+    "{count.with_noun("date is an estimate", "dates are estimates")}. "
+    if saved.plan.shutdown.days_after < most_days_after {
+      "The costs and their order may change if the water is followed longer."
+    } else {
+      "The water can’t be followed longer than {most_days_after} days."
+    }
+  </p>
+}
+
+pub view RiverbedNote(children: view()) {
+  <p class="note"><Sign warning={Warning.riverbed}/>children()</p>
+}

@@ -1,0 +1,105 @@
+import test_tabs { BrowserTab, css, open_tab }
+import ../helpers { enter, open_plan, small_plan }
+import ../rules/example { reserving }
+import ../rules/units { Flow }
+import ../rules/works { Station }
+
+with test_tabs
+
+const may_change = "The costs and their order may change if the water is followed longer."
+
+fn headline(tab: BrowserTab) -> List<Text> { tab.texts(css(".verdict :is(.mark, .note)")) }
+fn table_costs(tab: BrowserTab) -> List<Text> { tab.texts(css("#ranking td:nth-child(7)")) }
+
+// What a screen reader calls each proposed date, and then the signs that it shows.
+fn proposed(tab: BrowserTab) -> List<Text> {
+  List.filled_by(tab.count(css(".dates li")), at => {
+    button = ".dates li:nth-child({at + 1}) .plain"
+    signs = Warning.all.filter(it => tab.count(css("{button} [data-warning={it.name}]")) == 1)
+    "{tab.name_of(css(button))} | {signs.map(it => "{it.name}").join(" ")}"
+  })
+}
+
+test "the example's two estimates are marked, until the water is followed for long enough" {
+  tab = open_tab("/")
+  expect headline(tab) == ["estimate", "2 dates are estimates. {may_change}"]
+  expect table_costs(tab) == [
+    "10,085,350.20 estimate",
+    "12,532,452.40",
+    "13,644,468.40",
+    "16,423,302.80 estimate",
+    "47,018,710.80",
+  ]
+
+  enter(tab, "Follow the water for", "7")
+  expect headline(tab) == ["1 date is an estimate. {may_change}"]
+  expect table_costs(tab).filter(it => it.contains("estimate")) == ["19,599,949.80 estimate"]
+
+  enter(tab, "Follow the water for", "30")
+  expect headline(tab).is_empty() and tab.count(css("[data-warning]")) == 0
+}
+
+test "a flag and an estimate are told apart in words, wherever the cost appears" {
+  tab = open_plan(reserving([("Dorji", 15)]))
+  expect headline(tab) == [
+    "estimate",
+    "drier riverbed",
+    "2 dates are estimates. {may_change}",
+    "With the shutdown on that date, Dorji Station’s riverbed gets 113,400 m³ less.",
+  ]
+  expect proposed(tab) == [
+    "Look at Sat 13 Mar 2027, 06:00, estimate, drier riverbed | estimate riverbed",
+    "Look at Sat 11 Dec 2027, 06:00, drier riverbed | riverbed",
+    "Look at Tue 16 Feb 2027, 06:00, estimate, drier riverbed | estimate riverbed",
+    "Look at Sat 17 Apr 2027, 06:00, drier riverbed | riverbed",
+    "Look at Tue 13 Jul 2027, 06:00 | ",
+  ]
+  expect table_costs(tab)[0] == "7,217,046.00 estimate drier riverbed"
+  expect table_costs(tab).map(it => it.ends_with("drier riverbed"))
+    == [true, true, true, true, false]
+
+  // The headline is about the best date, whichever is being looked at.
+  before = headline(tab)
+  tab.click("Look at Tue 13 Jul 2027, 06:00")
+  expect headline(tab) == before
+}
+
+test "the headline names only the riverbeds that go shorter" {
+  (pema, said) = each(
+    (Flow(5), ""),
+    (Flow(15), "With the shutdown on that date, Pema Station’s riverbed gets 19,800 m³ less."),
+  )
+
+  var plan = reserving([("Gangri", 40), ("Pema", pema)])
+  plan.starts.truncate(1)
+  expect open_plan(plan).texts(css(".note:has([data-warning=riverbed])")).join("") == said
+}
+
+// The turbines can take just what the stream leaves them, so the pond never empties again.
+test "at 30 days, the page says that the water can't be followed longer" {
+  var plan = small_plan()
+  station = Station { turbines: 2, flow_each: 4.5, yield: 1, lowest_price: 0 }
+  plan.diagram.change(3, it => it.works = :station(station))
+  plan.shutdown.days_after = 29
+  tab = open_plan(plan)
+  expect tab.texts(css(".note")) == ["2 dates are estimates. {may_change}"]
+  enter(tab, "Follow the water for", "30")
+  expect tab.texts(css(".note"))
+    == ["2 dates are estimates. The water can’t be followed longer than 30 days."]
+}
+
+test "a press isn't lost when the entry before it takes a warning away" {
+  tab = open_plan(reserving([("Dorji", 15)]))
+  tab.resize(each(1100, 1280, 1920), 800)
+  before = tab.bounding_box("Add date")
+  tab.type("Follow the water for", "30")
+  tab.click("Remove Tue 13 Jul 2027, 06:00")
+  expect tab.count(css("[data-warning=estimate]")) == 0 and tab.count(css(".dates li")) == 4
+  tab.click("Undo")
+  expect tab.bounding_box("Add date") == before
+}
+
+test "the table of dates says how spills are counted" {
+  expect open_tab("/")
+    .has_text(css("section:has(#ranking)"), "water that spills twice counts twice")
+}
