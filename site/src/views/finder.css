@@ -1,4 +1,4 @@
-.finder { width: min(58rem, 100vw - 1.5rem); max-width: none }
+.finder { width: min(64rem, 100vw - 1.5rem); max-width: none }
 .finder h2 { font-family: var(--font-heading); font-size: 1.35rem }
 .finder :global(:is(td, th)) { height: auto; padding: 2px; border: 0 }
 .finder :global(th:not(:first-child)) { text-align: center }

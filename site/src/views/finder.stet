@@ -10,9 +10,10 @@ import ../rules/units { Money }
 import ../state/replay
 import ../state/results
 import ../state/saved
+import ./warnings { EstimatesNote, RiverbedNote, Sign, Warning, spoken, warnings_of }
 import ./words
 
-data Quote { start: Start, cost: Money }
+data Quote { start: Start, cost: Money, warnings: List<Warning> }
 
 data Row { at: Int, month: Text }
 Row is fields.Fields
@@ -23,6 +24,7 @@ pub view Finder(study: Study, edit hour: HourOfDay, on.close) {
   var months = List<List<Quote>>()
 
   live costs = @months.flat_map(week => week.map(quote => quote.cost))
+  live warnings = @months.flat_map(week => week.flat_map(quote => quote.warnings))
   live least = @costs.min() else Money(0)
   live most = @costs.max() else Money(0)
   live rows = List.filled_by(@months.size, at => Row { at, month: month_of(@months[at]) })
@@ -36,7 +38,7 @@ pub view Finder(study: Study, edit hour: HourOfDay, on.close) {
 
     @months = []
     for week in coming_year(replay.today.day, @hour) {
-      @months.push(week.map(start => Quote { start, cost: outcome(study, start).cost }))
+      @months.push(week.map(start => quote_for(study, start)))
       await next_draw()
     }
   }
@@ -46,6 +48,12 @@ pub view Finder(study: Study, edit hour: HourOfDay, on.close) {
     <p class="muted">
       "The shutdown’s cost in ngultrum on each day of the week, in the second week of each month. A star marks the cheapest. Press one to propose it."
     </p>
+    <div class="cautions">
+      <EstimatesNote count={@warnings.count(it => it == :estimate)}/>
+      if @warnings.has(:riverbed) {
+        <RiverbedNote>"A flag marks a date whose shutdown leaves a riverbed drier."</RiverbedNote>
+      }
+    </div>
     <data_table.Table
       table={@table}
       label="Cost by month and day"
@@ -74,6 +82,11 @@ pub view Finder(study: Study, edit hour: HourOfDay, on.close) {
   </dialog.Dialog>
 }
 
+fn quote_for(study: Study, start: Start) -> Quote {
+  found = outcome(study, start)
+  Quote { start, cost: found.cost, warnings: warnings_of(found) }
+}
+
 fn month_of(week: [Quote]) -> Text {
   day = week.first()?.start.day else return ""
   "{words.month(day.month)} {day.year}"
@@ -87,13 +100,16 @@ view QuoteButton(quote: Quote, least: Money, most: Money) {
     class="quote plain"
     class.cheapest={quote.cost == least}
     style.background-color="color-mix(in srgb, var(--spill) {min(@heat, 64)}%, transparent)"
-    aria-label="{words.start(quote.start)}: {words.rough_money(quote.cost)}"
+    aria-label="{words.start(quote.start)}: {words.rough_money(quote.cost)}{spoken(quote.warnings)}"
     aria-pressed={@is_proposed}
     on.click={
       if @is_proposed { results.withdraw(quote.start) } else { _ = results.propose(quote.start) }
     }
   >
     <small>"{quote.start.day.day}"</small>
-    {words.short_money(quote.cost)}
+    <span>
+      for warning in quote.warnings key warning.name { <Sign warning={warning}/> }
+      {words.short_money(quote.cost)}
+    </span>
   </button>
 }

@@ -1,5 +1,9 @@
-import test_tabs { becomes_true, css }
+import clock { FakeClock }
+import test_tabs { BrowserTab, becomes_true, css }
 import ../helpers { open_plan, small_plan }
+import ../rules/calendar { start_at }
+import ../rules/example { reserving, three_dams }
+import ../rules/plan { Plan }
 
 // The page's clock starts in March 2027.
 test "the year's dates are priced as proposed ones are, and a press proposes one" with test_tabs {
@@ -19,4 +23,41 @@ test "the year's dates are priced as proposed ones are, and a press proposes one
   tab.click("Done")
   expect tab.texts(css(".dates .when"))[..3]
     == ["Sat 6 Mar 2027, 00:00", "Sat 8 Jan 2028, 00:00", "Mon 1 Mar 2027, 00:00"]
+}
+
+fn searched(plan: Plan) -> BrowserTab {
+  tab = open_plan(plan)
+  tab.click("Search the year")
+  expect becomes_true(5s, () => tab.count(css(".quote")) == 84)
+  tab
+}
+
+fn in_january() -> FakeClock { FakeClock { ms: start_at("2027-01-08", 6).moment().ms() } }
+
+test "the search marks its own estimates, and counts them" with test_tabs, Clock = in_january() {
+  set_time_limit(120s)
+  var plan = three_dams()
+  plan.shutdown.turbines = 1
+  tab = searched(plan)
+  expect tab.count(css(".quote [data-warning=estimate]")) == 19
+  expect tab.texts(css(".finder .note")) == [
+    "19 dates are estimates. The costs and their order may change if the water is followed longer.",
+  ]
+  expect tab.name_of(css(".cheapest")) == "Sat 13 Feb 2027, 06:00: Nu 218,138, estimate"
+
+  plan.shutdown.days_after = 30
+  longer = searched(plan)
+  expect longer.count(css(".finder [data-warning]")) == 0
+  expect longer.name_of(css(".cheapest")).starts_with("Sat 11 Dec 2027, 06:00")
+  expect longer.is_visible("Sat 13 Feb 2027, 06:00: Nu 1.93 million")
+}
+
+test "the search flags the dates that leave a riverbed drier" with test_tabs {
+  tab = searched(reserving([("Dorji", 15)]))
+  expect tab.has_text(css(".finder .note"), "A flag marks a date")
+  for (day, flags) in [("Sat 11 Dec", 1), ("Tue 13 Jul", 0)] {
+    quote = ".quote[aria-label^='{day}']"
+    expect tab.count(css("{quote} [data-warning=riverbed]")) == flags
+    expect tab.name_of(css(quote)).ends_with("million, drier riverbed") == (flags == 1)
+  }
 }
