@@ -12,9 +12,10 @@ pub fn on_sheet(x: Int, y: Int) -> Point {
 }
 
 // Adds a place with ordinary figures. If `after` could feed it, and feeds nothing of the sort yet,
-// the two are put side by side and wired.
+// the two are put side by side and wired. A station or a spillway may join the pond of `after`.
 pub fn add_place(edit diagram: Diagram, kind: Kind, after: Id?) -> Id {
-  if after is some(from)
+  if after is some(selected)
+      and source_for(diagram, selected, kind) is some(from)
       and diagram.place(from) is some(feeder)
       and has_room_for(diagram, feeder, kind) {
     id = add_near(edit diagram, kind, beside(feeder.at, kind))
@@ -23,6 +24,14 @@ pub fn add_place(edit diagram: Diagram, kind: Kind, after: Id?) -> Id {
   }
 
   add_near(edit diagram, kind, on_sheet(0, 250))
+}
+
+// A station and a spillway don't feed each other, but they share a pond.
+fn source_for(diagram: Diagram, selected: Id, added: Kind) -> Id? {
+  match (try diagram.kind(selected), added) {
+    (:station, :spillway) | (:spillway, :station) => diagram.wire_to(selected)?.from
+    else => selected
+  }
 }
 
 fn add_near(edit diagram: Diagram, kind: Kind, wanted: Point) -> Id {

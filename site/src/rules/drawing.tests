@@ -27,3 +27,26 @@ test "new places don't cover each other, or share a name" (kinds: [Kind; 12]) {
     )
   }
 }
+
+test "a station and a spillway join the same pond in either order, and a second joins nothing" {
+  (first, second) = each((Kind.station, Kind.spillway), (Kind.spillway, Kind.station))
+  var diagram = Diagram()
+  pond = add_place(edit diagram, :pond, none)
+  one = add_place(edit diagram, first, pond)
+  other = add_place(edit diagram, second, one)
+  expect diagram.places.map(it => (it.at.x, it.at.y)).sorted()
+    == [(60, 250), (220, 150), (220, 350)]
+
+  spare = add_place(edit diagram, second, one)
+  _ = add_place(edit diagram, first, spare)
+  expect diagram.wires.map(it => (it.from, it.to)) == [(pond, one), (pond, other)]
+}
+
+test "a new place takes no wire away, whatever is selected" (steps: [(Kind, u8); 10]) {
+  var diagram = Diagram()
+  for (kind, pick) in steps {
+    before = copy diagram.wires
+    _ = add_place(edit diagram, kind, Id(Int(pick) % (diagram.places.size + 1)))
+    expect before.all(wire => diagram.wires.has(wire))
+  }
+}
