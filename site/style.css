@@ -60,6 +60,9 @@ body { background: var(--paper) }
 .card h3 { font-size: 1.1rem }
 .card hgroup p { max-width: 62rem; font-size: 0.875rem }
 
+.unread { display: flex; flex-wrap: wrap; align-items: center; gap: 0.4rem 0.75rem; margin: 0 }
+.unread p { margin: 0 }
+
 .verdict > p { margin: 0; font-family: var(--font-heading) }
 .verdict .question { color: var(--muted-foreground); font-size: 1.05rem }
 .verdict strong:last-of-type { margin-inline-end: 0.5rem; white-space: nowrap }

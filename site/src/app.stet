@@ -4,11 +4,11 @@ import widgets/toasts
 import widgets/tooltips
 import ./state/commands
 import ./state/results
-import ./state/saved
 import ./views/report { Report }
 import ./views/side_panel { SidePanel }
 import ./views/map_tools { MapTools }
 import ./views/top_bar { TopBar }
+import ./views/unread { UnreadPlans }
 import ./views/verdict { Verdict }
 import ./views/map { RiverMap }
 import ./views/timeline { Timeline }
@@ -17,11 +17,7 @@ view Page() {
   <div class="planner" on.keydown={commands.press(event)}>
     <TopBar/>
     <main>
-      if saved.is_unreadable {
-        <p class="alert warning" role="alert">
-          "The plan that this browser had saved couldn’t be read, so here is the example."
-        </p>
-      }
+      <UnreadPlans/>
       <Verdict/>
       <div class="workspace">
         <section class="card river" aria-label="The river">

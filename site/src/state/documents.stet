@@ -36,6 +36,8 @@ pub fn save_plan() {
   Files.download(File([json.encode(saved.plan)], "river-plan.json"))
 }
 
+pub fn save_unread(text: Str) { Files.download(File([text], "unread-plan.json")) }
+
 pub fn export_dates() {
   Files.download(File([sheets.dates_sheet(results.ranked)], "shutdown-dates.csv"))
 }

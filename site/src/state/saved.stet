@@ -15,11 +15,27 @@ live slot = storage.slot(
   on.outside_change: @history.clear(),
 )
 
+// The text of each saved plan that couldn't be read. The slot sets one aside at the next change.
+pub var unread = find_unread()
+live other_tabs = storage.watch("plan", on.outside_change: @unread = find_unread())
+
 pub live plan = @slot.value
 pub live diagram = @plan.diagram
 pub live is_unreadable = @slot.is_unreadable
 pub live can_undo = @history.can_undo()
 pub live can_redo = @history.can_redo()
+
+// They're set aside as "plan.unread", then "plan.unread.2", and so on.
+fn find_unread() -> List<Text> {
+  var texts = List<Text>()
+  for key in Storage.keys(:local) {
+    text = Storage.get(:local, key) else continue
+    is_unread = key.starts_with("plan.unread") or (key == "plan" and plans.read(text) is none)
+    if is_unread and not texts.has(text) { texts.push(text) }
+  }
+
+  texts
+}
 
 // Returns whether the plan changed.
 pub fn change<E>(make_change: fn(edit Plan) fails E) -> ignorable Bool fails E {
@@ -52,6 +68,7 @@ pub fn step_forward() {
 fn had_to_catch_up() -> Bool {
   shown = copy @slot.value
   @slot.read_again()
+  @unread = find_unread()
   if @slot.value == shown { return false }
   toasts.show(
     "Another tab had changed the plan, so your change wasn’t made. Look it over, and try again.",
