@@ -4,6 +4,7 @@ import ../rules/diagram { Kind, Name, Place }
 import ../rules/drawing { LooseEnd, loose_ends }
 import ../state/editor
 import ../state/saved
+import ./field { Field }
 import ./figures { PondFigures, StationFigures }
 import ./flows { Flows }
 import ./wiring { Wiring }
@@ -50,10 +51,18 @@ view Inspector(place: Place) {
     </button>
   </div>
   <div class="fields">
-    <label class="full">
-      "Name"
-      <input value={place.name} on.change={editor.change_place(place.id, it => it.name = value)}/>
-    </label>
+    <Field
+      label="Name"
+      unit=""
+      rule="Enter a name of up to 120 letters, or 40 in Dzongkha."
+      class="full"
+    >
+      <input
+        aria-label="Name"
+        value={place.name}
+        on.change={editor.change_place(place.id, it => it.name = value)}
+      />
+    </Field>
     match place.works {
       :pond(pond) => <PondFigures id={place.id} pond={pond}/>
       :station(station) => <StationFigures id={place.id} station={station}/>

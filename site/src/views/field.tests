@@ -1,0 +1,52 @@
+import test_tabs { css }
+import ../helpers { enter, open_plan, saved_plan, small_plan }
+
+with test_tabs
+
+// Each field with the place that has it, or 0 for the shutdown.
+const typed_fields: List<(Int, Text)> = [
+  (0, "Stopped for"),
+  (0, "Follow the water for"),
+  (0, "Leftover water sells at"),
+  (2, "Name"),
+  (2, "Capacity"),
+  (2, "Starting storage"),
+  (2, "Reserved for the riverbed"),
+  (3, "Turbines"),
+  (3, "Limit of each"),
+  (3, "Energy from the water"),
+  (3, "Lowest selling price"),
+  (3, "Travel time"),
+]
+
+test "a refused entry shows its rule alone, in any field, and still does once the field is left" {
+  set_time_limit(120s)
+  (place, field) = typed_fields[each(0..typed_fields.size)]
+  tab = open_plan(small_plan())
+  if place > 0 { tab.press_in(css("[data-place='{place}'] .body"), "enter") }
+  enter(tab, field, "9".repeat(each(0, 121)))
+  [rule] = tab.texts(css(".rule"))[..] else panic("just one rule shows")
+  expect rule.starts_with("Enter ") and tab.texts(css("#notices, .toast")).is_empty()
+
+  tab.press("tab")
+  expect tab.texts(css("#notices, .rule")).is_empty() and tab.is_visible("{field}: {rule}")
+  expect saved_plan(tab) == small_plan()
+}
+
+test "a refused entry shows its rule alone when a press takes its field away" {
+  tab = open_plan(small_plan())
+  tab.type("Stopped for", "0")
+  tab.click(each("Prices", css("[data-place='3'] .body")))
+  expect tab.texts(css("#notices, .rule")).is_empty()
+  expect tab.is_visible("Stopped for: Enter whole hours, from 1 to 2,160.")
+}
+
+test "an entry that's put right leaves no rule behind, and a failed save is still told of" {
+  tab = open_plan(small_plan())
+  tab.set_storage_full(true)
+  enter(tab, "Stopped for", "0")
+  enter(tab, "Stopped for", "5")
+  tab.press("tab")
+  expect not tab.has_text(css("body"), "Enter whole hours")
+  expect tab.has_text(css("#notices"), "couldn't be saved")
+}
