@@ -17,7 +17,7 @@
   --stop: light-dark(#a52a2a, #f08080);
 }
 
-body { background: var(--paper) }
+html, body { background: var(--paper) }
 
 .planner > main {
   display: grid;
