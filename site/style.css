@@ -101,6 +101,7 @@ html, body { background: var(--paper) }
 .ledger tr:has(.total) { --row-background: var(--muted) }
 .ledger .marks { white-space: normal }
 .ledger button { white-space: nowrap }
+#dams th button { text-align: inherit; white-space: normal }
 .ledger tr:has([aria-pressed="true"]) { --row-background: color-mix(in srgb, var(--power) 14%, var(--sheet)) }
 
 /* A grid scrolls itself into view at a press, which would put another row under the pointer. */
@@ -134,4 +135,34 @@ html, body { background: var(--paper) }
   .top-bar h1 span { display: none }
   .verdict .answer { font-size: 1.3rem }
   .map-tools button { gap: 0.15rem; padding-inline: 0.3rem }
+}
+
+@media screen {
+  .paper-only { display: none !important }
+}
+
+@media print {
+  /* A heading, a date or a cost that's pressed on the screen is plain text on paper. */
+  .screen-only, button:not(table button) { display: none !important }
+  .ledger button { height: auto; margin: 0; padding: 0; color: inherit; font: inherit; text-align: inherit; text-decoration: none; white-space: normal }
+  .ledger th svg { display: none }
+
+  /* The headline and the table of dates have all that the shutdown's panel does. */
+  .workspace aside:has(.dates, .place-list, .empty):not(:has(dialog)), .fields label:has([value=""]:checked) { display: none }
+
+  html, body { background: none }
+  .top-bar { padding-inline: 10px; background: none; color: inherit }
+  .planner > main { padding: 0.75rem 10px 0; overflow-wrap: break-word }
+  .card { padding: 0; border: 0; box-shadow: none }
+  .workspace > *, .pair > *, #fate { break-inside: avoid }
+  .card :is(h2, hgroup) { break-after: avoid }
+  .terms { margin-block: 0.3rem; font-size: 0.875rem }
+
+  /* Words wrap to leave the figures room, and a figure wraps only if it still wouldn't fit. */
+  .ledger :is(th, td) { width: auto; min-width: 0; height: auto; padding: 0.3rem 3px; font-size: 7.5pt; white-space: normal }
+  .ledger td { overflow-wrap: anywhere }
+  .ledger th { max-width: 6em }
+  .ledger :is(.link, .dam) { display: block; width: 8.5em }
+  .ledger .marks { display: grid; justify-items: end; gap: 1px }
+  .ledger .marks .mark { font-size: 7pt }
 }

@@ -6,6 +6,7 @@ import ../rules/ranking { Outcome }
 import ../rules/units { Money }
 import ../state/replay
 import ../state/saved
+import ./ledger { Ledger }
 import ./words
 
 data Row {
@@ -61,10 +62,10 @@ fn rows_of(outcome: Outcome) -> List<Row> {
 pub view DamTable(outcome: Outcome) {
   live table = data_table.table(rows_of(outcome), row => "{row.id}", columns)
 
-  <data_table.Table table={@table} label="Dam by dam" id="dams" class="ledger">
+  <Ledger table={@table} label="Dam by dam" id="dams">
     view cell(row, field) {
       match field {
-        "name" => "{row.name}"
+        "name" => <span class="dam">{row.name}</span>
         "lost" => "{words.amount(row.lost)}"
         "worth" => "{words.amount(row.worth)}"
         "spilled" => "{words.change(row.spilled)}"
@@ -75,6 +76,5 @@ pub view DamTable(outcome: Outcome) {
         else => "{words.whole(row.shut_shortfall)}"
       }
     }
-  </data_table.Table>
-  if @table.page_count > 1 { <data_table.Footer table={@table}/> }
+  </Ledger>
 }

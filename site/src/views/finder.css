@@ -26,3 +26,8 @@
 
 footer { display: flex; justify-content: space-between; align-items: center }
 footer label { display: flex; align-items: center; gap: 0.5rem; white-space: nowrap }
+
+@media print {
+  .finder { width: auto }
+  .quote { flex-wrap: wrap; gap: 0 0.2rem; padding: 0.25rem 0.2rem; font-size: 7.5pt; overflow-wrap: anywhere; white-space: normal }
+}

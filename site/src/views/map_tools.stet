@@ -5,7 +5,7 @@ import ../state/editor
 import ../state/saved
 
 pub view MapTools() {
-  <div class="map-tools">
+  <div class="map-tools screen-only">
     for kind in Kind.all {
       <button class="ghost small" aria-label="Add {kind.name}" on.click={editor.add_place(kind)}>
         <Icon name={icons.plus}/>{kind.label}

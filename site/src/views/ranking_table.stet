@@ -5,6 +5,7 @@ import ../rules/calendar { Start }
 import ../rules/ranking { Outcome }
 import ../rules/units { Money }
 import ../state/results
+import ./ledger { Ledger }
 import ./warnings { Marks, Warning, warnings_of }
 import ./words
 
@@ -57,7 +58,7 @@ pub view RankingTable() {
   live rows = List.filled_by(results.ranked.size, at => row(at + 1, results.ranked[at]))
   live table = data_table.table(@rows, it => "{it.when}", columns, default_sort: "rank")
 
-  <data_table.Table table={@table} label="Dates compared" id="ranking" class="ledger">
+  <Ledger table={@table} label="Dates compared" id="ranking">
     view cell(it, field) {
       match field {
         "rank" => "{it.rank}"
@@ -81,6 +82,5 @@ pub view RankingTable() {
         else => "{words.change(it.leftover)}"
       }
     }
-  </data_table.Table>
-  if @table.page_count > 1 { <data_table.Footer table={@table}/> }
+  </Ledger>
 }

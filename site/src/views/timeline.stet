@@ -23,7 +23,7 @@ pub view Timeline() {
         "Hour {replay.hour + 1} of {replay.last_hour + 1}, at Nu {replay.trial.conditions[replay.hour].price}/kWh"
       </small>
     </p>
-    <div class="track">
+    <div class="track screen-only">
       <span
         class="stoppage"
         style.width="{replay.outage.hours * 100 / (replay.last_hour + 1)}%"
@@ -39,7 +39,10 @@ pub view Timeline() {
       />
     </div>
     if replay.has_shutdown {
-      <div class="segmented" role="group" aria-label="Which run the map shows">
+      <span class="paper-only">
+        if replay.shows_shutdown { "With the shutdown" } else { "Without the shutdown" }
+      </span>
+      <div class="segmented screen-only" role="group" aria-label="Which run the map shows">
         <button aria-pressed={replay.shows_shutdown} on.click={replay.show_shutdown(true)}>
           "With shutdown"
         </button>

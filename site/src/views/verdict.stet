@@ -19,6 +19,7 @@ pub view Verdict() {
         <strong>{words.start(best.start)}</strong>
         if results.ranked.get(1) is some(next) { " " <small>{margin(best, next)}</small> }
       </p>
+      <div class="paper-only terms">{terms()}</div>
       <div class="cautions">
         <EstimatesNote count={results.ranked.count(it => not it.is_final)}/>
         if best.is_flagged() { <RiverbedNote>{drier_riverbeds(best)}</RiverbedNote> }
@@ -35,6 +36,13 @@ fn question() -> Text {
   turbines = saved.plan.turbines_stopped().with_noun("turbine", "turbines")
   station = saved.diagram.name(shutdown.station else 0)
   "Stopping {turbines} at {station} for {shutdown.hours.with_noun("hour", "hours")}"
+}
+
+// The rest of the shutdown's figures, which the screen has in a panel that may be closed.
+fn terms() -> Text {
+  shutdown = saved.plan.shutdown
+  days = shutdown.days_after.with_noun("day", "days")
+  "The water is followed for {days} more, and leftover water sells at Nu {shutdown.leftover_price}/kWh."
 }
 
 fn margin(best: Outcome, next: Outcome) -> Text {
