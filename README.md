@@ -29,7 +29,8 @@ A first visit shows a made-up river with three dams. **New** gives an empty one.
 5. **Print it** on upright A4. The paper has every row and column, the warnings and the shutdown's
    figures, and no buttons or empty fields.
 
-An entry that's refused shows its rule, and no other notice.
+An entry that's refused shows its rule, and nothing else. If the field is then left, its old value
+comes back, and the rule shows for a moment more in the window's corner.
 
 The browser is the plan's home. One that's killed can lose its last minute of changes, and Undo
 doesn't outlast a reload. A saved plan that can't be read is set aside at the next change. While the
@@ -103,6 +104,10 @@ error, up to the largest figures that can be entered for one dam. A chain of 38 
 - **The water that the stopped turbines missed is all spilled, sold later, still held or given to the
   riverbed.** Each part is the difference between the two runs at the stopped dam alone, and none is
   below zero. (`trial.stet`)
+- **A cost is called final just when its two runs end alike,** in each pond and in what's due to reach
+  it in each coming hour. (`trial.stet`, `ranking.stet`)
+- **A date is flagged exactly when its shutdown leaves some dam's riverbed with less water** over the
+  run. Each shortfall is the reserve less what that riverbed got. (`ranking.stet`)
 - The ranking has each proposed date just once, from the cheapest, and a tie goes to the earlier.
   (`ranking.stet`)
 - No edit gives two places the same id, or leaves a wire with a missing end or between kinds that
@@ -118,6 +123,7 @@ error, up to the largest figures that can be entered for one dam. A chain of 38 
 
 **Only tested:**
 
+- That a final cost stays the same when the water is followed longer, on generated rivers.
 - That what's typed or dragged reaches the right part of the plan, and that a wire is refused as
   uphill just when it would close a loop.
 - All that's shown or exported: the map, tables, charts, CSV and the search of the year. These are
@@ -126,7 +132,8 @@ error, up to the largest figures that can be entered for one dam. A chain of 38 
   is its division at the end, where it counts as leftover.
 - That no entry is lost. Each field is tried against a press on the map, by mouse and by finger, and
   against another tab's changes. Each wiring list is gone through with the arrow keys.
-- Undo, and the fit on a phone.
+- Undo, the download of an unread plan, and the fit on a phone and across A4. The tests use the print
+  styles at A4's width, and don't split the page into sheets.
 
 A claim could share a mistake with the code. So generated rivers of up to five dams are also compared
 with a slow model that shares no code with either, in `plan.tests` and `reading.tests`: hour by hour,

@@ -1,9 +1,9 @@
 // What each proposed date costs, and which is cheapest.
 import ./calendar { Start }
 import ./trial {
-  Fate, Study, Totals, Trial, are_totals, is_fair, is_fate, totals, water_is_held_back, yield_from,
+  Fate, Study, Totals, Trial, are_totals, ends_alike, is_fair, is_fate, riverbed_water, totals, water_is_held_back, yield_from,
 }
-import ./units { Money }
+import ./units { Money, hourly }
 
 // One dam's totals without and with the shutdown, and what its extra leftover water is worth.
 pub data Effect { normal: Totals, shut: Totals, worth: Money }
@@ -25,7 +25,7 @@ pub fn Effect.extra_leftover(self) -> Int { @shut.leftover - @normal.leftover }
 pub fn Effect.extra_shortfall(self) -> Int { @shut.shortfall - @normal.shortfall }
 
 // More water in one riverbed doesn't make up for less in another.
-pub fn Outcome.is_flagged(self) -> Bool { @dams.any(dam => dam.extra_shortfall() > 0) }
+pub fn Outcome.is_flagged(self) -> Bool { @dams.any(dam => dam.shut.shortfall > dam.normal.shortfall) }
 
 pub fn Outcome.whole_river(self) -> Effect {
   // The ranking's columns add up to the cost that it's sorted by.
@@ -35,6 +35,8 @@ pub fn Outcome.whole_river(self) -> Effect {
     == @dams.sum(dam => dam.shut.spilled - dam.normal.spilled)
   claim result.shut.leftover - result.normal.leftover
     == @dams.sum(dam => dam.shut.leftover - dam.normal.leftover)
+  claim result.normal.shortfall == @dams.sum(dam => dam.normal.shortfall)
+  claim result.shut.shortfall == @dams.sum(dam => dam.shut.shortfall)
 
   Effect {
     normal: added_up(@dams.map(dam => dam.normal)),
@@ -60,12 +62,17 @@ pub spec fn is_fairly_priced(found: Outcome, study: Study) -> Bool {
     and found.cost.units == cost_of(found.dams)
     and is_fate(found.fate, trial, study.outage, study.hours)
     and found.fate.adds_up()
+    and found.is_final == ends_alike(trial, study.network)
     and every at, effect in found.dams { is_effect(effect, study, trial, at) }
 }
 
 spec fn is_effect(effect: Effect, study: Study, trial: Trial, dam: Int) -> Bool {
   watt_hours = (effect.shut.leftover - effect.normal.leftover) * yield_from(study.network, dam)
+  pond = study.network.dams.get(dam)?.pond else return false
+  owed = hourly(pond.reserve) * study.hours
   are_totals(effect.normal, trial.normal, dam)
+    and effect.normal.shortfall == owed - riverbed_water(trial.normal, dam)
+    and effect.shut.shortfall == owed - riverbed_water(trial.shut, dam)
     and are_totals(effect.shut, trial.shut, dam)
     and effect.worth.units == watt_hours / 1000 * study.leftover_price.units
 }
@@ -87,6 +94,16 @@ pub fn outcome(study: Study, start: Start) -> Outcome {
 
   cost = dams.sum(dam => dam.lost() - dam.worth)
   Outcome { start, dams, fate: trial.fate(study.outage), cost, is_final: trial.has_settled() }
+}
+
+// A date is flagged exactly when its shutdown leaves some riverbed with less than it would have had.
+pub proof fn flags_any_drier_riverbed(found: Outcome, study: Study) {
+  require is_fairly_priced(found, study)
+
+  spec trial = study.try_date(found.start)
+  claim found.is_flagged() == any dam in 0..study.network.dams.size {
+    riverbed_water(trial.shut, dam) < riverbed_water(trial.normal, dam)
+  }
 }
 
 // The cheapest date is first, and of two that cost the same, the earlier.

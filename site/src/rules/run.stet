@@ -112,6 +112,7 @@ pub fn follow(network: Network, conditions: [Conditions], outage: Outage) -> Run
   require conditions.size > 0
   claim is_sound_run(result, network, conditions, outage)
   claim is_on_time(result, network, conditions)
+  claim travel.lists_what_is_due(result, network, conditions)
   claim result.accounts[0].stored == network.starting_storage()
 
   var river = River(network.starting_storage())
@@ -145,7 +146,14 @@ pub fn follow(network: Network, conditions: [Conditions], outage: Outage) -> Run
     proof counts_what_is_due(river, run, network, conditions)
   }
 
+  spec ended = run
   run.still_due = river.timetable()
+  prove every to: Int, hour: Int {
+    arriving(run, network, conditions, to, hour) == arriving(ended, network, conditions, to, hour)
+  } by {
+    travel.same_hours_arrive_alike(run, ended, network, conditions, to, hour)
+  }
+
   run
 }
 

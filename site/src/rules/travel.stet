@@ -22,6 +22,15 @@ pub spec fn is_on_time(run: Run, network: Network, conditions: [Conditions]) -> 
     }
 }
 
+// The run's closing timetable has what will reach each pond in each hour after its end.
+pub spec fn lists_what_is_due(run: Run, network: Network, conditions: [Conditions]) -> Bool {
+  run.still_due.size == network.dams.size and every to, coming in run.still_due {
+    coming.size == longest_travel + 1 and every later, water in coming {
+      water == arriving(run, network, conditions, to, run.hours.size + later)
+    }
+  }
+}
+
 // Before the first hour, each dam passed on all that it got, with every turbine working.
 pub spec fn began_steady(run: Run, network: Network, conditions: [Conditions]) -> Bool {
   run.steady.size == network.dams.size and every at, dam in network.dams {

@@ -51,6 +51,7 @@ pub spec fn is_run_of(
 ) -> Bool {
   is_sound_run(run, network, conditions, outage)
     and is_on_time(run, network, conditions)
+    and travel.lists_what_is_due(run, network, conditions)
     and run.accounts[0].stored.size == network.dams.size
     and every at, dam in network.dams { run.accounts[0].stored[at] == dam.pond.starting }
 }
@@ -62,6 +63,15 @@ pub fn Study.try_date(self, start: Start) -> Trial {
   normal = follow(@network, conditions, no_outage)
   shut = follow(@network, conditions, @outage)
   Trial { conditions, normal, shut }
+}
+
+// The runs end with the same water in each pond, and the same due to reach it in each coming hour.
+pub spec fn ends_alike(trial: Trial, network: Network) -> Bool {
+  trial.normal.accounts.last()?.stored == trial.shut.accounts.last()?.stored
+    and every pond in 0..network.dams.size, later: Size {
+      arriving(trial.normal, network, trial.conditions, pond, trial.conditions.size + later)
+        == arriving(trial.shut, network, trial.conditions, pond, trial.conditions.size + later)
+    }
 }
 
 // Whether the two runs end alike, so that following them further would show no more difference.
@@ -80,15 +90,21 @@ pub spec fn are_totals(found: Totals, run: Run, dam: Int) -> Bool {
     and found.leftover == stored + traveling
 }
 
+// All that a dam's riverbed got of its reserve in a run.
+pub spec fn riverbed_water(run: Run, dam: Int) -> Int {
+  run.hours.sum(dams => dams.get(dam)?.share.riverbed else 0)
+}
+
 pub fn totals(run: Run, dam: Size, reserve: Flow) -> Totals {
   claim if run.accounts.size == run.hours.size + 1 { are_totals(result, run, dam) }
+  claim result.shortfall == hourly(reserve) * run.hours.size - riverbed_water(run, dam)
 
   closing = run.accounts[run.hours.size]
   Totals {
     earnings: run.hours.sum(dams => dams[dam].earnings),
     spilled: run.hours.sum(dams => dams[dam].share.spilled),
     leftover: closing.stored[dam] + closing.traveling[dam],
-    shortfall: run.hours.sum(dams => hourly(reserve) - dams[dam].share.riverbed),
+    shortfall: hourly(reserve) * run.hours.size - run.hours.sum(dams => dams[dam].share.riverbed),
   }
 }
 

@@ -116,3 +116,9 @@ proof fn dams_add(
         + dam_sends(dams[count - 1], shares[count - 1], due_at(to, hour - now))
   }
 }
+
+// What arrives depends only on what the dams let out.
+pub proof fn same_hours_arrive_alike(a: Run, b: Run, network: Network, conditions: [Conditions], to: Int, hour: Int) {
+  require a.steady == b.steady and a.hours == b.hours
+  claim arriving(a, network, conditions, to, hour) == arriving(b, network, conditions, to, hour)
+}
