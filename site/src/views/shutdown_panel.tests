@@ -38,9 +38,9 @@ test "a length that makes no sense is turned down, with the reason" {
   tab = open_plan(small_plan())
   rule = "Enter whole hours, from 1 to 2,160."
   for entry in ["0", "-3", "1.5", "soon", "99999", ""] {
-    expect not tab.is_visible(rule)
+    expect tab.texts(css(".rule")).is_empty()
     enter(tab, "Stopped for", entry)
-    expect tab.is_visible(rule)
+    expect tab.texts(css(".rule")) == [rule]
     tab.focus("Follow the water for")
     expect tab.texts(css(".dates .cost"))[0] == "Nu 47,200"
   }
