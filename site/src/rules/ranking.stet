@@ -1,7 +1,8 @@
 // What each proposed date costs, and which is cheapest.
 import ./calendar { Start }
 import ./trial {
-  Fate, Study, Totals, Trial, are_totals, ends_alike, is_fair, is_fate, riverbed_water, totals, water_is_held_back, yield_from,
+  Fate, Study, Totals, Trial, are_totals, ends_alike, is_fair, is_fate, riverbed_water, totals,
+  water_is_held_back, yield_from,
 }
 import ./units { Money, hourly }
 
@@ -25,7 +26,9 @@ pub fn Effect.extra_leftover(self) -> Int { @shut.leftover - @normal.leftover }
 pub fn Effect.extra_shortfall(self) -> Int { @shut.shortfall - @normal.shortfall }
 
 // More water in one riverbed doesn't make up for less in another.
-pub fn Outcome.is_flagged(self) -> Bool { @dams.any(dam => dam.shut.shortfall > dam.normal.shortfall) }
+pub fn Outcome.is_flagged(self) -> Bool {
+  @dams.any(dam => dam.shut.shortfall > dam.normal.shortfall)
+}
 
 pub fn Outcome.whole_river(self) -> Effect {
   // The ranking's columns add up to the cost that it's sorted by.
@@ -96,7 +99,8 @@ pub fn outcome(study: Study, start: Start) -> Outcome {
   Outcome { start, dams, fate: trial.fate(study.outage), cost, is_final: trial.has_settled() }
 }
 
-// A date is flagged exactly when its shutdown leaves some riverbed with less than it would have had.
+// A date is flagged exactly when its shutdown leaves some riverbed with less than it would have
+// had.
 pub proof fn flags_any_drier_riverbed(found: Outcome, study: Study) {
   require is_fairly_priced(found, study)
 

@@ -72,7 +72,8 @@ pub fn River.account(self) -> Account {
 pub fn River.timetable(self) -> List<List<Water>> {
   claim result.size == @ponds.size
   claim every pond, coming in result {
-    coming.size == longest_travel + 1 and every hours, water in coming { water == @due(pond, hours) }
+    coming.size == longest_travel + 1
+      and every hours, water in coming { water == @due(pond, hours) }
   }
 
   List.filled_by(@ponds.size, pond => {

@@ -54,7 +54,9 @@ fn drier_riverbeds(best: Outcome) -> Text {
   var losses = List<Text>()
   for at, dam in replay.network.dams {
     less = best.dams[at].extra_shortfall()
-    if less > 0 { losses.push("{dam_name(dam)}’s riverbed gets {words.water(less)} less") }
+    if less > 0 {
+      losses.push("{dam_name(dam)}’s riverbed gets {words.water(less)} less")
+    }
   }
 
   "With the shutdown on that date, {losses.join(", and ")}."

@@ -118,7 +118,14 @@ proof fn dams_add(
 }
 
 // What arrives depends only on what the dams let out.
-pub proof fn same_hours_arrive_alike(a: Run, b: Run, network: Network, conditions: [Conditions], to: Int, hour: Int) {
+pub proof fn same_hours_arrive_alike(
+  a: Run,
+  b: Run,
+  network: Network,
+  conditions: [Conditions],
+  to: Int,
+  hour: Int,
+) {
   require a.steady == b.steady and a.hours == b.hours
   claim arriving(a, network, conditions, to, hour) == arriving(b, network, conditions, to, hour)
 }
