@@ -43,11 +43,13 @@ brings it up to date, and it asks you to try again.
 
 The brief leaves these open, so they were decided here or by the owner.
 
-- Each date is run twice from the hour that the turbines stop, until some days after they're back.
-  The ponds begin at their starting storage, and the reaches with that month's steady flow.
+- Each date is run without the shutdown and with it. The runs begin a **lead-in** of 0 to 72 hours
+  before the turbines stop, and end some days after they're back. The ponds begin at their starting
+  storage, and the reaches with the steady flow of the month in which the runs begin. Earnings, spill
+  and shortfalls count the lead-in too. A plan that was saved without a lead-in has one of 0.
 - Each hour a pond supplies its riverbed and then its turbines, keeps what fits, and spills the
-  rest. Below a station's lowest selling price, it runs only to avoid spilling. Nothing looks ahead:
-  a pond isn't drawn down before a shutdown, or kept back for a later hour's riverbed.
+  rest. Below a station's lowest selling price, it runs only to avoid spilling. Only a drawdown
+  looks ahead: no water is kept back for a later hour's riverbed.
 - A date's cost is the earnings lost, less the worth of the extra leftover water. That's what all of
   it would earn at every station ahead of it, at a price that the clerk sets. At Nu 0,
   dates are ranked by earnings alone. Of two that cost the same, the earlier is first. Each dam's
@@ -60,21 +62,36 @@ The brief leaves these open, so they were decided here or by the owner.
 - "Extra spill" is the sum over all dams, so water that spills twice counts twice, as the page says.
   "Lost over the spillway" is the stopped dam's alone.
 
+## Drawing the pond down
+
+- **A drawdown** fills the lead-in's last hours. In them the chosen station ignores its lowest price,
+  and takes all that it can after the riverbed. The run without the shutdown never has one.
+- A date's choices are 0 hours, 3, 6 and so on, up to the lead-in. 0 is always allowed. Another is
+  allowed if it spills less at the stopped dam than every shorter choice, allowed or not, and no dam's
+  riverbed gets less water than with 0. Both are over the whole run.
+- The date takes the cheapest allowed choice, and the shorter of two that tie. Its cost, rank, flag
+  and workings are that choice's. Its **saving** is the cost with 0, less its cost.
+- **Sold beforehand** is the extra water that the station took in the lead-in. With a drawdown, a part
+  of the missed water may be below zero, and the parts still add up.
+- With a lead-in, the headline and the workings say what to ask of the operator, and the table of
+  dates has each drawdown and saving. The CSV of dates always ends with those two.
+
 ## The two warnings
 
 Neither changes a cost or a rank. Each is marked in the headline, the proposed dates, the table of
 dates and Search the year, and they can be told apart without color and by a screen reader.
 
-- **A cost is final** if its two runs end with the same water in each pond, and the same water due to
-  reach each pond in each coming hour. It then stays the same however much longer the water is
-  followed. Otherwise it's an **estimate**, whatever leftover water sells at. The headline and Search
-  the year each say how many of their dates are estimates, and that the costs and their order may
-  change if the water is followed longer, or at 30 days that it can't be.
+- **A cost is final** if every choice of drawdown, allowed or not, ends alike with the run without the
+  shutdown: with the same water in each pond, and the same water due to reach each pond in each coming
+  hour. The cost and its drawdown then stay the same however much longer the water is followed.
+  Otherwise it's an **estimate**, whatever leftover water sells at. The headline and Search the year
+  each say how many of their dates are estimates, and that the costs and their order may change if the
+  water is followed longer, or at 30 days that it can't be.
 - **A dam's shortfall** is its reserve less what its riverbed got, added up over a run's hours. A date
   is **flagged** if the shutdown makes any one dam's larger, even if another's shrinks. If the best
   date is flagged, the headline says which dams go shorter, and by how much.
-- The CSV of dates ends with "final" or "estimate", and the whole river's shortfall without the
-  shutdown and with it.
+- The CSV of dates has "final" or "estimate", and the whole river's shortfall without the shutdown and
+  with it.
 
 ## Its rules, and how they're checked
 
