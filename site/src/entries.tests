@@ -16,6 +16,7 @@ type Entry =
   | hours
   | days_after
   | leftover_price
+  | lead_in
   | pond_name
   | capacity
   | starting
@@ -35,6 +36,7 @@ fn Entry.begin(self, tab: BrowserTab) {
     :hours => type_for_shutdown(tab, "Stopped for", "5")
     :days_after => type_for_shutdown(tab, "Follow the water for", "2")
     :leftover_price => type_for_shutdown(tab, "Leftover water sells at", "3")
+    :lead_in => type_for_shutdown(tab, "Lead-in", "4")
     :pond_name => type_at(tab, top_pond, "Name", "Tarn")
     :capacity => type_at(tab, top_pond, "Capacity", "70000")
     :starting => type_at(tab, top_pond, "Starting storage", "400")
@@ -82,6 +84,7 @@ fn plan_with(entries: [Entry]) -> Plan {
       :hours => plan.shutdown.hours = 5
       :days_after => plan.shutdown.days_after = 2
       :leftover_price => plan.shutdown.leftover_price = 3
+      :lead_in => plan.shutdown.lead_in = 4
       :travel => plan.diagram.set_travel(top_station, 4)
       :weekday => plan.prices.weekday[1] = 8
       :weekend => plan.prices.weekend[1] = 9

@@ -1,4 +1,5 @@
 // The owner's cases, each of which changes a few of the example's figures.
+import ./plan { LeadIn }
 import ./ranking { Outcome, outcome, rank }
 import ./trial { Study }
 
@@ -66,6 +67,11 @@ pub fn reserving(reserves: [(Text, Flow)]) -> Plan {
   }
 
   plan
+}
+
+// The plan, with runs that begin so many hours before the turbines stop.
+pub fn led_in(plan: Plan, lead_in: LeadIn) -> Plan {
+  Plan { ..plan, shutdown: Shutdown { ..plan.shutdown, lead_in } }
 }
 
 fn shortfalls(found: Outcome) -> Text {

@@ -21,7 +21,7 @@ pub type Model { plan: Plan, start: Start, is_shut: Bool, ponds: Map<Int, List<S
 
 // The model begins this many hours early, with no storage, to get the river flowing. That's enough
 // for water to go down six reaches of the longest kind.
-const lead_in = 6 * 72 + 1
+const warm_up = 6 * 72 + 1
 
 pub fn Model.new(plan: Plan, start: Start, is_shut: Bool) -> Model {
   var model = Model { plan, start, is_shut, ponds: Map() }
@@ -29,19 +29,21 @@ pub fn Model.new(plan: Plan, start: Start, is_shut: Bool) -> Model {
   model
 }
 
-pub fn Model.hours(self) -> Int { @plan.shutdown.hours + 24 * @plan.shutdown.days_after }
+pub fn Model.hours(self) -> Int {
+  @plan.shutdown.lead_in + @plan.shutdown.hours + 24 * @plan.shutdown.days_after
+}
 
-// A pond's hours, from when the turbines stop.
-pub fn Model.steps(self, pond: Int) -> List<Step> { @ponds[pond][lead_in..] }
+// A pond's hours, from the lead-in's first.
+pub fn Model.steps(self, pond: Int) -> List<Step> { @ponds[pond][warm_up..] }
 
-// What left a tributary, a station or a spillway. The hour may be one before the turbines stop.
+// What left a tributary, a station or a spillway. The hour may be one before the lead-in.
 pub fn Model.leaving(self, id: Int, hour: Int) -> Int {
-  if hour < -lead_in { return 0 }
+  if hour < -warm_up { return 0 }
   if @works(id) is :tributary(it) {
     return it.flows[time.date(@moment(hour)).month - 1].units * 36
   }
 
-  step = @ponds[@feeder(id) else return 0][lead_in + hour]
+  step = @ponds[@feeder(id) else return 0][warm_up + hour]
   if @works(id) is :spillway { step.riverbed + step.spilled } else { step.turbines }
 }
 
@@ -96,7 +98,7 @@ fn Model.works(self, id: Int) -> read Works {
 }
 
 fn Model.moment(self, hour: Int) -> Moment {
-  @start.day.start_of_day() + 1h * (@start.hour + max(0, hour))
+  @start.day.start_of_day() + 1h * (@start.hour - @plan.shutdown.lead_in + max(0, hour))
 }
 
 fn Model.work_out(edit self, id: Int) {
@@ -115,7 +117,7 @@ fn Model.pond_steps(self, id: Int) -> List<Step> {
   }
 
   var steps = List<Step>(), stored = 0
-  for hour in -lead_in..@hours() {
+  for hour in -warm_up..@hours() {
     if hour == 0 { stored = pond.starting }
     capacity = if hour < 0 { 0 } else { pond.capacity }
     is_weekend = time.date(@moment(hour)).weekday() > 5
@@ -127,7 +129,8 @@ fn Model.pond_steps(self, id: Int) -> List<Step> {
     level = stored + arrived - riverbed
 
     var turbines = 0
-    is_stopped = @is_shut and is_chosen and 0 <= hour < @plan.shutdown.hours
+    since_stop = hour - @plan.shutdown.lead_in
+    is_stopped = @is_shut and is_chosen and 0 <= since_stop < @plan.shutdown.hours
     floor = if price < station.lowest_price { capacity } else { 0 }
     for _ in (if is_stopped { @plan.shutdown.turbines } else { 0 })..station.turbines {
       turbines += (level - turbines - floor).clamp(0, station.flow_each.units * 36)

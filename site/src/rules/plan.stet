@@ -11,6 +11,8 @@ pub type ShutdownHours = Int where 1 <= it <= 2160
 pub const most_days_after = 30
 pub type DaysAfter = Int where 0 <= it <= most_days_after
 
+pub type LeadIn = Int where 0 <= it <= 72
+
 pub data Shutdown is Json {
   station: Id?,
   turbines: TurbineCount,
@@ -18,6 +20,8 @@ pub data Shutdown is Json {
   // How long the water is still followed once the turbines are back.
   days_after: DaysAfter,
   leftover_price: Price,
+  // How many hours before the turbines stop the runs begin.
+  lead_in: LeadIn = 0,
 }
 
 pub data Plan is Json { diagram: Diagram, prices: Prices, shutdown: Shutdown, starts: List<Start> }
@@ -48,8 +52,9 @@ pub spec fn is_as_entered(study: Study, plan: Plan) -> Bool {
   is_as_drawn(study.network, plan.diagram)
     and study.prices == plan.prices
     and study.leftover_price == shutdown.leftover_price
-    and study.hours == shutdown.hours + 24 * shutdown.days_after
+    and study.hours == shutdown.lead_in + shutdown.hours + 24 * shutdown.days_after
     and study.outage.hours == shutdown.hours
+    and study.outage.lead_in == shutdown.lead_in
     and shutdown.station is some(id)
     and plan.diagram.wires.any(wire => wire.from == dam.id and wire.to == id)
     and if plan.diagram.place(id)?.works is some(:station(station)) {
@@ -70,8 +75,13 @@ pub fn Plan.study(self) -> Study? {
   Study {
     network,
     prices: @prices,
-    outage: Outage { dam, turbines: @turbines_stopped(), hours: @shutdown.hours },
-    hours: @shutdown.hours + 24 * @shutdown.days_after,
+    outage: Outage {
+      dam,
+      turbines: @turbines_stopped(),
+      hours: @shutdown.hours,
+      lead_in: @shutdown.lead_in,
+    },
+    hours: @shutdown.lead_in + @shutdown.hours + 24 * @shutdown.days_after,
     leftover_price: @shutdown.leftover_price,
   }
 }

@@ -38,7 +38,7 @@ test "every hour's water and earnings are what the slow model says" (seed: Int) 
 
     // The accounts are proved to balance, so this settles what has gone downstream too.
     outlets = ids(plan, works => works is :outlet)
-    for hour in [0, 1, plan.shutdown.hours, model.hours()] {
+    for hour in [0, 1, plan.shutdown.lead_in + plan.shutdown.hours, model.hours()] {
       expect run.accounts[hour].traveling.map(water => Int(water))
         == ponds.map(pond => model.traveling(pond, hour))
           + [outlets.sum(outlet => model.traveling(outlet, hour))]
@@ -91,7 +91,8 @@ test "the missed water is all spilled, held or given to the riverbed, and none c
 
   (without, during) = (Model(plan, plan.starts[0], false), Model(plan, plan.starts[0], true))
   pond = during.feeder(plan.shutdown.station else 0) else panic("a pond feeds the chosen station")
-  (normal, shut, back) = (without.steps(pond), during.steps(pond), plan.shutdown.hours)
+  (normal, shut, back) =
+    (without.steps(pond), during.steps(pond), plan.shutdown.lead_in + plan.shutdown.hours)
   expect fate == Fate {
     missed: normal[..back].sum(it => it.turbines) - shut[..back].sum(it => it.turbines),
     spilled: shut.sum(it => it.spilled) - normal.sum(it => it.spilled),
@@ -214,6 +215,7 @@ test "a damaged plan isn't read" {
   expect read(json.encode(good).replace(`"wires":[]`, `"wires":[{"from":1,"to":1,"hours":0}]`))
     is none
   expect read(json.encode(good).replace(`"hours":24`, `"hours":0`)) is none
+  expect read(json.encode(good).replace(`"lead_in":0`, `"lead_in":73`)) is none
   expect read(each("", "[]", "\{}")) is none
 }
 

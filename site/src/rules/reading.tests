@@ -34,10 +34,10 @@ test "every place and wire shows the water that the slow model has there" (seed:
     run: trial.shut,
   }
 
-  back = plan.shutdown.hours
-  for hour in [0, back - 1, min(back, study.hours - 1), study.hours - 1] {
+  (stop, back) = (plan.shutdown.lead_in, plan.shutdown.lead_in + plan.shutdown.hours)
+  for hour in [0, max(0, stop - 1), stop, back - 1, min(back, study.hours - 1), study.hours - 1] {
     for place in plan.diagram.places {
-      is_stopped = plan.shutdown.station == place.id and hour < back
+      is_stopped = plan.shutdown.station == place.id and stop <= hour < back
       stopped = if is_stopped { plan.shutdown.turbines } else { 0 }
       expect gauges.reading(place, hour) == expected_reading(model, place, hour, stopped)
     }

@@ -13,8 +13,8 @@ part proofs/run
 // What an hour brings, which is the same with and without a shutdown.
 pub data Conditions { month: time.Month, price: Price }
 
-// Turbines that stand still at one dam, from a run's first hour.
-pub data Outage { dam: Size, turbines: Size, hours: Size }
+// Turbines that stand still at one dam, once a run's first `lead_in` hours have passed.
+pub data Outage { dam: Size, turbines: Size, hours: Size, lead_in: Size = 0 }
 
 pub const no_outage = Outage { dam: 0, turbines: 0, hours: 0 }
 claim no_outage.turbines == 0
@@ -33,9 +33,10 @@ pub data Run {
 }
 
 pub fn Outage.stopped(self, dam: Size, hour: Size) -> Size {
-  claim result == if dam != @dam or hour >= @hours { 0 } else { @turbines }
+  claim result
+    == if dam != @dam or hour < @lead_in or hour >= @lead_in + @hours { 0 } else { @turbines }
 
-  if dam == @dam and hour < @hours { @turbines } else { 0 }
+  if dam == @dam and 0 <= hour - @lead_in < @hours { @turbines } else { 0 }
 }
 
 // One dam's hour is sound by the figures that were entered for it, joins up the pond's level before

@@ -56,7 +56,7 @@ pub fn hours_sheet(diagram: Diagram, study: Study, start: Start) -> Text {
       for at, dam in dams {
         sheet.write_row([
           label,
-          stamp(start, hour),
+          stamp(start, hour - study.outage.lead_in),
           diagram.name(study.network.dams[at].id),
           "{dam.arrived}",
           "{dam.share.riverbed}",
@@ -74,7 +74,7 @@ pub fn hours_sheet(diagram: Diagram, study: Study, start: Start) -> Text {
   byte_order_mark + sheet.take_text()
 }
 
-fn stamp(start: Start, hours_later: Size) -> Text {
+fn stamp(start: Start, hours_later: Int) -> Text {
   (day, hour) = start.plus_hours(hours_later)
   "{day} {hour.zero_pad(2)}:00"
 }

@@ -43,7 +43,7 @@ pub fn sketched(seed: Int) -> Plan {
   // A file may give hours to a pond's own wires, where they mean nothing.
   for pond in below[1..] { diagram.set_travel(pond, rng.below(3)) }
 
-  Plan {
+  var plan = Plan {
     diagram,
     prices: Prices { weekday: day_of_prices(edit rng), weekend: day_of_prices(edit rng) },
     shutdown: Shutdown {
@@ -57,6 +57,22 @@ pub fn sketched(seed: Int) -> Plan {
       day: time.Date.parse(day) else panic("that's a date"),
       hour: rng.below(24),
     }),
+  }
+
+  plan.shutdown.lead_in = if rng.chance(0.05) { 72 } else { min(1, rng.below(3)) * rng.below(20) }
+  if rng.chance(0.4) { plan.make_thirsty(edit rng, stations[stations.size - 1]) }
+  plan
+}
+
+// Stops the top station, and has the dams below it owe their riverbeds most of what they get.
+fn Plan.make_thirsty(edit self, edit rng: Rng, top: Id) {
+  @shutdown.station = top
+  study = @study() else panic("a pond feeds that station")
+  steady = study.try_date(@starts[0]).normal.steady
+  for at in study.outage.dam + 1..steady.size {
+    water = steady[at].riverbed + steady[at].turbines + steady[at].spilled
+    reserve = Flow.units(water / 36 * (6 + rng.below(5)) / 10)
+    @diagram.change(study.network.dams[at].id, place => if edit place.works is :pond(it) { it.reserve = reserve })
   }
 }
 

@@ -12,11 +12,11 @@ pub data Study {
   network: Network,
   prices: Prices,
   outage: Outage,
-  // How long the water is followed, from when the turbines stop.
+  // How long the water is followed, from the lead-in's first hour.
   hours: Size,
   // What leftover water is expected to sell for.
   leftover_price: Price,
-} where outage.dam < network.dams.size and 0 < outage.hours <= hours
+} where outage.dam < network.dams.size and 0 < outage.hours <= hours - outage.lead_in
 
 pub data Trial { conditions: List<Conditions>, normal: Run, shut: Run }
 
@@ -38,7 +38,7 @@ pub data Fate {
 // flows and prices. They differ only in the outage.
 pub spec fn is_fair(trial: Trial, study: Study, start: Start) -> Bool {
   trial.conditions.size == study.hours
-    and is_calendar(trial.conditions, study.prices, start)
+    and is_calendar(trial.conditions, study.prices, start, study.outage.lead_in)
     and is_run_of(trial.normal, study.network, trial.conditions, no_outage)
     and is_run_of(trial.shut, study.network, trial.conditions, study.outage)
 }
@@ -59,7 +59,7 @@ pub spec fn is_run_of(
 pub fn Study.try_date(self, start: Start) -> Trial {
   claim is_fair(result, self, start)
 
-  conditions = calendar.conditions(@prices, start, @hours)
+  conditions = calendar.conditions(@prices, start, @hours, lead_in: @outage.lead_in)
   normal = follow(@network, conditions, no_outage)
   shut = follow(@network, conditions, @outage)
   Trial { conditions, normal, shut }
@@ -123,7 +123,7 @@ spec fn extra(trial: Trial, dam: Int, hour: Int, use: Use) -> Int {
 
 // Each part is what its name says, over the first so many hours.
 pub spec fn is_fate(fate: Fate, trial: Trial, outage: Outage, hours: Int) -> Bool {
-  (dam, back) = (outage.dam, min(outage.hours, hours))
+  (dam, back) = (outage.dam, min(outage.lead_in + outage.hours, hours))
   fate.missed == -range_list(0, back).sum(hour => extra(trial, dam, hour, :turbines))
     and fate.sold_later == range_list(back, hours).sum(hour => extra(trial, dam, hour, :turbines))
     and fate.spilled == range_list(0, hours).sum(hour => extra(trial, dam, hour, :spilled))
@@ -149,7 +149,7 @@ pub fn Trial.fate(self, outage: Outage) -> Fate {
     invariant is_fate(fate, self, outage, hour) and fate.adds_up()
 
     (shut, normal) = (dams[outage.dam].share, @normal.hours[hour][outage.dam].share)
-    if hour < outage.hours {
+    if hour < outage.lead_in + outage.hours {
       fate.missed += normal.turbines - shut.turbines
     } else {
       fate.sold_later += shut.turbines - normal.turbines

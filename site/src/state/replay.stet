@@ -35,7 +35,7 @@ pub live trial = if @has_shutdown and results.study is some(study) {
 pub live last_hour = @trial.conditions.size - 1
 
 // At first it's the shutdown's last hour, when there's most to see.
-pub live hour = Size(min(@picked_hour else max(0, @outage.hours - 1), @last_hour))
+pub live hour = Size(min(@picked_hour else max(0, @outage.lead_in + @outage.hours - 1), @last_hour))
 
 // The water as the hour ends.
 pub live account = if @shows_shutdown {
@@ -92,7 +92,8 @@ task play {
 
 // The most water in any one hour, which sets the scale of the map's rivers.
 pub live greatest_flow = {
-  var greatest = @network.streams.map(it => Int(it.tributary.supply(@start.day.month))).max() else 0
+  month = @trial.conditions[0].month
+  var greatest = @network.streams.map(it => Int(it.tributary.supply(month))).max() else 0
   for dams in @trial.shut.hours {
     for dam in dams {
       greatest = max(greatest, max(dam.arrived, dam.share.turbines))

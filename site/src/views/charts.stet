@@ -26,7 +26,7 @@ pub view Charts() {
   </header>
   for measure in Measure.all key measure.name { <Chart measure={measure} dam={@dam}/> }
   <p class="axis">
-    <span>{words.start(replay.start)}</span>
+    <span>{words.hour_after(replay.start, -replay.outage.lead_in)}</span>
     <span class="stopped">"Turbines stopped"</span>
     <span>"{(replay.last_hour + 1).with_noun("hour", "hours")} later"</span>
   </p>
@@ -60,7 +60,7 @@ view Chart(measure: Measure, dam: Size?) {
       on.pointerdown={point(event)}
       on.pointermove={point(event)}
     >
-      <rect class="stoppage" width={replay.outage.hours} height={height}/>
+      <rect class="stoppage" x={replay.outage.lead_in} width={replay.outage.hours} height={height}/>
       <path class="shut" d="{@shut_path}V{height}H0Z"/>
       <path class="normal" d={@normal_path}/>
       <path class="cursor" d="M{replay.hour}.5 0V{height}"/>

@@ -8,6 +8,7 @@ const typed_fields: List<(Int, Text)> = [
   (0, "Stopped for"),
   (0, "Follow the water for"),
   (0, "Leftover water sells at"),
+  (0, "Lead-in"),
   (2, "Name"),
   (2, "Capacity"),
   (2, "Starting storage"),

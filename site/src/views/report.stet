@@ -14,7 +14,11 @@ pub view Report(study: Study, chosen: Outcome) {
     <hgroup>
       <h2>"The dates compared"</h2>
       <p>
-        "Each starts with the same {words.water(study.network.starting_storage().sum())} in the ponds, "
+        "Each starts "
+        if study.outage.lead_in > 0 {
+          "{study.outage.lead_in.with_noun("hour", "hours")} before the turbines stop, "
+        }
+        "with the same {words.water(study.network.starting_storage().sum())} in the ponds, "
         "and is followed for {study.hours.with_noun("hour", "hours")}, without the shutdown and with it. "
         "Its cost is the earnings lost, less what the extra leftover water is worth. Money is in ngultrum. "
         "Extra spill is added up over all the dams, so water that spills twice counts twice."

@@ -60,6 +60,14 @@ pub view ShutdownPanel() {
         on.change={change(it => it.leftover_price = value)}
       />
     </Field>
+    <Field label="Lead-in" unit="hours" rule="Enter whole hours, from 0 to 72.">
+      <input
+        aria-label="Lead-in"
+        inputmode="numeric"
+        value={@shutdown.lead_in}
+        on.change={change(it => it.lead_in = value)}
+      />
+    </Field>
   </div>
   <Dates/>
 }

@@ -4,10 +4,7 @@ import ../state/replay
 import ./words
 
 pub view Timeline() {
-  live when = {
-    (day, hour) = replay.start.plus_hours(replay.hour)
-    "{words.date(day)}, {words.clock(hour)}"
-  }
+  live when = words.hour_after(replay.start, replay.hour - replay.outage.lead_in)
 
   <div class="timeline">
     <button
@@ -26,6 +23,7 @@ pub view Timeline() {
     <div class="track screen-only">
       <span
         class="stoppage"
+        style.margin-inline-start="{replay.outage.lead_in * 100 / (replay.last_hour + 1)}%"
         style.width="{replay.outage.hours * 100 / (replay.last_hour + 1)}%"
       ></span>
       <input

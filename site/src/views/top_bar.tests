@@ -5,13 +5,13 @@ import ../rules/example { reserving }
 
 with test_tabs
 
-fn saved_text(tab: BrowserTab, choice: Str) -> Text {
+pub fn saved_text(tab: BrowserTab, choice: Str) -> Text {
   tab.click("Save")
   tab.click(choice)
   (tab.downloads().last() else panic("a file was saved")).text()
 }
 
-fn open_text(tab: BrowserTab, text: Str) {
+pub fn open_text(tab: BrowserTab, text: Str) {
   tab.add_file("plan.json", "application/json", text.bytes)
   tab.type(css("input[type=file]"), "plan.json")
 }

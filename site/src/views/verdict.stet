@@ -42,7 +42,9 @@ fn question() -> Text {
 fn terms() -> Text {
   shutdown = saved.plan.shutdown
   days = shutdown.days_after.with_noun("day", "days")
-  "The water is followed for {days} more, and leftover water sells at Nu {shutdown.leftover_price}/kWh."
+  after = "The water is followed for {days} more, and leftover water sells at Nu {shutdown.leftover_price}/kWh."
+  if shutdown.lead_in == 0 { return after }
+  "The lead-in is {shutdown.lead_in.with_noun("hour", "hours")}. {after}"
 }
 
 fn margin(best: Outcome, next: Outcome) -> Text {

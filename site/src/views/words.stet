@@ -49,7 +49,12 @@ pub fn month(number: Int) -> Text { month_names[number - 1] }
 
 pub fn clock(hour: Int) -> Text { "{hour.zero_pad(2)}:00" }
 
-pub fn start(start: Start) -> Text { "{date(start.day)}, {clock(start.hour)}" }
+pub fn start(start: Start) -> Text { hour_after(start, 0) }
+
+pub fn hour_after(start: Start, hours: Int) -> Text {
+  (day, hour) = start.plus_hours(hours)
+  "{date(day)}, {clock(hour)}"
+}
 
 fn minus(number: Int) -> Str {
   if number < 0 { "−" } else { "" }

@@ -22,7 +22,7 @@ spec fn is_held_back_in(trial: Trial, outage: Outage, hour: Int) -> Bool {
     and shut.stored >= normal.stored
     and shut.spilled >= normal.spilled
     and shut.riverbed >= normal.riverbed
-    and (hour < outage.hours or shut.turbines >= normal.turbines)
+    and (hour < outage.lead_in + outage.hours or shut.turbines >= normal.turbines)
 }
 
 // How much fuller the shut run's pond is as an hour begins.
