@@ -53,7 +53,7 @@ test "water that's past the last pond doesn't make an estimate" {
   var plan = three_dams()
   pema = plan.diagram.all(:station)[2].id
   plan.shutdown = Shutdown { ..plan.shutdown, station: pema, days_after: 0 }
-  trial = studied(plan).try_date(start(7, 13, 6))
+  trial = studied(plan).try_date(start(7, 13, 6), 0)
   expect trial.normal.accounts[36].traveling != trial.shut.accounts[36].traveling
   expect trial.has_settled()
 }

@@ -17,14 +17,20 @@ pub data Step {
   chhertum: Int,
 }
 
-pub type Model { plan: Plan, start: Start, is_shut: Bool, ponds: Map<Int, List<Step>> }
+pub type Model {
+  plan: Plan,
+  start: Start,
+  is_shut: Bool,
+  drawdown: Int,
+  ponds: Map<Int, List<Step>>,
+}
 
 // The model begins this many hours early, with no storage, to get the river flowing. That's enough
 // for water to go down six reaches of the longest kind.
 const warm_up = 6 * 72 + 1
 
-pub fn Model.new(plan: Plan, start: Start, is_shut: Bool) -> Model {
-  var model = Model { plan, start, is_shut, ponds: Map() }
+pub fn Model.new(plan: Plan, start: Start, is_shut: Bool, drawdown: Int = 0) -> Model {
+  var model = Model { plan, start, is_shut, drawdown, ponds: Map() }
   for place in plan.diagram.places { model.work_out(place.id) }
   model
 }
@@ -131,7 +137,8 @@ fn Model.pond_steps(self, id: Int) -> List<Step> {
     var turbines = 0
     since_stop = hour - @plan.shutdown.lead_in
     is_stopped = @is_shut and is_chosen and 0 <= since_stop < @plan.shutdown.hours
-    floor = if price < station.lowest_price { capacity } else { 0 }
+    is_drawn_down = @is_shut and is_chosen and -@drawdown <= since_stop < 0
+    floor = if price < station.lowest_price and not is_drawn_down { capacity } else { 0 }
     for _ in (if is_stopped { @plan.shutdown.turbines } else { 0 })..station.turbines {
       turbines += (level - turbines - floor).clamp(0, station.flow_each.units * 36)
     }

@@ -4,7 +4,7 @@ import ./diagram { Point, Works }
 import ./example { blank }
 import ./model { Model, Step }
 import ./ranking { outcome, rank }
-import ./sketches { sketched }
+import ./sketches { sketched, some_drawdown }
 import ./trial { Fate, Totals }
 import ./units { Money }
 import ./works { Pond, Station, Tributary }
@@ -21,9 +21,10 @@ test "every hour's water and earnings are what the slow model says" (seed: Int) 
   ponds = study.network.dams.map(dam => dam.id)
   expect ponds.sorted() == ids(plan, works => works is :pond(_)).sorted()
 
-  trial = study.try_date(plan.starts[0])
+  drawdown = some_drawdown(plan, seed)
+  trial = study.try_date(plan.starts[0], drawdown)
   for (run, is_shut) in [(trial.normal, false), (trial.shut, true)] {
-    model = Model(plan, plan.starts[0], is_shut)
+    model = Model(plan, plan.starts[0], is_shut, drawdown: drawdown)
     for at, pond in ponds {
       expect model.steps(pond) == run.hours.map(dams => Step {
         arrived: dams[at].arrived,
@@ -81,20 +82,22 @@ test "leftover water, its worth, the costs and their order are what the slow mod
   expect ranked.map(it => (it.cost.units, "{it.start.day}", Int(it.start.hour))) == costs.sorted()
 }
 
-test "the missed water is all spilled, held or given to the riverbed, and none counts twice" (
+test "the missed water is all sold, spilled, held or given to the riverbed, and none counts twice" (
   seed: Int,
 ) {
   plan = sketched(seed)
-  fate = outcome(studied(plan), plan.starts[0]).fate
-  parts = [fate.spilled, fate.riverbed, fate.sold_later, fate.still_held]
-  expect parts.sum() == fate.missed and parts.all(part => part >= 0)
+  (study, start, drawdown) = (studied(plan), plan.starts[0], each(0, some_drawdown(plan, seed)))
+  fate = study.try_date(start, drawdown).fate(study.outage_with(drawdown))
+  parts = [fate.sold_before, fate.spilled, fate.riverbed, fate.sold_later, fate.still_held]
+  expect parts.sum() == fate.missed and (drawdown > 0 or parts.all(part => part >= 0))
 
-  (without, during) = (Model(plan, plan.starts[0], false), Model(plan, plan.starts[0], true))
+  (without, during) = (Model(plan, start, false), Model(plan, start, true, drawdown: drawdown))
   pond = during.feeder(plan.shutdown.station else 0) else panic("a pond feeds the chosen station")
-  (normal, shut, back) =
-    (without.steps(pond), during.steps(pond), plan.shutdown.lead_in + plan.shutdown.hours)
+  (normal, shut) = (without.steps(pond), during.steps(pond))
+  (stop, back) = (plan.shutdown.lead_in, plan.shutdown.lead_in + plan.shutdown.hours)
   expect fate == Fate {
-    missed: normal[..back].sum(it => it.turbines) - shut[..back].sum(it => it.turbines),
+    missed: normal[stop..back].sum(it => it.turbines) - shut[stop..back].sum(it => it.turbines),
+    sold_before: shut[..stop].sum(it => it.turbines) - normal[..stop].sum(it => it.turbines),
     spilled: shut.sum(it => it.spilled) - normal.sum(it => it.spilled),
     riverbed: shut.sum(it => it.riverbed) - normal.sum(it => it.riverbed),
     sold_later: shut[back..].sum(it => it.turbines) - normal[back..].sum(it => it.turbines),

@@ -7,7 +7,7 @@ pub data Orders {
   capacity: Water,
   // The most that the working turbines can take between them.
   turbine_limit: Water,
-  // Whether the price is good enough to draw the pond down for.
+  // Whether to draw the pond down, for a good price or before a shutdown.
   is_selling: Bool,
 }
 

@@ -59,12 +59,12 @@ fn added_up(dams: [Totals]) -> Totals {
 
 // Every figure is read off a fair trial of that date, which is the one that the map plays.
 pub spec fn is_fairly_priced(found: Outcome, study: Study) -> Bool {
-  trial = study.try_date(found.start)
-  is_fair(trial, study, found.start)
+  trial = study.try_date(found.start, 0)
+  is_fair(trial, study, found.start, 0)
     and found.dams.size == study.network.dams.size
     and found.cost.units == cost_of(found.dams)
     and is_fate(found.fate, trial, study.outage, study.hours)
-    and found.fate.adds_up()
+    and found.fate.adds_up(0)
     and found.is_final == ends_alike(trial, study.network)
     and every at, effect in found.dams { is_effect(effect, study, trial, at) }
 }
@@ -87,8 +87,8 @@ spec fn cost_of(dams: [Effect]) -> Int {
 pub fn outcome(study: Study, start: Start) -> Outcome {
   claim result.start == start and is_fairly_priced(result, study)
 
-  trial = study.try_date(start)
-  proof water_is_held_back(trial, study, start)
+  trial = study.try_date(start, 0)
+  proof water_is_held_back(trial, study, start, 0)
   dams = List.filled_by(study.network.dams.size, dam => {
     reserve = study.network.dams[dam].pond.reserve
     (normal, shut) = (totals(trial.normal, dam, reserve), totals(trial.shut, dam, reserve))
@@ -96,7 +96,13 @@ pub fn outcome(study: Study, start: Start) -> Outcome {
   })
 
   cost = dams.sum(dam => dam.lost() - dam.worth)
-  Outcome { start, dams, fate: trial.fate(study.outage), cost, is_final: trial.has_settled() }
+  Outcome {
+    start,
+    dams,
+    fate: trial.fate(study.outage_with(0)),
+    cost,
+    is_final: trial.has_settled(),
+  }
 }
 
 // A date is flagged exactly when its shutdown leaves some riverbed with less than it would have
@@ -104,7 +110,7 @@ pub fn outcome(study: Study, start: Start) -> Outcome {
 pub proof fn flags_any_drier_riverbed(found: Outcome, study: Study) {
   require is_fairly_priced(found, study)
 
-  spec trial = study.try_date(found.start)
+  spec trial = study.try_date(found.start, 0)
   claim found.is_flagged() == any dam in 0..study.network.dams.size {
     riverbed_water(trial.shut, dam) < riverbed_water(trial.normal, dam)
   }

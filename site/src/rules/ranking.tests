@@ -29,8 +29,14 @@ test "a shutdown is priced across the whole river" {
 }
 
 test "spilled water is told apart from water that's held for later" {
-  expect outcome(study(), start_at("2027-03-01", 0)).fate
-    == Fate { missed: 64_800, spilled: 14_800, riverbed: 0, sold_later: 32_400, still_held: 17_600 }
+  expect outcome(study(), start_at("2027-03-01", 0)).fate == Fate {
+    missed: 64_800,
+    sold_before: 0,
+    spilled: 14_800,
+    riverbed: 0,
+    sold_later: 32_400,
+    still_held: 17_600,
+  }
 }
 
 test "the cheapest date is first, and a tie goes to the earlier" {

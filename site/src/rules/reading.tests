@@ -1,7 +1,7 @@
 // What the map and the charts show of generated plans is checked against the slow model.
 import ./model { Model }
 import ./series { series }
-import ./sketches { sketched }
+import ./sketches { sketched, some_drawdown }
 
 fn expected_reading(model: Model, place: Place, hour: Int, stopped: Int) -> Reading {
   match place.works {
@@ -24,8 +24,9 @@ fn expected_reading(model: Model, place: Place, hour: Int, stopped: Int) -> Read
 test "every place and wire shows the water that the slow model has there" (seed: Int) {
   plan = sketched(seed)
   study = plan.study() else panic("a pond feeds the chosen station")
-  trial = study.try_date(plan.starts[0])
-  model = Model(plan, plan.starts[0], true)
+  drawdown = some_drawdown(plan, seed)
+  trial = study.try_date(plan.starts[0], drawdown)
+  model = Model(plan, plan.starts[0], true, drawdown: drawdown)
   gauges = Gauges {
     diagram: plan.diagram,
     network: study.network,

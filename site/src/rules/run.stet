@@ -13,11 +13,12 @@ part proofs/run
 // What an hour brings, which is the same with and without a shutdown.
 pub data Conditions { month: time.Month, price: Price }
 
-// Turbines that stand still at one dam, once a run's first `lead_in` hours have passed.
-pub data Outage { dam: Size, turbines: Size, hours: Size, lead_in: Size = 0 }
+// Turbines that stand still at one dam, once a run's first `lead_in` hours have passed. In the
+// last `drawdown` of those hours, the station makes room in its pond.
+pub data Outage { dam: Size, turbines: Size, hours: Size, lead_in: Size = 0, drawdown: Size = 0 }
 
 pub const no_outage = Outage { dam: 0, turbines: 0, hours: 0 }
-claim no_outage.turbines == 0
+claim no_outage.turbines == 0 and no_outage.drawdown == 0
 
 pub data DamHour { arrived: Water, share: Share, energy: Int, earnings: Money }
 
@@ -39,18 +40,25 @@ pub fn Outage.stopped(self, dam: Size, hour: Size) -> Size {
   if dam == @dam and 0 <= hour - @lead_in < @hours { @turbines } else { 0 }
 }
 
+pub fn Outage.is_drawing_down(self, dam: Size, hour: Size) -> Bool {
+  claim result == (dam == @dam and @lead_in - @drawdown <= hour < @lead_in)
+
+  dam == @dam and 0 < @lead_in - hour <= @drawdown
+}
+
 // One dam's hour is sound by the figures that were entered for it, joins up the pond's level before
 // and after, and earns what its whole kilowatt-hours sell for.
 pub spec fn keeps_rules(
   dam: Dam,
   price: Price,
   stopped: Size,
+  is_drawing_down: Bool,
   before: Water,
   hour: DamHour,
   after: Water,
 ) -> Bool {
   limit = if dam.station is some(station) { station.limit(stopped) } else { 0 }
-  is_selling = dam.station is some(station) and price >= station.lowest_price
+  is_selling = dam.station is some(station) and (is_drawing_down or price >= station.lowest_price)
   watt_hours = if dam.station is some(station) {
     hour.share.turbines * station.yield.units
   } else {
@@ -77,7 +85,15 @@ spec fn all_keep_rules(
     and done.size == dams.size
     and after.size == dams.size
     and every at, dam in dams {
-      keeps_rules(dam, price, outage.stopped(at, hour), before[at], done[at], after[at])
+      keeps_rules(
+        dam,
+        price,
+        outage.stopped(at, hour),
+        outage.is_drawing_down(at, hour),
+        before[at],
+        done[at],
+        after[at],
+      )
     }
 }
 
@@ -185,6 +201,7 @@ fn pass_hour(
         network.dams[above],
         now.price,
         outage.stopped(above, hour),
+        outage.is_drawing_down(above, hour),
         old river.ponds[above],
         done[above],
         river.ponds[above],
@@ -195,7 +212,16 @@ fn pass_hour(
     invariant has_worked(old river, river, network, now.month, done, at)
 
     spec above = done
-    done.push(work_dam(edit river, at, dam, now.price, outage.stopped(at, hour)))
+    done.push(
+      work_dam(
+        edit river,
+        at,
+        dam,
+        now.price,
+        outage.stopped(at, hour),
+        outage.is_drawing_down(at, hour),
+      )
+    )
     proof one_more_dam(network, now.month, above, done)
   }
 
@@ -203,7 +229,14 @@ fn pass_hour(
   done
 }
 
-fn work_dam(edit river: River, at: Size, dam: Dam, price: Price, stopped: Size) -> DamHour {
+fn work_dam(
+  edit river: River,
+  at: Size,
+  dam: Dam,
+  price: Price,
+  stopped: Size,
+  is_drawing_down: Bool,
+) -> DamHour {
   require at < river.ponds.size
   claim river.ponds == (old river.ponds).with_item_at(at, result.share.stored)
   claim river.entered == old river.entered and river.gone == old river.gone
@@ -214,22 +247,30 @@ fn work_dam(edit river: River, at: Size, dam: Dam, price: Price, stopped: Size) 
         + dam_sends(dam, result.share, due_at(to, later))
   }
 
-  claim keeps_rules(dam, price, stopped, old river.ponds[at], result, river.ponds[at])
+  claim keeps_rules(
+    dam,
+    price,
+    stopped,
+    is_drawing_down,
+    old river.ponds[at],
+    result,
+    river.ponds[at],
+  )
 
   arrived = river.fill(at)
-  share = share_out(river.ponds[at], orders(dam, price, stopped))
+  share = share_out(river.ponds[at], orders(dam, price, stopped, is_drawing_down))
   river.release(at, share.riverbed + share.spilled, dam.riverbed)
   river.release(at, share.turbines, dam.tailrace)
   energy = kilowatt_hours(share.turbines, dam.station?.yield.units else 0)
   DamHour { arrived, share, energy, earnings: sale(energy, price) }
 }
 
-fn orders(dam: Dam, price: Price, stopped: Size) -> Orders {
+fn orders(dam: Dam, price: Price, stopped: Size, is_drawing_down: Bool) -> Orders {
   Orders {
     reserve: hourly(dam.pond.reserve),
     capacity: dam.pond.capacity,
     turbine_limit: dam.station?.limit(stopped) else 0,
-    is_selling: dam.station is some(station) and price >= station.lowest_price,
+    is_selling: dam.station is some(station) and (is_drawing_down or price >= station.lowest_price),
   }
 }
 
@@ -258,7 +299,7 @@ fn set_flowing(edit river: River, network: Network, month: time.Month) -> List<S
     invariant has_filled(old river, river, inflows, network, month, network.streams.size, shares)
     invariant every above, share in shares { passes_on(network.dams[above], inflows[above], share) }
 
-    share = share_out(inflows[at], Orders { ..orders(dam, 0, 0), capacity: 0 })
+    share = share_out(inflows[at], Orders { ..orders(dam, 0, 0, false), capacity: 0 })
     fill_reach(edit river, edit inflows, share.riverbed + share.spilled, dam.riverbed)
     fill_reach(edit river, edit inflows, share.turbines, dam.tailrace)
     shares.push(share)

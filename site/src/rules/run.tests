@@ -60,6 +60,19 @@ test "a station sells at its lowest price, and waits below it" {
   expect run.hours.map(hour => hour[0].share.turbines) == [0, 43_200]
 }
 
+test "a drawdown ignores the lowest price at its own station, and the riverbed still comes first" {
+  var dams = two_dams().dams
+  dams[0].station = Station { turbines: 2, flow_each: 6, yield: 1, lowest_price: 9 }
+  dams[1].station = Station { turbines: 1, flow_each: 10, yield: 0.5, lowest_price: 9 }
+  dams[1].pond.capacity = 500_000
+  outage = Outage { dam: 0, turbines: 2, hours: 1, lead_in: 4, drawdown: 3 }
+  run = follow(Network { ..two_dams(), dams }, five_hours, outage)
+  expect run.hours.map(hour => hour[0].share.turbines) == [0, 43_200, 43_200, 43_200, 0]
+  expect run.hours.map(hour => hour[0].share.stored) == [32_400, 21_600, 10_800, 0, 32_400]
+  expect run.hours.all(hour => hour[0].share.riverbed == 3_600 and hour[1].share.turbines == 0)
+  expect run.hours[1][0].earnings == 86_400
+}
+
 test "a network that leads water uphill or off the end is refused" {
   (streams, dams) = (two_dams().streams, two_dams().dams)
   expect runs_downhill(streams, dams)

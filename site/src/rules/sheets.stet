@@ -50,7 +50,7 @@ pub fn hours_sheet(diagram: Diagram, study: Study, start: Start) -> Text {
     "Shutdown", "Hour from", "Pond", "Arrived (m³)", "Riverbed (m³)", "Turbines (m³)",
     "Spilled (m³)", "Stored (m³)", "Energy (kWh)", "Price (Nu/kWh)", "Earned (Nu)",
   ])
-  trial = study.try_date(start)
+  trial = study.try_date(start, 0)
   for (label, run) in [("without", trial.normal), ("with", trial.shut)] {
     for hour, dams in run.hours {
       for at, dam in dams {

@@ -64,15 +64,22 @@ pub fn sketched(seed: Int) -> Plan {
   plan
 }
 
+// Any one of the drawdowns that the plan's lead-in has room for.
+pub fn some_drawdown(plan: Plan, seed: Int) -> Size {
+  3 * seed.floor_mod(plan.shutdown.lead_in / 3 + 1)
+}
+
 // Stops the top station, and has the dams below it owe their riverbeds most of what they get.
 fn Plan.make_thirsty(edit self, edit rng: Rng, top: Id) {
   @shutdown.station = top
   study = @study() else panic("a pond feeds that station")
-  steady = study.try_date(@starts[0]).normal.steady
+  steady = study.try_date(@starts[0], 0).normal.steady
   for at in study.outage.dam + 1..steady.size {
     water = steady[at].riverbed + steady[at].turbines + steady[at].spilled
     reserve = Flow.units(water / 36 * (6 + rng.below(5)) / 10)
-    @diagram.change(study.network.dams[at].id, place => if edit place.works is :pond(it) { it.reserve = reserve })
+    @diagram.change(study.network.dams[at].id, place => if edit place.works is :pond(it) {
+      it.reserve = reserve
+    })
   }
 }
 

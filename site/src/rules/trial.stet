@@ -27,6 +27,8 @@ pub data Totals { earnings: Money, spilled: Int, leftover: Int, shortfall: Int }
 // What became of the water that the stopped turbines would have taken.
 pub data Fate {
   missed: Int,
+  // The extra that the turbines took in the lead-in.
+  sold_before: Int,
   spilled: Int,
   // A pond that would have run dry had this much more to give the riverbed.
   riverbed: Int,
@@ -34,13 +36,19 @@ pub data Fate {
   still_held: Int,
 }
 
+pub fn Study.outage_with(self, drawdown: Size) -> Outage {
+  claim result == Outage { ..@outage, drawdown }
+
+  Outage { ..@outage, drawdown }
+}
+
 // Whatever the date, both runs begin with the storage that was entered, and have the same hours,
-// flows and prices. They differ only in the outage.
-pub spec fn is_fair(trial: Trial, study: Study, start: Start) -> Bool {
+// flows and prices. They differ only in the outage and its drawdown.
+pub spec fn is_fair(trial: Trial, study: Study, start: Start, drawdown: Size) -> Bool {
   trial.conditions.size == study.hours
     and is_calendar(trial.conditions, study.prices, start, study.outage.lead_in)
     and is_run_of(trial.normal, study.network, trial.conditions, no_outage)
-    and is_run_of(trial.shut, study.network, trial.conditions, study.outage)
+    and is_run_of(trial.shut, study.network, trial.conditions, study.outage_with(drawdown))
 }
 
 pub spec fn is_run_of(
@@ -56,12 +64,12 @@ pub spec fn is_run_of(
     and every at, dam in network.dams { run.accounts[0].stored[at] == dam.pond.starting }
 }
 
-pub fn Study.try_date(self, start: Start) -> Trial {
-  claim is_fair(result, self, start)
+pub fn Study.try_date(self, start: Start, drawdown: Size) -> Trial {
+  claim is_fair(result, self, start, drawdown)
 
   conditions = calendar.conditions(@prices, start, @hours, lead_in: @outage.lead_in)
   normal = follow(@network, conditions, no_outage)
-  shut = follow(@network, conditions, @outage)
+  shut = follow(@network, conditions, @outage_with(drawdown))
   Trial { conditions, normal, shut }
 }
 
@@ -123,33 +131,49 @@ spec fn extra(trial: Trial, dam: Int, hour: Int, use: Use) -> Int {
 
 // Each part is what its name says, over the first so many hours.
 pub spec fn is_fate(fate: Fate, trial: Trial, outage: Outage, hours: Int) -> Bool {
-  (dam, back) = (outage.dam, min(outage.lead_in + outage.hours, hours))
-  fate.missed == -range_list(0, back).sum(hour => extra(trial, dam, hour, :turbines))
+  (dam, stop, back) =
+    (outage.dam, min(outage.lead_in, hours), min(outage.lead_in + outage.hours, hours))
+  fate.sold_before == range_list(0, stop).sum(hour => extra(trial, dam, hour, :turbines))
+    and fate.missed == -range_list(stop, back).sum(hour => extra(trial, dam, hour, :turbines))
     and fate.sold_later == range_list(back, hours).sum(hour => extra(trial, dam, hour, :turbines))
     and fate.spilled == range_list(0, hours).sum(hour => extra(trial, dam, hour, :spilled))
     and fate.riverbed == range_list(0, hours).sum(hour => extra(trial, dam, hour, :riverbed))
     and fate.still_held == if hours > 0 { extra(trial, dam, hours - 1, :stored) } else { 0 }
 }
 
-// All the missed water is in one part or another, and no part is below zero.
-pub spec fn Fate.adds_up(self) -> Bool {
-  @missed == @spilled + @riverbed + @sold_later + @still_held
-    and @spilled >= 0
-    and @riverbed >= 0
-    and @sold_later >= 0
-    and @still_held >= 0
+// All the missed water is in one part or another. Without a drawdown, none was sold beforehand and
+// no part is below zero.
+pub spec fn Fate.adds_up(self, drawdown: Int) -> Bool {
+  @missed == @sold_before + @spilled + @riverbed + @sold_later + @still_held
+    and if drawdown == 0 {
+      @sold_before == 0
+        and @spilled >= 0
+        and @riverbed >= 0
+        and @sold_later >= 0
+        and @still_held >= 0
+    }
 }
 
 pub fn Trial.fate(self, outage: Outage) -> Fate {
   proved require is_held_back(self, outage)
-  claim is_fate(result, self, outage, @shut.hours.size) and result.adds_up()
+  claim is_fate(result, self, outage, @shut.hours.size) and result.adds_up(outage.drawdown)
 
-  var fate = Fate { missed: 0, spilled: 0, riverbed: 0, sold_later: 0, still_held: 0 }
+  var fate = Fate {
+    missed: 0,
+    sold_before: 0,
+    spilled: 0,
+    riverbed: 0,
+    sold_later: 0,
+    still_held: 0,
+  }
+
   for hour, dams in @shut.hours {
-    invariant is_fate(fate, self, outage, hour) and fate.adds_up()
+    invariant is_fate(fate, self, outage, hour) and fate.adds_up(outage.drawdown)
 
     (shut, normal) = (dams[outage.dam].share, @normal.hours[hour][outage.dam].share)
-    if hour < outage.lead_in + outage.hours {
+    if hour < outage.lead_in {
+      fate.sold_before += shut.turbines - normal.turbines
+    } else if hour < outage.lead_in + outage.hours {
       fate.missed += normal.turbines - shut.turbines
     } else {
       fate.sold_later += shut.turbines - normal.turbines

@@ -27,7 +27,7 @@ pub live outage = if @has_shutdown { results.study?.outage else no_outage } else
 // While there's no shutdown to price, the river still runs, so that it can be watched as it's
 // drawn.
 pub live trial = if @has_shutdown and results.study is some(study) {
-  study.try_date(@start)
+  study.try_date(@start, 0)
 } else {
   preview()
 }

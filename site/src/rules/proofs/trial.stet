@@ -1,9 +1,10 @@
 // Why the missed water adds up. The dams above an outage never notice it, so its own dam gets the
-// same water in both runs. With less going through its turbines, that pond is never the emptier.
+// same water in both runs. With less going through its turbines, that pond is never the emptier,
+// unless it was drawn down.
 part of trial
 
-// In each hour the shut dam passes on or keeps the same water as it would have, and has at least as
-// much in each part but the stopped turbines'.
+// In each hour the shut dam passes on or keeps the same water as it would have. Without a drawdown,
+// it has at least as much in each part but the stopped turbines', and the same in the lead-in.
 pub spec fn is_held_back(trial: Trial, outage: Outage) -> Bool {
   trial.shut.hours.size == trial.normal.hours.size
     and every hour in 0..trial.shut.hours.size { is_held_back_in(trial, outage, hour) }
@@ -19,10 +20,13 @@ spec fn is_held_back_in(trial: Trial, outage: Outage, hour: Int) -> Bool {
     - normal.spilled
     - normal.riverbed
   let_out + held(trial, outage.dam, hour + 1) == held(trial, outage.dam, hour)
-    and shut.stored >= normal.stored
-    and shut.spilled >= normal.spilled
-    and shut.riverbed >= normal.riverbed
-    and (hour < outage.lead_in + outage.hours or shut.turbines >= normal.turbines)
+    and if outage.drawdown == 0 {
+      shut.stored >= normal.stored
+        and shut.spilled >= normal.spilled
+        and shut.riverbed >= normal.riverbed
+        and (hour >= outage.lead_in or shut == normal)
+        and (hour < outage.lead_in + outage.hours or shut.turbines >= normal.turbines)
+    }
 }
 
 // How much fuller the shut run's pond is as an hour begins.
@@ -30,13 +34,15 @@ spec fn held(trial: Trial, dam: Int, hour: Int) -> Int {
   if hour <= 0 { 0 } else { extra(trial, dam, hour - 1, :stored) }
 }
 
-pub proof fn water_is_held_back(trial: Trial, study: Study, start: Start) {
-  require is_fair(trial, study, start)
-  claim is_held_back(trial, study.outage)
+pub proof fn water_is_held_back(trial: Trial, study: Study, start: Start, drawdown: Size) {
+  require is_fair(trial, study, start, drawdown)
+  claim is_held_back(trial, study.outage_with(drawdown))
 
-  same_water_arrives(trial, study, start, study.outage.dam)
-  prove every hour in 0..trial.shut.hours.size { is_held_back_in(trial, study.outage, hour) } by {
-    held_back_in(trial, study, start, hour)
+  same_water_arrives(trial, study, start, drawdown, study.outage.dam)
+  prove every hour in 0..trial.shut.hours.size {
+    is_held_back_in(trial, study.outage_with(drawdown), hour)
+  } by {
+    held_back_in(trial, study, start, drawdown, hour)
   }
 }
 
@@ -53,17 +59,17 @@ spec fn are_alike_above(trial: Trial, at: Int) -> Bool {
   }
 }
 
-proof fn same_water_arrives(trial: Trial, study: Study, start: Start, at: Int) {
-  require is_fair(trial, study, start) and 0 <= at <= study.outage.dam
+proof fn same_water_arrives(trial: Trial, study: Study, start: Start, drawdown: Size, at: Int) {
+  require is_fair(trial, study, start, drawdown) and 0 <= at <= study.outage.dam
   decreases at
   claim are_alike_above(trial, at) and gets_same_water(trial, study.network, at)
 
   if at > 0 {
-    same_water_arrives(trial, study, start, at - 1)
+    same_water_arrives(trial, study, start, drawdown, at - 1)
     prove every hour in -1..trial.shut.hours.size {
       share_in(trial.shut, at - 1, hour) == share_in(trial.normal, at - 1, hour)
     } by {
-      alike_in(trial, study, start, at - 1, hour)
+      alike_in(trial, study, start, drawdown, at - 1, hour)
     }
   }
 
@@ -87,28 +93,43 @@ proof fn only_above_matters(trial: Trial, network: Network, at: Int, hour: Int) 
 }
 
 // A dam that isn't shut, and gets the same water, does the same with it.
-proof fn alike_in(trial: Trial, study: Study, start: Start, at: Int, hour: Int) {
-  require is_fair(trial, study, start) and gets_same_water(trial, study.network, at)
+proof fn alike_in(trial: Trial, study: Study, start: Start, drawdown: Size, at: Int, hour: Int) {
+  require is_fair(trial, study, start, drawdown) and gets_same_water(trial, study.network, at)
   require 0 <= at < study.outage.dam and -1 <= hour < trial.shut.hours.size
   decreases hour + 1
   claim share_in(trial.shut, at, hour) == share_in(trial.normal, at, hour)
 
   if hour >= 0 {
-    alike_in(trial, study, start, at, hour - 1)
+    alike_in(trial, study, start, drawdown, at, hour - 1)
     works_its_hour(trial.normal, study.network, trial.conditions, no_outage, at, hour)
-    works_its_hour(trial.shut, study.network, trial.conditions, study.outage, at, hour)
+    works_its_hour(
+      trial.shut,
+      study.network,
+      trial.conditions,
+      study.outage_with(drawdown),
+      at,
+      hour,
+    )
   }
 }
 
-proof fn held_back_in(trial: Trial, study: Study, start: Start, hour: Int) {
-  require is_fair(trial, study, start) and gets_same_water(trial, study.network, study.outage.dam)
+proof fn held_back_in(trial: Trial, study: Study, start: Start, drawdown: Size, hour: Int) {
+  require is_fair(trial, study, start, drawdown)
+    and gets_same_water(trial, study.network, study.outage.dam)
   require 0 <= hour < trial.shut.hours.size
   decreases hour
-  claim is_held_back_in(trial, study.outage, hour)
+  claim is_held_back_in(trial, study.outage_with(drawdown), hour)
 
-  if hour > 0 { held_back_in(trial, study, start, hour - 1) }
+  if hour > 0 { held_back_in(trial, study, start, drawdown, hour - 1) }
   works_its_hour(trial.normal, study.network, trial.conditions, no_outage, study.outage.dam, hour)
-  works_its_hour(trial.shut, study.network, trial.conditions, study.outage, study.outage.dam, hour)
+  works_its_hour(
+    trial.shut,
+    study.network,
+    trial.conditions,
+    study.outage_with(drawdown),
+    study.outage.dam,
+    hour,
+  )
 }
 
 // What a run's claims say about one dam in one hour.
@@ -133,6 +154,7 @@ proof fn works_its_hour(
     dam,
     conditions[hour].price,
     outage.stopped(at, hour),
+    outage.is_drawing_down(at, hour),
     before,
     done,
     done.share.stored,
