@@ -3,14 +3,14 @@ import ./plan { LeadIn }
 import ./ranking { Outcome, outcome, rank }
 import ./trial { Study }
 
-fn studied(plan: Plan) -> Study { plan.study() else panic("a pond feeds the chosen station") }
+pub fn studied(plan: Plan) -> Study { plan.study() else panic("a pond feeds the chosen station") }
 
 // The ranked dates, each with what's said of it.
-fn report(plan: Plan, say: fn(Outcome) -> Text) -> List<Text> {
+pub fn report(plan: Plan, say: fn(Outcome) -> Text) -> List<Text> {
   rank(studied(plan), plan.starts).map(it => "{it.start.day} {say(it)}")
 }
 
-fn standing(found: Outcome) -> Text {
+pub fn standing(found: Outcome) -> Text {
   "{found.cost} {if found.is_final { "final" } else { "estimate" }}"
 }
 

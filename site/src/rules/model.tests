@@ -152,3 +152,52 @@ fn Model.pond_steps(self, id: Int) -> List<Step> {
 
   steps
 }
+
+fn Model.ending(self, pond: Int) -> (Int, List<Int>) {
+  (@steps(pond)[@hours() - 1].stored, List.filled_by(100, later => @due(pond, later)))
+}
+
+fn Model.riverbed(self, pond: Int) -> Int { @steps(pond).sum(it => it.riverbed) }
+
+// In chhertum, and for one pond.
+pub fn Model.extra_worth(self, normal: Model, pond: Int) -> Int {
+  energy = (@leftover(pond) - normal.leftover(pond)) * @yield_from(pond) / 1000
+  energy * @plan.shutdown.leftover_price.units
+}
+
+fn Model.cost(self, normal: Model) -> Int {
+  @ponds.keys().sum(pond => {
+    lost = normal.steps(pond).sum(it => it.chhertum) - @steps(pond).sum(it => it.chhertum)
+    lost - @extra_worth(normal, pond)
+  })
+}
+
+// A date's run without the shutdown and the one that it takes, with the money in chhertum.
+pub data Decision { normal: Model, shut: Model, cost: Int, saving: Int, is_final: Bool }
+
+pub fn decide(plan: Plan, start: Start) -> Decision {
+  normal = Model(plan, start, false)
+  var runs = List<Model>()
+  for hours in 0..=plan.shutdown.lead_in by 3 {
+    runs.push(Model(plan, start, true, drawdown: hours))
+  }
+
+  ponds = normal.ponds.keys()
+  stopped =
+    normal.feeder(plan.shutdown.station else 0) else panic("a pond feeds the chosen station")
+  spills = runs.map(run => run.steps(stopped).sum(it => it.spilled))
+  allowed = runs.filter(run => {
+    at = run.drawdown / 3
+    spills[..at].all(shorter => spills[at] < shorter)
+      and ponds.all(pond => run.riverbed(pond) >= runs[0].riverbed(pond))
+  })
+
+  shut = allowed.sorted_by(run => (run.cost(normal), run.drawdown))[0]
+  Decision {
+    normal,
+    shut,
+    cost: shut.cost(normal),
+    saving: runs[0].cost(normal) - shut.cost(normal),
+    is_final: runs.all(run => ponds.all(pond => run.ending(pond) == normal.ending(pond))),
+  }
+}

@@ -2,8 +2,8 @@
 import ./calendar { start_at }
 import ./diagram { Point, Works }
 import ./example { blank }
-import ./model { Model, Step }
-import ./ranking { outcome, rank }
+import ./model { Model, Step, decide }
+import ./ranking { choices, outcome, rank }
 import ./sketches { sketched, some_drawdown }
 import ./trial { Fate, Totals }
 import ./units { Money }
@@ -56,7 +56,7 @@ fn Model.totals(self, pond: Int) -> Totals {
   }
 }
 
-test "leftover water, its worth, the costs and their order are what the slow model says" (
+test "the drawdowns, the leftover's worth, the costs and their order are what the slow model says" (
   seed: Int,
 ) {
   plan = sketched(seed)
@@ -65,18 +65,16 @@ test "leftover water, its worth, the costs and their order are what the slow mod
   var costs = List<(Int, Text, Int)>()
   for start in plan.starts {
     found = ranked.first_where(it => it.start == start) else panic("every date is ranked")
-    (normal, shut) = (Model(plan, start, false), Model(plan, start, true))
-    var cost = 0
+    decided = decide(plan, start)
+    (normal, shut) = (decided.normal, decided.shut)
+    expect (Int(found.drawdown), found.saving.units) == (shut.drawdown, decided.saving)
     for at, dam in study.network.dams {
       (before, after) = (normal.totals(dam.id), shut.totals(dam.id))
-      energy = (after.leftover - before.leftover) * shut.yield_from(dam.id) / 1000
-      worth = energy * plan.shutdown.leftover_price.units
       expect (found.dams[at].normal, found.dams[at].shut) == (before, after)
-      expect found.dams[at].worth.units == worth
-      cost += before.earnings.units - after.earnings.units - worth
+      expect found.dams[at].worth.units == shut.extra_worth(normal, dam.id)
     }
 
-    costs.push((cost, "{start.day}", start.hour))
+    costs.push((decided.cost, "{start.day}", start.hour))
   }
 
   expect ranked.map(it => (it.cost.units, "{it.start.day}", Int(it.start.hour))) == costs.sorted()
@@ -105,29 +103,27 @@ test "the missed water is all sold, spilled, held or given to the riverbed, and 
   }
 }
 
-fn Model.ending(self, pond: Int) -> (Int, List<Int>) {
-  (@steps(pond)[@hours() - 1].stored, List.filled_by(100, later => @due(pond, later)))
-}
-
-test "a cost is final just when the slow model's two runs end alike" (seed: Int) {
+test "a cost is final just when the slow model's runs all end alike" (seed: Int) {
   plan = sketched(seed)
-  (normal, shut) = (Model(plan, plan.starts[0], false), Model(plan, plan.starts[0], true))
-  expect outcome(studied(plan), plan.starts[0]).is_final
-    == ids(plan, works => works is :pond(_)).all(pond => normal.ending(pond) == shut.ending(pond))
+  expect outcome(studied(plan), plan.starts[0]).is_final == decide(plan, plan.starts[0]).is_final
 }
 
-test "a final cost is the same when the water is followed longer" (seed: Int, more: u8) {
+test "a final cost and its drawdown are the same when the water is followed longer" (
+  seed: Int,
+  more: u8,
+) {
   plan = sketched(seed)
   study = studied(plan)
   for found in rank(study, plan.starts).filter(it => it.is_final) {
     later = outcome(Study { ..study, hours: study.hours + 1 + more }, found.start)
-    expect later.is_final and later.cost == found.cost
+    expect later.is_final and later.cost == found.cost and later.drawdown == found.drawdown
   }
 }
 
 test "a date is flagged just when some riverbed gets less water in the slow model" (seed: Int) {
   plan = sketched(seed)
-  (normal, shut) = (Model(plan, plan.starts[0], false), Model(plan, plan.starts[0], true))
+  decided = decide(plan, plan.starts[0])
+  (normal, shut) = (decided.normal, decided.shut)
   is_drier = ids(plan, works => works is :pond(_)).any(
     pond => shut.steps(pond).sum(it => it.riverbed) < normal.steps(pond).sum(it => it.riverbed)
   )
@@ -135,11 +131,14 @@ test "a date is flagged just when some riverbed gets less water in the slow mode
   expect outcome(studied(plan), plan.starts[0]).is_flagged() == is_drier
 }
 
-test "stopping no turbines costs nothing" (seed: Int) {
+test "stopping no turbines costs nothing, without a drawdown" (seed: Int) {
   plan = sketched(seed)
   study = studied(plan)
   idle = Study { ..study, outage: Outage { ..study.outage, turbines: 0 } }
-  expect outcome(idle, plan.starts[0]).cost == Money(0)
+
+  // A drawdown can still save water that would have spilled anyway.
+  found = outcome(idle, plan.starts[0])
+  expect found.cost + found.saving == Money(0)
 }
 
 fn ranked_costs(plan: Plan) -> List<Money> { rank(studied(plan), plan.starts).map(it => it.cost) }
@@ -165,6 +164,7 @@ test "the generated plans have every kind of river and of outcome" {
     (streams, dams) = (study.network.streams, study.network.dams)
     ranked = rank(study, plan.starts)
     best = ranked[0]
+    options = plan.starts.map(start => choices(study, start))
     for (label, is_seen) in [
       (
         "a reserve and no spillway",
@@ -189,6 +189,20 @@ test "the generated plans have every kind of river and of outcome" {
       ("an estimate", not best.is_final),
       ("a drier riverbed", ranked.any(it => it.is_flagged())),
       ("a wetter riverbed", best.dams.any(it => it.extra_shortfall() < 0)),
+      ("a drawdown", ranked.any(it => it.drawdown > 0)),
+      ("a longer drawdown", ranked.any(it => it.drawdown > 3)),
+      (
+        "a cheaper choice that isn't allowed",
+        ranked.any(it => choices(study, it.start).any(other => other.cost < it.cost)),
+      ),
+      (
+        "a choice that dries a riverbed",
+        options.any(
+          all => all.any(
+            it => it.whole_river().shut.shortfall > all[0].whole_river().shut.shortfall
+          )
+        ),
+      ),
       ("a gain", best.cost < 0),
       ("a tie", best.cost == ranked[1].cost),
       ("no tie", best.cost < ranked[1].cost < ranked[2].cost),

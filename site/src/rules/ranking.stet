@@ -1,21 +1,31 @@
 // What each proposed date costs, and which is cheapest.
 import ./calendar { Start }
+import ./drawdown { best_choice, is_best }
 import ./trial {
   Fate, Study, Totals, Trial, are_totals, ends_alike, is_fair, is_fate, riverbed_water, totals,
   water_is_held_back, yield_from,
 }
-import ./units { Money, hourly }
+import ./units { Money, Water, hourly }
+
+// The hours between one choice of drawdown and the next.
+pub const drawdown_step = 3
 
 // One dam's totals without and with the shutdown, and what its extra leftover water is worth.
 pub data Effect { normal: Totals, shut: Totals, worth: Money }
 
 pub data Outcome {
   start: Start,
+  // For how many hours the pond is drawn down, before the turbines stop.
+  drawdown: Size,
   dams: List<Effect>,
   fate: Fate,
+  // What the stopped dam's pond holds as the turbines stop.
+  stored_at_stop: Water,
   // The earnings that are lost, less what the extra leftover water is worth. It's below zero if
   // the shutdown happens to move water into dearer hours.
   cost: Money,
+  // How much more it would cost with no drawdown.
+  saving: Money,
   // Otherwise the cost is an estimate, which may change if the water is followed longer.
   is_final: Bool,
 }
@@ -59,13 +69,13 @@ fn added_up(dams: [Totals]) -> Totals {
 
 // Every figure is read off a fair trial of that date, which is the one that the map plays.
 pub spec fn is_fairly_priced(found: Outcome, study: Study) -> Bool {
-  trial = study.try_date(found.start, 0)
-  is_fair(trial, study, found.start, 0)
+  trial = study.try_date(found.start, found.drawdown)
+  is_fair(trial, study, found.start, found.drawdown)
     and found.dams.size == study.network.dams.size
     and found.cost.units == cost_of(found.dams)
     and is_fate(found.fate, trial, study.outage, study.hours)
-    and found.fate.adds_up(0)
-    and found.is_final == ends_alike(trial, study.network)
+    and found.fate.adds_up(found.drawdown)
+    and trial.shut.accounts[study.outage.lead_in].stored[study.outage.dam] == found.stored_at_stop
     and every at, effect in found.dams { is_effect(effect, study, trial, at) }
 }
 
@@ -84,25 +94,74 @@ spec fn cost_of(dams: [Effect]) -> Int {
   dams.sum(dam => dam.normal.earnings.units - dam.shut.earnings.units - dam.worth.units)
 }
 
-pub fn outcome(study: Study, start: Start) -> Outcome {
-  claim result.start == start and is_fairly_priced(result, study)
+// A date with just this drawdown, as if it had no other choice.
+fn priced(study: Study, start: Start, drawdown: Size, trial: Trial) -> Outcome {
+  proved require trial == study.try_date(start, drawdown)
+  claim is_choice(result, study, start, drawdown)
 
-  trial = study.try_date(start, 0)
-  proof water_is_held_back(trial, study, start, 0)
+  proof water_is_held_back(trial, study, start, drawdown)
   dams = List.filled_by(study.network.dams.size, dam => {
     reserve = study.network.dams[dam].pond.reserve
     (normal, shut) = (totals(trial.normal, dam, reserve), totals(trial.shut, dam, reserve))
     Effect { normal, shut, worth: study.worth(dam, shut.leftover - normal.leftover) }
   })
 
-  cost = dams.sum(dam => dam.lost() - dam.worth)
   Outcome {
     start,
+    drawdown,
     dams,
-    fate: trial.fate(study.outage_with(0)),
-    cost,
+    fate: trial.fate(study.outage_with(drawdown)),
+    stored_at_stop: trial.shut.accounts[study.outage.lead_in].stored[study.outage.dam],
+    cost: dams.sum(dam => dam.lost() - dam.worth),
+    saving: 0,
     is_final: trial.has_settled(),
   }
+}
+
+spec fn is_choice(choice: Outcome, study: Study, start: Start, drawdown: Int) -> Bool {
+  choice.start == start
+    and choice.drawdown == drawdown
+    and is_fairly_priced(choice, study)
+    and choice.is_final == ends_alike(study.try_date(start, choice.drawdown), study.network)
+}
+
+// A date's choices are 0 hours, 3, 6 and so on, up to the lead-in.
+spec fn are_choices(found: [Outcome], study: Study, start: Start) -> Bool {
+  found.size == study.outage.lead_in / 3 + 1
+    and every at, choice in found { is_choice(choice, study, start, 3 * at) }
+}
+
+pub fn choices(study: Study, start: Start) -> List<Outcome> {
+  claim are_choices(result, study, start)
+
+  var trial = study.try_date(start, 0)
+  var found: List<Outcome> = [priced(study, start, 0, trial)]
+  for steps in 1..=study.outage.lead_in / drawdown_step {
+    study.try_again(edit trial, steps * drawdown_step)
+    found.push(priced(study, start, steps * drawdown_step, trial))
+  }
+
+  found
+}
+
+// The date has the figures of its best choice, and is final just when every choice ends alike.
+pub spec fn is_well_chosen(found: Outcome, study: Study) -> Bool {
+  (all, best) = (choices(study, found.start), found.drawdown / 3)
+  are_choices(all, study, found.start)
+    and is_best(all, best, study.outage.dam)
+    and found == Outcome { ..all[best], saving: found.saving, is_final: found.is_final }
+    and found.saving.units == all[0].cost.units - found.cost.units
+    and found.is_final == every choice in all { choice.is_final }
+}
+
+pub fn outcome(study: Study, start: Start) -> Outcome {
+  claim result.start == start and is_fairly_priced(result, study) and is_well_chosen(result, study)
+
+  all = choices(study, start)
+  best = all[best_choice(all, study.outage.dam)]
+
+  // If any choice hasn't settled, following the water longer might make it the best.
+  Outcome { ..best, saving: all[0].cost - best.cost, is_final: all.all(it => it.is_final) }
 }
 
 // A date is flagged exactly when its shutdown leaves some riverbed with less than it would have
@@ -110,7 +169,7 @@ pub fn outcome(study: Study, start: Start) -> Outcome {
 pub proof fn flags_any_drier_riverbed(found: Outcome, study: Study) {
   require is_fairly_priced(found, study)
 
-  spec trial = study.try_date(found.start, 0)
+  spec trial = study.try_date(found.start, found.drawdown)
   claim found.is_flagged() == any dam in 0..study.network.dams.size {
     riverbed_water(trial.shut, dam) < riverbed_water(trial.normal, dam)
   }
@@ -120,7 +179,10 @@ pub proof fn flags_any_drier_riverbed(found: Outcome, study: Study) {
 pub fn rank(study: Study, starts: [Start]) -> List<Outcome> {
   claim is_permutation(result, starts.map(start => outcome(study, start)))
   claim is_permutation(result.map(it => it.start), starts)
-  claim every found in result { is_fairly_priced(found, study) }
+  claim every found in result {
+    is_fairly_priced(found, study) and is_well_chosen(found, study)
+  }
+
   claim every at in 1..result.size {
     (first, next) = (result[at - 1], result[at])
     is_earlier = first.start.moment().ms() <= next.start.moment().ms()

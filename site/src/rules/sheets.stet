@@ -44,13 +44,13 @@ pub fn dates_sheet(ranked: [Outcome]) -> Text {
 }
 
 // A row for each hour at each pond, first without the shutdown and then with it.
-pub fn hours_sheet(diagram: Diagram, study: Study, start: Start) -> Text {
+pub fn hours_sheet(diagram: Diagram, study: Study, start: Start, drawdown: Size) -> Text {
   var sheet = csv.Writer.for_people(',')
   sheet.write_row([
     "Shutdown", "Hour from", "Pond", "Arrived (m³)", "Riverbed (m³)", "Turbines (m³)",
     "Spilled (m³)", "Stored (m³)", "Energy (kWh)", "Price (Nu/kWh)", "Earned (Nu)",
   ])
-  trial = study.try_date(start, 0)
+  trial = study.try_date(start, drawdown)
   for (label, run) in [("without", trial.normal), ("with", trial.shut)] {
     for hour, dams in run.hours {
       for at, dam in dams {

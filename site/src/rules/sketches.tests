@@ -61,7 +61,24 @@ pub fn sketched(seed: Int) -> Plan {
 
   plan.shutdown.lead_in = if rng.chance(0.05) { 72 } else { min(1, rng.below(3)) * rng.below(20) }
   if rng.chance(0.4) { plan.make_thirsty(edit rng, stations[stations.size - 1]) }
+  if rng.chance(0.4) { plan.make_peaking(edit rng) }
   plan
+}
+
+// Gives the stopped station turbines to spare, and a pond that fills while it waits for its price.
+fn Plan.make_peaking(edit self, edit rng: Rng) {
+  study = @study() else panic("a pond feeds that station")
+  steady = study.try_date(@starts[0], 0).normal.steady[study.outage.dam]
+  water = steady.turbines + steady.spilled
+  @diagram.change(study.network.dams[study.outage.dam].id, place => if edit place.works is :pond(it) {
+    capacity = water * (4 + rng.below(20))
+    it = Pond { ..it, capacity, starting: rng.below(capacity + 1) }
+  })
+
+  @diagram.change(@shutdown.station else 0, place => if edit place.works is :station(it) {
+    it.flow_each = Flow.units(water / 36 * (2 + rng.below(3)) / it.turbines)
+    it.lowest_price = Price.units((5 + rng.below(3)) * 53)
+  })
 }
 
 // Any one of the drawdowns that the plan's lead-in has room for.

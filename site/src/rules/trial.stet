@@ -73,6 +73,11 @@ pub fn Study.try_date(self, start: Start, drawdown: Size) -> Trial {
   Trial { conditions, normal, shut }
 }
 
+// The same date with another drawdown, which needs no new run without the shutdown.
+pub fn Study.try_again(self, edit trial: Trial, drawdown: Size) {
+  trial.shut = follow(@network, trial.conditions, @outage_with(drawdown))
+}
+
 // The runs end with the same water in each pond, and the same due to reach it in each coming hour.
 pub spec fn ends_alike(trial: Trial, network: Network) -> Bool {
   trial.normal.accounts.last()?.stored == trial.shut.accounts.last()?.stored

@@ -20,14 +20,20 @@ pub var is_playing = false
 pub live network = Network.of(saved.diagram)
 live prices = saved.plan.prices
 live chosen_start = results.chosen?.start
+live drawdown = results.chosen?.drawdown else 0
 pub live start = @chosen_start else @today
 pub live has_shutdown = @chosen_start is not none
-pub live outage = if @has_shutdown { results.study?.outage else no_outage } else { no_outage }
+
+pub live outage = if @has_shutdown {
+  results.study?.outage_with(@drawdown) else no_outage
+} else {
+  no_outage
+}
 
 // While there's no shutdown to price, the river still runs, so that it can be watched as it's
 // drawn.
 pub live trial = if @has_shutdown and results.study is some(study) {
-  study.try_date(@start, 0)
+  study.try_date(@start, @outage.drawdown)
 } else {
   preview()
 }

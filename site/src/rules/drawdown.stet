@@ -1,0 +1,50 @@
+// Which drawdown a date takes. Its choices are listed from the shortest, which is none at all.
+import ./ranking { Outcome }
+
+// A drawdown is for making room at the stopped dam, and no riverbed may pay for it.
+pub spec fn is_allowed(choices: [Outcome], at: Int, dam: Int) -> Bool {
+  choice = choices.get(at) else return false
+  at == 0
+    or ((every shorter in 0..at { spill(choice, dam) < spill(choices[shorter], dam) })
+      and every place, effect in choice.dams {
+        choices[0].dams.get(place) is some(plain) and effect.shut.shortfall <= plain.shut.shortfall
+      })
+}
+
+spec fn spill(choice: Outcome, dam: Int) -> Int { choice.dams.get(dam)?.shut.spilled else 0 }
+
+// It's the cheapest of the allowed choices, and the shortest of any that tie.
+pub spec fn is_best(choices: [Outcome], best: Int, dam: Int) -> Bool {
+  0 <= best < choices.size and is_allowed(choices, best, dam) and every at, other in choices {
+    not is_allowed(choices, at, dam)
+      or choices[best].cost < other.cost
+      or (choices[best].cost == other.cost and best <= at)
+  }
+}
+
+pub fn best_choice(choices: [Outcome], dam: Size) -> Size {
+  require choices.size > 0
+  claim is_best(choices, result, dam)
+
+  plain = choices[0]
+  var best: Size = 0, least_spill = plain.dams[dam].shut.spilled
+  for at in 1..choices.size {
+    choice = choices[at]
+    spilled = choice.dams[dam].shut.spilled
+    if spilled < least_spill and choice.cost < choices[best].cost and not is_drier(choice, plain) {
+      best = at
+    }
+
+    least_spill = min(least_spill, spilled)
+  }
+
+  best
+}
+
+fn is_drier(choice: Outcome, plain: Outcome) -> Bool {
+  for at, dam in choice.dams {
+    if dam.shut.shortfall > plain.dams[at].shut.shortfall { return true }
+  }
+
+  false
+}

@@ -1,0 +1,128 @@
+// The owner's cases for choosing a drawdown, and the ties that they don't reach.
+import ./calendar { start_at }
+import ./example { led_in, report, reserving, standing, studied, three_dams }
+import ./plan { Plan, Shutdown }
+import ./ranking { Effect, choices, outcome }
+import ./trial { Fate, Totals }
+import ./units { Money }
+
+fn on(plan: Plan, day: Str) -> Outcome { outcome(studied(plan), start_at(day, 6)) }
+
+fn forced(plan: Plan, day: Str, drawdown: Int) -> Outcome {
+  choices(studied(plan), start_at(day, 6))[drawdown / 3]
+}
+
+fn summary(found: Outcome) -> Text { "{found.drawdown} hours, {standing(found)}" }
+
+test "with a lead-in of 48 hours, each of the example's dates takes its own drawdown" {
+  expect report(
+    led_in(three_dams(), 48),
+    it => "{summary(it)}, saves {it.saving}, {it.is_flagged()}",
+  )
+    == [
+      "2027-03-13 3 hours, 6955824.80 estimate, saves 1480789.00, false",
+      "2027-12-11 9 hours, 9734382.60 final, saves 5303080.20, false",
+      "2027-04-17 15 hours, 10161436.20 final, saves 7180739.40, false",
+      "2027-02-16 3 hours, 12072658.80 estimate, saves 2613676.80, false",
+      "2027-07-13 48 hours, 44874777.60 final, saves 2115072.00, false",
+    ]
+}
+
+test "a cheaper drawdown isn't allowed if it spills no less than a shorter one" {
+  plan = led_in(three_dams(), 48)
+  (found, longer) = (on(plan, "2027-12-11"), forced(plan, "2027-12-11", 18))
+  expect found.stored_at_stop == 0
+    and found.fate == Fate {
+      missed: 4_613_400,
+      sold_before: 2_668_800,
+      spilled: 1_730_400,
+      riverbed: 0,
+      sold_later: 214_200,
+      still_held: 0,
+    }
+
+  expect longer.cost == 5_615_892.60 and longer.dams[0].shut.spilled == found.dams[0].shut.spilled
+}
+
+test "the choices go up by 3 hours, as far as the lead-in" {
+  (two, seventeen) = (led_in(three_dams(), 2), led_in(three_dams(), 17))
+  expect choices(studied(two), start_at("2027-03-13", 6)).map(it => (it.drawdown, it.cost))
+    == [(0, 10_784_882.20)]
+  april = on(seventeen, "2027-04-17")
+  expect april.drawdown == 6 and april.cost == 10_935_750
+  july = choices(studied(seventeen), start_at("2027-07-13", 6))
+  expect july.map(it => it.drawdown) == [0, 3, 6, 9, 12, 15]
+  expect july.all(it => it.cost == 46_989_849.60) and on(seventeen, "2027-07-13").drawdown == 0
+}
+
+test "a cheaper drawdown isn't allowed if it leaves a riverbed with less" {
+  plan = led_in(reserving([("Dorji", 15)]), 48)
+  (march, three) = (on(plan, "2027-03-13"), forced(plan, "2027-03-13", 3))
+  expect march.drawdown == 0
+    and march.cost == 6_829_128
+    and march.saving == 0
+    and march.is_flagged()
+  expect three.cost == 3_425_156.60
+  expect (march.dams[1].shut.shortfall, three.dams[1].shut.shortfall) == (126_000, 226_800)
+
+  (december, six) = (on(plan, "2027-12-11"), forced(plan, "2027-12-11", 6))
+  expect december.drawdown == 3 and december.cost == 13_052_990 and not december.is_flagged()
+  expect six.cost < december.cost and six.dams[1].shut.shortfall == 12_600
+}
+
+// Three of Dorji's turbines stop for 8 hours, after a lead-in of 48.
+pub fn short_stop_at_dorji(days_after: Int) -> Plan {
+  plan = three_dams()
+  station = plan.diagram.all(:station)[1].id
+  Plan {
+    ..plan,
+    shutdown: Shutdown { ..plan.shutdown, station, turbines: 3, hours: 8, days_after, lead_in: 48 },
+  }
+}
+
+test "a cost is an estimate until every choice has settled" {
+  expect forced(short_stop_at_dorji(1), "2027-02-16", 0).is_final
+  expect [1, 2, 7].map(days => summary(on(short_stop_at_dorji(days), "2027-02-16")))
+    == ["0 hours, 2276089.20 estimate", "3 hours, 2180059.20 estimate", "3 hours, 1861082.40 final"]
+}
+
+test "with a drawdown, parts of the missed water may be below zero" {
+  expect on(short_stop_at_dorji(2), "2027-02-16").fate == Fate {
+    missed: 604_800,
+    sold_before: 1_209_600,
+    spilled: 0,
+    riverbed: 0,
+    sold_later: -291_600,
+    still_held: -313_200,
+  }
+}
+
+test "a drawdown may begin in an earlier month, or before the earliest date" {
+  study = studied(led_in(three_dams(), 48))
+  (may, first) =
+    (outcome(study, start_at("2027-05-01", 6)), outcome(study, start_at("2000-01-01", 0)))
+  expect may.drawdown == 18 and may.cost == 13_513_937.40
+  expect first.drawdown == 12 and first.cost == 4_887_194.40
+}
+
+// Each choice at one dam has its cost, its spill and its shortfall.
+fn best_of(figures: [(Int, Int, Int)]) -> Int {
+  found = on(three_dams(), "2027-03-13")
+  best_choice(
+    figures.map(((cost, spilled, shortfall)) => {
+      shut = Totals { earnings: 0, spilled, leftover: 0, shortfall }
+      Outcome { ..found, cost: Money.units(cost), dams: [Effect { normal: shut, shut, worth: 0 }] }
+    }),
+    0,
+  )
+}
+
+test "a tie goes to the shorter choice, and a dearer one is never taken" {
+  expect best_of([(9, 5, 0), (7, 4, 0), (7, 3, 0)]) == 1
+  expect best_of([(9, 5, 0), (9, 4, 0), (10, 3, 0)]) == 0
+}
+
+test "a choice has to spill less than a shorter one that isn't allowed" {
+  expect best_of([(9, 5, 0), (8, 2, 1), (7, 3, 0)]) == 0
+  expect best_of([(9, 5, 1), (8, 2, 0), (7, 1, 1)]) == 2
+}
