@@ -68,6 +68,7 @@ html, body { background: var(--paper) }
 .verdict strong:last-of-type { margin-inline-end: 0.5rem; white-space: nowrap }
 .verdict .answer { font-size: 1.6rem; line-height: 1.25 }
 .verdict small { display: inline-block; color: var(--muted-foreground); font: 0.875rem var(--font-sans) }
+.drawdown { margin: 0; font-size: 0.875rem; line-height: 1.25rem; overflow-wrap: anywhere }
 
 .workspace { display: grid; grid-template-columns: minmax(0, 1fr) 24rem; gap: 1rem }
 .workspace .river { grid-template-rows: auto auto auto 1fr; gap: 0; padding: 0; overflow: hidden }
@@ -110,9 +111,10 @@ html, body { background: var(--paper) }
 .flow-bar { display: block; height: 0.55rem; border-radius: 2px; background: var(--water) }
 .price-bar { position: absolute; inset: 0.6rem auto 0.6rem 0.5rem; border-radius: 2px; background: var(--power) }
 
-/* A press saves the entry before it. If a warning then came or went, the page would move under the pointer. */
+/* A press saves the entry before it. If a warning or a drawdown then came or went, the page would move under the pointer. */
 @media screen {
   .cautions { min-height: 2.5rem; margin-block: 0.3rem -0.3rem }
+  .verdict .cautions { min-height: 3.75rem }
 }
 
 @media (max-width: 78rem) {

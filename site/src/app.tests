@@ -67,7 +67,13 @@ test "the page ranks generated plans as the rules do" {
     ]
     marks = (if found.is_final { "" } else { " estimate" })
       + (if found.is_flagged() { " drier riverbed" } else { "" })
-    "{at + 1} | {words.start(found.start)} | {money.map(words.amount).join(" | ")}{marks} | {water.map(words.change).join(" | ")}"
+    drawdown = if plan.shutdown.lead_in == 0 {
+      ""
+    } else {
+      " | {found.drawdown} | {words.amount(found.saving)}"
+    }
+
+    "{at + 1} | {words.start(found.start)} | {money.map(words.amount).join(" | ")}{marks} | {water.map(words.change).join(" | ")}{drawdown}"
   })
 }
 

@@ -22,6 +22,8 @@ test "a plan that was saved without a lead-in has one of 0, from the browser or 
   for tab in [stored, opened] {
     expect tab.value("Lead-in") == "0" and tab.count(css("[role=alert]")) == 0
     expect tab.texts(css("#ranking strong"))[0] == "10,085,350.20"
+    dates = saved_text(tab, "The ranked dates, as CSV").replace("\"", "").lines()
+    expect dates.count(line => line.ends_with(",0,0.00")) == 5
   }
 }
 

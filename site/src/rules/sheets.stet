@@ -22,6 +22,8 @@ pub fn dates_sheet(ranked: [Outcome]) -> Text {
     "Final or estimate",
     "Riverbed shortfall without (m³)",
     "Riverbed shortfall with (m³)",
+    "Drawdown (hours)",
+    "Saving (Nu)",
   ])
   for at, outcome in ranked {
     river = outcome.whole_river()
@@ -37,6 +39,8 @@ pub fn dates_sheet(ranked: [Outcome]) -> Text {
       if outcome.is_final { "final" } else { "estimate" },
       "{river.normal.shortfall}",
       "{river.shut.shortfall}",
+      "{outcome.drawdown}",
+      "{outcome.saving}",
     ])
   }
 

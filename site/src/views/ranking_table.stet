@@ -1,10 +1,11 @@
 // The proposed dates side by side.
 import fields
-import extra/data_table { column }
+import extra/data_table { Column, column }
 import ../rules/calendar { Start }
 import ../rules/ranking { Outcome }
 import ../rules/units { Money }
 import ../state/results
+import ../state/saved
 import ./ledger { Ledger }
 import ./warnings { Marks, Warning, warnings_of }
 import ./words
@@ -21,11 +22,13 @@ data Row {
   warnings: List<Warning>,
   spilled: Int,
   leftover: Int,
+  drawdown: Int,
+  saving: Money,
 }
 
 Row is fields.Fields
 
-const columns = [
+const columns: List<Column> = [
   column("rank", "Rank"),
   column("when", "Turbines stop"),
   column("normal", "Earned without"),
@@ -36,6 +39,8 @@ const columns = [
   column("spilled", "Extra spill, m³"),
   column("leftover", "Extra leftover, m³"),
 ]
+
+const drawdown_columns: List<Column> = [column("drawdown", "Drawdown, hours"), column("saving", "Saving")]
 
 fn row(rank: Int, outcome: Outcome) -> Row {
   river = outcome.whole_river()
@@ -51,12 +56,15 @@ fn row(rank: Int, outcome: Outcome) -> Row {
     warnings: warnings_of(outcome),
     spilled: river.extra_spill(),
     leftover: river.extra_leftover(),
+    drawdown: outcome.drawdown,
+    saving: outcome.saving,
   }
 }
 
 pub view RankingTable() {
   live rows = List.filled_by(results.ranked.size, at => row(at + 1, results.ranked[at]))
-  live table = data_table.table(@rows, it => "{it.when}", columns, default_sort: "rank")
+  live shown = if saved.plan.shutdown.lead_in > 0 { columns + drawdown_columns } else { columns }
+  live table = data_table.table(@rows, it => "{it.when}", @shown, default_sort: "rank")
 
   <Ledger table={@table} label="Dates compared" id="ranking">
     view cell(it, field) {
@@ -79,6 +87,8 @@ pub view RankingTable() {
           <div class="marks"><Marks warnings={it.warnings}/></div>
         </div>
         "spilled" => "{words.change(it.spilled)}"
+        "drawdown" => "{it.drawdown}"
+        "saving" => "{words.amount(it.saving)}"
         else => "{words.change(it.leftover)}"
       }
     }

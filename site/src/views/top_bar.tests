@@ -34,7 +34,8 @@ test "the results are exported as they're shown" {
   tab = open_plan(small_plan())
   dates = saved_text(tab, "The ranked dates, as CSV").replace("\"", "").lines()
   expect dates.size == 4
-    and dates[3] == "3,2027-07-01 00:00,3182400.00,2988400.00,0.00,194000.00,107600,0,final,0,0"
+    and dates[3]
+      == "3,2027-07-01 00:00,3182400.00,2988400.00,0.00,194000.00,107600,0,final,0,0,0,0.00"
 
   tab.click("Look at Mon 1 Mar 2027, 00:00")
   hours = saved_text(tab, "This date hour by hour, as CSV").replace("\"", "").lines()
@@ -43,7 +44,7 @@ test "the results are exported as they're shown" {
   expect hours[55] == "with,2027-03-01 01:00,Top Pond,36000,3600,0,14800,50000,0,2.00,0.00"
 }
 
-test "the CSV of dates ends with whether each is final, and the river's two shortfalls" {
+test "the CSV of dates ends with whether each is final, the two shortfalls and the drawdown" {
   tab = open_plan(reserving([("Dorji", 15)]))
   dates = saved_text(tab, "The ranked dates, as CSV").replace("\"", "").lines()
   expect dates.map(line => {
@@ -51,12 +52,12 @@ test "the CSV of dates ends with whether each is final, and the river's two shor
     "{cells[1]},{cells[8..].join(",")}"
   })
     == [
-      "Turbines stop,Final or estimate,Riverbed shortfall without (m³),Riverbed shortfall with (m³)",
-      "2027-03-13 06:00,estimate,0,113400",
-      "2027-12-11 06:00,final,0,5400",
-      "2027-02-16 06:00,estimate,12600,212600",
-      "2027-04-17 06:00,final,0,3600",
-      "2027-07-13 06:00,final,0,0",
+      "Turbines stop,Final or estimate,Riverbed shortfall without (m³),Riverbed shortfall with (m³),Drawdown (hours),Saving (Nu)",
+      "2027-03-13 06:00,estimate,0,113400,0,0.00",
+      "2027-12-11 06:00,final,0,5400,0,0.00",
+      "2027-02-16 06:00,estimate,12600,212600,0,0.00",
+      "2027-04-17 06:00,final,0,3600,0,0.00",
+      "2027-07-13 06:00,final,0,0,0,0.00",
     ]
 }
 

@@ -4,6 +4,7 @@ import ../state/replay
 import ../state/results
 import ../state/saved
 import ./dam_table { dam_name }
+import ./drawdown { Drawdown }
 import ./warnings { EstimatesNote, Marks, RiverbedNote, warnings_of }
 import ./words
 
@@ -21,6 +22,7 @@ pub view Verdict() {
       </p>
       <div class="paper-only terms">{terms()}</div>
       <div class="cautions">
+        <Drawdown outcome={best}/>
         <EstimatesNote count={results.ranked.count(it => not it.is_final)}/>
         if best.is_flagged() { <RiverbedNote>{drier_riverbeds(best)}</RiverbedNote> }
       </div>

@@ -56,6 +56,12 @@ pub fn hour_after(start: Start, hours: Int) -> Text {
   "{date(day)}, {clock(hour)}"
 }
 
+// For an instruction, which is read out to someone else.
+pub fn spelled_out(start: Start, hours_later: Int) -> Text {
+  (day, hour) = start.plus_hours(hours_later)
+  "{clock(hour)} on {zone.format("%A %-d %B %Y", day.start_of_day())}"
+}
+
 fn minus(number: Int) -> Str {
   if number < 0 { "−" } else { "" }
 }

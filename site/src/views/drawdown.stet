@@ -1,0 +1,23 @@
+// What to ask of the operator before the turbines stop. Without a lead-in there's nothing to say.
+import ../rules/ranking { Outcome }
+import ../state/results
+import ../state/saved
+import ./words
+
+pub view Drawdown(outcome: Outcome) {
+  study = results.study else return
+
+  if study.outage.lead_in == 0 { return }
+
+  pond = saved.diagram.name(study.network.dams[study.outage.dam].id)
+
+  <p class="drawdown">
+    if outcome.drawdown == 0 {
+      "There’s no drawdown on that date, so {pond} is run as usual until the turbines stop."
+    } else {
+      <b>"Draw {pond} down from {words.spelled_out(outcome.start, -outcome.drawdown)}."</b>
+      " It holds {words.water(outcome.stored_at_stop)} when the turbines stop,"
+      " and this saves {words.rough_money(outcome.saving)}."
+    }
+  </p>
+}
