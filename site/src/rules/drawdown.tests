@@ -1,7 +1,7 @@
 // The owner's cases for choosing a drawdown, and the ties that they don't reach.
 import ./calendar { start_at }
-import ./example { led_in, report, reserving, standing, studied, three_dams }
-import ./plan { Plan, Shutdown }
+import ./example { led_in, report, reserving, short_stop_at_dorji, standing, studied, three_dams }
+import ./plan { Plan }
 import ./ranking { Effect, choices, outcome }
 import ./trial { Fate, Totals }
 import ./units { Money }
@@ -68,16 +68,6 @@ test "a cheaper drawdown isn't allowed if it leaves a riverbed with less" {
   (december, six) = (on(plan, "2027-12-11"), forced(plan, "2027-12-11", 6))
   expect december.drawdown == 3 and december.cost == 13_052_990 and not december.is_flagged()
   expect six.cost < december.cost and six.dams[1].shut.shortfall == 12_600
-}
-
-// Three of Dorji's turbines stop for 8 hours, after a lead-in of 48.
-pub fn short_stop_at_dorji(days_after: Int) -> Plan {
-  plan = three_dams()
-  station = plan.diagram.all(:station)[1].id
-  Plan {
-    ..plan,
-    shutdown: Shutdown { ..plan.shutdown, station, turbines: 3, hours: 8, days_after, lead_in: 48 },
-  }
 }
 
 test "a cost is an estimate until every choice has settled" {

@@ -74,6 +74,16 @@ pub fn led_in(plan: Plan, lead_in: LeadIn) -> Plan {
   Plan { ..plan, shutdown: Shutdown { ..plan.shutdown, lead_in } }
 }
 
+// Three of Dorji's turbines stop for 8 hours, after a lead-in of 48.
+pub fn short_stop_at_dorji(days_after: Int) -> Plan {
+  plan = three_dams()
+  station = plan.diagram.all(:station)[1].id
+  Plan {
+    ..plan,
+    shutdown: Shutdown { ..plan.shutdown, station, turbines: 3, hours: 8, days_after, lead_in: 48 },
+  }
+}
+
 fn shortfalls(found: Outcome) -> Text {
   dams = found.dams.map(it => "{it.normal.shortfall} to {it.shut.shortfall}")
   dams.join(", ") + if found.is_flagged() { ", flagged" } else { "" }

@@ -1,3 +1,4 @@
+[data-part="sold_before"] { --part: var(--power) }
 [data-part="spilled"] { --part: var(--spill) }
 [data-part="sold_later"] { --part: var(--water) }
 [data-part="still_held"] { --part: var(--held) }
@@ -5,8 +6,10 @@
 
 .missed { margin: 0 }
 
-.parts { display: flex; height: 1.75rem; overflow: hidden; border-radius: var(--radius) }
+.parts { display: flex; height: 1.75rem; overflow: hidden; border-radius: var(--radius); print-color-adjust: exact }
 .parts span { flex-basis: 0; background: var(--part); transition: flex-grow 0.3s }
+.parts .below { background: repeating-linear-gradient(135deg, var(--part) 0 3px, transparent 3px 7px) }
+.zero { width: 3px; margin-inline: 3px; background: var(--foreground) }
 
 dl { display: grid; grid-template-columns: repeat(auto-fit, minmax(11rem, 1fr)); gap: 0.75rem; margin: 0 }
 dl div { padding-inline-start: 0.6rem; border-inline-start: 4px solid var(--part) }

@@ -2,15 +2,26 @@
 import ../rules/trial { Fate }
 import ./words
 
-table Part   | label: Str               | meaning: Str {
+table Part | label: Str | meaning: Str {
+  sold_before | "Sold beforehand" | "The turbines took it early, to make room."
   spilled    | "Lost over the spillway" | "The pond had no room for it."
   sold_later | "Held, and sold later"   | "The turbines took it once they were back."
   still_held | "Still held at the end"  | "It’s in the pond, and can yet be sold."
   riverbed   | "Given to the riverbed"  | "The pond would otherwise have run dry."
 }
 
+// A drawdown can take a part below zero, and it then has this label and meaning.
+table below_zero(part: Part) -> (Str, Str) {
+  :sold_before => ("Sold beforehand", "The turbines took less than they would have.")
+  :spilled => ("Over the spillway", "Less spills than would have without the shutdown.")
+  :sold_later => ("Sold later", "Once back, the turbines took less than they would have.")
+  :still_held => ("Held at the end", "The pond ends lower than it would have.")
+  :riverbed => ("To the riverbed", "It gets less than it would have.")
+}
+
 fn water_in(fate: Fate, part: Part) -> Int {
   match part {
+    :sold_before => fate.sold_before
     :spilled => fate.spilled
     :sold_later => fate.sold_later
     :still_held => fate.still_held
@@ -18,35 +29,51 @@ fn water_in(fate: Fate, part: Part) -> Int {
   }
 }
 
-pub view FateBar(fate: Fate, station: Str) {
-  if fate.missed == 0 {
+pub view FateBar(fate: Fate, station: Str, has_lead_in: Bool) {
+  if Part.all.all(part => water_in(fate, part) == 0) {
     <p class="missed">
       "No water had to wait, since {station} would have taken no more without the shutdown."
     </p>
   } else {
-    parts = Part.all.filter(part => part != :riverbed or fate.riverbed > 0)
+    parts = Part.all.filter(part => match part {
+      :sold_before => has_lead_in
+      :riverbed => fate.riverbed != 0
+      else => true
+    })
+
+    below = parts.filter(part => water_in(fate, part) < 0)
     <p class="missed">
       "While it was stopped, {station} went without "
       <strong>{words.water(fate.missed)}</strong> "."
+      if not below.is_empty() {
+        " That’s the parts to the right of the line, less the striped ones to its left, which are below zero."
+      }
     </p>
     <div class="parts" aria-hidden="true">
-      for part in parts key part.name {
-        <span
-          data-part={part.name}
-          style.flex-grow="{water_in(fate, part) * 1000 / fate.missed}"
-        ></span>
-      }
+      for part in below key part.name { <Span fate={fate} part={part}/> }
+      if not below.is_empty() { <i class="zero"></i> }
+      for part in parts.filter(it => not below.has(it)) key part.name { <Span fate={fate} part={part}/> }
     </div>
     <dl id="fate">
       for part in parts key part.name {
+        (label, meaning) = if below.has(part) { below_zero(part) } else { (part.label, part.meaning) }
         <div data-part={part.name}>
-          <dt>{part.label}</dt>
+          <dt>{label}</dt>
           <dd class="figure">{words.water(water_in(fate, part))}</dd>
           <dd class="muted">
-            if water_in(fate, part) > 0 { {part.meaning} }
+            if water_in(fate, part) != 0 { {meaning} }
           </dd>
         </div>
       }
     </dl>
   }
+}
+
+// The parts on both sides of zero have the same scale.
+view Span(fate: Fate, part: Part) {
+  <span
+    data-part={part.name}
+    class.below={water_in(fate, part) < 0}
+    style.flex-grow="{water_in(fate, part).abs() * 1000 / Part.all.sum(it => water_in(fate, it).abs())}"
+  ></span>
 }

@@ -23,7 +23,9 @@ pub view Report(study: Study, chosen: Outcome) {
         "and is followed for {study.hours.with_noun("hour", "hours")}, without the shutdown and with it. "
         "Its cost is the earnings lost, less what the extra leftover water is worth. Money is in ngultrum. "
         "Extra spill is added up over all the dams, so water that spills twice counts twice."
-        if study.outage.lead_in > 0 { " A date’s saving is how much more it would cost with no drawdown." }
+        if study.outage.lead_in > 0 {
+          " A date’s saving is how much more it would cost with no drawdown."
+        }
       </p>
     </hgroup>
     <RankingTable/>
@@ -31,7 +33,11 @@ pub view Report(study: Study, chosen: Outcome) {
   <section class="card">
     <h2>"Spilled or held, from {words.start(chosen.start)}"</h2>
     <Drawdown outcome={chosen}/>
-    <FateBar fate={chosen.fate} station={saved.diagram.name(saved.plan.shutdown.station else 0)}/>
+    <FateBar
+      fate={chosen.fate}
+      station={saved.diagram.name(saved.plan.shutdown.station else 0)}
+      has_lead_in={study.outage.lead_in > 0}
+    />
     <hgroup>
       <h3>"Down the whole river"</h3>
       <p>

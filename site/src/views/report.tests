@@ -1,7 +1,7 @@
 import test_tabs { css }
 import ../helpers { open_plan, rows, small_plan }
-import ../rules/example { reserving }
-import ../rules/works { Pond }
+import ../rules/example { led_in, reserving, short_stop_at_dorji, three_dams }
+import ../rules/works { Pond, Station }
 
 with test_tabs
 
@@ -76,4 +76,51 @@ test "each dam's shortfall is shown for the chosen date, without the shutdown an
       "0 | 0",
       "415,800 | 435,600",
     ]
+}
+
+test "with a lead-in, the water that was sold beforehand is one of the parts" {
+  tab = open_plan(led_in(three_dams(), 48))
+  tab.click("Show Sat 11 Dec 2027, 06:00")
+  expect tab.texts(css(".missed"))
+    == ["While it was stopped, Gangri Station went without 4,613,400 m³."]
+  expect tab.texts(css("#fate :is(dt, .figure)")).chunks(2).map(it => it.join(" ")) == [
+    "Sold beforehand 2,668,800 m³",
+    "Lost over the spillway 1,730,400 m³",
+    "Held, and sold later 214,200 m³",
+    "Still held at the end 0 m³",
+  ]
+  expect tab.count(css(".parts :is(.zero, .below)")) == 0
+}
+
+test "a part that's below zero has its sign, its own words and its own side of the bar" {
+  tab = open_plan(short_stop_at_dorji(2))
+  tab.click("Show Tue 16 Feb 2027, 06:00")
+  expect tab.texts(css(".missed strong")) == ["604,800 m³"]
+  expect tab.texts(css("#fate .figure")) == ["1,209,600 m³", "0 m³", "−291,600 m³", "−313,200 m³"]
+  expect tab.texts(css("#fate [data-part=still_held] > *"))
+    == ["Held at the end", "−313,200 m³", "The pond ends lower than it would have."]
+
+  // The parts come to 1,814,400 m³ without their signs.
+  for (part, share) in [
+    (".below[data-part=sold_later]:has(~ .zero)", 160),
+    (".below[data-part=still_held]:has(~ .zero)", 172),
+    (".zero ~ [data-part=sold_before]:not(.below)", 666),
+  ] {
+    expect tab.attribute(css(".parts {part}"), "style") == "flex-grow: {share};"
+  }
+}
+
+// The top station never gets its price, and in March its pond takes 13 hours to fill. It then
+// spills the 10,800 m³ an hour that its turbines can't take, which a drawdown puts off.
+// On a Friday night, that pays.
+test "a drawdown's parts are shown even if the stop itself missed no water" {
+  var plan = led_in(small_plan(), 3)
+  plan.diagram.change(2, it => it.works =
+    :pond(Pond { capacity: 421_200, starting: 0, reserve: 1 }))
+  plan.diagram.change(3, it => it.works =
+    :station(Station { turbines: 2, flow_each: 3, yield: 1, lowest_price: 9 }))
+  tab = open_plan(plan)
+  tab.click("Show Sat 6 Mar 2027, 00:00")
+  expect tab.texts(css(".missed strong")) == ["0 m³"]
+  expect tab.texts(css("#fate .figure")) == ["64,800 m³", "−21,600 m³", "−43,200 m³", "0 m³"]
 }
