@@ -102,8 +102,13 @@ html, body { background: var(--paper) }
 .ledger tr:has(.total) { --row-background: var(--muted) }
 .ledger .marks { white-space: normal }
 .ledger button { white-space: nowrap }
-#dams th button { text-align: inherit; white-space: normal }
+#dams th button, #ranking:has(th:nth-child(10)) th button { text-align: inherit; white-space: normal }
 .ledger tr:has([aria-pressed="true"]) { --row-background: color-mix(in srgb, var(--power) 14%, var(--sheet)) }
+
+/* A lead-in adds two columns to the table of dates. */
+@media screen and (min-width: 68.01rem) {
+  #ranking:has(th:nth-child(10)) :is(th, td) { width: auto; min-width: 0; padding-inline: 0.35rem }
+}
 
 /* A grid scrolls itself into view at a press, which would put another row under the pointer. */
 .cells:hover [role="grid"] { scroll-margin-block: -100vh }
@@ -167,4 +172,6 @@ html, body { background: var(--paper) }
   .ledger :is(.link, .dam) { display: block; width: 8.5em }
   .ledger .marks { display: grid; justify-items: end; gap: 1px }
   .ledger .marks .mark { font-size: 7pt }
+  #ranking:has(th:nth-child(10)) :is(th, td, .mark) { padding-inline: 2px; font-size: 6.5pt }
+  #ranking:has(th:nth-child(10)) .link { width: 7.7em }
 }

@@ -107,6 +107,7 @@ test "the help opens and closes" {
 test "the page fits a phone" {
   tab = open_tab("/")
   tab.resize(390, 800)
+  enter(tab, "Lead-in", each("0", "48"))
   for panel in ["Shutdown", "Places", "Prices"] {
     tab.click(panel)
     expect not tab.overflows_horizontally(css("html"))

@@ -3,7 +3,7 @@ import test_tabs { BrowserTab, becomes_true, css, role }
 import ./helpers { open_plan, rows, small_plan }
 import ./rules/calendar { start_at }
 import ./rules/drawing { add_place }
-import ./rules/example { reserving }
+import ./rules/example { led_in, reserving, three_dams }
 import ./rules/plan { largest_plan }
 
 with test_tabs
@@ -35,6 +35,22 @@ test "every figure and warning is printed, whichever panel is open, and no contr
   expect tab.bounding_boxes(css("#dams td")).all(box => box.height < 30.0)
 }
 
+test "the lead-in, each drawdown and the marked hours are printed whole" {
+  tab = open_plan(led_in(each(three_dams(), reserving([("Dorji", 15)])), 48))
+  tab.click("Show Sat 11 Dec 2027, 06:00")
+  results = css("#ranking :is(th, td), .drawdown, #fate .figure, .phases-key")
+  on_screen = tab.texts(results)
+  print(tab)
+  expect fits(tab) and tab.texts(results) == on_screen and on_screen.size == 6 * 11 + 2 + 4 + 2
+  expect tab.has_text(css(".terms"), "The lead-in is 48 hours.")
+  expect tab.is_visible(css(".timeline .phases [data-phase=drawdown]"))
+  expect not tab.is_visible(css("button:not(table *), input"))
+
+  // No figure is broken over two lines. If there's too little room, every column has less.
+  expect tab.bounding_boxes(css("#ranking :is(strong, .saving)")).count(box => box.height < 18.0)
+    == 10
+}
+
 test "the rows that are on a table's other pages are printed too, in order" {
   var plan = small_plan()
   plan.starts = List.filled_by(30, day => start_at("2027-03-{(day + 1).zero_pad(2)}", 0))
@@ -55,7 +71,7 @@ test "the rows that are on a table's other pages are printed too, in order" {
 
 test "the largest figures and the longest name fit the paper" {
   set_time_limit(120s)
-  var plan = largest_plan()
+  var plan = led_in(largest_plan(), each(0, 72))
   plan.diagram.change(2, it => it.name = "W".repeat(120))
   tab = open_plan(plan)
   print(tab)

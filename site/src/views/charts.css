@@ -17,6 +17,7 @@ figcaption small { margin-inline-start: auto }
 svg { display: block; width: 100%; height: 6.5rem; border-bottom: 1px solid var(--input); cursor: crosshair; touch-action: pan-y }
 path { vector-effect: non-scaling-stroke }
 .stoppage { fill: var(--stop); fill-opacity: 0.09 }
+.drawing-down { fill: none; stroke: var(--muted-foreground); stroke-dasharray: 1 3; vector-effect: non-scaling-stroke }
 .shut { fill: var(--series); fill-opacity: 0.6 }
 .normal { fill: none; stroke: var(--foreground); stroke-width: 1.3; stroke-dasharray: 4 2 }
 .cursor { stroke: var(--primary-text); stroke-width: 1.5 }

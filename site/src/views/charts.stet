@@ -4,6 +4,7 @@ import ../rules/series { Measure, series }
 import ../rules/units { Money }
 import ../state/replay
 import ./dam_table { dam_name }
+import ./phases { Phases, PhasesKey }
 import ./words
 
 // A plot is one unit wide for each hour, and this many tall.
@@ -27,7 +28,11 @@ pub view Charts() {
   for measure in Measure.all key measure.name { <Chart measure={measure} dam={@dam}/> }
   <p class="axis">
     <span>{words.hour_after(replay.start, -replay.outage.lead_in)}</span>
-    <span class="stopped">"Turbines stopped"</span>
+    if replay.outage.lead_in > 0 {
+      <PhasesKey/>
+    } else {
+      <span class="stopped">"Turbines stopped"</span>
+    }
     <span>"{(replay.last_hour + 1).with_noun("hour", "hours")} later"</span>
   </p>
 }
@@ -53,6 +58,7 @@ view Chart(measure: Measure, dam: Size?) {
       <span class="key with">"{written(measure, @shut[replay.hour])} with"</span>
       <small class="muted">"at most {written(measure, @peak)}"</small>
     </figcaption>
+    if replay.outage.lead_in > 0 { <Phases/> }
     <svg
       viewBox="0 0 {@shut.size} {height}"
       preserveAspectRatio="none"
@@ -60,6 +66,12 @@ view Chart(measure: Measure, dam: Size?) {
       on.pointerdown={point(event)}
       on.pointermove={point(event)}
     >
+      <rect
+        class="drawing-down"
+        x={replay.outage.lead_in - replay.outage.drawdown}
+        width={replay.outage.drawdown}
+        height={height}
+      />
       <rect class="stoppage" x={replay.outage.lead_in} width={replay.outage.hours} height={height}/>
       <path class="shut" d="{@shut_path}V{height}H0Z"/>
       <path class="normal" d={@normal_path}/>

@@ -92,3 +92,10 @@ test "a press isn't lost when the entry before it brings a drawdown" {
   tab.click("Undo")
   expect tab.bounding_box("Add date") == before
 }
+
+test "the table's new columns show without scrolling on a laptop" {
+  tab = open_plan(led_in(three_dams(), 48))
+  tab.resize(1280, 800)
+  last = tab.bounding_box(css("#ranking th:last-child"))
+  expect last.x + last.width <= 1260.0
+}

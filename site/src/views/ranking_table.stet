@@ -88,7 +88,7 @@ pub view RankingTable() {
         </div>
         "spilled" => "{words.change(it.spilled)}"
         "drawdown" => "{it.drawdown}"
-        "saving" => "{words.amount(it.saving)}"
+        "saving" => <span class="saving">{words.amount(it.saving)}</span>
         else => "{words.change(it.leftover)}"
       }
     }

@@ -14,7 +14,7 @@ pub view ShutdownPanel() {
   live stopped = TurbineCount(max(1, saved.plan.turbines_stopped()))
 
   <div class="fields">
-    <label class="full">
+    <label>
       "Station to shut down"
       <select
         value={@shutdown.station}
@@ -44,6 +44,14 @@ pub view ShutdownPanel() {
         on.change={change(it => it.hours = value)}
       />
     </Field>
+    <Field label="Lead-in" unit="hours" rule="Enter whole hours, from 0 to 72.">
+      <input
+        aria-label="Lead-in"
+        inputmode="numeric"
+        value={@shutdown.lead_in}
+        on.change={change(it => it.lead_in = value)}
+      />
+    </Field>
     <Field label="Follow the water for" unit="days more" rule="Enter whole days, from 0 to 30.">
       <input
         aria-label="Follow the water for"
@@ -58,14 +66,6 @@ pub view ShutdownPanel() {
         inputmode="decimal"
         value={@shutdown.leftover_price}
         on.change={change(it => it.leftover_price = value)}
-      />
-    </Field>
-    <Field label="Lead-in" unit="hours" rule="Enter whole hours, from 0 to 72.">
-      <input
-        aria-label="Lead-in"
-        inputmode="numeric"
-        value={@shutdown.lead_in}
-        on.change={change(it => it.lead_in = value)}
       />
     </Field>
   </div>

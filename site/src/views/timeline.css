@@ -4,8 +4,8 @@
 #now small { color: var(--muted-foreground) }
 
 .track { display: grid; flex: 1 1 12rem; gap: 3px }
+.key { display: flex; flex-basis: 100%; justify-content: center; margin-block: -0.4rem -0.2rem }
 .track input { width: 100%; margin: 0 }
-.stoppage { height: 5px; border-radius: 3px; background: var(--stop) }
 
 #balance { display: flex; flex-wrap: wrap; align-content: center; gap: 0.3rem 0; margin: 0; padding: 0.5rem 1rem; border-top: 1px solid var(--border) }
 #balance div { position: relative; flex: 1 1 8.5rem; text-align: center; line-height: 1.35 }

@@ -1,6 +1,7 @@
 // The controls that move the map through the hours, and the water's account at that hour.
 import icons { Icon }
 import ../state/replay
+import ./phases { Phases, PhasesKey }
 import ./words
 
 pub view Timeline() {
@@ -20,14 +21,11 @@ pub view Timeline() {
         "Hour {replay.hour + 1} of {replay.last_hour + 1}, at Nu {replay.trial.conditions[replay.hour].price}/kWh"
       </small>
     </p>
-    <div class="track screen-only">
-      <span
-        class="stoppage"
-        style.margin-inline-start="{replay.outage.lead_in * 100 / (replay.last_hour + 1)}%"
-        style.width="{replay.outage.hours * 100 / (replay.last_hour + 1)}%"
-      ></span>
+    <div class="track" class.screen-only={replay.outage.lead_in == 0}>
+      <Phases/>
       <input
         type="range"
+        class="screen-only"
         aria-label="Hour"
         aria-valuetext={@when}
         min="0"
@@ -49,6 +47,7 @@ pub view Timeline() {
         </button>
       </div>
     }
+    if replay.outage.lead_in > 0 { <div class="key"><PhasesKey/></div> }
   </div>
   <dl id="balance" aria-label="All the water, as this hour ends">
     <div><dt>"All water so far"</dt><dd>{words.water(replay.account.entered)}</dd></div>
