@@ -1,5 +1,6 @@
 // The shutdown priced on every day of the week, in each of the next twelve months.
 import fields
+import worker
 import extra/data_table { column }
 import widgets/dialog
 import ../rules/calendar { HourOfDay, Start }
@@ -32,14 +33,16 @@ pub view Finder(study: Study, edit hour: HourOfDay, on.close) {
     + weekdays.map(day => column(day, day, has_data: false))
   live table = data_table.table(@rows, row => "{row.at}", @columns)
 
-  // A long shutdown takes a while to price, so the page is drawn after each month.
+  // A long shutdown with many choices of drawdown takes a while to price. So that's done off the
+  // page's own thread, a month at a time, and stops when the dialog is closed.
   task price_year {
     restart on study, @hour
 
     @months = []
+    asked = copy study
     for week in coming_year(replay.today.day, @hour) {
-      @months.push(week.map(start => quote_for(study, start)))
-      await next_draw()
+      quotes = await worker.run(() => week.map(start => quote_for(asked, start)))
+      @months.push(quotes else await quotes_here(asked, week))
     }
   }
 
@@ -85,6 +88,17 @@ pub view Finder(study: Study, edit hour: HourOfDay, on.close) {
 fn quote_for(study: Study, start: Start) -> Quote {
   found = outcome(study, start)
   Quote { start, cost: found.cost, warnings: warnings_of(found) }
+}
+
+// For when the worker can't be loaded. Each sleep lets the browser draw, and take a press.
+fn quotes_here(study: Study, week: [Start]) -> List<Quote> {
+  var quotes = List<Quote>()
+  for start in week {
+    quotes.push(quote_for(study, start))
+    await sleep(1ms)
+  }
+
+  quotes
 }
 
 fn month_of(week: [Quote]) -> Text {

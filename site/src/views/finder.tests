@@ -1,8 +1,8 @@
 import clock { FakeClock }
-import test_tabs { BrowserTab, becomes_true, css }
+import test_tabs { BrowserTab, becomes_true, css, wait }
 import ../helpers { open_plan, small_plan }
 import ../rules/calendar { start_at }
-import ../rules/example { reserving, three_dams }
+import ../rules/example { led_in, reserving, three_dams }
 import ../rules/plan { Plan }
 
 // The page's clock starts in March 2027.
@@ -60,4 +60,34 @@ test "the search flags the dates that leave a riverbed drier" with test_tabs {
     expect tab.count(css("{quote} [data-warning=riverbed]")) == flags
     expect tab.name_of(css(quote)).ends_with("million, drier riverbed") == (flags == 1)
   }
+}
+
+test "the search gives each date its drawdown" with test_tabs, Clock = in_january() {
+  set_time_limit(120s)
+  tab = searched(led_in(three_dams(), 48))
+  expect tab.count(css(".quote [data-warning=estimate]")) == 15
+  expect tab.count(css(".quote [data-warning=riverbed]")) == 0
+  expect tab.is_visible("Sat 11 Dec 2027, 06:00: Nu 9.73 million")
+  expect tab.name_of(css(".cheapest")).starts_with("Sat 13 Feb 2027, 06:00")
+
+  tab.click(css(".cheapest"))
+  tab.click("Done")
+  expect tab.texts(
+    css(
+      "#ranking tr:first-child td:is(:nth-child(2), :nth-child(10)), #ranking tr:first-child strong"
+    )
+  ) == ["Sat 13 Feb 2027, 06:00", "4,675,190.40", "0"]
+}
+
+test "the search can be closed while it works, and starts afresh the next time" with test_tabs {
+  set_time_limit(120s)
+  tab = open_plan(led_in(small_plan(), 72))
+  tab.click("Search the year")
+  wait(25ms)
+  expect 0 < tab.count(css(".quote")) < 84
+  if each(true, false) { tab.click("Done") } else { tab.press("escape") }
+  wait(1s)
+  expect tab.count(css(".finder, #notices *")) == 0
+  tab.click("Search the year")
+  expect becomes_true(5s, () => tab.count(css(".quote")) == 84)
 }
