@@ -1,6 +1,7 @@
 import test_tabs { css, open_tab }
 import ./helpers { enter, open_plan, rows, small_plan }
 import ./rules/calendar { Prices, start_at }
+import ./rules/example { led_in }
 import ./rules/plan { Shutdown, largest_plan }
 import ./rules/ranking { rank }
 import ./rules/sketches { sketched }
@@ -99,7 +100,7 @@ test "a damaged save gives the example, and says so" {
 test "the help opens and closes" {
   tab = open_tab("/")
   tab.click("Help")
-  expect tab.is_visible("Each hour, at each pond")
+  expect tab.is_visible("Each hour, at each pond") and tab.is_visible("Drawing the pond down")
   tab.press("escape")
   expect not tab.is_visible("Each hour, at each pond")
 }
@@ -124,5 +125,14 @@ test "the longest shutdown is priced and drawn" {
   enter(tab, "Follow the water for", "30")
   enter(tab, "Stopped for", "2160")
   expect tab.has_text(css("#now"), "Hour 2160 of 2880")
+  expect tab.texts(css(".missed strong")) == ["69,984,000 m³"]
+}
+
+test "the longest shutdown is priced and drawn after the longest lead-in" {
+  set_time_limit(120s)
+  var plan = led_in(small_plan(), 72)
+  plan.shutdown = Shutdown { ..plan.shutdown, hours: 2160, days_after: 30 }
+  tab = open_plan(plan)
+  expect tab.has_text(css("#now"), "Hour 2232 of 2952")
   expect tab.texts(css(".missed strong")) == ["69,984,000 m³"]
 }

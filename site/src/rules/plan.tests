@@ -282,7 +282,8 @@ pub fn largest_plan() -> Plan {
 }
 
 test "the largest figures that can be entered are still priced exactly" {
-  plan = largest_plan()
+  var plan = largest_plan()
+  plan.shutdown.lead_in = each(0, 72)
   found = outcome(studied(plan), plan.starts[0])
   expect found.cost == Money(1000) * (12 * 20_000 * 3600 * 2160)
 }

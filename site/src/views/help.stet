@@ -24,14 +24,29 @@ pub view Help(on.close) {
     </ol>
     <h3>"Pricing a date"</h3>
     <p>
-      "The river is run twice from the hour that the turbines stop, once without the shutdown and once with it. "
-      "Every run begins with each pond at its starting storage, and with the month’s steady flow already traveling. "
+      "The river is run without the shutdown and with it, from the lead-in’s first hour. With a lead-in of 0, that’s the hour that the turbines stop. "
+      "Earnings, spill and shortfalls count the lead-in too. "
+      "Every run begins with each pond at its starting storage, and with its first month’s steady flow already traveling. "
       "Water that’s only been held can still be sold, so the worth of any extra leftover comes off the earnings lost. "
       "To rank by earnings alone, have leftover water sell at Nu 0."
     </p>
+    <h3>"Drawing the pond down"</h3>
+    <p>
+      "A drawdown makes room in the pond in the lead-in’s last hours. The station ignores its lowest selling price, and takes all that it can once the riverbed has its reserve. "
+      "Other stations keep their usual rule, and the run without the shutdown has no drawdown."
+    </p>
+    <p>
+      "A date’s choices are 0 hours, 3, 6 and so on, up to the lead-in. 0 is always allowed. "
+      "Another is allowed only if it spills less at the stopped dam than every shorter choice, and leaves no riverbed with less water than 0 does. "
+      "The date takes the cheapest that’s allowed, or the shorter of two that tie. Its saving is the cost with 0, less its cost."
+    </p>
+    <p>
+      "The extra water that the station takes in the lead-in is sold beforehand. "
+      "With a drawdown, another part of the missed water may be below zero, as when the pond ends lower than it would have."
+    </p>
     <h3>"The two warnings"</h3>
     <p>
-      "A cost is final once both runs end with the same water in each pond, and on its way there hour by hour. Until then it’s marked as an estimate. "
+      "A cost is final once every choice of drawdown, allowed or not, ends like the run without the shutdown: with the same water in each pond, and on its way there hour by hour. Until then it’s marked as an estimate. "
       "A date is flagged if the shutdown leaves any dam’s riverbed further short of its reserve."
     </p>
     <h3>"Keys"</h3>
