@@ -15,11 +15,16 @@ spec fn spill(choice: Outcome, dam: Int) -> Int { choice.dams.get(dam)?.shut.spi
 
 // It's the cheapest of the allowed choices, and the shortest of any that tie.
 pub spec fn is_best(choices: [Outcome], best: Int, dam: Int) -> Bool {
-  0 <= best < choices.size and is_allowed(choices, best, dam) and every at, other in choices {
-    not is_allowed(choices, at, dam)
-      or choices[best].cost < other.cost
-      or (choices[best].cost == other.cost and best <= at)
-  }
+  0 <= best < choices.size
+    and is_allowed(choices, best, dam)
+    and every other in 0..choices.size { is_no_worse(choices, best, other, dam) }
+}
+
+spec fn is_no_worse(choices: [Outcome], best: Int, other: Int, dam: Int) -> Bool {
+  (some(taken), some(left)) = (choices.get(best), choices.get(other)) else return false
+  not is_allowed(choices, other, dam)
+    or taken.cost < left.cost
+    or (taken.cost == left.cost and best <= other)
 }
 
 pub fn best_choice(choices: [Outcome], dam: Size) -> Size {
@@ -29,6 +34,11 @@ pub fn best_choice(choices: [Outcome], dam: Size) -> Size {
   plain = choices[0]
   var best: Size = 0, least_spill = plain.dams[dam].shut.spilled
   for at in 1..choices.size {
+    invariant best < at and is_allowed(choices, best, dam)
+    invariant every shorter in 0..at { least_spill <= spill(choices[shorter], dam) }
+    invariant any shorter in 0..at { least_spill == spill(choices[shorter], dam) }
+    invariant every other in 0..at { is_no_worse(choices, best, other, dam) }
+
     choice = choices[at]
     spilled = choice.dams[dam].shut.spilled
     if spilled < least_spill and choice.cost < choices[best].cost and not is_drier(choice, plain) {

@@ -69,7 +69,10 @@ fn added_up(dams: [Totals]) -> Totals {
 
 // Every figure is read off a fair trial of that date, which is the one that the map plays.
 pub spec fn is_fairly_priced(found: Outcome, study: Study) -> Bool {
-  trial = study.try_date(found.start, found.drawdown)
+  is_read_off(found, study, study.try_date(found.start, found.drawdown))
+}
+
+spec fn is_read_off(found: Outcome, study: Study, trial: Trial) -> Bool {
   is_fair(trial, study, found.start, found.drawdown)
     and found.dams.size == study.network.dams.size
     and found.cost.units == cost_of(found.dams)
@@ -96,8 +99,9 @@ spec fn cost_of(dams: [Effect]) -> Int {
 
 // A date with just this drawdown, as if it had no other choice.
 fn priced(study: Study, start: Start, drawdown: Size, trial: Trial) -> Outcome {
-  proved require trial == study.try_date(start, drawdown)
-  claim is_choice(result, study, start, drawdown)
+  proved require is_fair(trial, study, start, drawdown)
+  claim result.start == start and result.drawdown == drawdown and is_read_off(result, study, trial)
+  claim result.is_final == ends_alike(trial, study.network)
 
   proof water_is_held_back(trial, study, start, drawdown)
   dams = List.filled_by(study.network.dams.size, dam => {
@@ -136,7 +140,13 @@ pub fn choices(study: Study, start: Start) -> List<Outcome> {
 
   var trial = study.try_date(start, 0)
   var found: List<Outcome> = [priced(study, start, 0, trial)]
+  spec first = trial
   for steps in 1..=study.outage.lead_in / drawdown_step {
+    invariant identical(trial.conditions, first.conditions)
+      and identical(trial.normal, first.normal)
+    invariant found.size == steps
+      and every at, choice in found { is_choice(choice, study, start, 3 * at) }
+
     study.try_again(edit trial, steps * drawdown_step)
     found.push(priced(study, start, steps * drawdown_step, trial))
   }
@@ -173,6 +183,22 @@ pub proof fn flags_any_drier_riverbed(found: Outcome, study: Study) {
   claim found.is_flagged() == any dam in 0..study.network.dams.size {
     riverbed_water(trial.shut, dam) < riverbed_water(trial.normal, dam)
   }
+}
+
+// A drawdown never makes a date cost more, or leaves a riverbed with less water, than the same
+// shutdown and lead-in without one.
+pub proof fn drawdown_does_no_harm(found: Outcome, plain: Outcome, study: Study) {
+  require is_well_chosen(found, study)
+  require plain.start == found.start and plain.drawdown == 0 and is_fairly_priced(plain, study)
+
+  spec taken = study.try_date(found.start, found.drawdown).shut
+  spec untaken = study.try_date(found.start, 0).shut
+  claim found.cost <= plain.cost and found.saving.units == plain.cost.units - found.cost.units
+  claim every dam in 0..study.network.dams.size {
+    riverbed_water(taken, dam) >= riverbed_water(untaken, dam)
+  }
+
+  prove choices(study, found.start)[0].dams == plain.dams
 }
 
 // The cheapest date is first, and of two that cost the same, the earlier.

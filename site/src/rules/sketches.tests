@@ -70,10 +70,13 @@ fn Plan.make_peaking(edit self, edit rng: Rng) {
   study = @study() else panic("a pond feeds that station")
   steady = study.try_date(@starts[0], 0).normal.steady[study.outage.dam]
   water = steady.turbines + steady.spilled
-  @diagram.change(study.network.dams[study.outage.dam].id, place => if edit place.works is :pond(it) {
-    capacity = water * (4 + rng.below(20))
-    it = Pond { ..it, capacity, starting: rng.below(capacity + 1) }
-  })
+  @diagram.change(
+    study.network.dams[study.outage.dam].id,
+    place => if edit place.works is :pond(it) {
+      capacity = water * (4 + rng.below(20))
+      it = Pond { ..it, capacity, starting: rng.below(capacity + 1) }
+    },
+  )
 
   @diagram.change(@shutdown.station else 0, place => if edit place.works is :station(it) {
     it.flow_each = Flow.units(water / 36 * (2 + rng.below(3)) / it.turbines)

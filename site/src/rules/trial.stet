@@ -36,11 +36,7 @@ pub data Fate {
   still_held: Int,
 }
 
-pub fn Study.outage_with(self, drawdown: Size) -> Outage {
-  claim result == Outage { ..@outage, drawdown }
-
-  Outage { ..@outage, drawdown }
-}
+pub fn Study.outage_with(self, drawdown: Size) -> Outage { Outage { ..@outage, drawdown } }
 
 // Whatever the date, both runs begin with the storage that was entered, and have the same hours,
 // flows and prices. They differ only in the outage and its drawdown.

@@ -2,21 +2,21 @@
 import ../rules/trial { Fate }
 import ./words
 
-table Part | label: Str | meaning: Str {
-  sold_before | "Sold beforehand" | "The turbines took it early, to make room."
-  spilled    | "Lost over the spillway" | "The pond had no room for it."
-  sold_later | "Held, and sold later"   | "The turbines took it once they were back."
-  still_held | "Still held at the end"  | "It’s in the pond, and can yet be sold."
-  riverbed   | "Given to the riverbed"  | "The pond would otherwise have run dry."
+table Part    | label: Str               | meaning: Str {
+  sold_before | "Sold beforehand"        | "The turbines took it early, to make room."
+  spilled     | "Lost over the spillway" | "The pond had no room for it."
+  sold_later  | "Held, and sold later"   | "The turbines took it once they were back."
+  still_held  | "Still held at the end"  | "It’s in the pond, and can yet be sold."
+  riverbed    | "Given to the riverbed"  | "The pond would otherwise have run dry."
 }
 
 // A drawdown can take a part below zero, and it then has this label and meaning.
 table below_zero(part: Part) -> (Str, Str) {
   :sold_before => ("Sold beforehand", "The turbines took less than they would have.")
-  :spilled => ("Over the spillway", "Less spills than would have without the shutdown.")
-  :sold_later => ("Sold later", "Once back, the turbines took less than they would have.")
-  :still_held => ("Held at the end", "The pond ends lower than it would have.")
-  :riverbed => ("To the riverbed", "It gets less than it would have.")
+  :spilled     => ("Over the spillway", "Less spills than would have without the shutdown.")
+  :sold_later  => ("Sold later", "Once back, the turbines took less than they would have.")
+  :still_held  => ("Held at the end", "The pond ends lower than it would have.")
+  :riverbed    => ("To the riverbed", "It gets less than it would have.")
 }
 
 fn water_in(fate: Fate, part: Part) -> Int {
@@ -52,11 +52,17 @@ pub view FateBar(fate: Fate, station: Str, has_lead_in: Bool) {
     <div class="parts" aria-hidden="true">
       for part in below key part.name { <Span fate={fate} part={part}/> }
       if not below.is_empty() { <i class="zero"></i> }
-      for part in parts.filter(it => not below.has(it)) key part.name { <Span fate={fate} part={part}/> }
+      for part in parts.filter(it => not below.has(it)) key part.name {
+        <Span fate={fate} part={part}/>
+      }
     </div>
     <dl id="fate">
       for part in parts key part.name {
-        (label, meaning) = if below.has(part) { below_zero(part) } else { (part.label, part.meaning) }
+        (label, meaning) = if below.has(part) {
+          below_zero(part)
+        } else {
+          (part.label, part.meaning)
+        }
         <div data-part={part.name}>
           <dt>{label}</dt>
           <dd class="figure">{words.water(water_in(fate, part))}</dd>

@@ -40,7 +40,9 @@ const columns: List<Column> = [
   column("leftover", "Extra leftover, m³"),
 ]
 
-const drawdown_columns: List<Column> = [column("drawdown", "Drawdown, hours"), column("saving", "Saving")]
+const drawdown_columns: List<Column> = [
+  column("drawdown", "Drawdown, hours"), column("saving", "Saving"),
+]
 
 fn row(rank: Int, outcome: Outcome) -> Row {
   river = outcome.whole_river()
