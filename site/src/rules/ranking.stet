@@ -1,11 +1,14 @@
 // What each proposed date costs, and which is cheapest.
 import ./calendar { Start }
-import ./drawdown { best_choice, is_best }
+import ./drawdown { best_choice, is_allowed, is_best }
+import ./travel { is_on_time }
 import ./trial {
   Fate, Study, Totals, Trial, are_totals, ends_alike, is_fair, is_fate, riverbed_water, totals,
-  water_is_held_back, yield_from,
+  stays_settled, water_is_held_back, yield_from,
 }
 import ./units { Money, Water, hourly }
+
+part proofs/ranking
 
 // The hours between one choice of drawdown and the next.
 pub const drawdown_step = 3
@@ -133,6 +136,18 @@ spec fn is_choice(choice: Outcome, study: Study, start: Start, drawdown: Int) ->
 spec fn are_choices(found: [Outcome], study: Study, start: Start) -> Bool {
   found.size == study.outage.lead_in / 3 + 1
     and every at, choice in found { is_choice(choice, study, start, 3 * at) }
+    and share_a_normal_run(found, study.network.dams.size)
+}
+
+// Every choice is compared with the same run without the shutdown.
+spec fn share_a_normal_run(all: [Outcome], dams: Int) -> Bool {
+  every choice in all { has_same_normal(choice, all[0], dams) }
+}
+
+spec fn has_same_normal(a: Outcome, b: Outcome, dams: Int) -> Bool {
+  a.dams.size == dams
+    and b.dams.size == dams
+    and every at in 0..dams { a.dams[at].normal == b.dams[at].normal }
 }
 
 pub fn choices(study: Study, start: Start) -> List<Outcome> {
@@ -146,6 +161,8 @@ pub fn choices(study: Study, start: Start) -> List<Outcome> {
       and identical(trial.normal, first.normal)
     invariant found.size == steps
       and every at, choice in found { is_choice(choice, study, start, 3 * at) }
+    invariant share_a_normal_run(found, study.network.dams.size)
+    invariant is_read_off(found[0], study, first)
 
     study.try_again(edit trial, steps * drawdown_step)
     found.push(priced(study, start, steps * drawdown_step, trial))
@@ -199,6 +216,28 @@ pub proof fn drawdown_does_no_harm(found: Outcome, plain: Outcome, study: Study)
   }
 
   prove choices(study, found.start)[0].dams == plain.dams
+}
+
+// A final cost and its drawdown stay the same, however much longer the water is followed.
+pub proof fn final_cost_stays(later: Outcome, found: Outcome, longer: Study, study: Study) {
+  require longer.follows_on(study) and later.start == found.start
+  require is_well_chosen(found, study) and is_well_chosen(later, longer) and found.is_final
+  claim later.is_final and later.cost == found.cost and later.drawdown == found.drawdown
+
+  spec before = choices(study, found.start)
+  spec after = choices(longer, found.start)
+  prove every at, choice in before { has_stayed(after[at], choice) } by {
+    choice_stays(after[at], choice, longer, study)
+  }
+
+  best_stays(
+    after,
+    before,
+    study.network.dams.size,
+    study.outage.dam,
+    later.drawdown / 3,
+    found.drawdown / 3,
+  )
 }
 
 // The cheapest date is first, and of two that cost the same, the earlier.

@@ -6,6 +6,7 @@ import ./travel { arriving, is_on_time, share_in }
 import ./units { Flow, Money, Price, hourly, kilowatt_hours, sale }
 
 part proofs/trial
+part proofs/settling
 
 // All that the proposed dates have in common.
 pub data Study {
