@@ -37,6 +37,8 @@ pub fn best_choice(choices: [Outcome], dam: Size) -> Size {
     invariant best < at and is_allowed(choices, best, dam)
     invariant every shorter in 0..at { least_spill <= spill(choices[shorter], dam) }
     invariant any shorter in 0..at { least_spill == spill(choices[shorter], dam) }
+
+    // No allowed choice so far beats the best.
     invariant every other in 0..at { is_no_worse(choices, best, other, dam) }
 
     choice = choices[at]

@@ -157,8 +157,6 @@ pub fn choices(study: Study, start: Start) -> List<Outcome> {
   var found: List<Outcome> = [priced(study, start, 0, trial)]
   spec first = trial
   for steps in 1..=study.outage.lead_in / drawdown_step {
-    invariant identical(trial.conditions, first.conditions)
-      and identical(trial.normal, first.normal)
     invariant found.size == steps
       and every at, choice in found { is_choice(choice, study, start, 3 * at) }
     invariant share_a_normal_run(found, study.network.dams.size)

@@ -45,7 +45,7 @@ pub spec fn is_fair(trial: Trial, study: Study, start: Start, drawdown: Size) ->
   trial.conditions.size == study.hours
     and is_calendar(trial.conditions, study.prices, start, study.outage.lead_in)
     and is_run_of(trial.normal, study.network, trial.conditions, no_outage)
-    and is_run_of(trial.shut, study.network, trial.conditions, study.outage_with(drawdown))
+    and is_run_of(trial.shut, study.network, trial.conditions, Outage { ..study.outage, drawdown })
 }
 
 pub spec fn is_run_of(

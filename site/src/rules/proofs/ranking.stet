@@ -46,8 +46,6 @@ proof fn leaves_nothing_over(effect: Effect, study: Study, trial: Trial, at: Int
     and is_on_time(trial.shut, study.network, trial.conditions)
   require trial.normal.hours.size == trial.conditions.size == trial.shut.hours.size
   claim effect.worth.units == 0
-
-  prove effect.shut.leftover == effect.normal.leftover
 }
 
 proof fn effect_stays(
@@ -70,8 +68,9 @@ proof fn effect_stays(
 
   claim is_same_effect(later, found)
 
+  // Both runs gain the same hours, so each total grows by the same in both.
   prove long.normal.hours == short.normal.hours + long.normal.hours[end..]
-  prove long.shut.hours == short.shut.hours + long.normal.hours[end..]
+    and long.shut.hours == short.shut.hours + long.normal.hours[end..]
 }
 
 proof fn same_cost(later: [Effect], found: [Effect]) {
@@ -93,5 +92,6 @@ proof fn best_stays(
   require is_best(later, later_best, dam) and is_best(found, best, dam)
   claim later_best == best
 
+  // Every choice's spill and shortfalls have grown by the same, so the same ones are allowed.
   prove every at in 0..found.size { is_allowed(later, at, dam) == is_allowed(found, at, dam) }
 }

@@ -41,7 +41,6 @@ pub proof fn stays_settled(
 
   spec network = study.network
   spec outage = study.outage_with(drawdown)
-  prove every hour in 0..study.hours { long.conditions[hour] == short.conditions[hour] }
   begin_alike(
     long.normal, short.normal, network, long.conditions, short.conditions, no_outage,
     network.dams.size,
@@ -49,11 +48,7 @@ pub proof fn stays_settled(
   begin_alike(
     long.shut, short.shut, network, long.conditions, short.conditions, outage, network.dams.size,
   )
-  prove has_settled_sequel(long, short, network, outage)
   go_on_alike(long, short, network, outage, network.dams.size)
-  prove every hour in 0..study.hours { long.normal.hours[hour] == short.normal.hours[hour] }
-  prove every hour in 0..study.hours { long.shut.hours[hour] == short.shut.hours[hour] }
-  prove every hour in study.hours..longer.hours { long.shut.hours[hour] == long.normal.hours[hour] }
   prove every pond in 0..network.dams.size, later: Size {
     arriving(long.normal, network, long.conditions, pond, long.conditions.size + later)
       == arriving(long.shut, network, long.conditions, pond, long.conditions.size + later)
@@ -155,11 +150,6 @@ proof fn same_water_begins(
   require agree(long, short, at, -1, few.size) and hour < few.size
   claim arriving(long, network, many, at, hour) == arriving(short, network, few, at, hour)
 
-  prove every stream in network.streams {
-    travel.from_stream(long, many, stream, at, hour)
-      == travel.from_stream(short, few, stream, at, hour)
-  }
-
   prove every other in 0..network.dams.size {
     travel.from_dam(long, network.dams, other, at, hour)
       == travel.from_dam(short, network.dams, other, at, hour)
@@ -252,20 +242,6 @@ proof fn same_water_follows(
   claim arriving(long.shut, network, long.conditions, at, hour)
     == arriving(long.normal, network, long.conditions, at, hour)
 
-  prove arriving(
-    short.shut,
-    network,
-    short.conditions,
-    at,
-    short.conditions.size + (hour - short.conditions.size),
-  )
-    == arriving(
-      short.normal,
-      network,
-      short.conditions,
-      at,
-      short.conditions.size + (hour - short.conditions.size),
-    )
   prove every other in 0..network.dams.size {
     extra_from(long, network, other, at, hour) == extra_from(short, network, other, at, hour)
   } by {
