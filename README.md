@@ -12,6 +12,13 @@ experimental, and it has been tried only in Chromium.
     stet test           # runs its tests, most of the page's in Chromium
     stet release        # writes the site to site/dist
 
+## An open question
+
+**Should a drawdown be credited with water that would have spilled anyway?** The run without the
+shutdown never has a drawdown. So if a pond would spill with every turbine working, making room saves
+that water too, and a shutdown that misses no water can show a gain. For now it's credited, as the
+rules below have it, and "Over the spillway" is then below zero.
+
 ## Using it
 
 A first visit shows a made-up river with three dams. **New** gives an empty one.
@@ -23,7 +30,8 @@ A first visit shows a made-up river with three dams. **New** gives an empty one.
    station's pond, if the pond has none, and so is a station that's added after a spillway.
 2. **Enter the prices,** by the hour, for weekdays and weekends. Prices and flows can be pasted from
    a spreadsheet.
-3. **Describe the shutdown, and propose dates.** *Search the year* prices 84 more.
+3. **Describe the shutdown, and propose dates.** Give it a lead-in, and the page finds how long to
+   draw the pond down for. *Search the year* prices 84 more dates, and can be closed while it works.
 4. **Read the answer.** Pick a date to play it on the map, and to see its workings below. **Save**
    gives the plan as a file, and the results as CSV.
 5. **Print it** on upright A4. The paper has every row and column, the warnings and the shutdown's
@@ -71,10 +79,12 @@ The brief leaves these open, so they were decided here or by the owner.
   riverbed gets less water than with 0. Both are over the whole run.
 - The date takes the cheapest allowed choice, and the shorter of two that tie. Its cost, rank, flag
   and workings are that choice's. Its **saving** is the cost with 0, less its cost.
-- **Sold beforehand** is the extra water that the station took in the lead-in. With a drawdown, a part
-  of the missed water may be below zero, and the parts still add up.
+- **Sold beforehand** is the extra water that the station took in the lead-in, and is shown only when
+  there is one. With a drawdown, a part of the missed water may be below zero, and the parts still add
+  up. Such a part is striped, and left of a line in the bar.
 - With a lead-in, the headline and the workings say what to ask of the operator, and the table of
-  dates has each drawdown and saving. The CSV of dates always ends with those two.
+  dates has each drawdown and saving. The CSV of dates always ends with those two. On the timeline and
+  the charts, the drawdown's hours are striped and the stopped hours are solid.
 
 ## The two warnings
 
@@ -103,7 +113,7 @@ error, up to the largest figures that can be entered for one dam. A chain of 38 
 
 - **The river that's run is the one that was drawn.** It has each pond and tributary once, with its
   own figures, its own station, and each wire's end and travel time. The outage is at the chosen
-  station, for the turbines and hours that were entered. (`network.stet`, `plan.stet`)
+  station, for the turbines, hours and lead-in that were entered. (`network.stet`, `plan.stet`)
 - **All water is stored, traveling or gone downstream,** in whole cubic meters, at every hour. Once a
   run has begun, the only new water is what the tributaries bring. (`river.stet`, `run.stet`)
 - **Water arrives where its wire leads, one travel time after it left.** What arrives from before the
@@ -112,17 +122,25 @@ error, up to the largest figures that can be entered for one dam. A chain of 38 
   has. Until then, no turbine gets any. (`pond.stet`, `run.stet`)
 - No pond ends an hour above its capacity, and no station takes more than its working turbines can.
   Water is spilled only when both limits are reached. Below its lowest price a station takes only
-  what the pond has no room for, and otherwise all that it can. (`pond.stet`, `works.stet`)
+  what the pond has no room for. Otherwise, and in its own drawdown, it takes all that it can.
+  (`pond.stet`, `works.stet`, `run.stet`)
 - Each hour has its own month's flows, and the price for that time on a weekday or a weekend. A
   station earns its whole kWh at that price. (`calendar.stet`, `run.stet`)
-- **Every date is priced from the starting storage that was entered,** by two runs of the same length
-  that differ only in the outage. Its earnings, spill and leftover water are those runs' own, and its
-  cost is the earnings lost less the leftover's worth, as above. (`trial.stet`, `ranking.stet`)
-- **The water that the stopped turbines missed is all spilled, sold later, still held or given to the
-  riverbed.** Each part is the difference between the two runs at the stopped dam alone, and none is
-  below zero. (`trial.stet`)
-- **A cost is called final just when its two runs end alike,** in each pond and in what's due to reach
-  it in each coming hour. (`trial.stet`, `ranking.stet`)
+- **Every date is priced from the starting storage that was entered,** by two runs that begin with
+  the lead-in, and differ only in the outage and its drawdown. Its earnings, spill, leftover water and
+  what the pond holds at the stop are those runs' own. Its cost is the earnings lost less the
+  leftover's worth, as above. (`trial.stet`, `ranking.stet`)
+- **Each date takes its cheapest allowed drawdown,** and the shorter of two that tie. The rules for
+  the water and the riverbed hold in a drawdown as in any other hour. (`drawdown.stet`, `ranking.stet`)
+- **A drawdown never makes a date cost more, or leaves any riverbed with less water over the run,**
+  than the same shutdown and lead-in without one. The saving is the difference in cost. (`ranking.stet`)
+- **The water that the stopped turbines missed is all sold beforehand, spilled, sold later, still held
+  or given to the riverbed.** Each part is the difference between the two runs at the stopped dam
+  alone. Without a drawdown, none is below zero. (`trial.stet`)
+- **A cost is called final just when every choice ends alike with the run without the shutdown,** in
+  each pond and in what's due to reach it in each coming hour. (`trial.stet`, `ranking.stet`)
+- **A final cost and its drawdown stay the same, however much longer the water is followed.**
+  (`ranking.stet`)
 - **A date is flagged exactly when its shutdown leaves some dam's riverbed with less water** over the
   run. Each shortfall is the reserve less what that riverbed got. (`ranking.stet`)
 - The ranking has each proposed date just once, from the cheapest, and a tie goes to the earlier.
@@ -140,11 +158,10 @@ error, up to the largest figures that can be entered for one dam. A chain of 38 
 
 **Only tested:**
 
-- That a final cost stays the same when the water is followed longer, on generated rivers.
 - That what's typed or dragged reaches the right part of the plan, and that a wire is refused as
   uphill just when it would close a loop.
-- All that's shown or exported: the map, tables, charts, CSV and the search of the year. These are
-  compared with answers that were worked out by hand.
+- All that's shown or exported: the map, tables, charts, CSV, the search of the year, and the day and
+  hour that the operator is told. These are compared with answers that were worked out by hand.
 - How the traveling water is divided among the ponds before a run's end. Its total is proved, and so
   is its division at the end, where it counts as leftover.
 - That no entry is lost. Each field is tried against a press on the map, by mouse and by finger, and
@@ -154,8 +171,9 @@ error, up to the largest figures that can be entered for one dam. A chain of 38 
 
 A claim could share a mistake with the code. So generated rivers of up to five dams are also compared
 with a slow model that shares no code with either, in `plan.tests` and `reading.tests`: hour by hour,
-on the map and in the charts, and on leftover water, costs and ranking. They have loose ends, forks,
-travel times up to 72 hours and runs that cross a month's end, and a test checks that they vary.
+on the map and in the charts, and on leftover water, drawdowns, costs and ranking. They have loose
+ends, forks, travel times and lead-ins up to 72 hours, and runs that cross a month's end. A test checks
+that they vary.
 
 ## The code
 
