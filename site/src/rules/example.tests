@@ -1,7 +1,8 @@
 // The owner's cases, each of which changes a few of the example's figures.
-import ./plan { LeadIn }
+import ./plan { LeadIn, ShutdownHours }
 import ./ranking { Outcome, outcome, rank }
 import ./trial { Study }
+import ./units { TurbineCount }
 
 pub fn studied(plan: Plan) -> Study { plan.study() else panic("a pond feeds the chosen station") }
 
@@ -72,6 +73,12 @@ pub fn reserving(reserves: [(Text, Flow)]) -> Plan {
 // The plan, with runs that begin so many hours before the turbines stop.
 pub fn led_in(plan: Plan, lead_in: LeadIn) -> Plan {
   Plan { ..plan, shutdown: Shutdown { ..plan.shutdown, lead_in } }
+}
+
+// The example, with so many of Gangri's turbines stopped for so many hours.
+pub fn stopping(turbines: TurbineCount, hours: ShutdownHours) -> Plan {
+  plan = three_dams()
+  Plan { ..plan, shutdown: Shutdown { ..plan.shutdown, turbines, hours } }
 }
 
 // Three of Dorji's turbines stop for 8 hours, after a lead-in of 48.

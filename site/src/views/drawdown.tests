@@ -1,7 +1,7 @@
 import test_tabs { BrowserTab, css, open_tab }
 import ../helpers { enter, open_plan, rows }
 import ../rules/calendar { start_at }
-import ../rules/example { led_in, reserving, three_dams }
+import ../rules/example { led_in, reserving, stopping, three_dams }
 import ./top_bar { saved_text }
 
 with test_tabs
@@ -31,6 +31,33 @@ test "the page says when there's no drawdown" {
   dry = open_plan(led_in(reserving([("Dorji", 15)]), 48))
   expect requests(dry) == [no_drawdown, no_drawdown]
   expect dry.texts(css("#ranking td:nth-child(7)"))[0] == "6,829,128.00 estimate drier riverbed"
+}
+
+// On 12 June and 13 July, Gangri spills with every turbine working.
+test "a monsoon shutdown costs what its turbine misses, and has no drawdown" {
+  var plan = led_in(stopping(1, 8), 48)
+  plan.starts.push(start_at("2027-06-12", 6))
+  tab = open_plan(plan)
+  cells = tab.texts(css("#ranking td:is(:nth-child(-n + 2), :nth-child(7), :nth-child(n + 10))"))
+  expect cells.chunks(5).map(it => it.join(" | "))[4..] == [
+    "5 | Sat 12 Jun 2027, 06:00 | 1,762,560.00 | 0 | 0.00",
+    "6 | Tue 13 Jul 2027, 06:00 | 2,441,145.60 | 0 | 0.00",
+  ]
+
+  tab.click("Show Sat 12 Jun 2027, 06:00")
+  expect requests(tab)[1] == no_drawdown
+  expect tab.texts(css(".missed strong")) == ["691,200 m³"]
+  expect tab.texts(css("#fate .figure")) == ["0 m³", "691,200 m³", "0 m³", "0 m³"]
+
+  dates = saved_text(tab, "The ranked dates, as CSV").replace("\"", "").lines()
+  expect dates[5].starts_with("5,2027-06-12 06:00,") and dates[5].contains(",1762560.00,")
+  expect dates[5].ends_with(",final,0,0,0,0.00")
+
+  // Until the turbine stops, each hour at each pond is as it would have been.
+  hours = saved_text(tab, "This date hour by hour, as CSV").replace("\"", "").lines()
+  without = hours.filter_map(it => it.strip_prefix("without,"))
+  during = hours.filter_map(it => it.strip_prefix("with,"))
+  expect during[..48 * 3] == without[..48 * 3] and during[48 * 3] != without[48 * 3]
 }
 
 test "the earliest date's drawdown begins in 1999" {

@@ -2,7 +2,7 @@ import clock { FakeClock }
 import test_tabs { BrowserTab, becomes_true, css, wait }
 import ../helpers { open_plan, small_plan }
 import ../rules/calendar { start_at }
-import ../rules/example { led_in, reserving, three_dams }
+import ../rules/example { led_in, reserving, stopping, three_dams }
 import ../rules/plan { Plan }
 
 // The page's clock starts in March 2027.
@@ -77,6 +77,20 @@ test "the search gives each date its drawdown" with test_tabs, Clock = in_januar
       "#ranking tr:first-child td:is(:nth-child(2), :nth-child(10)), #ranking tr:first-child strong"
     )
   ) == ["Sat 13 Feb 2027, 06:00", "4,675,190.40", "0"]
+}
+
+test "the search doesn't star the monsoon" with test_tabs, Clock = in_january() {
+  set_time_limit(120s)
+  tab = searched(led_in(stopping(1, 8), 48))
+  expect tab.is_visible("Sat 12 Jun 2027, 06:00: Nu 1.76 million")
+  expect tab.count(css(".quote [data-warning=estimate]")) == 34
+  expect tab.name_of(css(".cheapest")) == "Fri 12 Mar 2027, 06:00: −Nu 373,939, estimate"
+
+  tab.click(css(".cheapest"))
+  tab.click("Done")
+  expect tab.texts(
+    css("#ranking tr:first-child td:is(:nth-child(2), :nth-child(7), :nth-child(10))")
+  ) == ["Fri 12 Mar 2027, 06:00", "−373,939.20 estimate", "0"]
 }
 
 test "the search can be closed while it works, and starts afresh the next time" with test_tabs {
