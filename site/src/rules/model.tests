@@ -42,6 +42,11 @@ pub fn Model.hours(self) -> Int {
 // A pond's hours, from the lead-in's first.
 pub fn Model.steps(self, pond: Int) -> List<Step> { @ponds[pond][warm_up..] }
 
+// The hours of the pond that feeds the chosen station.
+pub fn Model.stopped_dam(self) -> List<Step> {
+  @steps(@feeder(@plan.shutdown.station else 0) else panic("a pond feeds the chosen station"))
+}
+
 // What left a tributary, a station or a spillway. The hour may be one before the lead-in.
 pub fn Model.leaving(self, id: Int, hour: Int) -> Int {
   if hour < -warm_up { return 0 }

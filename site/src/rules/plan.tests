@@ -89,9 +89,8 @@ test "the missed water is all sold, spilled, held or given to the riverbed, and 
   parts = [fate.sold_before, fate.spilled, fate.riverbed, fate.sold_later, fate.still_held]
   expect parts.sum() == fate.missed and (drawdown > 0 or parts.all(part => part >= 0))
 
-  (without, during) = (Model(plan, start, false), Model(plan, start, true, drawdown: drawdown))
-  pond = during.feeder(plan.shutdown.station else 0) else panic("a pond feeds the chosen station")
-  (normal, shut) = (without.steps(pond), during.steps(pond))
+  normal = Model(plan, start, false).stopped_dam()
+  shut = Model(plan, start, true, drawdown: drawdown).stopped_dam()
   (stop, back) = (plan.shutdown.lead_in, plan.shutdown.lead_in + plan.shutdown.hours)
   expect fate == Fate {
     missed: normal[stop..back].sum(it => it.turbines) - shut[stop..back].sum(it => it.turbines),
@@ -131,14 +130,32 @@ test "a date is flagged just when some riverbed gets less water in the slow mode
   expect outcome(studied(plan), plan.starts[0]).is_flagged() == is_drier
 }
 
-test "stopping no turbines costs nothing, without a drawdown" (seed: Int) {
+test "stopping no turbines costs nothing, and takes no drawdown" (seed: Int) {
   plan = sketched(seed)
   study = studied(plan)
   idle = Study { ..study, outage: Outage { ..study.outage, turbines: 0 } }
+  for found in rank(idle, plan.starts) {
+    expect found.cost == 0 and found.saving == 0 and found.drawdown == 0
+  }
+}
 
-  // A drawdown can still save water that would have spilled anyway.
-  found = outcome(idle, plan.starts[0])
-  expect found.cost + found.saving == Money(0)
+// These two go by the model's water alone, and not by its rule for choosing.
+test "in no hour does a date spill less at the stopped dam than it would have anyway" (seed: Int) {
+  plan = sketched(seed)
+  for found in rank(studied(plan), plan.starts) {
+    normal = Model(plan, found.start, false).stopped_dam()
+    shut = Model(plan, found.start, true, drawdown: found.drawdown).stopped_dam()
+    for hour, step in shut { expect step.spilled >= normal[hour].spilled }
+    expect found.fate.spilled >= 0
+  }
+}
+
+test "a drawdown that's asked for leaves the pond lower as the turbines stop" (seed: Int) {
+  plan = sketched(seed)
+  for found in rank(studied(plan), plan.starts).filter(it => it.drawdown > 0) {
+    plain = Model(plan, found.start, true).stopped_dam()
+    expect found.stored_at_stop < plain[plan.shutdown.lead_in - 1].stored
+  }
 }
 
 fn ranked_costs(plan: Plan) -> List<Money> { rank(studied(plan), plan.starts).map(it => it.cost) }

@@ -1,7 +1,7 @@
 // What each proposed date costs, and which is cheapest.
 import ./calendar { Start }
 import ./drawdown { best_choice, is_allowed, is_best }
-import ./travel { is_on_time }
+import ./travel { is_on_time, share_in }
 import ./trial {
   Fate, Study, Totals, Trial, are_totals, ends_alike, is_fair, is_fate, riverbed_water, totals,
   stays_settled, water_is_held_back, yield_from,
@@ -214,6 +214,27 @@ pub proof fn drawdown_does_no_harm(found: Outcome, plain: Outcome, study: Study)
   }
 
   prove choices(study, found.start)[0].dams == plain.dams
+}
+
+// A date gets no credit for water that would have spilled anyway. In no hour does the stopped dam
+// spill less than it would have without the shutdown.
+pub proof fn never_spills_less(found: Outcome, study: Study) {
+  require is_well_chosen(found, study)
+
+  spec trial = study.try_date(found.start, found.drawdown)
+  spec dam = study.outage.dam
+  claim every hour in 0..study.hours {
+    share_in(trial.shut, dam, hour).spilled >= share_in(trial.normal, dam, hour).spilled
+  }
+
+  claim found.fate.spilled >= 0
+}
+
+// The operator is never asked for a drawdown that leaves the pond as full as it would have been.
+pub proof fn drawdown_makes_room(found: Outcome, plain: Outcome, study: Study) {
+  require is_well_chosen(found, study) and found.drawdown > 0
+  require plain.start == found.start and plain.drawdown == 0 and is_fairly_priced(plain, study)
+  claim found.stored_at_stop < plain.stored_at_stop
 }
 
 // A final cost and its drawdown stay the same, however much longer the water is followed.

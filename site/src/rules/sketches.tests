@@ -61,25 +61,36 @@ pub fn sketched(seed: Int) -> Plan {
 
   plan.shutdown.lead_in = if rng.chance(0.05) { 72 } else { min(1, rng.below(3)) * rng.below(20) }
   if rng.chance(0.4) { plan.make_thirsty(edit rng, stations[stations.size - 1]) }
-  if rng.chance(0.4) { plan.make_peaking(edit rng) }
+  if rng.chance(0.4) {
+    // The station has turbines to spare.
+    plan.make_peaking(edit rng, 4 + rng.below(20), 20 + 10 * rng.below(3))
+  } else if rng.chance(0.3) {
+    // As in the monsoon, it gets more than its turbines can take, and soon spills anyway.
+    plan.make_peaking(edit rng, 1 + rng.below(4), 5 + rng.below(5))
+  }
+
   plan
 }
 
-// Gives the stopped station turbines to spare, and a pond that fills while it waits for its price.
-fn Plan.make_peaking(edit self, edit rng: Rng) {
+// Gives the stopped station a pond that fills while it waits for its price. The pond holds so many
+// hours of the dam's water, and the turbines can take so many tenths of its flow.
+fn Plan.make_peaking(edit self, edit rng: Rng, hours: Int, tenths: Int) {
   study = @study() else panic("a pond feeds that station")
   steady = study.try_date(@starts[0], 0).normal.steady[study.outage.dam]
   water = steady.turbines + steady.spilled
+
+  // A dam whose riverbed takes all its water keeps the pond that it has.
+  if water == 0 { return }
   @diagram.change(
     study.network.dams[study.outage.dam].id,
     place => if edit place.works is :pond(it) {
-      capacity = water * (4 + rng.below(20))
+      capacity = water * hours
       it = Pond { ..it, capacity, starting: rng.below(capacity + 1) }
     },
   )
 
   @diagram.change(@shutdown.station else 0, place => if edit place.works is :station(it) {
-    it.flow_each = Flow.units(water / 36 * (2 + rng.below(3)) / it.turbines)
+    it.flow_each = Flow.units(water / 36 * tenths / 10 / it.turbines)
     it.lowest_price = Price.units((5 + rng.below(3)) * 53)
   })
 }
