@@ -1,11 +1,13 @@
 // Which drawdown a date takes. Its choices are listed from the shortest, which is none at all.
 import ./ranking { Outcome }
 
-// A drawdown is for making room at the stopped dam, and no riverbed may pay for it.
+// A drawdown is for making room at the stopped dam. It gets no credit for water that would have
+// spilled anyway, and no riverbed may pay for it.
 pub spec fn is_allowed(choices: [Outcome], at: Int, dam: Int) -> Bool {
   choice = choices.get(at) else return false
   at == 0
     or ((every shorter in 0..at { spill(choice, dam) < spill(choices[shorter], dam) })
+      and not choice.cuts_normal_spill
       and every place, effect in choice.dams {
         choices[0].dams.get(place) is some(plain) and effect.shut.shortfall <= plain.shut.shortfall
       })
@@ -43,10 +45,9 @@ pub fn best_choice(choices: [Outcome], dam: Size) -> Size {
 
     choice = choices[at]
     spilled = choice.dams[dam].shut.spilled
-    if spilled < least_spill and choice.cost < choices[best].cost and not is_drier(choice, plain) {
-      best = at
-    }
-
+    may_take =
+      spilled < least_spill and not choice.cuts_normal_spill and not is_drier(choice, plain)
+    if may_take and choice.cost < choices[best].cost { best = at }
     least_spill = min(least_spill, spilled)
   }
 

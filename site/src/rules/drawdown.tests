@@ -1,6 +1,8 @@
 // The owner's cases for choosing a drawdown, and the ties that they don't reach.
 import ./calendar { start_at }
-import ./example { led_in, report, reserving, short_stop_at_dorji, standing, studied, three_dams }
+import ./example {
+  led_in, report, reserving, short_stop_at_dorji, standing, stopping, studied, three_dams,
+}
 import ./plan { Plan }
 import ./ranking { Effect, choices, outcome }
 import ./trial { Fate, Totals }
@@ -24,7 +26,7 @@ test "with a lead-in of 48 hours, each of the example's dates takes its own draw
       "2027-12-11 9 hours, 9734382.60 final, saves 5303080.20, false",
       "2027-04-17 15 hours, 10161436.20 final, saves 7180739.40, false",
       "2027-02-16 3 hours, 12072658.80 estimate, saves 2613676.80, false",
-      "2027-07-13 48 hours, 44874777.60 final, saves 2115072.00, false",
+      "2027-07-13 0 hours, 46989849.60 final, saves 0.00, false",
     ]
 }
 
@@ -70,6 +72,46 @@ test "a cheaper drawdown isn't allowed if it leaves a riverbed with less" {
   expect six.cost < december.cost and six.dams[1].shut.shortfall == 12_600
 }
 
+test "a drawdown gets no credit for water that would have spilled anyway" {
+  var plan = led_in(stopping(1, 8), 48)
+  plan.shutdown.station = plan.diagram.all(:station)[1].id
+  october = on(plan, "2027-10-09")
+  expect october.drawdown == 0 and october.cost == 2_943_720
+  expect forced(plan, "2027-10-09", 45).cost == -5_075_360.80
+}
+
+test "an hour of less spill before the stop isn't made up for by more spill later" {
+  longest = forced(led_in(three_dams(), 48), "2027-07-13", 48)
+  expect longest.cost == 44_874_777.60 and longest.fate.spilled > 0 and longest.cuts_normal_spill
+}
+
+// The runs begin at 03:00, so the hour from 07:00 is their fifth.
+test "an hour of less spill during the stop rules a drawdown out too" {
+  var plan = led_in(stopping(4, 2), 3)
+  plan.shutdown.days_after = 1
+  (june, three) = (on(plan, "2027-06-12"), forced(plan, "2027-06-12", 3))
+  expect june.drawdown == 0 and june.cost == 3_266_427.60
+  expect three.stored_at_stop == 1_594_200 and three.cost == -146_458.80
+
+  trial = studied(plan).try_date(june.start, 3)
+  expect [trial.normal, trial.shut].map(run => run.hours[4][0].share.spilled) == [131_400, 0]
+}
+
+test "a drawdown that leaves an earlier spill alone is allowed" {
+  plan = led_in(stopping(4, 4), 48)
+  november = on(plan, "2027-11-01")
+  expect november.dams[0].normal.spilled > 0
+  expect november.drawdown == 6 and november.cost == 2_359_017 and november.saving == 1_835_134.20
+  expect november.stored_at_stop == 2_481_600
+  expect forced(plan, "2027-11-01", 45).cost == -537_341.40
+}
+
+test "a drawdown may spare a spill lower down" {
+  may = on(led_in(stopping(4, 4), 12), "2027-05-08")
+  expect may.drawdown == 3 and may.cost == -1_053_143.40
+  expect (may.dams[0].extra_spill(), may.dams[2].extra_spill()) == (0, -15_800)
+}
+
 test "a cost is an estimate until every choice has settled" {
   expect forced(short_stop_at_dorji(1), "2027-02-16", 0).is_final
   expect [1, 2, 7].map(days => summary(on(short_stop_at_dorji(days), "2027-02-16")))
@@ -95,13 +137,16 @@ test "a drawdown may begin in an earlier month, or before the earliest date" {
   expect first.drawdown == 12 and first.cost == 4_887_194.40
 }
 
-// Each choice at one dam has its cost, its spill and its shortfall.
-fn best_of(figures: [(Int, Int, Int)]) -> Int {
+// Each choice at one dam has its cost, its spill and its shortfall. The one at `cutting` has an
+// hour in which it spills less than the run without the shutdown.
+fn best_of(figures: [(Int, Int, Int)], cutting: Int? = none) -> Int {
   found = on(three_dams(), "2027-03-13")
   best_choice(
-    figures.map(((cost, spilled, shortfall)) => {
+    List.filled_by(figures.size, at => {
+      (cost, spilled, shortfall) = figures[at]
       shut = Totals { earnings: 0, spilled, leftover: 0, shortfall }
-      Outcome { ..found, cost: Money.units(cost), dams: [Effect { normal: shut, shut, worth: 0 }] }
+      dams: List<Effect> = [Effect { normal: shut, shut, worth: 0 }]
+      Outcome { ..found, cost: Money.units(cost), dams, cuts_normal_spill: cutting == at }
     }),
     0,
   )
@@ -115,4 +160,6 @@ test "a tie goes to the shorter choice, and a dearer one is never taken" {
 test "a choice has to spill less than a shorter one that isn't allowed" {
   expect best_of([(9, 5, 0), (8, 2, 1), (7, 3, 0)]) == 0
   expect best_of([(9, 5, 1), (8, 2, 0), (7, 1, 1)]) == 2
+  expect best_of([(9, 5, 0), (8, 2, 0), (7, 3, 0)], cutting: 1) == 0
+  expect best_of([(9, 5, 0), (6, 2, 0), (7, 1, 0)], cutting: 1) == 2
 }

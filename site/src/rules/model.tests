@@ -188,11 +188,15 @@ pub fn decide(plan: Plan, start: Start) -> Decision {
   }
 
   ponds = normal.ponds.keys()
-  stopped =
-    normal.feeder(plan.shutdown.station else 0) else panic("a pond feeds the chosen station")
-  spills = runs.map(run => run.steps(stopped).sum(it => it.spilled))
+  usual = normal.stopped_dam()
+  spills = runs.map(run => run.stopped_dam().sum(it => it.spilled))
   allowed = runs.filter(run => {
     at = run.drawdown / 3
+    if at == 0 { return true }
+    for hour, step in run.stopped_dam() {
+      if step.spilled < usual[hour].spilled { return false }
+    }
+
     spills[..at].all(shorter => spills[at] < shorter)
       and ponds.all(pond => run.riverbed(pond) >= runs[0].riverbed(pond))
   })

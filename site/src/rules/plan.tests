@@ -1,7 +1,7 @@
 // Generated plans are checked against a slow model, from the diagram to the ranking.
 import ./calendar { start_at }
 import ./diagram { Point, Works }
-import ./example { blank }
+import ./example { blank, led_in, stopping }
 import ./model { Model, Step, decide }
 import ./ranking { choices, outcome, rank }
 import ./sketches { sketched, some_drawdown }
@@ -78,6 +78,15 @@ test "the drawdowns, the leftover's worth, the costs and their order are what th
   }
 
   expect ranked.map(it => (it.cost.units, "{it.start.day}", Int(it.start.hour))) == costs.sorted()
+}
+
+// Few generated rivers take a drawdown at a dam that also spills without the shutdown.
+test "as the monsoon ends, the example takes the slow model's drawdown" {
+  plan = led_in(stopping(each(1, 4), each(4, 12)), 48)
+  start = start_at("2027-11-01", each(0, 6, 12))
+  (found, decided) = (outcome(studied(plan), start), decide(plan, start))
+  expect found.dams[0].normal.spilled > 0
+  expect (Int(found.drawdown), found.cost.units) == (decided.shut.drawdown, decided.cost)
 }
 
 test "the missed water is all sold, spilled, held or given to the riverbed, and none counts twice" (
@@ -219,6 +228,10 @@ test "the generated plans have every kind of river and of outcome" {
             it => it.whole_river().shut.shortfall > all[0].whole_river().shut.shortfall
           )
         ),
+      ),
+      (
+        "a choice that saves water which would have spilled anyway",
+        options.any(all => all.any(it => it.cuts_normal_spill)),
       ),
       ("a gain", best.cost < 0),
       ("a tie", best.cost == ranked[1].cost),

@@ -3,8 +3,8 @@ import ./calendar { Start }
 import ./drawdown { best_choice, is_allowed, is_best }
 import ./travel { is_on_time, share_in }
 import ./trial {
-  Fate, Study, Totals, Trial, are_totals, ends_alike, is_fair, is_fate, riverbed_water, totals,
-  stays_settled, water_is_held_back, yield_from,
+  Fate, Study, Totals, Trial, are_totals, ends_alike, ever_spills_less, is_fair, is_fate,
+  riverbed_water, totals, stays_settled, water_is_held_back, yield_from,
 }
 import ./units { Money, Water, hourly }
 
@@ -24,6 +24,8 @@ pub data Outcome {
   fate: Fate,
   // What the stopped dam's pond holds as the turbines stop.
   stored_at_stop: Water,
+  // Whether in some hour the stopped dam spills less than it would have without the shutdown.
+  cuts_normal_spill: Bool,
   // The earnings that are lost, less what the extra leftover water is worth. It's below zero if
   // the shutdown happens to move water into dearer hours.
   cost: Money,
@@ -82,6 +84,7 @@ spec fn is_read_off(found: Outcome, study: Study, trial: Trial) -> Bool {
     and is_fate(found.fate, trial, study.outage, study.hours)
     and found.fate.adds_up(found.drawdown)
     and trial.shut.accounts[study.outage.lead_in].stored[study.outage.dam] == found.stored_at_stop
+    and found.cuts_normal_spill == ever_spills_less(trial, study.outage.dam)
     and every at, effect in found.dams { is_effect(effect, study, trial, at) }
 }
 
@@ -119,6 +122,7 @@ fn priced(study: Study, start: Start, drawdown: Size, trial: Trial) -> Outcome {
     dams,
     fate: trial.fate(study.outage_with(drawdown)),
     stored_at_stop: trial.shut.accounts[study.outage.lead_in].stored[study.outage.dam],
+    cuts_normal_spill: trial.cuts_normal_spill(study.outage.dam),
     cost: dams.sum(dam => dam.lost() - dam.worth),
     saving: 0,
     is_final: trial.has_settled(),

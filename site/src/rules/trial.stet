@@ -91,6 +91,21 @@ pub fn Trial.has_settled(self) -> Bool {
     and @normal.still_due == @shut.still_due
 }
 
+// In some hour, a dam spills less with the shutdown than it does in that same hour without it.
+pub spec fn ever_spills_less(trial: Trial, dam: Int) -> Bool {
+  any hour in 0..trial.shut.hours.size { extra(trial, dam, hour, :spilled) < 0 }
+}
+
+pub fn Trial.cuts_normal_spill(self, dam: Size) -> Bool {
+  claim result == ever_spills_less(self, dam)
+
+  for hour, dams in @shut.hours {
+    if dams[dam].share.spilled < @normal.hours[hour][dam].share.spilled { return true }
+  }
+
+  false
+}
+
 pub spec fn are_totals(found: Totals, run: Run, dam: Int) -> Bool {
   closing = run.accounts.last() else return false
   found.earnings.units == run.hours.sum(dams => dams.get(dam)?.earnings.units else 0)

@@ -75,18 +75,18 @@ test "the table of dates and its CSV end with each drawdown and saving" {
     "9,734,382.60 | 9 | 5,303,080.20",
     "10,161,436.20 | 15 | 7,180,739.40",
     "12,072,658.80 estimate | 3 | 2,613,676.80",
-    "44,874,777.60 | 48 | 2,115,072.00",
+    "46,989,849.60 | 0 | 0.00",
   ]
 
   dates = saved_text(tab, "The ranked dates, as CSV").replace("\"", "").lines()
   expect dates[1..].map(line => line.split(',').list()[11..].join(","))
-    == ["3,1480789.00", "9,5303080.20", "15,7180739.40", "3,2613676.80", "48,2115072.00"]
+    == ["3,1480789.00", "9,5303080.20", "15,7180739.40", "3,2613676.80", "0,0.00"]
 }
 
 test "the table can be sorted by saving, and keeps its rows when the lead-in goes" {
   tab = open_plan(led_in(three_dams(), 48))
   tab.click("Saving")
-  expect tab.texts(css("#ranking td:first-child")) == ["1", "5", "4", "2", "3"]
+  expect tab.texts(css("#ranking td:first-child")) == ["5", "1", "4", "2", "3"]
   enter(tab, "Lead-in", "0")
   expect tab.count(css("#ranking th")) == 9
   expect tab.texts(css("#ranking td:first-child")) == ["1", "2", "3", "4", "5"]

@@ -111,9 +111,9 @@ test "a part that's below zero has its sign, its own words and its own side of t
 }
 
 // The top station never gets its price, and in March its pond takes 13 hours to fill. It then
-// spills the 10,800 m³ an hour that its turbines can't take, which a drawdown puts off.
-// On a Friday night, that pays.
-test "a drawdown's parts are shown even if the stop itself missed no water" {
+// spills the 10,800 m³ an hour that its turbines can't take, which a drawdown would put off.
+// On a Friday night that would pay, but it's no doing of the shutdown's, which is long over.
+test "a shutdown that misses no water gains nothing from a later spill" {
   var plan = led_in(small_plan(), 3)
   plan.diagram.change(2, it => it.works =
     :pond(Pond { capacity: 421_200, starting: 0, reserve: 1 }))
@@ -121,6 +121,6 @@ test "a drawdown's parts are shown even if the stop itself missed no water" {
     :station(Station { turbines: 2, flow_each: 3, yield: 1, lowest_price: 9 }))
   tab = open_plan(plan)
   tab.click("Show Sat 6 Mar 2027, 00:00")
-  expect tab.texts(css(".missed strong")) == ["0 m³"]
-  expect tab.texts(css("#fate .figure")) == ["64,800 m³", "−21,600 m³", "−43,200 m³", "0 m³"]
+  expect tab.has_text(css(".missed"), "No water had to wait")
+  expect tab.texts(css("#ranking :is(strong, .saving)")) == List.filled(6, "0.00")
 }
