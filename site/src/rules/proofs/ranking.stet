@@ -16,6 +16,7 @@ spec fn is_same_effect(later: Effect, found: Effect) -> Bool {
 spec fn has_stayed(later: Outcome, found: Outcome) -> Bool {
   later.is_final
     and later.cost == found.cost
+    and later.cuts_normal_spill == found.cuts_normal_spill
     and later.dams.size == found.dams.size
     and every at, effect in found.dams { is_same_effect(later.dams[at], effect) }
 }
@@ -38,6 +39,18 @@ proof fn choice_stays(later: Outcome, found: Outcome, longer: Study, study: Stud
   }
 
   same_cost(later.dams, found.dams)
+  less_spill_stays(long, short, study.outage.dam)
+}
+
+// The added hours are the same in both runs, so none of them spills less.
+proof fn less_spill_stays(long: Trial, short: Trial, dam: Int) {
+  spec end = short.shut.hours.size
+
+  require end <= long.normal.hours.size == long.shut.hours.size
+  require long.normal.hours[..end] == short.normal.hours
+    and long.shut.hours[..end] == short.shut.hours
+  require long.shut.hours[end..] == long.normal.hours[end..]
+  claim ever_spills_less(long, dam) == ever_spills_less(short, dam)
 }
 
 proof fn leaves_nothing_over(effect: Effect, study: Study, trial: Trial, at: Int) {
