@@ -4,7 +4,8 @@ import ./drawdown { best_choice, is_allowed, is_best }
 import ./travel { is_on_time, share_in }
 import ./trial {
   Fate, Study, Totals, Trial, are_totals, ends_alike, ever_spills_less, is_fair, is_fate,
-  riverbed_water, totals, stays_settled, water_is_held_back, yield_from,
+  less_spill_needs_room, riverbed_water, totals, spills_no_less, stays_settled, water_is_held_back,
+  yield_from,
 }
 import ./units { Money, Water, hourly }
 
@@ -232,6 +233,10 @@ pub proof fn never_spills_less(found: Outcome, study: Study) {
   }
 
   claim found.fate.spilled >= 0
+
+  prove is_fairly_priced(found, study)
+  prove found.drawdown == 0 or not found.cuts_normal_spill
+  spills_no_less(trial, study, found.start, found.drawdown, found.fate)
 }
 
 // The operator is never asked for a drawdown that leaves the pond as full as it would have been.
@@ -239,6 +244,16 @@ pub proof fn drawdown_makes_room(found: Outcome, plain: Outcome, study: Study) {
   require is_well_chosen(found, study) and found.drawdown > 0
   require plain.start == found.start and plain.drawdown == 0 and is_fairly_priced(plain, study)
   claim found.stored_at_stop < plain.stored_at_stop
+
+  spec dam = study.outage.dam
+  spec (less, more) = (found.dams[dam].shut, plain.dams[dam].shut)
+  prove is_fairly_priced(found, study)
+  prove choices(study, found.start)[0].dams[dam].shut.spilled == more.spilled
+  prove not found.cuts_normal_spill and less.spilled < more.spilled
+  spec drawn = study.try_date(found.start, found.drawdown)
+  spec undrawn = Trial { ..drawn, shut: study.try_date(found.start, 0).shut }
+  prove drawn.conditions == study.try_date(found.start, 0).conditions
+  less_spill_needs_room(drawn, undrawn, study, found.start, found.drawdown, less, more)
 }
 
 // A final cost and its drawdown stay the same, however much longer the water is followed.

@@ -7,6 +7,7 @@ import ./units { Flow, Money, Price, hourly, kilowatt_hours, sale }
 
 part proofs/trial
 part proofs/settling
+part proofs/room
 
 // All that the proposed dates have in common.
 pub data Study {

@@ -50,6 +50,7 @@ proof fn less_spill_stays(long: Trial, short: Trial, dam: Int) {
   require long.normal.hours[..end] == short.normal.hours
     and long.shut.hours[..end] == short.shut.hours
   require long.shut.hours[end..] == long.normal.hours[end..]
+
   claim ever_spills_less(long, dam) == ever_spills_less(short, dam)
 }
 

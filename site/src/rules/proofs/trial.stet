@@ -46,6 +46,22 @@ pub proof fn water_is_held_back(trial: Trial, study: Study, start: Start, drawdo
   }
 }
 
+// With no drawdown the pond is never the emptier, so only a drawdown can make it spill less.
+pub proof fn spills_no_less(trial: Trial, study: Study, start: Start, drawdown: Size, fate: Fate) {
+  spec dam = study.outage.dam
+
+  require is_fair(trial, study, start, drawdown) and is_fate(fate, trial, study.outage, study.hours)
+  require drawdown == 0 or not ever_spills_less(trial, dam)
+
+  claim every hour in 0..study.hours {
+    share_in(trial.shut, dam, hour).spilled >= share_in(trial.normal, dam, hour).spilled
+  }
+
+  claim fate.spilled >= 0
+
+  water_is_held_back(trial, study, start, drawdown)
+}
+
 spec fn gets_same_water(trial: Trial, network: Network, at: Int) -> Bool {
   every hour: Int {
     arriving(trial.shut, network, trial.conditions, at, hour)
