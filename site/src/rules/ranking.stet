@@ -234,8 +234,6 @@ pub proof fn never_spills_less(found: Outcome, study: Study) {
 
   claim found.fate.spilled >= 0
 
-  prove is_fairly_priced(found, study)
-  prove found.drawdown == 0 or not found.cuts_normal_spill
   spills_no_less(trial, study, found.start, found.drawdown, found.fate)
 }
 
@@ -251,6 +249,8 @@ pub proof fn drawdown_makes_room(found: Outcome, plain: Outcome, study: Study) {
   prove choices(study, found.start)[0].dams[dam].shut.spilled == more.spilled
   prove not found.cuts_normal_spill and less.spilled < more.spilled
   spec drawn = study.try_date(found.start, found.drawdown)
+
+  // The run with no drawdown, set beside the same run without the shutdown.
   spec undrawn = Trial { ..drawn, shut: study.try_date(found.start, 0).shut }
   prove drawn.conditions == study.try_date(found.start, 0).conditions
   less_spill_needs_room(drawn, undrawn, study, found.start, found.drawdown, less, more)

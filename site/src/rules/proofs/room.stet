@@ -34,15 +34,13 @@ pub proof fn less_spill_needs_room(
   if is_as_full(drawn, plain, dam, study.outage.lead_in) {
     water_is_held_back(plain, study, start, 0)
     same_water_arrives(drawn, study, start, drawdown, dam)
+
+    // Each gets the water of the run without the shutdown, so the two get the same.
     same_water_arrives(plain, study, start, 0, dam)
     prove every hour in study.outage.lead_in..study.hours {
       share_in(drawn.shut, dam, hour).spilled >= share_in(plain.shut, dam, hour).spilled
     } by {
       stays_as_full(drawn, plain, study, start, drawdown, hour)
-    }
-
-    prove every hour in 0..study.hours {
-      share_in(drawn.shut, dam, hour).spilled >= share_in(plain.shut, dam, hour).spilled
     }
 
     spill_adds_up(less, more, drawn.shut, plain.shut, dam)
