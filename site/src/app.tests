@@ -101,6 +101,7 @@ test "the help opens and closes" {
   tab = open_tab("/")
   tab.click("Help")
   expect tab.is_visible("Each hour, at each pond") and tab.is_visible("Drawing the pond down")
+  expect tab.has_text(css(".help ul"), "no credit for water that would have spilled anyway")
   tab.press("escape")
   expect not tab.is_visible("Each hour, at each pond")
 }

@@ -10,10 +10,11 @@ table Part    | label: Str               | meaning: Str {
   riverbed    | "Given to the riverbed"  | "The pond would otherwise have run dry."
 }
 
-// A drawdown can take a part below zero, and it then has this label and meaning.
+// A drawdown can take a part below zero, and it then has this label and meaning. A date's spill is
+// proved never to be.
 table below_zero(part: Part) -> (Str, Str) {
   :sold_before => ("Sold beforehand", "The turbines took less than they would have.")
-  :spilled     => ("Over the spillway", "Less spills than would have without the shutdown.")
+  :spilled     => panic("no date spills less than it would have")
   :sold_later  => ("Sold later", "Once back, the turbines took less than they would have.")
   :still_held  => ("Held at the end", "The pond ends lower than it would have.")
   :riverbed    => ("To the riverbed", "It gets less than it would have.")

@@ -37,12 +37,25 @@ pub view Help(on.close) {
     </p>
     <p>
       "A date’s choices are 0 hours, 3, 6 and so on, up to the lead-in. 0 is always allowed. "
-      "Another is allowed only if it spills less at the stopped dam than every shorter choice, and leaves no riverbed with less water than 0 does. "
+      "Another is allowed only if it meets all three of these conditions."
+    </p>
+    <ul>
+      <li>
+        "Over the whole run, it spills less at the stopped dam than every shorter choice, allowed or not."
+      </li>
+      <li>"It leaves no riverbed with less water than 0 does."</li>
+      <li>
+        "There’s no hour, before the stop, during it or after it, in which the stopped dam spills less than it does in that hour without the shutdown. "
+        "So a drawdown gets no credit for water that would have spilled anyway."
+      </li>
+    </ul>
+    <p>
       "The date takes the cheapest that’s allowed, or the shorter of two that tie. Its saving is the cost with 0, less its cost."
     </p>
     <p>
       "The extra water that the station takes in the lead-in is sold beforehand. "
-      "With a drawdown, another part of the missed water may be below zero, as when the pond ends lower than it would have."
+      "With a drawdown, another part of the missed water may be below zero, as when the pond ends lower than it would have. "
+      "What’s lost over the spillway never is."
     </p>
     <h3>"The two warnings"</h3>
     <p>
