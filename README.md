@@ -12,13 +12,6 @@ experimental, and it has been tried only in Chromium.
     stet test           # runs its tests, most of the page's in Chromium
     stet release        # writes the site to site/dist
 
-## An open question
-
-**Should a drawdown be credited with water that would have spilled anyway?** The run without the
-shutdown never has a drawdown. So if a pond would spill with every turbine working, making room saves
-that water too, and a shutdown that misses no water can show a gain. For now it's credited, as the
-rules below have it, and "Over the spillway" is then below zero.
-
 ## Using it
 
 A first visit shows a made-up river with three dams. **New** gives an empty one.
@@ -75,16 +68,27 @@ The brief leaves these open, so they were decided here or by the owner.
 - **A drawdown** fills the lead-in's last hours. In them the chosen station ignores its lowest price,
   and takes all that it can after the riverbed. The run without the shutdown never has one.
 - A date's choices are 0 hours, 3, 6 and so on, up to the lead-in. 0 is always allowed. Another is
-  allowed if it spills less at the stopped dam than every shorter choice, allowed or not, and no dam's
-  riverbed gets less water than with 0. Both are over the whole run.
+  allowed if all three of these hold:
+  - Over the whole run, it spills less at the stopped dam than every shorter choice, allowed or not.
+  - Over the whole run, no dam's riverbed gets less water than with 0.
+  - In no hour, before the stop, during it or after it, does the stopped dam spill less than in that
+    same hour without the shutdown. Spilling the same is fine, and other dams don't count. So a
+    drawdown gets no credit for water that would have spilled there anyway.
 - The date takes the cheapest allowed choice, and the shorter of two that tie. Its cost, rank, flag
   and workings are that choice's. Its **saving** is the cost with 0, less its cost.
 - **Sold beforehand** is the extra water that the station took in the lead-in, and is shown only when
-  there is one. With a drawdown, a part of the missed water may be below zero, and the parts still add
-  up. Such a part is striped, and left of a line in the bar.
+  there is one. With a drawdown, a part of the missed water may be below zero, though never "Lost over
+  the spillway", and the parts still add up. Such a part is striped, and left of a line in the bar.
 - With a lead-in, the headline and the workings say what to ask of the operator, and the table of
   dates has each drawdown and saving. The CSV of dates always ends with those two. On the timeline and
   the charts, the drawdown's hours are striped and the stopped hours are solid.
+
+## A limit: a shutdown may show a gain
+
+The stations sell by their lowest price, which isn't always the best that they could do. So a shutdown
+may show a gain, with a drawdown or without, when it happens to move water into dearer hours, or spares
+a spill lower down. Water that it leaves over counts as sold at the clerk's price, which may be dearer
+too. The page ranks such a date by that gain, and doesn't take it out.
 
 ## The two warnings
 
@@ -134,6 +138,10 @@ error, up to the largest figures that can be entered for one dam. A chain of 38 
   the water and the riverbed hold in a drawdown as in any other hour. (`drawdown.stet`, `ranking.stet`)
 - **A drawdown never makes a date cost more, or leaves any riverbed with less water over the run,**
   than the same shutdown and lead-in without one. The saving is the difference in cost. (`ranking.stet`)
+- **In no hour does a date's shutdown, with its drawdown, spill less at the stopped dam** than the run
+  without it. So the water that's lost over the spillway is never below zero. (`ranking.stet`)
+- **When a date takes a drawdown, the pond holds less as the turbines stop** than it would with the
+  same shutdown and no drawdown. (`ranking.stet`)
 - **The water that the stopped turbines missed is all sold beforehand, spilled, sold later, still held
   or given to the riverbed.** Each part is the difference between the two runs at the stopped dam
   alone. Without a drawdown, none is below zero. (`trial.stet`)
@@ -172,8 +180,8 @@ error, up to the largest figures that can be entered for one dam. A chain of 38 
 A claim could share a mistake with the code. So generated rivers of up to five dams are also compared
 with a slow model that shares no code with either, in `plan.tests` and `reading.tests`: hour by hour,
 on the map and in the charts, and on leftover water, drawdowns, costs and ranking. They have loose
-ends, forks, travel times and lead-ins up to 72 hours, and runs that cross a month's end. A test checks
-that they vary.
+ends, forks, dams that spill with every turbine working, travel times and lead-ins up to 72 hours, and
+runs that cross a month's end. A test checks that they vary.
 
 ## The code
 
