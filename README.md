@@ -12,6 +12,15 @@ experimental, and it has been tried only in Chromium.
     stet test           # runs its tests, most of the page's in Chromium
     stet release        # writes the site to site/dist
 
+## A question for the owner
+
+**May a pond go below its lowest level to supply its riverbed?** Here it may. The request for the
+level says that a pond "gives out only what it holds above that level". But the riverbed has always
+had its whole reserve, or else all that its pond has, and the request doesn't mention it. So that rule
+stands, and the level holds back only the turbines. The two differ only when a pond is at or near its
+level, and less arrives than its riverbed is owed. If a dam can't let that water out, the page
+understates that riverbed's shortfall, and the cost and the flag may be off too.
+
 ## Using it
 
 A first visit shows a made-up river with three dams. **New** gives an empty one.
@@ -63,10 +72,25 @@ The brief leaves these open, so they were decided here or by the owner.
 - "Extra spill" is the sum over all dams, so water that spills twice counts twice, as the page says.
   "Lost over the spillway" is the stopped dam's alone.
 
+## A pond's lowest level
+
+- Each pond has a **lowest level**, in whole m³. Its station takes only what the pond holds above that
+  level, counting the hour's arrivals, once the riverbed has its reserve. The pond may end the hour
+  exactly at the level. That holds at every dam, in both runs, in a drawdown or at a good price.
+- Only the riverbed's reserve takes a pond below its level. The station then takes nothing until the
+  pond is above it again.
+- The water below the level is still stored water: on the map, in the charts, in the water account and
+  as leftover. The level plays no part in the steady flow that a run begins with.
+- The level is from 0 up to the starting storage. An entry of either that breaks this is refused, with
+  a message that gives the other, and so is a saved plan. A lowered capacity takes both down to fit,
+  as one step to undo, and the page says which it lowered.
+- The example, a new pond and a plan that was saved without levels have a level of 0.
+
 ## Drawing the pond down
 
 - **A drawdown** fills the lead-in's last hours. In them the chosen station ignores its lowest price,
-  and takes all that it can after the riverbed. The run without the shutdown never has one.
+  and takes all that it can after the riverbed, down to the pond's lowest level. The run without the
+  shutdown never has one.
 - A date's choices are 0 hours, 3, 6 and so on, up to the lead-in. 0 is always allowed. Another is
   allowed if all three of these hold:
   - Over the whole run, it spills less at the stopped dam than every shorter choice, allowed or not.
