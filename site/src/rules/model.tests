@@ -143,7 +143,8 @@ fn Model.pond_steps(self, id: Int) -> List<Step> {
     since_stop = hour - @plan.shutdown.lead_in
     is_stopped = @is_shut and is_chosen and 0 <= since_stop < @plan.shutdown.hours
     is_drawn_down = @is_shut and is_chosen and -@drawdown <= since_stop < 0
-    floor = if price < station.lowest_price and not is_drawn_down { capacity } else { 0 }
+    lowest = if hour < 0 { 0 } else { pond.lowest_level }
+    floor = if price < station.lowest_price and not is_drawn_down { capacity } else { lowest }
     for _ in (if is_stopped { @plan.shutdown.turbines } else { 0 })..station.turbines {
       turbines += (level - turbines - floor).clamp(0, station.flow_each.units * 36)
     }

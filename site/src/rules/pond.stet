@@ -5,11 +5,12 @@ import ./units { Water }
 pub data Orders {
   reserve: Water,
   capacity: Water,
+  lowest_level: Water,
   // The most that the working turbines can take between them.
   turbine_limit: Water,
   // Whether to draw the pond down, for a good price or before a shutdown.
   is_selling: Bool,
-}
+} where lowest_level <= capacity
 
 pub data Share { riverbed: Water, turbines: Water, spilled: Water, stored: Water }
 
@@ -28,29 +29,44 @@ pub spec fn is_sound(
   is_all_there and is_riverbed_first and is_within_limits and (share.spilled == 0 or has_no_room)
 }
 
-// At a good price no water is kept that the turbines could take. At a poor one they take none that
-// could be kept.
-pub spec fn heeds_price(share: Share, is_selling: Bool, capacity: Int, limit: Int) -> Bool {
+// If the turbines take any water, the pond ends the hour at its lowest level or above.
+pub spec fn heeds_level(share: Share, lowest_level: Int) -> Bool {
+  share.turbines == 0 or share.stored >= lowest_level
+}
+
+// At a good price no water is kept above the lowest level that the turbines could take. At a poor
+// one they take none that could be kept.
+pub spec fn heeds_price(
+  share: Share,
+  is_selling: Bool,
+  lowest_level: Int,
+  capacity: Int,
+  limit: Int,
+) -> Bool {
   if is_selling {
-    share.stored == 0 or share.turbines == limit
+    share.stored <= lowest_level or share.turbines == limit
   } else {
     share.turbines == 0 or share.stored == capacity
   }
 }
 
 // The riverbed comes first, then the turbines, and then the pond. Only what's left is spilled.
-// While the price is low, the turbines take just the water that the pond has no room for.
+// While the price is low, the turbines take just the water that the pond has no room for. The
+// lowest level holds back only the turbines, since the riverbed is owed all that the pond has.
 pub fn share_out(available: Water, orders: Orders) -> Share {
   claim is_sound(result, available, orders.reserve, orders.capacity, orders.turbine_limit)
 
   // No turbine turns, and no water is kept back, while the riverbed goes short.
   claim if result.riverbed < orders.reserve { result.turbines == 0 and result.stored == 0 }
-  claim heeds_price(result, orders.is_selling, orders.capacity, orders.turbine_limit)
+  claim heeds_level(result, orders.lowest_level)
+  claim heeds_price(
+    result, orders.is_selling, orders.lowest_level, orders.capacity, orders.turbine_limit,
+  )
 
   riverbed = min(orders.reserve, available)
   usable = available - riverbed
-  offered = if orders.is_selling { usable } else { max(0, usable - orders.capacity) }
-  turbines = min(offered, orders.turbine_limit)
+  kept_back = if orders.is_selling { orders.lowest_level } else { orders.capacity }
+  turbines = min(max(0, usable - kept_back), orders.turbine_limit)
   stored = min(usable - turbines, orders.capacity)
   Share { riverbed, turbines, spilled: usable - turbines - stored, stored }
 }

@@ -1,7 +1,7 @@
 // Passes water down a network, hour by hour.
 import time
 import ./network { Dam, Network, Stream }
-import ./pond { Orders, Share, heeds_price, is_sound, share_out }
+import ./pond { Orders, Share, heeds_level, heeds_price, is_sound, share_out }
 import ./river { Account, River, Route }
 import ./travel {
   arriving, dam_sends, dams_send, due_at, due_from, is_on_time, passes_on, sent, streams_send,
@@ -66,7 +66,8 @@ pub spec fn keeps_rules(
   }
 
   is_sound(hour.share, before + hour.arrived, hourly(dam.pond.reserve), dam.pond.capacity, limit)
-    and heeds_price(hour.share, is_selling, dam.pond.capacity, limit)
+    and heeds_level(hour.share, dam.pond.lowest_level)
+    and heeds_price(hour.share, is_selling, dam.pond.lowest_level, dam.pond.capacity, limit)
     and hour.share.stored == after
     and hour.energy == watt_hours / 1000
     and hour.earnings.units == hour.energy * price.units
@@ -269,6 +270,7 @@ fn orders(dam: Dam, price: Price, stopped: Size, is_drawing_down: Bool) -> Order
   Orders {
     reserve: hourly(dam.pond.reserve),
     capacity: dam.pond.capacity,
+    lowest_level: dam.pond.lowest_level,
     turbine_limit: dam.station?.limit(stopped) else 0,
     is_selling: dam.station is some(station) and (is_drawing_down or price >= station.lowest_price),
   }
@@ -299,7 +301,8 @@ fn set_flowing(edit river: River, network: Network, month: time.Month) -> List<S
     invariant has_filled(old river, river, inflows, network, month, network.streams.size, shares)
     invariant every above, share in shares { passes_on(network.dams[above], inflows[above], share) }
 
-    share = share_out(inflows[at], Orders { ..orders(dam, 0, 0, false), capacity: 0 })
+    share =
+      share_out(inflows[at], Orders { ..orders(dam, 0, 0, false), capacity: 0, lowest_level: 0 })
     fill_reach(edit river, edit inflows, share.riverbed + share.spilled, dam.riverbed)
     fill_reach(edit river, edit inflows, share.turbines, dam.tailrace)
     shares.push(share)

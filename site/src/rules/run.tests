@@ -73,6 +73,25 @@ test "a drawdown ignores the lowest price at its own station, and the riverbed s
   expect run.hours[1][0].earnings == 86_400
 }
 
+// The stream is dry for the first two hours. It then brings 36,000 m³ an hour, of which the
+// riverbed takes 3,600, and the pond is 7,200 short of its level.
+test "a station waits until a pond that its riverbed took below the lowest level is back above it" {
+  var network = two_dams()
+  network.streams[0].tributary.flows[0] = 0
+  network.streams[0].route.hours = 0
+  network.dams[0].pond = Pond {
+    capacity: 50_000,
+    starting: 20_000,
+    reserve: 1,
+    lowest_level: 20_000,
+  }
+
+  run = follow(network, [1, 1, 2, 2].map(month => Conditions { month, price: 2 }), no_outage)
+  expect run.hours.map(hour => hour[0].share.riverbed) == [3_600, 3_600, 3_600, 3_600]
+  expect run.hours.map(hour => hour[0].share.stored) == [16_400, 12_800, 20_000, 20_000]
+  expect run.hours.map(hour => hour[0].share.turbines) == [0, 0, 25_200, 32_400]
+}
+
 test "a network that leads water uphill or off the end is refused" {
   (streams, dams) = (two_dams().streams, two_dams().dams)
   expect runs_downhill(streams, dams)

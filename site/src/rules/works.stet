@@ -6,9 +6,14 @@ import ./units { Flow, Price, TurbineCount, Volume, Water, Yield, hourly }
 // `flows` has one for each month, from January.
 pub data Tributary is Json { flows: List<Flow> } where flows.size == 12
 
-// `reserve` is the flow that's owed to the riverbed below the dam.
-pub data Pond is Json { capacity: Volume, starting: Volume, reserve: Flow }
-  where starting <= capacity
+pub data Pond is Json {
+  capacity: Volume,
+  starting: Volume,
+  // The flow that's owed to the riverbed below the dam.
+  reserve: Flow,
+  // Below this the station's intake would draw air and silt.
+  lowest_level: Volume = 0,
+} where lowest_level <= starting <= capacity
 
 pub data Station is Json {
   turbines: TurbineCount,
