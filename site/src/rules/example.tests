@@ -1,8 +1,8 @@
 // The owner's cases, each of which changes a few of the example's figures.
 import ./plan { LeadIn, ShutdownHours }
 import ./ranking { Outcome, outcome, rank }
-import ./trial { Study }
-import ./units { TurbineCount }
+import ./trial { Fate, Study }
+import ./units { TurbineCount, Volume }
 
 pub fn studied(plan: Plan) -> Study { plan.study() else panic("a pond feeds the chosen station") }
 
@@ -59,14 +59,22 @@ test "water that's past the last pond doesn't make an estimate" {
   expect trial.has_settled()
 }
 
+pub fn change_pond(edit plan: Plan, dam: Str, make_change: fn(edit Pond)) {
+  id = plan.diagram.places.first_where(it => it.name == "{dam} Pond")?.id else panic("it's a dam")
+  plan.diagram.change(id, place => if edit place.works is :pond(it) { make_change(edit it) })
+}
+
 // The example, with other reserves at the dams that are named.
 pub fn reserving(reserves: [(Text, Flow)]) -> Plan {
   var plan = three_dams()
-  for (dam, reserve) in reserves {
-    id = plan.diagram.places.first_where(it => it.name == "{dam} Pond")?.id else panic("it's a dam")
-    plan.diagram.change(id, place => if edit place.works is :pond(it) { it.reserve = reserve })
-  }
+  for (dam, reserve) in reserves { change_pond(edit plan, dam, it => it.reserve = reserve) }
+  plan
+}
 
+// The example, with lowest levels at the dams that are named.
+pub fn leveled(levels: [(Text, Volume)]) -> Plan {
+  var plan = three_dams()
+  for (dam, level) in levels { change_pond(edit plan, dam, it => it.lowest_level = level) }
   plan
 }
 
@@ -118,4 +126,75 @@ test "a shortfall that shrinks isn't flagged, and doesn't hide one that grows" {
   expect shortfalls(both) == "2851200 to 2126400, 0 to 0, 415800 to 435600, flagged"
   river = both.whole_river()
   expect (river.normal.shortfall, river.shut.shortfall) == (3_267_000, 2_562_000)
+}
+
+test "Gangri's lowest level changes what February costs" {
+  expect report(leveled([("Gangri", 600_000)]), it => "{it.cost}") == [
+    "2027-03-13 10085350.20",
+    "2027-12-11 12532452.40",
+    "2027-04-17 13644468.40",
+    "2027-02-16 15589805.60",
+    "2027-07-13 47018710.80",
+  ]
+  expect outcome(studied(leveled([("Gangri", 1_200_000)])), start(2, 16, 6)).cost == 13_842_562.60
+}
+
+// The run begins at 06:00, so its hour 14 is the one from 20:00.
+test "at a good price a pond is drawn down to its lowest level, and no further" {
+  run = studied(leveled([("Gangri", 600_000)])).try_date(start(2, 16, 6), 0).normal
+  expect run.accounts[14..17].map(it => it.stored[0]) == [757_200, 600_000, 600_000]
+  expect run.hours[14..16].map(dams => dams[0].share.turbines) == [249_000, 91_800]
+  expect (run.accounts[0].stored.sum(), run.accounts[0].traveling.sum()) == (2_300_000, 1_242_000)
+}
+
+test "a drawdown stops at the lowest level" {
+  plan = led_in(leveled([("Gangri", 600_000)]), 48)
+  expect report(plan, it => "{standing(it)}, {it.drawdown} hours save {it.saving}") == [
+    "2027-03-13 8215741.00 estimate, 3 hours save 2300646.60",
+    "2027-12-11 11532844.60 final, 6 hours save 3504618.20",
+    "2027-02-16 12420915.60 estimate, 3 hours save 2273534.40",
+    "2027-04-17 13122837.00 final, 9 hours save 4219338.60",
+    "2027-07-13 46989849.60 final, 0 hours save 0.00",
+  ]
+
+  ranked = rank(studied(plan), plan.starts)
+  expect ranked[..4].all(it => it.stored_at_stop == 600_000)
+  expect ranked[1].fate == Fate {
+    missed: 4_613_400,
+    sold_before: 2_068_800,
+    spilled: 2_330_400,
+    riverbed: 0,
+    sold_later: 214_200,
+    still_held: 0,
+  }
+}
+
+test "a lowest level counts at a dam that isn't stopped" {
+  study = studied(leveled([("Dorji", 400_000), ("Pema", 200_000)]))
+  expect outcome(study, start(3, 13, 6)).cost == 11_779_691.00
+  expect outcome(study, start(12, 11, 6)).cost == 14_116_014.20
+}
+
+test "a pond whose lowest level is its capacity has no drawdown, and spills all that's missed" {
+  var plan = led_in(three_dams(), 48)
+  change_pond(edit plan, "Gangri", it => it = Pond {
+    ..it,
+    starting: 3_000_000,
+    lowest_level: 3_000_000,
+  })
+
+  ranked = rank(studied(plan), plan.starts)
+  expect ranked.all(it => it.drawdown == 0)
+  expect ranked[0].start == start(3, 13, 6) and standing(ranked[0]) == "10054841.00 final"
+  expect (ranked[0].fate.missed, ranked[0].fate.spilled) == (3_564_000, 3_564_000)
+}
+
+// In February Gangri gets 29 m³/s, and so its reserve takes 39,600 m³ an hour from the pond, until
+// that's empty. The only leftover water is then what's in its two tributaries.
+test "a riverbed gets the water below the lowest level, and the station gets none of it" {
+  var plan = leveled([("Gangri", 1_200_000)])
+  change_pond(edit plan, "Gangri", it => it.reserve = 40)
+  gangri = outcome(studied(plan), start(2, 16, 6)).dams[0].normal
+  expect (gangri.shortfall, gangri.leftover) == (84 * 39_600 - 1_200_000, 277_200)
+  expect gangri.earnings == 0
 }

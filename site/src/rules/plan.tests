@@ -6,7 +6,7 @@ import ./model { Model, Step, decide }
 import ./ranking { choices, outcome, rank }
 import ./sketches { sketched, some_drawdown }
 import ./trial { Fate, Totals }
-import ./units { Money }
+import ./units { Money, hourly }
 import ./works { Pond, Station, Tributary }
 
 fn studied(plan: Plan) -> Study { plan.study() else panic("a pond feeds the chosen station") }
@@ -167,6 +167,29 @@ test "a drawdown that's asked for leaves the pond lower as the turbines stop" (s
   }
 }
 
+// These two go by the water that was run, and not by the model, which has the same rule.
+test "no station takes its pond below the lowest level" (seed: Int) {
+  plan = sketched(seed)
+  study = studied(plan)
+  trial = study.try_date(plan.starts[0], some_drawdown(plan, seed))
+  for dams in trial.normal.hours + trial.shut.hours {
+    for at, dam in study.network.dams {
+      if dams[at].share.stored < dam.pond.lowest_level { expect dams[at].share.turbines == 0 }
+    }
+  }
+}
+
+test "a lowest level keeps no water from a riverbed that's short" (seed: Int) {
+  plan = sketched(seed)
+  study = studied(plan)
+  trial = study.try_date(plan.starts[0], some_drawdown(plan, seed))
+  for dams in trial.normal.hours + trial.shut.hours {
+    for at, dam in study.network.dams {
+      if dams[at].share.stored > 0 { expect dams[at].share.riverbed == hourly(dam.pond.reserve) }
+    }
+  }
+}
+
 fn ranked_costs(plan: Plan) -> List<Money> { rank(studied(plan), plan.starts).map(it => it.cost) }
 
 // This doesn't go by the rule for leftover water, as the claims and the model do.
@@ -191,6 +214,8 @@ test "the generated plans have every kind of river and of outcome" {
     ranked = rank(study, plan.starts)
     best = ranked[0]
     options = plan.starts.map(start => choices(study, start))
+    hours = study.try_date(best.start, best.drawdown).shut.hours
+    (stopped, level) = (study.outage.dam, dams[study.outage.dam].pond.lowest_level)
     for (label, is_seen) in [
       (
         "a reserve and no spillway",
@@ -232,6 +257,15 @@ test "the generated plans have every kind of river and of outcome" {
       (
         "a choice that saves water which would have spilled anyway",
         options.any(all => all.any(it => it.cuts_normal_spill)),
+      ),
+      ("no lowest level", dams.all(it => it.pond.lowest_level == 0)),
+      (
+        "a drawdown to the lowest level",
+        ranked.any(it => it.drawdown > 0 and it.stored_at_stop == level and level > 0),
+      ),
+      (
+        "a riverbed that takes a pond below its lowest level",
+        hours.any(it => it[stopped].share.stored < level),
       ),
       ("a gain", best.cost < 0),
       ("a tie", best.cost == ranked[1].cost),

@@ -69,7 +69,18 @@ pub fn sketched(seed: Int) -> Plan {
     plan.make_peaking(edit rng, 1 + rng.below(4), 5 + rng.below(5))
   }
 
+  if rng.chance(0.5) {
+    for pond in below[1..] { plan.diagram.give_level(edit rng, pond) }
+  }
+
   plan
+}
+
+// A third of the ponds start right at their lowest level.
+fn Diagram.give_level(edit self, edit rng: Rng, pond: Id) {
+  @change(pond, place => if edit place.works is :pond(it) {
+    it.lowest_level = if rng.below(3) == 0 { it.starting } else { rng.below(it.starting + 1) }
+  })
 }
 
 // Gives the stopped station a pond that fills while it waits for its price. The pond holds so many
