@@ -20,6 +20,7 @@ type Entry =
   | pond_name
   | capacity
   | starting
+  | lowest_level
   | reserve
   | turbines
   | flow_each
@@ -40,6 +41,7 @@ fn Entry.begin(self, tab: BrowserTab) {
     :pond_name => type_at(tab, top_pond, "Name", "Tarn")
     :capacity => type_at(tab, top_pond, "Capacity", "70000")
     :starting => type_at(tab, top_pond, "Starting storage", "400")
+    :lowest_level => type_at(tab, top_pond, "Lowest level", "100")
     :reserve => type_at(tab, top_pond, "Reserved for the riverbed", "2")
     :turbines => type_at(tab, top_station, "Turbines", "3")
     :flow_each => type_at(tab, top_station, "Limit of each", "7")
@@ -76,9 +78,11 @@ fn type_in_cell(tab: BrowserTab, row: Str, column: Int, text: Str) {
   tab.type(css(".cells input"), text)
 }
 
-// The small plan, as it should be once these have been entered.
+// The small plan, as it should be once these have been entered. Its top pond starts with some
+// water, so that it can be given a lowest level.
 fn plan_with(entries: [Entry]) -> Plan {
   var plan = small_plan()
+  plan.diagram.change(top_pond, place => if edit place.works is :pond(it) { it.starting = 200 })
   for entry in entries {
     match entry {
       :hours => plan.shutdown.hours = 5
@@ -103,6 +107,7 @@ fn put(entry: Entry, edit place: Place) {
   if edit place.works is :pond(it) {
     if entry == :capacity { it.capacity = 70_000 }
     if entry == :starting { it.starting = 400 }
+    if entry == :lowest_level { it.lowest_level = 100 }
     if entry == :reserve { it.reserve = 2 }
   }
 
@@ -124,14 +129,14 @@ test "an entry is kept, whatever is pressed next, by mouse or by finger" {
     role(:tab, if entry is :weekday | :weekend { "Shutdown" } else { "Prices" }),
   ]
 
-  tab = open_plan(small_plan())
+  tab = open_plan(plan_with([]))
   for target in targets {
     for is_finger in [false, true] {
       entry.begin(tab)
       if is_finger { tab.tap(target) } else { tab.click(target) }
       expect saved_plan(tab) == plan_with([entry])
       tab.click("Undo")
-      expect saved_plan(tab) == small_plan()
+      expect saved_plan(tab) == plan_with([])
 
       // Two quick presses on a wire would zoom the map.
       wait(1s)
@@ -143,7 +148,7 @@ test "an entry is added to all that another tab entered while it was being typed
   set_time_limit(120s)
   entry = Entry.all[each(0..Entry.all.size)]
   theirs = plan_with(Entry.all.filter(other => other != entry))
-  tab = open_plan(small_plan())
+  tab = open_plan(plan_with([]))
   entry.begin(tab)
   tab.store(:local, "plan", json.encode(theirs))
   tab.press("enter")
@@ -155,7 +160,7 @@ test "a tab that's behind changes nothing, says so, and takes the entry the seco
   set_time_limit(120s)
   entry = Entry.all[each(0..Entry.all.size)]
   theirs = plan_with(Entry.all.filter(other => other != entry))
-  tab = open_plan(small_plan())
+  tab = open_plan(plan_with([]))
   entry.begin(tab)
   tab.store(:local, "plan", json.encode(theirs), is_heard: false)
   tab.press("enter")
@@ -169,7 +174,7 @@ test "a tab that's behind changes nothing, says so, and takes the entry the seco
 // What's saved is then older than what's shown, but that's no other tab's doing.
 test "entries add up while the browser has no room, and are saved once it has" {
   set_time_limit(120s)
-  tab = open_plan(small_plan())
+  tab = open_plan(plan_with([]))
   for entry in Entry.all {
     tab.set_storage_full(entry != :weekend)
     entry.begin(tab)

@@ -29,6 +29,12 @@ pub fn Tributary.supply(self, month: time.Month) -> Water {
   hourly(@flows[month - 1])
 }
 
+// The starting storage and the lowest level come down to fit, and no further.
+pub fn Pond.with_capacity(self, capacity: Volume) -> Pond {
+  starting = min(@starting, capacity)
+  Pond { ..self, capacity, starting, lowest_level: min(@lowest_level, capacity) }
+}
+
 // The most that the station can take in an hour, with some of its turbines stopped.
 pub fn Station.limit(self, stopped: Size) -> Water {
   claim if stopped >= @turbines {

@@ -39,7 +39,8 @@ pub fn add_place(kind: Kind) {
   saved.change(plan => select(drawing.add_place(edit plan.diagram, kind, @selected_id)))
 }
 
-pub fn change_place(id: Id, make_change: fn(edit Place)) {
+// Returns whether the plan changed.
+pub fn change_place(id: Id, make_change: fn(edit Place)) -> ignorable Bool {
   saved.change(plan => plan.diagram.change(id, make_change))
 }
 

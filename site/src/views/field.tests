@@ -12,6 +12,7 @@ const typed_fields: List<(Int, Text)> = [
   (2, "Name"),
   (2, "Capacity"),
   (2, "Starting storage"),
+  (2, "Lowest level"),
   (2, "Reserved for the riverbed"),
   (3, "Turbines"),
   (3, "Limit of each"),

@@ -8,21 +8,35 @@ import ./field { Field }
 import ./words
 
 pub view PondFigures(id: Id, pond: Pond) {
-  fn save(changed: Pond) {
+  fn save(changed: Pond) -> ignorable Bool {
     editor.change_place(id, place => place.works = :pond(changed))
   }
 
   fn set_capacity(capacity: Volume) {
-    if capacity < pond.starting {
+    if not save(pond.with_capacity(capacity)) { return }
+    if capacity < pond.lowest_level {
+      toasts.show("The starting storage and the lowest level were lowered to {words.water(capacity)}, to fit.")
+    } else if capacity < pond.starting {
       toasts.show("The starting storage was lowered to {words.water(capacity)}, to fit.")
     }
-
-    save(Pond { ..pond, capacity, starting: min(pond.starting, capacity) })
   }
 
   fn set_starting(starting: Volume) {
-    if starting <= pond.capacity { return save(Pond { ..pond, starting }) }
-    toasts.show("The pond holds only {words.water(pond.capacity)}.", kind: :warning)
+    if starting > pond.capacity {
+      toasts.show("The pond holds only {words.water(pond.capacity)}.", kind: :warning)
+    } else if starting < pond.lowest_level {
+      toasts.show("The pond can’t start below its lowest level of {words.water(pond.lowest_level)}.", kind: :warning)
+    } else {
+      save(Pond { ..pond, starting })
+    }
+  }
+
+  fn set_lowest_level(lowest_level: Volume) {
+    if lowest_level > pond.starting {
+      toasts.show("The lowest level can’t be above the starting storage of {words.water(pond.starting)}.", kind: :warning)
+    } else {
+      save(Pond { ..pond, lowest_level })
+    }
   }
 
   <Field label="Capacity" unit="m³" rule="Enter whole m³, up to 10 billion.">
@@ -39,6 +53,19 @@ pub view PondFigures(id: Id, pond: Pond) {
       inputmode="numeric"
       value={pond.starting}
       on.change={set_starting(value)}
+    />
+  </Field>
+  <Field
+    label="Lowest level"
+    unit="m³"
+    rule="Enter whole m³, from 0 to the starting storage of {words.water(pond.starting)}."
+    hint="The station leaves this much in the pond. Only the riverbed may draw on it."
+  >
+    <input
+      aria-label="Lowest level"
+      inputmode="numeric"
+      value={pond.lowest_level}
+      on.change={set_lowest_level(value)}
     />
   </Field>
   <Field

@@ -6,7 +6,7 @@ import ../rules/works { Pond }
 
 with test_tabs
 
-fn inspect(tab: BrowserTab, name: Str) {
+pub fn inspect(tab: BrowserTab, name: Str) {
   tab.click(role(:tab, "Places"))
   if tab.is_visible("All places") { tab.click("All places") }
   tab.click("Edit {name}")

@@ -1,0 +1,136 @@
+// A pond's lowest level is entered, refused and kept as it should be.
+import json
+import test_tabs { BrowserTab, css, open_blank_tab, open_tab }
+import ./helpers { enter, open_plan, saved_plan }
+import ./rules/example { change_pond, leveled, three_dams }
+import ./rules/plan { Plan }
+import ./views/place_panel { inspect }
+import ./views/top_bar { open_text, saved_text }
+
+with test_tabs
+
+fn at_gangri(plan: Plan) -> BrowserTab {
+  tab = open_plan(plan)
+  inspect(tab, "Gangri Pond")
+  tab
+}
+
+fn figures(tab: BrowserTab) -> List<Text> {
+  [tab.value("Capacity"), tab.value("Starting storage"), tab.value("Lowest level")]
+}
+
+fn costs(tab: BrowserTab) -> List<Text> { tab.texts(css("#ranking strong")) }
+
+test "a plan that was saved without levels has them at 0, from the browser or from a file" {
+  older = json.encode(three_dams()).replace(`,"lowest_level":0`, "")
+  expect not older.contains("lowest_level")
+  stored = open_blank_tab()
+  stored.store(:local, "plan", older)
+  stored.visit("/")
+
+  opened = open_tab("/", browser: "other")
+  inspect(opened, "Gangri Pond")
+  enter(opened, "Lowest level", "5")
+  open_text(opened, older)
+  opened.click("Replace the plan")
+  for tab in [stored, opened] {
+    expect tab.count(css(".unread")) == 0 and costs(tab)[0] == "10,085,350.20"
+    for dam in ["Gangri", "Dorji", "Pema"] {
+      inspect(tab, "{dam} Pond")
+      expect tab.value("Lowest level") == "0"
+    }
+  }
+}
+
+test "a new pond has a level of 0" {
+  tab = open_tab("/")
+  tab.click("Add pond")
+  expect figures(tab) == ["1000000", "500000", "0"]
+}
+
+test "a level is undone in one step, and outlasts a reload, and Save and Open" {
+  tab = at_gangri(three_dams())
+  enter(tab, "Lowest level", "600,000")
+  expect costs(tab)[3] == "15,589,805.60"
+  tab.click("Undo")
+  expect tab.value("Lowest level") == "0" and tab.is_disabled("Undo")
+  enter(tab, "Lowest level", "600,000")
+  tab.reload()
+
+  other = open_tab("/", browser: "other")
+  open_text(other, saved_text(tab, "The plan, to open later"))
+  other.click("Replace the plan")
+  for reopened in [tab, other] {
+    inspect(reopened, "Gangri Pond")
+    expect reopened.value("Lowest level") == "600000"
+  }
+}
+
+test "a level that isn't a pond's whole m³ is refused with its rule" {
+  tab = at_gangri(three_dams())
+  enter(tab, "Lowest level", each("-1", "−1", "0.5", "10,000,000,001"))
+  expect tab.texts(css(".rule"))
+    == ["Enter whole m³, from 0 to the starting storage of 1,200,000 m³."]
+  expect saved_plan(tab) == three_dams()
+}
+
+test "a level may be the starting storage, and no more" {
+  tab = at_gangri(three_dams())
+  enter(tab, "Lowest level", "1,200,001")
+  expect tab.is_visible("The lowest level can’t be above the starting storage of 1,200,000 m³.")
+  expect tab.value("Lowest level") == "0" and saved_plan(tab) == three_dams()
+  enter(tab, "Lowest level", "1,200,000")
+  expect costs(tab)[3] == "13,842,562.60"
+}
+
+test "a starting storage may be the level, and no less" {
+  tab = at_gangri(leveled([("Gangri", 600_000)]))
+  enter(tab, "Starting storage", "599,999")
+  expect tab.is_visible("The pond can’t start below its lowest level of 600,000 m³.")
+  expect figures(tab) == ["3000000", "1200000", "600000"] and tab.is_disabled("Undo")
+  enter(tab, "Starting storage", "600000")
+  expect figures(tab) == ["3000000", "600000", "600000"]
+}
+
+test "a saved plan with a level that would be refused isn't opened" {
+  level = each("-1", "0.5", "1200001")
+  text =
+    json.encode(leveled([("Gangri", 7)])).replace(`"lowest_level":7`, `"lowest_level":` + level)
+  tab = open_tab("/")
+  open_text(tab, text)
+  expect tab.has_text(css(".toasts"), "isn’t a plan") and tab.is_disabled("Undo")
+  tab.store(:local, "plan", text)
+  tab.reload()
+  expect tab.has_text(css(".unread"), "couldn’t be read")
+}
+
+test "a lowered capacity takes down what no longer fits, says so, and is undone in one step" {
+  (capacity, starting, level, said) = each(
+    ("1200000", "1200000", "600000", ""),
+    ("800000", "800000", "600000", "The starting storage was lowered to 800,000 m³, to fit."),
+    ("600000", "600000", "600000", "The starting storage was lowered to 600,000 m³, to fit."),
+    (
+      "500000",
+      "500000",
+      "500000",
+      "The starting storage and the lowest level were lowered to 500,000 m³, to fit.",
+    ),
+  )
+
+  tab = at_gangri(leveled([("Gangri", 600_000)]))
+  enter(tab, "Capacity", capacity)
+  expect figures(tab) == [capacity, starting, level]
+    and tab.texts(css(".toast")).join("").replace(" ×", "") == said
+  tab.click("Undo")
+  expect figures(tab) == ["3000000", "1200000", "600000"] and tab.is_disabled("Undo")
+}
+
+test "a tab that's behind doesn't say that it lowered a level" {
+  var plan = leveled([("Gangri", 600_000)])
+  tab = at_gangri(plan)
+  change_pond(edit plan, "Gangri", it => it.lowest_level = 700_000)
+  tab.store(:local, "plan", json.encode(plan), is_heard: false)
+  enter(tab, "Capacity", "500,000")
+  expect figures(tab) == ["3000000", "1200000", "700000"]
+  expect tab.has_text(css(".toasts"), "Another tab") and not tab.has_text(css(".toasts"), "lowered")
+}
