@@ -102,6 +102,7 @@ test "the help opens and closes" {
   tab.click("Help")
   expect tab.is_visible("Each hour, at each pond") and tab.is_visible("Drawing the pond down")
   expect tab.has_text(css(".help ul"), "no credit for water that would have spilled anyway")
+  expect tab.has_text(css(".help"), "takes only what the pond holds above its lowest level")
   tab.press("escape")
   expect not tab.is_visible("Each hour, at each pond")
 }

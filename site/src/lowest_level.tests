@@ -1,8 +1,9 @@
-// A pond's lowest level is entered, refused and kept as it should be.
+// A pond's lowest level is entered, refused and kept as it should be, and all that's shown
+// follows it.
 import json
 import test_tabs { BrowserTab, css, open_blank_tab, open_tab }
-import ./helpers { enter, open_plan, saved_plan }
-import ./rules/example { change_pond, leveled, three_dams }
+import ./helpers { enter, open_plan, rows, saved_plan }
+import ./rules/example { change_pond, led_in, leveled, three_dams }
 import ./rules/plan { Plan }
 import ./views/place_panel { inspect }
 import ./views/top_bar { open_text, saved_text }
@@ -133,4 +134,51 @@ test "a tab that's behind doesn't say that it lowered a level" {
   enter(tab, "Capacity", "500,000")
   expect figures(tab) == ["3000000", "1200000", "700000"]
   expect tab.has_text(css(".toasts"), "Another tab") and not tab.has_text(css(".toasts"), "lowered")
+}
+
+test "the water below the level is stored water on the map, in the chart, the account and the CSV" {
+  tab = open_plan(leveled([("Gangri", 600_000)]))
+  tab.click("Show Tue 16 Feb 2027, 06:00")
+  tab.click("Without")
+  tab.type("Dam to chart", "Gangri Station")
+  for (hour, stored) in [("13", "757,200 m³"), ("14", "600,000 m³"), ("15", "600,000 m³")] {
+    tab.type("Hour", hour)
+    expect tab.is_visible("Gangri Pond, {stored}")
+    expect tab.texts(css("[data-measure=stored] .without")) == ["{stored} without"]
+  }
+
+  expect rows(tab, "#account")[..2] == [
+    "Stored at the start | 2,300,000 | 2,300,000 | 0",
+    "Traveling at the start | 1,242,000 | 1,242,000 | 0",
+  ]
+
+  hours = saved_text(tab, "This date hour by hour, as CSV").replace("\"", "").lines()
+  for line in [
+    "without,2027-02-16 20:00,Gangri Pond,104400,12600,249000,0,600000,",
+    "without,2027-02-16 21:00,Gangri Pond,104400,12600,91800,0,600000,",
+  ] {
+    expect hours.any(it => it.starts_with(line))
+  }
+}
+
+test "the operator is asked to draw the pond down to its level, and the savings are smaller" {
+  tab = open_plan(led_in(leveled([("Gangri", 600_000)]), 48))
+  tab.click("Show Sat 11 Dec 2027, 06:00")
+  expect tab.texts(css(".drawdown"))[1]
+    == "Draw Gangri Pond down from 00:00 on Saturday 11 December 2027. It holds 600,000 m³ when the turbines stop, and this saves Nu 3.50 million."
+  expect tab.texts(css(".missed strong")) == ["4,613,400 m³"]
+  expect tab.texts(css("#fate .figure")) == ["2,068,800 m³", "2,330,400 m³", "214,200 m³", "0 m³"]
+
+  dates = saved_text(tab, "The ranked dates, as CSV").replace("\"", "").lines()
+  expect dates[1..].map(line => {
+    cells = line.split(',').list()
+    "{cells[1]},{cells[5]},{cells[8]},{cells[11]},{cells[12]}"
+  })
+    == [
+      "2027-03-13 06:00,8215741.00,estimate,3,2300646.60",
+      "2027-12-11 06:00,11532844.60,final,6,3504618.20",
+      "2027-02-16 06:00,12420915.60,estimate,3,2273534.40",
+      "2027-04-17 06:00,13122837.00,final,9,4219338.60",
+      "2027-07-13 06:00,46989849.60,final,0,0.00",
+    ]
 }

@@ -2,7 +2,7 @@ import clock { FakeClock }
 import test_tabs { BrowserTab, becomes_true, css, wait }
 import ../helpers { open_plan, small_plan }
 import ../rules/calendar { start_at }
-import ../rules/example { led_in, reserving, stopping, three_dams }
+import ../rules/example { led_in, leveled, reserving, stopping, three_dams }
 import ../rules/plan { Plan }
 
 // The page's clock starts in March 2027.
@@ -77,6 +77,21 @@ test "the search gives each date its drawdown" with test_tabs, Clock = in_januar
       "#ranking tr:first-child td:is(:nth-child(2), :nth-child(10)), #ranking tr:first-child strong"
     )
   ) == ["Sat 13 Feb 2027, 06:00", "4,675,190.40", "0"]
+}
+
+test "the search draws no pond past its lowest level" with test_tabs, Clock = in_january() {
+  set_time_limit(120s)
+  tab = searched(led_in(leveled([("Gangri", 600_000)]), 48))
+  expect tab.count(css(".quote [data-warning=estimate]")) == 14
+  expect tab.name_of(css(".cheapest")).starts_with("Sat 13 Feb 2027, 06:00")
+
+  tab.click(css(".cheapest"))
+  tab.click("Done")
+  expect tab.texts(
+    css(
+      "#ranking tr:first-child td:is(:nth-child(2), :nth-child(10)), #ranking tr:first-child strong"
+    )
+  ) == ["Sat 13 Feb 2027, 06:00", "6,602,184.80", "3"]
 }
 
 test "the search doesn't star the monsoon" with test_tabs, Clock = in_january() {

@@ -17,11 +17,21 @@ pub view Help(on.close) {
     <ol>
       <li>"The riverbed gets its reserve, or all there is if that’s less."</li>
       <li>
-        "The working turbines take what they can. Below their lowest selling price, they take only what the pond has no room for."
+        "The working turbines take what they can of the water above the pond’s lowest level. Below their lowest selling price, they take only what the pond has no room for."
       </li>
       <li>"The pond keeps what fits."</li>
       <li>"The rest is lost over the spillway."</li>
     </ol>
+    <h3>"A pond’s lowest level"</h3>
+    <p>
+      "Near a pond’s bottom, the intake draws air and silt. So its station takes only what the pond holds above its lowest level, counting the water that arrives in that hour. "
+      "That’s so at every dam, with the shutdown and without it, in a drawdown or at a good price. "
+      "The level can be from 0 up to the starting storage."
+    </p>
+    <p>
+      "The water below the level still counts as stored, and as leftover. "
+      "The riverbed still comes first, so its reserve can take the pond below the level when too little arrives."
+    </p>
     <h3>"Pricing a date"</h3>
     <p>
       "The river is run without the shutdown and with it, from the lead-in’s first hour. With a lead-in of 0, that’s the hour that the turbines stop. "
@@ -32,7 +42,7 @@ pub view Help(on.close) {
     </p>
     <h3>"Drawing the pond down"</h3>
     <p>
-      "A drawdown makes room in the pond in the lead-in’s last hours. The station ignores its lowest selling price, and takes all that it can once the riverbed has its reserve. "
+      "A drawdown makes room in the pond in the lead-in’s last hours. The station ignores its lowest selling price, and takes all that it can once the riverbed has its reserve, down to the pond’s lowest level. "
       "Other stations keep their usual rule, and the run without the shutdown has no drawdown."
     </p>
     <p>
