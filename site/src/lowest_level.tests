@@ -70,8 +70,7 @@ test "a level is undone in one step, and outlasts a reload, and Save and Open" {
 test "a level that isn't a pond's whole m³ is refused with its rule" {
   tab = at_gangri(three_dams())
   enter(tab, "Lowest level", each("-1", "−1", "0.5", "10,000,000,001"))
-  expect tab.texts(css(".rule"))
-    == ["Enter whole m³, from 0 to the starting storage of 1,200,000 m³."]
+  expect tab.texts(css(".rule")) == ["Enter whole m³, from 0 to the starting storage of 1,200,000."]
   expect saved_plan(tab) == three_dams()
 }
 

@@ -15,7 +15,9 @@ pub view PondFigures(id: Id, pond: Pond) {
   fn set_capacity(capacity: Volume) {
     if not save(pond.with_capacity(capacity)) { return }
     if capacity < pond.lowest_level {
-      toasts.show("The starting storage and the lowest level were lowered to {words.water(capacity)}, to fit.")
+      toasts.show(
+        "The starting storage and the lowest level were lowered to {words.water(capacity)}, to fit."
+      )
     } else if capacity < pond.starting {
       toasts.show("The starting storage was lowered to {words.water(capacity)}, to fit.")
     }
@@ -25,7 +27,10 @@ pub view PondFigures(id: Id, pond: Pond) {
     if starting > pond.capacity {
       toasts.show("The pond holds only {words.water(pond.capacity)}.", kind: :warning)
     } else if starting < pond.lowest_level {
-      toasts.show("The pond can’t start below its lowest level of {words.water(pond.lowest_level)}.", kind: :warning)
+      toasts.show(
+        "The pond can’t start below its lowest level of {words.water(pond.lowest_level)}.",
+        kind: :warning,
+      )
     } else {
       save(Pond { ..pond, starting })
     }
@@ -33,7 +38,10 @@ pub view PondFigures(id: Id, pond: Pond) {
 
   fn set_lowest_level(lowest_level: Volume) {
     if lowest_level > pond.starting {
-      toasts.show("The lowest level can’t be above the starting storage of {words.water(pond.starting)}.", kind: :warning)
+      toasts.show(
+        "The lowest level can’t be above the starting storage of {words.water(pond.starting)}.",
+        kind: :warning,
+      )
     } else {
       save(Pond { ..pond, lowest_level })
     }
@@ -58,7 +66,7 @@ pub view PondFigures(id: Id, pond: Pond) {
   <Field
     label="Lowest level"
     unit="m³"
-    rule="Enter whole m³, from 0 to the starting storage of {words.water(pond.starting)}."
+    rule="Enter whole m³, from 0 to the starting storage of {words.whole(pond.starting)}."
     hint="The station leaves this much in the pond. Only the riverbed may draw on it."
   >
     <input
