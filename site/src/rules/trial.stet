@@ -4,6 +4,7 @@ import ./network { Network }
 import ./run { Conditions, Outage, Run, follow, is_sound_run, keeps_rules, no_outage }
 import ./travel { arriving, is_on_time, share_in }
 import ./units { Flow, Money, Price, hourly, kilowatt_hours, sale }
+import ./works { Pond }
 
 part proofs/trial
 part proofs/settling
@@ -69,6 +70,24 @@ pub fn Study.try_date(self, start: Start, drawdown: Size) -> Trial {
   normal = follow(@network, conditions, no_outage)
   shut = follow(@network, conditions, @outage_with(drawdown))
   Trial { conditions, normal, shut }
+}
+
+// No station takes its pond below the lowest level, on any date and with any drawdown.
+pub proof fn no_station_draws_too_low(trial: Trial, study: Study, start: Start, drawdown: Size) {
+  require is_fair(trial, study, start, drawdown)
+  claim every at, dam in study.network.dams, hour in 0..study.hours {
+    only_riverbed_draws_low(trial.normal, at, dam.pond, hour)
+      and only_riverbed_draws_low(trial.shut, at, dam.pond, hour)
+  }
+}
+
+// A pond that ends an hour below its lowest level has lost no more than its riverbed's reserve.
+spec fn only_riverbed_draws_low(run: Run, at: Int, pond: Pond, hour: Int) -> Bool {
+  done = run.hours.get(hour)?.get(at) else return false
+  before = run.accounts.get(hour)?.stored.get(at) else return false
+  after = run.accounts.get(hour + 1)?.stored.get(at) else return false
+  after >= pond.lowest_level
+    or (done.share.turbines == 0 and after >= before + done.arrived - hourly(pond.reserve))
 }
 
 // The same date with another drawdown, which needs no new run without the shutdown.

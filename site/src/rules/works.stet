@@ -31,6 +31,10 @@ pub fn Tributary.supply(self, month: time.Month) -> Water {
 
 // The starting storage and the lowest level come down to fit, and no further.
 pub fn Pond.with_capacity(self, capacity: Volume) -> Pond {
+  claim result.capacity == capacity and result.reserve == @reserve
+  claim result.starting == @starting or result.starting == capacity < @starting
+  claim result.lowest_level == @lowest_level or result.lowest_level == capacity < @lowest_level
+
   starting = min(@starting, capacity)
   Pond { ..self, capacity, starting, lowest_level: min(@lowest_level, capacity) }
 }
