@@ -59,7 +59,7 @@ The brief leaves these open, so they were decided here or by the owner.
   and shortfalls count the lead-in too. A plan that was saved without a lead-in has one of 0.
 - Each hour a pond supplies its riverbed and then its turbines, keeps what fits, and spills the
   rest. Below a station's lowest selling price, it runs only to avoid spilling. Only a drawdown
-  looks ahead: no water is kept back for a later hour's riverbed.
+  looks ahead: apart from what's below the lowest level, no water is kept for a later hour's riverbed.
 - A date's cost is the earnings lost, less the worth of the extra leftover water. That's what all of
   it would earn at every station ahead of it, at a price that the clerk sets. At Nu 0,
   dates are ranked by earnings alone. Of two that cost the same, the earlier is first. Each dam's
@@ -148,10 +148,16 @@ error, up to the largest figures that can be entered for one dam. A chain of 38 
   first hour is that month's steady flow. (`travel.stet`, `run.stet`)
 - **The riverbed comes first.** In every hour it gets its whole reserve, or else all that its pond
   has. Until then, no turbine gets any. (`pond.stet`, `run.stet`)
+- **No station takes its pond below the lowest level,** at any dam, in either run, in a drawdown or in
+  any other hour. A pond that ends an hour below it has let out no more than its riverbed's reserve.
+  (`pond.stet`, `trial.stet`)
 - No pond ends an hour above its capacity, and no station takes more than its working turbines can.
   Water is spilled only when both limits are reached. Below its lowest price a station takes only
-  what the pond has no room for. Otherwise, and in its own drawdown, it takes all that it can.
-  (`pond.stet`, `works.stet`, `run.stet`)
+  what the pond has no room for. Otherwise, and in its own drawdown, it takes all that it can of the
+  water above the lowest level, so a level of 0 holds nothing back. (`pond.stet`, `works.stet`,
+  `run.stet`)
+- A lowered capacity takes the starting storage and the lowest level down just far enough to fit.
+  (`works.stet`)
 - Each hour has its own month's flows, and the price for that time on a weekday or a weekend. A
   station earns its whole kWh at that price. (`calendar.stet`, `run.stet`)
 - **Every date is priced from the starting storage that was entered,** by two runs that begin with
@@ -184,7 +190,8 @@ error, up to the largest figures that can be entered for one dam. A chain of 38 
 **Checked as the page runs:**
 
 - A plan that's opened, from a file or from the browser, is refused if it breaks those wiring rules,
-  or has a loop, a figure out of range, a repeated date or a chosen station that isn't there.
+  or has a loop, a figure out of range, a lowest level above the starting storage, a repeated date or
+  a chosen station that isn't there.
 - Each change is checked for a loop, a repeated date and a missing station before it's saved. Each
   network is checked to run downhill when it's made.
 
@@ -194,6 +201,8 @@ error, up to the largest figures that can be entered for one dam. A chain of 38 
   uphill just when it would close a loop.
 - All that's shown or exported: the map, tables, charts, CSV, the search of the year, and the day and
   hour that the operator is told. These are compared with answers that were worked out by hand.
+- That levels of 0 leave every answer as it was before there were levels. The earlier cases are all
+  still tests, with the same answers.
 - How the traveling water is divided among the ponds before a run's end. Its total is proved, and so
   is its division at the end, where it counts as leftover.
 - That no entry is lost. Each field is tried against a press on the map, by mouse and by finger, and
@@ -204,8 +213,8 @@ error, up to the largest figures that can be entered for one dam. A chain of 38 
 A claim could share a mistake with the code. So generated rivers of up to five dams are also compared
 with a slow model that shares no code with either, in `plan.tests` and `reading.tests`: hour by hour,
 on the map and in the charts, and on leftover water, drawdowns, costs and ranking. They have loose
-ends, forks, dams that spill with every turbine working, travel times and lead-ins up to 72 hours, and
-runs that cross a month's end. A test checks that they vary.
+ends, forks, dams that spill with every turbine working, ponds with and without lowest levels, travel
+times and lead-ins up to 72 hours, and runs that cross a month's end. A test checks that they vary.
 
 ## The code
 

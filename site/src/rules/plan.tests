@@ -348,6 +348,8 @@ pub fn largest_plan() -> Plan {
 test "the largest figures that can be entered are still priced exactly" {
   var plan = largest_plan()
   plan.shutdown.lead_in = each(0, 72)
+  level = each(0, 10_000_000_000)
+  plan.diagram.change(1, place => if edit place.works is :pond(it) { it.lowest_level = level })
   found = outcome(studied(plan), plan.starts[0])
   expect found.cost == Money(1000) * (12 * 20_000 * 3600 * 2160)
 }
