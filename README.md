@@ -133,9 +133,13 @@ dates and Search the year, and they can be told apart without color and by a scr
 
 ## Its rules, and how they're checked
 
-The proofs begin at the plan as it's saved, and end at the list of ranked dates. They hold for any
-plan, in every calculation that finishes. It's only tested that none stops with an overflow or another
-error, up to the largest figures that can be entered for one dam. A chain of 38 such dams overflows.
+The proofs cover the way from any saved plan to its list of ranked dates. They have two limits:
+
+- **They count only the hours that are followed.** While a date is an estimate, following the water
+  longer may change its cost, its drawdown and its flag. A drawdown that seemed to save money may then
+  lose some, or leave a riverbed with less water.
+- **They don't say that the page always gets an answer.** That's only tested, up to the largest
+  figures that can be entered for one dam. A chain of 38 such dams stops with an error.
 
 **Proved:**
 
@@ -144,17 +148,17 @@ error, up to the largest figures that can be entered for one dam. A chain of 38 
   station, for the turbines, hours and lead-in that were entered. (`network.stet`, `plan.stet`)
 - **All water is stored, traveling or gone downstream,** in whole cubic meters, at every hour. Once a
   run has begun, the only new water is what the tributaries bring. (`river.stet`, `run.stet`)
-- **Water arrives where its wire leads, one travel time after it left.** What arrives from before the
-  first hour is that month's steady flow. (`travel.stet`, `run.stet`)
+- **Water arrives where its wire leads, one travel time after it left.** What's already traveling as
+  a run begins is that month's steady flow. (`travel.stet`, `run.stet`)
 - **The riverbed comes first.** In every hour it gets its whole reserve, or else all that its pond
   has. Until then, no turbine gets any. (`pond.stet`, `run.stet`)
 - **No station takes its pond below the lowest level,** at any dam, in either run, in a drawdown or in
   any other hour. A pond that ends an hour below it has let out no more than its riverbed's reserve.
   (`pond.stet`, `trial.stet`)
 - No pond ends an hour above its capacity, and no station takes more than its working turbines can.
-  Water is spilled only when both limits are reached. Below its lowest price a station takes only
-  what the pond has no room for. Otherwise, and in its own drawdown, it takes all that it can of the
-  water above the lowest level, so a level of 0 holds nothing back. (`pond.stet`, `works.stet`,
+  Water is spilled only when both limits are reached. (`pond.stet`, `works.stet`, `run.stet`)
+- At its lowest price or above, and in its own drawdown, a station takes all that it can of the water
+  above the lowest level. At other times it takes only what the pond has no room for. (`pond.stet`,
   `run.stet`)
 - A lowered capacity takes the starting storage and the lowest level down just far enough to fit.
   (`works.stet`)
@@ -166,21 +170,23 @@ error, up to the largest figures that can be entered for one dam. A chain of 38 
   leftover's worth, as above. (`trial.stet`, `ranking.stet`)
 - **Each date takes its cheapest allowed drawdown,** and the shorter of two that tie. The rules for
   the water and the riverbed hold in a drawdown as in any other hour. (`drawdown.stet`, `ranking.stet`)
-- **A drawdown never makes a date cost more, or leaves any riverbed with less water over the run,**
-  than the same shutdown and lead-in without one. The saving is the difference in cost. (`ranking.stet`)
-- **In no hour does a date's shutdown, with its drawdown, spill less at the stopped dam** than the run
-  without it. So the water that's lost over the spillway is never below zero. (`ranking.stet`)
+- **A date costs no more with its drawdown than with none,** and its saving is the difference. No
+  riverbed gets less water in total, though one may get less in some hours. (`ranking.stet`)
+- **In every hour, the stopped dam spills at least as much as it would without the shutdown.** So the
+  water that's lost over the spillway is never below zero. (`ranking.stet`)
 - **When a date takes a drawdown, the pond holds less as the turbines stop** than it would with the
   same shutdown and no drawdown. (`ranking.stet`)
 - **The water that the stopped turbines missed is all sold beforehand, spilled, sold later, still held
   or given to the riverbed.** Each part is the difference between the two runs at the stopped dam
   alone. Without a drawdown, none is below zero. (`trial.stet`)
-- **A cost is called final just when every choice ends alike with the run without the shutdown,** in
-  each pond and in what's due to reach it in each coming hour. (`trial.stet`, `ranking.stet`)
+- **A cost is called final exactly when the river ends as it would without the shutdown,** whichever
+  drawdown is tried. Each pond holds the same, and has the same water due in each coming hour.
+  (`trial.stet`, `ranking.stet`)
 - **A final cost and its drawdown stay the same, however much longer the water is followed.**
   (`ranking.stet`)
-- **A date is flagged exactly when its shutdown leaves some dam's riverbed with less water** over the
-  run. Each shortfall is the reserve less what that riverbed got. (`ranking.stet`)
+- **A date is flagged exactly when its shutdown leaves some riverbed with less of its reserve in
+  total.** A riverbed that's drier for some hours, and makes it up in others, brings no flag. Each
+  shortfall is the reserve less what that riverbed got. (`ranking.stet`)
 - The ranking has each proposed date just once, from the cheapest, and a tie goes to the earlier.
   (`ranking.stet`)
 - No edit gives two places the same id, or leaves a wire with a missing end or between kinds that
