@@ -1,6 +1,6 @@
-import test_tabs { css }
+import test_tabs { BrowserTab, css }
 import ../helpers { open_plan, rows, small_plan }
-import ../rules/example { led_in, reserving, short_stop_at_dorji, three_dams }
+import ../rules/example { led_in, reserving, short_stop_at_dorji, stopping, three_dams }
 import ../rules/works { Pond, Station }
 
 with test_tabs
@@ -123,4 +123,64 @@ test "a shutdown that misses no water gains nothing from a later spill" {
   tab.click("Show Sat 6 Mar 2027, 00:00")
   expect tab.has_text(css(".missed"), "No water had to wait")
   expect tab.texts(css("#ranking :is(strong, .saving)")) == List.filled(6, "0.00")
+}
+
+// What the station went without, and then each part that shows.
+fn parts(tab: BrowserTab) -> List<Text> {
+  tab.texts(css(".missed strong"))
+    + tab.texts(css("#fate :is(dt, .figure)")).chunks(2).map(it => it.join(" "))
+}
+
+fn picked_cost(tab: BrowserTab) -> List<Text> {
+  tab.texts(css("#ranking tr:has([aria-pressed=true]) strong"))
+}
+
+test "water that waits for the working turbines is held, and sold during the stop" {
+  (turbines, hours, cost, missed, during, later) = each(
+    (2, 168, "22,479,588.00", "7,776,000", "7,776,000", "0"),
+    (1, 36, "972,129.60", "518,400", "432,000", "86,400"),
+  )
+
+  tab = open_plan(stopping(turbines, hours))
+  tab.click("Show Sat 17 Apr 2027, 06:00")
+  expect picked_cost(tab) == [cost]
+  expect parts(tab) == [
+    "{missed} m³",
+    "Lost over the spillway 0 m³",
+    "Held, and sold during the stop {during} m³",
+    "Held, and sold later {later} m³",
+    "Still held at the end 0 m³",
+  ]
+}
+
+test "one stop may sell water beforehand, spill some, and sell some during the stop and later" {
+  tab = open_plan(led_in(stopping(3, 72), 48))
+  tab.click("Show Sat 11 Dec 2027, 06:00")
+  expect picked_cost(tab) == ["16,835,694.60"]
+  expect parts(tab) == [
+    "6,384,600 m³",
+    "Sold beforehand 2,668,800 m³",
+    "Lost over the spillway 2,054,400 m³",
+    "Held, and sold during the stop 1,641,600 m³",
+    "Held, and sold later 19,800 m³",
+    "Still held at the end 0 m³",
+  ]
+}
+
+test "with every turbine stopped, nothing is sold during the stop" {
+  tab = open_plan(three_dams())
+  expect picked_cost(tab) == ["10,085,350.20"]
+  expect parts(tab) == [
+    "2,073,600 m³",
+    "Lost over the spillway 1,764,000 m³",
+    "Held, and sold later 203,400 m³",
+    "Still held at the end 106,200 m³",
+  ]
+}
+
+test "no water has to wait for a stop in which the station would have stood idle" {
+  tab = open_plan(stopping(4, 2))
+  tab.click("Show Sat 13 Mar 2027, 06:00")
+  expect picked_cost(tab) == ["0.00"] and parts(tab).is_empty()
+  expect tab.has_text(css(".missed"), "No water had to wait")
 }
