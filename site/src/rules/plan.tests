@@ -111,6 +111,22 @@ test "the missed water is all sold, spilled, held or given to the riverbed, and 
   }
 }
 
+// This goes by the pond and the money, and not by the rule for what's missed.
+test "no more water waits than the station went without, and with none there's no cost" (
+  seed: Int,
+) {
+  plan = sketched(seed)
+  for found in rank(studied(plan), plan.starts) {
+    normal = Model(plan, found.start, false).stopped_dam()
+    shut = Model(plan, found.start, true, drawdown: found.drawdown).stopped_dam()
+    for hour, step in shut[..plan.shutdown.lead_in + plan.shutdown.hours] {
+      expect step.stored - normal[hour].stored <= found.fate.missed
+    }
+
+    if found.fate.missed == 0 { expect found.cost == 0 and shut == normal }
+  }
+}
+
 test "a cost is final just when the slow model's runs all end alike" (seed: Int) {
   plan = sketched(seed)
   expect outcome(studied(plan), plan.starts[0]).is_final == decide(plan, plan.starts[0]).is_final

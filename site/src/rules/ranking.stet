@@ -194,6 +194,21 @@ pub fn outcome(study: Study, start: Start) -> Outcome {
   Outcome { ..best, saving: all[0].cost - best.cost, is_final: all.all(it => it.is_final) }
 }
 
+// No hour's extra hides another hour's loss. The station went without all that it lost in any
+// stopped hour, and went without none only if it lost in none.
+pub proof fn hides_no_loss(found: Outcome, study: Study) {
+  require is_fairly_priced(found, study)
+
+  spec trial = study.try_date(found.start, found.drawdown)
+  spec (dam, stop) = (study.outage.dam, study.outage.lead_in)
+  spec losses = range_list(stop, stop + study.outage.hours).map(
+    hour => share_in(trial.normal, dam, hour).turbines - share_in(trial.shut, dam, hour).turbines
+  )
+
+  claim every loss in losses { loss <= found.fate.missed }
+  claim (found.fate.missed == 0) == every loss in losses { loss <= 0 }
+}
+
 // A date is flagged exactly when its shutdown leaves some riverbed with less than it would have
 // had.
 pub proof fn flags_any_drier_riverbed(found: Outcome, study: Study) {
