@@ -71,6 +71,10 @@ The brief leaves these open, so they were decided here or by the owner.
   downstream, and the map marks the loose end.
 - "Extra spill" is the sum over all dams, so water that spills twice counts twice, as the page says.
   "Lost over the spillway" is the stopped dam's alone.
+- What the station **went without** is how much less it took, added up over only those stopped hours in
+  which it took less than without the shutdown. What it took extra in the other stopped hours is
+  **Held, and sold during the stop**, which shows only when it isn't 0. "No water had to wait" shows
+  only when the station went without none.
 
 ## A pond's lowest level
 
@@ -102,7 +106,8 @@ The brief leaves these open, so they were decided here or by the owner.
   and workings are that choice's. Its **saving** is the cost with 0, less its cost.
 - **Sold beforehand** is the extra water that the station took in the lead-in, and is shown only when
   there is one. With a drawdown, a part of the missed water may be below zero, though never "Lost over
-  the spillway", and the parts still add up. Such a part is striped, and left of a line in the bar.
+  the spillway" or what's sold during the stop, and the parts still add up. Such a part is striped, and
+  left of a line in the bar.
 - With a lead-in, the headline and the workings say what to ask of the operator, and the table of
   dates has each drawdown and saving. The CSV of dates always ends with those two. On the timeline and
   the charts, the drawdown's hours are striped and the stopped hours are solid.
@@ -176,9 +181,11 @@ The proofs cover the way from any saved plan to its list of ranked dates. They h
   water that's lost over the spillway is never below zero. (`ranking.stet`)
 - **When a date takes a drawdown, the pond holds less as the turbines stop** than it would with the
   same shutdown and no drawdown. (`ranking.stet`)
-- **The water that the stopped turbines missed is all sold beforehand, spilled, sold later, still held
-  or given to the riverbed.** Each part is the difference between the two runs at the stopped dam
-  alone. Without a drawdown, none is below zero. (`trial.stet`)
+- **The water that the station went without is all sold beforehand, spilled, sold during the stop, sold
+  later, still held or given to the riverbed.** Each part is the difference between the two runs at the
+  stopped dam alone. Without a drawdown, none is below zero. (`trial.stet`)
+- **No stopped hour's extra hides another's loss.** The station went without none just when there's no
+  stopped hour in which it took less. (`ranking.stet`)
 - **A cost is called final exactly when the river ends as it would without the shutdown,** whichever
   drawdown is tried. Each pond holds the same, and has the same water due in each coming hour.
   (`trial.stet`, `ranking.stet`)

@@ -39,6 +39,7 @@ test "a cheaper drawdown isn't allowed if it spills no less than a shorter one" 
       sold_before: 2_668_800,
       spilled: 1_730_400,
       riverbed: 0,
+      sold_during: 0,
       sold_later: 214_200,
       still_held: 0,
     }
@@ -124,6 +125,7 @@ test "with a drawdown, parts of the missed water may be below zero" {
     sold_before: 1_209_600,
     spilled: 0,
     riverbed: 0,
+    sold_during: 0,
     sold_later: -291_600,
     still_held: -313_200,
   }

@@ -164,6 +164,7 @@ test "a drawdown stops at the lowest level" {
     sold_before: 2_068_800,
     spilled: 2_330_400,
     riverbed: 0,
+    sold_during: 0,
     sold_later: 214_200,
     still_held: 0,
   }

@@ -95,17 +95,26 @@ test "the missed water is all sold, spilled, held or given to the riverbed, and 
   plan = sketched(seed)
   (study, start, drawdown) = (studied(plan), plan.starts[0], each(0, some_drawdown(plan, seed)))
   fate = study.try_date(start, drawdown).fate(study.outage_with(drawdown))
-  parts = [fate.sold_before, fate.spilled, fate.riverbed, fate.sold_later, fate.still_held]
+  parts = [
+    fate.sold_before,
+    fate.spilled,
+    fate.riverbed,
+    fate.sold_during,
+    fate.sold_later,
+    fate.still_held,
+  ]
   expect parts.sum() == fate.missed and (drawdown > 0 or parts.all(part => part >= 0))
 
   normal = Model(plan, start, false).stopped_dam()
   shut = Model(plan, start, true, drawdown: drawdown).stopped_dam()
   (stop, back) = (plan.shutdown.lead_in, plan.shutdown.lead_in + plan.shutdown.hours)
+  extras = List.filled_by(back - stop, at => shut[stop + at].turbines - normal[stop + at].turbines)
   expect fate == Fate {
-    missed: normal[stop..back].sum(it => it.turbines) - shut[stop..back].sum(it => it.turbines),
+    missed: -extras.filter(it => it < 0).sum(),
     sold_before: shut[..stop].sum(it => it.turbines) - normal[..stop].sum(it => it.turbines),
     spilled: shut.sum(it => it.spilled) - normal.sum(it => it.spilled),
     riverbed: shut.sum(it => it.riverbed) - normal.sum(it => it.riverbed),
+    sold_during: extras.filter(it => it > 0).sum(),
     sold_later: shut[back..].sum(it => it.turbines) - normal[back..].sum(it => it.turbines),
     still_held: shut[shut.size - 1].stored - normal[normal.size - 1].stored,
   }
@@ -247,6 +256,7 @@ test "the generated plans have every kind of river and of outcome" {
       ),
       ("the longest follow-up", plan.shutdown.days_after == 30),
       ("spilled", best.fate.spilled > 0),
+      ("sold during the stop", ranked.any(it => it.fate.sold_during > 0)),
       ("sold later", best.fate.sold_later > 0),
       ("still held", best.fate.still_held > 0),
       ("given to the riverbed", best.fate.riverbed > 0),

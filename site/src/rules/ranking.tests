@@ -34,6 +34,7 @@ test "spilled water is told apart from water that's held for later" {
     sold_before: 0,
     spilled: 14_800,
     riverbed: 0,
+    sold_during: 0,
     sold_later: 32_400,
     still_held: 17_600,
   }

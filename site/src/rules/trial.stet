@@ -29,12 +29,15 @@ pub data Totals { earnings: Money, spilled: Int, leftover: Int, shortfall: Int }
 
 // What became of the water that the stopped turbines would have taken.
 pub data Fate {
+  // How much less the station took, in just those stopped hours in which it took less.
   missed: Int,
   // The extra that the turbines took in the lead-in.
   sold_before: Int,
   spilled: Int,
   // A pond that would have run dry had this much more to give the riverbed.
   riverbed: Int,
+  // The extra that the working turbines took in the other stopped hours.
+  sold_during: Int,
   sold_later: Int,
   still_held: Int,
 }
@@ -171,7 +174,10 @@ pub spec fn is_fate(fate: Fate, trial: Trial, outage: Outage, hours: Int) -> Boo
   (dam, stop, back) =
     (outage.dam, min(outage.lead_in, hours), min(outage.lead_in + outage.hours, hours))
   fate.sold_before == range_list(0, stop).sum(hour => extra(trial, dam, hour, :turbines))
-    and fate.missed == -range_list(stop, back).sum(hour => extra(trial, dam, hour, :turbines))
+    and fate.missed
+      == range_list(stop, back).sum(hour => max(0, -extra(trial, dam, hour, :turbines)))
+    and fate.sold_during
+      == range_list(stop, back).sum(hour => max(0, extra(trial, dam, hour, :turbines)))
     and fate.sold_later == range_list(back, hours).sum(hour => extra(trial, dam, hour, :turbines))
     and fate.spilled == range_list(0, hours).sum(hour => extra(trial, dam, hour, :spilled))
     and fate.riverbed == range_list(0, hours).sum(hour => extra(trial, dam, hour, :riverbed))
@@ -181,7 +187,8 @@ pub spec fn is_fate(fate: Fate, trial: Trial, outage: Outage, hours: Int) -> Boo
 // All the missed water is in one part or another. Without a drawdown, none was sold beforehand and
 // no part is below zero.
 pub spec fn Fate.adds_up(self, drawdown: Int) -> Bool {
-  @missed == @sold_before + @spilled + @riverbed + @sold_later + @still_held
+  @missed == @sold_before + @spilled + @riverbed + @sold_during + @sold_later + @still_held
+    and @sold_during >= 0
     and if drawdown == 0 {
       @sold_before == 0
         and @spilled >= 0
@@ -200,6 +207,7 @@ pub fn Trial.fate(self, outage: Outage) -> Fate {
     sold_before: 0,
     spilled: 0,
     riverbed: 0,
+    sold_during: 0,
     sold_later: 0,
     still_held: 0,
   }
@@ -211,7 +219,8 @@ pub fn Trial.fate(self, outage: Outage) -> Fate {
     if hour < outage.lead_in {
       fate.sold_before += shut.turbines - normal.turbines
     } else if hour < outage.lead_in + outage.hours {
-      fate.missed += normal.turbines - shut.turbines
+      fate.missed += max(0, normal.turbines - shut.turbines)
+      fate.sold_during += max(0, shut.turbines - normal.turbines)
     } else {
       fate.sold_later += shut.turbines - normal.turbines
     }

@@ -1,5 +1,6 @@
 [data-part="sold_before"] { --part: var(--power) }
 [data-part="spilled"] { --part: var(--spill) }
+[data-part="sold_during"] { --part: color-mix(in srgb, var(--water) 45%, var(--sheet)) }
 [data-part="sold_later"] { --part: var(--water) }
 [data-part="still_held"] { --part: var(--held) }
 [data-part="riverbed"] { --part: var(--riverbed) }

@@ -2,19 +2,21 @@
 import ../rules/trial { Fate }
 import ./words
 
-table Part    | label: Str               | meaning: Str {
-  sold_before | "Sold beforehand"        | "The turbines took it early, to make room."
-  spilled     | "Lost over the spillway" | "The pond had no room for it."
-  sold_later  | "Held, and sold later"   | "The turbines took it once they were back."
-  still_held  | "Still held at the end"  | "It’s in the pond, and can yet be sold."
-  riverbed    | "Given to the riverbed"  | "The pond would otherwise have run dry."
+table Part    | label: Str                       | meaning: Str {
+  sold_before | "Sold beforehand"                | "The turbines took it early, to make room."
+  spilled     | "Lost over the spillway"         | "The pond had no room for it."
+  sold_during | "Held, and sold during the stop" | "The working turbines took it in other hours."
+  sold_later  | "Held, and sold later"           | "The turbines took it once they were back."
+  still_held  | "Still held at the end"          | "It’s in the pond, and can yet be sold."
+  riverbed    | "Given to the riverbed"          | "The pond would otherwise have run dry."
 }
 
-// A drawdown can take a part below zero, and it then has this label and meaning. A date's spill is
-// proved never to be.
+// A drawdown can take a part below zero, and it then has this label and meaning. What a date
+// spills, and what it sells during the stop, are proved never to be.
 table below_zero(part: Part) -> (Str, Str) {
   :sold_before => ("Sold beforehand", "The turbines took less than they would have.")
   :spilled     => panic("no date spills less than it would have")
+  :sold_during => panic("only an hour's extra is sold during the stop")
   :sold_later  => ("Sold later", "Once back, the turbines took less than they would have.")
   :still_held  => ("Held at the end", "The pond ends lower than it would have.")
   :riverbed    => ("To the riverbed", "It gets less than it would have.")
@@ -24,6 +26,7 @@ fn water_in(fate: Fate, part: Part) -> Int {
   match part {
     :sold_before => fate.sold_before
     :spilled => fate.spilled
+    :sold_during => fate.sold_during
     :sold_later => fate.sold_later
     :still_held => fate.still_held
     :riverbed => fate.riverbed
@@ -31,14 +34,14 @@ fn water_in(fate: Fate, part: Part) -> Int {
 }
 
 pub view FateBar(fate: Fate, station: Str, has_lead_in: Bool) {
-  if Part.all.all(part => water_in(fate, part) == 0) {
+  if fate.missed == 0 {
     <p class="missed">
       "No water had to wait, since {station} would have taken no more without the shutdown."
     </p>
   } else {
     parts = Part.all.filter(part => match part {
       :sold_before => has_lead_in
-      :riverbed => fate.riverbed != 0
+      :sold_during | :riverbed => water_in(fate, part) != 0
       else => true
     })
 

@@ -40,6 +40,12 @@ pub view Help(on.close) {
       "Water that’s only been held can still be sold, so the worth of any extra leftover comes off the earnings lost. "
       "To rank by earnings alone, have leftover water sell at Nu 0."
     </p>
+    <h3>"Spilled or held"</h3>
+    <p>
+      "What the station went without is how much less it took, added up over the stopped hours in which it took less. "
+      "Any extra that its working turbines took in the other stopped hours was held, and sold during the stop. "
+      "The parts add up to all that it went without."
+    </p>
     <h3>"Drawing the pond down"</h3>
     <p>
       "A drawdown makes room in the pond in the lead-in’s last hours. The station ignores its lowest selling price, and takes all that it can once the riverbed has its reserve, down to the pond’s lowest level. "
