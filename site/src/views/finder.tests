@@ -62,6 +62,13 @@ test "the search flags the dates that leave a riverbed drier" with test_tabs {
   }
 }
 
+test "the search flags a riverbed that's drier in any hour" with test_tabs, Clock = in_january() {
+  set_time_limit(120s)
+  (reserves, flags) = each((reserving([("Dorji", 30)]), 36), (three_dams(), 0))
+  tab = searched(Plan { ..reserves, shutdown: stopping(2, 72).shutdown })
+  expect tab.count(css(".quote [data-warning=riverbed]")) == flags
+}
+
 test "the search gives each date its drawdown" with test_tabs, Clock = in_january() {
   set_time_limit(120s)
   tab = searched(led_in(three_dams(), 48))

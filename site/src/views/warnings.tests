@@ -1,5 +1,5 @@
 import test_tabs { BrowserTab, css, open_tab }
-import ../helpers { enter, open_plan, small_plan }
+import ../helpers { enter, open_plan, rows, small_plan }
 import ../rules/example { reserving }
 import ../rules/units { Flow }
 import ../rules/works { Station }
@@ -73,6 +73,33 @@ test "the headline names only the riverbeds that go shorter" {
   var plan = reserving([("Gangri", 40), ("Pema", pema)])
   plan.starts.truncate(1)
   expect open_plan(plan).texts(css(".note:has([data-warning=riverbed])")).join("") == said
+}
+
+// In the headline, and then in the workings.
+fn riverbed_notes(tab: BrowserTab) -> List<Text> {
+  tab.texts(css(".note:has([data-warning=riverbed])"))
+}
+
+test "a riverbed that's drier for some hours is flagged, though it gets more in all" {
+  tab = open_plan(reserving([("Dorji", 30)]))
+  expect proposed(tab).filter(it => not it.contains("drier riverbed"))
+    == ["Look at Tue 13 Jul 2027, 06:00 | "]
+  expect tab.has_text(css(".answer"), "Tue 16 Feb")
+    and table_costs(tab)[0].starts_with("9,006,073.60")
+  february =
+    "With the shutdown on that date, Dorji Station’s riverbed gets 1,296,000 m³ less, in 20 hours."
+  expect riverbed_notes(tab) == [february, february]
+
+  tab.click("Show Sat 13 Mar 2027, 06:00")
+  expect tab.texts(css("#ranking tr:has([aria-pressed=true]) strong")) == ["10,028,260.80"]
+  expect riverbed_notes(tab) == [
+    february,
+    "With the shutdown on that date, Dorji Station’s riverbed gets 599,400 m³ less, in 9 hours.",
+  ]
+  expect rows(tab, "#dams")[1].ends_with("| 973,800 | 799,200")
+
+  tab.click("Show Tue 13 Jul 2027, 06:00")
+  expect riverbed_notes(tab) == [february]
 }
 
 // The turbines can take just what the stream leaves them, so the pond never empties again.
