@@ -181,6 +181,14 @@ fn Model.cost(self, normal: Model) -> Int {
 // A date's run without the shutdown and the one that it takes, with the money in chhertum.
 pub data Decision { normal: Model, shut: Model, cost: Int, saving: Int, is_final: Bool }
 
+// How much less a pond's riverbed gets with the shutdown, for each hour in which it gets less.
+pub fn Decision.riverbed_losses(self, pond: Int) -> List<Int> {
+  (normal, shut) = (@normal.steps(pond), @shut.steps(pond))
+  List
+    .filled_by(shut.size, hour => normal[hour].riverbed - shut[hour].riverbed)
+    .filter(it => it > 0)
+}
+
 pub fn decide(plan: Plan, start: Start) -> Decision {
   normal = Model(plan, start, false)
   var runs = List<Model>()

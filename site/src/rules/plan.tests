@@ -153,15 +153,15 @@ test "a final cost and its drawdown are the same when the water is followed long
   }
 }
 
-test "a date is flagged just when some riverbed gets less water in the slow model" (seed: Int) {
+test "a date is flagged just when some riverbed gets less in some hour of the slow model" (
+  seed: Int,
+) {
   plan = sketched(seed)
-  decided = decide(plan, plan.starts[0])
-  (normal, shut) = (decided.normal, decided.shut)
-  is_drier = ids(plan, works => works is :pond(_)).any(
-    pond => shut.steps(pond).sum(it => it.riverbed) < normal.steps(pond).sum(it => it.riverbed)
-  )
-
-  expect outcome(studied(plan), plan.starts[0]).is_flagged() == is_drier
+  for found in rank(studied(plan), plan.starts) {
+    decided = decide(plan, found.start)
+    ponds = ids(plan, works => works is :pond(_))
+    expect found.is_flagged() == ponds.any(pond => not decided.riverbed_losses(pond).is_empty())
+  }
 }
 
 test "stopping no turbines costs nothing, and takes no drawdown" (seed: Int) {

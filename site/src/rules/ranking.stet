@@ -209,14 +209,14 @@ pub proof fn hides_no_loss(found: Outcome, study: Study) {
   claim (found.fate.missed == 0) == every loss in losses { loss <= 0 }
 }
 
-// A date is flagged exactly when its shutdown leaves some riverbed with less than it would have
-// had.
+// A date is flagged exactly when its shutdown leaves some riverbed with less in some hour than it
+// would have had in that hour.
 pub proof fn flags_any_drier_riverbed(found: Outcome, study: Study) {
   require is_fairly_priced(found, study)
 
   spec trial = study.try_date(found.start, found.drawdown)
-  claim found.is_flagged() == any dam in 0..study.network.dams.size {
-    riverbed_water(trial.shut, dam) < riverbed_water(trial.normal, dam)
+  claim found.is_flagged() == any dam in 0..study.network.dams.size, hour in 0..study.hours {
+    share_in(trial.shut, dam, hour).riverbed < share_in(trial.normal, dam, hour).riverbed
   }
 }
 
