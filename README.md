@@ -130,9 +130,12 @@ dates and Search the year, and they can be told apart without color and by a scr
   Otherwise it's an **estimate**, whatever leftover water sells at. The headline and Search the year
   each say how many of their dates are estimates, and that the costs and their order may change if the
   water is followed longer, or at 30 days that it can't be.
-- **A dam's shortfall** is its reserve less what its riverbed got, added up over a run's hours. A date
-  is **flagged** if the shutdown makes any one dam's larger, even if another's shrinks. If the best
-  date is flagged, the headline says which dams go shorter, and by how much.
+- A date is **flagged** exactly when, in some hour, some dam's riverbed gets less of its reserve than in
+  that same hour without the shutdown. For each such dam, the headline says in how many hours the best
+  date leaves it less, and how much less in those hours altogether. The workings say the same for the
+  picked date.
+- **A dam's shortfall** is its reserve less what its riverbed got, added up over a run's hours. So a
+  date may be flagged though every shortfall shrinks. The rule for a drawdown goes by these totals too.
 - The CSV of dates has "final" or "estimate", and the whole river's shortfall without the shutdown and
   with it.
 
@@ -191,9 +194,9 @@ The proofs cover the way from any saved plan to its list of ranked dates. They h
   (`trial.stet`, `ranking.stet`)
 - **A final cost and its drawdown stay the same, however much longer the water is followed.**
   (`ranking.stet`)
-- **A date is flagged exactly when its shutdown leaves some riverbed with less of its reserve in
-  total.** A riverbed that's drier for some hours, and makes it up in others, brings no flag. Each
-  shortfall is the reserve less what that riverbed got. (`ranking.stet`)
+- **A date is flagged exactly when its shutdown leaves some riverbed with less of its reserve in some
+  hour.** Each dam's count of drier hours, and the water that it lacks in them, are the two runs' own.
+  Each shortfall is the reserve less what that riverbed got. (`trial.stet`, `ranking.stet`)
 - The ranking has each proposed date just once, from the cheapest, and a tie goes to the earlier.
   (`ranking.stet`)
 - No edit gives two places the same id, or leaves a wire with a missing end or between kinds that

@@ -24,7 +24,7 @@ test "every figure and warning is printed, whichever panel is open, and no contr
   results = css("#ranking :is(th, td), #dams :is(th, td), .note, .answer")
   on_screen = tab.texts(results)
   print(tab)
-  expect fits(tab) and tab.texts(results) == on_screen and on_screen.size == 6 * 9 + 4 * 9 + 3
+  expect fits(tab) and tab.texts(results) == on_screen and on_screen.size == 6 * 9 + 4 * 9 + 4
   expect tab.texts(css(".question, .terms")) == [
     "Stopping 4 turbines at Gangri Station for 36 hours",
     "The water is followed for 2 days more, and leftover water sells at Nu 4.00/kWh.",

@@ -1,11 +1,11 @@
 // Generated plans are checked against a slow model, from the diagram to the ranking.
 import ./calendar { start_at }
 import ./diagram { Point, Works }
-import ./example { blank, led_in, stopping }
+import ./example { blank, led_in, reserving, stopping }
 import ./model { Model, Step, decide }
 import ./ranking { choices, outcome, rank }
 import ./sketches { sketched, some_drawdown }
-import ./trial { Fate, Totals }
+import ./trial { Dryness, Fate, Totals }
 import ./units { Money, hourly }
 import ./works { Pond, Station, Tributary }
 
@@ -153,15 +153,25 @@ test "a final cost and its drawdown are the same when the water is followed long
   }
 }
 
+fn expect_models_riverbeds(plan: Plan) {
+  for found in rank(studied(plan), plan.starts) {
+    decided = decide(plan, found.start)
+    losses = studied(plan).network.dams.map(dam => decided.riverbed_losses(dam.id))
+    expect found.is_flagged() == losses.any(it => not it.is_empty())
+    expect found.riverbeds == losses.map(it => Dryness { hours: it.size, water: it.sum() })
+  }
+}
+
 test "a date is flagged just when some riverbed gets less in some hour of the slow model" (
   seed: Int,
 ) {
-  plan = sketched(seed)
-  for found in rank(studied(plan), plan.starts) {
-    decided = decide(plan, found.start)
-    ponds = ids(plan, works => works is :pond(_))
-    expect found.is_flagged() == ponds.any(pond => not decided.riverbed_losses(pond).is_empty())
-  }
+  expect_models_riverbeds(sketched(seed))
+}
+
+// Few generated riverbeds make up all that they lose.
+test "with larger reserves, the example's riverbeds are as dry as the slow model's" {
+  plan = reserving([("Gangri", each(4, 40)), ("Dorji", each(4, 15, 30)), ("Pema", each(5, 15))])
+  expect_models_riverbeds(led_in(plan, each(0, 6)))
 }
 
 test "stopping no turbines costs nothing, and takes no drawdown" (seed: Int) {
@@ -265,7 +275,14 @@ test "the generated plans have every kind of river and of outcome" {
       ("a final cost", ranked.any(it => it.is_final and it.cost != 0)),
       ("an estimate", not best.is_final),
       ("a drier riverbed", ranked.any(it => it.is_flagged())),
-      ("a wetter riverbed", best.dams.any(it => it.extra_shortfall() < 0)),
+      ("a wetter riverbed", best.dams.any(it => it.shut.shortfall < it.normal.shortfall)),
+      (
+        "a riverbed that's drier in some hours, and wetter in others",
+        ranked.any(
+          it => it.riverbeds.sum(bed => bed.water)
+            > it.dams.sum(dam => max(0, dam.shut.shortfall - dam.normal.shortfall))
+        ),
+      ),
       ("a drawdown", ranked.any(it => it.drawdown > 0)),
       ("a longer drawdown", ranked.any(it => it.drawdown > 3)),
       (

@@ -3,9 +3,9 @@ import ./calendar { Start }
 import ./drawdown { best_choice, is_allowed, is_best }
 import ./travel { is_on_time, share_in }
 import ./trial {
-  Fate, Study, Totals, Trial, are_totals, ends_alike, ever_spills_less, is_fair, is_fate,
-  less_spill_needs_room, riverbed_water, totals, spills_no_less, stays_settled, water_is_held_back,
-  yield_from,
+  Dryness, Fate, Study, Totals, Trial, are_totals, ends_alike, ever_spills_less, is_dryness,
+  is_fair, is_fate, less_spill_needs_room, riverbed_water, totals, spills_no_less, stays_settled,
+  water_is_held_back, yield_from,
 }
 import ./units { Money, Water, hourly }
 
@@ -22,6 +22,8 @@ pub data Outcome {
   // For how many hours the pond is drawn down, before the turbines stop.
   drawdown: Size,
   dams: List<Effect>,
+  // How much drier each dam's riverbed is left, in the same order.
+  riverbeds: List<Dryness>,
   fate: Fate,
   // What the stopped dam's pond holds as the turbines stop.
   stored_at_stop: Water,
@@ -39,12 +41,9 @@ pub data Outcome {
 pub fn Effect.lost(self) -> Money { @normal.earnings - @shut.earnings }
 pub fn Effect.extra_spill(self) -> Int { @shut.spilled - @normal.spilled }
 pub fn Effect.extra_leftover(self) -> Int { @shut.leftover - @normal.leftover }
-pub fn Effect.extra_shortfall(self) -> Int { @shut.shortfall - @normal.shortfall }
 
-// More water in one riverbed doesn't make up for less in another.
-pub fn Outcome.is_flagged(self) -> Bool {
-  @dams.any(dam => dam.shut.shortfall > dam.normal.shortfall)
-}
+// More water in another riverbed, or in another hour, doesn't make up for less in one.
+pub fn Outcome.is_flagged(self) -> Bool { @riverbeds.any(it => it.hours > 0) }
 
 pub fn Outcome.whole_river(self) -> Effect {
   // The ranking's columns add up to the cost that it's sorted by.
@@ -81,6 +80,8 @@ pub spec fn is_fairly_priced(found: Outcome, study: Study) -> Bool {
 spec fn is_read_off(found: Outcome, study: Study, trial: Trial) -> Bool {
   is_fair(trial, study, found.start, found.drawdown)
     and found.dams.size == study.network.dams.size
+    and found.riverbeds.size == study.network.dams.size
+    and (every at, dryness in found.riverbeds { is_dryness(dryness, trial, at, study.hours) })
     and found.cost.units == cost_of(found.dams)
     and is_fate(found.fate, trial, study.outage, study.hours)
     and found.fate.adds_up(found.drawdown)
@@ -121,6 +122,7 @@ fn priced(study: Study, start: Start, drawdown: Size, trial: Trial) -> Outcome {
     start,
     drawdown,
     dams,
+    riverbeds: List.filled_by(dams.size, dam => trial.dryness(dam)),
     fate: trial.fate(study.outage_with(drawdown)),
     stored_at_stop: trial.shut.accounts[study.outage.lead_in].stored[study.outage.dam],
     cuts_normal_spill: trial.cuts_normal_spill(study.outage.dam),
@@ -207,6 +209,8 @@ pub proof fn hides_no_loss(found: Outcome, study: Study) {
 
   claim every loss in losses { loss <= found.fate.missed }
   claim (found.fate.missed == 0) == every loss in losses { loss <= 0 }
+
+  prove found.fate.missed == losses.sum(loss => max(0, loss))
 }
 
 // A date is flagged exactly when its shutdown leaves some riverbed with less in some hour than it

@@ -27,6 +27,9 @@ pub data Trial { conditions: List<Conditions>, normal: Run, shut: Run }
 // shortfall is what its riverbed was owed and didn't get.
 pub data Totals { earnings: Money, spilled: Int, leftover: Int, shortfall: Int }
 
+// In how many hours a riverbed gets less than it would have, and how much less in those hours.
+pub data Dryness { hours: Int, water: Int }
+
 // What became of the water that the stopped turbines would have taken.
 pub data Fate {
   // How much less the station took, in just those stopped hours in which it took less.
@@ -167,6 +170,29 @@ spec fn extra(trial: Trial, dam: Int, hour: Int, use: Use) -> Int {
     :spilled => shut.spilled - normal.spilled
     :stored => shut.stored - normal.stored
   }
+}
+
+// Only the drier hours count, so no other hour's extra makes up for one.
+pub spec fn is_dryness(found: Dryness, trial: Trial, dam: Int, hours: Int) -> Bool {
+  found.hours == range_list(0, hours).count(hour => extra(trial, dam, hour, :riverbed) < 0)
+    and found.water == range_list(0, hours).sum(hour => max(0, -extra(trial, dam, hour, :riverbed)))
+}
+
+pub fn Trial.dryness(self, dam: Size) -> Dryness {
+  claim is_dryness(result, self, dam, @shut.hours.size)
+
+  var found = Dryness { hours: 0, water: 0 }
+  for hour, dams in @shut.hours {
+    invariant is_dryness(found, self, dam, hour)
+
+    less = @normal.hours[hour][dam].share.riverbed - dams[dam].share.riverbed
+    if less > 0 {
+      found.hours += 1
+      found.water += less
+    }
+  }
+
+  found
 }
 
 // Each part is what its name says, over the first so many hours.

@@ -59,7 +59,7 @@ pub view Help(on.close) {
       <li>
         "Over the whole run, it spills less at the stopped dam than every shorter choice, allowed or not."
       </li>
-      <li>"It leaves no riverbed with less water than 0 does."</li>
+      <li>"Over the whole run, it leaves no riverbed with less water than 0 does."</li>
       <li>
         "There’s no hour, before the stop, during it or after it, in which the stopped dam spills less than it does in that hour without the shutdown. "
         "So a drawdown gets no credit for water that would have spilled anyway."
@@ -75,8 +75,13 @@ pub view Help(on.close) {
     </p>
     <h3>"The two warnings"</h3>
     <p>
-      "A cost is final once every choice of drawdown, allowed or not, ends like the run without the shutdown: with the same water in each pond, and on its way there hour by hour. Until then it’s marked as an estimate. "
-      "A date is flagged if the shutdown leaves any dam’s riverbed further short of its reserve."
+      "A cost is final once every choice of drawdown, allowed or not, ends like the run without the shutdown: with the same water in each pond, and on its way there hour by hour. Until then it’s marked as an estimate."
+    </p>
+    <p>
+      "A date is flagged if, in any hour, any dam’s riverbed gets less of its reserve than in that same hour without the shutdown. "
+      "More water in another hour doesn’t make up for it. "
+      "The headline and the workings say in how many hours it gets less, and how much less in those hours. "
+      "A dam’s shortfall is still its total over the whole run."
     </p>
     <h3>"Keys"</h3>
     <p>

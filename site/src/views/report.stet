@@ -8,6 +8,7 @@ import ./dam_table { DamTable }
 import ./drawdown { Drawdown }
 import ./fate { FateBar }
 import ./ranking_table { RankingTable }
+import ./warnings { DrierRiverbeds }
 import ./words
 
 pub view Report(study: Study, chosen: Outcome) {
@@ -47,6 +48,7 @@ pub view Report(study: Study, chosen: Outcome) {
         "A dam’s shortfall is what its riverbed was owed and didn’t get."
       </p>
     </hgroup>
+    <DrierRiverbeds outcome={chosen}/>
     <DamTable outcome={chosen}/>
   </section>
   <div class="pair">

@@ -1,11 +1,9 @@
 // The answer in a sentence, or else what's still needed to get one.
 import ../rules/ranking { Outcome }
-import ../state/replay
 import ../state/results
 import ../state/saved
-import ./dam_table { dam_name }
 import ./drawdown { Drawdown }
-import ./warnings { EstimatesNote, Marks, RiverbedNote, warnings_of }
+import ./warnings { DrierRiverbeds, EstimatesNote, Marks, warnings_of }
 import ./words
 
 pub view Verdict() {
@@ -24,7 +22,7 @@ pub view Verdict() {
       <div class="cautions">
         <Drawdown outcome={best}/>
         <EstimatesNote count={results.ranked.count(it => not it.is_final)}/>
-        if best.is_flagged() { <RiverbedNote>{drier_riverbeds(best)}</RiverbedNote> }
+        <DrierRiverbeds outcome={best}/>
       </div>
     } else {
       <p class="question">"Nothing is priced yet."</p>
@@ -52,18 +50,6 @@ fn terms() -> Text {
 fn margin(best: Outcome, next: Outcome) -> Text {
   if next.cost == best.cost { return "The next date ties with it." }
   "That beats the next date by {words.rough_money(next.cost - best.cost)}."
-}
-
-fn drier_riverbeds(best: Outcome) -> Text {
-  var losses = List<Text>()
-  for at, dam in replay.network.dams {
-    less = best.dams[at].extra_shortfall()
-    if less > 0 {
-      losses.push("{dam_name(dam)}’s riverbed gets {words.water(less)} less")
-    }
-  }
-
-  "With the shutdown on that date, {losses.join(", and ")}."
 }
 
 fn next_step() -> Text {

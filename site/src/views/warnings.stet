@@ -2,7 +2,10 @@
 import icons { Icon }
 import ../rules/plan { most_days_after }
 import ../rules/ranking { Outcome }
+import ../state/replay
 import ../state/saved
+import ./dam_table { dam_name }
+import ./words
 
 pub table Warning | label: Str {
   estimate        | "estimate"
@@ -48,4 +51,21 @@ pub view EstimatesNote(count: Int) {
 
 pub view RiverbedNote(children: view()) {
   <p class="note"><Sign warning={Warning.riverbed}/>children()</p>
+}
+
+pub view DrierRiverbeds(outcome: Outcome) {
+  if outcome.is_flagged() { <RiverbedNote>{drier_riverbeds(outcome)}</RiverbedNote> }
+}
+
+fn drier_riverbeds(outcome: Outcome) -> Text {
+  var losses = List<Text>()
+  for at, dam in replay.network.dams {
+    drier = outcome.riverbeds[at]
+    if drier.hours > 0 {
+      hours = drier.hours.with_noun("hour", "hours")
+      losses.push("{dam_name(dam)}’s riverbed gets {words.water(drier.water)} less, in {hours}")
+    }
+  }
+
+  "With the shutdown on that date, {losses.join(", and ")}."
 }

@@ -1,7 +1,6 @@
 import test_tabs { BrowserTab, css, open_tab }
 import ../helpers { enter, open_plan, rows, small_plan }
-import ../rules/example { reserving }
-import ../rules/units { Flow }
+import ../rules/example { change_pond, reserving }
 import ../rules/works { Station }
 
 with test_tabs
@@ -45,7 +44,7 @@ test "a flag and an estimate are told apart in words, wherever the cost appears"
     "estimate",
     "drier riverbed",
     "2 dates are estimates. {may_change}",
-    "With the shutdown on that date, Dorji Station’s riverbed gets 113,400 m³ less.",
+    "With the shutdown on that date, Dorji Station’s riverbed gets 113,400 m³ less, in 9 hours.",
   ]
   expect proposed(tab) == [
     "Look at Sat 13 Mar 2027, 06:00, estimate, drier riverbed | estimate riverbed",
@@ -64,20 +63,27 @@ test "a flag and an estimate are told apart in words, wherever the cost appears"
   expect headline(tab) == before
 }
 
-test "the headline names only the riverbeds that go shorter" {
-  (pema, said) = each(
-    (Flow(5), ""),
-    (Flow(15), "With the shutdown on that date, Pema Station’s riverbed gets 19,800 m³ less."),
-  )
-
-  var plan = reserving([("Gangri", 40), ("Pema", pema)])
-  plan.starts.truncate(1)
-  expect open_plan(plan).texts(css(".note:has([data-warning=riverbed])")).join("") == said
-}
-
 // In the headline, and then in the workings.
 fn riverbed_notes(tab: BrowserTab) -> List<Text> {
   tab.texts(css(".note:has([data-warning=riverbed])"))
+}
+
+test "the headline and the workings name only the riverbeds that are drier" {
+  var plan = reserving([("Gangri", 40), ("Pema", 5)])
+  plan.starts.truncate(1)
+  expect riverbed_notes(open_plan(plan)).is_empty()
+
+  change_pond(edit plan, "Pema", it => it.reserve = 15)
+  said = "With the shutdown on that date, Pema Station’s riverbed gets 79,200 m³ less, in 4 hours."
+  expect riverbed_notes(open_plan(plan)) == [said, said]
+}
+
+// The figures are the slow model's.
+test "each riverbed that's drier has its own hours and water" {
+  var plan = reserving([("Dorji", 15), ("Pema", 30)])
+  plan.starts.truncate(1)
+  expect riverbed_notes(open_plan(plan))[0]
+    == "With the shutdown on that date, Dorji Station’s riverbed gets 212,600 m³ less, in 17 hours, and Pema Station’s riverbed gets 642,800 m³ less, in 20 hours."
 }
 
 test "a riverbed that's drier for some hours is flagged, though it gets more in all" {
