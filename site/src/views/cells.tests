@@ -1,6 +1,8 @@
 // Every flow or price is either taken as it was typed, or refused where the clerk can see why.
+import random
 import test_tabs { BrowserTab, css, in_row, open_tab }
-import ../helpers { rows }
+import ../helpers { open_plan, rows, saved_plan, small_plan }
+import ../rules/units { Price }
 
 with test_tabs
 
@@ -70,4 +72,39 @@ test "left and right move the caret in a cell that was opened" {
   if opener == "a double press" { tab.double_click(cell("March", 2)) } else { tab.press(opener) }
   key_in(tab, "end left left right backspace 5 enter")
   expect flows(tab)[2] == "20.50"
+}
+
+// A clerk goes round the prices as in a spreadsheet, and ends each entry with any key that moves.
+test "each figure goes in the cell where it was begun, however it's begun and finished" {
+  set_time_limit(120s)
+  var rng = random.new(each(1, 2, 3)), plan = small_plan(), hour = each(0, 23), column = 1
+  tab = open_plan(plan)
+  press_price(tab, "{hour.zero_pad(2)}:00")
+  for _ in 0..12 {
+    (figure, opener) = (rng.below(10), ["", "", "f2 ctrl+a ", "enter ctrl+a "][rng.below(4)])
+    (key, down, across) = moves[rng.below(if opener.is_empty() { moves.size } else { 3 })]
+    key_in(tab, "{opener}{figure} {key}")
+    edit prices = if column == 1 { plan.prices.weekday } else { plan.prices.weekend }
+    prices[hour] = Price.units(figure * 100)
+    expect tab.count(css("#prices input")) == 0 and (saved_plan(tab) else small_plan()) == plan
+
+    (hour, column) = ((hour + down).clamp(0, 23), min(column + across, 2))
+    if column == 0 {
+      // That's the column of hours.
+      tab.press("right")
+      column = 1
+    }
+  }
+}
+
+// Each key, with how far down and across it goes. Only the first three end an entry that's opened.
+const moves: List<(Text, Int, Int)> = [
+  ("up", -1, 0), ("down", 1, 0), ("enter", 1, 0), ("left", 0, -1), ("right", 0, 1),
+]
+
+test "a page key doesn't join two entries either" {
+  tab = open_tab("/")
+  press_flow(tab, "March")
+  key_in(tab, "35 {each("pageup", "pagedown")} 40 enter")
+  expect flows(tab)[2] == "35.00" and flows(tab).count(it => it == "40.00") == 1
 }
