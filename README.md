@@ -42,6 +42,10 @@ A first visit shows a made-up river with three dams. **New** gives an empty one.
 An entry that's refused shows its rule, and nothing else. If the field is then left, its old value
 comes back, and the rule shows for a moment more in the window's corner.
 
+In the cells for flows and prices, up and down finish an entry as Enter does, and move one cell that
+way if there is one. Page Up and Page Down finish it too. So do left and right, if the entry was begun by
+typing over the cell. If it was opened by Enter, F2 or a double press, they move the caret.
+
 The browser is the plan's home. One that's killed can lose its last minute of changes, and Undo
 doesn't outlast a reload. A saved plan that can't be read is set aside at the next change. While the
 browser holds it, in place or set aside, the page offers its exact text as a file.

@@ -6,6 +6,7 @@ import ../rules/diagram { Id }
 import ../rules/units { Flow }
 import ../rules/works { Tributary }
 import ../state/editor
+import ./cells { CellEditor }
 import ./words
 
 data Row { month: Int, name: Text, flow: Flow }
@@ -44,6 +45,9 @@ pub view Flows(id: Id, tributary: Tributary) {
         "flow" => "{row.flow}"
         else => <span class="flow-bar" style.width="{row.flow.units * 100 / @greatest}%"></span>
       }
+    }
+    view editor(editing) {
+      <CellEditor table={@table} cursor={@cursor} editing={editing}/>
     }
   </grid.Grid>
 }

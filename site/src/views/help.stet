@@ -87,6 +87,10 @@ pub view Help(on.close) {
     <p>
       "On the map, Tab goes from place to place, Enter selects one, the arrows move it, and Delete removes it."
     </p>
+    <p>
+      "In the flows and the prices, Enter or the up or down arrow finishes an entry and moves on. "
+      "Left and right do too if you began by typing over the cell. If you opened it with Enter, F2 or a double press, they move the caret."
+    </p>
     <shortcuts.Sheet commands={commands.all}/>
     <footer><button class="primary" on.click={on.close()}>"Close"</button></footer>
   </dialog.Dialog>

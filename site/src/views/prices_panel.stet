@@ -4,6 +4,7 @@ import extra/data_table { column }
 import extra/data_table/grid
 import ../rules/units { Price }
 import ../state/saved
+import ./cells { CellEditor }
 import ./words
 
 data Row { hour: Int, from: Text, weekday: Price, weekend: Price }
@@ -40,6 +41,9 @@ pub view PricesPanel() {
         <span class="price-bar" style.width="{price.units * 55 / @dearest}%"></span>
         "{price}"
       }
+    }
+    view editor(editing) {
+      <CellEditor table={@table} cursor={@cursor} editing={editing}/>
     }
   </grid.Grid>
 }
