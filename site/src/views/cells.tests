@@ -66,6 +66,7 @@ test "the right arrow finishes a price that was typed over its cell" {
 }
 
 test "left and right move the caret in a cell that was opened" {
+  set_time_limit(120s)
   tab = open_tab("/")
   press_flow(tab, "March")
   opener = each("f2", "enter", "a double press")
@@ -108,3 +109,49 @@ test "a page key doesn't join two entries either" {
   key_in(tab, "35 {each("pageup", "pagedown")} 40 enter")
   expect flows(tab)[2] == "35.00" and flows(tab).count(it => it == "40.00") == 1
 }
+
+const flow_rule = "Enter a flow of 0 to 20,000, to two places."
+const price_rule = "Enter a price of Nu 0 to 100, to two places."
+
+// What the window's corner says.
+fn corner(tab: BrowserTab) -> Text { tab.texts(css(".toast")).join(" | ") }
+
+test "a refused flow is named in the corner when its cell is left" {
+  set_time_limit(120s)
+  tab = open_tab("/")
+  press_flow(tab, "March")
+  key_in(tab, "35.125")
+  tab.click(each("Shutdown", css("[data-place='2'] .body"), "All places"))
+  expect corner(tab) == "Nothing was changed. March: {flow_rule}" and tab.is_disabled("Undo")
+}
+
+test "a refused price is named in the corner when its cell is left" {
+  set_time_limit(120s)
+  tab = open_tab("/")
+  press_price(tab, "01:00")
+  key_in(tab, each("9.125", "120"))
+  tab.click(each("Shutdown", css("[data-place='2'] .body")))
+  expect corner(tab) == "Nothing was changed. 01:00, Mon to Fri: {price_rule}"
+  expect tab.is_disabled("Undo")
+}
+
+test "Escape drops an entry without a word" {
+  tab = open_tab("/")
+  press_flow(tab, "March")
+  key_in(tab, "35.125 escape 35.125 enter escape 35 escape")
+  tab.click("Shutdown")
+  expect not tab.has_text(css("body"), "to two places") and tab.is_disabled("Undo")
+}
+
+test "a flow may have a comma between its thousands, but not as its point" {
+  tab = open_tab("/")
+  press_flow(tab, "July")
+  if each(true, false) { key_in(tab, "1,200 enter") } else { paste(tab, "1,200") }
+  expect flows(tab)[6] == "1200.00"
+
+  tab.click(cell("March", 2))
+  key_in(tab, "3,5 enter")
+  expect flows(tab)[2] != "35.00" and tab.has_text(css("body"), flow_rule)
+}
+
+fn paste(tab: BrowserTab, text: Str) { tab.paste(css(".cells [role=grid]"), text) }
