@@ -1,6 +1,6 @@
 // Every flow or price is either taken as it was typed, or refused where the clerk can see why.
 import random
-import test_tabs { BrowserTab, css, in_row, open_tab }
+import test_tabs { BrowserTab, css, in_row, open_tab, wait }
 import ../helpers { open_plan, rows, saved_plan, small_plan }
 import ../rules/units { Price }
 
@@ -155,3 +155,49 @@ test "a flow may have a comma between its thousands, but not as its point" {
 }
 
 fn paste(tab: BrowserTab, text: Str) { tab.paste(css(".cells [role=grid]"), text) }
+
+const windows: List<(Int, Int)> = [(1366, 650), (1024, 700), (390, 800)]
+
+// The messages that are wholly inside the window.
+fn in_view(tab: BrowserTab, window: (Int, Int)) -> List<Text> {
+  messages = css(".toast, .cell-rule")
+  if tab.count(messages) == 0 { return [] }
+
+  // A toast slides in.
+  wait(500ms)
+  var seen = List<Text>()
+  for at, box in tab.bounding_boxes(messages) {
+    is_across = 0.0 <= box.x and box.x + box.width <= F64(window.0)
+    is_down = 0.0 <= box.y and box.y + box.height <= F64(window.1)
+    if is_across and is_down { seen.push(tab.texts(messages)[at]) }
+  }
+
+  seen
+}
+
+test "a refused paste says so inside the window, and names its first bad cell" {
+  set_time_limit(120s)
+  window = windows[each(0..windows.size)]
+  tab = open_tab("/")
+  tab.resize(window.0, window.1)
+  press_flow(tab, "January")
+  year = "22 19 35.125 28 42 88 165 185 130 66 36 26".replace(" ", "\n")
+  paste(tab, year)
+  expect in_view(tab, window) == ["Nothing was changed. March: {flow_rule}"]
+  expect tab.is_disabled("Undo") and not tab.has_text(css("aside"), "Changed")
+
+  paste(tab, year.replace("35.125", "35.12"))
+  expect ranking(tab)[0] == "Sat 11 Dec 2027, 06:00 | 12,532,452.40"
+  expect tab.has_text(css("aside"), "Changed")
+}
+
+test "a price that's refused at Enter shows its rule inside the window" {
+  set_time_limit(120s)
+  window = windows[each(0..windows.size)]
+  tab = open_tab("/")
+  tab.resize(window.0, window.1)
+  press_price(tab, "01:00")
+  key_in(tab, "9.125 enter")
+  expect in_view(tab, window) == ["01:00, Mon to Fri: {price_rule}"]
+  expect not tab.has_text(css("body"), "right format")
+}
