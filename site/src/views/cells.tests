@@ -1,7 +1,8 @@
 // Every flow or price is either taken as it was typed, or refused where the clerk can see why.
+import json
 import random
-import test_tabs { BrowserTab, css, in_row, open_tab, wait }
-import ../helpers { open_plan, rows, saved_plan, small_plan }
+import test_tabs { BrowserTab, css, in_row, open_blank_tab, open_tab, wait }
+import ../helpers { enter, open_plan, rows, saved_plan, small_plan }
 import ../rules/units { Price }
 
 with test_tabs
@@ -200,4 +201,97 @@ test "a price that's refused at Enter shows its rule inside the window" {
   key_in(tab, "9.125 enter")
   expect in_view(tab, window) == ["01:00, Mon to Fri: {price_rule}"]
   expect not tab.has_text(css("body"), "right format")
+}
+
+// Each way in which the clerk can be done with a figure, apart from Escape.
+type Ending =
+  | enter
+  | tab
+  | arrow
+  | other_cell
+  | heading
+  | other_tab
+  | map
+  | headline
+  | finger
+  | paste
+
+fn enter_last_price(tab: BrowserTab, text: Str, ending: Ending) {
+  tab.click("Prices")
+  tab.click(cell("23:00", 3))
+  if ending != :paste { key_in(tab, text) }
+  match ending {
+    :enter => tab.press("enter")
+    :tab => tab.press("tab")
+    :arrow => tab.press("up")
+    :other_cell => tab.click(cell("22:00", 2))
+    :heading => tab.click(css("#prices th:first-child"))
+    :other_tab => tab.click("Places")
+    :map => tab.click(css("[data-place='2'] .body"))
+    :headline => tab.click(css(".question"))
+    :finger => tab.tap("Shutdown")
+    :paste => paste(tab, text)
+  }
+}
+
+// The grid's last cell is the furthest from the room that a message needs.
+test "however it's ended, a figure is taken as it was typed, or refused inside the window" {
+  set_time_limit(120s)
+  (ending, window) = (Ending.all[each(0..Ending.all.size)], each((1366, 650), (390, 800)))
+  var plan = small_plan()
+  tab = open_plan(plan)
+  tab.resize(window.0, window.1)
+  enter_last_price(tab, "9.12", ending)
+  plan.prices.weekend[23] = 9.12
+  expect saved_plan(tab) == plan and in_view(tab, window).is_empty()
+
+  enter_last_price(tab, "7.125", ending)
+  [message] = in_view(tab, window)[..] else panic("just one message shows")
+  expect message.ends_with("23:00, Sat and Sun: {price_rule}") and saved_plan(tab) == plan
+}
+
+test "whatever else the cells turn down is told of in the corner" {
+  set_time_limit(120s)
+  (column, pasted, said) = each(
+    (2, "", "Nothing was changed. 22:00, Mon to Fri: {price_rule}"),
+    (2, "1\tx\n101\t2", "Nothing was changed. 22:00, Sat and Sun: {price_rule}"),
+    (2, "1\t2\n\t2", "Nothing was changed. 23:00, Mon to Fri: {price_rule}"),
+    (2, "1\n2\n3", "Nothing was pasted, since it doesn't fit here."),
+    (1, "1\n2", "2 cells can't be edited."),
+  )
+
+  tab = open_tab("/")
+  tab.click("Prices")
+  tab.click(cell("22:00", column))
+  if pasted.is_empty() { tab.press("delete") } else { paste(tab, pasted) }
+  expect corner(tab) == said and tab.is_disabled("Undo")
+}
+
+const spellings: List<Text> = [
+  "1,200", "1,200.5", "20,000", "20,000.01", "3,5", "3,50", "19,125", "1.200", "1.200,5", "12,00",
+  "1,2000", "0,200", "01,200", ",200", "1,200,", "1,2,00", "1 200", "+1,200", "-1", "-0", "1e3",
+  ".5", "5.", "35.120", "1.234e1", " 5 ", "༣༥", "༡,༢༠༠", "NaN",
+]
+
+test "a cell takes just the spellings that the riverbed's field does, as the same figure" {
+  set_time_limit(120s)
+  tab = open_blank_tab()
+  tab.set_language(each("en-US", "de"))
+  tab.store(:local, "plan", json.encode(small_plan()))
+  tab.visit("/")
+  tab.press_in(css("[data-place='2'] .body"), "enter")
+  reserves = spellings.map(text => {
+    enter(tab, "Reserved for the riverbed", "10")
+    enter(tab, "Reserved for the riverbed", text)
+    some(:pond(pond)) = saved_plan(tab)?.diagram.place(2)?.works else panic("it's a pond")
+    "{text} is {pond.reserve}"
+  })
+
+  tab.press_in(css("[data-place='1'] .body"), "enter")
+  tab.click(cell("January", 2))
+  expect reserves == spellings.map(text => {
+    paste(tab, "10")
+    paste(tab, text)
+    "{text} is {flows(tab)[0]}"
+  })
 }
