@@ -12,15 +12,6 @@ experimental, and it has been tried only in Chromium.
     stet test           # runs its tests, most of the page's in Chromium
     stet release        # writes the site to site/dist
 
-## A question for the owner
-
-**May a pond go below its lowest level to supply its riverbed?** Here it may. The request for the
-level says that a pond "gives out only what it holds above that level". But the riverbed has always
-had its whole reserve, or else all that its pond has, and the request doesn't mention it. So that rule
-stands, and the level holds back only the turbines. The two differ only when a pond is at or near its
-level, and less arrives than its riverbed is owed. If a dam can't let that water out, the page
-understates that riverbed's shortfall, and the cost and the flag may be off too.
-
 ## Using it
 
 A first visit shows a made-up river with three dams. **New** gives an empty one.
@@ -43,8 +34,15 @@ An entry that's refused shows its rule, and nothing else. If the field is then l
 comes back, and the rule shows for a moment more in the window's corner.
 
 In the cells for flows and prices, up and down finish an entry as Enter does, and move one cell that
-way if there is one. Page Up and Page Down finish it too. So do left and right, if the entry was begun by
-typing over the cell. If it was opened by Enter, F2 or a double press, they move the caret.
+way if there is one. Page Up and Page Down finish it too. So do left and right, if the entry was begun
+by typing over the cell. If it was opened by Enter, F2 or a double press, they move the caret.
+
+A cell takes the same spellings as the other fields, such as 1,200, whether they're typed or pasted. In
+a browser whose language has a decimal comma, that's 3,5 instead. An entry that's refused at Enter, Tab
+or an arrow stays open, with its rule beside it. If the cell is left in any way but Escape, the
+window's corner names the month or hour, and gives the rule. A refused entry waits while another window
+is in use. A paste with a bad cell changes nothing, and the corner names the first. The corner also
+tells of a paste that doesn't fit, or that lies over a column that can't be changed.
 
 The browser is the plan's home. One that's killed can lose its last minute of changes, and Undo
 doesn't outlast a reload. A saved plan that can't be read is set aside at the next change. While the
@@ -85,8 +83,8 @@ The brief leaves these open, so they were decided here or by the owner.
 - Each pond has a **lowest level**, in whole m³. Its station takes only what the pond holds above that
   level, counting the hour's arrivals, once the riverbed has its reserve. The pond may end the hour
   exactly at the level. That holds at every dam, in both runs, in a drawdown or at a good price.
-- Only the riverbed's reserve takes a pond below its level. The station then takes nothing until the
-  pond is above it again.
+- A pond goes below its level to supply its riverbed, and for nothing else. The station then takes
+  nothing until the pond is above it again.
 - The water below the level is still stored water: on the map, in the charts, in the water account and
   as leftover. The level plays no part in the steady flow that a run begins with.
 - The level is from 0 up to the starting storage. An entry of either that breaks this is refused, with
@@ -227,14 +225,18 @@ The proofs cover the way from any saved plan to its list of ranked dates. They h
   is its division at the end, where it counts as leftover.
 - That no entry is lost. Each field is tried against a press on the map, by mouse and by finger, and
   against another tab's changes. Each wiring list is gone through with the arrow keys.
+- That a flow or a price is taken as it was typed, or refused inside the window. That's tried for each
+  way to end an entry, in a laptop's window and a phone's, and each spelling is compared with what the
+  riverbed's field makes of it.
 - Undo, the download of an unread plan, and the fit on a phone and across A4. The tests use the print
   styles at A4's width, and don't split the page into sheets.
 
 A claim could share a mistake with the code. So generated rivers of up to five dams are also compared
 with a slow model that shares no code with either, in `plan.tests` and `reading.tests`: hour by hour,
-on the map and in the charts, and on leftover water, drawdowns, costs and ranking. They have loose
-ends, forks, dams that spill with every turbine working, ponds with and without lowest levels, travel
-times and lead-ins up to 72 hours, and runs that cross a month's end. A test checks that they vary.
+on the map and in the charts, and on leftover water, drawdowns, flags, costs and ranking. They have
+loose ends, forks, dams that spill with every turbine working, ponds with and without lowest levels,
+travel times and lead-ins up to 72 hours, and runs that cross a month's end. A test checks that they
+vary.
 
 ## The code
 
@@ -242,6 +244,7 @@ In site/src, rules/ has the plain types and functions, state/ has the vars, and 
 The longer proofs are in rules/proofs/.
 
 The page uses Stet's look, data_table and its grid, zoomable, undo, uploads, icons, dialog, toasts,
-tabs, menus, tooltips and shortcuts. It leaves extra/panes, because the map's shape sets the height
-of the panel beside it, and the panel goes below the map on a narrow screen. The map and the charts
-are drawn by hand, since there's no part for either.
+tabs, menus, tooltips, floating and shortcuts. It has its own field in place of the grid's `Editor`,
+which doesn't finish at an arrow, and drops a refused entry as it's left. It leaves extra/panes,
+because the map's shape sets the height of the panel beside it, and the panel goes below the map on a
+narrow screen. The map and the charts are drawn by hand, since there's no part for either.

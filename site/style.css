@@ -113,6 +113,10 @@ html, body { background: var(--paper) }
 /* A grid scrolls itself into view at a press, which would put another row under the pointer. */
 .cells:hover [role="grid"] { scroll-margin-block: -100vh }
 .cells :is(td, th) { position: relative; height: 1.65rem; padding: 0 0.5rem; font-size: 0.8125rem }
+.cell-rule { padding: 0.35rem 0.6rem; border: 1px solid var(--destructive); border-radius: var(--radius); background: var(--sheet); text-align: start; white-space: normal; pointer-events: none }
+
+/* The grid counts a cell as changed even if its figure was refused. */
+.cells.refused + .grid-news { visibility: hidden }
 .flow-bar { display: block; height: 0.55rem; border-radius: 2px; background: var(--water) }
 .price-bar { position: absolute; inset: 0.6rem auto 0.6rem 0.5rem; border-radius: 2px; background: var(--power) }
 

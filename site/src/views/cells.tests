@@ -57,6 +57,7 @@ test "a refused entry stays open at an arrow, as it does at Enter or Tab" {
   key_in(tab, "35.125 {each("down", "up", "left", "right", "enter", "tab")}")
   expect tab.value(in_row("May", css("input"))) == "35.125"
   expect tab.is_focused(css("#flows input")) and tab.is_disabled("Undo")
+  expect tab.texts(css(".cell-rule")) == ["May: {flow_rule}"]
 }
 
 test "the right arrow finishes a price that was typed over its cell" {
@@ -114,8 +115,8 @@ test "a page key doesn't join two entries either" {
 const flow_rule = "Enter a flow of 0 to 20,000, to two places."
 const price_rule = "Enter a price of Nu 0 to 100, to two places."
 
-// What the window's corner says.
-fn corner(tab: BrowserTab) -> Text { tab.texts(css(".toast")).join(" | ") }
+// What the window's corner says, without the × that dismisses it.
+fn corner(tab: BrowserTab) -> Text { tab.texts(css(".toast")).join(" | ").replace(" ×", "") }
 
 test "a refused flow is named in the corner when its cell is left" {
   set_time_limit(120s)
@@ -136,6 +137,18 @@ test "a refused price is named in the corner when its cell is left" {
   expect tab.is_disabled("Undo")
 }
 
+// The field then hears a blur, and is still the page's active element.
+test "a refused entry waits while the clerk is in another window" {
+  tab = open_tab("/")
+  press_flow(tab, "March")
+  key_in(tab, "35.125")
+  tab.fire_event(css("#flows input"), "blur")
+  wait(1m)
+  expect tab.texts(css(".cell-rule")) == ["March: {flow_rule}"]
+  key_in(tab, "backspace enter")
+  expect flows(tab)[2] == "35.12" and tab.count(css(".cell-rule, .toast")) == 0
+}
+
 test "Escape drops an entry without a word" {
   tab = open_tab("/")
   press_flow(tab, "March")
@@ -145,6 +158,7 @@ test "Escape drops an entry without a word" {
 }
 
 test "a flow may have a comma between its thousands, but not as its point" {
+  set_time_limit(120s)
   tab = open_tab("/")
   press_flow(tab, "July")
   if each(true, false) { key_in(tab, "1,200 enter") } else { paste(tab, "1,200") }
@@ -170,7 +184,7 @@ fn in_view(tab: BrowserTab, window: (Int, Int)) -> List<Text> {
   for at, box in tab.bounding_boxes(messages) {
     is_across = 0.0 <= box.x and box.x + box.width <= F64(window.0)
     is_down = 0.0 <= box.y and box.y + box.height <= F64(window.1)
-    if is_across and is_down { seen.push(tab.texts(messages)[at]) }
+    if is_across and is_down { seen.push(tab.texts(messages)[at].replace(" ×", "")) }
   }
 
   seen

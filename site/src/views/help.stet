@@ -13,6 +13,12 @@ pub view Help(on.close) {
       "A tributary flows to a pond, and a pond has one station and one spillway. "
       "Those flow on to another pond, or to an outlet."
     </p>
+    <h3>"Flows and prices"</h3>
+    <p>
+      "A flow is 0 to 20,000 m³/s, and a price is Nu 0 to 100, each to two places. You may write 1,200 for 1200. "
+      "An entry that’s refused stays open, and shows its rule. If you leave its cell, the old figure comes back, and the window’s corner says why. "
+      "A paste that has a bad cell changes nothing, and the corner names the first."
+    </p>
     <h3>"Each hour, at each pond"</h3>
     <ol>
       <li>"The riverbed gets its reserve, or all there is if that’s less."</li>
@@ -89,7 +95,8 @@ pub view Help(on.close) {
     </p>
     <p>
       "In the flows and the prices, Enter or the up or down arrow finishes an entry and moves on. "
-      "Left and right do too if you began by typing over the cell. If you opened it with Enter, F2 or a double press, they move the caret."
+      "Left and right do too if you began by typing over the cell. If you opened it with Enter, F2 or a double press, they move the caret. "
+      "Escape drops an entry."
     </p>
     <shortcuts.Sheet commands={commands.all}/>
     <footer><button class="primary" on.click={on.close()}>"Close"</button></footer>

@@ -1,19 +1,19 @@
 // The selling price in each hour of the day, in cells that can be typed in or pasted over.
 import fields
 import extra/data_table { column }
-import extra/data_table/grid
+import ../rules/spelling { read_figure }
 import ../rules/units { Price }
 import ../state/saved
-import ./cells { CellEditor }
+import ./cells { Cells, Entry }
 import ./words
 
-data Row { hour: Int, from: Text, weekday: Price, weekend: Price }
+data Row { hour: Int, from: Text, weekday: Text, weekend: Text }
 Row is fields.Fields
 
 const columns = [
   column("from", "From", sortable: false, width: 70),
-  column("weekday", "Mon to Fri", sortable: false, width: 130),
-  column("weekend", "Sat and Sun", sortable: false, width: 130),
+  column("weekday", "Mon to Fri", sortable: false, width: 130, numeric: true),
+  column("weekend", "Sat and Sun", sortable: false, width: 130, numeric: true),
 ]
 
 pub view PricesPanel() {
@@ -21,20 +21,28 @@ pub view PricesPanel() {
   live rows = List.filled_by(24, hour => Row {
     hour,
     from: words.clock(hour),
-    weekday: @prices.weekday[hour],
-    weekend: @prices.weekend[hour],
+    weekday: "{@prices.weekday[hour]}",
+    weekend: "{@prices.weekend[hour]}",
   })
 
   live dearest = max(1, (@prices.weekday + @prices.weekend).max()?.units else 0)
   live table = data_table.table(@rows, row => "{row.hour}", columns, is_paged: false)
-  live cursor = grid.cursor(@table, can_edit: (_, field) => field != "from", on.edit: save(value))
 
   <p class="muted">
     "The selling price, in Nu per kWh. Type over one, or paste a block from a spreadsheet."
   </p>
-  <grid.Grid table={@table} cursor={@cursor} label="Hourly prices" id="prices" class="ledger cells">
+  <Cells
+    table={@table}
+    label="Hourly prices"
+    id="prices"
+    read={(text, mark) => read_figure<Price>(text, mark)}
+    rule="Enter a price of Nu 0 to 100, to two places."
+    name_of={(row, field) => "{row.from}, {@table.column_for(field)?.label else field}"}
+    can_edit={(_, field) => field != "from"}
+    on.enter={save(value)}
+  >
     view cell(row, field) {
-      price = if field == "weekday" { row.weekday } else { row.weekend }
+      price = if field == "weekday" { @prices.weekday[row.hour] } else { @prices.weekend[row.hour] }
       if field == "from" {
         "{row.from}"
       } else {
@@ -42,19 +50,14 @@ pub view PricesPanel() {
         "{price}"
       }
     }
-    view editor(editing) {
-      <CellEditor table={@table} cursor={@cursor} editing={editing}/>
-    }
-  </grid.Grid>
+  </Cells>
 }
 
-fn save(edits: [grid.Edit<Row>]) {
+fn save(entries: [Entry<Row, Price>]) {
   saved.change(plan => {
-    for change in edits {
-      // The rest of the row is as it was when the typing began.
-      row = change.after
-      if change.fields.has("weekday") { plan.prices.weekday[row.hour] = row.weekday }
-      if change.fields.has("weekend") { plan.prices.weekend[row.hour] = row.weekend }
+    for entry in entries {
+      edit prices = if entry.field == "weekday" { plan.prices.weekday } else { plan.prices.weekend }
+      prices[entry.row.hour] = entry.figure
     }
   })
 }

@@ -24,7 +24,7 @@ test "a price below zero is turned down" {
   tab.double_click(in_row("00:00", css("td:nth-child(2)")))
   tab.type(css("#prices input"), "-1")
   tab.press("enter")
-  expect tab.has_text(css("aside"), "Enter a price from Nu 0 to Nu 100.")
+  expect tab.has_text(css("aside"), "Enter a price of Nu 0 to 100, to two places.")
     and tab.is_disabled("Undo")
 }
 
