@@ -217,6 +217,18 @@ test "a price that's refused at Enter shows its rule inside the window" {
   expect not tab.has_text(css("body"), "right format")
 }
 
+test "a price goes in the hour that was pressed, however short the window is" {
+  set_time_limit(120s)
+  (height, hour) = (each(250, 390, 650), each(0, 23))
+  var plan = small_plan()
+  tab = open_plan(plan)
+  tab.resize(800, height)
+  press_price(tab, "{hour.zero_pad(2)}:00")
+  key_in(tab, "7 enter")
+  plan.prices.weekday[hour] = 7
+  expect saved_plan(tab) == plan
+}
+
 // Each way in which the clerk can be done with a figure, apart from Escape.
 type Ending =
   | enter

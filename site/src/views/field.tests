@@ -52,3 +52,19 @@ test "an entry that's put right leaves no rule behind, and a failed save is stil
   expect not tab.has_text(css("body"), "Enter whole hours")
   expect tab.has_text(css("#notices"), "couldn't be saved")
 }
+
+test "a refused entry's rule is inside the window, even for a field at its edge" {
+  set_time_limit(120s)
+  (place, field) = typed_fields[each(0..typed_fields.size)]
+  tab = open_plan(small_plan())
+  tab.resize(390, 800)
+  if place > 0 { tab.press_in(css("[data-place='{place}'] .body"), "enter") }
+  tab.click(field)
+  box = tab.bounding_box(field)
+  tab.scroll_by(field, 0.0, box.y + box.height - 800.0)
+  tab.press("ctrl+a")
+  tab.press("backspace")
+  tab.press("enter")
+  rule = tab.bounding_box(css(".rule"))
+  expect rule.y >= 0.0 and rule.y + rule.height <= 800.0
+}
