@@ -30,8 +30,8 @@ A first visit shows a made-up river with three dams. **New** gives an empty one.
 5. **Print it** on upright A4. The paper has every row and column, the warnings and the shutdown's
    figures, and no buttons or empty fields.
 
-An entry that's refused shows its rule, and nothing else. If the field is then left, its old value
-comes back, and the rule shows for a moment more in the window's corner.
+An entry that's refused shows its rule inside the window, and nothing else. If the field is then left,
+its old value comes back, and the rule shows for a moment more in the window's corner.
 
 In the cells for flows and prices, up and down finish an entry as Enter does, and move one cell that
 way if there is one. Page Up and Page Down finish it too. So do left and right, if the entry was begun

@@ -89,6 +89,7 @@ html, body { background: var(--paper) }
 
 .fields { display: grid; grid-template-columns: repeat(2, minmax(0, 1fr)); gap: 0.7rem; align-items: start }
 .fields .full, .fields label:has(small) { grid-column: 1 / -1 }
+.fields label { scroll-margin-block: 0.5rem }
 .fields input { min-width: 0 }
 .fields .unit { color: var(--muted-foreground); font-size: 0.8125rem; font-weight: 400; white-space: nowrap }
 .fields .rule { display: none; font-size: 0.8125rem; font-weight: 400 }
@@ -111,7 +112,7 @@ html, body { background: var(--paper) }
 }
 
 /* A grid scrolls itself into view at a press, which would put another row under the pointer. */
-.cells:hover [role="grid"] { scroll-margin-block: -100vh }
+.cells:hover [role="grid"] { scroll-margin-block: -100rem }
 .cells :is(td, th) { position: relative; height: 1.65rem; padding: 0 0.5rem; font-size: 0.8125rem }
 .cell-rule { padding: 0.35rem 0.6rem; border: 1px solid var(--destructive); border-radius: var(--radius); background: var(--sheet); text-align: start; white-space: normal; pointer-events: none }
 

@@ -11,6 +11,8 @@ task dismiss_refusals {
   for notice in notices.all.filter(it => it.kind == :invalid) { notice.choose(:dismiss) }
 }
 
+fn target_of(event: EventHandle) -> Element? { browser.event_of(event)?.target?.as<Element>() }
+
 pub view Field(label: Str, unit: Str, rule: Str, children: view(), hint: Str = "", ...label) {
   // The old figure comes back as the field is left, and the rule below it goes.
   fn leave(left: Element?) {
@@ -19,7 +21,20 @@ pub view Field(label: Str, unit: Str, rule: Str, children: view(), hint: Str = "
     }
   }
 
-  <label on.focusout={leave(browser.event_of(event.handle)?.target?.as<Element>())} ...>
+  // Enter brings up the rule below the field, which may be at the window's edge.
+  fn show_rule(typed_in: Element?) {
+    if typed_in is some(field)
+        and field.matches(":invalid")
+        and field.closest("label") is some(whole) {
+      whole.scroll_into_view(block: :nearest)
+    }
+  }
+
+  <label
+    on.keyup={show_rule(target_of(event.handle))}
+    on.focusout={leave(target_of(event.handle))}
+    ...
+  >
     {label}
     <span class="input">children()<span class="unit">{unit}</span></span>
     <span class="rule danger">{rule}</span>
