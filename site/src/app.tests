@@ -1,8 +1,7 @@
 import test_tabs { css, open_tab }
-import ./helpers { enter, open_plan, rows, small_plan }
-import ./rules/calendar { Prices, start_at }
-import ./rules/example { led_in }
-import ./rules/plan { Shutdown, largest_plan }
+import ./helpers { enter, open_plan, rows }
+import ./rules/calendar { Prices }
+import ./rules/fixtures { largest_plan, small_plan, start_at, studied, varied, with_station }
 import ./rules/ranking { rank }
 import ./rules/sketches { sketched }
 import ./rules/works { Station }
@@ -27,8 +26,7 @@ test "the dates are ranked, with every figure as it was worked out by hand" {
 
 // Stopped for 13 hours from 23:00, the low station loses 234,000 kWh, and has no pond to hold any.
 test "a station with no storage loses all that it would have made" {
-  var plan = small_plan()
-  plan.shutdown = Shutdown { ..plan.shutdown, station: 6, hours: 13, days_after: 0 }
+  var plan = varied(small_plan(), station: "Low Station", hours: 13, days_after: 0)
   plan.starts = [start_at("2027-03-05", 23)]
   expect rows(open_plan(plan), "#ranking") == [
     "1 | Fri 5 Mar 2027, 23:00 | 705,600.00 | 453,600.00 | 252,000.00 | 0.00 | 252,000.00 | +468,000 | 0",
@@ -46,10 +44,8 @@ test "leftover water is shown, and its worth comes off the cost" {
 // Saturday loses the top station Nu 64,800, and its pond keeps 50,000 m³ at a kWh each. The low
 // station can take no water, so it adds nothing to that.
 test "leftover water is worth nothing at a station that can't take it" {
-  var plan = small_plan()
-  plan.shutdown.days_after = 0
   idle = Station { turbines: 1, flow_each: 0, yield: 0.5, lowest_price: 0 }
-  plan.diagram.change(6, it => it.works = :station(idle))
+  plan = varied(with_station(small_plan(), "Low Station", idle), days_after: 0)
   expect open_plan(plan)
     .has_text(css(".answer"), "costs Nu 14,800 estimate if it starts on Sat 6 Mar")
 }
@@ -57,7 +53,7 @@ test "leftover water is worth nothing at a station that can't take it" {
 // The page runs as JavaScript, and the rules' own tests don't.
 test "the page ranks generated plans as the rules do" {
   plan = sketched(each(0..8))
-  ranked = rank(plan.study() else panic("a pond feeds the chosen station"), plan.starts)
+  ranked = rank(studied(plan), plan.starts)
   expect rows(open_plan(plan), "#ranking") == List.filled_by(ranked.size, at => {
     (found, dams) = (ranked[at], ranked[at].dams)
     (normal, shut) = (dams.sum(it => it.normal.earnings), dams.sum(it => it.shut.earnings))
@@ -81,9 +77,8 @@ test "the page ranks generated plans as the rules do" {
 // An hour makes 12 × 19,999.97 × 3,600 × 9.999 = 8,639,123,041 whole kWh, and 2,159 hours of that
 // at Nu 99.99 are more chhertum than a JavaScript number holds exactly.
 test "the page prices the largest figures to the chhertum" {
-  var plan = largest_plan()
   station = Station { turbines: 12, flow_each: 19_999.97, yield: 9.999, lowest_price: 0 }
-  plan.diagram.change(2, it => it.works = :station(station))
+  var plan = with_station(largest_plan(), "Station", station)
   plan.prices = Prices { weekday: List.filled(24, 99.99), weekend: List.filled(24, 99.99) }
   plan.shutdown.hours = 2159
   expect open_plan(plan).texts(css("#ranking strong")) == ["1,865,000,145,885,444.81"]
@@ -132,9 +127,7 @@ test "the longest shutdown is priced and drawn" {
 
 test "the longest shutdown is priced and drawn after the longest lead-in" {
   set_time_limit(120s)
-  var plan = led_in(small_plan(), 72)
-  plan.shutdown = Shutdown { ..plan.shutdown, hours: 2160, days_after: 30 }
-  tab = open_plan(plan)
+  tab = open_plan(varied(small_plan(), hours: 2160, lead_in: 72, days_after: 30))
   expect tab.has_text(css("#now"), "Hour 2232 of 2952")
   expect tab.texts(css(".missed strong")) == ["69,984,000 m³"]
 }

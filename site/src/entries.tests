@@ -1,8 +1,9 @@
 // Nothing that's entered is lost. Each test here tries every field that can be typed in.
 import json
 import test_tabs { BrowserTab, css, in_row, role, wait }
-import ./helpers { open_plan, saved_plan, small_plan }
+import ./helpers { open_plan, saved_plan }
 import ./rules/diagram { Place }
+import ./rules/fixtures { small_plan }
 import ./rules/plan { Plan }
 
 with test_tabs

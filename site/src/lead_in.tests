@@ -2,8 +2,8 @@
 import json
 import test_tabs { css, open_blank_tab, open_tab }
 import ./helpers { enter, open_plan, rows, saved_plan }
-import ./rules/calendar { start_at }
-import ./rules/example { led_in, three_dams }
+import ./rules/example { three_dams }
+import ./rules/fixtures { start_at, varied }
 import ./views/top_bar { open_text, saved_text }
 
 with test_tabs
@@ -50,7 +50,7 @@ test "a lead-in is undone in one step, and outlasts a reload, and Save and Open"
 }
 
 test "the timeline, the charts and the hourly CSV begin at the run's first hour" {
-  tab = open_plan(led_in(three_dams(), 48))
+  tab = open_plan(varied(three_dams(), lead_in: 48))
   tab.click("Show Sat 11 Dec 2027, 06:00")
   expect tab.has_text(css("section:has(#ranking)"), "Each starts 48 hours before the turbines stop")
   expect tab.texts(css("#now > *")) == ["Sun 12 Dec 2027, 17:00", "Hour 84 of 132, at Nu 4.10/kWh"]
@@ -66,7 +66,7 @@ test "the timeline, the charts and the hourly CSV begin at the run's first hour"
 }
 
 test "a run begins with the steady flow of its own first month" {
-  var plan = led_in(three_dams(), 48)
+  var plan = varied(three_dams(), lead_in: 48)
   plan.starts = [start_at("2027-05-01", 6)]
   tab = open_plan(plan)
   expect tab.texts(css(".axis > :first-child")) == ["Thu 29 Apr 2027, 06:00"]
@@ -77,7 +77,7 @@ test "a run begins with the steady flow of its own first month" {
 }
 
 test "the earliest date's runs begin in 1999" {
-  var plan = led_in(three_dams(), 48)
+  var plan = varied(three_dams(), lead_in: 48)
   plan.starts = [start_at("2000-01-01", 0)]
   expect open_plan(plan).texts(css(".axis > :first-child")) == ["Thu 30 Dec 1999, 00:00"]
 }

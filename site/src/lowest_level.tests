@@ -3,7 +3,8 @@
 import json
 import test_tabs { BrowserTab, css, open_blank_tab, open_tab }
 import ./helpers { enter, open_plan, rows, saved_plan }
-import ./rules/example { change_pond, led_in, leveled, three_dams }
+import ./rules/example { three_dams }
+import ./rules/fixtures { varied }
 import ./rules/plan { Plan }
 import ./views/place_panel { inspect }
 import ./views/top_bar { open_text, saved_text }
@@ -84,7 +85,7 @@ test "a level may be the starting storage, and no more" {
 }
 
 test "a starting storage may be the level, and no less" {
-  tab = at_gangri(leveled([("Gangri", 600_000)]))
+  tab = at_gangri(varied(three_dams(), levels: [("Gangri", 600_000)]))
   enter(tab, "Starting storage", "599,999")
   expect tab.is_visible("The pond can’t start below its lowest level of 600,000 m³.")
   expect figures(tab) == ["3000000", "1200000", "600000"] and tab.is_disabled("Undo")
@@ -94,8 +95,8 @@ test "a starting storage may be the level, and no less" {
 
 test "a saved plan with a level that would be refused isn't opened" {
   level = each("-1", "0.5", "1200001")
-  text =
-    json.encode(leveled([("Gangri", 7)])).replace(`"lowest_level":7`, `"lowest_level":` + level)
+  text = json.encode(varied(three_dams(), levels: [("Gangri", 7)]))
+    .replace(`"lowest_level":7`, `"lowest_level":` + level)
   tab = open_tab("/")
   open_text(tab, text)
   expect tab.has_text(css(".toasts"), "isn’t a plan") and tab.is_disabled("Undo")
@@ -117,7 +118,7 @@ test "a lowered capacity takes down what no longer fits, says so, and is undone 
     ),
   )
 
-  tab = at_gangri(leveled([("Gangri", 600_000)]))
+  tab = at_gangri(varied(three_dams(), levels: [("Gangri", 600_000)]))
   enter(tab, "Capacity", capacity)
   expect figures(tab) == [capacity, starting, level]
     and tab.texts(css(".toast")).join("").replace(" ×", "") == said
@@ -126,17 +127,20 @@ test "a lowered capacity takes down what no longer fits, says so, and is undone 
 }
 
 test "a tab that's behind doesn't say that it lowered a level" {
-  var plan = leveled([("Gangri", 600_000)])
-  tab = at_gangri(plan)
-  change_pond(edit plan, "Gangri", it => it.lowest_level = 700_000)
-  tab.store(:local, "plan", json.encode(plan), is_heard: false)
+  tab = at_gangri(varied(three_dams(), levels: [("Gangri", 600_000)]))
+  tab.store(
+    :local,
+    "plan",
+    json.encode(varied(three_dams(), levels: [("Gangri", 700_000)])),
+    is_heard: false,
+  )
   enter(tab, "Capacity", "500,000")
   expect figures(tab) == ["3000000", "1200000", "700000"]
   expect tab.has_text(css(".toasts"), "Another tab") and not tab.has_text(css(".toasts"), "lowered")
 }
 
 test "the water below the level is stored water on the map, in the chart, the account and the CSV" {
-  tab = open_plan(leveled([("Gangri", 600_000)]))
+  tab = open_plan(varied(three_dams(), levels: [("Gangri", 600_000)]))
   tab.click("Show Tue 16 Feb 2027, 06:00")
   tab.click("Without")
   tab.type("Dam to chart", "Gangri Station")
@@ -161,7 +165,7 @@ test "the water below the level is stored water on the map, in the chart, the ac
 }
 
 test "the operator is asked to draw the pond down to its level, and the savings are smaller" {
-  tab = open_plan(led_in(leveled([("Gangri", 600_000)]), 48))
+  tab = open_plan(varied(three_dams(), lead_in: 48, levels: [("Gangri", 600_000)]))
   tab.click("Show Sat 11 Dec 2027, 06:00")
   expect tab.texts(css(".drawdown"))[1]
     == "Draw Gangri Pond down from 00:00 on Saturday 11 December 2027. It holds 600,000 m³ when the turbines stop, and this saves Nu 3.50 million."

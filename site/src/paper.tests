@@ -1,10 +1,9 @@
 // What's printed on upright A4, which has 718 pixels between margins of 1 cm.
 import test_tabs { BrowserTab, becomes_true, css, role }
-import ./helpers { open_plan, rows, small_plan }
-import ./rules/calendar { start_at }
+import ./helpers { open_plan, rows }
 import ./rules/drawing { add_place }
-import ./rules/example { led_in, reserving, three_dams }
-import ./rules/plan { largest_plan }
+import ./rules/example { three_dams }
+import ./rules/fixtures { id_of, largest_plan, small_plan, start_at, varied }
 
 with test_tabs
 
@@ -19,7 +18,7 @@ fn fits(tab: BrowserTab) -> Bool {
 }
 
 test "every figure and warning is printed, whichever panel is open, and no control is" {
-  tab = open_plan(reserving([("Dorji", 15)]))
+  tab = open_plan(varied(three_dams(), reserves: [("Dorji", 15)]))
   tab.click(role(:tab, each("Shutdown", "Places", "Prices")))
   results = css("#ranking :is(th, td), #dams :is(th, td), .note, .answer")
   on_screen = tab.texts(results)
@@ -36,7 +35,7 @@ test "every figure and warning is printed, whichever panel is open, and no contr
 }
 
 test "the lead-in, each drawdown and the marked hours are printed whole" {
-  tab = open_plan(led_in(each(three_dams(), reserving([("Dorji", 15)])), 48))
+  tab = open_plan(varied(three_dams(), lead_in: 48, reserves: [("Dorji", each(4.5, 15))]))
   tab.click("Show Sat 11 Dec 2027, 06:00")
   results = css("#ranking :is(th, td), .drawdown, #fate .figure, .phases-key")
   on_screen = tab.texts(results)
@@ -71,15 +70,15 @@ test "the rows that are on a table's other pages are printed too, in order" {
 
 test "the largest figures and the longest name fit the paper" {
   set_time_limit(120s)
-  var plan = led_in(largest_plan(), each(0, 72))
-  plan.diagram.change(2, it => it.name = "W".repeat(120))
+  var plan = varied(largest_plan(), lead_in: each(0, 72))
+  plan.diagram.change(id_of(plan, "Station"), it => it.name = "W".repeat(120))
   tab = open_plan(plan)
   print(tab)
   expect fits(tab)
 }
 
 test "the search of the year is printed with its costs" {
-  tab = open_plan(reserving([("Dorji", 15)]))
+  tab = open_plan(varied(three_dams(), reserves: [("Dorji", 15)]))
   tab.click("Search the year")
   expect becomes_true(5s, () => tab.count(css(".quote")) == 84)
   print(tab)

@@ -1,6 +1,4 @@
-pub fn start_at(date: Str, hour: HourOfDay) -> Start {
-  Start { day: time.Date.parse(date) else panic("that's a date"), hour }
-}
+import ./fixtures { start_at }
 
 test "the price and the month change at midnight" {
   prices = Prices {

@@ -1,8 +1,6 @@
 // The owner's cases for choosing a drawdown, and the ties that they don't reach.
-import ./calendar { start_at }
-import ./example {
-  led_in, report, reserving, short_stop_at_dorji, standing, stopping, studied, three_dams,
-}
+import ./example { three_dams }
+import ./fixtures { report, short_stop_at_dorji, standing, start_at, studied, varied }
 import ./plan { Plan }
 import ./ranking { Effect, choices, outcome }
 import ./trial { Fate, Totals }
@@ -18,7 +16,7 @@ fn summary(found: Outcome) -> Text { "{found.drawdown} hours, {standing(found)}"
 
 test "with a lead-in of 48 hours, each of the example's dates takes its own drawdown" {
   expect report(
-    led_in(three_dams(), 48),
+    varied(three_dams(), lead_in: 48),
     it => "{summary(it)}, saves {it.saving}, {it.is_flagged()}",
   )
     == [
@@ -31,7 +29,7 @@ test "with a lead-in of 48 hours, each of the example's dates takes its own draw
 }
 
 test "a cheaper drawdown isn't allowed if it spills no less than a shorter one" {
-  plan = led_in(three_dams(), 48)
+  plan = varied(three_dams(), lead_in: 48)
   (found, longer) = (on(plan, "2027-12-11"), forced(plan, "2027-12-11", 18))
   expect found.stored_at_stop == 0
     and found.fate == Fate {
@@ -48,7 +46,7 @@ test "a cheaper drawdown isn't allowed if it spills no less than a shorter one" 
 }
 
 test "the choices go up by 3 hours, as far as the lead-in" {
-  (two, seventeen) = (led_in(three_dams(), 2), led_in(three_dams(), 17))
+  (two, seventeen) = (varied(three_dams(), lead_in: 2), varied(three_dams(), lead_in: 17))
   expect choices(studied(two), start_at("2027-03-13", 6)).map(it => (it.drawdown, it.cost))
     == [(0, 10_784_882.20)]
   april = on(seventeen, "2027-04-17")
@@ -59,7 +57,7 @@ test "the choices go up by 3 hours, as far as the lead-in" {
 }
 
 test "a cheaper drawdown isn't allowed if it leaves a riverbed with less" {
-  plan = led_in(reserving([("Dorji", 15)]), 48)
+  plan = varied(three_dams(), lead_in: 48, reserves: [("Dorji", 15)])
   (march, three) = (on(plan, "2027-03-13"), forced(plan, "2027-03-13", 3))
   expect march.drawdown == 0
     and march.cost == 6_829_128
@@ -74,22 +72,20 @@ test "a cheaper drawdown isn't allowed if it leaves a riverbed with less" {
 }
 
 test "a drawdown gets no credit for water that would have spilled anyway" {
-  var plan = led_in(stopping(1, 8), 48)
-  plan.shutdown.station = plan.diagram.all(:station)[1].id
+  plan = varied(three_dams(), station: "Dorji Station", turbines: 1, hours: 8, lead_in: 48)
   october = on(plan, "2027-10-09")
   expect october.drawdown == 0 and october.cost == 2_943_720
   expect forced(plan, "2027-10-09", 45).cost == -5_075_360.80
 }
 
 test "an hour of less spill before the stop isn't made up for by more spill later" {
-  longest = forced(led_in(three_dams(), 48), "2027-07-13", 48)
+  longest = forced(varied(three_dams(), lead_in: 48), "2027-07-13", 48)
   expect longest.cost == 44_874_777.60 and longest.fate.spilled > 0 and longest.cuts_normal_spill
 }
 
 // The runs begin at 03:00, so the hour from 07:00 is their fifth.
 test "an hour of less spill during the stop rules a drawdown out too" {
-  var plan = led_in(stopping(4, 2), 3)
-  plan.shutdown.days_after = 1
+  plan = varied(three_dams(), turbines: 4, hours: 2, lead_in: 3, days_after: 1)
   (june, three) = (on(plan, "2027-06-12"), forced(plan, "2027-06-12", 3))
   expect june.drawdown == 0 and june.cost == 3_266_427.60
   expect three.stored_at_stop == 1_594_200 and three.cost == -146_458.80
@@ -99,7 +95,7 @@ test "an hour of less spill during the stop rules a drawdown out too" {
 }
 
 test "a drawdown that leaves an earlier spill alone is allowed" {
-  plan = led_in(stopping(4, 4), 48)
+  plan = varied(three_dams(), turbines: 4, hours: 4, lead_in: 48)
   november = on(plan, "2027-11-01")
   expect november.dams[0].normal.spilled > 0
   expect november.drawdown == 6 and november.cost == 2_359_017 and november.saving == 1_835_134.20
@@ -108,7 +104,7 @@ test "a drawdown that leaves an earlier spill alone is allowed" {
 }
 
 test "a drawdown may spare a spill lower down" {
-  may = on(led_in(stopping(4, 4), 12), "2027-05-08")
+  may = on(varied(three_dams(), turbines: 4, hours: 4, lead_in: 12), "2027-05-08")
   expect may.drawdown == 3 and may.cost == -1_053_143.40
   expect (may.dams[0].extra_spill(), may.dams[2].extra_spill()) == (0, -15_800)
 }
@@ -132,7 +128,7 @@ test "with a drawdown, parts of the missed water may be below zero" {
 }
 
 test "a drawdown may begin in an earlier month, or before the earliest date" {
-  study = studied(led_in(three_dams(), 48))
+  study = studied(varied(three_dams(), lead_in: 48))
   (may, first) =
     (outcome(study, start_at("2027-05-01", 6)), outcome(study, start_at("2000-01-01", 0)))
   expect may.drawdown == 18 and may.cost == 13_513_937.40

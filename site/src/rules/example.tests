@@ -1,19 +1,7 @@
 // The owner's cases, each of which changes a few of the example's figures.
-import ./plan { LeadIn, ShutdownHours }
+import ./fixtures { report, standing, studied, varied, with_pond }
 import ./ranking { Outcome, outcome, rank }
-import ./trial { Fate, Study }
-import ./units { TurbineCount, Volume }
-
-pub fn studied(plan: Plan) -> Study { plan.study() else panic("a pond feeds the chosen station") }
-
-// The ranked dates, each with what's said of it.
-pub fn report(plan: Plan, say: fn(Outcome) -> Text) -> List<Text> {
-  rank(studied(plan), plan.starts).map(it => "{it.start.day} {say(it)}")
-}
-
-pub fn standing(found: Outcome) -> Text {
-  "{found.cost} {if found.is_final { "final" } else { "estimate" }}"
-}
+import ./trial { Fate }
 
 test "two dates are estimates, until the water is followed for long enough" {
   var plan = three_dams()
@@ -51,52 +39,10 @@ test "the same leftover water makes an estimate if it arrives in different hours
 
 // In July the last pond is full either way, and its spillway is an hour slower than its station.
 test "water that's past the last pond doesn't make an estimate" {
-  var plan = three_dams()
-  pema = plan.diagram.all(:station)[2].id
-  plan.shutdown = Shutdown { ..plan.shutdown, station: pema, days_after: 0 }
+  plan = varied(three_dams(), station: "Pema Station", days_after: 0)
   trial = studied(plan).try_date(start(7, 13, 6), 0)
   expect trial.normal.accounts[36].traveling != trial.shut.accounts[36].traveling
   expect trial.has_settled()
-}
-
-pub fn change_pond(edit plan: Plan, dam: Str, make_change: fn(edit Pond)) {
-  id = plan.diagram.places.first_where(it => it.name == "{dam} Pond")?.id else panic("it's a dam")
-  plan.diagram.change(id, place => if edit place.works is :pond(it) { make_change(edit it) })
-}
-
-// The example, with other reserves at the dams that are named.
-pub fn reserving(reserves: [(Text, Flow)]) -> Plan {
-  var plan = three_dams()
-  for (dam, reserve) in reserves { change_pond(edit plan, dam, it => it.reserve = reserve) }
-  plan
-}
-
-// The example, with lowest levels at the dams that are named.
-pub fn leveled(levels: [(Text, Volume)]) -> Plan {
-  var plan = three_dams()
-  for (dam, level) in levels { change_pond(edit plan, dam, it => it.lowest_level = level) }
-  plan
-}
-
-// The plan, with runs that begin so many hours before the turbines stop.
-pub fn led_in(plan: Plan, lead_in: LeadIn) -> Plan {
-  Plan { ..plan, shutdown: Shutdown { ..plan.shutdown, lead_in } }
-}
-
-// The example, with so many of Gangri's turbines stopped for so many hours.
-pub fn stopping(turbines: TurbineCount, hours: ShutdownHours) -> Plan {
-  plan = three_dams()
-  Plan { ..plan, shutdown: Shutdown { ..plan.shutdown, turbines, hours } }
-}
-
-// Three of Dorji's turbines stop for 8 hours, after a lead-in of 48.
-pub fn short_stop_at_dorji(days_after: Int) -> Plan {
-  plan = three_dams()
-  station = plan.diagram.all(:station)[1].id
-  Plan {
-    ..plan,
-    shutdown: Shutdown { ..plan.shutdown, station, turbines: 3, hours: 8, days_after, lead_in: 48 },
-  }
 }
 
 fn shortfalls(found: Outcome) -> Text {
@@ -109,7 +55,7 @@ test "the example leaves no riverbed short" {
 }
 
 test "a shutdown that leaves a riverbed below it shorter is flagged" {
-  expect report(reserving([("Dorji", 15)]), shortfalls) == [
+  expect report(varied(three_dams(), reserves: [("Dorji", 15)]), shortfalls) == [
     "2027-03-13 0 to 0, 0 to 113400, 0 to 0, flagged",
     "2027-12-11 0 to 0, 0 to 5400, 0 to 0, flagged",
     "2027-02-16 0 to 0, 12600 to 212600, 0 to 0, flagged",
@@ -120,35 +66,37 @@ test "a shutdown that leaves a riverbed below it shorter is flagged" {
 
 test "a shortfall that shrinks isn't flagged, and doesn't hide one that grows" {
   february = start(2, 16, 6)
-  expect shortfalls(outcome(studied(reserving([("Gangri", 40)])), february))
+  expect shortfalls(outcome(studied(varied(three_dams(), reserves: [("Gangri", 40)])), february))
     == "2851200 to 2126400, 0 to 0, 0 to 0"
-  both = outcome(studied(reserving([("Gangri", 40), ("Pema", 15)])), february)
+  both = outcome(studied(varied(three_dams(), reserves: [("Gangri", 40), ("Pema", 15)])), february)
   expect shortfalls(both) == "2851200 to 2126400, 0 to 0, 415800 to 435600, flagged"
   river = both.whole_river()
   expect (river.normal.shortfall, river.shut.shortfall) == (3_267_000, 2_562_000)
 }
 
 test "Gangri's lowest level changes what February costs" {
-  expect report(leveled([("Gangri", 600_000)]), it => "{it.cost}") == [
+  expect report(varied(three_dams(), levels: [("Gangri", 600_000)]), it => "{it.cost}") == [
     "2027-03-13 10085350.20",
     "2027-12-11 12532452.40",
     "2027-04-17 13644468.40",
     "2027-02-16 15589805.60",
     "2027-07-13 47018710.80",
   ]
-  expect outcome(studied(leveled([("Gangri", 1_200_000)])), start(2, 16, 6)).cost == 13_842_562.60
+  higher = varied(three_dams(), levels: [("Gangri", 1_200_000)])
+  expect outcome(studied(higher), start(2, 16, 6)).cost == 13_842_562.60
 }
 
 // The run begins at 06:00, so its hour 14 is the one from 20:00.
 test "at a good price a pond is drawn down to its lowest level, and no further" {
-  run = studied(leveled([("Gangri", 600_000)])).try_date(start(2, 16, 6), 0).normal
+  run = studied(varied(three_dams(), levels: [("Gangri", 600_000)]))
+    .try_date(start(2, 16, 6), 0).normal
   expect run.accounts[14..17].map(it => it.stored[0]) == [757_200, 600_000, 600_000]
   expect run.hours[14..16].map(dams => dams[0].share.turbines) == [249_000, 91_800]
   expect (run.accounts[0].stored.sum(), run.accounts[0].traveling.sum()) == (2_300_000, 1_242_000)
 }
 
 test "a drawdown stops at the lowest level" {
-  plan = led_in(leveled([("Gangri", 600_000)]), 48)
+  plan = varied(three_dams(), lead_in: 48, levels: [("Gangri", 600_000)])
   expect report(plan, it => "{standing(it)}, {it.drawdown} hours save {it.saving}") == [
     "2027-03-13 8215741.00 estimate, 3 hours save 2300646.60",
     "2027-12-11 11532844.60 final, 6 hours save 3504618.20",
@@ -171,19 +119,14 @@ test "a drawdown stops at the lowest level" {
 }
 
 test "a lowest level counts at a dam that isn't stopped" {
-  study = studied(leveled([("Dorji", 400_000), ("Pema", 200_000)]))
+  study = studied(varied(three_dams(), levels: [("Dorji", 400_000), ("Pema", 200_000)]))
   expect outcome(study, start(3, 13, 6)).cost == 11_779_691.00
   expect outcome(study, start(12, 11, 6)).cost == 14_116_014.20
 }
 
 test "a pond whose lowest level is its capacity has no drawdown, and spills all that's missed" {
-  var plan = led_in(three_dams(), 48)
-  change_pond(edit plan, "Gangri", it => it = Pond {
-    ..it,
-    starting: 3_000_000,
-    lowest_level: 3_000_000,
-  })
-
+  full = with_pond(three_dams(), "Gangri Pond", it => it.starting = 3_000_000)
+  plan = varied(full, lead_in: 48, levels: [("Gangri", 3_000_000)])
   ranked = rank(studied(plan), plan.starts)
   expect ranked.all(it => it.drawdown == 0)
   expect ranked[0].start == start(3, 13, 6) and standing(ranked[0]) == "10054841.00 final"
@@ -193,8 +136,7 @@ test "a pond whose lowest level is its capacity has no drawdown, and spills all 
 // In February Gangri gets 29 m³/s, and so its reserve takes 39,600 m³ an hour from the pond, until
 // that's empty. The only leftover water is then what's in its two tributaries.
 test "a riverbed gets the water below the lowest level, and the station gets none of it" {
-  var plan = leveled([("Gangri", 1_200_000)])
-  change_pond(edit plan, "Gangri", it => it.reserve = 40)
+  plan = varied(three_dams(), reserves: [("Gangri", 40)], levels: [("Gangri", 1_200_000)])
   gangri = outcome(studied(plan), start(2, 16, 6)).dams[0].normal
   expect (gangri.shortfall, gangri.leftover) == (84 * 39_600 - 1_200_000, 277_200)
   expect gangri.earnings == 0

@@ -1,15 +1,13 @@
 // Generated plans are checked against a slow model, from the diagram to the ranking.
-import ./calendar { start_at }
 import ./diagram { Point, Works }
-import ./example { blank, led_in, reserving, stopping }
+import ./example { blank, three_dams }
+import ./fixtures { largest_plan, start_at, studied, varied, with_pond }
 import ./model { Model, Step, decide }
 import ./ranking { choices, outcome, rank }
 import ./sketches { sketched, some_drawdown }
 import ./trial { Dryness, Fate, Totals }
 import ./units { Money, hourly }
-import ./works { Pond, Station, Tributary }
-
-fn studied(plan: Plan) -> Study { plan.study() else panic("a pond feeds the chosen station") }
+import ./works { Pond }
 
 fn ids(plan: Plan, is_wanted: fn(Works) -> Bool) -> List<Int> {
   plan.diagram.places.filter(place => is_wanted(place.works)).map(place => Int(place.id))
@@ -82,7 +80,7 @@ test "the drawdowns, the leftover's worth, the costs and their order are what th
 
 // Few generated rivers take a drawdown at a dam that also spills without the shutdown.
 test "as the monsoon ends, the example takes the slow model's drawdown" {
-  plan = led_in(stopping(each(1, 4), each(4, 12)), 48)
+  plan = varied(three_dams(), turbines: each(1, 4), hours: each(4, 12), lead_in: 48)
   start = start_at("2027-11-01", each(0, 6, 12))
   (found, decided) = (outcome(studied(plan), start), decide(plan, start))
   expect found.dams[0].normal.spilled > 0
@@ -170,8 +168,10 @@ test "a date is flagged just when some riverbed gets less in some hour of the sl
 
 // Few generated riverbeds make up all that they lose.
 test "with larger reserves, the example's riverbeds are as dry as the slow model's" {
-  plan = reserving([("Gangri", each(4, 40)), ("Dorji", each(4, 15, 30)), ("Pema", each(5, 15))])
-  expect_models_riverbeds(led_in(plan, each(0, 6)))
+  plan = varied(three_dams(), reserves: [
+    ("Gangri", each(4, 40)), ("Dorji", each(4, 15, 30)), ("Pema", each(5, 15)),
+  ])
+  expect_models_riverbeds(varied(plan, lead_in: each(0, 6)))
 }
 
 test "stopping no turbines costs nothing, and takes no drawdown" (seed: Int) {
@@ -353,46 +353,9 @@ test "a plan with a loop isn't read" {
   expect read(json.encode(plan).replace(`"to":3`, `"to":1`)) is none
 }
 
-pub fn largest_plan() -> Plan {
-  var plan = blank()
-  pond = plan.diagram.draw(:pond(Pond {
-    capacity: 10_000_000_000,
-    starting: 10_000_000_000,
-    reserve: 0,
-  }))
-
-  station = plan.diagram.draw(:station(Station {
-    turbines: 12,
-    flow_each: 20_000,
-    yield: 10,
-    lowest_price: 0,
-  }))
-
-  plan.diagram.connect(pond, station)
-  for _ in 0..12 {
-    stream = plan.diagram.draw(:tributary(Tributary { flows: List.filled(12, 20_000) }))
-    plan.diagram.connect(stream, pond)
-    plan.diagram.set_travel(stream, 72)
-  }
-
-  plan.prices = Prices { weekday: List.filled(24, 100), weekend: List.filled(24, 100) }
-  plan.shutdown = Shutdown {
-    station,
-    turbines: 12,
-    hours: 2160,
-    days_after: 30,
-    leftover_price: 100,
-  }
-
-  plan.starts = [start_at("2199-12-31", 23)]
-  plan
-}
-
 test "the largest figures that can be entered are still priced exactly" {
-  var plan = largest_plan()
-  plan.shutdown.lead_in = each(0, 72)
-  level = each(0, 10_000_000_000)
-  plan.diagram.change(1, place => if edit place.works is :pond(it) { it.lowest_level = level })
+  (lead_in, level) = (each(0, 72), each(0, 10_000_000_000))
+  plan = with_pond(varied(largest_plan(), lead_in: lead_in), "Pond", it => it.lowest_level = level)
   found = outcome(studied(plan), plan.starts[0])
   expect found.cost == Money(1000) * (12 * 20_000 * 3600 * 2160)
 }

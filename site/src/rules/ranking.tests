@@ -1,7 +1,8 @@
-import ./calendar { Prices, start_at }
+import ./calendar { Prices }
+import ./fixtures { start_at, two_dams }
 import ./network { Dam, Network }
 import ./river { Route }
-import ./run { Outage, two_dams }
+import ./run { Outage }
 
 // The upper station stops for two hours of five. run.tests has the water hour by hour.
 fn study() -> Study {

@@ -1,4 +1,5 @@
 // What the map and the charts show of generated plans is checked against the slow model.
+import ./fixtures { studied }
 import ./model { Model }
 import ./series { series }
 import ./sketches { sketched, some_drawdown }
@@ -23,7 +24,7 @@ fn expected_reading(model: Model, place: Place, hour: Int, stopped: Int) -> Read
 
 test "every place and wire shows the water that the slow model has there" (seed: Int) {
   plan = sketched(seed)
-  study = plan.study() else panic("a pond feeds the chosen station")
+  study = studied(plan)
   drawdown = some_drawdown(plan, seed)
   trial = study.try_date(plan.starts[0], drawdown)
   model = Model(plan, plan.starts[0], true, drawdown: drawdown)

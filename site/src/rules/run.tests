@@ -1,32 +1,6 @@
+import ./fixtures { two_dams }
 import ./network { runs_downhill }
-import ./units { Flow }
-import ./works { Pond, Station, Tributary }
-
-fn stream(flow: Flow, route: Route) -> Stream {
-  Stream { id: 0, tributary: Tributary { flows: List.filled(12, flow) }, route }
-}
-
-// 10 m³/s is 36,000 m³ an hour. The upper dam keeps 3,600 for the riverbed, and its turbines can
-// take 43,200. The lower one has no storage, and can take 36,000.
-pub fn two_dams() -> Network {
-  upper = Dam {
-    id: 1,
-    pond: Pond { capacity: 50_000, starting: 0, reserve: 1 },
-    station: Station { turbines: 2, flow_each: 6, yield: 1, lowest_price: 0 },
-    tailrace: Route { to: 1, hours: 1 },
-    riverbed: Route { to: 1, hours: 2 },
-  }
-
-  lower = Dam {
-    id: 2,
-    pond: Pond { capacity: 0, starting: 0, reserve: 0 },
-    station: Station { turbines: 1, flow_each: 10, yield: 0.5, lowest_price: 0 },
-    tailrace: Route { to: 2, hours: 0 },
-    riverbed: Route { to: 2, hours: 0 },
-  }
-
-  Network { streams: [stream(10, Route { to: 0, hours: 1 })], dams: [upper, lower] }
-}
+import ./works { Pond, Station }
 
 const five_hours = List.filled(5, Conditions { month: 1, price: 2 })
 
@@ -95,7 +69,7 @@ test "a station waits until a pond that its riverbed took below the lowest level
 test "a network that leads water uphill or off the end is refused" {
   (streams, dams) = (two_dams().streams, two_dams().dams)
   expect runs_downhill(streams, dams)
-  expect not runs_downhill([stream(1, Route { to: 3, hours: 0 })], dams)
+  expect not runs_downhill([Stream { ..streams[0], route: Route { to: 3, hours: 0 } }], dams)
   wrong = Route { to: each(0, 1, 3), hours: 1 }
   expect not runs_downhill(streams, [dams[0], Dam { ..dams[1], tailrace: wrong }])
   expect not runs_downhill(streams, [dams[0], Dam { ..dams[1], riverbed: wrong }])

@@ -4,6 +4,7 @@ import random { Rng }
 import time
 import ./calendar { Prices, Start }
 import ./diagram { Diagram, Id, Kind, Point, Works, shuffled }
+import ./fixtures { studied }
 import ./plan { Plan, Shutdown }
 import ./units { Flow, Price, Yield }
 import ./works { Pond, Station, Tributary }
@@ -86,7 +87,7 @@ fn Diagram.give_level(edit self, edit rng: Rng, pond: Id) {
 // Gives the stopped station a pond that fills while it waits for its price. The pond holds so many
 // hours of the dam's water, and the turbines can take so many tenths of its flow.
 fn Plan.make_peaking(edit self, edit rng: Rng, hours: Int, tenths: Int) {
-  study = @study() else panic("a pond feeds that station")
+  study = studied(self)
   steady = study.try_date(@starts[0], 0).normal.steady[study.outage.dam]
   water = steady.turbines + steady.spilled
 
@@ -114,7 +115,7 @@ pub fn some_drawdown(plan: Plan, seed: Int) -> Size {
 // Stops the top station, and has the dams below it owe their riverbeds most of what they get.
 fn Plan.make_thirsty(edit self, edit rng: Rng, top: Id) {
   @shutdown.station = top
-  study = @study() else panic("a pond feeds that station")
+  study = studied(self)
   steady = study.try_date(@starts[0], 0).normal.steady
   for at in study.outage.dam + 1..steady.size {
     water = steady[at].riverbed + steady[at].turbines + steady[at].spilled

@@ -2,7 +2,8 @@
 import json
 import random
 import test_tabs { BrowserTab, css, in_row, open_blank_tab, open_tab, wait }
-import ../helpers { enter, open_plan, rows, saved_plan, small_plan }
+import ../helpers { enter, open_plan, rows, saved_plan }
+import ../rules/fixtures { small_plan }
 import ../rules/units { Price }
 
 with test_tabs

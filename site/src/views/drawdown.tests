@@ -1,7 +1,7 @@
 import test_tabs { BrowserTab, css, open_tab }
 import ../helpers { enter, open_plan, rows }
-import ../rules/calendar { start_at }
-import ../rules/example { led_in, reserving, stopping, three_dams }
+import ../rules/example { three_dams }
+import ../rules/fixtures { start_at, varied }
 import ./top_bar { saved_text }
 
 with test_tabs
@@ -27,15 +27,15 @@ test "the headline has the best date's drawdown, and the workings have the chose
 }
 
 test "the page says when there's no drawdown" {
-  expect requests(open_plan(led_in(three_dams(), 2))) == [no_drawdown, no_drawdown]
-  dry = open_plan(led_in(reserving([("Dorji", 15)]), 48))
+  expect requests(open_plan(varied(three_dams(), lead_in: 2))) == [no_drawdown, no_drawdown]
+  dry = open_plan(varied(three_dams(), lead_in: 48, reserves: [("Dorji", 15)]))
   expect requests(dry) == [no_drawdown, no_drawdown]
   expect dry.texts(css("#ranking td:nth-child(7)"))[0] == "6,829,128.00 estimate drier riverbed"
 }
 
 // On 12 June and 13 July, Gangri spills with every turbine working.
 test "a monsoon shutdown costs what its turbine misses, and has no drawdown" {
-  var plan = led_in(stopping(1, 8), 48)
+  var plan = varied(three_dams(), turbines: 1, hours: 8, lead_in: 48)
   plan.starts.push(start_at("2027-06-12", 6))
   tab = open_plan(plan)
   cells = tab.texts(css("#ranking td:is(:nth-child(-n + 2), :nth-child(7), :nth-child(n + 10))"))
@@ -61,13 +61,13 @@ test "a monsoon shutdown costs what its turbine misses, and has no drawdown" {
 }
 
 test "the earliest date's drawdown begins in 1999" {
-  var plan = led_in(three_dams(), 48)
+  var plan = varied(three_dams(), lead_in: 48)
   plan.starts = [start_at("2000-01-01", 0)]
   expect requests(open_plan(plan))[0].contains("from 12:00 on Friday 31 December 1999.")
 }
 
 test "the table of dates and its CSV end with each drawdown and saving" {
-  tab = open_plan(led_in(three_dams(), 48))
+  tab = open_plan(varied(three_dams(), lead_in: 48))
   cells = tab.texts(css("#ranking :is(th, td):is(:nth-child(7), :nth-child(n + 10))"))
   expect cells.chunks(3).map(it => it.join(" | ")) == [
     "Cost | Drawdown, hours | Saving",
@@ -84,7 +84,7 @@ test "the table of dates and its CSV end with each drawdown and saving" {
 }
 
 test "the table can be sorted by saving, and keeps its rows when the lead-in goes" {
-  tab = open_plan(led_in(three_dams(), 48))
+  tab = open_plan(varied(three_dams(), lead_in: 48))
   tab.click("Saving")
   expect tab.texts(css("#ranking td:first-child")) == ["5", "1", "4", "2", "3"]
   enter(tab, "Lead-in", "0")
@@ -94,7 +94,7 @@ test "the table can be sorted by saving, and keeps its rows when the lead-in goe
 
 // At 21:00 the price is good anyway, and from 22:00 only a drawdown keeps the turbines going.
 test "the map, the charts and the hourly CSV have the chosen date's drawdown" {
-  tab = open_plan(led_in(three_dams(), 48))
+  tab = open_plan(varied(three_dams(), lead_in: 48))
   tab.click("Show Sat 11 Dec 2027, 06:00")
   tab.type("Hour", "40")
   expect tab.texts(css("#now strong")) == ["Fri 10 Dec 2027, 22:00"]
@@ -110,7 +110,7 @@ test "the map, the charts and the hourly CSV have the chosen date's drawdown" {
 }
 
 test "a press isn't lost when the entry before it brings a drawdown" {
-  tab = open_plan(reserving([("Dorji", 15)]))
+  tab = open_plan(varied(three_dams(), reserves: [("Dorji", 15)]))
   tab.resize(each(1100, 1280, 1920), 800)
   before = tab.bounding_box("Add date")
   tab.type("Lead-in", "48")
@@ -121,7 +121,7 @@ test "a press isn't lost when the entry before it brings a drawdown" {
 }
 
 test "the table's new columns show without scrolling on a laptop" {
-  tab = open_plan(led_in(three_dams(), 48))
+  tab = open_plan(varied(three_dams(), lead_in: 48))
   tab.resize(1280, 800)
   last = tab.bounding_box(css("#ranking th:last-child"))
   expect last.x + last.width <= 1260.0

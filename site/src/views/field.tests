@@ -1,5 +1,6 @@
 import test_tabs { css }
-import ../helpers { enter, open_plan, saved_plan, small_plan }
+import ../helpers { enter, open_plan, saved_plan }
+import ../rules/fixtures { small_plan }
 
 with test_tabs
 

@@ -1,8 +1,8 @@
 import clock { FakeClock }
 import test_tabs { BrowserTab, becomes_true, css, wait }
-import ../helpers { open_plan, small_plan }
-import ../rules/calendar { start_at }
-import ../rules/example { led_in, leveled, reserving, stopping, three_dams }
+import ../helpers { open_plan }
+import ../rules/example { three_dams }
+import ../rules/fixtures { small_plan, start_at, varied }
 import ../rules/plan { Plan }
 
 // The page's clock starts in March 2027.
@@ -53,7 +53,7 @@ test "the search marks its own estimates, and counts them" with test_tabs, Clock
 }
 
 test "the search flags the dates that leave a riverbed drier" with test_tabs {
-  tab = searched(reserving([("Dorji", 15)]))
+  tab = searched(varied(three_dams(), reserves: [("Dorji", 15)]))
   expect tab.has_text(css(".finder .note"), "A flag marks a date")
   for (day, flags) in [("Sat 11 Dec", 1), ("Tue 13 Jul", 0)] {
     quote = ".quote[aria-label^='{day}']"
@@ -64,14 +64,14 @@ test "the search flags the dates that leave a riverbed drier" with test_tabs {
 
 test "the search flags a riverbed that's drier in any hour" with test_tabs, Clock = in_january() {
   set_time_limit(120s)
-  (reserves, flags) = each((reserving([("Dorji", 30)]), 36), (three_dams(), 0))
-  tab = searched(Plan { ..reserves, shutdown: stopping(2, 72).shutdown })
+  (plan, flags) = each((varied(three_dams(), reserves: [("Dorji", 30)]), 36), (three_dams(), 0))
+  tab = searched(varied(plan, turbines: 2, hours: 72))
   expect tab.count(css(".quote [data-warning=riverbed]")) == flags
 }
 
 test "the search gives each date its drawdown" with test_tabs, Clock = in_january() {
   set_time_limit(120s)
-  tab = searched(led_in(three_dams(), 48))
+  tab = searched(varied(three_dams(), lead_in: 48))
   expect tab.count(css(".quote [data-warning=estimate]")) == 15
   expect tab.count(css(".quote [data-warning=riverbed]")) == 0
   expect tab.is_visible("Sat 11 Dec 2027, 06:00: Nu 9.73 million")
@@ -88,7 +88,7 @@ test "the search gives each date its drawdown" with test_tabs, Clock = in_januar
 
 test "the search draws no pond past its lowest level" with test_tabs, Clock = in_january() {
   set_time_limit(120s)
-  tab = searched(led_in(leveled([("Gangri", 600_000)]), 48))
+  tab = searched(varied(three_dams(), lead_in: 48, levels: [("Gangri", 600_000)]))
   expect tab.count(css(".quote [data-warning=estimate]")) == 14
   expect tab.name_of(css(".cheapest")).starts_with("Sat 13 Feb 2027, 06:00")
 
@@ -103,7 +103,7 @@ test "the search draws no pond past its lowest level" with test_tabs, Clock = in
 
 test "the search doesn't star the monsoon" with test_tabs, Clock = in_january() {
   set_time_limit(120s)
-  tab = searched(led_in(stopping(1, 8), 48))
+  tab = searched(varied(three_dams(), turbines: 1, hours: 8, lead_in: 48))
   expect tab.is_visible("Sat 12 Jun 2027, 06:00: Nu 1.76 million")
   expect tab.count(css(".quote [data-warning=estimate]")) == 34
   expect tab.name_of(css(".cheapest")) == "Fri 12 Mar 2027, 06:00: −Nu 373,939, estimate"
@@ -117,7 +117,7 @@ test "the search doesn't star the monsoon" with test_tabs, Clock = in_january() 
 
 test "the search can be closed while it works, and starts afresh the next time" with test_tabs {
   set_time_limit(120s)
-  tab = open_plan(led_in(small_plan(), 72))
+  tab = open_plan(varied(small_plan(), lead_in: 72))
   tab.click("Search the year")
   wait(25ms)
   expect 0 < tab.count(css(".quote")) < 84

@@ -1,5 +1,6 @@
 import test_tabs { css, in_row }
-import ../helpers { open_plan, rows, small_plan }
+import ../helpers { open_plan, rows }
+import ../rules/fixtures { small_plan }
 
 test "a flow that's typed in changes that month alone" with test_tabs {
   tab = open_plan(small_plan())

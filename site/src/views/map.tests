@@ -1,6 +1,7 @@
 import test_tabs { BrowserTab, css, wait }
-import ../helpers { open_plan, small_plan }
+import ../helpers { open_plan }
 import ../rules/diagram { Point }
+import ../rules/fixtures { small_plan }
 
 with test_tabs
 

@@ -1,5 +1,6 @@
 import test_tabs { BrowserTab, css, in_row, wait }
-import ../helpers { open_plan, small_plan }
+import ../helpers { open_plan }
+import ../rules/fixtures { small_plan }
 
 with test_tabs
 

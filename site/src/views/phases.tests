@@ -1,6 +1,7 @@
 import test_tabs { BrowserTab, css }
 import ../helpers { open_plan }
-import ../rules/example { led_in, three_dams }
+import ../rules/example { three_dams }
+import ../rules/fixtures { varied }
 
 with test_tabs
 
@@ -14,7 +15,7 @@ fn hours_marked(tab: BrowserTab, within: Str, phase: Str) -> Text {
 }
 
 test "the timeline and each chart mark the drawdown's hours and the stopped ones, and name them" {
-  tab = open_plan(led_in(three_dams(), 48))
+  tab = open_plan(varied(three_dams(), lead_in: 48))
   tab.click("Show Sat 11 Dec 2027, 06:00")
   for within in [
     ".timeline", "[data-measure=earned]", "[data-measure=stored]", "[data-measure=spilled]",
@@ -32,7 +33,7 @@ test "the timeline and each chart mark the drawdown's hours and the stopped ones
 }
 
 test "a date with no drawdown has only its stopped hours marked" {
-  tab = open_plan(led_in(three_dams(), 2))
+  tab = open_plan(varied(three_dams(), lead_in: 2))
   expect tab.count(css("[data-phase=drawdown]")) == 0
   expect tab.texts(css(".timeline .phases-key span")) == ["Turbines stopped, hours 3–38"]
 }

@@ -1,7 +1,8 @@
 import json
 import test_tabs { BrowserTab, css, open_tab, role }
-import ../helpers { enter, open_plan, rows, small_plan }
+import ../helpers { enter, open_plan, rows }
 import ../rules/diagram { Point }
+import ../rules/fixtures { small_plan }
 import ../rules/works { Pond }
 
 with test_tabs

@@ -1,6 +1,7 @@
 import test_tabs { BrowserTab, css }
-import ../helpers { open_plan, rows, small_plan }
-import ../rules/example { led_in, reserving, short_stop_at_dorji, stopping, three_dams }
+import ../helpers { open_plan, rows }
+import ../rules/example { three_dams }
+import ../rules/fixtures { short_stop_at_dorji, small_plan, varied, with_pond, with_station }
 import ../rules/works { Pond, Station }
 
 with test_tabs
@@ -49,9 +50,12 @@ test "as the turbines come back, the held water is still in the pond, and the ac
 // The riverbed is owed 3,600 m³ an hour more than the stream brings. The turbines would have taken
 // the 6,400 m³ that the first hour leaves, and it goes to the riverbed instead.
 test "water that a shutdown saves for the riverbed is neither spilled nor held" {
-  var plan = small_plan()
-  plan.diagram.change(2, it => it.works =
-    :pond(Pond { capacity: 50_000, starting: 10_000, reserve: 11 }))
+  plan = with_pond(small_plan(), "Top Pond", it => it = Pond {
+    capacity: 50_000,
+    starting: 10_000,
+    reserve: 11,
+  })
+
   tab = open_plan(plan)
   expect tab.texts(css("#fate .figure")) == ["0 m³", "0 m³", "0 m³", "6,400 m³"]
   expect rows(tab, "#account")[0] == "Stored at the start | 10,000 | 10,000 | 0"
@@ -61,13 +65,13 @@ test "water that a shutdown saves for the riverbed is neither spilled nor held" 
 }
 
 test "a station that had no water anyway misses none" {
-  var plan = small_plan()
-  plan.diagram.change(2, it => it.works = :pond(Pond { capacity: 0, starting: 0, reserve: 99 }))
+  plan =
+    with_pond(small_plan(), "Top Pond", it => it = Pond { capacity: 0, starting: 0, reserve: 99 })
   expect open_plan(plan).has_text(css(".missed"), "No water had to wait")
 }
 
 test "each dam's shortfall is shown for the chosen date, without the shutdown and with it" {
-  tab = open_plan(reserving([("Gangri", 40), ("Pema", 15)]))
+  tab = open_plan(varied(three_dams(), reserves: [("Gangri", 40), ("Pema", 15)]))
   tab.click("Show Tue 16 Feb 2027, 06:00")
   expect tab.texts(css("#dams :is(th, td):nth-child(n + 8)")).chunks(2).map(it => it.join(" | "))
     == [
@@ -79,7 +83,7 @@ test "each dam's shortfall is shown for the chosen date, without the shutdown an
 }
 
 test "with a lead-in, the water that was sold beforehand is one of the parts" {
-  tab = open_plan(led_in(three_dams(), 48))
+  tab = open_plan(varied(three_dams(), lead_in: 48))
   tab.click("Show Sat 11 Dec 2027, 06:00")
   expect tab.texts(css(".missed"))
     == ["While it was stopped, Gangri Station went without 4,613,400 m³."]
@@ -114,11 +118,9 @@ test "a part that's below zero has its sign, its own words and its own side of t
 // spills the 10,800 m³ an hour that its turbines can't take, which a drawdown would put off.
 // On a Friday night that would pay, but it's no doing of the shutdown's, which is long over.
 test "a shutdown that misses no water gains nothing from a later spill" {
-  var plan = led_in(small_plan(), 3)
-  plan.diagram.change(2, it => it.works =
-    :pond(Pond { capacity: 421_200, starting: 0, reserve: 1 }))
-  plan.diagram.change(3, it => it.works =
-    :station(Station { turbines: 2, flow_each: 3, yield: 1, lowest_price: 9 }))
+  roomy = with_pond(small_plan(), "Top Pond", it => it.capacity = 421_200)
+  waiting = Station { turbines: 2, flow_each: 3, yield: 1, lowest_price: 9 }
+  plan = varied(with_station(roomy, "Top Station", waiting), lead_in: 3)
   tab = open_plan(plan)
   tab.click("Show Sat 6 Mar 2027, 00:00")
   expect tab.has_text(css(".missed"), "No water had to wait")
@@ -141,7 +143,7 @@ test "water that waits for the working turbines is held, and sold during the sto
     (1, 36, "972,129.60", "518,400", "432,000", "86,400"),
   )
 
-  tab = open_plan(stopping(turbines, hours))
+  tab = open_plan(varied(three_dams(), turbines: turbines, hours: hours))
   tab.click("Show Sat 17 Apr 2027, 06:00")
   expect picked_cost(tab) == [cost]
   expect parts(tab) == [
@@ -154,7 +156,7 @@ test "water that waits for the working turbines is held, and sold during the sto
 }
 
 test "one stop may sell water beforehand, spill some, and sell some during the stop and later" {
-  tab = open_plan(led_in(stopping(3, 72), 48))
+  tab = open_plan(varied(three_dams(), turbines: 3, hours: 72, lead_in: 48))
   tab.click("Show Sat 11 Dec 2027, 06:00")
   expect picked_cost(tab) == ["16,835,694.60"]
   expect parts(tab) == [
@@ -179,7 +181,7 @@ test "with every turbine stopped, nothing is sold during the stop" {
 }
 
 test "no water has to wait for a stop in which the station would have stood idle" {
-  tab = open_plan(stopping(4, 2))
+  tab = open_plan(varied(three_dams(), turbines: 4, hours: 2))
   tab.click("Show Sat 13 Mar 2027, 06:00")
   expect picked_cost(tab) == ["0.00"] and parts(tab).is_empty()
   expect tab.has_text(css(".missed"), "No water had to wait")

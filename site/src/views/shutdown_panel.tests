@@ -1,6 +1,7 @@
 import json
 import test_tabs { css }
-import ../helpers { enter, open_plan, rows, small_plan }
+import ../helpers { enter, open_plan, rows }
+import ../rules/fixtures { small_plan }
 
 with test_tabs
 

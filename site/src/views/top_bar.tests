@@ -1,7 +1,8 @@
 import json
 import test_tabs { BrowserTab, css, open_tab }
-import ../helpers { open_plan, small_plan }
-import ../rules/example { reserving }
+import ../helpers { open_plan }
+import ../rules/example { three_dams }
+import ../rules/fixtures { small_plan, varied }
 
 with test_tabs
 
@@ -45,7 +46,7 @@ test "the results are exported as they're shown" {
 }
 
 test "the CSV of dates ends with whether each is final, the two shortfalls and the drawdown" {
-  tab = open_plan(reserving([("Dorji", 15)]))
+  tab = open_plan(varied(three_dams(), reserves: [("Dorji", 15)]))
   dates = saved_text(tab, "The ranked dates, as CSV").replace("\"", "").lines()
   expect dates.map(line => {
     cells = line.split(',').list()

@@ -1,6 +1,7 @@
 import test_tabs { BrowserTab, css, open_tab }
-import ../helpers { enter, open_plan, rows, small_plan }
-import ../rules/example { change_pond, reserving }
+import ../helpers { enter, open_plan, rows }
+import ../rules/example { three_dams }
+import ../rules/fixtures { small_plan, varied, with_station }
 import ../rules/works { Station }
 
 with test_tabs
@@ -39,7 +40,7 @@ test "the example's two estimates are marked, until the water is followed for lo
 }
 
 test "a flag and an estimate are told apart in words, wherever the cost appears" {
-  tab = open_plan(reserving([("Dorji", 15)]))
+  tab = open_plan(varied(three_dams(), reserves: [("Dorji", 15)]))
   expect headline(tab) == [
     "estimate",
     "drier riverbed",
@@ -69,25 +70,24 @@ fn riverbed_notes(tab: BrowserTab) -> List<Text> {
 }
 
 test "the headline and the workings name only the riverbeds that are drier" {
-  var plan = reserving([("Gangri", 40), ("Pema", 5)])
+  var plan = varied(three_dams(), reserves: [("Gangri", 40), ("Pema", 5)])
   plan.starts.truncate(1)
   expect riverbed_notes(open_plan(plan)).is_empty()
 
-  change_pond(edit plan, "Pema", it => it.reserve = 15)
   said = "With the shutdown on that date, Pema Station’s riverbed gets 79,200 m³ less, in 4 hours."
-  expect riverbed_notes(open_plan(plan)) == [said, said]
+  expect riverbed_notes(open_plan(varied(plan, reserves: [("Pema", 15)]))) == [said, said]
 }
 
 // The figures are the slow model's.
 test "each riverbed that's drier has its own hours and water" {
-  var plan = reserving([("Dorji", 15), ("Pema", 30)])
+  var plan = varied(three_dams(), reserves: [("Dorji", 15), ("Pema", 30)])
   plan.starts.truncate(1)
   expect riverbed_notes(open_plan(plan))[0]
     == "With the shutdown on that date, Dorji Station’s riverbed gets 212,600 m³ less, in 17 hours, and Pema Station’s riverbed gets 642,800 m³ less, in 20 hours."
 }
 
 test "a riverbed that's drier for some hours is flagged, though it gets more in all" {
-  tab = open_plan(reserving([("Dorji", 30)]))
+  tab = open_plan(varied(three_dams(), reserves: [("Dorji", 30)]))
   expect proposed(tab).filter(it => not it.contains("drier riverbed"))
     == ["Look at Tue 13 Jul 2027, 06:00 | "]
   expect tab.has_text(css(".answer"), "Tue 16 Feb")
@@ -110,11 +110,8 @@ test "a riverbed that's drier for some hours is flagged, though it gets more in 
 
 // The turbines can take just what the stream leaves them, so the pond never empties again.
 test "at 30 days, the page says that the water can't be followed longer" {
-  var plan = small_plan()
   station = Station { turbines: 2, flow_each: 4.5, yield: 1, lowest_price: 0 }
-  plan.diagram.change(3, it => it.works = :station(station))
-  plan.shutdown.days_after = 29
-  tab = open_plan(plan)
+  tab = open_plan(varied(with_station(small_plan(), "Top Station", station), days_after: 29))
   expect tab.texts(css(".note")) == ["2 dates are estimates. {may_change}"]
   enter(tab, "Follow the water for", "30")
   expect tab.texts(css(".note"))
@@ -122,7 +119,7 @@ test "at 30 days, the page says that the water can't be followed longer" {
 }
 
 test "a press isn't lost when the entry before it takes a warning away" {
-  tab = open_plan(reserving([("Dorji", 15)]))
+  tab = open_plan(varied(three_dams(), reserves: [("Dorji", 15)]))
   tab.resize(each(1100, 1280, 1920), 800)
   before = tab.bounding_box("Add date")
   tab.type("Follow the water for", "30")

@@ -1,6 +1,7 @@
 import test_tabs { BrowserTab, css }
-import ../helpers { open_plan, saved_plan, small_plan }
+import ../helpers { open_plan, saved_plan }
 import ../rules/diagram { Diagram }
+import ../rules/fixtures { small_plan }
 import ../rules/sketches { sketched }
 
 with test_tabs
