@@ -1,5 +1,5 @@
 import test_tabs { css, open_tab }
-import ./helpers { enter, open_plan, rows }
+import ./helpers { costs, enter, open_plan, rows }
 import ./rules/calendar { Prices }
 import ./rules/fixtures { largest_plan, small_plan, start_at, studied, varied, with_station }
 import ./rules/ranking { rank }
@@ -81,7 +81,7 @@ test "the page prices the largest figures to the chhertum" {
   var plan = with_station(largest_plan(), "Station", station)
   plan.prices = Prices { weekday: List.filled(24, 99.99), weekend: List.filled(24, 99.99) }
   plan.shutdown.hours = 2159
-  expect open_plan(plan).texts(css("#ranking strong")) == ["1,865,000,145,885,444.81"]
+  expect costs(open_plan(plan)) == ["1,865,000,145,885,444.81"]
 }
 
 test "a damaged save gives the example, and says so" {

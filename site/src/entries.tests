@@ -1,7 +1,6 @@
 // Nothing that's entered is lost. Each test here tries every field that can be typed in.
-import json
-import test_tabs { BrowserTab, css, in_row, role, wait }
-import ./helpers { open_plan, saved_plan }
+import test_tabs { BrowserTab, css, role, wait }
+import ./helpers { flow_cell, open_plan, price_cell, save_in_other_tab, saved_plan, type_in_cell }
 import ./rules/diagram { Place }
 import ./rules/fixtures { small_plan }
 import ./rules/plan { Plan }
@@ -51,15 +50,15 @@ fn Entry.begin(self, tab: BrowserTab) {
     :travel => type_at(tab, top_station, "Travel time", "4")
     :flow => {
       tab.click(css("[data-place='{stream}'] .body"))
-      type_in_cell(tab, "March", 2, "12.5")
+      type_in_cell(tab, flow_cell("March"), "12.5")
     }
     :weekday => {
       tab.click(role(:tab, "Prices"))
-      type_in_cell(tab, "01:00", 2, "8")
+      type_in_cell(tab, price_cell("01:00", :weekday), "8")
     }
     :weekend => {
       tab.click(role(:tab, "Prices"))
-      type_in_cell(tab, "01:00", 3, "9")
+      type_in_cell(tab, price_cell("01:00", :weekend), "9")
     }
   }
 }
@@ -72,11 +71,6 @@ fn type_for_shutdown(tab: BrowserTab, field: Str, text: Str) {
 fn type_at(tab: BrowserTab, place: Int, field: Str, text: Str) {
   tab.click(css("[data-place='{place}'] .body"))
   tab.type(field, text)
-}
-
-fn type_in_cell(tab: BrowserTab, row: Str, column: Int, text: Str) {
-  tab.double_click(in_row(row, css("td:nth-child({column})")))
-  tab.type(css(".cells input"), text)
 }
 
 // The small plan, as it should be once these have been entered. Its top pond starts with some
@@ -151,19 +145,18 @@ test "an entry is added to all that another tab entered while it was being typed
   theirs = plan_with(Entry.all.filter(other => other != entry))
   tab = open_plan(plan_with([]))
   entry.begin(tab)
-  tab.store(:local, "plan", json.encode(theirs))
+  save_in_other_tab(tab, theirs)
   tab.press("enter")
   expect saved_plan(tab) == plan_with(Entry.all)
 }
 
-// A tab that's frozen, or has been left by the Back button, doesn't hear of changes.
 test "a tab that's behind changes nothing, says so, and takes the entry the second time" {
   set_time_limit(120s)
   entry = Entry.all[each(0..Entry.all.size)]
   theirs = plan_with(Entry.all.filter(other => other != entry))
   tab = open_plan(plan_with([]))
   entry.begin(tab)
-  tab.store(:local, "plan", json.encode(theirs), is_heard: false)
+  save_in_other_tab(tab, theirs, is_heard: false)
   tab.press("enter")
   expect saved_plan(tab) == theirs and tab.has_text(css(".toasts"), "Another tab")
 

@@ -1,19 +1,19 @@
 // The lead-in is entered and kept, and all that's shown of a run begins with it.
 import json
-import test_tabs { css, open_blank_tab, open_tab }
-import ./helpers { enter, open_plan, rows, saved_plan }
+import test_tabs { css, open_tab }
+import ./helpers {
+  costs, dates_csv, enter, hours_csv, open_plan, open_stored, open_text, plan_file, rows,
+  saved_plan,
+}
 import ./rules/example { three_dams }
 import ./rules/fixtures { start_at, varied }
-import ./views/top_bar { open_text, saved_text }
 
 with test_tabs
 
 test "a plan that was saved without a lead-in has one of 0, from the browser or from a file" {
   older = json.encode(three_dams()).replace(`,"lead_in":0`, "")
   expect not older.contains("lead_in")
-  stored = open_blank_tab()
-  stored.store(:local, "plan", older)
-  stored.visit("/")
+  stored = open_stored(older)
 
   opened = open_tab("/", browser: "other")
   enter(opened, "Lead-in", "5")
@@ -21,8 +21,8 @@ test "a plan that was saved without a lead-in has one of 0, from the browser or 
   opened.click("Replace the plan")
   for tab in [stored, opened] {
     expect tab.value("Lead-in") == "0" and tab.count(css("[role=alert]")) == 0
-    expect tab.texts(css("#ranking strong"))[0] == "10,085,350.20"
-    dates = saved_text(tab, "The ranked dates, as CSV").replace("\"", "").lines()
+    expect costs(tab)[0] == "10,085,350.20"
+    dates = dates_csv(tab)
     expect dates.count(line => line.ends_with(",0,0.00")) == 5
   }
 }
@@ -44,7 +44,7 @@ test "a lead-in is undone in one step, and outlasts a reload, and Save and Open"
   expect tab.value("Lead-in") == "48"
 
   other = open_tab("/", browser: "other")
-  open_text(other, saved_text(tab, "The plan, to open later"))
+  open_text(other, plan_file(tab))
   other.click("Replace the plan")
   expect other.value("Lead-in") == "48"
 }
@@ -59,7 +59,7 @@ test "the timeline, the charts and the hourly CSV begin at the run's first hour"
   expect tab.texts(css(".axis > :is(:first-child, :last-child)"))
     == ["Thu 9 Dec 2027, 06:00", "132 hours later"]
 
-  hours = saved_text(tab, "This date hour by hour, as CSV").replace("\"", "").lines()
+  hours = hours_csv(tab)
   expect hours.size == 1 + 2 * 132 * 3
   expect hours[1].starts_with("without,2027-12-09 06:00,Gangri Pond,")
   expect hours[2 * 132 * 3].starts_with("with,2027-12-14 17:00,Pema Pond,")

@@ -1,13 +1,14 @@
 // A pond's lowest level is entered, refused and kept as it should be, and all that's shown
 // follows it.
 import json
-import test_tabs { BrowserTab, css, open_blank_tab, open_tab }
-import ./helpers { enter, open_plan, rows, saved_plan }
+import test_tabs { BrowserTab, css, open_tab }
+import ./helpers {
+  corner, costs, csv_columns, dates_csv, enter, hours_csv, inspect, open_plan, open_stored,
+  open_text, plan_file, rows, save_in_other_tab, saved_plan,
+}
 import ./rules/example { three_dams }
 import ./rules/fixtures { varied }
 import ./rules/plan { Plan }
-import ./views/place_panel { inspect }
-import ./views/top_bar { open_text, saved_text }
 
 with test_tabs
 
@@ -21,14 +22,10 @@ fn figures(tab: BrowserTab) -> List<Text> {
   [tab.value("Capacity"), tab.value("Starting storage"), tab.value("Lowest level")]
 }
 
-fn costs(tab: BrowserTab) -> List<Text> { tab.texts(css("#ranking strong")) }
-
 test "a plan that was saved without levels has them at 0, from the browser or from a file" {
   older = json.encode(three_dams()).replace(`,"lowest_level":0`, "")
   expect not older.contains("lowest_level")
-  stored = open_blank_tab()
-  stored.store(:local, "plan", older)
-  stored.visit("/")
+  stored = open_stored(older)
 
   opened = open_tab("/", browser: "other")
   inspect(opened, "Gangri Pond")
@@ -60,7 +57,7 @@ test "a level is undone in one step, and outlasts a reload, and Save and Open" {
   tab.reload()
 
   other = open_tab("/", browser: "other")
-  open_text(other, saved_text(tab, "The plan, to open later"))
+  open_text(other, plan_file(tab))
   other.click("Replace the plan")
   for reopened in [tab, other] {
     inspect(reopened, "Gangri Pond")
@@ -120,20 +117,14 @@ test "a lowered capacity takes down what no longer fits, says so, and is undone 
 
   tab = at_gangri(varied(three_dams(), levels: [("Gangri", 600_000)]))
   enter(tab, "Capacity", capacity)
-  expect figures(tab) == [capacity, starting, level]
-    and tab.texts(css(".toast")).join("").replace(" ×", "") == said
+  expect figures(tab) == [capacity, starting, level] and corner(tab) == said
   tab.click("Undo")
   expect figures(tab) == ["3000000", "1200000", "600000"] and tab.is_disabled("Undo")
 }
 
 test "a tab that's behind doesn't say that it lowered a level" {
   tab = at_gangri(varied(three_dams(), levels: [("Gangri", 600_000)]))
-  tab.store(
-    :local,
-    "plan",
-    json.encode(varied(three_dams(), levels: [("Gangri", 700_000)])),
-    is_heard: false,
-  )
+  save_in_other_tab(tab, varied(three_dams(), levels: [("Gangri", 700_000)]), is_heard: false)
   enter(tab, "Capacity", "500,000")
   expect figures(tab) == ["3000000", "1200000", "700000"]
   expect tab.has_text(css(".toasts"), "Another tab") and not tab.has_text(css(".toasts"), "lowered")
@@ -155,7 +146,7 @@ test "the water below the level is stored water on the map, in the chart, the ac
     "Traveling at the start | 1,242,000 | 1,242,000 | 0",
   ]
 
-  hours = saved_text(tab, "This date hour by hour, as CSV").replace("\"", "").lines()
+  hours = hours_csv(tab)
   for line in [
     "without,2027-02-16 20:00,Gangri Pond,104400,12600,249000,0,600000,",
     "without,2027-02-16 21:00,Gangri Pond,104400,12600,91800,0,600000,",
@@ -172,16 +163,12 @@ test "the operator is asked to draw the pond down to its level, and the savings 
   expect tab.texts(css(".missed strong")) == ["4,613,400 m³"]
   expect tab.texts(css("#fate .figure")) == ["2,068,800 m³", "2,330,400 m³", "214,200 m³", "0 m³"]
 
-  dates = saved_text(tab, "The ranked dates, as CSV").replace("\"", "").lines()
-  expect dates[1..].map(line => {
-    cells = line.split(',').list()
-    "{cells[1]},{cells[5]},{cells[8]},{cells[11]},{cells[12]}"
-  })
-    == [
-      "2027-03-13 06:00,8215741.00,estimate,3,2300646.60",
-      "2027-12-11 06:00,11532844.60,final,6,3504618.20",
-      "2027-02-16 06:00,12420915.60,estimate,3,2273534.40",
-      "2027-04-17 06:00,13122837.00,final,9,4219338.60",
-      "2027-07-13 06:00,46989849.60,final,0,0.00",
-    ]
+  headings = ["Turbines stop", "Cost (Nu)", "Final or estimate", "Drawdown (hours)", "Saving (Nu)"]
+  expect csv_columns(dates_csv(tab), headings) == [
+    "2027-03-13 06:00,8215741.00,estimate,3,2300646.60",
+    "2027-12-11 06:00,11532844.60,final,6,3504618.20",
+    "2027-02-16 06:00,12420915.60,estimate,3,2273534.40",
+    "2027-04-17 06:00,13122837.00,final,9,4219338.60",
+    "2027-07-13 06:00,46989849.60,final,0,0.00",
+  ]
 }

@@ -1,24 +1,23 @@
 // Every flow or price is either taken as it was typed, or refused where the clerk can see why.
-import json
 import random
-import test_tabs { BrowserTab, css, in_row, open_blank_tab, open_tab, wait }
-import ../helpers { enter, open_plan, rows, saved_plan }
+import test_tabs { BrowserTab, css, in_row, open_tab, wait }
+import ../helpers {
+  PriceColumn, columns, corner, enter, flow_cell, inspect, open_plan, paste, price_cell, rows,
+  saved_plan,
+}
 import ../rules/fixtures { small_plan }
 import ../rules/units { Price }
 
 with test_tabs
 
-fn cell(row: Str, column: Int) -> Text { in_row(row, css("td:nth-child({column})")) }
-
 fn press_flow(tab: BrowserTab, month: Str) {
-  tab.click("Places")
-  tab.click("Edit Gangri Chhu")
-  tab.click(cell(month, 2))
+  inspect(tab, "Gangri Chhu")
+  tab.click(flow_cell(month))
 }
 
 fn press_price(tab: BrowserTab, hour: Str) {
   tab.click("Prices")
-  tab.click(cell(hour, 2))
+  tab.click(price_cell(hour, :weekday))
 }
 
 // Each word is a figure to type, or a key's name.
@@ -32,7 +31,7 @@ fn key_in(tab: BrowserTab, keys: Str) {
   }
 }
 
-fn flows(tab: BrowserTab) -> List<Text> { tab.texts(css("#flows td:nth-child(2)")) }
+fn flows(tab: BrowserTab) -> List<Text> { columns(tab, "#flows", ["Flow, m³/s"]) }
 
 fn ranking(tab: BrowserTab) -> List<Text> {
   tab.texts(css("#ranking :is(.link, strong)")).chunks(2).map(it => it.join(" | "))
@@ -46,7 +45,7 @@ test "the down arrow finishes a flow, and the next is typed in the month below" 
   expect ranking(tab)[1] == "Sat 13 Mar 2027, 06:00 | 15,231,655.40"
   expect ranking(tab)[3] == "Sat 17 Apr 2027, 06:00 | 16,590,142.80"
 
-  tab.click(cell("December", 2))
+  tab.click(flow_cell("December"))
   key_in(tab, "27 down")
   expect flows(tab)[11] == "27.00"
 }
@@ -73,7 +72,7 @@ test "left and right move the caret in a cell that was opened" {
   tab = open_tab("/")
   press_flow(tab, "March")
   opener = each("f2", "enter", "a double press")
-  if opener == "a double press" { tab.double_click(cell("March", 2)) } else { tab.press(opener) }
+  if opener == "a double press" { tab.double_click(flow_cell("March")) } else { tab.press(opener) }
   key_in(tab, "end left left right backspace 5 enter")
   expect flows(tab)[2] == "20.50"
 }
@@ -115,9 +114,6 @@ test "a page key doesn't join two entries either" {
 
 const flow_rule = "Enter a flow of 0 to 20,000, to two places."
 const price_rule = "Enter a price of Nu 0 to 100, to two places."
-
-// What the window's corner says, without the × that dismisses it.
-fn corner(tab: BrowserTab) -> Text { tab.texts(css(".toast")).join(" | ").replace(" ×", "") }
 
 test "a refused flow is named in the corner when its cell is left" {
   set_time_limit(120s)
@@ -165,12 +161,10 @@ test "a flow may have a comma between its thousands, but not as its point" {
   if each(true, false) { key_in(tab, "1,200 enter") } else { paste(tab, "1,200") }
   expect flows(tab)[6] == "1200.00"
 
-  tab.click(cell("March", 2))
+  tab.click(flow_cell("March"))
   key_in(tab, "3,5 enter")
   expect flows(tab)[2] != "35.00" and tab.has_text(css("body"), flow_rule)
 }
-
-fn paste(tab: BrowserTab, text: Str) { tab.paste(css(".cells [role=grid]"), text) }
 
 const windows: List<(Int, Int)> = [(1366, 650), (1024, 700), (390, 800)]
 
@@ -245,13 +239,13 @@ type Ending =
 
 fn enter_last_price(tab: BrowserTab, text: Str, ending: Ending) {
   tab.click("Prices")
-  tab.click(cell("23:00", 3))
+  tab.click(price_cell("23:00", :weekend))
   if ending != :paste { key_in(tab, text) }
   match ending {
     :enter => tab.press("enter")
     :tab => tab.press("tab")
     :arrow => tab.press("up")
-    :other_cell => tab.click(cell("22:00", 2))
+    :other_cell => tab.click(price_cell("22:00", :weekday))
     :heading => tab.click(css("#prices th:first-child"))
     :other_tab => tab.click("Places")
     :map => tab.click(css("[data-place='2'] .body"))
@@ -280,16 +274,16 @@ test "however it's ended, a figure is taken as it was typed, or refused inside t
 test "whatever else the cells turn down is told of in the corner" {
   set_time_limit(120s)
   (column, pasted, said) = each(
-    (2, "", "Nothing was changed. 22:00, Mon to Fri: {price_rule}"),
-    (2, "1\tx\n101\t2", "Nothing was changed. 22:00, Sat and Sun: {price_rule}"),
-    (2, "1\t2\n\t2", "Nothing was changed. 23:00, Mon to Fri: {price_rule}"),
-    (2, "1\n2\n3", "Nothing was pasted, since it doesn't fit here."),
-    (1, "1\n2", "2 cells can't be edited."),
+    (PriceColumn.weekday, "", "Nothing was changed. 22:00, Mon to Fri: {price_rule}"),
+    (PriceColumn.weekday, "1\tx\n101\t2", "Nothing was changed. 22:00, Sat and Sun: {price_rule}"),
+    (PriceColumn.weekday, "1\t2\n\t2", "Nothing was changed. 23:00, Mon to Fri: {price_rule}"),
+    (PriceColumn.weekday, "1\n2\n3", "Nothing was pasted, since it doesn't fit here."),
+    (PriceColumn.from, "1\n2", "2 cells can't be edited."),
   )
 
   tab = open_tab("/")
   tab.click("Prices")
-  tab.click(cell("22:00", column))
+  tab.click(price_cell("22:00", column))
   if pasted.is_empty() { tab.press("delete") } else { paste(tab, pasted) }
   expect corner(tab) == said and tab.is_disabled("Undo")
 }
@@ -302,10 +296,7 @@ const spellings: List<Text> = [
 
 test "a cell takes just the spellings that the riverbed's field does, as the same figure" {
   set_time_limit(120s)
-  tab = open_blank_tab()
-  tab.set_language(each("en-US", "de"))
-  tab.store(:local, "plan", json.encode(small_plan()))
-  tab.visit("/")
+  tab = open_plan(small_plan(), language: each("en-US", "de"))
   tab.press_in(css("[data-place='2'] .body"), "enter")
   reserves = spellings.map(text => {
     enter(tab, "Reserved for the riverbed", "10")
@@ -315,7 +306,7 @@ test "a cell takes just the spellings that the riverbed's field does, as the sam
   })
 
   tab.press_in(css("[data-place='1'] .body"), "enter")
-  tab.click(cell("January", 2))
+  tab.click(flow_cell("January"))
   expect reserves == spellings.map(text => {
     paste(tab, "10")
     paste(tab, text)

@@ -1,8 +1,7 @@
 import test_tabs { BrowserTab, css, open_tab }
-import ../helpers { enter, open_plan, rows }
+import ../helpers { columns, csv_columns, dates_csv, enter, hours_csv, open_plan, rows }
 import ../rules/example { three_dams }
 import ../rules/fixtures { start_at, varied }
-import ./top_bar { saved_text }
 
 with test_tabs
 
@@ -30,7 +29,7 @@ test "the page says when there's no drawdown" {
   expect requests(open_plan(varied(three_dams(), lead_in: 2))) == [no_drawdown, no_drawdown]
   dry = open_plan(varied(three_dams(), lead_in: 48, reserves: [("Dorji", 15)]))
   expect requests(dry) == [no_drawdown, no_drawdown]
-  expect dry.texts(css("#ranking td:nth-child(7)"))[0] == "6,829,128.00 estimate drier riverbed"
+  expect columns(dry, "#ranking", ["Cost"])[0] == "6,829,128.00 estimate drier riverbed"
 }
 
 // On 12 June and 13 July, Gangri spills with every turbine working.
@@ -38,23 +37,25 @@ test "a monsoon shutdown costs what its turbine misses, and has no drawdown" {
   var plan = varied(three_dams(), turbines: 1, hours: 8, lead_in: 48)
   plan.starts.push(start_at("2027-06-12", 6))
   tab = open_plan(plan)
-  cells = tab.texts(css("#ranking td:is(:nth-child(-n + 2), :nth-child(7), :nth-child(n + 10))"))
-  expect cells.chunks(5).map(it => it.join(" | "))[4..] == [
-    "5 | Sat 12 Jun 2027, 06:00 | 1,762,560.00 | 0 | 0.00",
-    "6 | Tue 13 Jul 2027, 06:00 | 2,441,145.60 | 0 | 0.00",
-  ]
+  expect columns(tab, "#ranking", [
+    "Rank", "Turbines stop", "Cost", "Drawdown, hours", "Saving",
+  ])[4..]
+    == [
+      "5 | Sat 12 Jun 2027, 06:00 | 1,762,560.00 | 0 | 0.00",
+      "6 | Tue 13 Jul 2027, 06:00 | 2,441,145.60 | 0 | 0.00",
+    ]
 
   tab.click("Show Sat 12 Jun 2027, 06:00")
   expect requests(tab)[1] == no_drawdown
   expect tab.texts(css(".missed strong")) == ["691,200 m³"]
   expect tab.texts(css("#fate .figure")) == ["0 m³", "691,200 m³", "0 m³", "0 m³"]
 
-  dates = saved_text(tab, "The ranked dates, as CSV").replace("\"", "").lines()
+  dates = dates_csv(tab)
   expect dates[5].starts_with("5,2027-06-12 06:00,") and dates[5].contains(",1762560.00,")
   expect dates[5].ends_with(",final,0,0,0,0.00")
 
   // Until the turbine stops, each hour at each pond is as it would have been.
-  hours = saved_text(tab, "This date hour by hour, as CSV").replace("\"", "").lines()
+  hours = hours_csv(tab)
   without = hours.filter_map(it => it.strip_prefix("without,"))
   during = hours.filter_map(it => it.strip_prefix("with,"))
   expect during[..48 * 3] == without[..48 * 3] and during[48 * 3] != without[48 * 3]
@@ -68,9 +69,8 @@ test "the earliest date's drawdown begins in 1999" {
 
 test "the table of dates and its CSV end with each drawdown and saving" {
   tab = open_plan(varied(three_dams(), lead_in: 48))
-  cells = tab.texts(css("#ranking :is(th, td):is(:nth-child(7), :nth-child(n + 10))"))
-  expect cells.chunks(3).map(it => it.join(" | ")) == [
-    "Cost | Drawdown, hours | Saving",
+  expect tab.texts(css("#ranking th")).join(" | ").ends_with("m³ | Drawdown, hours | Saving")
+  expect columns(tab, "#ranking", ["Cost", "Drawdown, hours", "Saving"]) == [
     "6,955,824.80 estimate | 3 | 1,480,789.00",
     "9,734,382.60 | 9 | 5,303,080.20",
     "10,161,436.20 | 15 | 7,180,739.40",
@@ -78,8 +78,9 @@ test "the table of dates and its CSV end with each drawdown and saving" {
     "46,989,849.60 | 0 | 0.00",
   ]
 
-  dates = saved_text(tab, "The ranked dates, as CSV").replace("\"", "").lines()
-  expect dates[1..].map(line => line.split(',').list()[11..].join(","))
+  dates = dates_csv(tab)
+  expect dates[0].ends_with(",Drawdown (hours),Saving (Nu)")
+  expect csv_columns(dates, ["Drawdown (hours)", "Saving (Nu)"])
     == ["3,1480789.00", "9,5303080.20", "15,7180739.40", "3,2613676.80", "0,0.00"]
 }
 
@@ -105,7 +106,7 @@ test "the map, the charts and the hourly CSV have the chosen date's drawdown" {
   tab.type("Hour", "47")
   tab.type("Dam to chart", "Gangri Station")
   expect tab.texts(css("[data-measure=stored] .with")) == ["0 m³ with"]
-  hours = saved_text(tab, "This date hour by hour, as CSV").replace("\"", "").lines()
+  hours = hours_csv(tab)
   expect hours.any(it => it.starts_with("with,2027-12-10 22:00,Gangri Pond,144000,12600,345600,"))
 }
 

@@ -1,6 +1,6 @@
 import clock { FakeClock }
 import test_tabs { BrowserTab, becomes_true, css, wait }
-import ../helpers { open_plan }
+import ../helpers { columns, costs, open_plan }
 import ../rules/example { three_dams }
 import ../rules/fixtures { small_plan, start_at, varied }
 import ../rules/plan { Plan }
@@ -79,11 +79,9 @@ test "the search gives each date its drawdown" with test_tabs, Clock = in_januar
 
   tab.click(css(".cheapest"))
   tab.click("Done")
-  expect tab.texts(
-    css(
-      "#ranking tr:first-child td:is(:nth-child(2), :nth-child(10)), #ranking tr:first-child strong"
-    )
-  ) == ["Sat 13 Feb 2027, 06:00", "4,675,190.40", "0"]
+  expect columns(tab, "#ranking", ["Turbines stop", "Drawdown, hours"])[0]
+    == "Sat 13 Feb 2027, 06:00 | 0"
+  expect costs(tab)[0] == "4,675,190.40"
 }
 
 test "the search draws no pond past its lowest level" with test_tabs, Clock = in_january() {
@@ -94,11 +92,9 @@ test "the search draws no pond past its lowest level" with test_tabs, Clock = in
 
   tab.click(css(".cheapest"))
   tab.click("Done")
-  expect tab.texts(
-    css(
-      "#ranking tr:first-child td:is(:nth-child(2), :nth-child(10)), #ranking tr:first-child strong"
-    )
-  ) == ["Sat 13 Feb 2027, 06:00", "6,602,184.80", "3"]
+  expect columns(tab, "#ranking", ["Turbines stop", "Drawdown, hours"])[0]
+    == "Sat 13 Feb 2027, 06:00 | 3"
+  expect costs(tab)[0] == "6,602,184.80"
 }
 
 test "the search doesn't star the monsoon" with test_tabs, Clock = in_january() {
@@ -110,9 +106,8 @@ test "the search doesn't star the monsoon" with test_tabs, Clock = in_january() 
 
   tab.click(css(".cheapest"))
   tab.click("Done")
-  expect tab.texts(
-    css("#ranking tr:first-child td:is(:nth-child(2), :nth-child(7), :nth-child(10))")
-  ) == ["Fri 12 Mar 2027, 06:00", "−373,939.20 estimate", "0"]
+  expect columns(tab, "#ranking", ["Turbines stop", "Cost", "Drawdown, hours"])[0]
+    == "Fri 12 Mar 2027, 06:00 | −373,939.20 estimate | 0"
 }
 
 test "the search can be closed while it works, and starts afresh the next time" with test_tabs {

@@ -1,5 +1,5 @@
-import test_tabs { BrowserTab, css, in_row, wait }
-import ../helpers { open_plan }
+import test_tabs { BrowserTab, css, wait }
+import ../helpers { flow_cell, open_plan, type_in_cell }
 import ../rules/fixtures { small_plan }
 
 with test_tabs
@@ -107,8 +107,7 @@ test "a figure that's half typed goes to its own place when another is pressed" 
 test "a flow that's half typed is kept when another place is pressed" {
   tab = open_plan(small_plan())
   tab.click(css("[data-place='1'] .body"))
-  tab.double_click(in_row("March", css("td:nth-child(2)")))
-  tab.type(css("#flows input"), "12.5")
+  type_in_cell(tab, flow_cell("March"), "12.5")
   tab.click(css("[data-place='5'] .body"))
   expect tab.value("Name") == "Weir" and tab.texts(css("#map .reading"))[0] == "12.5 m³/s"
 }

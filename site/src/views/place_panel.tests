@@ -1,17 +1,11 @@
 import json
-import test_tabs { BrowserTab, css, open_tab, role }
-import ../helpers { enter, open_plan, rows }
+import test_tabs { BrowserTab, css, open_tab }
+import ../helpers { enter, inspect, open_plan, rows, save_in_other_tab }
 import ../rules/diagram { Point }
 import ../rules/fixtures { small_plan }
 import ../rules/works { Pond }
 
 with test_tabs
-
-pub fn inspect(tab: BrowserTab, name: Str) {
-  tab.click(role(:tab, "Places"))
-  if tab.is_visible("All places") { tab.click("All places") }
-  tab.click("Edit {name}")
-}
 
 fn best_cost(tab: BrowserTab) -> Text { tab.texts(css(".verdict strong"))[0] }
 
@@ -132,7 +126,7 @@ test "a figure for a place that has been replaced doesn't damage the plan" {
   inspect(tab, "Top Pond")
   plan.remove_place(2)
   plan.diagram.connect(5, plan.diagram.add("Sluice", Point { x: 900, y: 450 }, :spillway))
-  tab.store(:local, "plan", json.encode(plan), is_heard: false)
+  save_in_other_tab(tab, plan, is_heard: false)
   enter(tab, "Capacity", "70,000")
   tab.reload()
   expect tab.count(css("[role=alert]")) == 0 and tab.stored(:local, "plan") == json.encode(plan)
@@ -143,7 +137,7 @@ test "a tab that's behind doesn't put a pond's old figures back" {
   tab = open_plan(plan)
   inspect(tab, "Top Pond")
   plan.diagram.change(2, it => it.works = :pond(Pond { capacity: 77_000, starting: 0, reserve: 1 }))
-  tab.store(:local, "plan", json.encode(plan), is_heard: false)
+  save_in_other_tab(tab, plan, is_heard: false)
   enter(tab, "Reserved for the riverbed", "2")
   expect tab.value("Capacity") == "77000"
 }
@@ -156,7 +150,7 @@ test "a tab that's behind doesn't remove a place that it has never shown" {
   plan.remove_place(2)
   lake = Pond { capacity: 9, starting: 0, reserve: 0 }
   _ = plan.diagram.add("Lake", Point { x: 300, y: 300 }, :pond(lake))
-  tab.store(:local, "plan", json.encode(plan), is_heard: false)
+  save_in_other_tab(tab, plan, is_heard: false)
   tab.click("Remove")
   expect tab.texts(css("#map .name")).has("Lake") and not tab.has_text(css("body"), "Removed")
 }

@@ -1,6 +1,5 @@
-import json
-import test_tabs { css, in_row, role }
-import ../helpers { open_plan, rows }
+import test_tabs { css, role }
+import ../helpers { open_plan, paste, price_cell, rows, save_in_other_tab, type_in_cell }
 import ../rules/fixtures { small_plan }
 
 with test_tabs
@@ -9,8 +8,8 @@ with test_tabs
 test "a pasted block of prices goes to the right hours and days, as one step" {
   tab = open_plan(small_plan())
   tab.click(role(:tab, "Prices"))
-  tab.click(in_row("00:00", css("td:nth-child(2)")))
-  tab.paste(css("#prices [role=grid]"), "3\t1\n2\t1.5")
+  tab.click(price_cell("00:00", :weekday))
+  paste(tab, "3\t1\n2\t1.5")
   expect rows(tab, "#prices")[..3]
     == ["00:00 | 3.00 | 1.00", "01:00 | 2.00 | 1.50", "02:00 | 2.00 | 1.00"]
   tab.click(role(:tab, "Shutdown"))
@@ -22,8 +21,7 @@ test "a pasted block of prices goes to the right hours and days, as one step" {
 test "a price below zero is turned down" {
   tab = open_plan(small_plan())
   tab.click(role(:tab, "Prices"))
-  tab.double_click(in_row("00:00", css("td:nth-child(2)")))
-  tab.type(css("#prices input"), "-1")
+  type_in_cell(tab, price_cell("00:00", :weekday), "-1")
   tab.press("enter")
   expect tab.has_text(css("aside"), "Enter a price of Nu 0 to 100, to two places.")
     and tab.is_disabled("Undo")
@@ -33,10 +31,9 @@ test "a weekday's price leaves the weekend's that another tab has just entered" 
   var plan = small_plan()
   tab = open_plan(plan)
   tab.click(role(:tab, "Prices"))
-  tab.double_click(in_row("00:00", css("td:nth-child(2)")))
-  tab.type(css("#prices input"), "7")
+  type_in_cell(tab, price_cell("00:00", :weekday), "7")
   plan.prices.weekend[0] = 9
-  tab.store(:local, "plan", json.encode(plan))
+  save_in_other_tab(tab, plan)
   tab.press("enter")
   expect rows(tab, "#prices")[0] == "00:00 | 7.00 | 9.00"
 }

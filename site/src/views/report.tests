@@ -1,5 +1,5 @@
 import test_tabs { BrowserTab, css }
-import ../helpers { open_plan, rows }
+import ../helpers { columns, open_plan, picked_cost, rows }
 import ../rules/example { three_dams }
 import ../rules/fixtures { short_stop_at_dorji, small_plan, varied, with_pond, with_station }
 import ../rules/works { Pond, Station }
@@ -73,13 +73,8 @@ test "a station that had no water anyway misses none" {
 test "each dam's shortfall is shown for the chosen date, without the shutdown and with it" {
   tab = open_plan(varied(three_dams(), reserves: [("Gangri", 40), ("Pema", 15)]))
   tab.click("Show Tue 16 Feb 2027, 06:00")
-  expect tab.texts(css("#dams :is(th, td):nth-child(n + 8)")).chunks(2).map(it => it.join(" | "))
-    == [
-      "Shortfall without, m³ | Shortfall with, m³",
-      "2,851,200 | 2,126,400",
-      "0 | 0",
-      "415,800 | 435,600",
-    ]
+  expect columns(tab, "#dams", ["Shortfall without, m³", "Shortfall with, m³"])
+    == ["2,851,200 | 2,126,400", "0 | 0", "415,800 | 435,600"]
 }
 
 test "with a lead-in, the water that was sold beforehand is one of the parts" {
@@ -131,10 +126,6 @@ test "a shutdown that misses no water gains nothing from a later spill" {
 fn parts(tab: BrowserTab) -> List<Text> {
   tab.texts(css(".missed strong"))
     + tab.texts(css("#fate :is(dt, .figure)")).chunks(2).map(it => it.join(" "))
-}
-
-fn picked_cost(tab: BrowserTab) -> List<Text> {
-  tab.texts(css("#ranking tr:has([aria-pressed=true]) strong"))
 }
 
 test "water that waits for the working turbines is held, and sold during the stop" {

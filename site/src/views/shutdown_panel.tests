@@ -1,6 +1,6 @@
 import json
 import test_tabs { css }
-import ../helpers { enter, open_plan, rows }
+import ../helpers { enter, open_plan, rows, save_in_other_tab }
 import ../rules/fixtures { small_plan }
 
 with test_tabs
@@ -85,7 +85,7 @@ test "choosing a station that another tab has removed doesn't damage the plan" {
   var plan = small_plan()
   tab = open_plan(plan)
   plan.remove_place(6)
-  tab.store(:local, "plan", json.encode(plan), is_heard: false)
+  save_in_other_tab(tab, plan, is_heard: false)
   tab.type("Station to shut down", "Low Station")
   tab.reload()
   expect tab.count(css("[role=alert]")) == 0 and tab.stored(:local, "plan") == json.encode(plan)

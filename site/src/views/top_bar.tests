@@ -1,24 +1,13 @@
 import json
-import test_tabs { BrowserTab, css, open_tab }
-import ../helpers { open_plan }
+import test_tabs { css, open_tab }
+import ../helpers { csv_columns, dates_csv, hours_csv, open_plan, open_text, plan_file }
 import ../rules/example { three_dams }
 import ../rules/fixtures { small_plan, varied }
 
 with test_tabs
 
-pub fn saved_text(tab: BrowserTab, choice: Str) -> Text {
-  tab.click("Save")
-  tab.click(choice)
-  (tab.downloads().last() else panic("a file was saved")).text()
-}
-
-pub fn open_text(tab: BrowserTab, text: Str) {
-  tab.add_file("plan.json", "application/json", text.bytes)
-  tab.type(css("input[type=file]"), "plan.json")
-}
-
 test "a plan that's saved to a file opens in another browser" {
-  text = saved_text(open_plan(small_plan()), "The plan, to open later")
+  text = plan_file(open_plan(small_plan()))
   other = open_tab("/", browser: "other")
   open_text(other, text)
   other.click("Replace the plan")
@@ -33,13 +22,13 @@ test "a file that isn't a sound plan changes nothing" {
 
 test "the results are exported as they're shown" {
   tab = open_plan(small_plan())
-  dates = saved_text(tab, "The ranked dates, as CSV").replace("\"", "").lines()
+  dates = dates_csv(tab)
   expect dates.size == 4
     and dates[3]
       == "3,2027-07-01 00:00,3182400.00,2988400.00,0.00,194000.00,107600,0,final,0,0,0,0.00"
 
   tab.click("Look at Mon 1 Mar 2027, 00:00")
-  hours = saved_text(tab, "This date hour by hour, as CSV").replace("\"", "").lines()
+  hours = hours_csv(tab)
   expect hours.size == 1 + 2 * 26 * 2
   expect hours[1] == "without,2027-03-01 00:00,Top Pond,36000,3600,32400,0,0,32400,2.00,64800.00"
   expect hours[55] == "with,2027-03-01 01:00,Top Pond,36000,3600,0,14800,50000,0,2.00,0.00"
@@ -47,19 +36,23 @@ test "the results are exported as they're shown" {
 
 test "the CSV of dates ends with whether each is final, the two shortfalls and the drawdown" {
   tab = open_plan(varied(three_dams(), reserves: [("Dorji", 15)]))
-  dates = saved_text(tab, "The ranked dates, as CSV").replace("\"", "").lines()
-  expect dates.map(line => {
-    cells = line.split(',').list()
-    "{cells[1]},{cells[8..].join(",")}"
-  })
-    == [
-      "Turbines stop,Final or estimate,Riverbed shortfall without (m³),Riverbed shortfall with (m³),Drawdown (hours),Saving (Nu)",
-      "2027-03-13 06:00,estimate,0,113400,0,0.00",
-      "2027-12-11 06:00,final,0,5400,0,0.00",
-      "2027-02-16 06:00,estimate,12600,212600,0,0.00",
-      "2027-04-17 06:00,final,0,3600,0,0.00",
-      "2027-07-13 06:00,final,0,0,0,0.00",
-    ]
+  dates = dates_csv(tab)
+  last = [
+    "Final or estimate",
+    "Riverbed shortfall without (m³)",
+    "Riverbed shortfall with (m³)",
+    "Drawdown (hours)",
+    "Saving (Nu)",
+  ]
+
+  expect dates[0].ends_with(last.join(","))
+  expect csv_columns(dates, ["Turbines stop"] + last) == [
+    "2027-03-13 06:00,estimate,0,113400,0,0.00",
+    "2027-12-11 06:00,final,0,5400,0,0.00",
+    "2027-02-16 06:00,estimate,12600,212600,0,0.00",
+    "2027-04-17 06:00,final,0,3600,0,0.00",
+    "2027-07-13 06:00,final,0,0,0,0.00",
+  ]
 }
 
 test "a plan is replaced only once that's confirmed, and Undo brings it back" {

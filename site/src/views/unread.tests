@@ -1,26 +1,19 @@
-import test_tabs { BrowserTab, css, open_blank_tab, open_tab }
-import ../helpers { saved_plan }
+import test_tabs { BrowserTab, css, open_tab }
+import ../helpers { last_download, open_stored, saved_plan }
 
 with test_tabs
-
-fn open_saved(text: Str) -> BrowserTab {
-  tab = open_blank_tab()
-  tab.store(:local, "plan", text)
-  tab.visit("/")
-  tab
-}
 
 // Takes each download that's offered.
 fn offered(tab: BrowserTab) -> List<Text> {
   List.filled_by(tab.count(css(".unread button")), at => {
     tab.click(css(".unread button:nth-of-type({at + 1})"))
-    (tab.downloads().last() else panic("a file was saved")).text()
+    last_download(tab)
   })
 }
 
 test "an unreadable plan's exact text is offered, in place and once it's set aside" {
   text = each(`{"diagram":`, "", " ཆུ\r\n\t")
-  tab = open_saved(text)
+  tab = open_stored(text)
   expect tab.count(css(".place")) == 14 and offered(tab) == [text]
   tab.click("Add pond")
   expect saved_plan(tab) is not none and offered(tab) == [text]
@@ -38,7 +31,7 @@ test "nothing is offered on a first visit, or once a sound plan is saved" {
 }
 
 test "a second unreadable plan is offered beside the first" {
-  tab = open_saved("one")
+  tab = open_stored("one")
   tab.click("Add pond")
   tab.store(:local, "plan", "two")
   expect offered(tab).sorted() == ["one", "two"]
@@ -57,7 +50,7 @@ test "the offer follows what other tabs do, even in a tab that was behind" {
 }
 
 test "the offer stays when there's no room to set the plan aside" {
-  tab = open_saved("one")
+  tab = open_stored("one")
   tab.set_storage_full(true)
   tab.click("Add pond")
   expect offered(tab) == ["one"]

@@ -1,5 +1,5 @@
 import test_tabs { BrowserTab, css, open_tab }
-import ../helpers { enter, open_plan, rows }
+import ../helpers { columns, enter, open_plan, picked_cost, rows }
 import ../rules/example { three_dams }
 import ../rules/fixtures { small_plan, varied, with_station }
 import ../rules/works { Station }
@@ -9,7 +9,7 @@ with test_tabs
 const may_change = "The costs and their order may change if the water is followed longer."
 
 fn headline(tab: BrowserTab) -> List<Text> { tab.texts(css(".verdict :is(.mark, .note)")) }
-fn table_costs(tab: BrowserTab) -> List<Text> { tab.texts(css("#ranking td:nth-child(7)")) }
+fn table_costs(tab: BrowserTab) -> List<Text> { columns(tab, "#ranking", ["Cost"]) }
 
 // What a screen reader calls each proposed date, and then the signs that it shows.
 fn proposed(tab: BrowserTab) -> List<Text> {
@@ -97,7 +97,7 @@ test "a riverbed that's drier for some hours is flagged, though it gets more in 
   expect riverbed_notes(tab) == [february, february]
 
   tab.click("Show Sat 13 Mar 2027, 06:00")
-  expect tab.texts(css("#ranking tr:has([aria-pressed=true]) strong")) == ["10,028,260.80"]
+  expect picked_cost(tab) == ["10,028,260.80"]
   expect riverbed_notes(tab) == [
     february,
     "With the shutdown on that date, Dorji Station’s riverbed gets 599,400 m³ less, in 9 hours.",
