@@ -1,16 +1,13 @@
 // Nothing that's entered is lost. Each test here tries every field that can be typed in.
 import test_tabs { BrowserTab, css, role, wait }
-import ./helpers { flow_cell, open_plan, price_cell, save_in_other_tab, saved_plan, type_in_cell }
+import ./helpers {
+  flow_cell, marker, open_plan, price_cell, save_in_other_tab, saved_plan, type_in_cell, wire,
+}
 import ./rules/diagram { Place }
-import ./rules/fixtures { small_plan }
+import ./rules/fixtures { small_plan, stream, top_pond, top_spillway, top_station, weir }
 import ./rules/plan { Plan }
 
 with test_tabs
-
-// The ids of the small plan's places.
-const stream = 1
-const top_pond = 2
-const top_station = 3
 
 type Entry =
   | hours
@@ -49,7 +46,7 @@ fn Entry.begin(self, tab: BrowserTab) {
     :lowest_price => type_at(tab, top_station, "Lowest selling price", "1.5")
     :travel => type_at(tab, top_station, "Travel time", "4")
     :flow => {
-      tab.click(css("[data-place='{stream}'] .body"))
+      tab.click(marker(stream))
       type_in_cell(tab, flow_cell("March"), "12.5")
     }
     :weekday => {
@@ -69,7 +66,7 @@ fn type_for_shutdown(tab: BrowserTab, field: Str, text: Str) {
 }
 
 fn type_at(tab: BrowserTab, place: Int, field: Str, text: Str) {
-  tab.click(css("[data-place='{place}'] .body"))
+  tab.click(marker(place))
   tab.type(field, text)
 }
 
@@ -118,9 +115,9 @@ test "an entry is kept, whatever is pressed next, by mouse or by finger" {
   set_time_limit(120s)
   entry = Entry.all[each(0..Entry.all.size)]
   targets: List<Text> = [
-    css("[data-place='5'] .body"),
-    css("[data-place='5'] .port"),
-    css("[data-wire='4-5'] .travel"),
+    marker(weir),
+    marker(weir, part: ".port"),
+    wire(top_spillway, weir, part: ".travel"),
     role(:tab, if entry is :weekday | :weekend { "Shutdown" } else { "Prices" }),
   ]
 

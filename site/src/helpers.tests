@@ -35,6 +35,14 @@ pub fn inspect(tab: BrowserTab, name: Str) {
   tab.click("Edit {name}")
 }
 
+// A place on the map, or another part of its marker.
+pub fn marker(id: Int, part: Str = ".body") -> Text { css("[data-place='{id}'] {part}".trim()) }
+
+// A wire on the map, or a part of it.
+pub fn wire(from: Int, to: Int, part: Str = "") -> Text {
+  css("[data-wire='{from}-{to}'] {part}".trim())
+}
+
 // What the window's corner says, without the × that dismisses it.
 pub fn corner(tab: BrowserTab) -> Text { tab.texts(css(".toast")).join(" | ").replace(" ×", "") }
 

@@ -20,28 +20,28 @@ pub fn start_at(date: Str, hour: HourOfDay) -> Start {
 pub fn small_plan() -> Plan {
   var river = Diagram()
   flows = List.filled_by(12, month => if month == 6 { Flow(20) } else { Flow(10) })
-  stream = river.add("Stream", Point { x: 100, y: 300 }, :tributary(Tributary { flows }))
-  pond = river.add("Top Pond", Point { x: 300, y: 300 }, :pond(Pond {
+  _ = river.add("Stream", Point { x: 100, y: 300 }, :tributary(Tributary { flows }))
+  _ = river.add("Top Pond", Point { x: 300, y: 300 }, :pond(Pond {
     capacity: 50_000,
     starting: 0,
     reserve: 1,
   }))
 
-  top = river.add("Top Station", Point { x: 500, y: 150 }, :station(Station {
+  _ = river.add("Top Station", Point { x: 500, y: 150 }, :station(Station {
     turbines: 2,
     flow_each: 6,
     yield: 1,
     lowest_price: 0,
   }))
 
-  spillway = river.add("Top Spillway", Point { x: 500, y: 450 }, :spillway)
-  weir = river.add("Weir", Point { x: 700, y: 300 }, :pond(Pond {
+  _ = river.add("Top Spillway", Point { x: 500, y: 450 }, :spillway)
+  _ = river.add("Weir", Point { x: 700, y: 300 }, :pond(Pond {
     capacity: 0,
     starting: 0,
     reserve: 0,
   }))
 
-  low = river.add("Low Station", Point { x: 900, y: 150 }, :station(Station {
+  _ = river.add("Low Station", Point { x: 900, y: 150 }, :station(Station {
     turbines: 1,
     flow_each: 10,
     yield: 0.5,
@@ -49,26 +49,44 @@ pub fn small_plan() -> Plan {
   }))
 
   for (from, to) in [
-    (stream, pond),
-    (pond, top),
-    (pond, spillway),
-    (top, weir),
-    (spillway, weir),
-    (weir, low),
+    (stream, top_pond),
+    (top_pond, top_station),
+    (top_pond, top_spillway),
+    (top_station, weir),
+    (top_spillway, weir),
+    (weir, low_station),
   ] {
     river.connect(from, to) catch _ { panic("the river is wired wrongly") }
   }
 
-  river.set_travel(spillway, 2)
+  river.set_travel(top_spillway, 2)
 
   Plan {
     diagram: river,
     prices: Prices { weekday: List.filled(24, 2), weekend: List.filled(24, 1) },
-    shutdown: Shutdown { station: top, turbines: 2, hours: 2, days_after: 1, leftover_price: 1 },
+    shutdown: Shutdown {
+      station: top_station,
+      turbines: 2,
+      hours: 2,
+      days_after: 1,
+      leftover_price: 1,
+    },
     // A Monday, a Thursday in the monsoon, and a Saturday.
     starts: [start_at("2027-03-01", 0), start_at("2027-07-01", 0), start_at("2027-03-06", 0)],
   }
 }
+
+// The ids of the small plan's places.
+pub const stream = 1
+pub const top_pond = 2
+pub const top_station = 3
+pub const top_spillway = 4
+pub const weir = 5
+pub const low_station = 6
+
+expect [stream, top_pond, top_station, top_spillway, weir, low_station].map(
+  id => small_plan().diagram.name(id)
+) == ["Stream", "Top Pond", "Top Station", "Top Spillway", "Weir", "Low Station"]
 
 // The small plan's river as a network, which run.tests follows hour by hour. The upper dam keeps
 // 3,600 m³ an hour for the riverbed, and its turbines can take 43,200. The lower one has no
@@ -116,10 +134,10 @@ pub fn largest_plan() -> Plan {
 
   plan.diagram.connect(pond, station)
   for _ in 0..12 {
-    stream =
+    feeder =
       plan.diagram.add("Stream", corner, :tributary(Tributary { flows: List.filled(12, 20_000) }))
-    plan.diagram.connect(stream, pond)
-    plan.diagram.set_travel(stream, 72)
+    plan.diagram.connect(feeder, pond)
+    plan.diagram.set_travel(feeder, 72)
   }
 
   plan.prices = Prices { weekday: List.filled(24, 100), weekend: List.filled(24, 100) }

@@ -2,10 +2,11 @@
 import random
 import test_tabs { BrowserTab, css, in_row, open_tab, wait }
 import ../helpers {
-  PriceColumn, columns, corner, enter, flow_cell, inspect, open_plan, paste, price_cell, rows,
-  saved_plan,
+  PriceColumn, columns, corner, enter, flow_cell, inspect, marker, open_plan, paste, price_cell,
+  rows, saved_plan,
 }
-import ../rules/fixtures { small_plan }
+import ../rules/example { three_dams }
+import ../rules/fixtures { id_of, small_plan, stream, top_pond }
 import ../rules/units { Price }
 
 with test_tabs
@@ -30,6 +31,8 @@ fn key_in(tab: BrowserTab, keys: Str) {
     }
   }
 }
+
+fn gangri_station() -> Text { marker(id_of(three_dams(), "Gangri Station")) }
 
 fn flows(tab: BrowserTab) -> List<Text> { columns(tab, "#flows", ["Flow, m³/s"]) }
 
@@ -120,7 +123,7 @@ test "a refused flow is named in the corner when its cell is left" {
   tab = open_tab("/")
   press_flow(tab, "March")
   key_in(tab, "35.125")
-  tab.click(each("Shutdown", css("[data-place='2'] .body"), "All places"))
+  tab.click(each("Shutdown", gangri_station(), "All places"))
   expect corner(tab) == "Nothing was changed. March: {flow_rule}" and tab.is_disabled("Undo")
 }
 
@@ -129,7 +132,7 @@ test "a refused price is named in the corner when its cell is left" {
   tab = open_tab("/")
   press_price(tab, "01:00")
   key_in(tab, each("9.125", "120"))
-  tab.click(each("Shutdown", css("[data-place='2'] .body")))
+  tab.click(each("Shutdown", gangri_station()))
   expect corner(tab) == "Nothing was changed. 01:00, Mon to Fri: {price_rule}"
   expect tab.is_disabled("Undo")
 }
@@ -248,7 +251,7 @@ fn enter_last_price(tab: BrowserTab, text: Str, ending: Ending) {
     :other_cell => tab.click(price_cell("22:00", :weekday))
     :heading => tab.click(css("#prices th:first-child"))
     :other_tab => tab.click("Places")
-    :map => tab.click(css("[data-place='2'] .body"))
+    :map => tab.click(marker(top_pond))
     :headline => tab.click(css(".question"))
     :finger => tab.tap("Shutdown")
     :paste => paste(tab, text)
@@ -297,15 +300,15 @@ const spellings: List<Text> = [
 test "a cell takes just the spellings that the riverbed's field does, as the same figure" {
   set_time_limit(120s)
   tab = open_plan(small_plan(), language: each("en-US", "de"))
-  tab.press_in(css("[data-place='2'] .body"), "enter")
+  tab.press_in(marker(top_pond), "enter")
   reserves = spellings.map(text => {
     enter(tab, "Reserved for the riverbed", "10")
     enter(tab, "Reserved for the riverbed", text)
-    some(:pond(pond)) = saved_plan(tab)?.diagram.place(2)?.works else panic("it's a pond")
+    some(:pond(pond)) = saved_plan(tab)?.diagram.place(top_pond)?.works else panic("it's a pond")
     "{text} is {pond.reserve}"
   })
 
-  tab.press_in(css("[data-place='1'] .body"), "enter")
+  tab.press_in(marker(stream), "enter")
   tab.click(flow_cell("January"))
   expect reserves == spellings.map(text => {
     paste(tab, "10")

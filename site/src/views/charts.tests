@@ -1,6 +1,6 @@
 import test_tabs { BrowserTab, css }
-import ../helpers { open_plan }
-import ../rules/fixtures { small_plan }
+import ../helpers { marker, open_plan }
+import ../rules/fixtures { small_plan, weir }
 
 with test_tabs
 
@@ -36,7 +36,7 @@ test "pointing at a chart moves the map to that hour" {
 test "the charts go back to the whole river if their dam is removed" {
   tab = open_plan(small_plan())
   tab.type("Dam to chart", "Low Station")
-  tab.click(css("[data-place='5'] .body"))
+  tab.click(marker(weir))
   tab.click("Remove")
   expect tab.texts(css("[data-measure=earned] .key")) == ["Nu 32,400 without", "Nu 0 with"]
 }

@@ -1,32 +1,32 @@
 import test_tabs { css }
-import ../helpers { enter, open_plan, saved_plan }
-import ../rules/fixtures { small_plan }
+import ../helpers { enter, marker, open_plan, saved_plan }
+import ../rules/fixtures { small_plan, top_pond, top_station }
 
 with test_tabs
 
-// Each field with the place that has it, or 0 for the shutdown.
-const typed_fields: List<(Int, Text)> = [
-  (0, "Stopped for"),
-  (0, "Follow the water for"),
-  (0, "Leftover water sells at"),
-  (0, "Lead-in"),
-  (2, "Name"),
-  (2, "Capacity"),
-  (2, "Starting storage"),
-  (2, "Lowest level"),
-  (2, "Reserved for the riverbed"),
-  (3, "Turbines"),
-  (3, "Limit of each"),
-  (3, "Energy from the water"),
-  (3, "Lowest selling price"),
-  (3, "Travel time"),
+// Each field with the place that has it, or none for the shutdown.
+const typed_fields: List<(Int?, Text)> = [
+  (none, "Stopped for"),
+  (none, "Follow the water for"),
+  (none, "Leftover water sells at"),
+  (none, "Lead-in"),
+  (top_pond, "Name"),
+  (top_pond, "Capacity"),
+  (top_pond, "Starting storage"),
+  (top_pond, "Lowest level"),
+  (top_pond, "Reserved for the riverbed"),
+  (top_station, "Turbines"),
+  (top_station, "Limit of each"),
+  (top_station, "Energy from the water"),
+  (top_station, "Lowest selling price"),
+  (top_station, "Travel time"),
 ]
 
 test "a refused entry shows its rule alone, in any field, and still does once the field is left" {
   set_time_limit(120s)
   (place, field) = typed_fields[each(0..typed_fields.size)]
   tab = open_plan(small_plan())
-  if place > 0 { tab.press_in(css("[data-place='{place}'] .body"), "enter") }
+  if place is some(id) { tab.press_in(marker(id), "enter") }
   enter(tab, field, "9".repeat(each(0, 121)))
   [rule] = tab.texts(css(".rule"))[..] else panic("just one rule shows")
   expect rule.starts_with("Enter ") and tab.texts(css("#notices, .toast")).is_empty()
@@ -39,7 +39,7 @@ test "a refused entry shows its rule alone, in any field, and still does once th
 test "a refused entry shows its rule alone when a press takes its field away" {
   tab = open_plan(small_plan())
   tab.type("Stopped for", "0")
-  tab.click(each("Prices", css("[data-place='3'] .body")))
+  tab.click(each("Prices", marker(top_station)))
   expect tab.texts(css("#notices, .rule")).is_empty()
   expect tab.is_visible("Stopped for: Enter whole hours, from 1 to 2,160.")
 }
@@ -59,7 +59,7 @@ test "a refused entry's rule is inside the window, even for a field at its edge"
   (place, field) = typed_fields[each(0..typed_fields.size)]
   tab = open_plan(small_plan())
   tab.resize(390, 800)
-  if place > 0 { tab.press_in(css("[data-place='{place}'] .body"), "enter") }
+  if place is some(id) { tab.press_in(marker(id), "enter") }
   tab.click(field)
   box = tab.bounding_box(field)
   tab.scroll_by(field, 0.0, box.y + box.height - 800.0)

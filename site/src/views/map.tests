@@ -1,17 +1,16 @@
 import test_tabs { BrowserTab, css, wait }
-import ../helpers { open_plan }
+import ../helpers { marker, open_plan, wire }
 import ../rules/diagram { Point }
-import ../rules/fixtures { small_plan }
+import ../rules/fixtures { small_plan, top_pond, top_spillway, top_station, weir }
 
 with test_tabs
 
 fn readings(tab: BrowserTab) -> List<Text> { tab.texts(css("#map .reading")) }
 
-fn widths(tab: BrowserTab, wire: Str) -> List<Text?> {
-  stretch = "[data-wire='{wire}'] .water"
+fn widths(tab: BrowserTab, from: Int, to: Int) -> List<Text?> {
   List.filled_by(
-    tab.count(css(stretch)),
-    at => tab.attribute(css("{stretch}:nth-of-type({at + 2})"), "stroke-width"),
+    tab.count(wire(from, to, part: ".water")),
+    at => tab.attribute(wire(from, to, part: ".water:nth-of-type({at + 2})"), "stroke-width"),
   )
 }
 
@@ -21,7 +20,7 @@ test "the map opens at the shutdown's last hour, and can show that hour without 
   expect readings(tab)
     == ["10.0 m³/s", "50,000 m³", "0.0 MW, 2 stopped", "spilling 4.1 m³/s", "0 m³", "1.8 MW"]
   expect tab.count(css("#map .stopped")) == 2 and tab.count(css("#map .turning")) == 1
-  expect tab.attribute(css("[data-place='2'] .level"), "points")
+  expect tab.attribute(marker(top_pond, part: ".level"), "points")
     == "-46.0,-30.0 -28,24 32,24 32,-30.0"
 
   tab.click("Without")
@@ -40,9 +39,10 @@ test "all the water is stored, traveling or gone" {
 // The spillway's reach takes two hours, and the widest water is the 61,600 m³ that reach the weir.
 test "spilled water moves down its reach an hour at a time" {
   tab = open_plan(small_plan())
-  expect widths(tab, "4-5") == ["10.2", "5.6"] and widths(tab, "3-5") == ["0.0"]
+  expect widths(tab, top_spillway, weir) == ["10.2", "5.6"]
+    and widths(tab, top_station, weir) == ["0.0"]
   tab.type("Hour", "2")
-  expect widths(tab, "4-5") == ["5.6", "10.2"] and tab.count(css("#map .spill")) == 1
+  expect widths(tab, top_spillway, weir) == ["5.6", "10.2"] and tab.count(css("#map .spill")) == 1
   tab.type("Hour", "3")
   expect tab.count(css("#map .spill")) == 0
 }
@@ -76,8 +76,8 @@ test "the river runs even when there's no shutdown to price" {
 test "an outlet gets what left the station three hours ago, even from before the run" {
   var plan = small_plan()
   outlet = plan.diagram.add("Border", Point { x: 1100, y: 300 }, :outlet)
-  plan.diagram.connect(3, outlet)
-  plan.diagram.set_travel(3, 3)
+  plan.diagram.connect(top_station, outlet)
+  plan.diagram.set_travel(top_station, 3)
   tab = open_plan(plan)
   for (hour, flow) in [("2", "9.0 m³/s"), ("3", "0.0 m³/s"), ("5", "12.0 m³/s")] {
     tab.type("Hour", hour)
@@ -89,7 +89,7 @@ test "an outlet gets what left the station three hours ago, even from before the
 test "a pond's level is drawn to scale, and a place that lacks a wire is marked" {
   tab = open_plan(small_plan())
   tab.type("Hour", "0")
-  expect tab.attribute(css("[data-place='2'] .level"), "points")
+  expect tab.attribute(marker(top_pond, part: ".level"), "points")
     == "-39.7,-11.0 -28,24 32,24 32,-11.0"
   expect tab.texts(css(".place:has(.loose) .name")) == ["Weir", "Low Station"]
 }

@@ -1,6 +1,6 @@
 import test_tabs { BrowserTab, css, wait }
-import ../helpers { flow_cell, open_plan, type_in_cell }
-import ../rules/fixtures { small_plan }
+import ../helpers { flow_cell, marker, open_plan, type_in_cell, wire }
+import ../rules/fixtures { small_plan, stream, top_pond, weir }
 
 with test_tabs
 
@@ -13,18 +13,16 @@ fn drag(tab: BrowserTab, from: (F64, F64), to: (F64, F64)) {
   tab.pointer_up()
 }
 
-fn position(tab: BrowserTab, id: Int) -> Text? {
-  tab.attribute(css("[data-place='{id}']"), "transform")
-}
+fn position(tab: BrowserTab, id: Int) -> Text? { tab.attribute(marker(id, part: ""), "transform") }
 
 test "a place is dragged in one step, and stays on the sheet" {
   tab = open_plan(small_plan())
   drag(tab, (310.0, 310.0), (260.0, 110.0))
-  expect position(tab, 2) == "translate(250 100)" and tab.value("Name") == "Top Pond"
+  expect position(tab, top_pond) == "translate(250 100)" and tab.value("Name") == "Top Pond"
   drag(tab, (250.0, 100.0), (2.0, 2.0))
-  expect position(tab, 2) == "translate(60 45)"
+  expect position(tab, top_pond) == "translate(60 45)"
   tab.click("Undo")
-  expect position(tab, 2) == "translate(250 100)"
+  expect position(tab, top_pond) == "translate(250 100)"
 }
 
 test "a place follows the pointer when the map is zoomed in" {
@@ -32,7 +30,7 @@ test "a place follows the pointer when the map is zoomed in" {
   tab.click("Zoom in")
   wait(1s)
   drag(tab, (700.0, 300.0), (640.0, 240.0))
-  expect position(tab, 5) == "translate(640 240)"
+  expect position(tab, weir) == "translate(640 240)"
 }
 
 test "a click selects a place, and changes nothing" {
@@ -44,7 +42,7 @@ test "a click selects a place, and changes nothing" {
 test "a wire is pulled from a dot to another place" {
   tab = open_plan(small_plan())
   drag(tab, (148.0, 300.0), (700.0, 300.0))
-  expect tab.count(css("[data-wire='1-5']")) == 1 and tab.count(css("[data-wire='1-2']")) == 0
+  expect tab.count(wire(stream, weir)) == 1 and tab.count(wire(stream, top_pond)) == 0
   expect tab.texts(css(".verdict strong"))[0] == "Nu 0"
 }
 
@@ -62,16 +60,16 @@ test "a touch that's interrupted puts the place back" {
   tab = open_plan(small_plan())
   tab.finger_down(map, 300.0, 300.0)
   tab.finger_move(map, 200.0, 100.0)
-  expect position(tab, 2) == "translate(200 100)"
+  expect position(tab, top_pond) == "translate(200 100)"
   tab.cancel_touch()
-  expect position(tab, 2) == "translate(300 300)" and tab.is_disabled("Undo")
+  expect position(tab, top_pond) == "translate(300 300)" and tab.is_disabled("Undo")
 }
 
 test "the arrow keys move the place that has the focus" {
   tab = open_plan(small_plan())
   tab.press_in("Stream, 10.0 m³/s", "right")
   tab.press("up")
-  expect position(tab, 1) == "translate(110 290)"
+  expect position(tab, stream) == "translate(110 290)"
 }
 
 test "Delete removes a place, and the keys undo and redo that" {
@@ -80,7 +78,7 @@ test "Delete removes a place, and the keys undo and redo that" {
   tab.press("delete")
   expect tab.count(css(".place")) == 5
   tab.press("ctrl+z")
-  expect tab.count(css(".place")) == 6 and tab.count(css("[data-wire='1-2']")) == 1
+  expect tab.count(css(".place")) == 6 and tab.count(wire(stream, top_pond)) == 1
   tab.press("ctrl+shift+z")
   expect tab.count(css(".place")) == 5
 }
@@ -98,24 +96,24 @@ test "Escape gives up a drag" {
 
 test "a figure that's half typed goes to its own place when another is pressed" {
   tab = open_plan(small_plan())
-  tab.click(css("[data-place='2'] .body"))
+  tab.click(marker(top_pond))
   tab.type("Capacity", "70000")
-  tab.click(css("[data-place='5'] .body"))
+  tab.click(marker(weir))
   expect tab.value("Capacity") == "0" and tab.texts(css("#map .reading"))[1] == "64,800 m³"
 }
 
 test "a flow that's half typed is kept when another place is pressed" {
   tab = open_plan(small_plan())
-  tab.click(css("[data-place='1'] .body"))
+  tab.click(marker(stream))
   type_in_cell(tab, flow_cell("March"), "12.5")
-  tab.click(css("[data-place='5'] .body"))
+  tab.click(marker(weir))
   expect tab.value("Name") == "Weir" and tab.texts(css("#map .reading"))[0] == "12.5 m³/s"
 }
 
 test "a figure that's half typed is kept when a finger presses a place" {
   tab = open_plan(small_plan())
   tab.type("Stopped for", "5")
-  tab.tap(css("[data-place='5'] .body"))
+  tab.tap(marker(weir))
   expect tab.value("Name") == "Weir"
   expect tab.is_visible("Stopping 2 turbines at Top Station for 5 hours")
 }

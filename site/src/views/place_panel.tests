@@ -1,8 +1,8 @@
 import json
 import test_tabs { BrowserTab, css, open_tab }
-import ../helpers { enter, inspect, open_plan, rows, save_in_other_tab }
+import ../helpers { enter, inspect, open_plan, rows, save_in_other_tab, wire }
 import ../rules/diagram { Point }
-import ../rules/fixtures { small_plan }
+import ../rules/fixtures { small_plan, top_pond, top_spillway, weir, with_pond }
 import ../rules/works { Pond }
 
 with test_tabs
@@ -65,12 +65,12 @@ test "a place can be led only to those below it, or to nowhere" {
   inspect(tab, "Top Spillway")
   expect tab.texts(css("aside option")) == ["Not wired", "Weir"]
   enter(tab, "Travel time", "5")
-  expect tab.texts(css("[data-wire='4-5'] text")) == ["5 h"]
+  expect tab.texts(wire(top_spillway, weir, part: "text")) == ["5 h"]
   tab.type("Flows to", "Not wired")
-  expect tab.count(css("[data-wire='4-5']")) == 0
+  expect tab.count(wire(top_spillway, weir)) == 0
     and tab.has_text(css(".loose-end"), "leads nowhere")
   tab.type("Flows to", "Weir")
-  expect tab.count(css("[data-wire='4-5']")) == 1 and tab.count(css(".loose-end")) == 0
+  expect tab.count(wire(top_spillway, weir)) == 1 and tab.count(css(".loose-end")) == 0
 }
 
 // Nothing that leaves the top station reaches the weir before the run ends. So the weir loses no
@@ -124,8 +124,8 @@ test "a figure for a place that has been replaced doesn't damage the plan" {
   var plan = small_plan()
   tab = open_plan(plan)
   inspect(tab, "Top Pond")
-  plan.remove_place(2)
-  plan.diagram.connect(5, plan.diagram.add("Sluice", Point { x: 900, y: 450 }, :spillway))
+  plan.remove_place(top_pond)
+  plan.diagram.connect(weir, plan.diagram.add("Sluice", Point { x: 900, y: 450 }, :spillway))
   save_in_other_tab(tab, plan, is_heard: false)
   enter(tab, "Capacity", "70,000")
   tab.reload()
@@ -133,11 +133,10 @@ test "a figure for a place that has been replaced doesn't damage the plan" {
 }
 
 test "a tab that's behind doesn't put a pond's old figures back" {
-  var plan = small_plan()
-  tab = open_plan(plan)
+  tab = open_plan(small_plan())
   inspect(tab, "Top Pond")
-  plan.diagram.change(2, it => it.works = :pond(Pond { capacity: 77_000, starting: 0, reserve: 1 }))
-  save_in_other_tab(tab, plan, is_heard: false)
+  theirs = with_pond(small_plan(), "Top Pond", it => it.capacity = 77_000)
+  save_in_other_tab(tab, theirs, is_heard: false)
   enter(tab, "Reserved for the riverbed", "2")
   expect tab.value("Capacity") == "77000"
 }
@@ -147,7 +146,7 @@ test "a tab that's behind doesn't remove a place that it has never shown" {
   var plan = small_plan()
   tab = open_plan(plan)
   inspect(tab, "Top Pond")
-  plan.remove_place(2)
+  plan.remove_place(top_pond)
   lake = Pond { capacity: 9, starting: 0, reserve: 0 }
   _ = plan.diagram.add("Lake", Point { x: 300, y: 300 }, :pond(lake))
   save_in_other_tab(tab, plan, is_heard: false)

@@ -1,7 +1,7 @@
 import json
 import test_tabs { css }
 import ../helpers { enter, open_plan, rows, save_in_other_tab }
-import ../rules/fixtures { small_plan }
+import ../rules/fixtures { low_station, small_plan }
 
 with test_tabs
 
@@ -84,7 +84,7 @@ test "a shutdown that saves water for a better price is called a gain" {
 test "choosing a station that another tab has removed doesn't damage the plan" {
   var plan = small_plan()
   tab = open_plan(plan)
-  plan.remove_place(6)
+  plan.remove_place(low_station)
   save_in_other_tab(tab, plan, is_heard: false)
   tab.type("Station to shut down", "Low Station")
   tab.reload()

@@ -1,25 +1,25 @@
 import test_tabs { BrowserTab, css }
-import ../helpers { open_plan, saved_plan }
+import ../helpers { marker, open_plan, saved_plan, wire }
 import ../rules/diagram { Diagram }
-import ../rules/fixtures { small_plan }
+import ../rules/fixtures { low_station, small_plan, top_pond, top_spillway, top_station, weir }
 import ../rules/sketches { sketched }
 
 with test_tabs
 
 test "a travel time is still there after the arrow keys have passed over Not wired" {
   tab = open_plan(small_plan())
-  tab.click(css("[data-place='4'] .body"))
+  tab.click(marker(top_spillway))
   tab.press_in("Flows to", "up")
-  expect tab.count(css("[data-wire='4-5']")) == 0
+  expect tab.count(wire(top_spillway, weir)) == 0
   tab.press("down")
-  expect tab.texts(css("[data-wire='4-5'] text")) == ["2 h"]
+  expect tab.texts(wire(top_spillway, weir, part: "text")) == ["2 h"]
 }
 
 test "the arrow keys in one pond's list leave another pond its station" {
   tab = open_plan(small_plan())
-  tab.click(css("[data-place='2'] .body"))
+  tab.click(marker(top_pond))
   tab.press_in("Its station", "down")
-  expect tab.count(css("[data-wire='5-6']")) == 1
+  expect tab.count(wire(weir, low_station)) == 1
 }
 
 // A pond's own wires have no travel time.
@@ -54,7 +54,7 @@ test "looking through any wiring list leaves the river as it was" {
   plan.starts = []
   tab = open_plan(plan)
   for place in plan.diagram.places {
-    tab.press_in(css("[data-place='{place.id}'] .body"), "enter")
+    tab.press_in(marker(place.id), "enter")
     lists: List<Text> = match place.kind() {
       :pond => ["Its station", "Its spillway"]
       :outlet => []
@@ -70,10 +70,10 @@ test "looking through any wiring list leaves the river as it was" {
 
 test "a station that one pond has let go of can be chosen by another" {
   tab = open_plan(small_plan())
-  for (pond, choice) in [(5, "Not wired"), (2, "Low Station")] {
-    tab.press_in(css("[data-place='{pond}'] .body"), "enter")
+  for (pond, choice) in [(weir, "Not wired"), (top_pond, "Low Station")] {
+    tab.press_in(marker(pond), "enter")
     tab.type("Its station", choice)
   }
 
-  expect tab.count(css("[data-wire='2-6']")) == 1 and tab.count(css("[data-wire='2-3']")) == 0
+  expect tab.count(wire(top_pond, low_station)) == 1 and tab.count(wire(top_pond, top_station)) == 0
 }
