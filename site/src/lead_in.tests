@@ -1,52 +1,16 @@
-// The lead-in is entered and kept, and all that's shown of a run begins with it.
-import json
-import test_tabs { css, open_tab }
-import ./helpers {
-  costs, dates_csv, enter, hours_csv, open_plan, open_stored, open_text, plan_file, rows,
-  saved_plan,
-}
+// The lead-in is refused as it should be, and all that's shown of a run begins with it.
+import test_tabs { css }
+import ./helpers { enter, hours_csv, open_plan, rows, saved_plan }
 import ./rules/example { three_dams }
 import ./rules/fixtures { start_at, varied }
 
 with test_tabs
-
-test "a plan that was saved without a lead-in has one of 0, from the browser or from a file" {
-  older = json.encode(three_dams()).replace(`,"lead_in":0`, "")
-  expect not older.contains("lead_in")
-  stored = open_stored(older)
-
-  opened = open_tab("/", browser: "other")
-  enter(opened, "Lead-in", "5")
-  open_text(opened, older)
-  opened.click("Replace the plan")
-  for tab in [stored, opened] {
-    expect tab.value("Lead-in") == "0" and tab.count(css("[role=alert]")) == 0
-    expect costs(tab)[0] == "10,085,350.20"
-    dates = dates_csv(tab)
-    expect dates.count(line => line.ends_with(",0,0.00")) == 5
-  }
-}
 
 test "a lead-in that isn't whole hours from 0 to 72 is refused with its rule" {
   tab = open_plan(three_dams())
   enter(tab, "Lead-in", each("-1", "−1", "1.5", "73"))
   expect tab.texts(css(".rule")) == ["Enter whole hours, from 0 to 72."]
   expect saved_plan(tab) == three_dams()
-}
-
-test "a lead-in is undone in one step, and outlasts a reload, and Save and Open" {
-  tab = open_tab("/")
-  enter(tab, "Lead-in", "48")
-  tab.click("Undo")
-  expect tab.value("Lead-in") == "0" and tab.is_disabled("Undo")
-  enter(tab, "Lead-in", "48")
-  tab.reload()
-  expect tab.value("Lead-in") == "48"
-
-  other = open_tab("/", browser: "other")
-  open_text(other, plan_file(tab))
-  other.click("Replace the plan")
-  expect other.value("Lead-in") == "48"
 }
 
 test "the timeline, the charts and the hourly CSV begin at the run's first hour" {

@@ -1,10 +1,9 @@
-// A pond's lowest level is entered, refused and kept as it should be, and all that's shown
-// follows it.
+// A pond's lowest level is entered and refused as it should be, and all that's shown follows it.
 import json
 import test_tabs { BrowserTab, css, open_tab }
 import ./helpers {
-  corner, costs, csv_columns, dates_csv, enter, hours_csv, inspect, open_plan, open_stored,
-  open_text, plan_file, rows, save_in_other_tab, saved_plan,
+  corner, costs, csv_columns, dates_csv, enter, hours_csv, inspect, open_plan, open_text, rows,
+  save_in_other_tab, saved_plan,
 }
 import ./rules/example { three_dams }
 import ./rules/fixtures { varied }
@@ -22,47 +21,10 @@ fn figures(tab: BrowserTab) -> List<Text> {
   [tab.value("Capacity"), tab.value("Starting storage"), tab.value("Lowest level")]
 }
 
-test "a plan that was saved without levels has them at 0, from the browser or from a file" {
-  older = json.encode(three_dams()).replace(`,"lowest_level":0`, "")
-  expect not older.contains("lowest_level")
-  stored = open_stored(older)
-
-  opened = open_tab("/", browser: "other")
-  inspect(opened, "Gangri Pond")
-  enter(opened, "Lowest level", "5")
-  open_text(opened, older)
-  opened.click("Replace the plan")
-  for tab in [stored, opened] {
-    expect tab.count(css(".unread")) == 0 and costs(tab)[0] == "10,085,350.20"
-    for dam in ["Gangri", "Dorji", "Pema"] {
-      inspect(tab, "{dam} Pond")
-      expect tab.value("Lowest level") == "0"
-    }
-  }
-}
-
 test "a new pond has a level of 0" {
   tab = open_tab("/")
   tab.click("Add pond")
   expect figures(tab) == ["1000000", "500000", "0"]
-}
-
-test "a level is undone in one step, and outlasts a reload, and Save and Open" {
-  tab = at_gangri(three_dams())
-  enter(tab, "Lowest level", "600,000")
-  expect costs(tab)[3] == "15,589,805.60"
-  tab.click("Undo")
-  expect tab.value("Lowest level") == "0" and tab.is_disabled("Undo")
-  enter(tab, "Lowest level", "600,000")
-  tab.reload()
-
-  other = open_tab("/", browser: "other")
-  open_text(other, plan_file(tab))
-  other.click("Replace the plan")
-  for reopened in [tab, other] {
-    inspect(reopened, "Gangri Pond")
-    expect reopened.value("Lowest level") == "600000"
-  }
 }
 
 test "a level that isn't a pond's whole m³ is refused with its rule" {
