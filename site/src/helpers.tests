@@ -43,6 +43,14 @@ pub fn wire(from: Int, to: Int, part: Str = "") -> Text {
   css("[data-wire='{from}-{to}'] {part}".trim())
 }
 
+// Drags from one point of the sheet to another.
+pub fn drag(tab: BrowserTab, from: (F64, F64), to: (F64, F64)) {
+  tab.point_at(css("#map"), from.0, from.1)
+  tab.pointer_down()
+  tab.point_at(css("#map"), to.0, to.1)
+  tab.pointer_up()
+}
+
 // What the window's corner says, without the × that dismisses it.
 pub fn corner(tab: BrowserTab) -> Text { tab.texts(css(".toast")).join(" | ").replace(" ×", "") }
 
@@ -72,6 +80,15 @@ pub fn picked_cost(tab: BrowserTab) -> List<Text> {
   tab.texts(css("#ranking tr:has([aria-pressed=true]) strong"))
 }
 
+// The selected tributary's, from January.
+pub fn flows(tab: BrowserTab) -> List<Text> { columns(tab, "#flows", ["Flow, m³/s"]) }
+
+// What the station went without, and then each part that shows.
+pub fn parts(tab: BrowserTab) -> List<Text> {
+  tab.texts(css(".missed strong"))
+    + tab.texts(css("#fate :is(dt, .figure)")).chunks(2).map(it => it.join(" "))
+}
+
 pub table PriceColumn | position: Int {
   from                | 1
   weekday             | 2
@@ -87,6 +104,17 @@ fn cell(row: Str, position: Int) -> Text { in_row(row, css("td:nth-child({positi
 pub fn type_in_cell(tab: BrowserTab, target: Str, text: Str) {
   tab.double_click(target)
   tab.type(css(".cells input"), text)
+}
+
+// Each word is a figure to type, or a key's name.
+pub fn key_in(tab: BrowserTab, keys: Str) {
+  for word in keys.split(' ') {
+    if word[0] is 'a'..='z' {
+      tab.press(word)
+    } else {
+      for char in word.chars { tab.press("{char}") }
+    }
+  }
 }
 
 // Pastes at the cell that was last pressed.

@@ -1,7 +1,10 @@
 // Every flow or price is either taken as it was typed, or refused where the clerk can see why.
 import random
 import test_tabs { BrowserTab, css, in_row, open_tab, wait }
-import ../helpers { PriceColumn, columns, corner, enter, flow_cell, inspect, marker, open_plan, paste, price_cell, rows, saved_plan }
+import ../helpers {
+  PriceColumn, corner, enter, flow_cell, flows, inspect, key_in, marker, open_plan, paste,
+  price_cell, rows, saved_plan,
+}
 import ../rules/example { three_dams }
 import ../rules/fixtures { id_of, small_plan, stream, top_pond }
 import ../rules/units { Price }
@@ -18,20 +21,7 @@ fn press_price(tab: BrowserTab, hour: Str) {
   tab.click(price_cell(hour, :weekday))
 }
 
-// Each word is a figure to type, or a key's name.
-fn key_in(tab: BrowserTab, keys: Str) {
-  for word in keys.split(' ') {
-    if word[0] is 'a'..='z' {
-      tab.press(word)
-    } else {
-      for char in word.chars { tab.press("{char}") }
-    }
-  }
-}
-
 fn gangri_station() -> Text { marker(id_of(three_dams(), "Gangri Station")) }
-
-fn flows(tab: BrowserTab) -> List<Text> { columns(tab, "#flows", ["Flow, m³/s"]) }
 
 fn ranking(tab: BrowserTab) -> List<Text> {
   tab.texts(css("#ranking :is(.link, strong)")).chunks(2).map(it => it.join(" | "))

@@ -1,17 +1,10 @@
 import test_tabs { BrowserTab, css, wait }
-import ../helpers { flow_cell, marker, open_plan, type_in_cell, wire }
+import ../helpers { drag, flow_cell, marker, open_plan, type_in_cell, wire }
 import ../rules/fixtures { small_plan, stream, top_pond, weir }
 
 with test_tabs
 
 const map = css("#map")
-
-fn drag(tab: BrowserTab, from: (F64, F64), to: (F64, F64)) {
-  tab.point_at(map, from.0, from.1)
-  tab.pointer_down()
-  tab.point_at(map, to.0, to.1)
-  tab.pointer_up()
-}
 
 fn position(tab: BrowserTab, id: Int) -> Text? { tab.attribute(marker(id, part: ""), "transform") }
 

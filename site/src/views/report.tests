@@ -1,5 +1,5 @@
-import test_tabs { BrowserTab, css }
-import ../helpers { columns, open_plan, picked_cost, rows }
+import test_tabs { css }
+import ../helpers { columns, open_plan, parts, picked_cost, rows }
 import ../rules/example { three_dams }
 import ../rules/fixtures { short_stop_at_dorji, small_plan, varied, with_pond, with_station }
 import ../rules/works { Pond, Station }
@@ -120,12 +120,6 @@ test "a shutdown that misses no water gains nothing from a later spill" {
   tab.click("Show Sat 6 Mar 2027, 00:00")
   expect tab.has_text(css(".missed"), "No water had to wait")
   expect tab.texts(css("#ranking :is(strong, .saving)")) == List.filled(6, "0.00")
-}
-
-// What the station went without, and then each part that shows.
-fn parts(tab: BrowserTab) -> List<Text> {
-  tab.texts(css(".missed strong"))
-    + tab.texts(css("#fate :is(dt, .figure)")).chunks(2).map(it => it.join(" "))
 }
 
 test "water that waits for the working turbines is held, and sold during the stop" {
