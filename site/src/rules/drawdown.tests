@@ -1,9 +1,10 @@
 // The owner's cases for choosing a drawdown, and the ties that they don't reach.
 import ./example { three_dams }
+import ./fate { Fate }
 import ./fixtures { report, short_stop_at_dorji, standing, start_at, studied, varied }
 import ./plan { Plan }
 import ./ranking { Effect, choices, outcome }
-import ./trial { Fate, Totals }
+import ./totals { Totals }
 import ./units { Money }
 
 fn on(plan: Plan, day: Str) -> Outcome { outcome(studied(plan), start_at(day, 6)) }

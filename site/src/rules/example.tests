@@ -1,7 +1,8 @@
 // The owner's cases, each of which changes a few of the example's figures.
+import ./fate { Fate }
 import ./fixtures { report, standing, studied, varied, with_pond }
 import ./ranking { Outcome, outcome, rank }
-import ./trial { Fate }
+import ./settling { has_settled }
 
 test "two dates are estimates, until the water is followed for long enough" {
   var plan = three_dams()
@@ -42,7 +43,7 @@ test "water that's past the last pond doesn't make an estimate" {
   plan = varied(three_dams(), station: "Pema Station", days_after: 0)
   trial = studied(plan).try_date(start(7, 13, 6), 0)
   expect trial.normal.accounts[36].traveling != trial.shut.accounts[36].traveling
-  expect trial.has_settled()
+  expect has_settled(trial)
 }
 
 fn shortfalls(found: Outcome) -> Text {

@@ -1,11 +1,13 @@
 // Generated plans are checked against a slow model, from the diagram to the ranking.
 import ./diagram { Point, Works }
+import ./dryness { Dryness }
 import ./example { blank, three_dams }
+import ./fate { Fate, fate_of }
 import ./fixtures { largest_plan, start_at, studied, varied, with_pond }
 import ./model { Model, Step, decide }
 import ./ranking { choices, outcome, rank }
 import ./sketches { sketched, some_drawdown }
-import ./trial { Dryness, Fate, Totals }
+import ./totals { Totals }
 import ./units { Money, hourly }
 import ./works { Pond }
 
@@ -92,7 +94,7 @@ test "the missed water is all sold, spilled, held or given to the riverbed, and 
 ) {
   plan = sketched(seed)
   (study, start, drawdown) = (studied(plan), plan.starts[0], each(0, some_drawdown(plan, seed)))
-  fate = study.try_date(start, drawdown).fate(study.outage_with(drawdown))
+  fate = fate_of(study.try_date(start, drawdown), study.outage_with(drawdown))
   parts = [
     fate.sold_before,
     fate.spilled,

@@ -1,12 +1,14 @@
 // What each proposed date costs, and which is cheapest.
 import ./calendar { Start }
 import ./drawdown { best_choice, is_allowed, is_best }
+import ./dryness { Dryness, dryness_of, is_dryness }
+import ./fate { Fate, fate_of, is_fate, water_is_held_back }
+import ./leftover { worth_of, yield_from }
+import ./settling { ends_alike, follows_on, has_settled, stays_settled }
+import ./spill { cuts_normal_spill, ever_spills_less, less_spill_needs_room, spills_no_less }
+import ./totals { Totals, are_totals, riverbed_water, totals_of }
 import ./travel { is_on_time, share_in }
-import ./trial {
-  Dryness, Fate, Study, Totals, Trial, are_totals, ends_alike, ever_spills_less, is_dryness,
-  is_fair, is_fate, less_spill_needs_room, riverbed_water, totals, spills_no_less, stays_settled,
-  water_is_held_back, yield_from,
-}
+import ./trial { Study, Trial, is_fair }
 import ./units { Money, Water, hourly }
 
 part proofs/ranking
@@ -114,21 +116,21 @@ fn priced(study: Study, start: Start, drawdown: Size, trial: Trial) -> Outcome {
   proof water_is_held_back(trial, study, start, drawdown)
   dams = List.filled_by(study.network.dams.size, dam => {
     reserve = study.network.dams[dam].pond.reserve
-    (normal, shut) = (totals(trial.normal, dam, reserve), totals(trial.shut, dam, reserve))
-    Effect { normal, shut, worth: study.worth(dam, shut.leftover - normal.leftover) }
+    (normal, shut) = (totals_of(trial.normal, dam, reserve), totals_of(trial.shut, dam, reserve))
+    Effect { normal, shut, worth: worth_of(study, dam, shut.leftover - normal.leftover) }
   })
 
   Outcome {
     start,
     drawdown,
     dams,
-    riverbeds: List.filled_by(dams.size, dam => trial.dryness(dam)),
-    fate: trial.fate(study.outage_with(drawdown)),
+    riverbeds: List.filled_by(dams.size, dam => dryness_of(trial, dam)),
+    fate: fate_of(trial, study.outage_with(drawdown)),
     stored_at_stop: trial.shut.accounts[study.outage.lead_in].stored[study.outage.dam],
-    cuts_normal_spill: trial.cuts_normal_spill(study.outage.dam),
+    cuts_normal_spill: cuts_normal_spill(trial, study.outage.dam),
     cost: dams.sum(dam => dam.lost() - dam.worth),
     saving: 0,
-    is_final: trial.has_settled(),
+    is_final: has_settled(trial),
   }
 }
 
@@ -277,7 +279,7 @@ pub proof fn drawdown_makes_room(found: Outcome, plain: Outcome, study: Study) {
 
 // A final cost and its drawdown stay the same, however much longer the water is followed.
 pub proof fn final_cost_stays(later: Outcome, found: Outcome, longer: Study, study: Study) {
-  require longer.follows_on(study) and later.start == found.start
+  require follows_on(longer, study) and later.start == found.start
   require is_well_chosen(found, study) and is_well_chosen(later, longer) and found.is_final
   claim later.is_final and later.cost == found.cost and later.drawdown == found.drawdown
 

@@ -60,5 +60,6 @@ test "leftover water is valued along the turbines' way down, and past a pond wit
     Dam { ..bottom, tailrace: away, riverbed: away },
   ]
   three = Study { ..study(), network: Network { streams: [], dams } }
-  expect [three.worth(0, 1000), three.worth(1, 1000), three.worth(2, 1000)] == [1500, 500, 500]
+  expect [worth_of(three, 0, 1000), worth_of(three, 1, 1000), worth_of(three, 2, 1000)]
+    == [1500, 500, 500]
 }

@@ -1,5 +1,5 @@
 // What became of the water that the stopped turbines would have taken.
-import ../rules/trial { Fate }
+import ../rules/fate { Fate }
 import ./words
 
 table Part    | label: Str                       | meaning: Str {

@@ -22,7 +22,7 @@ spec fn has_stayed(later: Outcome, found: Outcome) -> Bool {
 }
 
 proof fn choice_stays(later: Outcome, found: Outcome, longer: Study, study: Study) {
-  require longer.follows_on(study) and found.is_final
+  require follows_on(longer, study) and found.is_final
   require is_choice(found, study, found.start, found.drawdown)
   require is_choice(later, longer, found.start, found.drawdown)
   claim has_stayed(later, found)

@@ -1,6 +1,6 @@
 // Why a drawdown that's allowed leaves the pond lower at the stop. Until then it spills no less
 // than with no drawdown. If the pond were as full, it would spill no less from then on either.
-part of trial
+part of spill
 
 // Two trials of one date, with a drawdown and with none.
 spec fn are_rivals(drawn: Trial, plain: Trial, study: Study, start: Start, drawdown: Size) -> Bool {

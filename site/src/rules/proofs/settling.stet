@@ -1,6 +1,6 @@
 // Why following the water longer changes nothing, once two runs have ended alike. Each longer run
 // begins as the shorter one did, and from there on the two have the same water to work with.
-part of trial
+part of settling
 
 // The two trials are of the same date and drawdown, and differ only in how long they are.
 pub spec fn is_sequel(
@@ -11,17 +11,17 @@ pub spec fn is_sequel(
   start: Start,
   drawdown: Size,
 ) -> Bool {
-  longer.follows_on(study)
+  follows_on(longer, study)
     and is_fair(short, study, start, drawdown)
     and is_fair(long, longer, start, drawdown)
 }
 
-pub spec fn Study.follows_on(self, shorter: Study) -> Bool {
-  @network == shorter.network
-    and @prices == shorter.prices
-    and @outage == shorter.outage
-    and @leftover_price == shorter.leftover_price
-    and @hours >= shorter.hours
+pub spec fn follows_on(longer: Study, shorter: Study) -> Bool {
+  longer.network == shorter.network
+    and longer.prices == shorter.prices
+    and longer.outage == shorter.outage
+    and longer.leftover_price == shorter.leftover_price
+    and longer.hours >= shorter.hours
 }
 
 pub proof fn stays_settled(
