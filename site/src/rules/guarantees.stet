@@ -1,0 +1,104 @@
+// What a clerk can rely on in any date's outcome, said apart from how it's worked out. Only proofs
+// are here.
+part of ranking
+
+// No hour's extra hides another hour's loss. The station went without all that it lost in any
+// stopped hour, and went without none only if it lost in none.
+pub proof fn hides_no_loss(found: Outcome, study: Study) {
+  require is_fairly_priced(found, study)
+
+  spec trial = study.try_date(found.start, found.drawdown)
+  spec (dam, stop) = (study.outage.dam, study.outage.lead_in)
+  spec losses = range_list(stop, stop + study.outage.hours).map(
+    hour => share_in(trial.normal, dam, hour).turbines - share_in(trial.shut, dam, hour).turbines
+  )
+
+  claim every loss in losses { loss <= found.fate.missed }
+  claim (found.fate.missed == 0) == every loss in losses { loss <= 0 }
+
+  prove found.fate.missed == losses.sum(loss => max(0, loss))
+}
+
+// A date is flagged exactly when its shutdown leaves some riverbed with less in some hour than it
+// would have had in that hour.
+pub proof fn flags_any_drier_riverbed(found: Outcome, study: Study) {
+  require is_fairly_priced(found, study)
+
+  spec trial = study.try_date(found.start, found.drawdown)
+  claim found.is_flagged() == any dam in 0..study.network.dams.size, hour in 0..study.hours {
+    share_in(trial.shut, dam, hour).riverbed < share_in(trial.normal, dam, hour).riverbed
+  }
+}
+
+// A drawdown never makes a date cost more, or leaves a riverbed with less water, than the same
+// shutdown and lead-in without one.
+pub proof fn drawdown_does_no_harm(found: Outcome, plain: Outcome, study: Study) {
+  require is_well_chosen(found, study)
+  require plain.start == found.start and plain.drawdown == 0 and is_fairly_priced(plain, study)
+
+  spec taken = study.try_date(found.start, found.drawdown).shut
+  spec untaken = study.try_date(found.start, 0).shut
+  claim found.cost <= plain.cost and found.saving.units == plain.cost.units - found.cost.units
+  claim every dam in 0..study.network.dams.size {
+    riverbed_water(taken, dam) >= riverbed_water(untaken, dam)
+  }
+
+  prove choices(study, found.start)[0].dams == plain.dams
+}
+
+// A date gets no credit for water that would have spilled anyway. In no hour does the stopped dam
+// spill less than it would have without the shutdown.
+pub proof fn never_spills_less(found: Outcome, study: Study) {
+  require is_well_chosen(found, study)
+
+  spec trial = study.try_date(found.start, found.drawdown)
+  spec dam = study.outage.dam
+  claim every hour in 0..study.hours {
+    share_in(trial.shut, dam, hour).spilled >= share_in(trial.normal, dam, hour).spilled
+  }
+
+  claim found.fate.spilled >= 0
+
+  spills_no_less(trial, study, found.start, found.drawdown, found.fate)
+}
+
+// The operator is never asked for a drawdown that leaves the pond as full as it would have been.
+pub proof fn drawdown_makes_room(found: Outcome, plain: Outcome, study: Study) {
+  require is_well_chosen(found, study) and found.drawdown > 0
+  require plain.start == found.start and plain.drawdown == 0 and is_fairly_priced(plain, study)
+  claim found.stored_at_stop < plain.stored_at_stop
+
+  spec dam = study.outage.dam
+  spec (less, more) = (found.dams[dam].shut, plain.dams[dam].shut)
+  prove is_fairly_priced(found, study)
+  prove choices(study, found.start)[0].dams[dam].shut.spilled == more.spilled
+  prove not found.cuts_normal_spill and less.spilled < more.spilled
+  spec drawn = study.try_date(found.start, found.drawdown)
+
+  // The run with no drawdown, set beside the same run without the shutdown.
+  spec undrawn = Trial { ..drawn, shut: study.try_date(found.start, 0).shut }
+  prove drawn.conditions == study.try_date(found.start, 0).conditions
+  less_spill_needs_room(drawn, undrawn, study, found.start, found.drawdown, less, more)
+}
+
+// A final cost and its drawdown stay the same, however much longer the water is followed.
+pub proof fn final_cost_stays(later: Outcome, found: Outcome, longer: Study, study: Study) {
+  require follows_on(longer, study) and later.start == found.start
+  require is_well_chosen(found, study) and is_well_chosen(later, longer) and found.is_final
+  claim later.is_final and later.cost == found.cost and later.drawdown == found.drawdown
+
+  spec before = choices(study, found.start)
+  spec after = choices(longer, found.start)
+  prove every at, choice in before { has_stayed(after[at], choice) } by {
+    choice_stays(after[at], choice, longer, study)
+  }
+
+  best_stays(
+    after,
+    before,
+    study.network.dams.size,
+    study.outage.dam,
+    later.drawdown / 3,
+    found.drawdown / 3,
+  )
+}
