@@ -55,19 +55,19 @@ test "the page ranks generated plans as the rules do" {
   plan = sketched(each(0..8))
   ranked = rank(studied(plan), plan.starts)
   expect rows(open_plan(plan), "#ranking") == List.filled_by(ranked.size, at => {
-    (found, dams) = (ranked[at], ranked[at].dams)
+    (found, dams) = (ranked[at], ranked[at].taken.dams)
     (normal, shut) = (dams.sum(it => it.normal.earnings), dams.sum(it => it.shut.earnings))
-    money = [normal, shut, normal - shut, dams.sum(it => it.worth), found.cost]
+    money = [normal, shut, normal - shut, dams.sum(it => it.worth), found.taken.cost]
     water = [
       dams.sum(it => it.shut.spilled - it.normal.spilled),
       dams.sum(it => it.shut.leftover - it.normal.leftover),
     ]
     marks = (if found.is_final { "" } else { " estimate" })
-      + (if found.is_flagged() { " drier riverbed" } else { "" })
+      + (if found.taken.is_flagged() { " drier riverbed" } else { "" })
     drawdown = if plan.shutdown.lead_in == 0 {
       ""
     } else {
-      " | {found.drawdown} | {words.amount(found.saving)}"
+      " | {found.taken.drawdown} | {words.amount(found.saving)}"
     }
 
     "{at + 1} | {words.start(found.start)} | {money.map(words.amount).join(" | ")}{marks} | {water.map(words.change).join(" | ")}{drawdown}"

@@ -1,9 +1,9 @@
 // Which drawdown a date takes. Its choices are listed from the shortest, which is none at all.
-import ./ranking { Outcome }
+import ./choice { Choice }
 
 // A drawdown is for making room at the stopped dam. It gets no credit for water that would have
 // spilled anyway, and no riverbed may pay for it.
-pub spec fn is_allowed(choices: [Outcome], at: Int, dam: Int) -> Bool {
+pub spec fn is_allowed(choices: [Choice], at: Int, dam: Int) -> Bool {
   choice = choices.get(at) else return false
   at == 0
     or ((every shorter in 0..at { spill(choice, dam) < spill(choices[shorter], dam) })
@@ -13,23 +13,23 @@ pub spec fn is_allowed(choices: [Outcome], at: Int, dam: Int) -> Bool {
       })
 }
 
-spec fn spill(choice: Outcome, dam: Int) -> Int { choice.dams.get(dam)?.shut.spilled else 0 }
+spec fn spill(choice: Choice, dam: Int) -> Int { choice.dams.get(dam)?.shut.spilled else 0 }
 
 // It's the cheapest of the allowed choices, and the shortest of any that tie.
-pub spec fn is_best(choices: [Outcome], best: Int, dam: Int) -> Bool {
+pub spec fn is_best(choices: [Choice], best: Int, dam: Int) -> Bool {
   0 <= best < choices.size
     and is_allowed(choices, best, dam)
     and every other in 0..choices.size { is_no_worse(choices, best, other, dam) }
 }
 
-spec fn is_no_worse(choices: [Outcome], best: Int, other: Int, dam: Int) -> Bool {
+spec fn is_no_worse(choices: [Choice], best: Int, other: Int, dam: Int) -> Bool {
   (some(taken), some(left)) = (choices.get(best), choices.get(other)) else return false
   not is_allowed(choices, other, dam)
     or taken.cost < left.cost
     or (taken.cost == left.cost and best <= other)
 }
 
-pub fn best_choice(choices: [Outcome], dam: Size) -> Size {
+pub fn best_choice(choices: [Choice], dam: Size) -> Size {
   require choices.size > 0
   claim is_best(choices, result, dam)
 
@@ -54,7 +54,7 @@ pub fn best_choice(choices: [Outcome], dam: Size) -> Size {
   best
 }
 
-fn is_drier(choice: Outcome, plain: Outcome) -> Bool {
+fn is_drier(choice: Choice, plain: Choice) -> Bool {
   for at, dam in choice.dams {
     if dam.shut.shortfall > plain.dams[at].shut.shortfall { return true }
   }

@@ -225,5 +225,5 @@ pub fn report(plan: Plan, say: fn(Outcome) -> Text) -> List<Text> {
 }
 
 pub fn standing(found: Outcome) -> Text {
-  "{found.cost} {if found.is_final { "final" } else { "estimate" }}"
+  "{found.taken.cost} {if found.is_final { "final" } else { "estimate" }}"
 }

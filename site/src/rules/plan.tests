@@ -1,11 +1,12 @@
 // Generated plans are checked against a slow model, from the diagram to the ranking.
+import ./choice { choices }
 import ./diagram { Point, Works }
 import ./dryness { Dryness }
 import ./example { blank, three_dams }
 import ./fate { Fate, fate_of }
 import ./fixtures { largest_plan, start_at, studied, varied, with_pond }
 import ./model { Model, Step, decide }
-import ./ranking { choices, outcome, rank }
+import ./ranking { outcome, rank }
 import ./sketches { sketched, some_drawdown }
 import ./totals { Totals }
 import ./units { Money, hourly }
@@ -67,17 +68,18 @@ test "the drawdowns, the leftover's worth, the costs and their order are what th
     found = ranked.first_where(it => it.start == start) else panic("every date is ranked")
     decided = decide(plan, start)
     (normal, shut) = (decided.normal, decided.shut)
-    expect (Int(found.drawdown), found.saving.units) == (shut.drawdown, decided.saving)
+    expect (Int(found.taken.drawdown), found.saving.units) == (shut.drawdown, decided.saving)
     for at, dam in study.network.dams {
       (before, after) = (normal.totals(dam.id), shut.totals(dam.id))
-      expect (found.dams[at].normal, found.dams[at].shut) == (before, after)
-      expect found.dams[at].worth.units == shut.extra_worth(normal, dam.id)
+      expect (found.taken.dams[at].normal, found.taken.dams[at].shut) == (before, after)
+      expect found.taken.dams[at].worth.units == shut.extra_worth(normal, dam.id)
     }
 
     costs.push((decided.cost, "{start.day}", start.hour))
   }
 
-  expect ranked.map(it => (it.cost.units, "{it.start.day}", Int(it.start.hour))) == costs.sorted()
+  expect ranked.map(it => (it.taken.cost.units, "{it.start.day}", Int(it.start.hour)))
+    == costs.sorted()
 }
 
 // Few generated rivers take a drawdown at a dam that also spills without the shutdown.
@@ -85,8 +87,9 @@ test "as the monsoon ends, the example takes the slow model's drawdown" {
   plan = varied(three_dams(), turbines: each(1, 4), hours: each(4, 12), lead_in: 48)
   start = start_at("2027-11-01", each(0, 6, 12))
   (found, decided) = (outcome(studied(plan), start), decide(plan, start))
-  expect found.dams[0].normal.spilled > 0
-  expect (Int(found.drawdown), found.cost.units) == (decided.shut.drawdown, decided.cost)
+  expect found.taken.dams[0].normal.spilled > 0
+  expect (Int(found.taken.drawdown), found.taken.cost.units)
+    == (decided.shut.drawdown, decided.cost)
 }
 
 test "the missed water is all sold, spilled, held or given to the riverbed, and none counts twice" (
@@ -127,12 +130,12 @@ test "no more water waits than the station went without, and with none there's n
   plan = sketched(seed)
   for found in rank(studied(plan), plan.starts) {
     normal = Model(plan, found.start, false).stopped_dam()
-    shut = Model(plan, found.start, true, drawdown: found.drawdown).stopped_dam()
+    shut = Model(plan, found.start, true, drawdown: found.taken.drawdown).stopped_dam()
     for hour, step in shut[..plan.shutdown.lead_in + plan.shutdown.hours] {
-      expect step.stored - normal[hour].stored <= found.fate.missed
+      expect step.stored - normal[hour].stored <= found.taken.fate.missed
     }
 
-    if found.fate.missed == 0 { expect found.cost == 0 and shut == normal }
+    if found.taken.fate.missed == 0 { expect found.taken.cost == 0 and shut == normal }
   }
 }
 
@@ -149,7 +152,9 @@ test "a final cost and its drawdown are the same when the water is followed long
   study = studied(plan)
   for found in rank(study, plan.starts).filter(it => it.is_final) {
     later = outcome(Study { ..study, hours: study.hours + 1 + more }, found.start)
-    expect later.is_final and later.cost == found.cost and later.drawdown == found.drawdown
+    expect later.is_final
+      and later.taken.cost == found.taken.cost
+      and later.taken.drawdown == found.taken.drawdown
   }
 }
 
@@ -157,8 +162,8 @@ fn expect_models_riverbeds(plan: Plan) {
   for found in rank(studied(plan), plan.starts) {
     decided = decide(plan, found.start)
     losses = studied(plan).network.dams.map(dam => decided.riverbed_losses(dam.id))
-    expect found.is_flagged() == losses.any(it => not it.is_empty())
-    expect found.riverbeds == losses.map(it => Dryness { hours: it.size, water: it.sum() })
+    expect found.taken.is_flagged() == losses.any(it => not it.is_empty())
+    expect found.taken.riverbeds == losses.map(it => Dryness { hours: it.size, water: it.sum() })
   }
 }
 
@@ -181,7 +186,7 @@ test "stopping no turbines costs nothing, and takes no drawdown" (seed: Int) {
   study = studied(plan)
   idle = Study { ..study, outage: Outage { ..study.outage, turbines: 0 } }
   for found in rank(idle, plan.starts) {
-    expect found.cost == 0 and found.saving == 0 and found.drawdown == 0
+    expect found.taken.cost == 0 and found.saving == 0 and found.taken.drawdown == 0
   }
 }
 
@@ -190,17 +195,17 @@ test "in no hour does a date spill less at the stopped dam than it would have an
   plan = sketched(seed)
   for found in rank(studied(plan), plan.starts) {
     normal = Model(plan, found.start, false).stopped_dam()
-    shut = Model(plan, found.start, true, drawdown: found.drawdown).stopped_dam()
+    shut = Model(plan, found.start, true, drawdown: found.taken.drawdown).stopped_dam()
     for hour, step in shut { expect step.spilled >= normal[hour].spilled }
-    expect found.fate.spilled >= 0
+    expect found.taken.fate.spilled >= 0
   }
 }
 
 test "a drawdown that's asked for leaves the pond lower as the turbines stop" (seed: Int) {
   plan = sketched(seed)
-  for found in rank(studied(plan), plan.starts).filter(it => it.drawdown > 0) {
+  for found in rank(studied(plan), plan.starts).filter(it => it.taken.drawdown > 0) {
     plain = Model(plan, found.start, true).stopped_dam()
-    expect found.stored_at_stop < plain[plan.shutdown.lead_in - 1].stored
+    expect found.taken.stored_at_stop < plain[plan.shutdown.lead_in - 1].stored
   }
 }
 
@@ -227,7 +232,9 @@ test "a lowest level keeps no water from a riverbed that's short" (seed: Int) {
   }
 }
 
-fn ranked_costs(plan: Plan) -> List<Money> { rank(studied(plan), plan.starts).map(it => it.cost) }
+fn ranked_costs(plan: Plan) -> List<Money> {
+  rank(studied(plan), plan.starts).map(it => it.taken.cost)
+}
 
 // This doesn't go by the rule for leftover water, as the claims and the model do.
 test "a station that can take no water changes no cost" (seed: Int) {
@@ -251,7 +258,7 @@ test "the generated plans have every kind of river and of outcome" {
     ranked = rank(study, plan.starts)
     best = ranked[0]
     options = plan.starts.map(start => choices(study, start))
-    hours = study.try_date(best.start, best.drawdown).shut.hours
+    hours = study.try_date(best.start, best.taken.drawdown).shut.hours
     (stopped, level) = (study.outage.dam, dams[study.outage.dam].pond.lowest_level)
     for (label, is_seen) in [
       (
@@ -267,29 +274,29 @@ test "the generated plans have every kind of river and of outcome" {
         dams.any(it => it.tailrace.hours == 72 and it.tailrace.to < dams.size),
       ),
       ("the longest follow-up", plan.shutdown.days_after == 30),
-      ("spilled", best.fate.spilled > 0),
-      ("sold during the stop", ranked.any(it => it.fate.sold_during > 0)),
-      ("sold later", best.fate.sold_later > 0),
-      ("still held", best.fate.still_held > 0),
-      ("given to the riverbed", best.fate.riverbed > 0),
-      ("more leftover water", best.dams.any(it => it.worth > 0)),
-      ("less leftover water", best.dams.any(it => it.worth < 0)),
-      ("a final cost", ranked.any(it => it.is_final and it.cost != 0)),
+      ("spilled", best.taken.fate.spilled > 0),
+      ("sold during the stop", ranked.any(it => it.taken.fate.sold_during > 0)),
+      ("sold later", best.taken.fate.sold_later > 0),
+      ("still held", best.taken.fate.still_held > 0),
+      ("given to the riverbed", best.taken.fate.riverbed > 0),
+      ("more leftover water", best.taken.dams.any(it => it.worth > 0)),
+      ("less leftover water", best.taken.dams.any(it => it.worth < 0)),
+      ("a final cost", ranked.any(it => it.is_final and it.taken.cost != 0)),
       ("an estimate", not best.is_final),
-      ("a drier riverbed", ranked.any(it => it.is_flagged())),
-      ("a wetter riverbed", best.dams.any(it => it.shut.shortfall < it.normal.shortfall)),
+      ("a drier riverbed", ranked.any(it => it.taken.is_flagged())),
+      ("a wetter riverbed", best.taken.dams.any(it => it.shut.shortfall < it.normal.shortfall)),
       (
         "a riverbed that's drier in some hours, and wetter in others",
         ranked.any(
-          it => it.riverbeds.sum(bed => bed.water)
-            > it.dams.sum(dam => max(0, dam.shut.shortfall - dam.normal.shortfall))
+          it => it.taken.riverbeds.sum(bed => bed.water)
+            > it.taken.dams.sum(dam => max(0, dam.shut.shortfall - dam.normal.shortfall))
         ),
       ),
-      ("a drawdown", ranked.any(it => it.drawdown > 0)),
-      ("a longer drawdown", ranked.any(it => it.drawdown > 3)),
+      ("a drawdown", ranked.any(it => it.taken.drawdown > 0)),
+      ("a longer drawdown", ranked.any(it => it.taken.drawdown > 3)),
       (
         "a cheaper choice that isn't allowed",
-        ranked.any(it => choices(study, it.start).any(other => other.cost < it.cost)),
+        ranked.any(it => choices(study, it.start).any(other => other.cost < it.taken.cost)),
       ),
       (
         "a choice that dries a riverbed",
@@ -306,15 +313,15 @@ test "the generated plans have every kind of river and of outcome" {
       ("no lowest level", dams.all(it => it.pond.lowest_level == 0)),
       (
         "a drawdown to the lowest level",
-        ranked.any(it => it.drawdown > 0 and it.stored_at_stop == level and level > 0),
+        ranked.any(it => it.taken.drawdown > 0 and it.taken.stored_at_stop == level and level > 0),
       ),
       (
         "a riverbed that takes a pond below its lowest level",
         hours.any(it => it[stopped].share.stored < level),
       ),
-      ("a gain", best.cost < 0),
-      ("a tie", best.cost == ranked[1].cost),
-      ("no tie", best.cost < ranked[1].cost < ranked[2].cost),
+      ("a gain", best.taken.cost < 0),
+      ("a tie", best.taken.cost == ranked[1].taken.cost),
+      ("no tie", best.taken.cost < ranked[1].taken.cost < ranked[2].taken.cost),
     ] {
       seen.get_or_insert(label, 0) += if is_seen { 1 } else { 0 }
     }
@@ -359,5 +366,5 @@ test "the largest figures that can be entered are still priced exactly" {
   (lead_in, level) = (each(0, 72), each(0, 10_000_000_000))
   plan = with_pond(varied(largest_plan(), lead_in: lead_in), "Pond", it => it.lowest_level = level)
   found = outcome(studied(plan), plan.starts[0])
-  expect found.cost == Money(1000) * (12 * 20_000 * 3600 * 2160)
+  expect found.taken.cost == Money(1000) * (12 * 20_000 * 3600 * 2160)
 }

@@ -1,202 +1,51 @@
 // What each proposed date costs, and which is cheapest.
 import ./calendar { Start }
+import ./choice {
+  Choice, Effect, are_choices, choices, cost_of, is_choice, is_effect, is_fairly_priced,
+  share_a_normal_run,
+}
 import ./drawdown { best_choice, is_allowed, is_best }
-import ./dryness { Dryness, dryness_of, is_dryness }
-import ./fate { Fate, fate_of, is_fate, water_is_held_back }
-import ./leftover { worth_of, yield_from }
-import ./settling { ends_alike, follows_on, has_settled, stays_settled }
-import ./spill { cuts_normal_spill, ever_spills_less, less_spill_needs_room, spills_no_less }
-import ./totals { Totals, are_totals, riverbed_water, totals_of }
+import ./settling { ends_alike, follows_on, stays_settled }
+import ./spill { ever_spills_less, less_spill_needs_room, spills_no_less }
+import ./totals { riverbed_water }
 import ./travel { is_on_time, share_in }
-import ./trial { Study, Trial, is_fair }
-import ./units { Money, Water, hourly }
+import ./trial { Study, Trial }
+import ./units { Money }
 
 part guarantees
 part proofs/ranking
 
-// The hours between one choice of drawdown and the next.
-pub const drawdown_step = 3
-
-// One dam's totals without and with the shutdown, and what its extra leftover water is worth.
-pub data Effect { normal: Totals, shut: Totals, worth: Money }
-
+// The answer for one date.
 pub data Outcome {
   start: Start,
-  // For how many hours the pond is drawn down, before the turbines stop.
-  drawdown: Size,
-  dams: List<Effect>,
-  // How much drier each dam's riverbed is left, in the same order.
-  riverbeds: List<Dryness>,
-  fate: Fate,
-  // What the stopped dam's pond holds as the turbines stop.
-  stored_at_stop: Water,
-  // Whether in some hour the stopped dam spills less than it would have without the shutdown.
-  cuts_normal_spill: Bool,
-  // The earnings that are lost, less what the extra leftover water is worth. It's below zero if
-  // the shutdown happens to move water into dearer hours.
-  cost: Money,
+  // The date's cost and workings are those of the choice that it takes.
+  taken: Choice,
   // How much more it would cost with no drawdown.
   saving: Money,
   // Otherwise the cost is an estimate, which may change if the water is followed longer.
   is_final: Bool,
 }
 
-pub fn Effect.lost(self) -> Money { @normal.earnings - @shut.earnings }
-pub fn Effect.extra_spill(self) -> Int { @shut.spilled - @normal.spilled }
-pub fn Effect.extra_leftover(self) -> Int { @shut.leftover - @normal.leftover }
-
-// More water in another riverbed, or in another hour, doesn't make up for less in one.
-pub fn Outcome.is_flagged(self) -> Bool { @riverbeds.any(it => it.hours > 0) }
-
-pub fn Outcome.whole_river(self) -> Effect {
-  // The ranking's columns add up to the cost that it's sorted by.
-  claim result.normal.earnings.units - result.shut.earnings.units - result.worth.units
-    == cost_of(@dams)
-  claim result.shut.spilled - result.normal.spilled
-    == @dams.sum(dam => dam.shut.spilled - dam.normal.spilled)
-  claim result.shut.leftover - result.normal.leftover
-    == @dams.sum(dam => dam.shut.leftover - dam.normal.leftover)
-  claim result.normal.shortfall == @dams.sum(dam => dam.normal.shortfall)
-  claim result.shut.shortfall == @dams.sum(dam => dam.shut.shortfall)
-
-  Effect {
-    normal: added_up(@dams.map(dam => dam.normal)),
-    shut: added_up(@dams.map(dam => dam.shut)),
-    worth: @dams.sum(dam => dam.worth),
-  }
-}
-
-fn added_up(dams: [Totals]) -> Totals {
-  Totals {
-    earnings: dams.sum(dam => dam.earnings),
-    spilled: dams.sum(dam => dam.spilled),
-    leftover: dams.sum(dam => dam.leftover),
-    shortfall: dams.sum(dam => dam.shortfall),
-  }
-}
-
-// Every figure is read off a fair trial of that date, which is the one that the map plays.
-pub spec fn is_fairly_priced(found: Outcome, study: Study) -> Bool {
-  is_read_off(found, study, study.try_date(found.start, found.drawdown))
-}
-
-spec fn is_read_off(found: Outcome, study: Study, trial: Trial) -> Bool {
-  is_fair(trial, study, found.start, found.drawdown)
-    and found.dams.size == study.network.dams.size
-    and found.riverbeds.size == study.network.dams.size
-    and (every at, dryness in found.riverbeds { is_dryness(dryness, trial, at, study.hours) })
-    and found.cost.units == cost_of(found.dams)
-    and is_fate(found.fate, trial, study.outage, study.hours)
-    and found.fate.adds_up(found.drawdown)
-    and trial.shut.accounts[study.outage.lead_in].stored[study.outage.dam] == found.stored_at_stop
-    and found.cuts_normal_spill == ever_spills_less(trial, study.outage.dam)
-    and every at, effect in found.dams { is_effect(effect, study, trial, at) }
-}
-
-spec fn is_effect(effect: Effect, study: Study, trial: Trial, dam: Int) -> Bool {
-  watt_hours = (effect.shut.leftover - effect.normal.leftover) * yield_from(study.network, dam)
-  pond = study.network.dams.get(dam)?.pond else return false
-  owed = hourly(pond.reserve) * study.hours
-  are_totals(effect.normal, trial.normal, dam)
-    and effect.normal.shortfall == owed - riverbed_water(trial.normal, dam)
-    and effect.shut.shortfall == owed - riverbed_water(trial.shut, dam)
-    and are_totals(effect.shut, trial.shut, dam)
-    and effect.worth.units == watt_hours / 1000 * study.leftover_price.units
-}
-
-spec fn cost_of(dams: [Effect]) -> Int {
-  dams.sum(dam => dam.normal.earnings.units - dam.shut.earnings.units - dam.worth.units)
-}
-
-// A date with just this drawdown, as if it had no other choice.
-fn priced(study: Study, start: Start, drawdown: Size, trial: Trial) -> Outcome {
-  proved require is_fair(trial, study, start, drawdown)
-  claim result.start == start and result.drawdown == drawdown and is_read_off(result, study, trial)
-  claim result.is_final == ends_alike(trial, study.network)
-
-  proof water_is_held_back(trial, study, start, drawdown)
-  dams = List.filled_by(study.network.dams.size, dam => {
-    reserve = study.network.dams[dam].pond.reserve
-    (normal, shut) = (totals_of(trial.normal, dam, reserve), totals_of(trial.shut, dam, reserve))
-    Effect { normal, shut, worth: worth_of(study, dam, shut.leftover - normal.leftover) }
-  })
-
-  Outcome {
-    start,
-    drawdown,
-    dams,
-    riverbeds: List.filled_by(dams.size, dam => dryness_of(trial, dam)),
-    fate: fate_of(trial, study.outage_with(drawdown)),
-    stored_at_stop: trial.shut.accounts[study.outage.lead_in].stored[study.outage.dam],
-    cuts_normal_spill: cuts_normal_spill(trial, study.outage.dam),
-    cost: dams.sum(dam => dam.lost() - dam.worth),
-    saving: 0,
-    is_final: has_settled(trial),
-  }
-}
-
-spec fn is_choice(choice: Outcome, study: Study, start: Start, drawdown: Int) -> Bool {
-  choice.start == start
-    and choice.drawdown == drawdown
-    and is_fairly_priced(choice, study)
-    and choice.is_final == ends_alike(study.try_date(start, choice.drawdown), study.network)
-}
-
-// A date's choices are 0 hours, 3, 6 and so on, up to the lead-in.
-spec fn are_choices(found: [Outcome], study: Study, start: Start) -> Bool {
-  found.size == study.outage.lead_in / 3 + 1
-    and every at, choice in found { is_choice(choice, study, start, 3 * at) }
-    and share_a_normal_run(found, study.network.dams.size)
-}
-
-// Every choice is compared with the same run without the shutdown.
-spec fn share_a_normal_run(all: [Outcome], dams: Int) -> Bool {
-  every choice in all { has_same_normal(choice, all[0], dams) }
-}
-
-spec fn has_same_normal(a: Outcome, b: Outcome, dams: Int) -> Bool {
-  a.dams.size == dams
-    and b.dams.size == dams
-    and every at in 0..dams { a.dams[at].normal == b.dams[at].normal }
-}
-
-pub fn choices(study: Study, start: Start) -> List<Outcome> {
-  claim are_choices(result, study, start)
-
-  var trial = study.try_date(start, 0)
-  var found: List<Outcome> = [priced(study, start, 0, trial)]
-  spec first = trial
-  for steps in 1..=study.outage.lead_in / drawdown_step {
-    invariant found.size == steps
-      and every at, choice in found { is_choice(choice, study, start, 3 * at) }
-    invariant share_a_normal_run(found, study.network.dams.size)
-    invariant is_read_off(found[0], study, first)
-
-    study.try_again(edit trial, steps * drawdown_step)
-    found.push(priced(study, start, steps * drawdown_step, trial))
-  }
-
-  found
-}
-
-// The date has the figures of its best choice, and is final just when every choice ends alike.
+// The date takes its best choice, and is final just when every choice has settled.
 pub spec fn is_well_chosen(found: Outcome, study: Study) -> Bool {
-  (all, best) = (choices(study, found.start), found.drawdown / 3)
+  (all, best) = (choices(study, found.start), found.taken.drawdown / 3)
   are_choices(all, study, found.start)
     and is_best(all, best, study.outage.dam)
-    and found == Outcome { ..all[best], saving: found.saving, is_final: found.is_final }
-    and found.saving.units == all[0].cost.units - found.cost.units
-    and found.is_final == every choice in all { choice.is_final }
+    and found.taken == all[best]
+    and found.saving.units == all[0].cost.units - found.taken.cost.units
+    and found.is_final == every choice in all { choice.has_settled }
 }
 
 pub fn outcome(study: Study, start: Start) -> Outcome {
-  claim result.start == start and is_fairly_priced(result, study) and is_well_chosen(result, study)
+  claim result.start == start and is_well_chosen(result, study)
+  claim is_fairly_priced(result.taken, study, start)
 
   all = choices(study, start)
-  best = all[best_choice(all, study.outage.dam)]
+  taken = all[best_choice(all, study.outage.dam)]
 
   // If any choice hasn't settled, following the water longer might make it the best.
-  Outcome { ..best, saving: all[0].cost - best.cost, is_final: all.all(it => it.is_final) }
+  is_final = all.all(it => it.has_settled)
+  Outcome { start, taken, saving: all[0].cost - taken.cost, is_final }
 }
 
 // The cheapest date is first, and of two that cost the same, the earlier.
@@ -204,16 +53,16 @@ pub fn rank(study: Study, starts: [Start]) -> List<Outcome> {
   claim is_permutation(result, starts.map(start => outcome(study, start)))
   claim is_permutation(result.map(it => it.start), starts)
   claim every found in result {
-    is_fairly_priced(found, study) and is_well_chosen(found, study)
+    is_fairly_priced(found.taken, study, found.start) and is_well_chosen(found, study)
   }
 
   claim every at in 1..result.size {
     (first, next) = (result[at - 1], result[at])
     is_earlier = first.start.moment().ms() <= next.start.moment().ms()
-    first.cost < next.cost or (first.cost == next.cost and is_earlier)
+    first.taken.cost < next.taken.cost or (first.taken.cost == next.taken.cost and is_earlier)
   }
 
   starts
     .map(start => outcome(study, start))
-    .sorted_by(it => (it.cost.units, it.start.moment().ms()))
+    .sorted_by(it => (it.taken.cost.units, it.start.moment().ms()))
 }

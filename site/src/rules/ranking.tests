@@ -1,5 +1,7 @@
 import ./calendar { Prices }
+import ./fate { Fate }
 import ./fixtures { start_at, two_dams }
+import ./leftover { worth_of }
 import ./network { Dam, Network }
 import ./river { Route }
 import ./run { Outage }
@@ -17,7 +19,7 @@ fn study() -> Study {
 
 test "a shutdown is priced across the whole river" {
   found = outcome(study(), start_at("2027-03-01", 0))
-  [upper, lower] = found.dams[..] else panic("there are two dams")
+  [upper, lower] = found.taken.dams[..] else panic("there are two dams")
 
   // The upper turbines take 129,600 m³ in place of 162,000, and the lower 115,200 for 180,000.
   expect upper.lost() == 64_800 and lower.lost() == 64_800
@@ -26,11 +28,11 @@ test "a shutdown is priced across the whole river" {
   // What's left in the upper pond has both stations ahead of it, and the rest has only the lower.
   expect upper.extra_leftover() == 17_600 and upper.worth == 26_400
   expect lower.extra_leftover() == 10_800 and lower.worth == 5_400
-  expect found.cost == 97_800
+  expect found.taken.cost == 97_800
 }
 
 test "spilled water is told apart from water that's held for later" {
-  expect outcome(study(), start_at("2027-03-01", 0)).fate == Fate {
+  expect outcome(study(), start_at("2027-03-01", 0)).taken.fate == Fate {
     missed: 64_800,
     sold_before: 0,
     spilled: 14_800,
@@ -46,7 +48,7 @@ test "the cheapest date is first, and a tie goes to the earlier" {
   saturday = start_at("2027-03-06", 0)
   ranked = rank(study(), [tuesday, saturday, monday])
   expect ranked.map(it => it.start) == [saturday, monday, tuesday]
-  expect ranked.map(it => it.cost) == [33_000, 97_800, 97_800]
+  expect ranked.map(it => it.taken.cost) == [33_000, 97_800, 97_800]
   expect rank(study(), []).is_empty()
 }
 

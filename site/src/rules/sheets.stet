@@ -26,20 +26,20 @@ pub fn dates_sheet(ranked: [Outcome]) -> Text {
     "Saving (Nu)",
   ])
   for at, outcome in ranked {
-    river = outcome.whole_river()
+    river = outcome.taken.whole_river()
     sheet.write_row([
       "{at + 1}",
       stamp(outcome.start, 0),
       "{river.normal.earnings}",
       "{river.shut.earnings}",
       "{river.worth}",
-      "{outcome.cost}",
+      "{outcome.taken.cost}",
       "{river.extra_spill()}",
       "{river.extra_leftover()}",
       if outcome.is_final { "final" } else { "estimate" },
       "{river.normal.shortfall}",
       "{river.shut.shortfall}",
-      "{outcome.drawdown}",
+      "{outcome.taken.drawdown}",
       "{outcome.saving}",
     ])
   }

@@ -44,7 +44,7 @@ pub fn export_dates() {
 
 pub fn export_hours() {
   if results.study is some(study) and results.chosen is some(chosen) {
-    text = sheets.hours_sheet(saved.diagram, study, chosen.start, chosen.drawdown)
+    text = sheets.hours_sheet(saved.diagram, study, chosen.start, chosen.taken.drawdown)
     Files.download(File([text], "shutdown-{chosen.start.day}.csv"))
   }
 }

@@ -20,7 +20,7 @@ pub var is_playing = false
 pub live network = Network.of(saved.diagram)
 live prices = saved.plan.prices
 live chosen_start = results.chosen?.start
-live drawdown = results.chosen?.drawdown else 0
+live drawdown = results.chosen?.taken.drawdown else 0
 pub live start = @chosen_start else @today
 pub live has_shutdown = @chosen_start is not none
 

@@ -1,8 +1,8 @@
 // What the shutdown does to each dam, from the top of the river to the bottom.
 import fields
 import extra/data_table { column }
+import ../rules/choice { Choice }
 import ../rules/network { Dam }
-import ../rules/ranking { Outcome }
 import ../rules/units { Money }
 import ../state/replay
 import ../state/saved
@@ -41,9 +41,9 @@ pub fn dam_name(dam: Dam) -> Text {
   saved.diagram.fed_by(dam.id, :station)?.name else saved.diagram.name(dam.id)
 }
 
-fn rows_of(outcome: Outcome) -> List<Row> {
-  List.filled_by(outcome.dams.size, at => {
-    (dam, effect) = (replay.network.dams[at], outcome.dams[at])
+fn rows_of(choice: Choice) -> List<Row> {
+  List.filled_by(choice.dams.size, at => {
+    (dam, effect) = (replay.network.dams[at], choice.dams[at])
     Row {
       id: dam.id,
       name: dam_name(dam),
@@ -59,8 +59,8 @@ fn rows_of(outcome: Outcome) -> List<Row> {
   })
 }
 
-pub view DamTable(outcome: Outcome) {
-  live table = data_table.table(rows_of(outcome), row => "{row.id}", columns)
+pub view DamTable(choice: Choice) {
+  live table = data_table.table(rows_of(choice), row => "{row.id}", columns)
 
   <Ledger table={@table} label="Dam by dam" id="dams">
     view cell(row, field) {

@@ -11,7 +11,7 @@ import ./words
 pub view Dates() {
   var hour: HourOfDay = 6
   var is_searching = false
-  live dearest = results.ranked.last()?.cost.units else 0
+  live dearest = results.ranked.last()?.taken.cost.units else 0
 
   <div class="heading">
     <h3>"Proposed dates"</h3>
@@ -34,11 +34,11 @@ pub view Dates() {
           <span class="when">{words.start(outcome.start)}</span>
           <span class="cost">
             for warning in warnings key warning.name { <Sign warning={warning}/> }
-            {words.rough_money(outcome.cost)}
+            {words.rough_money(outcome.taken.cost)}
           </span>
           <span
             class="bar"
-            style.width="{max(0, outcome.cost.units) / max(1, @dearest / 100)}%"
+            style.width="{max(0, outcome.taken.cost.units) / max(1, @dearest / 100)}%"
           ></span>
         </button>
       </DateRow>

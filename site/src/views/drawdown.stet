@@ -12,11 +12,11 @@ pub view Drawdown(outcome: Outcome) {
   pond = saved.diagram.name(study.network.dams[study.outage.dam].id)
 
   <p class="drawdown">
-    if outcome.drawdown == 0 {
+    if outcome.taken.drawdown == 0 {
       "There’s no drawdown on that date, so {pond} is run as usual until the turbines stop."
     } else {
-      <b>"Draw {pond} down from {words.spelled_out(outcome.start, -outcome.drawdown)}."</b>
-      " It holds {words.water(outcome.stored_at_stop)} when the turbines stop,"
+      <b>"Draw {pond} down from {words.spelled_out(outcome.start, -outcome.taken.drawdown)}."</b>
+      " It holds {words.water(outcome.taken.stored_at_stop)} when the turbines stop,"
       " and this saves {words.rough_money(outcome.saving)}."
     }
   </p>

@@ -87,7 +87,7 @@ pub view Finder(study: Study, edit hour: HourOfDay, on.close) {
 
 fn quote_for(study: Study, start: Start) -> Quote {
   found = outcome(study, start)
-  Quote { start, cost: found.cost, warnings: warnings_of(found) }
+  Quote { start, cost: found.taken.cost, warnings: warnings_of(found) }
 }
 
 // For when the worker can't be loaded. Each sleep lets the browser draw, and take a press.

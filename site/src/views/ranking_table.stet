@@ -45,7 +45,7 @@ const drawdown_columns: List<Column> = [
 ]
 
 fn row(rank: Int, outcome: Outcome) -> Row {
-  river = outcome.whole_river()
+  river = outcome.taken.whole_river()
   Row {
     rank,
     when: outcome.start.moment(),
@@ -54,11 +54,11 @@ fn row(rank: Int, outcome: Outcome) -> Row {
     shut: river.shut.earnings,
     lost: river.lost(),
     worth: river.worth,
-    cost: outcome.cost,
+    cost: outcome.taken.cost,
     warnings: warnings_of(outcome),
     spilled: river.extra_spill(),
     leftover: river.extra_leftover(),
-    drawdown: outcome.drawdown,
+    drawdown: outcome.taken.drawdown,
     saving: outcome.saving,
   }
 }

@@ -35,7 +35,7 @@ pub view Report(study: Study, chosen: Outcome) {
     <h2>"Spilled or held, from {words.start(chosen.start)}"</h2>
     <Drawdown outcome={chosen}/>
     <FateBar
-      fate={chosen.fate}
+      fate={chosen.taken.fate}
       station={saved.diagram.name(saved.plan.shutdown.station else 0)}
       has_lead_in={study.outage.lead_in > 0}
     />
@@ -48,8 +48,8 @@ pub view Report(study: Study, chosen: Outcome) {
         "A dam’s shortfall is what its riverbed was owed and didn’t get."
       </p>
     </hgroup>
-    <DrierRiverbeds outcome={chosen}/>
-    <DamTable outcome={chosen}/>
+    <DrierRiverbeds choice={chosen.taken}/>
+    <DamTable choice={chosen.taken}/>
   </section>
   <div class="pair">
     <section class="card"><Charts/></section>

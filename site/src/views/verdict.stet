@@ -11,8 +11,8 @@ pub view Verdict() {
     if results.ranked.first() is some(best) {
       <p class="question">{question()}</p>
       <p class="answer">
-        if best.cost.units < 0 { "gains " } else { "costs " }
-        <strong>{words.rough_money(best.cost.abs())}</strong>
+        if best.taken.cost.units < 0 { "gains " } else { "costs " }
+        <strong>{words.rough_money(best.taken.cost.abs())}</strong>
         <Marks warnings={warnings_of(best)}/>
         " if it starts on "
         <strong>{words.start(best.start)}</strong>
@@ -22,7 +22,7 @@ pub view Verdict() {
       <div class="cautions">
         <Drawdown outcome={best}/>
         <EstimatesNote count={results.ranked.count(it => not it.is_final)}/>
-        <DrierRiverbeds outcome={best}/>
+        <DrierRiverbeds choice={best.taken}/>
       </div>
     } else {
       <p class="question">"Nothing is priced yet."</p>
@@ -48,8 +48,8 @@ fn terms() -> Text {
 }
 
 fn margin(best: Outcome, next: Outcome) -> Text {
-  if next.cost == best.cost { return "The next date ties with it." }
-  "That beats the next date by {words.rough_money(next.cost - best.cost)}."
+  if next.taken.cost == best.taken.cost { return "The next date ties with it." }
+  "That beats the next date by {words.rough_money(next.taken.cost - best.taken.cost)}."
 }
 
 fn next_step() -> Text {

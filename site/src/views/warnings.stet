@@ -1,5 +1,6 @@
 // A date's two warnings, which look and sound the same wherever its cost appears.
 import icons { Icon }
+import ../rules/choice { Choice }
 import ../rules/plan { most_days_after }
 import ../rules/ranking { Outcome }
 import ../state/replay
@@ -15,7 +16,7 @@ pub table Warning | label: Str {
 pub fn warnings_of(outcome: Outcome) -> List<Warning> {
   Warning.all.filter(warning => match warning {
     :estimate => not outcome.is_final
-    :riverbed => outcome.is_flagged()
+    :riverbed => outcome.taken.is_flagged()
   })
 }
 
@@ -53,14 +54,14 @@ pub view RiverbedNote(children: view()) {
   <p class="note"><Sign warning={Warning.riverbed}/>children()</p>
 }
 
-pub view DrierRiverbeds(outcome: Outcome) {
-  if outcome.is_flagged() { <RiverbedNote>{drier_riverbeds(outcome)}</RiverbedNote> }
+pub view DrierRiverbeds(choice: Choice) {
+  if choice.is_flagged() { <RiverbedNote>{drier_riverbeds(choice)}</RiverbedNote> }
 }
 
-fn drier_riverbeds(outcome: Outcome) -> Text {
+fn drier_riverbeds(choice: Choice) -> Text {
   var losses = List<Text>()
   for at, dam in replay.network.dams {
-    drier = outcome.riverbeds[at]
+    drier = choice.riverbeds[at]
     if drier.hours > 0 {
       hours = drier.hours.with_noun("hour", "hours")
       losses.push("{dam_name(dam)}’s riverbed gets {words.water(drier.water)} less, in {hours}")

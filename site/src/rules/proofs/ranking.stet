@@ -13,23 +13,23 @@ spec fn is_same_effect(later: Effect, found: Effect) -> Bool {
     and found.worth.units == 0
 }
 
-spec fn has_stayed(later: Outcome, found: Outcome) -> Bool {
-  later.is_final
+spec fn has_stayed(later: Choice, found: Choice) -> Bool {
+  later.has_settled
     and later.cost == found.cost
     and later.cuts_normal_spill == found.cuts_normal_spill
     and later.dams.size == found.dams.size
     and every at, effect in found.dams { is_same_effect(later.dams[at], effect) }
 }
 
-proof fn choice_stays(later: Outcome, found: Outcome, longer: Study, study: Study) {
-  require follows_on(longer, study) and found.is_final
-  require is_choice(found, study, found.start, found.drawdown)
-  require is_choice(later, longer, found.start, found.drawdown)
+proof fn choice_stays(later: Choice, found: Choice, longer: Study, study: Study, start: Start) {
+  require follows_on(longer, study) and found.has_settled
+  require is_choice(found, study, start, found.drawdown)
+  require is_choice(later, longer, start, found.drawdown)
   claim has_stayed(later, found)
 
-  spec short = study.try_date(found.start, found.drawdown)
-  spec long = longer.try_date(found.start, found.drawdown)
-  stays_settled(long, short, longer, study, found.start, found.drawdown)
+  spec short = study.try_date(start, found.drawdown)
+  spec long = longer.try_date(start, found.drawdown)
+  stays_settled(long, short, longer, study, start, found.drawdown)
   prove every at in 0..study.network.dams.size {
     is_same_effect(later.dams[at], found.dams[at])
   } by {
@@ -94,8 +94,8 @@ proof fn same_cost(later: [Effect], found: [Effect]) {
 }
 
 proof fn best_stays(
-  later: [Outcome],
-  found: [Outcome],
+  later: [Choice],
+  found: [Choice],
   dams: Int,
   dam: Int,
   later_best: Int,
