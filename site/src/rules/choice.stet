@@ -12,15 +12,14 @@ import ./units { Money, Water, hourly }
 // The hours between one choice of drawdown and the next.
 pub const drawdown_step = 3
 
-// One dam's totals without and with the shutdown, and what its extra leftover water is worth.
-pub data Effect { normal: Totals, shut: Totals, worth: Money }
+// One dam's totals without and with the shutdown, what its extra leftover water is worth, and how
+// much drier its riverbed is left.
+pub data Effect { normal: Totals, shut: Totals, worth: Money, dryness: Dryness }
 
 pub data Choice {
   // For how many hours the pond is drawn down, before the turbines stop.
   drawdown: Size,
   dams: List<Effect>,
-  // How much drier each dam's riverbed is left, in the same order.
-  riverbeds: List<Dryness>,
   fate: Fate,
   // What the stopped dam's pond holds as the turbines stop.
   stored_at_stop: Water,
@@ -38,8 +37,9 @@ pub fn Effect.extra_spill(self) -> Int { @shut.spilled - @normal.spilled }
 pub fn Effect.extra_leftover(self) -> Int { @shut.leftover - @normal.leftover }
 
 // More water in another riverbed, or in another hour, doesn't make up for less in one.
-pub fn Choice.is_flagged(self) -> Bool { @riverbeds.any(it => it.hours > 0) }
+pub fn Choice.is_flagged(self) -> Bool { @dams.any(dam => dam.dryness.hours > 0) }
 
+// Each figure is added up over the dams, so a spill or a drier hour at two of them counts twice.
 pub fn Choice.whole_river(self) -> Effect {
   // The ranking's columns add up to the cost that it's sorted by.
   claim result.normal.earnings.units - result.shut.earnings.units - result.worth.units
@@ -55,6 +55,10 @@ pub fn Choice.whole_river(self) -> Effect {
     normal: added_up(@dams.map(dam => dam.normal)),
     shut: added_up(@dams.map(dam => dam.shut)),
     worth: @dams.sum(dam => dam.worth),
+    dryness: Dryness {
+      hours: @dams.sum(dam => dam.dryness.hours),
+      water: @dams.sum(dam => dam.dryness.water),
+    },
   }
 }
 
@@ -75,8 +79,6 @@ pub spec fn is_fairly_priced(found: Choice, study: Study, start: Start) -> Bool 
 spec fn is_read_off(found: Choice, study: Study, start: Start, trial: Trial) -> Bool {
   is_fair(trial, study, start, found.drawdown)
     and found.dams.size == study.network.dams.size
-    and found.riverbeds.size == study.network.dams.size
-    and (every at, dryness in found.riverbeds { is_dryness(dryness, trial, at, study.hours) })
     and found.cost.units == cost_of(found.dams)
     and is_fate(found.fate, trial, study.outage, study.hours)
     and found.fate.adds_up(found.drawdown)
@@ -95,6 +97,7 @@ pub spec fn is_effect(effect: Effect, study: Study, trial: Trial, dam: Int) -> B
     and effect.shut.shortfall == owed - riverbed_water(trial.shut, dam)
     and are_totals(effect.shut, trial.shut, dam)
     and effect.worth.units == watt_hours / 1000 * study.leftover_price.units
+    and is_dryness(effect.dryness, trial, dam, study.hours)
 }
 
 pub spec fn cost_of(dams: [Effect]) -> Int {
@@ -109,13 +112,13 @@ fn priced(study: Study, start: Start, drawdown: Size, trial: Trial) -> Choice {
   dams = List.filled_by(study.network.dams.size, dam => {
     reserve = study.network.dams[dam].pond.reserve
     (normal, shut) = (totals_of(trial.normal, dam, reserve), totals_of(trial.shut, dam, reserve))
-    Effect { normal, shut, worth: worth_of(study, dam, shut.leftover - normal.leftover) }
+    worth = worth_of(study, dam, shut.leftover - normal.leftover)
+    Effect { normal, shut, worth, dryness: dryness_of(trial, dam) }
   })
 
   Choice {
     drawdown,
     dams,
-    riverbeds: List.filled_by(dams.size, dam => dryness_of(trial, dam)),
     fate: fate_of(trial, study.outage_with(drawdown)),
     stored_at_stop: trial.shut.accounts[study.outage.lead_in].stored[study.outage.dam],
     cuts_normal_spill: cuts_normal_spill(trial, study.outage.dam),

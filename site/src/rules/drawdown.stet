@@ -45,8 +45,9 @@ pub fn best_choice(choices: [Choice], dam: Size) -> Size {
 
     choice = choices[at]
     spilled = choice.dams[dam].shut.spilled
-    may_take =
-      spilled < least_spill and not choice.cuts_normal_spill and not is_drier(choice, plain)
+    may_take = spilled < least_spill
+      and not choice.cuts_normal_spill
+      and not adds_to_a_shortfall(choice, plain)
     if may_take and choice.cost < choices[best].cost { best = at }
     least_spill = min(least_spill, spilled)
   }
@@ -54,7 +55,8 @@ pub fn best_choice(choices: [Choice], dam: Size) -> Size {
   best
 }
 
-fn is_drier(choice: Choice, plain: Choice) -> Bool {
+// This goes by the whole run, where a flag goes by the hour.
+fn adds_to_a_shortfall(choice: Choice, plain: Choice) -> Bool {
   for at, dam in choice.dams {
     if dam.shut.shortfall > plain.dams[at].shut.shortfall { return true }
   }

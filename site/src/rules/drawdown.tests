@@ -150,7 +150,7 @@ fn best_of(figures: [(Int, Int, Int)], cutting: Int? = none) -> Int {
     List.filled_by(figures.size, at => {
       (cost, spilled, shortfall) = figures[at]
       shut = Totals { earnings: 0, spilled, leftover: 0, shortfall }
-      dams: List<Effect> = [Effect { normal: shut, shut, worth: 0 }]
+      dams: List<Effect> = [Effect { ..found.dams[0], normal: shut, shut, worth: 0 }]
       Choice { ..found, cost: Money.units(cost), dams, cuts_normal_spill: cutting == at }
     }),
     0,

@@ -163,7 +163,8 @@ fn expect_models_riverbeds(plan: Plan) {
     decided = decide(plan, found.start)
     losses = studied(plan).network.dams.map(dam => decided.riverbed_losses(dam.id))
     expect found.taken.is_flagged() == losses.any(it => not it.is_empty())
-    expect found.taken.riverbeds == losses.map(it => Dryness { hours: it.size, water: it.sum() })
+    expect found.taken.dams.map(dam => dam.dryness)
+      == losses.map(it => Dryness { hours: it.size, water: it.sum() })
   }
 }
 
@@ -288,7 +289,7 @@ test "the generated plans have every kind of river and of outcome" {
       (
         "a riverbed that's drier in some hours, and wetter in others",
         ranked.any(
-          it => it.taken.riverbeds.sum(bed => bed.water)
+          it => it.taken.whole_river().dryness.water
             > it.taken.dams.sum(dam => max(0, dam.shut.shortfall - dam.normal.shortfall))
         ),
       ),

@@ -61,7 +61,7 @@ pub view DrierRiverbeds(choice: Choice) {
 fn drier_riverbeds(choice: Choice) -> Text {
   var losses = List<Text>()
   for at, dam in replay.network.dams {
-    drier = choice.riverbeds[at]
+    drier = choice.dams[at].dryness
     if drier.hours > 0 {
       hours = drier.hours.with_noun("hour", "hours")
       losses.push("{dam_name(dam)}’s riverbed gets {words.water(drier.water)} less, in {hours}")
