@@ -1,6 +1,6 @@
 // What became of the water that the stopped turbines would have taken.
 import ./calendar { Start }
-import ./run { Outage, no_outage }
+import ./outage { Outage, no_outage }
 import ./travel { share_in }
 import ./trial { Study, Trial, extra, gets_same_water, is_fair, same_water_arrives, works_its_hour }
 
@@ -53,6 +53,7 @@ pub fn fate_of(trial: Trial, outage: Outage) -> Fate {
   proved require is_held_back(trial, outage)
   claim is_fate(result, trial, outage, trial.shut.hours.size) and result.adds_up(outage.drawdown)
 
+  stop = outage.stop_span()
   var fate = Fate {
     missed: 0,
     sold_before: 0,
@@ -67,9 +68,9 @@ pub fn fate_of(trial: Trial, outage: Outage) -> Fate {
     invariant is_fate(fate, trial, outage, hour) and fate.adds_up(outage.drawdown)
 
     (shut, normal) = (dams[outage.dam].share, trial.normal.hours[hour][outage.dam].share)
-    if hour < outage.lead_in {
+    if hour < stop.from {
       fate.sold_before += shut.turbines - normal.turbines
-    } else if hour < outage.lead_in + outage.hours {
+    } else if stop.has(hour) {
       fate.missed += max(0, normal.turbines - shut.turbines)
       fate.sold_during += max(0, shut.turbines - normal.turbines)
     } else {

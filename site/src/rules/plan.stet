@@ -3,7 +3,7 @@ import json { Json }
 import ./calendar { Prices, Start }
 import ./diagram { Diagram, Id }
 import ./network { Network, is_as_drawn }
-import ./run { Outage }
+import ./outage { Outage }
 import ./trial { Study }
 import ./units { Price, TurbineCount }
 

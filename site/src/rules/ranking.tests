@@ -3,8 +3,8 @@ import ./fate { Fate }
 import ./fixtures { start_at, two_dams }
 import ./leftover { worth_of }
 import ./network { Dam, Network }
+import ./outage { Outage }
 import ./river { Route }
-import ./run { Outage }
 
 // The upper station stops for two hours of five. run.tests has the water hour by hour.
 fn study() -> Study {

@@ -1,8 +1,9 @@
 // What each place and wire of a diagram shows in one hour of a run.
 import ./diagram { Diagram, Id, Place, Wire }
 import ./network { Network }
+import ./outage { Outage }
 import ./pond { Share }
-import ./run { Conditions, Outage, Run }
+import ./run { Conditions, Run }
 import ./units { Water, hourly }
 
 // A run, with what it was made from.
@@ -35,7 +36,7 @@ pub fn Gauges.reading(self, place: Place, hour: Size) -> Reading {
         now.share.turbines.ceil_div(hourly(station.flow_each))
       }
 
-      :generating(energy: now.energy, turning, stopped: @outage.stopped(dam, hour))
+      :generating(energy: now.energy, turning, stopped: @outage.duty(dam, hour).turbines_stopped())
     }
     :spillway => {
       share = @share(@dam_above(place.id) else return :dry, hour)

@@ -1,6 +1,7 @@
 // Passes water down a network, hour by hour.
 import time
 import ./network { Dam, Network, Stream }
+import ./outage { Duty, Outage }
 import ./pond { Orders, Share, heeds_level, heeds_price, is_sound, share_out }
 import ./river { Account, River, Route }
 import ./travel {
@@ -12,13 +13,6 @@ part proofs/run
 
 // What an hour brings, which is the same with and without a shutdown.
 pub data Conditions { month: time.Month, price: Price }
-
-// Turbines that stand still at one dam, once a run's first `lead_in` hours have passed. In the
-// last `drawdown` of those hours, the station makes room in its pond.
-pub data Outage { dam: Size, turbines: Size, hours: Size, lead_in: Size = 0, drawdown: Size = 0 }
-
-pub const no_outage = Outage { dam: 0, turbines: 0, hours: 0 }
-claim no_outage.turbines == 0 and no_outage.drawdown == 0
 
 pub data DamHour { arrived: Water, share: Share, energy: Int, earnings: Money }
 
@@ -33,32 +27,20 @@ pub data Run {
   still_due: List<List<Water>>,
 }
 
-pub fn Outage.stopped(self, dam: Size, hour: Size) -> Size {
-  claim result
-    == if dam != @dam or hour < @lead_in or hour >= @lead_in + @hours { 0 } else { @turbines }
-
-  if dam == @dam and 0 <= hour - @lead_in < @hours { @turbines } else { 0 }
-}
-
-pub fn Outage.is_drawing_down(self, dam: Size, hour: Size) -> Bool {
-  claim result == (dam == @dam and @lead_in - @drawdown <= hour < @lead_in)
-
-  dam == @dam and 0 < @lead_in - hour <= @drawdown
-}
-
 // One dam's hour is sound by the figures that were entered for it, joins up the pond's level before
 // and after, and earns what its whole kilowatt-hours sell for.
 pub spec fn keeps_rules(
   dam: Dam,
   price: Price,
-  stopped: Size,
-  is_drawing_down: Bool,
+  duty: Duty,
   before: Water,
   hour: DamHour,
   after: Water,
 ) -> Bool {
+  stopped = if duty is :stopped(turbines) { turbines } else { 0 }
   limit = if dam.station is some(station) { station.limit(stopped) } else { 0 }
-  is_selling = dam.station is some(station) and (is_drawing_down or price >= station.lowest_price)
+  is_selling =
+    dam.station is some(station) and (duty is :drawing_down or price >= station.lowest_price)
   watt_hours = if dam.station is some(station) {
     hour.share.turbines * station.yield.units
   } else {
@@ -86,15 +68,7 @@ spec fn all_keep_rules(
     and done.size == dams.size
     and after.size == dams.size
     and every at, dam in dams {
-      keeps_rules(
-        dam,
-        price,
-        outage.stopped(at, hour),
-        outage.is_drawing_down(at, hour),
-        before[at],
-        done[at],
-        after[at],
-      )
+      keeps_rules(dam, price, outage.duty(at, hour), before[at], done[at], after[at])
     }
 }
 
@@ -201,8 +175,7 @@ fn pass_hour(
       keeps_rules(
         network.dams[above],
         now.price,
-        outage.stopped(above, hour),
-        outage.is_drawing_down(above, hour),
+        outage.duty(above, hour),
         old river.ponds[above],
         done[above],
         river.ponds[above],
@@ -213,16 +186,7 @@ fn pass_hour(
     invariant has_worked(old river, river, network, now.month, done, at)
 
     spec above = done
-    done.push(
-      work_dam(
-        edit river,
-        at,
-        dam,
-        now.price,
-        outage.stopped(at, hour),
-        outage.is_drawing_down(at, hour),
-      )
-    )
+    done.push(work_dam(edit river, at, dam, now.price, outage.duty(at, hour)))
     proof one_more_dam(network, now.month, above, done)
   }
 
@@ -230,14 +194,7 @@ fn pass_hour(
   done
 }
 
-fn work_dam(
-  edit river: River,
-  at: Size,
-  dam: Dam,
-  price: Price,
-  stopped: Size,
-  is_drawing_down: Bool,
-) -> DamHour {
+fn work_dam(edit river: River, at: Size, dam: Dam, price: Price, duty: Duty) -> DamHour {
   require at < river.ponds.size
   claim river.ponds == (old river.ponds).with_item_at(at, result.share.stored)
   claim river.entered == old river.entered and river.gone == old river.gone
@@ -248,31 +205,35 @@ fn work_dam(
         + dam_sends(dam, result.share, due_at(to, later))
   }
 
-  claim keeps_rules(
-    dam,
-    price,
-    stopped,
-    is_drawing_down,
-    old river.ponds[at],
-    result,
-    river.ponds[at],
-  )
+  claim keeps_rules(dam, price, duty, old river.ponds[at], result, river.ponds[at])
 
   arrived = river.fill(at)
-  share = share_out(river.ponds[at], orders(dam, price, stopped, is_drawing_down))
+  share = share_out(river.ponds[at], orders(dam, price, duty))
   river.release(at, share.riverbed + share.spilled, dam.riverbed)
   river.release(at, share.turbines, dam.tailrace)
   energy = kilowatt_hours(share.turbines, dam.station?.yield.units else 0)
   DamHour { arrived, share, energy, earnings: sale(energy, price) }
 }
 
-fn orders(dam: Dam, price: Price, stopped: Size, is_drawing_down: Bool) -> Orders {
+fn orders(dam: Dam, price: Price, duty: Duty) -> Orders {
   Orders {
     reserve: hourly(dam.pond.reserve),
     capacity: dam.pond.capacity,
     lowest_level: dam.pond.lowest_level,
-    turbine_limit: dam.station?.limit(stopped) else 0,
-    is_selling: dam.station is some(station) and (is_drawing_down or price >= station.lowest_price),
+    turbine_limit: dam.station?.limit(duty.turbines_stopped()) else 0,
+    is_selling: dam.station is some(station)
+      and (duty is :drawing_down or price >= station.lowest_price),
+  }
+}
+
+// With no room to keep water in, a dam passes on all that it gets, whatever the price.
+fn steady_orders(dam: Dam) -> Orders {
+  Orders {
+    reserve: hourly(dam.pond.reserve),
+    capacity: 0,
+    lowest_level: 0,
+    turbine_limit: dam.station?.limit(0) else 0,
+    is_selling: true,
   }
 }
 
@@ -301,8 +262,7 @@ fn set_flowing(edit river: River, network: Network, month: time.Month) -> List<S
     invariant has_filled(old river, river, inflows, network, month, network.streams.size, shares)
     invariant every above, share in shares { passes_on(network.dams[above], inflows[above], share) }
 
-    share =
-      share_out(inflows[at], Orders { ..orders(dam, 0, 0, false), capacity: 0, lowest_level: 0 })
+    share = share_out(inflows[at], steady_orders(dam))
     fill_reach(edit river, edit inflows, share.riverbed + share.spilled, dam.riverbed)
     fill_reach(edit river, edit inflows, share.turbines, dam.tailrace)
     shares.push(share)

@@ -1,5 +1,6 @@
 import ./fixtures { two_dams }
 import ./network { runs_downhill }
+import ./outage { no_outage }
 import ./works { Pond, Station }
 
 const five_hours = List.filled(5, Conditions { month: 1, price: 2 })

@@ -1,7 +1,8 @@
 // Whether the river has got over a shutdown by the end of a trial.
 import ./calendar { Start }
 import ./network { Network }
-import ./run { Conditions, Outage, Run, no_outage }
+import ./outage { Outage, no_outage }
+import ./run { Conditions, Run }
 import ./travel { arriving, share_in }
 import ./trial { Study, Trial, is_fair, is_run_of, works_its_hour }
 

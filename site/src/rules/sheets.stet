@@ -60,7 +60,7 @@ pub fn hours_sheet(diagram: Diagram, study: Study, start: Start, drawdown: Size)
       for at, dam in dams {
         sheet.write_row([
           label,
-          stamp(start, hour - study.outage.lead_in),
+          stamp(start, study.outage.since_stop(hour)),
           diagram.name(study.network.dams[at].id),
           "{dam.arrived}",
           "{dam.share.riverbed}",

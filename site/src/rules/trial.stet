@@ -1,7 +1,8 @@
 // One proposed date, tried with and without the shutdown.
 import ./calendar { Prices, Start, is_calendar }
 import ./network { Network }
-import ./run { Conditions, Outage, Run, follow, is_sound_run, keeps_rules, no_outage }
+import ./outage { Outage, no_outage }
+import ./run { Conditions, Run, follow, is_sound_run, keeps_rules }
 import ./travel { arriving, is_on_time, share_in }
 import ./units { Price, hourly }
 import ./works { Pond }

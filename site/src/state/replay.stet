@@ -3,8 +3,9 @@ import time
 import ../rules/calendar { Start }
 import ../rules/diagram { Place, Wire }
 import ../rules/network { Network }
+import ../rules/outage { no_outage }
 import ../rules/reading { Gauges, Reading, Stretch }
-import ../rules/run { follow, no_outage }
+import ../rules/run { follow }
 import ../rules/trial { Trial }
 import ./results
 import ./saved

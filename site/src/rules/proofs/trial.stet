@@ -89,8 +89,7 @@ pub proof fn works_its_hour(
   claim keeps_rules(
     dam,
     conditions[hour].price,
-    outage.stopped(at, hour),
-    outage.is_drawing_down(at, hour),
+    outage.duty(at, hour),
     before,
     done,
     done.share.stored,
