@@ -39,10 +39,13 @@ pub live trial = if @has_shutdown and results.study is some(study) {
   preview()
 }
 
-pub live last_hour = @trial.conditions.size - 1
+pub live hour_count = @trial.conditions.size
+pub live last_hour = @hour_count - 1
+pub live drawdown_span = @outage.drawdown_span()
+pub live stop_span = @outage.stop_span()
 
 // At first it's the shutdown's last hour, when there's most to see.
-pub live hour = Size(min(@picked_hour else max(0, @outage.lead_in + @outage.hours - 1), @last_hour))
+pub live hour = Size(min(@picked_hour else max(0, @stop_span.to - 1), @last_hour))
 
 // The water as the hour ends.
 pub live account = if @shows_shutdown {

@@ -12,6 +12,9 @@ pub live ranked: List<Outcome> = if @study is some(study) { rank(study, @starts)
 // The cheapest date, until another is picked.
 pub live chosen: Outcome? = @ranked.first_where(it => it.start == @picked) else @ranked.first()
 
+// Whether the dates that are priced have a lead-in. If none is priced, there's none to show.
+pub live has_lead_in = not @ranked.is_empty() and @study is some(study) and study.outage.lead_in > 0
+
 pub fn pick(start: Start) { @picked = start }
 
 // Adds a date and looks at it. Returns false if it was there already.

@@ -1,8 +1,10 @@
 // The two runs drawn over each other, hour by hour. Pointing at an hour moves the map to it.
 import ../rules/diagram { Id }
+import ../rules/outage { Span }
 import ../rules/series { Measure, series }
 import ../rules/units { Money }
 import ../state/replay
+import ../state/results
 import ./dam_table { dam_name }
 import ./phases { Phases, PhasesKey }
 import ./words
@@ -27,13 +29,13 @@ pub view Charts() {
   </header>
   for measure in Measure.all key measure.name { <Chart measure={measure} dam={@dam}/> }
   <p class="axis">
-    <span>{words.hour_after(replay.start, -replay.outage.lead_in)}</span>
-    if replay.outage.lead_in > 0 {
+    <span>{words.hour_after(replay.start, replay.outage.since_stop(0))}</span>
+    if results.has_lead_in {
       <PhasesKey/>
     } else {
       <span class="stopped">"Turbines stopped"</span>
     }
-    <span>"{(replay.last_hour + 1).with_noun("hour", "hours")} later"</span>
+    <span>"{replay.hour_count.with_noun("hour", "hours")} later"</span>
   </p>
 }
 
@@ -58,7 +60,7 @@ view Chart(measure: Measure, dam: Size?) {
       <span class="key with">"{written(measure, @shut[replay.hour])} with"</span>
       <small class="muted">"at most {written(measure, @peak)}"</small>
     </figcaption>
-    if replay.outage.lead_in > 0 { <Phases/> }
+    if results.has_lead_in { <Phases/> }
     <svg
       viewBox="0 0 {@shut.size} {height}"
       preserveAspectRatio="none"
@@ -66,19 +68,16 @@ view Chart(measure: Measure, dam: Size?) {
       on.pointerdown={point(event)}
       on.pointermove={point(event)}
     >
-      <rect
-        class="drawing-down"
-        x={replay.outage.lead_in - replay.outage.drawdown}
-        width={replay.outage.drawdown}
-        height={height}
-      />
-      <rect class="stoppage" x={replay.outage.lead_in} width={replay.outage.hours} height={height}/>
+      <Band class="drawing-down" span={replay.drawdown_span}/>
+      <Band class="stoppage" span={replay.stop_span}/>
       <path class="shut" d="{@shut_path}V{height}H0Z"/>
       <path class="normal" d={@normal_path}/>
       <path class="cursor" d="M{replay.hour}.5 0V{height}"/>
     </svg>
   </figure>
 }
+
+view Band(span: Span, ...rect) {<rect x={span.from} width={span.size()} height={height} .../>}
 
 // A line that holds each value for its hour. The peak is a little below the top.
 fn steps(values: [Int], peak: Int) -> Text {

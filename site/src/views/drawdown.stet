@@ -7,7 +7,7 @@ import ./words
 pub view Drawdown(outcome: Outcome) {
   study = results.study else return
 
-  if study.outage.lead_in == 0 { return }
+  if not results.has_lead_in { return }
 
   pond = saved.diagram.name(study.network.dams[study.outage.dam].id)
 

@@ -37,3 +37,10 @@ test "a date with no drawdown has only its stopped hours marked" {
   expect tab.count(css("[data-phase=drawdown]")) == 0
   expect tab.texts(css(".timeline .phases-key span")) == ["Turbines stopped, hours 3–38"]
 }
+
+test "while no date is priced, the timeline shows no lead-in and no stop" {
+  var plan = varied(three_dams(), lead_in: 48)
+  plan.starts = []
+  tab = open_plan(plan)
+  expect tab.count(css(".phases-key, [data-phase]")) == 0 and tab.value("Hour") == "0"
+}

@@ -5,7 +5,6 @@ import ../rules/calendar { Start }
 import ../rules/ranking { Outcome }
 import ../rules/units { Money }
 import ../state/results
-import ../state/saved
 import ./ledger { Ledger }
 import ./warnings { Marks, Warning, warnings_of }
 import ./words
@@ -65,7 +64,7 @@ fn row(rank: Int, outcome: Outcome) -> Row {
 
 pub view RankingTable() {
   live rows = List.filled_by(results.ranked.size, at => row(at + 1, results.ranked[at]))
-  live shown = if saved.plan.shutdown.lead_in > 0 { columns + drawdown_columns } else { columns }
+  live shown = if results.has_lead_in { columns + drawdown_columns } else { columns }
   live table = data_table.table(@rows, it => "{it.when}", @shown, default_sort: "rank")
 
   <Ledger table={@table} label="Dates compared" id="ranking">

@@ -1,6 +1,7 @@
 // The workings behind the verdict: all the dates side by side, and then the chosen one in full.
 import ../rules/ranking { Outcome }
 import ../rules/trial { Study }
+import ../state/results
 import ../state/saved
 import ./account_table { AccountTable }
 import ./charts { Charts }
@@ -17,14 +18,14 @@ pub view Report(study: Study, chosen: Outcome) {
       <h2>"The dates compared"</h2>
       <p>
         "Each starts "
-        if study.outage.lead_in > 0 {
+        if results.has_lead_in {
           "{study.outage.lead_in.with_noun("hour", "hours")} before the turbines stop, "
         }
         "with the same {words.water(study.network.starting_storage().sum())} in the ponds, "
         "and is followed for {study.hours.with_noun("hour", "hours")}, without the shutdown and with it. "
         "Its cost is the earnings lost, less what the extra leftover water is worth. Money is in ngultrum. "
         "Extra spill is added up over all the dams, so water that spills twice counts twice."
-        if study.outage.lead_in > 0 {
+        if results.has_lead_in {
           " A date’s saving is how much more it would cost with no drawdown."
         }
       </p>
@@ -37,7 +38,7 @@ pub view Report(study: Study, chosen: Outcome) {
     <FateBar
       fate={chosen.taken.fate}
       station={saved.diagram.name(saved.plan.shutdown.station else 0)}
-      has_lead_in={study.outage.lead_in > 0}
+      has_lead_in={results.has_lead_in}
     />
     <hgroup>
       <h3>"Down the whole river"</h3>

@@ -1,11 +1,12 @@
 // The controls that move the map through the hours, and the water's account at that hour.
 import icons { Icon }
 import ../state/replay
+import ../state/results
 import ./phases { Phases, PhasesKey }
 import ./words
 
 pub view Timeline() {
-  live when = words.hour_after(replay.start, replay.hour - replay.outage.lead_in)
+  live when = words.hour_after(replay.start, replay.outage.since_stop(replay.hour))
 
   <div class="timeline">
     <button
@@ -18,10 +19,10 @@ pub view Timeline() {
     <p id="now">
       <strong>{@when}</strong>
       <small>
-        "Hour {replay.hour + 1} of {replay.last_hour + 1}, at Nu {replay.trial.conditions[replay.hour].price}/kWh"
+        "Hour {replay.hour + 1} of {replay.hour_count}, at Nu {replay.trial.conditions[replay.hour].price}/kWh"
       </small>
     </p>
-    <div class="track" class.screen-only={replay.outage.lead_in == 0}>
+    <div class="track" class.screen-only={not results.has_lead_in}>
       <Phases/>
       <input
         type="range"
@@ -47,7 +48,7 @@ pub view Timeline() {
         </button>
       </div>
     }
-    if replay.outage.lead_in > 0 { <div class="key"><PhasesKey/></div> }
+    if results.has_lead_in { <div class="key"><PhasesKey/></div> }
   </div>
   <dl id="balance" aria-label="All the water, as this hour ends">
     <div><dt>"All water so far"</dt><dd>{words.water(replay.account.entered)}</dd></div>

@@ -43,7 +43,7 @@ fn terms() -> Text {
   shutdown = saved.plan.shutdown
   days = shutdown.days_after.with_noun("day", "days")
   after = "The water is followed for {days} more, and leftover water sells at Nu {shutdown.leftover_price}/kWh."
-  if shutdown.lead_in == 0 { return after }
+  if not results.has_lead_in { return after }
   "The lead-in is {shutdown.lead_in.with_noun("hour", "hours")}. {after}"
 }
 
