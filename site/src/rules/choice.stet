@@ -157,12 +157,20 @@ pub fn choices(study: Study, start: Start) -> List<Choice> {
   spec first = trial
   for steps in 1..=study.outage.lead_in / drawdown_step {
     invariant found.size == steps
-      and every at, choice in found { is_choice(choice, study, start, 3 * at) }
+      and every at, earlier in found { is_choice(earlier, study, start, 3 * at) }
     invariant share_a_normal_run(found, study.network.dams.size)
     invariant is_read_off(found[0], study, start, first)
+    invariant identical(trial.normal, first.normal)
+      and identical(trial.conditions, first.conditions)
 
-    study.try_again(edit trial, steps * drawdown_step)
-    found.push(priced(study, start, steps * drawdown_step, trial))
+    drawdown = steps * drawdown_step
+    study.try_again(edit trial, drawdown)
+    choice = priced(study, start, drawdown, trial)
+
+    // Trying again gives the trial that a fresh try would.
+    prove identical(trial, study.try_date(start, drawdown))
+    prove is_choice(choice, study, start, 3 * steps)
+    found.push(choice)
   }
 
   found
