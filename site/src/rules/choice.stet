@@ -175,3 +175,10 @@ pub fn choices(study: Study, start: Start) -> List<Choice> {
 
   found
 }
+
+pub proof fn riverbeds_part_is_shortfall_saved(found: Choice, study: Study, start: Start) {
+  require is_fairly_priced(found, study, start)
+
+  spec effect = found.dams[study.outage.dam]
+  claim found.fate.riverbed == effect.normal.shortfall - effect.shut.shortfall
+}

@@ -35,10 +35,11 @@ pub spec fn is_fate(fate: Fate, trial: Trial, outage: Outage, hours: Int) -> Boo
     and fate.still_held == if hours > 0 { extra(trial, dam, hours - 1, :stored) } else { 0 }
 }
 
-// All the missed water is in one part or another. Without a drawdown, none was sold beforehand and
-// no part is below zero.
+// All the missed water is in one part or another, and what's sold before or during the stop is
+// never below zero. Without a drawdown, none was sold beforehand and no part is below zero.
 pub spec fn Fate.adds_up(self, drawdown: Int) -> Bool {
   @missed == @sold_before + @spilled + @riverbed + @sold_during + @sold_later + @still_held
+    and @sold_before >= 0
     and @sold_during >= 0
     and if drawdown == 0 {
       @sold_before == 0
@@ -66,6 +67,7 @@ pub fn fate_of(trial: Trial, outage: Outage) -> Fate {
 
   for hour, dams in trial.shut.hours {
     invariant is_fate(fate, trial, outage, hour) and fate.adds_up(outage.drawdown)
+    invariant hour > stop.from or (fate.spilled <= 0 and fate.riverbed <= 0)
 
     (shut, normal) = (dams[outage.dam].share, trial.normal.hours[hour][outage.dam].share)
     if hour < stop.from {

@@ -63,6 +63,21 @@ pub proof fn never_spills_less(found: Outcome, study: Study) {
   spills_no_less(trial, study, found.start, found.taken.drawdown, found.taken.fate)
 }
 
+// Of the missed water's parts, only what's sold later and what's still held can be below zero.
+pub proof fn only_two_parts_go_below_zero(found: Outcome, study: Study) {
+  require is_well_chosen(found, study)
+
+  spec fate = found.taken.fate
+  claim fate.sold_before >= 0 and fate.spilled >= 0 and fate.sold_during >= 0 and fate.riverbed >= 0
+
+  never_spills_less(found, study)
+
+  // The riverbed gets no less than with no drawdown, and then it gets no less than usual.
+  spec plain = choices(study, found.start)[0]
+  riverbeds_part_is_shortfall_saved(found.taken, study, found.start)
+  riverbeds_part_is_shortfall_saved(plain, study, found.start)
+}
+
 // The operator is never asked for a drawdown that leaves the pond as full as it would have been.
 pub proof fn drawdown_makes_room(found: Outcome, plain: Choice, study: Study) {
   require is_well_chosen(found, study) and found.taken.drawdown > 0

@@ -2,7 +2,7 @@
 import ./calendar { Start }
 import ./choice {
   Choice, Effect, are_choices, choices, cost_of, is_choice, is_effect, is_fairly_priced,
-  share_a_normal_run,
+  riverbeds_part_is_shortfall_saved, share_a_normal_run,
 }
 import ./drawdown { best_choice, is_allowed, is_best }
 import ./settling { ends_alike, follows_on, stays_settled }

@@ -11,15 +11,12 @@ table Part    | label: Str                       | meaning: Str {
   riverbed    | "Given to the riverbed"          | "The pond would otherwise have run dry."
 }
 
-// A drawdown can take a part below zero, and it then has this label and meaning. What a date
-// spills, and what it sells during the stop, are proved never to be.
+// A drawdown can take these two parts below zero, and each then has this label and meaning.
+// rules/guarantees.stet proves that no date does that to another.
 table below_zero(part: Part) -> (Str, Str) {
-  :sold_before => ("Sold beforehand", "The turbines took less than they would have.")
-  :spilled     => panic("no date spills less than it would have")
-  :sold_during => panic("only an hour's extra is sold during the stop")
-  :sold_later  => ("Sold later", "Once back, the turbines took less than they would have.")
-  :still_held  => ("Held at the end", "The pond ends lower than it would have.")
-  :riverbed    => ("To the riverbed", "It gets less than it would have.")
+  :sold_later => ("Sold later", "Once back, the turbines took less than they would have.")
+  :still_held => ("Held at the end", "The pond ends lower than it would have.")
+  else        => panic("no other part is ever below zero")
 }
 
 fn water_in(fate: Fate, part: Part) -> Int {

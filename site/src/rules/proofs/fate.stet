@@ -2,8 +2,9 @@
 // through its turbines, its pond is never the emptier, unless it was drawn down.
 part of fate
 
-// In each hour the shut dam passes on or keeps the same water as it would have. Without a drawdown,
-// it has at least as much in each part but the stopped turbines', and the same in the lead-in.
+// In each hour the shut dam passes on or keeps the same water as it would have. In the lead-in only
+// its turbines can have more. Without a drawdown, it has at least as much in each part but the
+// stopped turbines', and the same in the lead-in.
 pub spec fn is_held_back(trial: Trial, outage: Outage) -> Bool {
   trial.shut.hours.size == trial.normal.hours.size
     and every hour in 0..trial.shut.hours.size { is_held_back_in(trial, outage, hour) }
@@ -19,6 +20,10 @@ spec fn is_held_back_in(trial: Trial, outage: Outage, hour: Int) -> Bool {
     - normal.spilled
     - normal.riverbed
   let_out + held(trial, outage.dam, hour + 1) == held(trial, outage.dam, hour)
+    and (hour >= outage.lead_in
+      or (shut.stored <= normal.stored
+        and shut.spilled <= normal.spilled
+        and shut.riverbed <= normal.riverbed))
     and if outage.drawdown == 0 {
       shut.stored >= normal.stored
         and shut.spilled >= normal.spilled
