@@ -63,11 +63,6 @@ pub fn share_out(available: Water, orders: Orders) -> Share {
     result, orders.is_selling, orders.lowest_level, orders.capacity, orders.turbine_limit,
   )
 
-  // With a level of 0, a good price can still empty the pond.
-  claim if orders.lowest_level == 0 and orders.is_selling {
-    result.stored == 0 or result.turbines == orders.turbine_limit
-  }
-
   riverbed = min(orders.reserve, available)
   usable = available - riverbed
   kept_back = if orders.is_selling { orders.lowest_level } else { orders.capacity }

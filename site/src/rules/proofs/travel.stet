@@ -79,7 +79,6 @@ pub proof fn an_hour_adds_what_it_sends(
       == arriving(before, network, conditions, to, hour)
   }
 
-  spec window = due_at(to, hour - now)
   dams_add(before, after, shares, network.dams, network.dams.size, to, hour)
 }
 
