@@ -44,7 +44,8 @@ pub fn Model.steps(self, pond: Int) -> List<Step> { @ponds[pond][warm_up..] }
 
 // The hours of the pond that feeds the chosen station.
 pub fn Model.stopped_dam(self) -> List<Step> {
-  @steps(@feeder(@plan.shutdown.station else 0) else panic("a pond feeds the chosen station"))
+  station = @plan.shutdown.station else panic("a station is chosen")
+  @steps(@feeder(station) else panic("a pond feeds the chosen station"))
 }
 
 // What left a tributary, a station or a spillway. The hour may be one before the lead-in.

@@ -10,6 +10,11 @@ pub data Stream { id: Int, tributary: Tributary, route: Route }
 // A pond, with the station that draws on it, if there is one.
 pub data Dam { id: Int, pond: Pond, station: Station?, tailrace: Route, riverbed: Route }
 
+// A dam goes by its station's name, if it has a station.
+pub fn Dam.name(self, diagram: Diagram) -> Text {
+  diagram.fed_by(@id, :station)?.name else diagram.name(@id)
+}
+
 // A dam sends water only to those after it, so each has had all of an hour's water by its turn.
 pub data Network { streams: List<Stream>, dams: List<Dam> } where runs_downhill(streams, dams)
 

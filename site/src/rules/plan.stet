@@ -6,6 +6,7 @@ import ./network { Network, is_as_drawn }
 import ./outage { Outage }
 import ./trial { Study }
 import ./units { Price, TurbineCount }
+import ./works { Station }
 
 pub type ShutdownHours = Int where 1 <= it <= 2160
 pub const most_days_after = 30
@@ -39,9 +40,12 @@ pub fn Plan.is_readable(self) -> Bool {
   not (has_repeats or has_lost_station or @diagram.has_loop())
 }
 
+// The station that's to be shut down, once one is chosen.
+pub fn Plan.station(self) -> Station? { @diagram.station(try @shutdown.station) }
+
 // How many turbines stop, which is no more than the station has.
 pub fn Plan.turbines_stopped(self) -> Size {
-  station = @diagram.station(@shutdown.station else return 0) else return 0
+  station = @station() else return 0
   min(@shutdown.turbines, station.turbines)
 }
 

@@ -101,7 +101,8 @@ fn Plan.make_peaking(edit self, edit rng: Rng, hours: Int, tenths: Int) {
     },
   )
 
-  @diagram.change(@shutdown.station else 0, place => if edit place.works is :station(it) {
+  station = @shutdown.station else panic("a station is chosen")
+  @diagram.change(station, place => if edit place.works is :station(it) {
     it.flow_each = Flow.units(water / 36 * tenths / 10 / it.turbines)
     it.lowest_price = Price.units((5 + rng.below(3)) * 53)
   })

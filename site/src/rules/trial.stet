@@ -1,6 +1,6 @@
 // One proposed date, tried with and without the shutdown.
 import ./calendar { Prices, Start, is_calendar }
-import ./network { Network }
+import ./network { Dam, Network }
 import ./outage { Outage, no_outage }
 import ./run { Conditions, Run, follow, is_sound_run, keeps_rules }
 import ./travel { arriving, is_on_time, share_in }
@@ -21,6 +21,8 @@ pub data Study {
 } where outage.dam < network.dams.size and 0 < outage.hours <= hours - outage.lead_in
 
 pub data Trial { conditions: List<Conditions>, normal: Run, shut: Run }
+
+pub fn Study.stopped_dam(self) -> read Dam { @network.dams[@outage.dam] }
 
 pub fn Study.outage_with(self, drawdown: Size) -> Outage { Outage { ..@outage, drawdown } }
 

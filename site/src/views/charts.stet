@@ -5,7 +5,7 @@ import ../rules/series { Measure, series }
 import ../rules/units { Money }
 import ../state/replay
 import ../state/results
-import ./dam_table { dam_name }
+import ../state/saved
 import ./phases { Phases, PhasesKey }
 import ./words
 
@@ -24,7 +24,9 @@ pub view Charts() {
       on.change={@pond = value}
     >
       <option value="">"The whole river"</option>
-      for it in replay.network.dams key it.id { <option value="{it.id}">{dam_name(it)}</option> }
+      for it in replay.network.dams key it.id {
+        <option value="{it.id}">{it.name(saved.diagram)}</option>
+      }
     </select>
   </header>
   for measure in Measure.all key measure.name { <Chart measure={measure} dam={@dam}/> }

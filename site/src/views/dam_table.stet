@@ -2,7 +2,6 @@
 import fields
 import extra/data_table { column }
 import ../rules/choice { Choice }
-import ../rules/network { Dam }
 import ../rules/units { Money }
 import ../state/replay
 import ../state/saved
@@ -36,17 +35,12 @@ const columns = [
   column("shut_shortfall", "Shortfall with, m³"),
 ]
 
-// A dam goes by its station's name, if it has a station.
-pub fn dam_name(dam: Dam) -> Text {
-  saved.diagram.fed_by(dam.id, :station)?.name else saved.diagram.name(dam.id)
-}
-
 fn rows_of(choice: Choice) -> List<Row> {
   List.filled_by(choice.dams.size, at => {
     (dam, effect) = (replay.network.dams[at], choice.dams[at])
     Row {
       id: dam.id,
-      name: dam_name(dam),
+      name: dam.name(saved.diagram),
       lost: effect.lost(),
       worth: effect.worth,
       spilled: effect.extra_spill(),

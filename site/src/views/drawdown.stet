@@ -9,7 +9,7 @@ pub view Drawdown(outcome: Outcome) {
 
   if not results.has_lead_in { return }
 
-  pond = saved.diagram.name(study.network.dams[study.outage.dam].id)
+  pond = saved.diagram.name(study.stopped_dam().id)
 
   <p class="drawdown">
     if outcome.taken.drawdown == 0 {

@@ -37,7 +37,7 @@ pub view Report(study: Study, chosen: Outcome) {
     <Drawdown outcome={chosen}/>
     <FateBar
       fate={chosen.taken.fate}
-      station={saved.diagram.name(saved.plan.shutdown.station else 0)}
+      station={study.stopped_dam().name(saved.diagram)}
       has_lead_in={results.has_lead_in}
     />
     <hgroup>

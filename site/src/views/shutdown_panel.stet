@@ -10,7 +10,7 @@ fn change(make_change: fn(edit Shutdown)) { saved.change(plan => make_change(edi
 
 pub view ShutdownPanel() {
   live shutdown = saved.plan.shutdown
-  live turbines = saved.diagram.station(@shutdown.station else 0)?.turbines else 1
+  live turbines = saved.plan.station()?.turbines else 1
   live stopped = TurbineCount(max(1, saved.plan.turbines_stopped()))
 
   <div class="fields">

@@ -1,7 +1,7 @@
 import json
 import test_tabs { css }
-import ../helpers { enter, open_plan, rows, save_in_other_tab }
-import ../rules/fixtures { low_station, small_plan }
+import ../helpers { enter, open_plan, open_stored, rows, save_in_other_tab }
+import ../rules/fixtures { low_station, small_plan, top_station }
 
 with test_tabs
 
@@ -89,4 +89,19 @@ test "choosing a station that another tab has removed doesn't damage the plan" {
   tab.type("Station to shut down", "Low Station")
   tab.reload()
   expect tab.count(css("[role=alert]")) == 0 and tab.stored(:local, "plan") == json.encode(plan)
+}
+
+// The page gives ids from 1, but a file may have a 0.
+test "a station whose id is 0 is used when it's chosen, and not when none is" {
+  var text = json.encode(small_plan())
+  for member in ["id", "from", "to", "station"] {
+    text = text.replace("\"{member}\":{top_station},", "\"{member}\":0,")
+  }
+
+  tab = open_stored(text)
+  expect tab.value("Station to shut down") == "0"
+  expect tab.is_visible("Stopping 2 turbines at Top Station for 2 hours")
+  expect tab.has_text(css(".missed"), "Top Station went without 64,800 m³")
+  tab.type("Station to shut down", "None chosen")
+  expect tab.texts(css("select:disabled option")) == ["1 of 1"]
 }

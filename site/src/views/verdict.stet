@@ -1,5 +1,6 @@
 // The answer in a sentence, or else what's still needed to get one.
 import ../rules/ranking { Outcome }
+import ../rules/trial { Study }
 import ../state/results
 import ../state/saved
 import ./drawdown { Drawdown }
@@ -8,8 +9,8 @@ import ./words
 
 pub view Verdict() {
   <div class="verdict" role="status">
-    if results.ranked.first() is some(best) {
-      <p class="question">{question()}</p>
+    if results.study is some(study) and results.ranked.first() is some(best) {
+      <p class="question">{question(study)}</p>
       <p class="answer">
         if best.taken.cost.units < 0 { "gains " } else { "costs " }
         <strong>{words.rough_money(best.taken.cost.abs())}</strong>
@@ -31,10 +32,10 @@ pub view Verdict() {
   </div>
 }
 
-fn question() -> Text {
+fn question(study: Study) -> Text {
   shutdown = saved.plan.shutdown
   turbines = saved.plan.turbines_stopped().with_noun("turbine", "turbines")
-  station = saved.diagram.name(shutdown.station else 0)
+  station = study.stopped_dam().name(saved.diagram)
   "Stopping {turbines} at {station} for {shutdown.hours.with_noun("hour", "hours")}"
 }
 

@@ -5,7 +5,6 @@ import ../rules/plan { most_days_after }
 import ../rules/ranking { Outcome }
 import ../state/replay
 import ../state/saved
-import ./dam_table { dam_name }
 import ./words
 
 pub table Warning | label: Str {
@@ -64,7 +63,9 @@ fn drier_riverbeds(choice: Choice) -> Text {
     drier = choice.dams[at].dryness
     if drier.hours > 0 {
       hours = drier.hours.with_noun("hour", "hours")
-      losses.push("{dam_name(dam)}’s riverbed gets {words.water(drier.water)} less, in {hours}")
+      losses.push(
+        "{dam.name(saved.diagram)}’s riverbed gets {words.water(drier.water)} less, in {hours}"
+      )
     }
   }
 
