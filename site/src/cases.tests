@@ -1,7 +1,10 @@
 // The owner's cases for the page as a whole. Each begins from the example, and is entered as a
 // clerk would enter it.
 import test_tabs { BrowserTab, css, open_tab, role }
-import ./helpers { columns, corner, drag, enter, flow_cell, flows, inspect, key_in, marker, parts, paste, picked_cost, price_cell, rows }
+import ./helpers {
+  columns, corner, drag, enter, flow_cell, flows, inspect, key_in, marker, parts, paste,
+  picked_cost, price_cell, rows,
+}
 import ./rules/example { three_dams }
 import ./rules/fixtures { id_of }
 

@@ -1,6 +1,8 @@
 // Nothing that's entered is lost. Each test here tries every field that can be typed in.
 import test_tabs { BrowserTab, css, role, wait }
-import ./helpers { flow_cell, marker, open_plan, price_cell, save_in_other_tab, saved_plan, type_in_cell, wire }
+import ./helpers {
+  flow_cell, marker, open_plan, price_cell, save_in_other_tab, saved_plan, type_in_cell, wire,
+}
 import ./rules/diagram { Place }
 import ./rules/fixtures { small_plan, stream, top_pond, top_spillway, top_station, weir }
 import ./rules/plan { Plan }

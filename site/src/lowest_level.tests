@@ -1,7 +1,10 @@
 // A pond's lowest level is entered and refused as it should be, and all that's shown follows it.
 import json
 import test_tabs { BrowserTab, css, open_tab }
-import ./helpers { corner, costs, csv_columns, dates_csv, enter, hours_csv, inspect, open_plan, open_text, rows, save_in_other_tab, saved_plan }
+import ./helpers {
+  corner, costs, csv_columns, dates_csv, enter, hours_csv, inspect, open_plan, open_text, rows,
+  save_in_other_tab, saved_plan,
+}
 import ./rules/example { three_dams }
 import ./rules/fixtures { varied }
 import ./rules/plan { Plan }

@@ -20,6 +20,7 @@ pub Works is Json { tag = :member("kind") }
 pub type Id = Int where 0 <= it <= 1_000_000_000
 
 pub type Name = Text where 1 <= it.size <= 120 and not it.is_blank()
+pub const name_limits = "a name of up to 120 letters, or 40 in Dzongkha"
 
 pub data Point is Json { x: Int, y: Int } where 0 <= x <= sheet_width and 0 <= y <= sheet_height
 

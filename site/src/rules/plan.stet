@@ -9,10 +9,14 @@ import ./units { Price, TurbineCount }
 import ./works { Station }
 
 pub type ShutdownHours = Int where 1 <= it <= 2160
+pub const shutdown_limits = "whole hours, from 1 to 2,160"
+
 pub const most_days_after = 30
 pub type DaysAfter = Int where 0 <= it <= most_days_after
+pub const days_after_limits = "whole days, from 0 to {most_days_after}"
 
 pub type LeadIn = Int where 0 <= it <= 72
+pub const lead_in_limits = "whole hours, from 0 to 72"
 
 pub data Shutdown is Json {
   station: Id?,

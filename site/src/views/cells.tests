@@ -1,7 +1,10 @@
 // Every flow or price is either taken as it was typed, or refused where the clerk can see why.
 import random
 import test_tabs { BrowserTab, css, in_row, open_tab, wait }
-import ../helpers { PriceColumn, corner, enter, flow_cell, flows, inspect, key_in, marker, open_plan, paste, price_cell, rows, saved_plan }
+import ../helpers {
+  PriceColumn, corner, enter, flow_cell, flows, inspect, key_in, marker, open_plan, paste,
+  price_cell, rows, saved_plan,
+}
 import ../rules/example { three_dams }
 import ../rules/fixtures { id_of, small_plan, stream, top_pond }
 import ../rules/units { Price }

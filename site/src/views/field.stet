@@ -1,5 +1,4 @@
-// A labeled field, with its unit beside it. The input itself is the child, and `rule` shows while
-// what's typed in it can't be used.
+// A labeled field, with its unit beside it. Its rule shows while what's typed in it can't be used.
 import browser
 import notices
 import widgets/toasts
@@ -13,11 +12,21 @@ task dismiss_refusals {
 
 fn target_of(event: EventHandle) -> Element? { browser.event_of(event)?.target?.as<Element>() }
 
-pub view Field(label: Str, unit: Str, rule: Str, children: view(), hint: Str = "", ...label) {
+// `accepts` finishes the sentence "Enter …". The caller's `value` and `on.change` go to the input.
+pub view Field(
+  label: Str,
+  accepts: Str,
+  unit: Str = "",
+  hint: Str = "",
+  is_wide: Bool = false,
+  ...input,
+) {
+  live rule = "Enter {accepts}."
+
   // The old figure comes back as the field is left, and the rule below it goes.
   fn leave(left: Element?) {
     if left is some(field) and field.matches(":invalid") {
-      toasts.show("{label}: {rule}", kind: :warning)
+      toasts.show("{label}: {@rule}", kind: :warning)
     }
   }
 
@@ -31,13 +40,13 @@ pub view Field(label: Str, unit: Str, rule: Str, children: view(), hint: Str = "
   }
 
   <label
+    class.full={is_wide}
     on.keyup={show_rule(target_of(event.handle))}
     on.focusout={leave(target_of(event.handle))}
-    ...
   >
     {label}
-    <span class="input">children()<span class="unit">{unit}</span></span>
-    <span class="rule danger">{rule}</span>
+    <span class="input"><input aria-label={label} .../><span class="unit">{unit}</span></span>
+    <span class="rule danger">{@rule}</span>
     if not hint.is_empty() { <small>{hint}</small> }
   </label>
 }

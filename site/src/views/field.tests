@@ -4,32 +4,31 @@ import ../rules/fixtures { small_plan, top_pond, top_station }
 
 with test_tabs
 
-// Each field with the place that has it, or none for the shutdown.
-const typed_fields: List<(Int?, Text)> = [
-  (none, "Stopped for"),
-  (none, "Follow the water for"),
-  (none, "Leftover water sells at"),
-  (none, "Lead-in"),
-  (top_pond, "Name"),
-  (top_pond, "Capacity"),
-  (top_pond, "Starting storage"),
-  (top_pond, "Lowest level"),
-  (top_pond, "Reserved for the riverbed"),
-  (top_station, "Turbines"),
-  (top_station, "Limit of each"),
-  (top_station, "Energy from the water"),
-  (top_station, "Lowest selling price"),
-  (top_station, "Travel time"),
+// Each field with the place that has it, or none for the shutdown, and its rule.
+const typed_fields: List<(Int?, Text, Text)> = [
+  (none, "Stopped for", "Enter whole hours, from 1 to 2,160."),
+  (none, "Follow the water for", "Enter whole days, from 0 to 30."),
+  (none, "Leftover water sells at", "Enter Nu 0 to 100, to two places."),
+  (none, "Lead-in", "Enter whole hours, from 0 to 72."),
+  (top_pond, "Name", "Enter a name of up to 120 letters, or 40 in Dzongkha."),
+  (top_pond, "Capacity", "Enter whole m³, up to 10 billion."),
+  (top_pond, "Starting storage", "Enter whole m³, up to 10 billion."),
+  (top_pond, "Lowest level", "Enter whole m³, from 0 to the starting storage of 0."),
+  (top_pond, "Reserved for the riverbed", "Enter 0 to 20,000, to two places."),
+  (top_station, "Turbines", "Enter from 1 to 12."),
+  (top_station, "Limit of each", "Enter 0 to 20,000, to two places."),
+  (top_station, "Energy from the water", "Enter 0 to 10, to three places."),
+  (top_station, "Lowest selling price", "Enter Nu 0 to 100, to two places."),
+  (top_station, "Travel time", "Enter whole hours, from 0 to 72."),
 ]
 
 test "a refused entry shows its rule alone, in any field, and still does once the field is left" {
   set_time_limit(120s)
-  (place, field) = typed_fields[each(0..typed_fields.size)]
+  (place, field, rule) = typed_fields[each(0..typed_fields.size)]
   tab = open_plan(small_plan())
   if place is some(id) { tab.press_in(marker(id), "enter") }
   enter(tab, field, "9".repeat(each(0, 121)))
-  [rule] = tab.texts(css(".rule"))[..] else panic("just one rule shows")
-  expect rule.starts_with("Enter ") and tab.texts(css("#notices, .toast")).is_empty()
+  expect tab.texts(css(".rule")) == [rule] and tab.texts(css("#notices, .toast")).is_empty()
 
   tab.press("tab")
   expect tab.texts(css("#notices, .rule")).is_empty() and tab.is_visible("{field}: {rule}")
@@ -56,7 +55,7 @@ test "an entry that's put right leaves no rule behind, and a failed save is stil
 
 test "a refused entry's rule is inside the window, even for a field at its edge" {
   set_time_limit(120s)
-  (place, field) = typed_fields[each(0..typed_fields.size)]
+  (place, field, _) = typed_fields[each(0..typed_fields.size)]
   tab = open_plan(small_plan())
   tab.resize(390, 800)
   if place is some(id) { tab.press_in(marker(id), "enter") }

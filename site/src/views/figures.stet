@@ -1,7 +1,10 @@
 // The fields for a pond's figures and a station's.
 import widgets/toasts
 import ../rules/diagram { Id }
-import ../rules/units { Volume, hourly, kilowatt_hours }
+import ../rules/units {
+  Volume, flow_limits, hourly, kilowatt_hours, price_limits, turbine_limits, volume_limits,
+  yield_limits,
+}
 import ../rules/works { Pond, Station }
 import ../state/editor
 import ./field { Field }
@@ -47,48 +50,40 @@ pub view PondFigures(id: Id, pond: Pond) {
     }
   }
 
-  <Field label="Capacity" unit="m³" rule="Enter whole m³, up to 10 billion.">
-    <input
-      aria-label="Capacity"
-      inputmode="numeric"
-      value={pond.capacity}
-      on.change={set_capacity(value)}
-    />
-  </Field>
-  <Field label="Starting storage" unit="m³" rule="Enter whole m³, up to 10 billion.">
-    <input
-      aria-label="Starting storage"
-      inputmode="numeric"
-      value={pond.starting}
-      on.change={set_starting(value)}
-    />
-  </Field>
+  <Field
+    label="Capacity"
+    unit="m³"
+    accepts={volume_limits}
+    inputmode="numeric"
+    value={pond.capacity}
+    on.change={set_capacity(value)}
+  />
+  <Field
+    label="Starting storage"
+    unit="m³"
+    accepts={volume_limits}
+    inputmode="numeric"
+    value={pond.starting}
+    on.change={set_starting(value)}
+  />
   <Field
     label="Lowest level"
     unit="m³"
-    rule="Enter whole m³, from 0 to the starting storage of {words.whole(pond.starting)}."
+    accepts="whole m³, from 0 to the starting storage of {words.whole(pond.starting)}"
     hint="The station leaves this much in the pond. Only the riverbed may draw on it."
-  >
-    <input
-      aria-label="Lowest level"
-      inputmode="numeric"
-      value={pond.lowest_level}
-      on.change={set_lowest_level(value)}
-    />
-  </Field>
+    inputmode="numeric"
+    value={pond.lowest_level}
+    on.change={set_lowest_level(value)}
+  />
   <Field
     label="Reserved for the riverbed"
     unit="m³/s"
-    rule="Enter 0 to 20,000, to two places."
+    accepts={flow_limits}
     hint="That’s {words.water(hourly(pond.reserve))} an hour, which is let out before any turbine is supplied."
-  >
-    <input
-      aria-label="Reserved for the riverbed"
-      inputmode="decimal"
-      value={pond.reserve}
-      on.change={save(Pond { ..pond, reserve: value })}
-    />
-  </Field>
+    inputmode="decimal"
+    value={pond.reserve}
+    on.change={save(Pond { ..pond, reserve: value })}
+  />
 }
 
 pub view StationFigures(id: Id, station: Station) {
@@ -98,46 +93,37 @@ pub view StationFigures(id: Id, station: Station) {
     editor.change_place(id, place => place.works = :station(changed))
   }
 
-  <Field label="Turbines" unit="" rule="Enter from 1 to 12.">
-    <input
-      aria-label="Turbines"
-      inputmode="numeric"
-      value={station.turbines}
-      on.change={save(Station { ..station, turbines: value })}
-    />
-  </Field>
-  <Field label="Limit of each" unit="m³/s" rule="Enter 0 to 20,000, to two places.">
-    <input
-      aria-label="Limit of each"
-      inputmode="decimal"
-      value={station.flow_each}
-      on.change={save(Station { ..station, flow_each: value })}
-    />
-  </Field>
+  <Field
+    label="Turbines"
+    accepts={turbine_limits}
+    inputmode="numeric"
+    value={station.turbines}
+    on.change={save(Station { ..station, turbines: value })}
+  />
+  <Field
+    label="Limit of each"
+    unit="m³/s"
+    accepts={flow_limits}
+    inputmode="decimal"
+    value={station.flow_each}
+    on.change={save(Station { ..station, flow_each: value })}
+  />
   <Field
     label="Energy from the water"
     unit="kWh per m³"
-    rule="Enter 0 to 10, to three places."
+    accepts={yield_limits}
     hint="At its limit, the station makes {@full_power}."
-  >
-    <input
-      aria-label="Energy from the water"
-      inputmode="decimal"
-      value={station.yield}
-      on.change={save(Station { ..station, yield: value })}
-    />
-  </Field>
+    inputmode="decimal"
+    value={station.yield}
+    on.change={save(Station { ..station, yield: value })}
+  />
   <Field
     label="Lowest selling price"
     unit="Nu/kWh"
-    rule="Enter Nu 0 to 100, to two places."
+    accepts={price_limits}
     hint="Below this it lets the pond fill, and runs only to avoid spilling."
-  >
-    <input
-      aria-label="Lowest selling price"
-      inputmode="decimal"
-      value={station.lowest_price}
-      on.change={save(Station { ..station, lowest_price: value })}
-    />
-  </Field>
+    inputmode="decimal"
+    value={station.lowest_price}
+    on.change={save(Station { ..station, lowest_price: value })}
+  />
 }

@@ -3,7 +3,7 @@ import fields
 import extra/data_table { column }
 import ../rules/diagram { Id }
 import ../rules/spelling { read_figure }
-import ../rules/units { Flow }
+import ../rules/units { Flow, flow_limits }
 import ../rules/works { Tributary }
 import ../state/editor
 import ./cells { Cells, Entry }
@@ -42,7 +42,7 @@ pub view Flows(id: Id, tributary: Tributary) {
     label="Monthly flows"
     id="flows"
     read={(text, mark) => read_figure<Flow>(text, mark)}
-    rule="Enter a flow of 0 to 20,000, to two places."
+    rule="Enter a flow of {flow_limits}."
     name_of={(row, _) => row.name}
     can_edit={(_, field) => field == "flow"}
     on.enter={save(value)}

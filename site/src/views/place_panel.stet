@@ -1,6 +1,6 @@
 // The selected place's name, figures and wires, or else a list of places to choose from.
 import icons { Icon }
-import ../rules/diagram { Kind, Name, Place }
+import ../rules/diagram { Kind, Place, name_limits }
 import ../rules/drawing { LooseEnd, loose_ends }
 import ../state/editor
 import ../state/saved
@@ -53,16 +53,11 @@ view Inspector(place: Place) {
   <div class="fields">
     <Field
       label="Name"
-      unit=""
-      rule="Enter a name of up to 120 letters, or 40 in Dzongkha."
-      class="full"
-    >
-      <input
-        aria-label="Name"
-        value={place.name}
-        on.change={editor.change_place(place.id, it => it.name = value)}
-      />
-    </Field>
+      accepts={name_limits}
+      is_wide={true}
+      value={place.name}
+      on.change={editor.change_place(place.id, it => it.name = value)}
+    />
     match place.works {
       :pond(pond) => <PondFigures id={place.id} pond={pond}/>
       :station(station) => <StationFigures id={place.id} station={station}/>

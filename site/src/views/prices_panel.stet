@@ -2,7 +2,7 @@
 import fields
 import extra/data_table { column }
 import ../rules/spelling { read_figure }
-import ../rules/units { Price }
+import ../rules/units { Price, price_limits }
 import ../state/saved
 import ./cells { Cells, Entry }
 import ./words
@@ -36,7 +36,7 @@ pub view PricesPanel() {
     label="Hourly prices"
     id="prices"
     read={(text, mark) => read_figure<Price>(text, mark)}
-    rule="Enter a price of Nu 0 to 100, to two places."
+    rule="Enter a price of {price_limits}."
     name_of={(row, field) => "{row.from}, {@table.column_for(field)?.label else field}"}
     can_edit={(_, field) => field != "from"}
     on.enter={save(value)}

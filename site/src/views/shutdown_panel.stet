@@ -1,7 +1,7 @@
 // What is to be shut down, and how the dates are compared.
 import ../rules/diagram { Id }
-import ../rules/plan { Shutdown }
-import ../rules/units { TurbineCount }
+import ../rules/plan { Shutdown, days_after_limits, lead_in_limits, shutdown_limits }
+import ../rules/units { TurbineCount, price_limits }
 import ../state/saved
 import ./dates { Dates }
 import ./field { Field }
@@ -36,38 +36,38 @@ pub view ShutdownPanel() {
         for count in 1..=@turbines { <option value="{count}">"{count} of {@turbines}"</option> }
       </select>
     </label>
-    <Field label="Stopped for" unit="hours" rule="Enter whole hours, from 1 to 2,160.">
-      <input
-        aria-label="Stopped for"
-        inputmode="numeric"
-        value={@shutdown.hours}
-        on.change={change(it => it.hours = value)}
-      />
-    </Field>
-    <Field label="Lead-in" unit="hours" rule="Enter whole hours, from 0 to 72.">
-      <input
-        aria-label="Lead-in"
-        inputmode="numeric"
-        value={@shutdown.lead_in}
-        on.change={change(it => it.lead_in = value)}
-      />
-    </Field>
-    <Field label="Follow the water for" unit="days more" rule="Enter whole days, from 0 to 30.">
-      <input
-        aria-label="Follow the water for"
-        inputmode="numeric"
-        value={@shutdown.days_after}
-        on.change={change(it => it.days_after = value)}
-      />
-    </Field>
-    <Field label="Leftover water sells at" unit="Nu/kWh" rule="Enter Nu 0 to 100, to two places.">
-      <input
-        aria-label="Leftover water sells at"
-        inputmode="decimal"
-        value={@shutdown.leftover_price}
-        on.change={change(it => it.leftover_price = value)}
-      />
-    </Field>
+    <Field
+      label="Stopped for"
+      unit="hours"
+      accepts={shutdown_limits}
+      inputmode="numeric"
+      value={@shutdown.hours}
+      on.change={change(it => it.hours = value)}
+    />
+    <Field
+      label="Lead-in"
+      unit="hours"
+      accepts={lead_in_limits}
+      inputmode="numeric"
+      value={@shutdown.lead_in}
+      on.change={change(it => it.lead_in = value)}
+    />
+    <Field
+      label="Follow the water for"
+      unit="days more"
+      accepts={days_after_limits}
+      inputmode="numeric"
+      value={@shutdown.days_after}
+      on.change={change(it => it.days_after = value)}
+    />
+    <Field
+      label="Leftover water sells at"
+      unit="Nu/kWh"
+      accepts={price_limits}
+      inputmode="decimal"
+      value={@shutdown.leftover_price}
+      on.change={change(it => it.leftover_price = value)}
+    />
   </div>
   <Dates/>
 }

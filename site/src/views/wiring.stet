@@ -1,6 +1,6 @@
 // The fields that say where a place's water goes.
 import ../rules/diagram { Id, Kind, Place }
-import ../rules/units { TravelHours }
+import ../rules/units { TravelHours, travel_limits }
 import ../state/editor
 import ../state/saved
 import ./field { Field }
@@ -26,14 +26,14 @@ pub view Wiring(place: Place) {
       wire = saved.diagram.wire_from(place.id)
       <Lead label="Flows to" from={place.id} to={wire?.to} kinds={[Kind.pond, Kind.outlet]}/>
       if wire is some(it) {
-        <Field label="Travel time" unit="hours" rule="Enter whole hours, from 0 to 72.">
-          <input
-            aria-label="Travel time"
-            inputmode="numeric"
-            value={it.hours}
-            on.change={saved.change(plan => plan.diagram.set_travel(place.id, value))}
-          />
-        </Field>
+        <Field
+          label="Travel time"
+          unit="hours"
+          accepts={travel_limits}
+          inputmode="numeric"
+          value={it.hours}
+          on.change={saved.change(plan => plan.diagram.set_travel(place.id, value))}
+        />
       }
     }
   }
