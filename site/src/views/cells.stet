@@ -3,7 +3,7 @@
 import browser
 import fields
 import page { Window }
-import extra/data_table
+import extra/data_table { Column, Width, column }
 import extra/data_table/grid
 import widgets/floating
 import widgets/toasts
@@ -13,30 +13,52 @@ pub data Entry<T: Owned, F: Owned> { row: T, field: Text, figure: F }
 // The other fields go by the browser's language, where `locale` goes by the page's.
 var decimal_mark = if NumberFormat(navigator.language).format(0.5).has(',') { "," } else { "." }
 
-// `read` is given a text and the decimal mark. `rule` says what it takes, and `name_of` says which
-// cell is which.
+pub fn name_column(field: Str, label: Str, width: Width) -> Column {
+  column(field, label, sortable: false, width: width)
+}
+
+// Only these columns can be changed.
+pub fn figure_column(field: Str, label: Str, width: Width) -> Column {
+  column(field, label, sortable: false, width: width, numeric: true)
+}
+
+// `name_of` tells the rows apart. `read` is given a text and the decimal mark, and `accepts` says
+// what it takes, to finish the sentence "Enter …".
 pub view Cells<T: fields.Fields + Owned + Copy, F: Owned + Copy>(
-  table: data_table.table<T>,
+  rows: List<T>,
+  name_of: fn(T) -> Text,
+  columns: [Column],
   label: Str,
   id: Literal,
   read: fn(Str, Str) -> F?,
-  rule: Str,
-  name_of: fn(T, Text) -> Text,
-  can_edit: fn(T, Text) -> Bool,
+  accepts: Str,
   cell: view(T, Text),
   on.enter: List<Entry<T, F>>,
 ) {
   var was_refused = false
-  live cursor = grid.cursor(table, can_edit: can_edit, on.edit: enter(value))
+  live table = data_table.table(rows, name_of, columns, is_paged: false)
+  live figures = columns.filter(it => it.numeric)
+  live cursor = grid.cursor(
+    @table,
+    can_edit: (_, field) => @figures.any(it => it.field == field),
+    on.edit: enter(value),
+  )
 
-  fn rule_for(row: T, field: Str) -> Text { "{name_of(row, field)}: {rule}" }
+  // A row's name is enough to find a cell by, unless the row has several figures.
+  fn rule_for(row: T, field: Str) -> Text {
+    if @figures.size > 1 and @table.column_for(field) is some(it) {
+      "{name_of(row)}, {it.label}: Enter {accepts}."
+    } else {
+      "{name_of(row)}: Enter {accepts}."
+    }
+  }
 
   // All the cells are taken, or none.
   fn enter(edits: [grid.Edit<T>]) {
     var entries = List<Entry<T, F>>()
     for change in edits {
       for field in change.fields {
-        figure = read(table.cell_text(change.after, field), @decimal_mark) else {
+        figure = read(@table.cell_text(change.after, field), @decimal_mark) else {
           @was_refused = true
           warn("Nothing was changed. {rule_for(change.after, field)}")
           return
@@ -59,7 +81,7 @@ pub view Cells<T: fields.Fields + Owned + Copy, F: Owned + Copy>(
   }
 
   <grid.Grid
-    table={table}
+    table={@table}
     cursor={@cursor}
     label={label}
     id={id}
@@ -72,7 +94,7 @@ pub view Cells<T: fields.Fields + Owned + Copy, F: Owned + Copy>(
       <Editor
         cursor={@cursor}
         editing={editing}
-        figure={table.cell_text(editing.record, editing.column.field)}
+        figure={@table.cell_text(editing.record, editing.column.field)}
         problem={
           if read(editing.text, @decimal_mark) is none {
             rule_for(editing.record, editing.column.field)

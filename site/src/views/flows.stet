@@ -6,15 +6,15 @@ import ../rules/spelling { read_figure }
 import ../rules/units { Flow, flow_limits }
 import ../rules/works { Tributary }
 import ../state/editor
-import ./cells { Cells, Entry }
+import ./cells { Cells, Entry, figure_column, name_column }
 import ./words
 
 data Row { month: Int, name: Text, flow: Text }
 Row is fields.Fields
 
 const columns = [
-  column("name", "Month", sortable: false, width: 110),
-  column("flow", "Flow, m³/s", sortable: false, width: 100, numeric: true),
+  name_column("name", "Month", 110),
+  figure_column("flow", "Flow, m³/s", 100),
   column("size", "Size", width: 120, has_data: false),
 ]
 
@@ -26,7 +26,6 @@ pub view Flows(id: Id, tributary: Tributary) {
   })
 
   live greatest = max(1, tributary.flows.max()?.units else 0)
-  live table = data_table.table(@rows, row => "{row.month}", columns, is_paged: false)
 
   fn save(entries: [Entry<Row, Flow>]) {
     editor.change_place(id, place => {
@@ -38,13 +37,13 @@ pub view Flows(id: Id, tributary: Tributary) {
 
   <p class="muted">"Type over a flow, or paste a column from a spreadsheet."</p>
   <Cells
-    table={@table}
+    rows={@rows}
+    name_of={row => row.name}
+    columns={columns}
     label="Monthly flows"
     id="flows"
-    read={(text, mark) => read_figure<Flow>(text, mark)}
-    rule="Enter a flow of {flow_limits}."
-    name_of={(row, _) => row.name}
-    can_edit={(_, field) => field == "flow"}
+    read={read_figure<Flow>}
+    accepts="a flow of {flow_limits}"
     on.enter={save(value)}
   >
     view cell(row, field) {

@@ -1,19 +1,18 @@
 // The selling price in each hour of the day, in cells that can be typed in or pasted over.
 import fields
-import extra/data_table { column }
 import ../rules/spelling { read_figure }
 import ../rules/units { Price, price_limits }
 import ../state/saved
-import ./cells { Cells, Entry }
+import ./cells { Cells, Entry, figure_column, name_column }
 import ./words
 
 data Row { hour: Int, from: Text, weekday: Text, weekend: Text }
 Row is fields.Fields
 
 const columns = [
-  column("from", "From", sortable: false, width: 70),
-  column("weekday", "Mon to Fri", sortable: false, width: 130, numeric: true),
-  column("weekend", "Sat and Sun", sortable: false, width: 130, numeric: true),
+  name_column("from", "From", 70),
+  figure_column("weekday", "Mon to Fri", 130),
+  figure_column("weekend", "Sat and Sun", 130),
 ]
 
 pub view PricesPanel() {
@@ -26,19 +25,18 @@ pub view PricesPanel() {
   })
 
   live dearest = max(1, (@prices.weekday + @prices.weekend).max()?.units else 0)
-  live table = data_table.table(@rows, row => "{row.hour}", columns, is_paged: false)
 
   <p class="muted">
     "The selling price, in Nu per kWh. Type over one, or paste a block from a spreadsheet."
   </p>
   <Cells
-    table={@table}
+    rows={@rows}
+    name_of={row => row.from}
+    columns={columns}
     label="Hourly prices"
     id="prices"
-    read={(text, mark) => read_figure<Price>(text, mark)}
-    rule="Enter a price of {price_limits}."
-    name_of={(row, field) => "{row.from}, {@table.column_for(field)?.label else field}"}
-    can_edit={(_, field) => field != "from"}
+    read={read_figure<Price>}
+    accepts="a price of {price_limits}"
     on.enter={save(value)}
   >
     view cell(row, field) {
