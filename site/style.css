@@ -98,29 +98,6 @@ html, body { background: var(--paper) }
 
 .pair { display: grid; grid-template-columns: minmax(0, 3fr) minmax(32rem, 2fr); gap: 1rem }
 
-.ledger { font-variant-numeric: tabular-nums }
-.ledger .total { font-weight: 600 }
-.ledger tr:has(.total) { --row-background: var(--muted) }
-.ledger .marks { white-space: normal }
-.ledger button { white-space: nowrap }
-#dams th button, #ranking:has(th:nth-child(10)) th button { text-align: inherit; white-space: normal }
-.ledger tr:has([aria-pressed="true"]) { --row-background: color-mix(in srgb, var(--power) 14%, var(--sheet)) }
-
-/* A lead-in adds two columns to the table of dates. */
-@media screen and (min-width: 68.01rem) {
-  #ranking:has(th:nth-child(10)) :is(th, td) { width: auto; min-width: 0; padding-inline: 0.35rem }
-}
-
-/* A grid scrolls itself into view at a press, which would put another row under the pointer. */
-.cells:hover [role="grid"] { scroll-margin-block: -100rem }
-.cells :is(td, th) { position: relative; height: 1.65rem; padding: 0 0.5rem; font-size: 0.8125rem }
-.cell-rule { padding: 0.35rem 0.6rem; border: 1px solid var(--destructive); border-radius: var(--radius); background: var(--sheet); text-align: start; white-space: normal; pointer-events: none }
-
-/* The grid counts a cell as changed even if its figure was refused. */
-.cells.refused + .grid-news { visibility: hidden }
-.flow-bar { display: block; height: 0.55rem; border-radius: 2px; background: var(--water) }
-.price-bar { position: absolute; inset: 0.6rem auto 0.6rem 0.5rem; border-radius: 2px; background: var(--power) }
-
 /* A press saves the entry before it. If a warning or a drawdown then came or went, the page would move under the pointer. */
 @media screen {
   .cautions { min-height: 2.5rem; margin-block: 0.3rem -0.3rem }
@@ -154,10 +131,7 @@ html, body { background: var(--paper) }
 }
 
 @media print {
-  /* A heading, a date or a cost that's pressed on the screen is plain text on paper. */
   .screen-only, button:not(table button) { display: none !important }
-  .ledger button { height: auto; margin: 0; padding: 0; color: inherit; font: inherit; text-align: inherit; text-decoration: none; white-space: normal }
-  .ledger th svg { display: none }
 
   /* The headline and the table of dates have all that the shutdown's panel does. */
   .workspace aside:has(.dates, .place-list, .empty):not(:has(dialog)), .fields label:has([value=""]:checked) { display: none }
@@ -169,14 +143,4 @@ html, body { background: var(--paper) }
   .workspace > *, .pair > *, #fate { break-inside: avoid }
   .card :is(h2, hgroup) { break-after: avoid }
   .terms { margin-block: 0.3rem; font-size: 0.875rem }
-
-  /* Words wrap to leave the figures room, and a figure wraps only if it still wouldn't fit. */
-  .ledger :is(th, td) { width: auto; min-width: 0; height: auto; padding: 0.3rem 3px; font-size: 7.5pt; white-space: normal }
-  .ledger td { overflow-wrap: anywhere }
-  .ledger th { max-width: 6em }
-  .ledger :is(.link, .dam) { display: block; width: 8.5em }
-  .ledger .marks { display: grid; justify-items: end; gap: 1px }
-  .ledger .marks .mark { font-size: 7pt }
-  #ranking:has(th:nth-child(10)) :is(th, td, .mark) { padding-inline: 2px; font-size: 6.5pt }
-  #ranking:has(th:nth-child(10)) .link { width: 7.7em }
 }

@@ -44,6 +44,9 @@ pub view Cells<T: fields.Fields + Owned + Copy, F: Owned + Copy>(
     on.edit: enter(value),
   )
 
+  // The grid says "Changed" of the cells that it passed on, even if `enter` then refused them.
+  live is_tally_wrong = @was_refused and is_tally(@cursor.news)
+
   // A row's name is enough to find a cell by, unless the row has several figures.
   fn rule_for(row: T, field: Str) -> Text {
     if @figures.size > 1 and @table.column_for(field) is some(it) {
@@ -86,7 +89,7 @@ pub view Cells<T: fields.Fields + Owned + Copy, F: Owned + Copy>(
     label={label}
     id={id}
     class="ledger cells"
-    class.refused={@was_refused and is_tally(@cursor.news)}
+    class.hides-news={@is_tally_wrong}
     cell={cell}
     on.paste={repeat_complaints(event)}
   >

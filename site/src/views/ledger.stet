@@ -7,8 +7,9 @@ pub view Ledger<T: fields.Fields + Owned + Copy>(
   label: Str,
   id: Literal,
   cell: view(T, Text),
+  ...div,
 ) {
-  <data_table.Table table={table} label={label} id={id} class="ledger">
+  <data_table.Table table={table} label={label} id={id} class="ledger" ...>
     view body() {
       for index, record in table.matching_rows() key index {
         <data_table.TableRow

@@ -67,7 +67,12 @@ pub view RankingTable() {
   live shown = if results.has_lead_in { columns + drawdown_columns } else { columns }
   live table = data_table.table(@rows, it => "{it.when}", @shown, default_sort: "rank")
 
-  <Ledger table={@table} label="Dates compared" id="ranking">
+  <Ledger
+    table={@table}
+    label="Dates compared"
+    id="ranking"
+    class.has-lead-in={results.has_lead_in}
+  >
     view cell(it, field) {
       match field {
         "rank" => "{it.rank}"
