@@ -17,3 +17,7 @@ dl div { padding-inline-start: 0.6rem; border-inline-start: 4px solid var(--part
 dt { font-size: 0.875rem; font-weight: 400 }
 dd { margin: 0; font-size: 0.8125rem }
 .figure { font-size: 1.25rem; font-weight: 600; font-variant-numeric: tabular-nums }
+
+@media print {
+  dl { break-inside: avoid }
+}

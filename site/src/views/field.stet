@@ -12,6 +12,9 @@ task dismiss_refusals {
 
 fn target_of(event: EventHandle) -> Element? { browser.event_of(event)?.target?.as<Element>() }
 
+// Lays out fields and lists in two columns. A child with the class `full` takes both.
+pub view Fields(children: view()) { <div class="fields">children()</div> }
+
 // `accepts` finishes the sentence "Enter …". The caller's `value` and `on.change` go to the input.
 pub view Field(
   label: Str,

@@ -11,7 +11,7 @@ import ../rules/units { Money }
 import ../state/replay
 import ../state/results
 import ../state/saved
-import ./warnings { EstimatesNote, RiverbedNote, Sign, Warning, spoken, warnings_of }
+import ./warnings { Cautions, EstimatesNote, RiverbedNote, Sign, Warning, spoken, warnings_of }
 import ./words
 
 data Quote { start: Start, cost: Money, warnings: List<Warning> }
@@ -51,12 +51,12 @@ pub view Finder(study: Study, edit hour: HourOfDay, on.close) {
     <p class="muted">
       "The shutdown’s cost in ngultrum on each day of the week, in the second week of each month. A star marks the cheapest. Press one to propose it."
     </p>
-    <div class="cautions">
+    <Cautions>
       <EstimatesNote count={@warnings.count(it => it == :estimate)}/>
       if @warnings.has(:riverbed) {
         <RiverbedNote>"A flag marks a date whose shutdown leaves a riverbed drier."</RiverbedNote>
       }
-    </div>
+    </Cautions>
     <data_table.Table
       table={@table}
       label="Cost by month and day"

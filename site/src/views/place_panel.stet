@@ -4,7 +4,7 @@ import ../rules/diagram { Kind, Place, name_limits }
 import ../rules/drawing { LooseEnd, loose_ends }
 import ../state/editor
 import ../state/saved
-import ./field { Field }
+import ./field { Field, Fields }
 import ./figures { PondFigures, StationFigures }
 import ./flows { Flows }
 import ./wiring { Wiring }
@@ -50,7 +50,7 @@ view Inspector(place: Place) {
       <Icon name={icons.trash_2}/>"Remove"
     </button>
   </div>
-  <div class="fields">
+  <Fields>
     <Field
       label="Name"
       accepts={name_limits}
@@ -64,7 +64,7 @@ view Inspector(place: Place) {
       else => {}
     }
     <Wiring place={place}/>
-  </div>
+  </Fields>
   for end in loose_ends(saved.diagram, place) key end.name {
     <p class="alert warning loose-end">{advice(end)}</p>
   }

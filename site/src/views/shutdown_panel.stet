@@ -4,7 +4,7 @@ import ../rules/plan { Shutdown, days_after_limits, lead_in_limits, shutdown_lim
 import ../rules/units { TurbineCount, price_limits }
 import ../state/saved
 import ./dates { Dates }
-import ./field { Field }
+import ./field { Field, Fields }
 
 fn change(make_change: fn(edit Shutdown)) { saved.change(plan => make_change(edit plan.shutdown)) }
 
@@ -13,7 +13,7 @@ pub view ShutdownPanel() {
   live turbines = saved.plan.station()?.turbines else 1
   live stopped = TurbineCount(max(1, saved.plan.turbines_stopped()))
 
-  <div class="fields">
+  <Fields>
     <label>
       "Station to shut down"
       <select
@@ -68,6 +68,6 @@ pub view ShutdownPanel() {
       value={@shutdown.leftover_price}
       on.change={change(it => it.leftover_price = value)}
     />
-  </div>
+  </Fields>
   <Dates/>
 }

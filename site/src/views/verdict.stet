@@ -4,7 +4,7 @@ import ../rules/trial { Study }
 import ../state/results
 import ../state/saved
 import ./drawdown { Drawdown }
-import ./warnings { DrierRiverbeds, EstimatesNote, Marks, warnings_of }
+import ./warnings { Cautions, DrierRiverbeds, EstimatesNote, Marks, warnings_of }
 import ./words
 
 pub view Verdict() {
@@ -20,11 +20,11 @@ pub view Verdict() {
         if results.ranked.get(1) is some(next) { " " <small>{margin(best, next)}</small> }
       </p>
       <div class="paper-only terms">{terms()}</div>
-      <div class="cautions">
+      <Cautions>
         <Drawdown outcome={best}/>
         <EstimatesNote count={results.ranked.count(it => not it.is_final)}/>
         <DrierRiverbeds choice={best.taken}/>
-      </div>
+      </Cautions>
     } else {
       <p class="question">"Nothing is priced yet."</p>
       <p class="answer">{next_step()}</p>

@@ -15,3 +15,8 @@
 
 .note { margin: 0; font-size: 0.875rem; line-height: 1.25rem; overflow-wrap: anywhere }
 .note .sign { margin-inline-end: 0.4em }
+
+/* A press saves the entry before it. If a warning or a drawdown then came or went, the page would move under the pointer. */
+@media screen {
+  .cautions { min-height: 2.5rem; margin-block: 0.3rem -0.3rem }
+}

@@ -36,6 +36,9 @@ pub view Marks(warnings: [Warning]) {
   }
 }
 
+// Keeps room for the notes that come and go.
+pub view Cautions(children: view()) { <div class="cautions">children()</div> }
+
 pub view EstimatesNote(count: Int) {
   if count == 0 { return }
   <p class="note">

@@ -1,0 +1,2 @@
+.unread { display: flex; flex-wrap: wrap; align-items: center; gap: 0.4rem 0.75rem; margin: 0 }
+.unread p { margin: 0 }
