@@ -72,7 +72,7 @@ pub fn fate_of(trial: Trial, outage: Outage) -> Fate {
     (shut, normal) = (dams[outage.dam].share, trial.normal.hours[hour][outage.dam].share)
     if hour < stop.from {
       fate.sold_before += shut.turbines - normal.turbines
-    } else if stop.has(hour) {
+    } else if hour < stop.to {
       fate.missed += max(0, normal.turbines - shut.turbines)
       fate.sold_during += max(0, shut.turbines - normal.turbines)
     } else {

@@ -14,7 +14,6 @@ pub type Duty = usual | drawing_down | stopped(turbines: Size)
 pub data Span { from: Int, to: Int }
 
 pub fn Span.size(self) -> Int { @to - @from }
-pub fn Span.has(self, hour: Int) -> Bool { @from <= hour < @to }
 
 pub fn Outage.drawdown_span(self) -> Span { Span { from: @lead_in - @drawdown, to: @lead_in } }
 pub fn Outage.stop_span(self) -> Span { Span { from: @lead_in, to: @lead_in + @hours } }
@@ -31,8 +30,11 @@ pub fn Outage.duty(self, dam: Size, hour: Size) -> Duty {
   }
 
   if dam != @dam { return :usual }
-  if @drawdown_span().has(hour) { return :drawing_down }
-  if @stop_span().has(hour) { :stopped(@turbines) } else { :usual }
+
+  // This runs for every dam in every hour, so it makes no spans.
+  since = hour - @lead_in
+  if since < -@drawdown or since >= @hours { return :usual }
+  if since < 0 { :drawing_down } else { :stopped(@turbines) }
 }
 
 pub fn Duty.turbines_stopped(self) -> Size {
@@ -41,6 +43,8 @@ pub fn Duty.turbines_stopped(self) -> Size {
 
 test "the drawdown's hours run up to the stop's, at the stopped dam alone" {
   outage = Outage { dam: 1, turbines: 3, hours: 2, lead_in: 2, drawdown: 1 }
+  expect outage.drawdown_span() == Span { from: 1, to: 2 }
+  expect outage.stop_span() == Span { from: 2, to: 4 }
   expect List.filled_by(5, hour => outage.duty(1, hour))
     == [:usual, :drawing_down, :stopped(3), :stopped(3), :usual]
   expect outage.duty(0, each(0..5)) == :usual
