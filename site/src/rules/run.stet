@@ -140,6 +140,8 @@ pub fn follow(network: Network, conditions: [Conditions], outage: Outage) -> Run
 
   spec ended = run
   run.still_due = river.timetable()
+
+  // Noting the timetable changes nothing that the dams let out.
   prove every to: Int, hour: Int {
     arriving(run, network, conditions, to, hour) == arriving(ended, network, conditions, to, hour)
   } by {

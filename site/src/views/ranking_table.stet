@@ -1,7 +1,6 @@
 // The proposed dates side by side.
 import fields
 import extra/data_table { Column, column }
-import ../rules/calendar { Start }
 import ../rules/ranking { Outcome }
 import ../rules/units { Money }
 import ../state/results

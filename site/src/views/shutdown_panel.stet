@@ -1,5 +1,4 @@
 // What is to be shut down, and how the dates are compared.
-import ../rules/diagram { Id }
 import ../rules/plan { Shutdown, days_after_limits, lead_in_limits, shutdown_limits }
 import ../rules/units { TurbineCount, price_limits }
 import ../state/saved
